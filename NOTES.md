@@ -1,0 +1,42 @@
+# Notes
+
+## Open questions
+The brief is silent on these. Each has the answer that the app gives today.
+
+- **What is a day?** A midnight in the office's time zone. It's counted to wherever the file spent that night, so a file that comes and goes on one date has 0 days there. Weekends and holidays count.
+- **What if a file is sent to the wrong person?** Until it's received, its sender can take it back. It then counts as never having left, so the days in between are the sender's, and not days in transit.
+- **What if an officer leaves with files on their desk?** Nobody can send a file in their name. Once the director has marked them as having left, a clerk can record that they've recovered it. That's the only way that an open file leaves a desk without its holder sending it.
+- **When does a file's age stop?** When a clerk closes it. If it's reopened, the days that it lay closed are added to its age, and to the desk of the clerk who closed it.
+- **When is a file bouncing?** When it has made two or more round trips between the same two desks, whether or not it went elsewhere in between.
+- **What about files that are older than the app?** A file's age starts on the day that it's entered, since nothing can be backdated.
+
+## Rules that must always hold
+
+### Days
+- A file's days at desks and in transit add up to its age.
+- An officer's days with a file are those of all its visits, added together.
+- Nothing that anyone does lowers an officer's days with a file.
+- A tray has the file with the most accumulated days first.
+
+### Moves
+- Only a registry clerk can open a file, and it starts on their desk.
+- Only the person who holds a file can send it, and only to someone else who works here.
+- Only the person whom it was sent to can record receiving it.
+- Only its sender can take it back, and only before it's received.
+- Only a clerk can close a file, and only from their own desk. Only a clerk can reopen one, or correct its cover.
+- Only a clerk can recover a file, and only when everyone who could move it has left.
+- A move is recorded in the name of the person who made it, at the time that they did.
+- A file's history is only added to, and no file is ever removed.
+- No two files have the same number.
+
+### Who may see and do what
+Nobody joins by themselves, and a visitor sees nothing.
+
+| | Officer | Registry clerk | Director |
+|-|-|-|-|
+| See every file's cover, moves and days | yes | yes | yes |
+| Have a desk and a tray, and send, receive and take back | yes | yes | yes |
+| Read the notes that were sent with a file | if they've had it, or it's on its way to them | the same | yes |
+| Open, correct, close, reopen and recover files | no | yes | no |
+| See the overview, the bouncing files and other people's trays | no | no | yes |
+| Invite people, see their email addresses, and change their names and roles | no | no | yes |
