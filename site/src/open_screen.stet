@@ -1,0 +1,33 @@
+// The form with which a registry clerk opens a file.
+import ../../share/cover { Kind }
+import ../../src/account
+import ../../src/files
+import ./layout { Field, Layout }
+
+view OpenScreen() at "/" in Layout {
+  live name = await Server.account.my_name()
+
+  <title>"Open a file"</title>
+  <header>
+    <h1>"Open a file"</h1>
+    <button on.click={Server.sign_out("/")} title={@name}>"Sign out"</button>
+  </header>
+  <form
+    class="card"
+    on.submit={
+      _ = await Server.files.open(form)
+      form.reset()
+    }
+  >
+    <Field label="Subject" name="subject" required autocomplete="off"/>
+    <Field label="Applicant" name="applicant" autocomplete="off"/>
+    <label>
+      "Kind of case"
+      <select name="kind">
+        for kind in Kind.all { <option value={kind.name}>{kind.label}</option> }
+      </select>
+    </label>
+    <Field label="File number" name="number" autocomplete="off"/>
+    <footer><button class="primary">"Open file"</button></footer>
+  </form>
+}

@@ -1,0 +1,44 @@
+// Opening a file, which enters it in the register.
+import calls
+import server/backend { Now, ServerZone, Tx, User }
+import ../share/cover { Applicant, Cover, FileNumber, Kind, Subject }
+import ./access
+import ./journey
+import ./state { File, State }
+
+// Returns the new file's id. If no number is written on it yet, it gets the year's next one.
+export mutation open(
+  user: User,
+  edit db: State,
+  edit tx: Tx,
+  zone: ServerZone,
+  subject: Subject,
+  applicant: Applicant,
+  kind: Kind,
+  number: FileNumber?,
+) -> Text {
+  access.permit(user, :keep_register)
+  today = zone.to_local(tx.now).date
+  cover = Cover { number: number else next_number(db, today.year), subject, applicant, kind }
+  id = tx.new_id()
+  check_number_is_free(db, id, cover.number)
+  db.files.insert(id, File {
+    cover,
+    journey: journey.begin(tx.user_id, tx.now, today.day_number()),
+  })
+
+  id
+}
+
+// The lowest of the year's numbers that's free, since a clerk may have typed some by hand.
+fn next_number(db: State, year: Int) -> FileNumber {
+  var serial = 1
+  while db.find_by_number("TP/{year}/{serial.zero_pad(4)}") is not none { serial += 1 }
+  FileNumber.of("TP/{year}/{serial.zero_pad(4)}") else panic("that's under 40 characters")
+}
+
+fn check_number_is_free(db: State, id: Str, number: Str) {
+  if db.find_by_number(number) is some((other_id, other)) and other_id != id {
+    fail calls.invalid("That's already the number of “{other.cover.subject}”.", field: "number")
+  }
+}
