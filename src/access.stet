@@ -6,6 +6,7 @@ import ../share/roles { Role }
 
 pub table Duty  | role: Role | refusal: Str {
   keep_register | :clerk     | "Only a registry clerk can do that."
+  oversee       | :director  | "Only a director can see that."
 }
 
 pub fn has_duty(user: User, duty: Duty) -> Bool { user.role == duty.role.rank }

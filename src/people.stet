@@ -1,90 +1,117 @@
-// What a director does to other people's accounts. Directors can demote or disable each other, but
-// not themselves, so one is always left. `Staff` admits only them.
+// What a director does to people's accounts. `Staff` admits only directors. They can demote or
+// disable each other, but not themselves, so one is always left.
 //
 // Nothing here sets a password or an address, since whoever can do that can sign in as anyone, and
-// read what's private to them. People choose their own passwords, by a link that's mailed to them.
+// move files in their name. People choose their own passwords, by a link that's mailed to them.
+import calls
+import calls { Edit }
+import fields
 import server/backend { After, Staff, Tx }
 import server/members
 import server/password_reset
-import ./account
-import ./account { UserName }
-import ./account_mail
+import ../share/nameplate { Nameplate }
+import ../share/roles
 import ../share/roles { Role }
-import ./state { database, State }
+import ./account_mail
+import ./state { database, Person, State }
 
-// If the role went to whoever joined first, a stranger could take over a new server. If no admin
+// If the role went to whoever came first, a stranger could take over a new server. If no director
 // can sign in, a new ADMIN_EMAIL adds another, who can then disable the old ones.
-pub fn add_first_admin() {
+pub fn add_first_director() {
   members.add_admin_from_env_with(
     "ADMIN_EMAIL",
     "ADMIN_PASSWORD",
     database,
     Role.director.rank,
-    (draft, admin) => { draft.state.names.insert(admin.id, "Director") },
+    (draft, director) => {
+      draft.state.people.insert(director.id, Person {
+        plate: Nameplate { name: "Director", post: "" },
+      })
+    },
   )
 }
 
-pub data Person {
+pub data Account {
   key id: Text,
-  name: Text,
+  plate: Nameplate,
   email: Text,
   role: Role,
   is_invited: Bool,
-  is_disabled: Bool,
-  may_change: Bool,
+  has_left: Bool,
+  is_me: Bool,
 }
 
-export query list(staff: Staff) -> List<Person> {
-  database.members().list().items.map(member => Person {
+pub Account is fields.Fields
+
+export query list(staff: Staff) -> List<Account> {
+  database.members().list().items.filter_map(member => Account {
     id: member.id,
-    name: account.name_of(database.state(), member.id),
+    plate: (try database.state().people.get(member.id)).plate,
     email: member.name,
     role: roles.with_rank(member.role),
     is_invited: member.invited,
-    is_disabled: member.disabled,
-    may_change: member.id != staff.id,
+    has_left: member.disabled,
+    is_me: member.id == staff.id,
   })
 }
 
-// Adds a member, and mails them a link. Until they've used it, inviting them again sends a new one.
+// Adds someone, and mails them a link. Until they've used it, inviting them again sends a new one.
 // Checking the mail settings needs a port, which a transaction can't use. So this returns `After`,
 // and Invitation's `save` is the transaction.
-export mutation invite(_: Staff, name: UserName, email: Text, role: Role) -> After<Invitation, ()> {
+export mutation invite(
+  _: Staff,
+  plate: Nameplate,
+  email: Text,
+  role: Role,
+) -> After<Invitation, ()> {
   account_mail.check_can_send()
-  After(Invitation { name, email, role })
+  After(Invitation { plate, email, role })
 }
 
-data Invitation { name: UserName, email: Text, role: Role }
+data Invitation { plate: Nameplate, email: Text, role: Role }
 
 Invitation is backend.Change {
   fn save(self, staff: Staff, edit db: State, edit tx: Tx) {
     member = password_reset.invite(edit tx, @email, members.as_staff(staff), database)
     members.set_role(edit tx, member.id, @role.rank, members.as_staff(staff), database)
-    db.names.put(member.id, @name)
+    db.people.put(member.id, Person { plate: @plate })
   }
 }
 
-// Removes someone who hasn't accepted, which ends their link and frees their address.
+// Removes the account of someone who hasn't accepted, which ends their link and frees their
+// address. Their name stays, since a file may have been sent to them.
 export mutation withdraw(staff: Staff, edit db: State, edit tx: Tx, id: Text) {
   members.withdraw_invitation(edit tx, id, members.as_staff(staff), database)
-  db.names.remove(id)
+  db.people.put(id, Person { ..person(db, id), has_left: true })
+}
+
+export mutation set_nameplate(
+  _: Staff,
+  edit db: State,
+  id: Text,
+  change: Edit<Nameplate>,
+) -> Nameplate {
+  var saved = person(db, id)
+  saved.plate = change.over(saved.plate)
+  db.people.put(id, saved)
+  saved.plate
 }
 
 export mutation set_role(staff: Staff, edit _db: State, edit tx: Tx, id: Text, role: Role) {
   members.set_role(edit tx, id, role.rank, members.as_staff(staff), database)
 }
 
-// For someone who has left. They're signed out and can't sign in, and their rows stay.
-export mutation set_disabled(
-  staff: Staff,
-  edit _db: State,
-  edit tx: Tx,
-  id: Text,
-  is_disabled: Bool,
-) {
-  if is_disabled {
+// Someone who has left is signed out and can't sign in. Their name and their days stay.
+export mutation set_left(staff: Staff, edit db: State, edit tx: Tx, id: Text, has_left: Bool) {
+  if has_left {
     members.disable(edit tx, id, members.as_staff(staff), database)
   } else {
     members.enable(edit tx, id, members.as_staff(staff), database)
   }
+
+  db.people.put(id, Person { ..person(db, id), has_left })
+}
+
+fn person(db: State, id: Str) -> Person {
+  db.people.get(id) else fail calls.not_found("There's nobody here with that account.")
 }

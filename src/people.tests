@@ -1,4 +1,4 @@
-import test_tabs { open_tab }
+import test_tabs { css }
 import server/scenarios { TestClient, anonymous, checkpoint }
 import ./account { mailed_code, signed_in }
 import ./main { play }
@@ -6,15 +6,17 @@ import ./people
 import ./reset
 import ../share/roles { Role }
 
-// Returns someone whom the admin has invited, and their account's id.
+// Returns someone whom the director has invited, and their account's id.
 pub fn invited(name: Str, role: Role = :officer) -> (TestClient, Text) {
   (admin, since) = (signed_in("admin"), checkpoint())
-  admin.send(Server.people.invite(name, "{name}@example.com", role))
+  admin.send(Server.people.invite(plate(name), "{name}@example.com", role))
   anonymous().send(Server.reset.set_password(mailed_code(name, since), "a-password"))
   (signed_in(name), id_of(admin, name))
 }
 
-fn id_of(staff: TestClient, name: Str) -> Text {
+pub fn plate(name: Str) -> Nameplate { Nameplate { name, post: "" } }
+
+pub fn id_of(staff: TestClient, name: Str) -> Text {
   everyone = staff.send(Server.people.list())
   copy (everyone.first_where(it => it.email == "{name}@example.com") else panic("not listed")).id
 }
@@ -22,17 +24,21 @@ fn id_of(staff: TestClient, name: Str) -> Text {
 test "a director invites another, demotes them, and disables them" with scenarios, test_tabs {
   play(() => {
     (office, since) = (signed_in("admin").open_tab("/people"), checkpoint())
-    office.type("Their name", "ann")
-    office.type("Their email", "ann@example.com")
-    office.type("Their role", "director")
+    office.click("Invite someone")
+    office.type("Name", "ann")
+    office.type("Email", "ann@example.com")
+    office.type("Role", "director")
     office.click("Invite")
     anonymous().send(Server.reset.set_password(mailed_code("ann", since), "a-password"))
 
     ann = signed_in("ann")
     expect ann.send(Server.people.list()).size == 2
-    office.click("Make ann@example.com officer")
+    office.click("Change ann@example.com")
+    office.click("Make officer")
     expect ann.send(Server.people.list()) fails e and e.kind is :forbidden
-    office.click("Disable ann@example.com")
+    office.click("Change ann@example.com")
+    office.click("Mark as having left")
+    office.click("They have left")
     expect ann.send(Server.people.list()) fails e and e.kind is :signed_out
   })
 }
@@ -41,10 +47,10 @@ test "a clerk can't invite or disable anyone" with scenarios {
   play(() => {
     (ann, _) = invited("ann", :clerk)
     _ = invited("bo")
-    inviting = Server.people.invite("cy", "cy@example.com", :officer)
+    inviting = Server.people.invite(plate("cy"), "cy@example.com", :officer)
     expect ann.send(inviting) fails e and e.kind is :forbidden
     for person in signed_in("admin").send(Server.people.list()) {
-      expect ann.send(Server.people.set_disabled(person.id, true)) fails e and e.kind is :forbidden
+      expect ann.send(Server.people.set_left(person.id, true)) fails e and e.kind is :forbidden
     }
   })
 }
@@ -52,8 +58,22 @@ test "a clerk can't invite or disable anyone" with scenarios {
 test "a director can disable another, even the first, but not themselves" with scenarios {
   play(() => {
     ((ann, ann_id), first) = (invited("ann", :director), signed_in("admin"))
-    ann.send(Server.people.set_disabled(id_of(ann, "admin"), true))
+    ann.send(Server.people.set_left(id_of(ann, "admin"), true))
     expect first.send(Server.people.list()) fails e and e.kind is :signed_out
-    expect ann.send(Server.people.set_disabled(ann_id, true)) fails e and e.kind is :forbidden
+    expect ann.send(Server.people.set_left(ann_id, true)) fails e and e.kind is :forbidden
+  })
+}
+
+test "a director puts their own name and post on their desk" with scenarios, test_tabs {
+  play(() => {
+    tab = signed_in("admin").open_tab("/people")
+    tab.click("Change admin@example.com")
+    expect not tab.is_visible("Mark as having left")
+    tab.click("Edit name and post")
+    tab.type("Name", "Kavita Rao")
+    tab.type("Post", "Director of Town Planning")
+    tab.click("Save")
+    expect tab.has_text(css(".user-menu"), "Kavita Rao")
+    expect tab.has_text(css("tbody"), "Director of Town Planning")
   })
 }

@@ -5,12 +5,12 @@ import server/members
 import server/saved_state
 import server/store
 import ../share/cover { Cover }
+import ../share/nameplate { Nameplate }
 import ../share/roles { Role }
 import ./journey { Journey }
 
-// A form shows the message that follows each `where`.
-pub type UserName = Text
-  where not it.is_blank() and it.char_count() <= 100, "Enter a name of up to 100 characters."
+// `has_left` follows whether their account is disabled, so that rules and queries can read it.
+pub data Person { plate: Nameplate, has_left: Bool = false }
 
 pub data File { cover: Cover, journey: Journey }
 
@@ -23,8 +23,7 @@ pub FileIndexes is store.Indexes<Text, File> {
 }
 
 pub type State {
-  // By user id. Show these to others, and not email addresses.
-  pub names: store.Table<Text, UserName> = store.Table(),
+  pub people: store.Table<Text, Person> = store.Table(),                            // by account id
   pub files: store.Table<Text, File, store.InMemory, FileIndexes> = store.Table(),  // by id
 }
 
@@ -56,12 +55,17 @@ pub State is saved_state.Stored {
   // nothing is saved. To add a rule, copy one of these, and test it in state.tests.
   fn rules(before: State, after: State, edit tx: saved_state.Tx) {
     // A new table won't compile until it's listed here. Give it a rule, or write `name: _`.
-    State { names, files } = after
+    State { people, files } = after
 
-    only_own_name = names.all_changes(before.names, (member_id, _, _) => member_id == tx.user_id)
+    // The first director is added in their own name, before they have a role.
+    by_director = people.all_changes(before.people, (id, old_person, _) => {
+      tx.role == Role.director.rank or (old_person is none and id == tx.user_id)
+    })
+
+    tx.guard_rule("only a director changes who works here", by_director)
     tx.guard_rule(
-      "only a director can set someone else's name",
-      only_own_name or tx.role >= Role.director.rank,
+      "nobody's name is removed",
+      people.all_changes(before.people, (_, _, new_person) => new_person is not none),
     )
 
     opened_by_clerk = files.all_changes(before.files, (_, old_file, _) => {

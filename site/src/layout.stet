@@ -1,18 +1,69 @@
 // What the screens share.
+import avatar { Avatar }
+import icons { Icon }
+import router
+import widgets/dialog
+import widgets/menus
+import widgets/toasts
+import ../../src/account
+import ../../src/officers { Officer }
 import ./sign_in { SignInAgain }
 
-// Goes around every screen.
+// Goes around every screen, including the sign-in form.
 pub view Layout(children: view()) {
   <title>"Days on Each Desk"</title>
   if Server.session_ended { <SignInAgain/> }
 
-  // Put any header in here too. An invisible screen keeps its typing and its scroll position.
-  <div class.signed-out={Server.session_ended}>
-    <main class="flow narrow">children()</main>
-  </div>
+  // An invisible screen keeps its typing and its scroll position.
+  <div class.signed-out={Server.session_ended}>children()</div>
+  <dialog.ConfirmDialog/>
+  <toasts.ToastList/>
 
   // The last title wins, and the screen's may be private.
   if Server.session_ended { <title>"Sign in again"</title> }
+}
+
+// Goes around the screens that a visitor can open.
+pub view Lobby(children: view()) in Layout { <main class="flow narrow">children()</main> }
+
+// Goes around the screens that need an account.
+pub view Shell(children: view()) in Layout {
+  live me = await Server.account.me()
+
+  task live { await Server.follow_changes() }
+
+  <div class="shell side">
+    <header>
+      <a class="brand" href="/"><Icon name={icons.folder_clock}/>"Days on Each Desk"</a>
+      <nav>
+        if @me.duties.has(:keep_register) {
+          <a href="/" aria-current={current("")}><Icon name={icons.folder_plus}/>"Open a file"</a>
+        }
+        if @me.duties.has(:oversee) {
+          <a href="/people" aria-current={current("people")}><Icon name={icons.users}/>"People"</a>
+        }
+      </nav>
+      <UserMenu officer={@me.officer}/>
+    </header>
+    <main class="flow">children()</main>
+  </div>
+}
+
+fn current(section: Str) -> Literal? {
+  if (router.segments().first() else "") == section { "page" } else { none }
+}
+
+view UserMenu(officer: Officer) {
+  <div class="row">
+    <menus.Menu class="ghost user-menu" aria-label="Your account">
+      view label() {
+        <Avatar name={officer.name}/>
+        <span class="two-lines wide-only">{officer.name}<small>{officer.post}</small></span>
+      }
+      <menus.MenuLink href="/account">"Change password"</menus.MenuLink>
+      <menus.MenuItem on.click={Server.sign_out("/")}>"Sign out"</menus.MenuItem>
+    </menus.Menu>
+  </div>
 }
 
 // An input and its label. If what's typed is refused, Stet puts the reason after the label, inside

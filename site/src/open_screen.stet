@@ -1,19 +1,13 @@
 // The form with which a registry clerk opens a file.
 import ../../share/cover { Kind }
-import ../../src/account
 import ../../src/files
-import ./layout { Field, Layout }
+import ./layout { Field, Shell }
 
-view OpenScreen() at "/" in Layout {
-  live name = await Server.account.my_name()
-
+view OpenScreen() at "/" in Shell {
   <title>"Open a file"</title>
-  <header>
-    <h1>"Open a file"</h1>
-    <button on.click={Server.sign_out("/")} title={@name}>"Sign out"</button>
-  </header>
+  <h1>"Open a file"</h1>
   <form
-    class="card"
+    class="card short-form"
     on.submit={
       _ = await Server.files.open(form)
       form.reset()
