@@ -1,16 +1,68 @@
 // Who may see and do what. Queries and mutations ask these functions, and don't test the user
 // themselves.
 import calls
-import server/backend { User }
+import server/backend { Tx, User }
 import ../share/roles { Role }
+import ./journey { Place }
+import ./officers
+import ./state { File, State }
+
+// Who is asking. A mutation takes this from its Tx, since that's whom `State.rules` judges.
+pub type Caller { pub readonly id: Text, rank: Int }
+
+pub fn reader(user: User) -> Caller { Caller { id: user.id, rank: user.role } }
+pub fn writer(tx: Tx) -> Caller { Caller { id: tx.user_id, rank: tx.role } }
+
+// ## Duties
 
 pub table Duty  | role: Role | refusal: Str {
   keep_register | :clerk     | "Only a registry clerk can do that."
   oversee       | :director  | "Only a director can see that."
 }
 
-pub fn has_duty(user: User, duty: Duty) -> Bool { user.role == duty.role.rank }
+pub fn Caller.has(self, duty: Duty) -> Bool { @rank == duty.role.rank }
 
-pub fn permit(user: User, duty: Duty) {
-  if not has_duty(user, duty) { fail calls.forbidden(duty.refusal) }
+pub fn Caller.permit(self, duty: Duty) {
+  if not @has(duty) { fail calls.forbidden(duty.refusal) }
+}
+
+// ## Files
+
+// Everyone who is signed in may see every file.
+pub fn file(db: State, _: Caller, id: Str) -> File {
+  db.files.get(id) else fail calls.not_found("There's no such file in the register.")
+}
+
+pub table Step | rule: Str {
+  send         | "Only the person who holds a file can send it."
+  receive      | "Only the person whom a file was sent to can receive it."
+}
+
+// The page offers just the steps that this allows.
+pub fn Caller.may(self, step: Step, place: Place) -> Bool {
+  match (step, place) {
+    (:send, :on_desk(holder)) => holder == @id
+    (:receive, :in_transit(_, recipient)) => recipient == @id
+    else => false
+  }
+}
+
+// A refusal usually means that the caller's screen is behind, so it says where the file is now.
+pub fn file_to_move(db: State, caller: Caller, id: Str, step: Step) -> File {
+  found = file(db, caller, id)
+  place = found.journey.place()
+  if not caller.may(step, place) {
+    fail calls.forbidden("{step.rule} This one is {describe(db, caller, place)}.")
+  }
+
+  found
+}
+
+fn describe(db: State, caller: Caller, place: Place) -> Text {
+  match place {
+    :on_desk(holder) if holder == caller.id => "on your desk"
+    :on_desk(holder) => "with {officers.find(db, holder).name}"
+    :in_transit(_, recipient) if recipient == caller.id => "on its way to you"
+    :in_transit(_, recipient) => "on its way to {officers.find(db, recipient).name}"
+  }
 }

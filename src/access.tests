@@ -1,8 +1,9 @@
 import server/access_test { Customer }
-import server/scenarios { anonymous }
+import server/scenarios { TestClient, anonymous }
 import server/two_worlds
 import ./account { signed_in }
 import ./main { play }
+import ./office { Colleague, director, hire }
 import ./people { id_of, invited, plate }
 
 // This fails if a user can see or change what's another's, or use what's only for staff. It finds
@@ -10,7 +11,16 @@ import ./people { id_of, invited, plate }
 // something, list that here.
 test "each route keeps users apart" with scenarios {
   set_time_limit(5m)
-  access_test.run(play, set_up_users, [:shared("/_calls/reset/*")])
+  access_test.run(play, set_up_users, [
+    :shared("/_calls/reset/*"),
+
+    // The whole office shares one register, and a file may be sent to anyone in it.
+    :shared("/_calls/files/one"),
+    :shared_input("/_calls/moves/send", "to"),
+
+    // A refusal says who has the file, which is in the register too.
+    :shared_reply("/_calls/moves/*"),
+  ])
 }
 
 // The test above lets a `:shared` route send anything. This one plays a scene twice, changing only
@@ -32,20 +42,31 @@ test "only a director can tell what someone's email address is" with scenarios {
 // This is called for each of two users, on one server. If the test can't make an export work, it
 // prints a line to add here, and a release waits for that.
 fn set_up_users(name: Str) -> Customer {
-  (user, signed_out, admin) = (invited(name).0, invited("old-{name}").0, signed_in("admin"))
-  expect signed_out.post("/_calls/sign_out", "").status() == 204
-  ((clerk, _), (leaver, leaver_id)) =
-    (invited("clerk-{name}", :clerk), invited("left-{name}", :clerk))
+  (officer, clerk, boss) = (hire(name), hire("clerk-{name}", :clerk), director())
+  (signed_out, leaver) = (hire("old-{name}"), hire("left-{name}", :clerk))
+  expect signed_out.client.post("/_calls/sign_out", "").status() == 204
+  invite_two_and_withdraw_one(boss.client, name)
+  move_some_files(clerk, officer, name)
+  Customer {
+    people: [copy clerk.client, copy officer.client],
+    staff: [copy boss.client],  // They may see every user's data.
+    staff_only: ["/_calls/people/*"],
+    refused: [(signed_out.client, "/_calls/account/me"), (officer.client, "/_calls/files/open")],
+    leavers: [(leaver.client, boss.client.new_call(Server.people.set_left(leaver.id, true)))],
+  }
+}
+
+fn invite_two_and_withdraw_one(boss: TestClient, name: Str) {
   for invitee in ["gone-{name}", "new-{name}"] {
-    admin.send(Server.people.invite(plate(invitee), "{invitee}@example.com", :officer))
+    boss.send(Server.people.invite(plate(invitee), "{invitee}@example.com", :officer))
   }
 
-  admin.send(Server.people.withdraw(id_of(admin, "gone-{name}")))
-  Customer {
-    people: [copy clerk, copy user],
-    staff: [copy admin],  // They may see every user's data.
-    staff_only: ["/_calls/people/*"],
-    refused: [(signed_out, "/_calls/account/me"), (user, "/_calls/files/open")],
-    leavers: [(leaver, admin.new_call(Server.people.set_left(leaver_id, true)))],
-  }
+  boss.send(Server.people.withdraw(id_of(boss, "gone-{name}")))
+}
+
+// This takes each step once, and leaves a file ready for it to be taken again.
+fn move_some_files(clerk: Colleague, officer: Colleague, name: Str) {
+  clerk.hand(clerk.open("{name} held"), officer)
+  clerk.send(clerk.open("{name} sent"), officer)
+  _ = clerk.open("{name} new")
 }

@@ -12,7 +12,7 @@ pub data Me { officer: Officer, duties: List<Duty> }
 export query me(user: User, db: State) -> Me {
   Me {
     officer: officers.find(db, user.id),
-    duties: Duty.all.filter(duty => access.has_duty(user, duty)),
+    duties: Duty.all.filter(duty => access.reader(user).has(duty)),
   }
 }
 

@@ -4,11 +4,19 @@ import server/backend { Now, ServerZone, Tx, User }
 import ../share/cover { Applicant, Cover, FileNumber, Kind, Subject }
 import ./access
 import ./journey
+import ./moves
+import ./moves { Sighting }
 import ./state { File, State }
+
+pub data FileView { cover: Cover, sighting: Sighting }
+
+export query one(user: User, db: State, id: Text) -> FileView {
+  file = access.file(db, access.reader(user), id)
+  FileView { cover: file.cover, sighting: moves.sighting(id, file) }
+}
 
 // Returns the new file's id. If no number is written on it yet, it gets the year's next one.
 export mutation open(
-  user: User,
   edit db: State,
   edit tx: Tx,
   zone: ServerZone,
@@ -17,7 +25,7 @@ export mutation open(
   kind: Kind,
   number: FileNumber?,
 ) -> Text {
-  access.permit(user, :keep_register)
+  access.writer(tx).permit(:keep_register)
   today = zone.to_local(tx.now).date
   cover = Cover { number: number else next_number(db, today.year), subject, applicant, kind }
   id = tx.new_id()

@@ -1,18 +1,41 @@
 // A file's journey is every move that it has made. Where it is, and its days on each desk, are
 // worked out from those and never saved, so they can't disagree with its history.
 import time
+import ../share/purpose { Purpose }
 
 // A date in the office's time zone, as a count of days.
 pub type Day = time.DayNumber
 
-pub type Act = opened
+pub type Act = opened | sent(to: Text, purpose: Purpose) | received
 
 // `by` is the id of the person who recorded it. `day` is saved beside `at`, so that changing the
 // server's time zone doesn't change the past.
 pub data Move { act: Act, by: Text, at: Moment, day: Day }
 
-pub data Journey { moves: List<Move> } where moves.size >= 1
+pub data Journey { moves: List<Move> } where moves.size >= 1 and is_in_order(moves)
+
+fn is_in_order(moves: [Move]) -> Bool {
+  every i in 1..moves.size { moves[i - 1].day <= moves[i].day }
+}
+
+pub type Place = on_desk(holder: Text) | in_transit(sender: Text, recipient: Text)
 
 pub fn begin(by: Str, at: Moment, day: Day) -> Journey {
   Journey { moves: [Move { act: :opened, by, at, day }] }
+}
+
+pub fn Journey.latest(self) -> read Move { @moves[@moves.size - 1] }
+
+pub fn Journey.place(self) -> Place {
+  move = @latest()
+  match move.act {
+    :opened | :received => :on_desk(move.by)
+    :sent(to, _) => :in_transit(move.by, to)
+  }
+}
+
+// If the server's clock has been set back, the move is dated with the one before it, so that no
+// stay has fewer than 0 days.
+pub fn Journey.then(self, act: Act, by: Str, at: Moment, today: Day) -> Journey {
+  Journey { moves: @moves + [Move { act, by, at, day: max(today, @latest().day) }] }
 }

@@ -8,6 +8,7 @@ import ../share/cover { Cover }
 import ../share/nameplate { Nameplate }
 import ../share/roles { Role }
 import ./journey { Journey }
+import ./rules
 
 // `has_left` follows whether their account is disabled, so that rules and queries can read it.
 pub data Person { plate: Nameplate, has_left: Bool = false }
@@ -68,10 +69,46 @@ pub State is saved_state.Stored {
       people.all_changes(before.people, (_, _, new_person) => new_person is not none),
     )
 
-    opened_by_clerk = files.all_changes(before.files, (_, old_file, _) => {
-      old_file is not none or tx.role == Role.clerk.rank
-    })
+    kept_history = tx.keeps_rule(
+      "a file's history is only added to",
+      files.all_changes(before.files, (_, was, now) => rules.only_adds_history(was, now)),
+    )
+    proved require kept_history
 
-    tx.guard_rule("only a registry clerk opens a file", opened_by_clerk)
+    kept_signature = tx.keeps_rule(
+      "a move has its maker's name and its own time",
+      files.all_changes(before.files, (_, was, now) => rules.is_signed_and_dated(was, now, tx)),
+    )
+    proved require kept_signature
+
+    kept_opening = tx.keeps_rule(
+      "only a registry clerk opens a file",
+      files.all_changes(before.files, (_, was, now) => rules.is_opened_by_clerk(was, now, tx)),
+    )
+    proved require kept_opening
+
+    kept_sending = tx.keeps_rule(
+      "only its holder sends a file",
+      files.all_changes(before.files, (_, was, now) => rules.is_sent_by_holder(was, now, tx)),
+    )
+    proved require kept_sending
+
+    kept_addressing = tx.keeps_rule(
+      "a file is sent to someone else who works here",
+      files.all_changes(
+        before.files,
+        (_, was, now) => rules.is_sent_to_colleague(was, now, tx, after),
+      ),
+    )
+    proved require kept_addressing
+
+    kept_receiving = tx.keeps_rule(
+      "only its recipient receives a file",
+      files.all_changes(
+        before.files,
+        (_, was, now) => rules.is_received_by_recipient(was, now, tx),
+      ),
+    )
+    proved require kept_receiving
   }
 }

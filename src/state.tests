@@ -1,30 +1,110 @@
 // These tests break each rule in `State.rules` on purpose. The mutations never do, so nothing else
 // would notice if a rule were weakened or removed.
+import ./journey { Act, Move }
 
-fn is_allowed(user_id: Str, role: Role, make_edit: fn(edit State)) -> Bool {
-  var before = State {}
-  before.people.insert("ann", named("Ann"))
-  var after = copy before, tx = saved_state.fake_tx(user_id, Moment.epoch(), role.rank)
-  make_edit(edit after)
-  saved_state.run_rules(before, after, edit tx)
-  tx.broken_rule is none
+const now = Moment.epoch()
+
+fn named(name: Str, has_left: Bool = false) -> Person {
+  Person { plate: Nameplate { name, post: "" }, has_left }
 }
 
-fn named(name: Str) -> Person { Person { plate: Nameplate { name, post: "" } } }
+// A file that the clerk opened, and that has then made these moves.
+fn file_after(moves: [(Str, Act)]) -> File {
+  cover = Cover { number: "1", subject: "Lake View", applicant: "", kind: :layout }
+  var file = File { cover, journey: journey.begin("clerk", now, 0) }
+  for (by, act) in moves { file.journey = file.journey.then(act, by, now, 0) }
+  file
+}
+
+// The file "held" is on Ann's desk, and "sent" is on its way from Ann to Bo.
+fn sample() -> State {
+  var office = State {}
+  for id in ["clerk", "ann", "bo", "cy"] { office.people.insert(id, named(id)) }
+  office.people.insert("gone", named("gone", has_left: true))
+  office.files.insert("held", numbered("held", file_after([
+    ("clerk", to("ann")), ("ann", :received),
+  ])))
+  office.files.insert("sent", numbered("sent", file_after([
+    ("clerk", to("ann")), ("ann", :received), ("ann", to("bo")),
+  ])))
+  office
+}
+
+fn numbered(number: Str, file: File) -> File {
+  File { ..file, cover: Cover { ..file.cover, number } }
+}
+
+fn to(recipient: Str) -> Act { :sent(recipient, :comments) }
+
+// Returns the name of the rule that this edit breaks, or "" if it's allowed.
+fn broken_by(user_id: Str, role: Role = :officer, make_edit: fn(edit State)) -> Text {
+  before = sample()
+  var after = copy before, tx = saved_state.fake_tx(user_id, now, role.rank)
+  make_edit(edit after)
+  saved_state.run_rules(before, after, edit tx)
+  if tx.broken_rule is some(rule) { "{rule.text()}" } else { "" }
+}
+
+fn add_move(edit office: State, file_id: Str, by: Str, act: Act, at: Moment = now) {
+  _ = office.files.update(file_id, file => { file.journey = file.journey.then(act, by, at, 0) })
+}
+
+fn broken_by_move(user_id: Str, role: Role, file_id: Str, act: Act) -> Text {
+  broken_by(user_id, role, office => add_move(edit office, file_id, user_id, act))
+}
 
 test "only a director changes who works here" {
-  expect not is_allowed(each("ann", "bo"), :clerk, current => current.people.put("ann", named("A")))
-  expect not is_allowed("bo", :clerk, current => current.people.put("cy", named("Cy")))
-  expect is_allowed("bo", :director, current => current.people.put("ann", named("A")))
+  rule = "only a director changes who works here"
+  expect broken_by(each("ann", "bo"), :clerk, office => office.people.put("ann", named("A")))
+    == rule
+  expect broken_by("bo", :clerk, office => office.people.put("di", named("Di"))) == rule
+  expect broken_by("bo", :director, office => office.people.put("ann", named("A"))) == ""
 }
 
 test "nobody's name is removed" {
-  expect not is_allowed("bo", :director, current => current.people.remove("ann"))
+  expect broken_by("bo", :director, office => office.people.remove("ann"))
+    == "nobody's name is removed"
 }
 
 test "only a registry clerk opens a file" {
-  cover = Cover { number: "1", subject: "Lake View", applicant: "", kind: :layout }
-  file = File { cover, journey: journey.begin("bo", Moment.epoch(), 0) }
-  expect is_allowed("bo", :clerk, current => current.files.put("1", file))
-  expect not is_allowed("bo", each(:officer, :director), current => current.files.put("1", file))
+  (rule, file) = ("only a registry clerk opens a file", file_after([]))
+  expect broken_by("clerk", :clerk, office => office.files.put("new", file)) == ""
+  expect broken_by("clerk", each(:officer, :director), office => office.files.put("new", file))
+    == rule
+  expect broken_by_move("clerk", :clerk, "held", :opened) == rule
+}
+
+test "a file's history is only added to" {
+  rule = "a file's history is only added to"
+  expect broken_by("clerk", :clerk, office => office.files.remove("held")) == rule
+  expect broken_by("clerk", :clerk, office => office.files.put("held", file_after([]))) == rule
+
+  rewritten = file_after([("clerk", to("bo")), ("bo", :received)])
+  expect broken_by("clerk", :clerk, office => office.files.put(each("held", "new"), rewritten))
+    == rule
+}
+
+test "a move has its maker's name and its own time" {
+  rule = "a move has its maker's name and its own time"
+  expect broken_by("bo", office => add_move(edit office, "sent", "cy", :received)) == rule
+  expect broken_by("bo", office => add_move(edit office, "sent", "bo", :received, now - 24h))
+    == rule
+}
+
+test "only its holder sends a file" {
+  rule = "only its holder sends a file"
+  expect broken_by_move("ann", :officer, "held", to("cy")) == ""
+  expect broken_by_move("bo", each(Role.all), "held", to("cy")) == rule
+  expect broken_by_move(each("ann", "bo"), :officer, "sent", to("cy")) == rule
+}
+
+test "a file is sent to someone else who works here" {
+  expect broken_by_move("ann", :officer, "held", to(each("ann", "gone", "nobody")))
+    == "a file is sent to someone else who works here"
+}
+
+test "only its recipient receives a file" {
+  rule = "only its recipient receives a file"
+  expect broken_by_move("bo", :officer, "sent", :received) == ""
+  expect broken_by_move(each("ann", "cy"), each(Role.all), each("held", "sent"), :received) == rule
 }

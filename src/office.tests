@@ -1,0 +1,47 @@
+// The people whom the scenes share, and short ways for them to move a file.
+import calls { Seen }
+import server/scenarios { TestClient, day, move_clock }
+import ../share/roles
+import ./account { signed_in }
+import ./files
+import ./moves
+import ./moves { Sighting }
+import ./people { id_of, invited }
+
+pub data Colleague { client: TestClient, id: Text }
+
+pub fn hire(name: Str, role: roles.Role = :officer) -> Colleague {
+  (client, id) = invited(name, role)
+  Colleague { client, id }
+}
+
+pub fn director() -> Colleague {
+  client = signed_in("admin")
+  Colleague { id: id_of(client, "admin"), client }
+}
+
+// Meena is the registry clerk, and Asha and Ravi are officers.
+pub fn meena_asha_and_ravi() -> (Colleague, Colleague, Colleague) {
+  (hire("Meena", :clerk), hire("Asha"), hire("Ravi"))
+}
+
+// Returns the file's id.
+pub fn Colleague.open(self, subject: Str) -> Text {
+  @client.send(Server.files.open(subject, "", :layout, none))
+}
+
+pub fn Colleague.look_at(self, file: Str) -> Seen<Sighting> {
+  Seen.of(@client.send(Server.files.one(file)).sighting)
+}
+
+pub fn Colleague.send(self, file: Str, to: Colleague) {
+  @client.send(Server.moves.send(@look_at(file), to.id, :comments))
+}
+
+pub fn Colleague.receive(self, file: Str) { @client.send(Server.moves.receive(@look_at(file))) }
+
+// Sends a file, which is received at once.
+pub fn Colleague.hand(self, file: Str, to: Colleague) {
+  @send(file, to)
+  to.receive(file)
+}

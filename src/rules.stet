@@ -1,0 +1,45 @@
+// The rules about files, which `State.rules` applies to every change. Each is given one file as it
+// was, which is none if it's new, and as it is now. They don't use access.stet, so that a mistake
+// there can't be repeated here.
+import server/saved_state { Tx }
+import ../share/roles { Role }
+import ./journey { Act, Move, Place }
+import ./state { File, State }
+
+pub fn only_adds_history(was: File?, now: File?) -> Bool {
+  moves = (now else return false).journey.moves
+  earlier = (was else return moves.size == 1).journey.moves
+  moves == earlier or moves[..moves.size - 1] == earlier
+}
+
+pub fn is_signed_and_dated(was: File?, now: File?, tx: Tx) -> Bool {
+  move = added_move(was, now) else return true
+  move.by == tx.user_id and move.at == tx.now
+}
+
+pub fn is_opened_by_clerk(was: File?, now: File?, tx: Tx) -> Bool {
+  is_opening = added_move(was, now)?.act == :opened
+  if was is none { is_opening and tx.role == Role.clerk.rank } else { not is_opening }
+}
+
+pub fn is_sent_by_holder(was: File?, now: File?, tx: Tx) -> Bool {
+  if added_move(was, now)?.act is not some(:sent(_, _)) { return true }
+  place_of(was) is some(:on_desk(holder)) and holder == tx.user_id
+}
+
+pub fn is_sent_to_colleague(was: File?, now: File?, tx: Tx, db: State) -> Bool {
+  some(:sent(to, _)) = added_move(was, now)?.act else return true
+  to != tx.user_id and db.people.get(to)?.has_left == false
+}
+
+pub fn is_received_by_recipient(was: File?, now: File?, tx: Tx) -> Bool {
+  if added_move(was, now)?.act != :received { return true }
+  place_of(was) is some(:in_transit(_, recipient)) and recipient == tx.user_id
+}
+
+fn added_move(was: File?, now: File?) -> Move? {
+  journey = (try now).journey
+  if was?.journey.moves.size == journey.moves.size { none } else { journey.latest() }
+}
+
+fn place_of(file: File?) -> Place? { (try file).journey.place() }
