@@ -36,14 +36,31 @@ pub fn file(db: State, _: Caller, id: Str) -> File {
 pub table Step | rule: Str {
   send         | "Only the person who holds a file can send it."
   receive      | "Only the person whom a file was sent to can receive it."
+  take_back    | "Only its sender can take a file back, and only before it's received."
+  close        | "Only a registry clerk can close a file, from their own desk."
+  reopen       | "Only a registry clerk can reopen a file, once it's closed."
+  recover      | "Only a registry clerk can recover a file, and only from someone who has left."
 }
 
 // The page offers just the steps that this allows.
-pub fn Caller.may(self, step: Step, place: Place) -> Bool {
+pub fn Caller.may(self, db: State, step: Step, place: Place) -> Bool {
   match (step, place) {
     (:send, :on_desk(holder)) => holder == @id
     (:receive, :in_transit(_, recipient)) => recipient == @id
+    (:take_back, :in_transit(sender, _)) => sender == @id
+    (:close, :on_desk(holder)) => @has(:keep_register) and holder == @id
+    (:reopen, :closed) => @has(:keep_register)
+    (:recover, _) => @has(:keep_register) and is_stranded(db, place)
     else => false
+  }
+}
+
+// Whether everyone who could move a file from this place has left.
+pub fn is_stranded(db: State, place: Place) -> Bool {
+  match place {
+    :on_desk(holder) => db.has_left(holder)
+    :in_transit(sender, recipient) => db.has_left(sender) and db.has_left(recipient)
+    :closed => false
   }
 }
 
@@ -51,7 +68,7 @@ pub fn Caller.may(self, step: Step, place: Place) -> Bool {
 pub fn file_to_move(db: State, caller: Caller, id: Str, step: Step) -> File {
   found = file(db, caller, id)
   place = found.journey.place()
-  if not caller.may(step, place) {
+  if not caller.may(db, step, place) {
     fail calls.forbidden("{step.rule} This one is {describe(db, caller, place)}.")
   }
 
@@ -64,5 +81,6 @@ fn describe(db: State, caller: Caller, place: Place) -> Text {
     :on_desk(holder) => "with {officers.find(db, holder).name}"
     :in_transit(_, recipient) if recipient == caller.id => "on its way to you"
     :in_transit(_, recipient) => "on its way to {officers.find(db, recipient).name}"
+    :closed => "closed"
   }
 }

@@ -18,6 +18,9 @@ test "each route keeps users apart" with scenarios {
     :shared("/_calls/files/one"),
     :shared_input("/_calls/moves/send", "to"),
 
+    // Any clerk may reopen or recover a file, whoever opened it.
+    :shared("/_calls/moves/reopen /_calls/moves/recover"),
+
     // A refusal says who has the file, which is in the register too.
     :shared_reply("/_calls/moves/*"),
   ])
@@ -39,19 +42,23 @@ test "only a director can tell what someone's email address is" with scenarios {
   })
 }
 
+const only_for_clerks = """
+  /_calls/files/open /_calls/moves/close /_calls/moves/reopen /_calls/moves/recover
+  """
+
 // This is called for each of two users, on one server. If the test can't make an export work, it
 // prints a line to add here, and a release waits for that.
 fn set_up_users(name: Str) -> Customer {
   (officer, clerk, boss) = (hire(name), hire("clerk-{name}", :clerk), director())
   (signed_out, leaver) = (hire("old-{name}"), hire("left-{name}", :clerk))
   expect signed_out.client.post("/_calls/sign_out", "").status() == 204
-  invite_two_and_withdraw_one(boss.client, name)
   move_some_files(clerk, officer, name)
+  invite_two_and_withdraw_one(boss.client, name)
   Customer {
     people: [copy clerk.client, copy officer.client],
     staff: [copy boss.client],  // They may see every user's data.
     staff_only: ["/_calls/people/*"],
-    refused: [(signed_out.client, "/_calls/account/me"), (officer.client, "/_calls/files/open")],
+    refused: [(signed_out.client, "/_calls/account/me"), (officer.client, only_for_clerks)],
     leavers: [(leaver.client, boss.client.new_call(Server.people.set_left(leaver.id, true)))],
   }
 }
@@ -69,4 +76,17 @@ fn move_some_files(clerk: Colleague, officer: Colleague, name: Str) {
   clerk.hand(clerk.open("{name} held"), officer)
   clerk.send(clerk.open("{name} sent"), officer)
   _ = clerk.open("{name} new")
+
+  closed = clerk.open("{name} closed")
+  clerk.send(closed, officer)
+  clerk.take_back(closed)
+  clerk.close(closed)
+  clerk.reopen(closed)
+  clerk.close(closed)
+
+  (recovered, stranded) = (clerk.open("{name} recovered"), clerk.open("{name} stranded"))
+  retiree = hire("retired-{name}")
+  for file in [copy recovered, stranded] { clerk.hand(file, retiree) }
+  retiree.leave()
+  clerk.recover(recovered)
 }

@@ -6,7 +6,14 @@ import ../share/purpose { Purpose }
 // A date in the office's time zone, as a count of days.
 pub type Day = time.DayNumber
 
-pub type Act = opened | sent(to: Text, purpose: Purpose) | received
+pub type Act =
+  | opened
+  | sent(to: Text, purpose: Purpose)
+  | received
+  | taken_back  // by its sender, before it was received
+  | recovered   // by a clerk, from someone who has left
+  | closed
+  | reopened
 
 // `by` is the id of the person who recorded it. `day` is saved beside `at`, so that changing the
 // server's time zone doesn't change the past.
@@ -18,7 +25,7 @@ fn is_in_order(moves: [Move]) -> Bool {
   every i in 1..moves.size { moves[i - 1].day <= moves[i].day }
 }
 
-pub type Place = on_desk(holder: Text) | in_transit(sender: Text, recipient: Text)
+pub type Place = on_desk(holder: Text) | in_transit(sender: Text, recipient: Text) | closed
 
 pub fn begin(by: Str, at: Moment, day: Day) -> Journey {
   Journey { moves: [Move { act: :opened, by, at, day }] }
@@ -29,8 +36,9 @@ pub fn Journey.latest(self) -> read Move { @moves[@moves.size - 1] }
 pub fn Journey.place(self) -> Place {
   move = @latest()
   match move.act {
-    :opened | :received => :on_desk(move.by)
+    :opened | :received | :taken_back | :recovered | :reopened => :on_desk(move.by)
     :sent(to, _) => :in_transit(move.by, to)
+    :closed => :closed
   }
 }
 

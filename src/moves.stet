@@ -33,6 +33,22 @@ export mutation receive(edit db: State, edit tx: Tx, zone: ServerZone, seen: See
   record(edit db, tx, zone, seen.value.file_id, file_as_seen(db, tx, seen, :receive), :received)
 }
 
+export mutation take_back(edit db: State, edit tx: Tx, zone: ServerZone, seen: Seen<Sighting>) {
+  record(edit db, tx, zone, seen.value.file_id, file_as_seen(db, tx, seen, :take_back), :taken_back)
+}
+
+export mutation close(edit db: State, edit tx: Tx, zone: ServerZone, seen: Seen<Sighting>) {
+  record(edit db, tx, zone, seen.value.file_id, file_as_seen(db, tx, seen, :close), :closed)
+}
+
+export mutation reopen(edit db: State, edit tx: Tx, zone: ServerZone, seen: Seen<Sighting>) {
+  record(edit db, tx, zone, seen.value.file_id, file_as_seen(db, tx, seen, :reopen), :reopened)
+}
+
+export mutation recover(edit db: State, edit tx: Tx, zone: ServerZone, seen: Seen<Sighting>) {
+  record(edit db, tx, zone, seen.value.file_id, file_as_seen(db, tx, seen, :recover), :recovered)
+}
+
 fn file_as_seen(db: State, tx: Tx, seen: Seen<Sighting>, step: Step) -> File {
   id = seen.value.file_id
   file = access.file_to_move(db, access.writer(tx), id, step)

@@ -6,6 +6,7 @@ import ./account { signed_in }
 import ./files
 import ./moves
 import ./moves { Sighting }
+import ./people
 import ./people { id_of, invited }
 
 pub data Colleague { client: TestClient, id: Text }
@@ -39,6 +40,12 @@ pub fn Colleague.send(self, file: Str, to: Colleague) {
 }
 
 pub fn Colleague.receive(self, file: Str) { @client.send(Server.moves.receive(@look_at(file))) }
+pub fn Colleague.take_back(self, file: Str) { @client.send(Server.moves.take_back(@look_at(file))) }
+pub fn Colleague.close(self, file: Str) { @client.send(Server.moves.close(@look_at(file))) }
+pub fn Colleague.reopen(self, file: Str) { @client.send(Server.moves.reopen(@look_at(file))) }
+pub fn Colleague.recover(self, file: Str) { @client.send(Server.moves.recover(@look_at(file))) }
+
+pub fn Colleague.leave(self) { director().client.send(Server.people.set_left(@id, true)) }
 
 // Sends a file, which is received at once.
 pub fn Colleague.hand(self, file: Str, to: Colleague) {

@@ -19,7 +19,7 @@ pub fn is_signed_and_dated(was: File?, now: File?, tx: Tx) -> Bool {
 
 pub fn is_opened_by_clerk(was: File?, now: File?, tx: Tx) -> Bool {
   is_opening = added_move(was, now)?.act == :opened
-  if was is none { is_opening and tx.role == Role.clerk.rank } else { not is_opening }
+  if was is none { is_opening and is_clerk(tx) } else { not is_opening }
 }
 
 pub fn is_sent_by_holder(was: File?, now: File?, tx: Tx) -> Bool {
@@ -36,6 +36,32 @@ pub fn is_received_by_recipient(was: File?, now: File?, tx: Tx) -> Bool {
   if added_move(was, now)?.act != :received { return true }
   place_of(was) is some(:in_transit(_, recipient)) and recipient == tx.user_id
 }
+
+pub fn is_taken_back_by_sender(was: File?, now: File?, tx: Tx) -> Bool {
+  if added_move(was, now)?.act != :taken_back { return true }
+  place_of(was) is some(:in_transit(sender, _)) and sender == tx.user_id
+}
+
+pub fn is_closed_by_clerk(was: File?, now: File?, tx: Tx) -> Bool {
+  if added_move(was, now)?.act != :closed { return true }
+  is_clerk(tx) and place_of(was) is some(:on_desk(holder)) and holder == tx.user_id
+}
+
+pub fn is_reopened_by_clerk(was: File?, now: File?, tx: Tx) -> Bool {
+  if added_move(was, now)?.act != :reopened { return true }
+  is_clerk(tx) and place_of(was) is some(:closed)
+}
+
+pub fn is_recovered_from_leavers(was: File?, now: File?, tx: Tx, db: State) -> Bool {
+  if added_move(was, now)?.act != :recovered { return true }
+  is_clerk(tx) and match place_of(was) {
+    some(:on_desk(holder)) => db.has_left(holder)
+    some(:in_transit(sender, recipient)) => db.has_left(sender) and db.has_left(recipient)
+    else => false
+  }
+}
+
+fn is_clerk(tx: Tx) -> Bool { tx.role == Role.clerk.rank }
 
 fn added_move(was: File?, now: File?) -> Move? {
   journey = (try now).journey

@@ -28,6 +28,8 @@ pub type State {
   pub files: store.Table<Text, File, store.InMemory, FileIndexes> = store.Table(),  // by id
 }
 
+pub fn State.has_left(self, id: Str) -> Bool { @people.get(id)?.has_left == true }
+
 // Returns the file's id too. Capitals, and spaces at either end, make no difference.
 pub fn State.find_by_number(self, number: Str) -> (Text, File)? {
   @files.find(it => it.number, unicode.name_key(number))
@@ -110,5 +112,32 @@ pub State is saved_state.Stored {
       ),
     )
     proved require kept_receiving
+
+    kept_taking_back = tx.keeps_rule(
+      "only its sender takes a file back, before it's received",
+      files.all_changes(before.files, (_, was, now) => rules.is_taken_back_by_sender(was, now, tx)),
+    )
+    proved require kept_taking_back
+
+    kept_closing = tx.keeps_rule(
+      "only a registry clerk closes a file, from their own desk",
+      files.all_changes(before.files, (_, was, now) => rules.is_closed_by_clerk(was, now, tx)),
+    )
+    proved require kept_closing
+
+    kept_reopening = tx.keeps_rule(
+      "only a registry clerk reopens a closed file",
+      files.all_changes(before.files, (_, was, now) => rules.is_reopened_by_clerk(was, now, tx)),
+    )
+    proved require kept_reopening
+
+    kept_recovering = tx.keeps_rule(
+      "only a registry clerk recovers a file, from those who have left",
+      files.all_changes(
+        before.files,
+        (_, was, now) => rules.is_recovered_from_leavers(was, now, tx, before),
+      ),
+    )
+    proved require kept_recovering
   }
 }

@@ -16,22 +16,24 @@ fn file_after(moves: [(Str, Act)]) -> File {
   file
 }
 
-// The file "held" is on Ann's desk, and "sent" is on its way from Ann to Bo.
+// The file "held" is on Ann's desk, and "sent" is on its way from Ann to Bo. "stranded" is on the
+// desk of someone who has left, and "half" is on its way from them to Bo.
 fn sample() -> State {
   var office = State {}
   for id in ["clerk", "ann", "bo", "cy"] { office.people.insert(id, named(id)) }
   office.people.insert("gone", named("gone", has_left: true))
-  office.files.insert("held", numbered("held", file_after([
-    ("clerk", to("ann")), ("ann", :received),
-  ])))
-  office.files.insert("sent", numbered("sent", file_after([
-    ("clerk", to("ann")), ("ann", :received), ("ann", to("bo")),
-  ])))
+  add_file(edit office, "held", [("clerk", to("ann")), ("ann", :received)])
+  add_file(edit office, "sent", [("clerk", to("ann")), ("ann", :received), ("ann", to("bo"))])
+  add_file(edit office, "stranded", [("clerk", to("gone")), ("gone", :received)])
+  add_file(edit office, "half", [("clerk", to("gone")), ("gone", :received), ("gone", to("bo"))])
+  add_file(edit office, "closed", [("clerk", :closed)])
   office
 }
 
-fn numbered(number: Str, file: File) -> File {
-  File { ..file, cover: Cover { ..file.cover, number } }
+fn add_file(edit office: State, id: Str, moves: [(Str, Act)]) {
+  var file = file_after(moves)
+  file.cover.number = id
+  office.files.insert(id, file)
 }
 
 fn to(recipient: Str) -> Act { :sent(recipient, :comments) }
@@ -107,4 +109,32 @@ test "only its recipient receives a file" {
   rule = "only its recipient receives a file"
   expect broken_by_move("bo", :officer, "sent", :received) == ""
   expect broken_by_move(each("ann", "cy"), each(Role.all), each("held", "sent"), :received) == rule
+}
+
+test "only its sender takes a file back, before it's received" {
+  rule = "only its sender takes a file back, before it's received"
+  expect broken_by_move("ann", :officer, "sent", :taken_back) == ""
+  expect broken_by_move(each("bo", "clerk"), each(Role.all), each("held", "sent"), :taken_back)
+    == rule
+}
+
+test "only a registry clerk closes a file, from their own desk" {
+  rule = "only a registry clerk closes a file, from their own desk"
+  expect broken_by_move("ann", :clerk, "held", :closed) == ""
+  expect broken_by_move("ann", each(:officer, :director), "held", :closed) == rule
+  expect broken_by_move("clerk", :clerk, each("held", "sent", "closed"), :closed) == rule
+}
+
+test "only a registry clerk reopens a closed file" {
+  rule = "only a registry clerk reopens a closed file"
+  expect broken_by_move("cy", :clerk, "closed", :reopened) == ""
+  expect broken_by_move("cy", each(:officer, :director), "closed", :reopened) == rule
+  expect broken_by_move("cy", :clerk, each("held", "sent"), :reopened) == rule
+}
+
+test "only a registry clerk recovers a file, from those who have left" {
+  rule = "only a registry clerk recovers a file, from those who have left"
+  expect broken_by_move("cy", :clerk, "stranded", :recovered) == ""
+  expect broken_by_move("cy", each(:officer, :director), "stranded", :recovered) == rule
+  expect broken_by_move("cy", :clerk, each("held", "sent", "half", "closed"), :recovered) == rule
 }
