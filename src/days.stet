@@ -1,0 +1,163 @@
+// Counting a file's days. A day is a midnight, and goes to wherever the file spent that night.
+import ./journey { Act, Day, Journey, Move }
+
+pub type Spot = desk(officer: Text) | transit
+
+// The days from one move to the next, or to today.
+pub data Leg { spot: Spot, start: Day, end: Day }
+
+pub fn Leg.days(self) -> Int { @end - @start }
+
+// `desks` has each officer's days, in the order that the file first reached them.
+pub data Tally { desks: Map<Text, Int> = Map(), transit: Int = 0 }
+
+pub fn Tally.days_with(self, officer: Str) -> Int { @desks.get(officer) else 0 }
+
+pub fn age(journey: Journey, today: Day) -> Int {
+  claim result >= 0
+  claim if journey.place() != :closed and today >= journey.latest().day {
+    result == today - journey.moves[0].day
+  }
+
+  last_day(journey, today) - journey.moves[0].day
+}
+
+// A closed file doesn't age.
+fn last_day(journey: Journey, today: Day) -> Day {
+  latest = journey.latest()
+  if latest.act is :closed { latest.day } else { max(today, latest.day) }
+}
+
+// The leg that begins with the move at `index`. Nobody can stop their own clock: a sending that's
+// taken back, or a closing that's undone, leaves the days in between on the desk that it was made
+// from.
+fn leg_after(journey: Journey, index: Int, today: Day) -> Leg {
+  move = journey.moves[index]
+  next = journey.moves.get(index + 1)
+  is_away = move.act is :sent(_, _) and next?.act != :taken_back
+  Leg {
+    spot: if is_away { :transit } else { :desk(move.by) },
+    start: move.day,
+    end: next?.day else last_day(journey, today),
+  }
+}
+
+pub fn tally(journey: Journey, today: Day) -> Tally {
+  // The days at desks and in transit add up to the file's age.
+  claim result.desks.values().sum() + result.transit == age(journey, today)
+
+  // An officer has the days of all of the file's visits to them, and no others.
+  claim every officer: Text {
+    result.days_with(officer) == days_at(:desk(officer), journey, today)
+  }
+
+  claim result.transit == days_at(:transit, journey, today)
+
+  var total = Tally {}
+  for index in 0..journey.moves.size {
+    invariant total.desks.values().sum() + total.transit
+      == (journey.moves.get(index)?.day else last_day(journey, today)) - journey.moves[0].day
+    invariant every officer: Text {
+      total.days_with(officer) == days_in_first(index, :desk(officer), journey, today)
+    }
+
+    invariant total.transit == days_in_first(index, :transit, journey, today)
+
+    leg = leg_after(journey, index, today)
+    match leg.spot {
+      :desk(officer) => total.desks[officer] = total.days_with(officer) + leg.days()
+      :transit => total.transit += leg.days()
+    }
+  }
+
+  total
+}
+
+// Joins the legs that follow each other in one spot. Each that's at a desk is then one visit.
+pub fn stays(journey: Journey, today: Day) -> List<Leg> {
+  var joined = List<Leg>()
+  for index in 0..journey.moves.size {
+    leg = leg_after(journey, index, today)
+    if joined.last()?.spot == leg.spot {
+      joined[joined.size - 1].end = leg.end
+    } else {
+      joined.push(leg)
+    }
+  }
+
+  joined
+}
+
+// The days of each of a file's visits to an officer, earliest first.
+pub fn visits(all_stays: [Leg], officer: Str) -> List<Int> {
+  all_stays.filter(stay => stay.spot == :desk(officer)).map(stay => stay.days())
+}
+
+// ## For proofs
+
+spec fn days_at(spot: Spot, journey: Journey, today: Day) -> Int {
+  days_in_first(journey.moves.size, spot, journey, today)
+}
+
+// The days at a spot in the first `count` legs.
+spec fn days_in_first(count: Int, spot: Spot, journey: Journey, today: Day) -> Int {
+  claim result >= 0
+
+  if count <= 0 or count > journey.moves.size { return 0 }
+  leg = leg_after(journey, count - 1, today)
+  days_in_first(count - 1, spot, journey, today) + if leg.spot == spot { leg.days() } else { 0 }
+}
+
+// Later moves and later dates leave all but the last leg as they were.
+proof fn past_is_settled(
+  count: Int,
+  spot: Spot,
+  was: Journey,
+  then: Day,
+  now: Journey,
+  today: Day,
+) {
+  require 0 <= count < was.moves.size <= now.moves.size
+  require every i in 0..was.moves.size { now.moves[i] == was.moves[i] }
+  claim days_in_first(count, spot, now, today) == days_in_first(count, spot, was, then)
+
+  if count > 0 { past_is_settled(count - 1, spot, was, then, now, today) }
+}
+
+// No move lowers anyone's days with a file, whoever makes it.
+pub proof fn no_move_resets_a_clock(
+  journey: Journey,
+  officer: Text,
+  act: Act,
+  by: Text,
+  at: Moment,
+  today: Day,
+) {
+  claim days_at(:desk(officer), journey.then(act, by, at, today), today)
+    >= days_at(:desk(officer), journey, today)
+
+  past_is_settled(
+    journey.moves.size - 1,
+    :desk(officer),
+    journey,
+    today,
+    journey.then(act, by, at, today),
+    today,
+  )
+}
+
+// Each night adds a day for the officer who holds the file, and leaves everyone else's as they
+// were.
+pub proof fn each_night_counts_for_the_holder(
+  journey: Journey,
+  officer: Text,
+  today: Day,
+  tomorrow: Day,
+) {
+  require journey.latest().day <= today and tomorrow == today + 1
+  claim days_at(:desk(officer), journey, tomorrow)
+    == days_at(:desk(officer), journey, today)
+      + if journey.place() == :on_desk(officer) { 1 } else { 0 }
+
+  past_is_settled(journey.moves.size - 1, :desk(officer), journey, today, journey, tomorrow)
+}
