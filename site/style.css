@@ -6,11 +6,25 @@
 :root {
   --radius: 6px;
   --font-heading: "Iowan Old Style", Charter, Georgia, "Noto Serif", serif;
+  --this-visit: light-dark(#27497c, #8fb2ea);
+  --earlier-visit: light-dark(#93aacc, #4a6694);
+  --in-transit: light-dark(#c9a45c, #a3823f);
 }
 
 /* A name with a smaller line under it. */
 .two-lines { display: grid; min-width: 0; text-align: start; line-height: 1.3 }
 .two-lines small { color: var(--muted-foreground); font-weight: 400 }
+
+.file-number { font-variant-numeric: tabular-nums; font-weight: 600; letter-spacing: 0.02em; white-space: nowrap }
+
+/* Short facts on one line, with dots between them. */
+.facts { display: flex; flex-wrap: wrap; gap: 0 0.5em; margin: 0; color: var(--muted-foreground) }
+.facts > :not(:last-child)::after { content: "·"; margin-inline-start: 0.5em; font-weight: 400 }
+
+.whereabouts { display: flex; flex-wrap: wrap; align-items: center; gap: 1rem; border-inline-start: 4px solid var(--this-visit) }
+.whereabouts > svg { font-size: 1.5rem; color: var(--primary-text) }
+.whereabouts > p { flex: 1 1 12rem; margin: 0 }
+.whereabouts strong { font-size: 1.15rem }
 
 .short-form { max-width: 38rem }
 .user-menu { height: auto; max-width: 100%; padding: 0.35rem; white-space: normal }

@@ -8,13 +8,6 @@ import ./moves
 import ./moves { Sighting }
 import ./state { File, State }
 
-pub data FileView { cover: Cover, sighting: Sighting }
-
-export query one(user: User, db: State, id: Text) -> FileView {
-  file = access.file(db, access.reader(user), id)
-  FileView { cover: file.cover, sighting: moves.sighting(id, file) }
-}
-
 // Returns the new file's id. If no number is written on it yet, it gets the year's next one.
 export mutation open(
   edit db: State,

@@ -5,6 +5,7 @@ import server/backend { ServerZone, Tx }
 import ../share/purpose { Purpose }
 import ./access
 import ./access { Step }
+import ./calendar
 import ./journey { Act }
 import ./state { File, State }
 
@@ -72,6 +73,6 @@ fn check_recipient(db: State, tx: Tx, to: Str) {
 }
 
 fn record(edit db: State, tx: Tx, zone: ServerZone, id: Str, file: File, act: Act) {
-  today = zone.to_local(tx.now).date.day_number()
+  today = calendar.day(zone, tx.now)
   db.files.put(id, File { ..file, journey: file.journey.then(act, tx.user_id, tx.now, today) })
 }

@@ -3,6 +3,7 @@ import calls { Seen }
 import server/scenarios { TestClient, day, move_clock }
 import ../share/roles
 import ./account { signed_in }
+import ./dossier
 import ./files
 import ./moves
 import ./moves { Sighting }
@@ -32,7 +33,7 @@ pub fn Colleague.open(self, subject: Str) -> Text {
 }
 
 pub fn Colleague.look_at(self, file: Str) -> Seen<Sighting> {
-  Seen.of(@client.send(Server.files.one(file)).sighting)
+  Seen.of(@client.send(Server.dossier.get(file)).summary.sighting)
 }
 
 pub fn Colleague.send(self, file: Str, to: Colleague) {

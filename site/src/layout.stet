@@ -5,6 +5,7 @@ import router
 import widgets/dialog
 import widgets/menus
 import widgets/toasts
+import widgets/tooltips
 import ../../src/account
 import ../../src/officers { Officer }
 import ./sign_in { SignInAgain }
@@ -18,6 +19,7 @@ pub view Layout(children: view()) {
   <div class.signed-out={Server.session_ended}>children()</div>
   <dialog.ConfirmDialog/>
   <toasts.ToastList/>
+  <tooltips.Tooltips/>
 
   // The last title wins, and the screen's may be private.
   if Server.session_ended { <title>"Sign in again"</title> }
@@ -31,6 +33,14 @@ pub view Shell(children: view()) in Layout {
   live me = await Server.account.me()
 
   task live { await Server.follow_changes() }
+
+  // Days go up at midnight, when nothing is saved, so a screen that's left open has to ask.
+  task count_new_days {
+    loop {
+      await sleep(5m)
+      Server.refresh()
+    }
+  }
 
   <div class="shell side">
     <header>

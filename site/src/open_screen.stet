@@ -1,4 +1,5 @@
 // The form with which a registry clerk opens a file.
+import router
 import ../../share/cover { Kind }
 import ../../src/files
 import ./layout { Field, Shell }
@@ -9,8 +10,9 @@ view OpenScreen() at "/" in Shell {
   <form
     class="card short-form"
     on.submit={
-      _ = await Server.files.open(form)
+      id = await Server.files.open(form)
       form.reset()
+      router.push("/files/{id}")
     }
   >
     <Field label="Subject" name="subject" required autocomplete="off"/>

@@ -1,0 +1,64 @@
+// One file: where it is, its days on each desk, and its history.
+import icons { Icon }
+import locale
+import ../../src/dossier
+import ../../src/summary { Summary }
+import ./file_history { History }
+import ./lanes { Lanes }
+import ./layout { Shell }
+import ./wording
+
+view FileScreen(id: Text) at "/files/{id}" in Shell {
+  live file = await Server.dossier.get(id)
+  live cover = @file.summary.cover
+
+  <title>"{@cover.number}: {@cover.subject}"</title>
+  <header>
+    <hgroup>
+      <h1>{@cover.subject}</h1>
+      <p class="facts">
+        <span class="file-number">{@cover.number}</span>
+        <span>{@cover.kind.label}</span>
+        if not @cover.applicant.is_blank() { <span>{@cover.applicant}</span> }
+        <span>"Opened {locale.date(@file.opened)}"</span>
+      </p>
+    </hgroup>
+  </header>
+  <WhereItIs file={@file.summary}/>
+  <section>
+    <h2>"Days on each desk"</h2>
+    <Lanes file={@file}/>
+  </section>
+  <section>
+    <h2>"History"</h2>
+    <History entries={@file.history}/>
+  </section>
+}
+
+view WhereItIs(file: Summary) {
+  <div class="card whereabouts">
+    match file.whereabouts {
+      :on_desk(holder) => {
+        <Icon name={icons.map_pin}/>
+        <p class="two-lines">
+          <strong>"With {wording.name(holder)}"</strong>
+          <small>"Last moved {wording.ago(file.days_since)}"</small>
+        </p>
+      }
+      :in_transit(sender, recipient) => {
+        <Icon name={icons.footprints}/>
+        <p class="two-lines">
+          <strong>"On its way to {wording.name(recipient)}"</strong>
+          <small>"Sent by {wording.name(sender)} {wording.ago(file.days_since)}"</small>
+        </p>
+      }
+      :closed => {
+        <Icon name={icons.archive}/>
+        <p class="two-lines">
+          <strong>"Closed"</strong>
+          <small>"On {locale.date(file.since)}, after {wording.days(file.age)}"</small>
+        </p>
+      }
+    }
+  </div>
+}

@@ -1,0 +1,71 @@
+// A file's life drawn from left to right, with a lane for each desk and one for transit. Each lane
+// ends in its total, and the totals end in the file's age, as in a ledger.
+import locale
+import ../../src/dossier { Dossier, Lane }
+import ./wording
+
+pub view Lanes(file: Dossier) {
+  live age = file.summary.age
+  live is_closed = file.summary.whereabouts is :closed
+
+  <div class="lanes">
+    <ul>
+      for desk in file.desks key desk.officer.id {
+        <LaneRow
+          title={wording.name(desk.officer)}
+          detail={desk.officer.post}
+          lane={desk.lane}
+          age={@age}
+        />
+      }
+      <LaneRow
+        title="In transit"
+        detail="Sent, and not yet received"
+        lane={file.transit}
+        age={@age}
+        class="transit"
+      />
+    </ul>
+    <p class="lane age">
+      <strong>"Age of the file"</strong>
+      <span class="axis">
+        <span>{locale.date(file.opened)}</span>
+        <span>
+          if @is_closed { "{locale.date(file.summary.since)}" } else { "Today" }
+        </span>
+      </span>
+      <strong class="total">{wording.days(@age)}</strong>
+    </p>
+  </div>
+}
+
+view LaneRow(title: Str, detail: Str, lane: Lane, age: Int, ...li) {
+  <li class="lane" ...>
+    <span class="two-lines"><span>{title}</span><small>{detail}</small></span>
+    <span class="track" aria-hidden="true">
+      for i, stay in lane.stays key i {
+        <span
+          class="stay"
+          class.current={stay.is_current}
+          style.left="{percent(stay.start, age)}%"
+          style.width="{percent(stay.days, age)}%"
+          data-tip={wording.days(stay.days)}
+        ></span>
+      }
+    </span>
+    <span class="two-lines total">
+      <strong>{wording.days(lane.days)}</strong>
+      <small>{addition(lane.stays.map(stay => stay.days))}</small>
+    </span>
+  </li>
+}
+
+fn percent(days: Int, age: Int) -> F64 { F64(days) * 100.0 / F64(max(age, 1)) }
+
+fn addition(stays: [Int]) -> Text {
+  match stays.size {
+    0 | 1 => ""
+    2..=5 => stays.map(days => "{days}").join(" + ")
+    else => "over {stays.size} stays"
+  }
+}

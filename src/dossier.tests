@@ -1,0 +1,83 @@
+import test_tabs { css }
+import server/scenarios { day, move_clock, start, kill }
+import ./main { play }
+import ./office { meena_asha_and_ravi }
+
+with scenarios, test_tabs
+
+test "a file's screen adds up each officer's visits, and ends in its age" {
+  play(() => {
+    (meena, asha, ravi) = meena_asha_and_ravi()
+    file = meena.open("Lake View")
+    move_clock(day)
+    meena.send(file, asha)
+    move_clock(day * 2)
+    asha.receive(file)
+    move_clock(day * 5)
+    asha.hand(file, ravi)
+    move_clock(day * 4)
+    ravi.send(file, asha)
+    move_clock(day)
+    asha.receive(file)
+    move_clock(day * 7)
+
+    tab = ravi.client.open_tab("/files/{file}")
+    expect tab.texts(css(".whereabouts strong")) == ["With Asha"]
+    expect tab.is_visible("Last moved 7 days ago") and tab.is_visible("Opened Mar 1, 2027")
+    expect tab.texts(css("li.lane > :first-child > span"))
+      == ["Meena", "Asha", "Ravi", "In transit"]
+    expect tab.texts(css("li.lane strong")) == ["1 day", "12 days", "4 days", "3 days"]
+    expect tab.is_visible("5 + 7") and tab.is_visible("2 + 0 + 1")
+    expect tab.texts(css(".age .total")) == ["20 days"]
+
+    // Asha's visits are days 3 to 8 and 13 to 20, out of 20.
+    expect tab.attribute(css("li.lane:nth-child(2) .stay:not(.current)"), "style")
+      == "left: 15%; width: 25%;"
+    expect tab.attribute(css(".stay.current"), "style") == "left: 65%; width: 35%;"
+  })
+}
+
+test "a file's history has every move, newest first" {
+  play(() => {
+    (meena, asha, ravi) = meena_asha_and_ravi()
+    file = meena.open("Lake View")
+    meena.send(file, ravi)
+    meena.take_back(file)
+    meena.hand(file, asha)
+    move_clock(day * 3)
+    asha.hand(file, meena)
+    meena.close(file)
+    move_clock(day * 10)
+
+    tab = ravi.client.open_tab("/files/{file}")
+    expect tab.is_visible("On Mar 4, 2027, after 3 days") and tab.count(css(".stay.current")) == 0
+    expect tab.texts(css(".event")) == [
+      "Meena closed it",
+      "Meena received it",
+      "Asha sent it to Meena for comments",
+      "Asha received it",
+      "Meena sent it to Asha for comments",
+      "Meena took it back before it was received",
+      "Meena sent it to Ravi for comments",
+      "Meena opened it",
+    ]
+
+    expect tab.texts(css(".history small"))[2..4]
+      == ["Mar 4, 2027, 9:00 AM", "Mar 1, 2027, 9:00 AM"]
+    tab.visit("/files/no-such-id")
+    expect tab.is_visible("There's no such file in the register.")
+  })
+}
+
+test "a day ends at the office's midnight" {
+  play(() => {
+    kill()
+    start(["TZ=IST-5:30"])
+    (meena, _, _) = meena_asha_and_ravi()
+    file = meena.open("Lake View")  // at 14:30 there
+    move_clock(9h + 20m)
+    expect meena.client.send(Server.dossier.get(file)).summary.age == 0
+    move_clock(20m)
+    expect meena.client.send(Server.dossier.get(file)).summary.age == 1
+  })
+}

@@ -1,0 +1,48 @@
+// What every screen shows of a file: its cover, where it is, its age, and what the reader may do.
+import time
+import ../share/cover { Cover }
+import ./access { Caller, Step }
+import ./days
+import ./journey { Day, Place }
+import ./moves
+import ./moves { Sighting }
+import ./officers
+import ./officers { Officer }
+import ./state { File, State }
+
+pub type Whereabouts = on_desk(Officer) | in_transit(sender: Officer, recipient: Officer) | closed
+
+// `since` is the date of its latest move, and `days_since` counts from that.
+pub data Summary {
+  key id: Text,
+  cover: Cover,
+  sighting: Sighting,
+  whereabouts: Whereabouts,
+  since: time.Date,
+  days_since: Int,
+  age: Int,
+  steps: List<Step>,
+}
+
+pub fn of(db: State, caller: Caller, id: Str, file: File, today: Day) -> Summary {
+  (place, since) = (file.journey.place(), file.journey.latest().day)
+  Summary {
+    id,
+    cover: file.cover,
+    sighting: moves.sighting(id, file),
+    whereabouts: whereabouts(db, place),
+    since: time.Date.from_day_number(since),
+    days_since: max(0, today - since),
+    age: days.age(file.journey, today),
+    steps: Step.all.filter(step => caller.may(db, step, place)),
+  }
+}
+
+fn whereabouts(db: State, place: Place) -> Whereabouts {
+  match place {
+    :on_desk(holder) => :on_desk(officers.find(db, holder))
+    :in_transit(sender, recipient) =>
+      :in_transit(officers.find(db, sender), officers.find(db, recipient))
+    :closed => :closed
+  }
+}
