@@ -1,5 +1,6 @@
 // The people whom the scenes share, and short ways for them to move a file.
 import calls { Seen }
+import test_tabs { BrowserTab }
 import server/scenarios { TestClient, day, move_clock }
 import ../share/roles
 import ./account { signed_in }
@@ -52,4 +53,11 @@ pub fn Colleague.leave(self) { director().client.send(Server.people.set_left(@id
 pub fn Colleague.hand(self, file: Str, to: Colleague) {
   @send(file, to)
   to.receive(file)
+}
+
+pub fn send_by_form(tab: BrowserTab, number: Str, to: Str, purpose: Str = "comments") {
+  tab.click("Send {number}")
+  tab.type("To", to)
+  tab.type("Purpose", purpose)
+  tab.click("Send file")
 }

@@ -1,5 +1,7 @@
 // People as their colleagues see them. Everyone who has a desk is an officer here, whatever their
 // role.
+import text_search
+import server/backend { User }
 import ./state { State }
 
 pub data Officer { key id: Text, name: Text, post: Text, has_left: Bool }
@@ -7,4 +9,16 @@ pub data Officer { key id: Text, name: Text, post: Text, has_left: Bool }
 pub fn find(db: State, id: Str) -> Officer {
   person = db.people.get(id) else panic("every account has a person, who is never removed")
   Officer { id, name: person.plate.name, post: person.plate.post, has_left: person.has_left }
+}
+
+// The people to whom the user can send a file, by name.
+export query recipients(user: User, db: State) -> List<Officer> {
+  everyone(db).filter(officer => officer.id != user.id and not officer.has_left)
+}
+
+pub fn everyone(db: State) -> List<Officer> {
+  db.people.all()
+    .keys()
+    .map(id => find(db, id))
+    .sorted_by(officer => text_search.fold(officer.name))
 }

@@ -6,6 +6,7 @@ import ../../src/summary { Summary }
 import ./file_history { History }
 import ./lanes { Lanes }
 import ./layout { Shell }
+import ./steps { StepButtons }
 import ./wording
 
 view FileScreen(id: Text) at "/files/{id}" in Shell {
@@ -60,5 +61,6 @@ view WhereItIs(file: Summary) {
         </p>
       }
     }
+    <StepButtons file={file} is_prominent={true}/>
   </div>
 }
