@@ -21,6 +21,11 @@
 .facts { display: flex; flex-wrap: wrap; gap: 0 0.5em; margin: 0; color: var(--muted-foreground) }
 .facts > :not(:last-child)::after { content: "·"; margin-inline-start: 0.5em; font-weight: 400 }
 
+.subject { color: var(--foreground); font-weight: 600; text-decoration: none; overflow-wrap: anywhere }
+.subject:hover { color: var(--primary-text); text-decoration: underline }
+.steps { flex-wrap: nowrap; justify-content: end }
+.incoming { border-inline-start: 4px solid var(--in-transit) }
+
 .whereabouts { display: flex; flex-wrap: wrap; align-items: center; gap: 1rem; border-inline-start: 4px solid var(--this-visit) }
 .whereabouts > svg { font-size: 1.5rem; color: var(--primary-text) }
 .whereabouts > p { flex: 1 1 12rem; margin: 0 }

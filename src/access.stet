@@ -33,6 +33,15 @@ pub fn file(db: State, _: Caller, id: Str) -> File {
   db.files.get(id) else fail calls.not_found("There's no such file in the register.")
 }
 
+// A tray is for its owner and for directors.
+pub fn tray_files(db: State, caller: Caller, owner: Str) -> List<(Text, File)> {
+  if owner != caller.id { caller.permit(:oversee) }
+  if not db.people.has(owner) { fail calls.not_found("There's no such desk.") }
+  db.files.all_with_key(it => it.tray, owner).map(row => (row.key(), row.value()))
+}
+
+// ## Moves
+
 pub table Step | rule: Str {
   send         | "Only the person who holds a file can send it."
   receive      | "Only the person whom a file was sent to can receive it."

@@ -42,6 +42,18 @@ pub fn Journey.place(self) -> Place {
   }
 }
 
+// The index of the sending that brought the file to where it is, or that it's out on. There's none
+// if it came some other way, such as by being opened there.
+pub fn Journey.last_sending(self) -> Int? {
+  var index = @moves.size - 1
+  while @moves[index].act is :taken_back { index -= 2 }
+  match @moves[index].act {
+    :sent(_, _) => index
+    :received => index - 1
+    else => none
+  }
+}
+
 // If the server's clock has been set back, the move is dated with the one before it, so that no
 // stay has fewer than 0 days.
 pub fn Journey.then(self, act: Act, by: Str, at: Moment, today: Day) -> Journey {

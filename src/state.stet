@@ -15,11 +15,20 @@ pub data Person { plate: Nameplate, has_left: Bool = false }
 
 pub data File { cover: Cover, journey: Journey }
 
-pub data FileIndexes { number: store.Index<Text> }
+// `tray` finds the files that someone holds, has sent or has been sent.
+pub data FileIndexes { number: store.Index<Text>, tray: store.Index<Text> }
 
 pub FileIndexes is store.Indexes<Text, File> {
   fn add_keys(edit self, _id: Text, file: File) {
     @number.add_unique(unicode.name_key(file.cover.number))
+    match file.journey.place() {
+      :on_desk(holder) => @tray.add(holder)
+      :in_transit(sender, recipient) => {
+        @tray.add(sender)
+        @tray.add(recipient)
+      }
+      :closed => {}
+    }
   }
 }
 

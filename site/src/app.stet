@@ -8,6 +8,7 @@ import ./file_screen
 import ./open_screen
 import ./people_screen
 import ./reset_screens
+import ./tray_screen
 import ./sign_in { SignInForm }
 
 // The page's settings, which an ordinary app leaves as they are.

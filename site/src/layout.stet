@@ -46,8 +46,11 @@ pub view Shell(children: view()) in Layout {
     <header>
       <a class="brand" href="/"><Icon name={icons.folder_clock}/>"Days on Each Desk"</a>
       <nav>
+        <a href="/" aria-current={current("")}><Icon name={icons.inbox}/>"My tray"</a>
         if @me.duties.has(:keep_register) {
-          <a href="/" aria-current={current("")}><Icon name={icons.folder_plus}/>"Open a file"</a>
+          <a href="/open" aria-current={current("open")}>
+            <Icon name={icons.folder_plus}/>"Open a file"
+          </a>
         }
         if @me.duties.has(:oversee) {
           <a href="/people" aria-current={current("people")}><Icon name={icons.users}/>"People"</a>

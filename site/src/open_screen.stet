@@ -4,7 +4,7 @@ import ../../share/cover { Kind }
 import ../../src/files
 import ./layout { Field, Shell }
 
-view OpenScreen() at "/" in Shell {
+view OpenScreen() at "/open" in Shell {
   <title>"Open a file"</title>
   <h1>"Open a file"</h1>
   <form

@@ -1,0 +1,69 @@
+// The rows of a tray.
+import ../../src/trays { TrayItem }
+import ./steps { StepButtons }
+import ./wording
+
+pub view DeskRow(item: TrayItem, scale: Int) {
+  <li class="tray-row">
+    <p class="count">
+      <strong>"{item.days}"</strong> <small>
+        if item.days == 1 { "day" } else { "days" }
+      </small>
+    </p>
+    <div class="about">
+      <FileHeading item={item}>
+        if item.slip is some(slip) {
+          <span>"From {slip.sender.name}, {slip.purpose.label.lower_ascii()}"</span>
+        }
+      </FileHeading>
+    </div>
+    <div class="visits">
+      <span class="bar" aria-hidden="true">
+        for i, days in item.visits key i {
+          <span
+            class.current={i == item.visits.size - 1}
+            style.width="{F64(days) * 100.0 / F64(scale)}%"
+          ></span>
+        }
+      </span>
+      <small>{describe_visits(item.visits)}</small>
+    </div>
+    <StepButtons file={item.file}/>
+  </li>
+}
+
+fn describe_visits(visits: [Int]) -> Text {
+  match visits.size {
+    0 | 1 => "First visit"
+    2..=5 => "{visits.size} visits: {visits.map(days => "{days}").join(" + ")} days"
+    else => "{visits.size} visits"
+  }
+}
+
+pub view TransitRow(item: TrayItem, whom: Str, is_incoming: Bool) {
+  <li class="tray-row in-transit">
+    <div class="about">
+      <FileHeading item={item}>
+        if item.file.whereabouts is :in_transit(sender, recipient) and item.slip is some(slip) {
+          party = if is_incoming { "From {sender.name}" } else { "To {wording.name(recipient)}" }
+          <span>"{party}, {slip.purpose.label.lower_ascii()}"</span>
+        }
+      </FileHeading>
+    </div>
+    <p class="visits two-lines">
+      <span>"Sent {wording.ago(item.file.days_since)}"</span>
+      if is_incoming and item.days > 0 {
+        <small>"Already {wording.days(item.days)} with {whom}"</small>
+      }
+    </p>
+    <StepButtons file={item.file} is_prominent={is_incoming}/>
+  </li>
+}
+
+view FileHeading(item: TrayItem, children: view()) {
+  <a class="subject" href="/files/{item.file.id}">{item.file.cover.subject}</a>
+  <p class="facts">
+    <span class="file-number">{item.file.cover.number}</span>
+    children()
+  </p>
+}

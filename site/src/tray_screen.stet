@@ -1,0 +1,75 @@
+// The first screen is the user's own tray. A director can also look at anyone else's.
+import ../../src/trays { Tray }
+import ./layout { Shell }
+import ./tray_rows { DeskRow, TransitRow }
+import ./wording
+
+view OwnTray() at "/" in Shell {
+  live tray = await Server.trays.get(none)
+
+  <title>"My tray"</title>
+  <header><hgroup><h1>"My tray"</h1><p>{in_brief(@tray)}</p></hgroup></header>
+  <TrayContents tray={@tray} whom="you" whose="your"/>
+}
+
+view OtherTray(id: Text) at "/desks/{id}" in Shell {
+  live tray = await Server.trays.get(id)
+  live owner = @tray.owner
+
+  <title>"{@owner.name}'s tray"</title>
+  <header>
+    <hgroup>
+      <h1>{wording.name(@owner)}</h1>
+      <p class="facts">
+        if not @owner.post.is_blank() { <span>{@owner.post}</span> }
+        <span>{in_brief(@tray)}</span>
+      </p>
+    </hgroup>
+  </header>
+  <TrayContents tray={@tray} whom={@owner.name} whose="this"/>
+}
+
+fn in_brief(tray: Tray) -> Text {
+  if tray.on_desk.is_empty() { return "A clear desk" }
+  total = wording.days(tray.on_desk.sum(item => item.days))
+  "{tray.on_desk.size.with_noun("file", "files")} on the desk, for {total} in all"
+}
+
+view TrayContents(tray: Tray, whom: Str, whose: Str) {
+  // The bars share a scale, on which a day or two looks short.
+  live scale = max(14, tray.on_desk.first()?.days else 0)
+
+  if not tray.incoming.is_empty() {
+    <section id="incoming" class="card incoming">
+      <h2>"On the way to {whom}"</h2>
+      <ul class="list">
+        for item in tray.incoming key item.file.id {
+          <TransitRow item={item} whom={whom} is_incoming={true}/>
+        }
+      </ul>
+    </section>
+  }
+  <section id="on-desk">
+    <hgroup>
+      <h2>"On {whose} desk"</h2>
+      <p>"Most days first, with every visit counted."</p>
+    </hgroup>
+    if tray.on_desk.is_empty() {
+      <p class="empty">"There are no files on {whose} desk."</p>
+    } else {
+      <ol class="list">
+        for item in tray.on_desk key item.file.id { <DeskRow item={item} scale={@scale}/> }
+      </ol>
+    }
+  </section>
+  if not tray.outgoing.is_empty() {
+    <section id="outgoing">
+      <h2>"Sent, and not yet received"</h2>
+      <ul class="list">
+        for item in tray.outgoing key item.file.id {
+          <TransitRow item={item} whom={whom} is_incoming={false}/>
+        }
+      </ul>
+    </section>
+  }
+}
