@@ -18,7 +18,7 @@
 .file-number { font-variant-numeric: tabular-nums; font-weight: 600; letter-spacing: 0.02em; white-space: nowrap }
 
 /* Short facts on one line, with dots between them. */
-.facts { display: flex; flex-wrap: wrap; gap: 0 0.5em; margin: 0; color: var(--muted-foreground) }
+.facts { display: flex; flex-wrap: wrap; gap: 0 0.5em; max-width: none; color: var(--muted-foreground) }
 .facts > :not(:last-child)::after { content: "·"; margin-inline-start: 0.5em; font-weight: 400 }
 
 .subject { color: var(--foreground); font-weight: 600; text-decoration: none; overflow-wrap: anywhere }
@@ -28,9 +28,10 @@
 
 .whereabouts { display: flex; flex-wrap: wrap; align-items: center; gap: 1rem; border-inline-start: 4px solid var(--this-visit) }
 .whereabouts > svg { font-size: 1.5rem; color: var(--primary-text) }
-.whereabouts > p { flex: 1 1 12rem; margin: 0 }
+.whereabouts > p { flex: 1 1 12rem; max-width: none; margin: 0 }
 .whereabouts strong { font-size: 1.15rem }
 
+#recipient { width: 100% }
 .short-form { max-width: 38rem }
 .user-menu { height: auto; max-width: 100%; padding: 0.35rem; white-space: normal }
 

@@ -1,4 +1,4 @@
-.history { margin: 0; padding: 0; list-style: none }
+.history { margin: 1rem 0 0; padding: 0; list-style: none }
 
 li {
   position: relative;

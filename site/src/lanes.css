@@ -6,6 +6,7 @@ ul { margin: 0; padding: 0; list-style: none }
   align-items: center;
   gap: 0.25rem 1.25rem;
   min-height: 3.25rem;
+  max-width: none;
   margin: 0;
 }
 
