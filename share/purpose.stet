@@ -7,3 +7,6 @@ pub table Purpose | label: Str {
   action          | "For necessary action"
   filing          | "For filing"
 }
+
+// A few words from the sender, which go with the file.
+pub type Note = Text where it.char_count() <= 1_000, "Keep the note to 1,000 characters."

@@ -23,6 +23,19 @@
 
 .subject { color: var(--foreground); font-weight: 600; text-decoration: none; overflow-wrap: anywhere }
 .subject:hover { color: var(--primary-text); text-decoration: underline }
+
+/* A sender's note looks like a slip that's pinned to the file. */
+.note {
+  width: fit-content;
+  margin: 0;
+  padding: 0.2rem 0.6rem;
+  border-radius: 3px;
+  background: light-dark(#f8f0d2, #35301c);
+  line-height: 1.5;
+  white-space: pre-line;
+  overflow-wrap: anywhere;
+}
+
 .steps { flex-wrap: nowrap; justify-content: end }
 .incoming { border-inline-start: 4px solid var(--in-transit) }
 

@@ -2,8 +2,9 @@
 // themselves.
 import calls
 import server/backend { Tx, User }
+import server/private_rows
 import ../share/roles { Role }
-import ./journey { Place }
+import ./journey { Journey, Place }
 import ./officers
 import ./state { File, State }
 
@@ -38,6 +39,28 @@ pub fn tray_files(db: State, caller: Caller, owner: Str) -> List<(Text, File)> {
   if owner != caller.id { caller.permit(:oversee) }
   if not db.people.has(owner) { fail calls.not_found("There's no such desk.") }
   db.files.all_with_key(it => it.tray, owner).map(row => (row.key(), row.value()))
+}
+
+// ## Notes
+
+// The notes are for those who could have read the paper file, and for directors.
+pub fn Caller.may_read_notes(self, journey: Journey) -> Bool {
+  @has(:oversee)
+    or journey.moves.any(move => move.by == @id)
+    or (journey.place() is :in_transit(_, recipient) and recipient == @id)
+}
+
+// Returns none if the move had no note, or if the caller may not read it.
+pub fn note(db: State, caller: Caller, file_id: Str, index: Int) -> Text? {
+  claim if result is not none and caller.rank != Role.director.rank {
+    db.files.row(file_id) is some(noted)
+      and ((any move in noted.journey.moves { move.by == caller.id })
+        or (noted.journey.latest().act is :sent(to, _) and to == caller.id))
+  }
+
+  stored = try db.notes.get((file_id, index))
+  if not caller.may_read_notes((try db.files.get(file_id)).journey) { return none }
+  Text(try stored.read(private_rows.read_as(file_id)))
 }
 
 // ## Moves

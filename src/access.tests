@@ -5,6 +5,7 @@ import ./account { signed_in }
 import ./main { play }
 import ./office { Colleague, director, hire }
 import ./people { id_of, invited, plate }
+import ./moves
 
 // This fails if a user can see or change what's another's, or use what's only for staff. It finds
 // each export by itself, so keep it when you replace the example. If the app is meant to share
@@ -38,6 +39,21 @@ test "only a director can tell what someone's email address is" with scenarios {
       outsiders: [bo, anonymous()],
       () => admin.post_call(Server.people.invite(plate("Ann"), "ann@example.com", :officer)),
       () => admin.post_call(Server.people.invite(plate("Ann"), "amy@example.com", :officer)),
+    )
+  })
+}
+
+test "someone who hasn't had a file can't tell whether a note went with it" with scenarios {
+  set_time_limit(5m)
+  two_worlds.run(play, worlds => {
+    (meena, asha, ravi) = (hire("meena", :clerk), hire("asha"), hire("ravi"))
+    outsiders = [ravi.client, hire("tom", :clerk).client, anonymous()]
+    seen = meena.look_at(meena.open("Lake View"))
+    _ = worlds.secretly_either(
+      owner: meena.client,
+      outsiders: outsiders,
+      () => meena.client.post_call(Server.moves.send(seen, asha.id, :comments, "Refuse this.")),
+      () => meena.client.post_call(Server.moves.send(seen, asha.id, :comments, "")),
     )
   })
 }

@@ -97,10 +97,17 @@ pub fn busy_office() -> Office {
 fn move_on(staff: [Colleague], file: Str, one: Case, today: Int) {
   var holder = 1
   for (sent, received, to) in one.hops {
-    if sent == today { staff[holder].send(file, staff[to]) }
+    if sent == today { staff[holder].send(file, staff[to], note_on(today)) }
     if received == today { staff[to].receive(file) }
     holder = to
   }
+}
+
+table note_on(today: Int) -> Str {
+  15   => "The 12 m access road crosses the tank bund. Please advise whether the 1987 order applies."
+  20   => "Please put this up before the next hearing."
+  26   => "Returned with my opinion, at page 34."
+  else => ""
 }
 
 test "every file's lanes add up to its age, and agree with its holder's tray" with scenarios {

@@ -2,6 +2,7 @@
 import time
 import server/backend { Now, ServerZone, User }
 import ./access
+import ./access { Caller }
 import ./calendar
 import ./days
 import ./days { Leg, Spot }
@@ -25,6 +26,7 @@ pub data Entry {
   act: Act,
   by: Officer,
   to: Officer?,
+  note: Text?,
   date: time.Date,
   time: time.TimeOfDay,
 }
@@ -36,6 +38,7 @@ pub data Dossier {
   desks: List<DeskLane>,
   transit: Lane,
   history: List<Entry>,
+  shows_notes: Bool,
 }
 
 export query get(user: User, db: State, now: Now, zone: ServerZone, id: Text) -> Dossier {
@@ -51,7 +54,8 @@ export query get(user: User, db: State, now: Now, zone: ServerZone, id: Text) ->
       lane: Lane { days: total, stays: stays_at(:desk(officer), stays, is_open) },
     }),
     transit: Lane { days: tally.transit, stays: stays_at(:transit, stays, is_open) },
-    history: history(db, zone, file.journey),
+    history: history(db, caller, zone, id, file.journey),
+    shows_notes: caller.may_read_notes(file.journey),
   }
 }
 
@@ -66,7 +70,7 @@ fn stays_at(spot: Spot, stays: [Leg], is_open: Bool) -> List<Stay> {
   found
 }
 
-fn history(db: State, zone: ServerZone, journey: Journey) -> List<Entry> {
+fn history(db: State, caller: Caller, zone: ServerZone, id: Str, journey: Journey) -> List<Entry> {
   var entries = List<Entry>()
   for number, move in reverse journey.moves {
     entries.push(Entry {
@@ -74,6 +78,7 @@ fn history(db: State, zone: ServerZone, journey: Journey) -> List<Entry> {
       act: move.act,
       by: officers.find(db, move.by),
       to: if move.act is :sent(to, _) { officers.find(db, to) } else { none },
+      note: access.note(db, caller, id, number),
       date: time.Date.from_day_number(move.day),
       time: zone.to_local(move.at).time,
     })

@@ -1,7 +1,7 @@
 import test_tabs { css }
 import server/scenarios { day, move_clock, start, kill }
 import ./main { play }
-import ./office { meena_asha_and_ravi }
+import ./office { director, meena_asha_and_ravi }
 
 with scenarios, test_tabs
 
@@ -79,5 +79,30 @@ test "a day ends at the office's midnight" {
     expect meena.client.send(Server.dossier.get(file)).summary.age == 0
     move_clock(20m)
     expect meena.client.send(Server.dossier.get(file)).summary.age == 1
+  })
+}
+
+test "a note is for those who have had the file or are about to, and for the director" {
+  play(() => {
+    ((meena, asha, ravi), boss) = (meena_asha_and_ravi(), director())
+    file = meena.open("Lake View")
+    tab = meena.client.open_tab("/")
+    tab.click("Send TP/2027/0001")
+    tab.type("To", "Asha")
+    tab.type("Note", "The access road is too narrow.")
+    tab.click("Send file")
+    note: List<Text> = ["The access road is too narrow."]
+    expect asha.client.open_tab("/").texts(css("#incoming .note")) == note
+    for reader in [copy meena, copy asha, boss] {
+      expect reader.client.open_tab("/files/{file}").texts(css(".note")) == note
+    }
+
+    outsider = ravi.client.open_tab("/files/{file}")
+    expect outsider.is_visible("Any notes are shown only to those who have had this file.")
+    expect not outsider.received_text().contains("too narrow")
+
+    // It never reached Asha.
+    meena.take_back(file)
+    expect asha.client.send(Server.dossier.get(file)).history.all(entry => entry.note is none)
   })
 }

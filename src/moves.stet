@@ -2,7 +2,8 @@
 import calls
 import calls { Seen }
 import server/backend { ServerZone, Tx }
-import ../share/purpose { Purpose }
+import server/private_rows { Private }
+import ../share/purpose { Note, Purpose }
 import ./access
 import ./access { Step }
 import ./calendar
@@ -24,10 +25,16 @@ export mutation send(
   seen: Seen<Sighting>,
   to: Text,
   purpose: Purpose,
+  note: Note = "",
 ) {
   file = file_as_seen(db, tx, seen, :send)
   check_recipient(db, tx, to)
-  record(edit db, tx, zone, seen.value.file_id, file, :sent(to, purpose))
+  id = seen.value.file_id
+  if not note.is_blank() {
+    db.notes.insert((id, file.journey.moves.size), Private(id, note))
+  }
+
+  record(edit db, tx, zone, id, file, :sent(to, purpose))
 }
 
 export mutation receive(edit db: State, edit tx: Tx, zone: ServerZone, seen: Seen<Sighting>) {

@@ -37,8 +37,8 @@ pub fn Colleague.look_at(self, file: Str) -> Seen<Sighting> {
   Seen.of(@client.send(Server.dossier.get(file)).summary.sighting)
 }
 
-pub fn Colleague.send(self, file: Str, to: Colleague) {
-  @client.send(Server.moves.send(@look_at(file), to.id, :comments))
+pub fn Colleague.send(self, file: Str, to: Colleague, note: Str = "") {
+  @client.send(Server.moves.send(@look_at(file), to.id, :comments, note))
 }
 
 pub fn Colleague.receive(self, file: Str) { @client.send(Server.moves.receive(@look_at(file))) }

@@ -61,6 +61,10 @@ pub fn is_recovered_from_leavers(was: File?, now: File?, tx: Tx, db: State) -> B
   }
 }
 
+pub fn adds_sending_at(index: Int, was: File?, now: File?) -> Bool {
+  was?.journey.moves.size == index and added_move(was, now)?.act is some(:sent(_, _))
+}
+
 fn is_clerk(tx: Tx) -> Bool { tx.role == Role.clerk.rank }
 
 fn added_move(was: File?, now: File?) -> Move? {

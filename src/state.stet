@@ -2,10 +2,12 @@
 // synced to a log on disk before the reply is sent.
 import unicode
 import server/members
+import server/private_rows { Private }
 import server/saved_state
 import server/store
 import ../share/cover { Cover }
 import ../share/nameplate { Nameplate }
+import ../share/purpose { Note }
 import ../share/roles { Role }
 import ./journey { Journey }
 import ./rules
@@ -35,6 +37,9 @@ pub FileIndexes is store.Indexes<Text, File> {
 pub type State {
   pub people: store.Table<Text, Person> = store.Table(),                            // by account id
   pub files: store.Table<Text, File, store.InMemory, FileIndexes> = store.Table(),  // by id
+
+  // By file id and the index of the move that it was sent with. A note's owner is its file.
+  pub notes: store.Table<(Text, Int), Private<Note>> = store.Table(),
 }
 
 pub fn State.has_left(self, id: Str) -> Bool { @people.get(id)?.has_left == true }
@@ -67,7 +72,7 @@ pub State is saved_state.Stored {
   // nothing is saved. To add a rule, copy one of these, and test it in state.tests.
   fn rules(before: State, after: State, edit tx: saved_state.Tx) {
     // A new table won't compile until it's listed here. Give it a rule, or write `name: _`.
-    State { people, files } = after
+    State { people, files, notes } = after
 
     // The first director is added in their own name, before they have a role.
     by_director = people.all_changes(before.people, (id, old_person, _) => {
@@ -148,5 +153,13 @@ pub State is saved_state.Stored {
       ),
     )
     proved require kept_recovering
+
+    goes_with_sending = notes.all_changes(before.notes, ((file_id, index), was, now) => {
+      was is none
+        and now?.owner == file_id
+        and rules.adds_sending_at(index, before.files.get(file_id), files.get(file_id))
+    })
+
+    tx.guard_rule("a note is written as its file is sent, and never changed", goes_with_sending)
   }
 }

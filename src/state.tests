@@ -23,6 +23,7 @@ fn sample() -> State {
   for id in ["clerk", "ann", "bo", "cy"] { office.people.insert(id, named(id)) }
   office.people.insert("gone", named("gone", has_left: true))
   add_file(edit office, "held", [("clerk", to("ann")), ("ann", :received)])
+  office.notes.insert(("held", 1), Private<Note>("held", "Urgent."))
   add_file(edit office, "sent", [("clerk", to("ann")), ("ann", :received), ("ann", to("bo"))])
   add_file(edit office, "stranded", [("clerk", to("gone")), ("gone", :received)])
   add_file(edit office, "half", [("clerk", to("gone")), ("gone", :received), ("gone", to("bo"))])
@@ -137,4 +138,16 @@ test "only a registry clerk recovers a file, from those who have left" {
   expect broken_by_move("cy", :clerk, "stranded", :recovered) == ""
   expect broken_by_move("cy", each(:officer, :director), "stranded", :recovered) == rule
   expect broken_by_move("cy", :clerk, each("held", "sent", "half", "closed"), :recovered) == rule
+}
+
+test "a note is written as its file is sent, and never changed" {
+  rule = "a note is written as its file is sent, and never changed"
+  note = Private<Note>("held", "See page 4.")
+  expect broken_by("ann", office => {
+    add_move(edit office, "held", "ann", to("bo"))
+    office.notes.put(("held", 3), note)
+  }) == ""
+
+  expect broken_by("ann", office => office.notes.put(("held", each(0, 1, 3)), note)) == rule
+  expect broken_by("clerk", :clerk, office => office.notes.remove(("held", 1))) == rule
 }

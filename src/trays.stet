@@ -14,7 +14,7 @@ import ./summary
 import ./summary { Summary }
 
 // Who sent a file to where it is, and what for.
-pub data Slip { sender: Officer, purpose: Purpose }
+pub data Slip { sender: Officer, purpose: Purpose, note: Text? }
 
 // `days` is the file's total with the tray's owner, and `visits` has the days of each visit.
 pub data TrayItem { file: Summary, days: Int, visits: List<Int>, slip: Slip? }
@@ -61,12 +61,13 @@ fn tray_item(db: State, caller: Caller, owner: Str, id: Str, file: File, today: 
     file: summary.of(db, caller, id, file, today),
     days: days.tally(file.journey, today).days_with(owner),
     visits: days.visits(days.stays(file.journey, today), owner),
-    slip: slip(db, file.journey),
+    slip: slip(db, caller, id, file.journey),
   }
 }
 
-fn slip(db: State, journey: Journey) -> Slip? {
-  move = journey.moves[try journey.last_sending()]
+fn slip(db: State, caller: Caller, id: Str, journey: Journey) -> Slip? {
+  index = try journey.last_sending()
+  move = journey.moves[index]
   :sent(_, purpose) = move.act else return none
-  Slip { sender: officers.find(db, move.by), purpose }
+  Slip { sender: officers.find(db, move.by), purpose, note: access.note(db, caller, id, index) }
 }

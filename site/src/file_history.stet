@@ -9,7 +9,10 @@ pub view History(entries: List<Entry>) {
     for entry in entries {
       <li>
         <span class="mark"><Icon name={icon(entry.act)}/></span>
-        <div><p class="event">{describe(entry)}</p></div>
+        <div>
+          <p class="event">{describe(entry)}</p>
+          if entry.note is some(note) { <p class="note">{note}</p> }
+        </div>
         <small class="muted">"{locale.date(entry.date)}, {locale.time(entry.time)}"</small>
       </li>
     }

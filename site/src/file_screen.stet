@@ -31,7 +31,12 @@ view FileScreen(id: Text) at "/files/{id}" in Shell {
     <Lanes file={@file}/>
   </section>
   <section>
-    <h2>"History"</h2>
+    <hgroup>
+      <h2>"History"</h2>
+      if not @file.shows_notes {
+        <p>"Any notes are shown only to those who have had this file."</p>
+      }
+    </hgroup>
     <History entries={@file.history}/>
   </section>
 }

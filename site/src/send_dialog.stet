@@ -44,6 +44,11 @@ pub view SendDialog(file: Summary, seen: Seen<Sighting>, on.close) {
           for purpose in Purpose.all { <option value={purpose.name}>{purpose.label}</option> }
         </select>
       </label>
+      <label>
+        "Note (optional)"
+        <textarea name="note" aria-label="Note" rows="2"></textarea>
+        <small>"Directors, and anyone who has this file at any time, can read it."</small>
+      </label>
       <footer>
         <button type="button" on.click={on.close()}>"Cancel"</button>
         <button class="primary">"Send file"</button>

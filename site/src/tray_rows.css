@@ -8,7 +8,8 @@
 
 .in-transit { grid-template-columns: minmax(0, 1fr) 12rem auto }
 p { margin: 0 }
-.facts { font-size: 0.85rem }
+.facts, .note { font-size: 0.85rem }
+.note { margin-top: 0.35rem }
 
 .count { display: grid; text-align: center; line-height: 1.1 }
 .count strong { font-family: var(--font-heading); font-size: 1.75rem; font-variant-numeric: lining-nums }

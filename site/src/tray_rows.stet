@@ -66,4 +66,5 @@ view FileHeading(item: TrayItem, children: view()) {
     <span class="file-number">{item.file.cover.number}</span>
     children()
   </p>
+  if item.slip?.note is some(note) { <p class="note">{note}</p> }
 }
