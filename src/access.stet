@@ -3,6 +3,7 @@
 import calls
 import server/backend { Tx, User }
 import server/private_rows
+import server/store
 import ../share/roles { Role }
 import ./journey { Journey, Place }
 import ./officers
@@ -32,6 +33,13 @@ pub fn Caller.permit(self, duty: Duty) {
 // Everyone who is signed in may see every file.
 pub fn file(db: State, _: Caller, id: Str) -> File {
   db.files.get(id) else fail calls.not_found("There's no such file in the register.")
+}
+
+// In the order that they were opened.
+pub fn files(db: State, _: Caller) -> store.Iter<Text, File, store.InMemory> {
+  from db
+
+  db.files.all()
 }
 
 // A tray is for its owner and for directors.

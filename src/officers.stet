@@ -11,6 +11,8 @@ pub fn find(db: State, id: Str) -> Officer {
   Officer { id, name: person.plate.name, post: person.plate.post, has_left: person.has_left }
 }
 
+export query all(_: User, db: State) -> List<Officer> { everyone(db) }
+
 // The people to whom the user can send a file, by name.
 export query recipients(user: User, db: State) -> List<Officer> {
   everyone(db).filter(officer => officer.id != user.id and not officer.has_left)

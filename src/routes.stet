@@ -8,6 +8,7 @@ import ./files
 import ./moves
 import ./officers
 import ./people
+import ./register
 import ./reset
 import ./state { database }
 import ./trays
@@ -27,6 +28,7 @@ pub fn add(edit router: backend.Router) {
   moves.add_routes(edit router)
   officers.add_routes(edit router)
   people.add_routes(edit router)
+  register.add_routes(edit router)
   reset.add_routes(edit router)
   trays.add_routes(edit router)
   backend.add_sign_out(edit router, database)

@@ -47,6 +47,9 @@ pub view Shell(children: view()) in Layout {
       <a class="brand" href="/"><Icon name={icons.folder_clock}/>"Days on Each Desk"</a>
       <nav>
         <a href="/" aria-current={current("")}><Icon name={icons.inbox}/>"My tray"</a>
+        <a href="/files" aria-current={current("files")}>
+          <Icon name={icons.book_open_text}/>"Register"
+        </a>
         if @me.duties.has(:keep_register) {
           <a href="/open" aria-current={current("open")}>
             <Icon name={icons.folder_plus}/>"Open a file"

@@ -1,0 +1,116 @@
+// The register lists every file, a page at a time.
+import fields
+import text_search
+import time
+import extra/data_table { Query, ServerPage }
+import server/backend { Now, ServerZone, User }
+import ../share/cover { Cover }
+import ../share/status { Status }
+import ./access
+import ./access { Caller }
+import ./calendar
+import ./days
+import ./journey { Day, Place }
+import ./officers
+import ./state { File, State }
+
+// `desk` is the name of whoever has the file, or is to receive it. `days_there` is its total with
+// them over every visit, and is none unless it's on their desk.
+pub data Line {
+  key id: Text,
+  cover: Cover,
+  status: Status,
+  desk: Text,
+  days_there: Int?,
+  age: Int,
+  opened: time.Date,
+}
+
+pub Line is fields.Fields
+
+export query list(
+  user: User,
+  db: State,
+  now: Now,
+  zone: ServerZone,
+  query: Query,
+) -> ServerPage<Line> {
+  query.page_of(lines(db, access.reader(user), query, calendar.day(zone, now)))
+}
+
+// Every file that matches, in the order that was asked for.
+pub fn lines(db: State, caller: Caller, query: Query, today: Day) -> List<Line> {
+  words = query.search_words()
+  (statuses, desks) = (query.filter_values("status"), query.filter_values("desk"))
+  kinds = query.filter_values("cover.kind")
+  var found = List<Line>()
+  for row in access.files(db, caller) {
+    file = row.value()
+    place = file.journey.place()
+    is_wanted = passes(statuses, status(db, place).name)
+      and passes(desks, desk_of(place) else "")
+      and passes(kinds, file.cover.kind.name)
+      and has_words(file.cover, words)
+    if is_wanted { found.push(line(db, row.key(), file, today)) }
+  }
+
+  order = query.order("-opened")
+  sort(edit found, order.field)
+  if order.is_descending { found.reverse() }
+  found
+}
+
+fn passes(ticked: [Text], value: Str) -> Bool { ticked.is_empty() or ticked.has(value) }
+
+fn has_words(cover: Cover, words: [Text]) -> Bool {
+  if words.is_empty() { return true }
+  text = text_search.fold("{cover.number} {cover.subject} {cover.applicant}")
+  words.all(word => text.contains(word))
+}
+
+// The lines start in the order that they were opened, which so settles any tie.
+fn sort(edit found: List<Line>, field: Str) {
+  match field {
+    "cover.subject" => found.sort_by(it => text_search.fold(it.cover.subject))
+    "cover.number" => found.sort_by(it => text_search.fold(it.cover.number))
+    "cover.kind" => found.sort_by(it => it.cover.kind.label)
+    "status" => found.sort_by(it => Int(it.status))
+    "desk" => found.sort_by(it => text_search.fold(it.desk))
+    "days_there" => found.sort_by(it => it.days_there else -1)
+    "age" => found.sort_by(it => it.age)
+    else => {}
+  }
+}
+
+fn line(db: State, id: Str, file: File, today: Day) -> Line {
+  place = file.journey.place()
+  Line {
+    id,
+    cover: file.cover,
+    status: status(db, place),
+    desk: desk_of(place).map(desk => officers.find(db, desk).name) else "",
+    days_there: if place is :on_desk(holder) {
+      days.tally(file.journey, today).days_with(holder)
+    } else {
+      none
+    },
+    age: days.age(file.journey, today),
+    opened: time.Date.from_day_number(file.journey.moves[0].day),
+  }
+}
+
+fn status(db: State, place: Place) -> Status {
+  if access.is_stranded(db, place) { return :left_behind }
+  match place {
+    :on_desk(_) => :on_desk
+    :in_transit(_, _) => :in_transit
+    :closed => :closed
+  }
+}
+
+fn desk_of(place: Place) -> Text? {
+  match place {
+    :on_desk(officer) | :in_transit(_, officer) => officer
+    :closed => none
+  }
+}

@@ -1,0 +1,66 @@
+import test_tabs { BrowserTab, css }
+import server/scenarios { day, move_clock }
+import ./busy_office { busy_office }
+import ./main { play }
+import ./office { hire, meena_asha_and_ravi }
+
+with scenarios, test_tabs
+
+// The last digit of each row's file number.
+fn serials(tab: BrowserTab) -> Text {
+  tab.texts(css("tbody td:nth-child(2)")).map(number => Text(number[number.size - 1..])).join(" ")
+}
+
+test "the register says where each file is, its days there and its age" {
+  play(() => {
+    tab = busy_office().staff[3].client.open_tab("/files")
+    expect serials(tab) == "9 8 7 6 5 4 3 2 1"
+    expect tab.texts(css("tbody tr:last-child td"))[1..]
+      == ["TP/2027/0001", "On a desk", "Asha Verma", "13", "28", "Mar 1, 2027"]
+    expect tab.texts(css("tbody tr:nth-child(6) td"))[1..]
+      == ["TP/2027/0004", "In transit", "To Asha Verma", "", "24", "Mar 5, 2027"]
+  })
+}
+
+test "the register is searched, filtered and sorted" {
+  play(() => {
+    staff = busy_office().staff
+    tab = staff[3].client.open_tab("/files?search=LAKEVIEW+plots")
+    expect serials(tab) == "1"
+    for (query, expected) in [
+      ("search=0007", "7"),
+      ("filter=status:in_transit", "8 4"),
+      ("filter=cover.kind:building,cover.kind:appeal", "7 4 3"),
+      ("filter=desk:{staff[2].id},status:on_desk&sort=-days_there", "1 6 7 9"),
+      ("sort=age", "9 8 7 6 5 4 3 2 1"),
+      ("sort=cover.subject", "2 3 8 6 7 9 1 5 4"),
+    ] {
+      tab.visit("/files?" + query)
+      expect serials(tab) == expected
+    }
+  })
+}
+
+test "the register shows which files were left behind, and which are closed" {
+  play(() => {
+    (meena, asha, _) = meena_asha_and_ravi()
+    tab = meena.client.open_tab("/files")
+    expect tab.is_visible("No files have been opened yet.")
+    meena.hand(meena.open("Left"), asha)
+    meena.close(meena.open("Finished"))
+    asha.leave()
+    move_clock(day * 3)
+    tab.reload()
+    expect tab.texts(css("tbody .badge")) == ["Closed", "Left behind"]
+    expect tab.texts(css("tbody td:nth-child(6)")) == ["0", "3"]
+  })
+}
+
+test "the second page starts where the first one ends" {
+  play(() => {
+    meena = hire("Meena", :clerk)
+    for number in 1..=27 { _ = meena.open("Case {number}") }
+    tab = meena.client.open_tab("/files?page=2")
+    expect tab.texts(css(".subject")) == ["Case 2", "Case 1"]
+  })
+}
