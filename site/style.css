@@ -54,3 +54,8 @@
 .sign-in-again[open] { display: grid; gap: 1rem }
 .sign-in-again > .row { order: -1 }
 .sign-in-again::backdrop { background: var(--background) }
+
+@media print {
+  .not-printed, .steps { display: none }
+  main { print-color-adjust: exact }
+}

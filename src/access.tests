@@ -19,8 +19,10 @@ test "each route keeps users apart" with scenarios {
     :shared("/_calls/dossier/get /_calls/register/* /_calls/officers/*"),
     :shared_input("/_calls/moves/send", "to"),
 
-    // Any clerk may reopen or recover a file, whoever opened it.
-    :shared("/_calls/moves/reopen /_calls/moves/recover"),
+    // Any clerk may correct, reopen or recover a file, whoever opened it.
+    :shared(
+      "/_calls/files/correct /_calls/files/next_number /_calls/moves/reopen /_calls/moves/recover"
+    ),
 
     // A refusal says who has the file, which is in the register too.
     :shared_reply("/_calls/moves/*"),
@@ -59,7 +61,7 @@ test "someone who hasn't had a file can't tell whether a note went with it" with
 }
 
 const only_for_clerks = """
-  /_calls/files/open /_calls/moves/close /_calls/moves/reopen /_calls/moves/recover
+  /_calls/files/* /_calls/moves/close /_calls/moves/reopen /_calls/moves/recover
   """
 
 // This is called for each of two users, on one server. If the test can't make an export work, it

@@ -39,6 +39,7 @@ pub data Dossier {
   transit: Lane,
   history: List<Entry>,
   shows_notes: Bool,
+  may_correct: Bool,
 }
 
 export query get(user: User, db: State, now: Now, zone: ServerZone, id: Text) -> Dossier {
@@ -56,6 +57,7 @@ export query get(user: User, db: State, now: Now, zone: ServerZone, id: Text) ->
     transit: Lane { days: tally.transit, stays: stays_at(:transit, stays, is_open) },
     history: history(db, caller, zone, id, file.journey),
     shows_notes: caller.may_read_notes(file.journey),
+    may_correct: caller.has(:keep_register),
   }
 }
 

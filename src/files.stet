@@ -1,5 +1,6 @@
-// Opening a file, which enters it in the register.
+// What the registry does: opening a file, and correcting its cover.
 import calls
+import calls { Edit }
 import server/backend { Now, ServerZone, Tx, User }
 import ../share/cover { Applicant, Cover, FileNumber, Kind, Subject }
 import ./access
@@ -20,7 +21,7 @@ export mutation open(
 ) -> Text {
   access.writer(tx).permit(:keep_register)
   today = zone.to_local(tx.now).date
-  cover = Cover { number: number else next_number(db, today.year), subject, applicant, kind }
+  cover = Cover { number: number else free_number(db, today.year), subject, applicant, kind }
   id = tx.new_id()
   check_number_is_free(db, id, cover.number)
   db.files.insert(id, File {
@@ -31,8 +32,23 @@ export mutation open(
   id
 }
 
+export query next_number(user: User, db: State, now: Now, zone: ServerZone) -> FileNumber {
+  access.reader(user).permit(:keep_register)
+  free_number(db, zone.to_local(now).date.year)
+}
+
+export mutation correct(edit db: State, edit tx: Tx, id: Text, change: Edit<Cover>) -> Cover {
+  caller = access.writer(tx)
+  caller.permit(:keep_register)
+  var file = access.file(db, caller, id)
+  file.cover = change.over(file.cover)
+  check_number_is_free(db, id, file.cover.number)
+  db.files.put(id, file)
+  file.cover
+}
+
 // The lowest of the year's numbers that's free, since a clerk may have typed some by hand.
-fn next_number(db: State, year: Int) -> FileNumber {
+fn free_number(db: State, year: Int) -> FileNumber {
   var serial = 1
   while db.find_by_number("TP/{year}/{serial.zero_pad(4)}") is not none { serial += 1 }
   FileNumber.of("TP/{year}/{serial.zero_pad(4)}") else panic("that's under 40 characters")

@@ -1,7 +1,12 @@
+import calls { Edit }
+import tasks
+import test_tabs { css }
 import server/scenarios { anonymous }
 import ./account { signed_in }
 import ./main { play }
+import ./office { director, hire }
 import ./people { invited }
+import ./dossier
 
 with scenarios
 
@@ -24,5 +29,67 @@ test "no two files have the same number, whether it's typed or given out" {
     _ = meena.send(Server.files.open("Given out", "", :layout, none))
     expect meena.send(Server.files.open("Again", "", :layout, " tp/2027/0002")) fails e
       and e.message == "That's already the number of “Given out”."
+  })
+}
+
+test "a clerk opens a file by the form, and is told of their mistakes" with test_tabs {
+  play(() => {
+    meena = hire("Meena", :clerk)
+    _ = meena.open("Lake View")
+    tab = meena.client.open_tab("/")
+    tab.click("Open a file")
+    expect tab.attribute("File number", "placeholder") == "TP/2027/0002"
+    tab.type("Subject", " ")
+    tab.click("Open file")
+    expect tab.is_visible("Enter a subject of up to 200 characters.")
+
+    tab.type("Subject", "Ward 17 flats")
+    tab.type("Applicant (optional)", "Sunrise Builders")
+    tab.type("Kind of case", "building")
+    tab.type("File number", "TP/2027/0001")
+    tab.click("Open file")
+    expect tab.is_visible("That's already the number of “Lake View”.")
+
+    tab.type("File number", "")
+    tab.click("Open file")
+    expect tab.texts(css("h1")) == ["Ward 17 flats"] and tab.is_visible("With Meena")
+    expect tab.texts(css(".facts span"))[..3]
+      == ["TP/2027/0002", "Building plan", "Sunrise Builders"]
+  })
+}
+
+test "two clerks who open files at once get different numbers" {
+  play(() => {
+    clerks = [hire("Meena", :clerk), hire("Tom", :clerk)]
+    simulate(only: [], () => {
+      ids = tasks.map_index(2, i => clerks[i].open("Case {i}"))
+      covers = ids.map(id => clerks[0].client.send(Server.dossier.get(id)).summary.cover)
+      expect covers.map(it => Text(it.number)).sorted() == ["TP/2027/0001", "TP/2027/0002"]
+    })
+  })
+}
+
+test "only a clerk corrects a cover, and not over another's correction" with test_tabs {
+  play(() => {
+    (meena, tom, asha) = (hire("Meena", :clerk), hire("Tom", :clerk), hire("Asha"))
+    (file, _) = (meena.open("Lake Veiw"), meena.open("Other"))
+    meena.hand(file, asha)
+    was = asha.client.send(Server.dossier.get(file)).summary.cover
+    correcting = Server.files.correct(file, Edit.of(was, Cover { ..was, applicant: "Someone" }))
+    for other in [asha, director()] {
+      expect not other.client.open_tab("/files/{file}").is_visible("Correct")
+      expect other.client.send(correcting) fails e and e.kind is :forbidden
+    }
+
+    tab = meena.client.open_tab("/files/{file}")
+    tab.click("Correct")
+    tab.type("Subject", "Lake View")
+    tab.type("File number", "TP/2027/0002")
+    tab.click("Save")
+    expect tab.is_visible("That's already the number of “Other”.")
+    tab.type("File number", "TP/2027/0001")
+    tab.click("Save")
+    expect tab.texts(css("h1")) == ["Lake View"] and tab.is_visible("With Asha")
+    expect tom.client.send(correcting) fails e and e.code == "changed_elsewhere"
   })
 }

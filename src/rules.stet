@@ -22,6 +22,10 @@ pub fn is_opened_by_clerk(was: File?, now: File?, tx: Tx) -> Bool {
   if was is none { is_opening and is_clerk(tx) } else { not is_opening }
 }
 
+pub fn is_corrected_by_clerk(was: File?, now: File?, tx: Tx) -> Bool {
+  was?.cover == now?.cover or is_clerk(tx)
+}
+
 pub fn is_sent_by_holder(was: File?, now: File?, tx: Tx) -> Bool {
   if added_move(was, now)?.act is not some(:sent(_, _)) { return true }
   place_of(was) is some(:on_desk(holder)) and holder == tx.user_id

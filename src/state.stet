@@ -154,6 +154,12 @@ pub State is saved_state.Stored {
     )
     proved require kept_recovering
 
+    kept_cover = tx.keeps_rule(
+      "only a registry clerk writes on a cover",
+      files.all_changes(before.files, (_, was, now) => rules.is_corrected_by_clerk(was, now, tx)),
+    )
+    proved require kept_cover
+
     goes_with_sending = notes.all_changes(before.notes, ((file_id, index), was, now) => {
       was is none
         and now?.owner == file_id

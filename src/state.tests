@@ -151,3 +151,12 @@ test "a note is written as its file is sent, and never changed" {
   expect broken_by("ann", office => office.notes.put(("held", each(0, 1, 3)), note)) == rule
   expect broken_by("clerk", :clerk, office => office.notes.remove(("held", 1))) == rule
 }
+
+test "only a registry clerk writes on a cover" {
+  role = each(Role.all)
+  broken = broken_by("ann", role, office => {
+    _ = office.files.update("held", file => { file.cover.subject = "Something else" })
+  })
+
+  expect broken == if role is :clerk { "" } else { "only a registry clerk writes on a cover" }
+}

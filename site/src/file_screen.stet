@@ -3,6 +3,7 @@ import icons { Icon }
 import locale
 import ../../src/dossier
 import ../../src/summary { Summary }
+import ./cover_dialog { CoverDialog }
 import ./file_history { History }
 import ./lanes { Lanes }
 import ./layout { Shell }
@@ -12,6 +13,7 @@ import ./wording
 view FileScreen(id: Text) at "/files/{id}" in Shell {
   live file = await Server.dossier.get(id)
   live cover = @file.summary.cover
+  var is_correcting = false
 
   <title>"{@cover.number}: {@cover.subject}"</title>
   <header>
@@ -24,7 +26,20 @@ view FileScreen(id: Text) at "/files/{id}" in Shell {
         <span>"Opened {locale.date(@file.opened)}"</span>
       </p>
     </hgroup>
+    <div class="row not-printed">
+      if @file.may_correct {
+        <button class="ghost" on.click={@is_correcting = true}>
+          <Icon name={icons.pencil}/>"Correct"
+        </button>
+      }
+      <button class="ghost wide-only" on.click={Window.print()}>
+        <Icon name={icons.printer}/>"Print"
+      </button>
+    </div>
   </header>
+  if @is_correcting {
+    <CoverDialog id={id} cover={@cover} on.close={@is_correcting = false}/>
+  }
   <WhereItIs file={@file.summary}/>
   <section>
     <h2>"Days on each desk"</h2>
