@@ -42,6 +42,12 @@ pub fn files(db: State, _: Caller) -> store.Iter<Text, File, store.InMemory> {
   db.files.all()
 }
 
+// The open files, oldest first.
+pub fn files_to_oversee(db: State, caller: Caller) -> List<(Text, File)> {
+  caller.permit(:oversee)
+  db.files.all_by(it => it.open).map(row => (row.key(), row.value()))
+}
+
 // A tray is for its owner and for directors.
 pub fn tray_files(db: State, caller: Caller, owner: Str) -> List<(Text, File)> {
   if owner != caller.id { caller.permit(:oversee) }

@@ -3,6 +3,7 @@ import server/backend
 import server/http
 import ./account
 import ./account_mail
+import ./bouncing
 import ./dossier
 import ./files
 import ./moves
@@ -23,6 +24,7 @@ pub fn config() -> http.Config {
 // A file's add_routes serves its queries and mutations.
 pub fn add(edit router: backend.Router) {
   account.add_routes(edit router)
+  bouncing.add_routes(edit router)
   dossier.add_routes(edit router)
   files.add_routes(edit router)
   moves.add_routes(edit router)

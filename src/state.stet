@@ -17,13 +17,16 @@ pub data Person { plate: Nameplate, has_left: Bool = false }
 
 pub data File { cover: Cover, journey: Journey }
 
-// `tray` finds the files that someone holds, has sent or has been sent.
-pub data FileIndexes { number: store.Index<Text>, tray: store.Index<Text> }
+// `tray` finds the files that someone holds, has sent or has been sent, and `open` has all
+// but the closed ones, by the day that they were opened.
+pub data FileIndexes { number: store.Index<Text>, tray: store.Index<Text>, open: store.Index<Int> }
 
 pub FileIndexes is store.Indexes<Text, File> {
   fn add_keys(edit self, _id: Text, file: File) {
     @number.add_unique(unicode.name_key(file.cover.number))
-    match file.journey.place() {
+    place = file.journey.place()
+    if place != :closed { @open.add(file.journey.moves[0].day) }
+    match place {
       :on_desk(holder) => @tray.add(holder)
       :in_transit(sender, recipient) => {
         @tray.add(sender)

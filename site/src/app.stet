@@ -4,6 +4,7 @@ import calls { CallError }
 import site
 import ./layout { Lobby }
 import ./account_screen
+import ./bouncing_screen
 import ./file_screen
 import ./open_screen
 import ./people_screen

@@ -2,7 +2,7 @@
 import icons { Icon }
 import locale
 import ../../src/dossier
-import ../../src/summary { Summary }
+import ../../src/summary { Summary, Whereabouts }
 import ./cover_dialog { CoverDialog }
 import ./file_history { History }
 import ./lanes { Lanes }
@@ -58,29 +58,23 @@ view FileScreen(id: Text) at "/files/{id}" in Shell {
 
 view WhereItIs(file: Summary) {
   <div class="card whereabouts">
-    match file.whereabouts {
-      :on_desk(holder) => {
-        <Icon name={icons.map_pin}/>
-        <p class="two-lines">
-          <strong>"With {wording.name(holder)}"</strong>
-          <small>"Last moved {wording.ago(file.days_since)}"</small>
-        </p>
-      }
-      :in_transit(sender, recipient) => {
-        <Icon name={icons.footprints}/>
-        <p class="two-lines">
-          <strong>"On its way to {wording.name(recipient)}"</strong>
-          <small>"Sent by {wording.name(sender)} {wording.ago(file.days_since)}"</small>
-        </p>
-      }
-      :closed => {
-        <Icon name={icons.archive}/>
-        <p class="two-lines">
-          <strong>"Closed"</strong>
-          <small>"On {locale.date(file.since)}, after {wording.days(file.age)}"</small>
-        </p>
-      }
-    }
+    <Icon name={place_icon(file.whereabouts)}/>
+    <p class="two-lines">
+      <strong>{wording.place(file.whereabouts)}</strong>
+      <small>
+        match file.whereabouts {
+          :on_desk(_) => "Last moved {wording.ago(file.days_since)}"
+          :in_transit(sender, _) => "Sent by {wording.name(sender)} {wording.ago(file.days_since)}"
+          :closed => "On {locale.date(file.since)}, after {wording.days(file.age)}"
+        }
+      </small>
+    </p>
     <StepButtons file={file} is_prominent={true}/>
   </div>
+}
+
+table place_icon(whereabouts: Whereabouts) -> icons.Drawing {
+  :on_desk(_)       => icons.map_pin
+  :in_transit(_, _) => icons.footprints
+  :closed           => icons.archive
 }

@@ -1,7 +1,8 @@
 // A file's life drawn from left to right, with a lane for each desk and one for transit. Each lane
 // ends in its total, and the totals end in the file's age, as in a ledger.
 import locale
-import ../../src/dossier { Dossier, Lane }
+import ../../src/dossier { Dossier }
+import ../../src/lanes { DeskLane, Lane }
 import ./wording
 
 pub view Lanes(file: Dossier) {
@@ -9,15 +10,7 @@ pub view Lanes(file: Dossier) {
   live is_closed = file.summary.whereabouts is :closed
 
   <div class="lanes">
-    <ul>
-      for desk in file.desks key desk.officer.id {
-        <LaneRow
-          title={wording.name(desk.officer)}
-          detail={desk.officer.post}
-          lane={desk.lane}
-          age={@age}
-        />
-      }
+    <DeskLanes desks={file.desks} age={@age}>
       <LaneRow
         title="In transit"
         detail="Sent, and not yet received"
@@ -25,7 +18,7 @@ pub view Lanes(file: Dossier) {
         age={@age}
         class="transit"
       />
-    </ul>
+    </DeskLanes>
     <p class="lane age">
       <strong>"Age of the file"</strong>
       <span class="axis">
@@ -37,6 +30,21 @@ pub view Lanes(file: Dossier) {
       <strong class="total">{wording.days(@age)}</strong>
     </p>
   </div>
+}
+
+// `children` is for any more lanes.
+pub view DeskLanes(desks: List<DeskLane>, age: Int, children: view()) {
+  <ul>
+    for desk in desks key desk.officer.id {
+      <LaneRow
+        title={wording.name(desk.officer)}
+        detail={desk.officer.post}
+        lane={desk.lane}
+        age={age}
+      />
+    }
+    children()
+  </ul>
 }
 
 view LaneRow(title: Str, detail: Str, lane: Lane, age: Int, ...li) {

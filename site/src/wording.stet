@@ -1,5 +1,6 @@
 // Phrases that several screens use.
 import ../../src/officers { Officer }
+import ../../src/summary { Whereabouts }
 
 pub fn days(count: Int) -> Text { count.with_noun("day", "days") }
 
@@ -13,4 +14,12 @@ pub fn ago(count: Int) -> Text {
 
 pub fn name(officer: Officer) -> Text {
   if officer.has_left { "{officer.name} (has left)" } else { officer.name }
+}
+
+pub fn place(whereabouts: Whereabouts) -> Text {
+  match whereabouts {
+    :on_desk(holder) => "With {name(holder)}"
+    :in_transit(_, recipient) => "On its way to {name(recipient)}"
+    :closed => "Closed"
+  }
 }

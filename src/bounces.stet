@@ -1,0 +1,55 @@
+// Finding the pairs of desks between which a file keeps going back and forth.
+import ./journey { Journey, Place }
+
+// One round trip is ordinary: a file goes for comments, and comes back with them.
+const least_round_trips = 2
+
+// A sending that was received. One that was taken back, or is still on its way, isn't one.
+data Handover { from: Text, to: Text }
+
+// `first` is the one of the two who first handed the file to the other.
+pub data Bounce { first: Text, second: Text, round_trips: Int }
+
+pub fn find(journey: Journey) -> List<Bounce> { among(handovers(journey)) }
+
+// Whether the file is still at one of the two desks, or on its way between them.
+pub fn Bounce.is_still_at(self, place: Place) -> Bool {
+  match place {
+    :on_desk(holder) => @has(holder)
+    :in_transit(sender, recipient) => @has(sender) and @has(recipient)
+    :closed => false
+  }
+}
+
+pub fn Bounce.has(self, officer: Str) -> Bool { @first == officer or @second == officer }
+
+fn Bounce.is_between(self, a: Str, b: Str) -> Bool {
+  (@first == a and @second == b) or (@first == b and @second == a)
+}
+
+fn handovers(journey: Journey) -> List<Handover> {
+  var found = List<Handover>()
+  for i in 1..journey.moves.size {
+    (previous, move) = (journey.moves[i - 1], journey.moves[i])
+    if move.act is :received { found.push(Handover { from: previous.by, to: move.by }) }
+  }
+
+  found
+}
+
+// The trips needn't follow one another, so a detour by a third desk doesn't hide them.
+fn round_trips(all: [Handover], a: Str, b: Str) -> Int {
+  min(all.count(it => it.from == a and it.to == b), all.count(it => it.from == b and it.to == a))
+}
+
+fn among(all: [Handover]) -> List<Bounce> {
+  var found = List<Bounce>()
+  for handover in all {
+    (first, second) = (handover.from, handover.to)
+    if found.any(bounce => bounce.is_between(first, second)) { continue }
+    trips = round_trips(all, first, second)
+    if trips >= least_round_trips { found.push(Bounce { first, second, round_trips: trips }) }
+  }
+
+  found
+}
