@@ -43,8 +43,20 @@ fn round_trips(all: [Handover], a: Str, b: Str) -> Int {
 }
 
 fn among(all: [Handover]) -> List<Bounce> {
+  // No two officers are listed unless the file went at least twice each way between them.
+  claim every bounce in result {
+    all.count(it => it.from == bounce.first and it.to == bounce.second) >= 2
+      and all.count(it => it.from == bounce.second and it.to == bounce.first) >= 2
+  }
+
+  // And no two who did that are missed.
+  claim every handover in all { is_accounted_for(handover, all, result) }
+
   var found = List<Bounce>()
-  for handover in all {
+  for done, handover in all {
+    invariant every bounce in found { round_trips(all, bounce.first, bounce.second) >= 2 }
+    invariant every earlier in all[..done] { is_accounted_for(earlier, all, found) }
+
     (first, second) = (handover.from, handover.to)
     if found.any(bounce => bounce.is_between(first, second)) { continue }
     trips = round_trips(all, first, second)
@@ -52,4 +64,12 @@ fn among(all: [Handover]) -> List<Bounce> {
   }
 
   found
+}
+
+spec fn is_accounted_for(handover: Handover, all: [Handover], found: [Bounce]) -> Bool {
+  if round_trips(all, handover.from, handover.to) >= 2 {
+    any bounce in found { bounce.is_between(handover.from, handover.to) }
+  } else {
+    true
+  }
 }
