@@ -8,6 +8,7 @@ import ./dossier
 import ./files
 import ./moves
 import ./officers
+import ./overview
 import ./people
 import ./register
 import ./reset
@@ -29,6 +30,7 @@ pub fn add(edit router: backend.Router) {
   files.add_routes(edit router)
   moves.add_routes(edit router)
   officers.add_routes(edit router)
+  overview.add_routes(edit router)
   people.add_routes(edit router)
   register.add_routes(edit router)
   reset.add_routes(edit router)

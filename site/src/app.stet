@@ -7,6 +7,7 @@ import ./account_screen
 import ./bouncing_screen
 import ./file_screen
 import ./open_screen
+import ./overview_screen
 import ./people_screen
 import ./register_screen
 import ./reset_screens

@@ -56,6 +56,9 @@ pub view Shell(children: view()) in Layout {
           </a>
         }
         if @me.duties.has(:oversee) {
+          <a href="/overview" aria-current={current("overview")}>
+            <Icon name={icons.gauge}/>"Overview"
+          </a>
           <a href="/bouncing" aria-current={current("bouncing")}>
             <Icon name={icons.arrow_right_left}/>"Bouncing"
           </a>

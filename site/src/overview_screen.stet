@@ -1,0 +1,99 @@
+// The director's view of the whole office.
+import extra/data_table
+import ../../src/overview { DeskLoad, Wait }
+import ./layout { Shell }
+import ./wording
+
+view OverviewScreen() at "/overview" in Shell {
+  live office = await Server.overview.get()
+
+  <title>"Overview"</title>
+  <header>
+    <hgroup><h1>"Overview"</h1><p>"Where the open files are waiting."</p></hgroup>
+  </header>
+  <dl class="stats">
+    <div>
+      <dt>
+        <a href="/files?filter=status:on_desk,status:in_transit,status:left_behind">"Open files"</a>
+      </dt>
+      <dd>"{@office.on_desks + @office.in_transit}"</dd>
+    </div>
+    <div><dt>"In transit"</dt><dd>"{@office.in_transit}"</dd></div>
+    <div>
+      <dt><a href="/bouncing">"Bouncing now"</a></dt>
+      <dd class.danger={@office.bouncing > 0}>"{@office.bouncing}"</dd>
+    </div>
+  </dl>
+  <div class="columns">
+    <section id="longest-on-desks">
+      <h2>"Longest on one desk"</h2>
+      <Waits waits={@office.longest_on_desks} empty="No file is on a desk."/>
+    </section>
+    <section id="longest-in-transit">
+      <h2>"Longest in transit"</h2>
+      <Waits
+        waits={@office.longest_in_transit}
+        empty="Every file that was sent has been received."
+      />
+    </section>
+  </div>
+  <section>
+    <hgroup>
+      <h2>"Desks"</h2>
+      <p>"The days are for the files on each desk now, over all of their visits to it."</p>
+    </hgroup>
+    <Desks desks={@office.desks}/>
+  </section>
+}
+
+view Waits(waits: List<Wait>, empty: Str) {
+  if waits.is_empty() { <p class="empty">{empty}</p> }
+  <ol class="list">
+    for wait in waits key wait.file.id {
+      <li class="wait">
+        <div class="two-lines">
+          <a class="subject" href="/files/{wait.file.id}">{wait.file.cover.subject}</a>
+          <small>{wording.place(wait.file.whereabouts)}</small>
+        </div>
+        <strong>{wording.days(wait.days)}</strong>
+      </li>
+    }
+  </ol>
+}
+
+view Desks(desks: List<DeskLoad>) {
+  live columns = [
+    data_table.column("officer.name", "Officer"),
+    data_table.column("days", "Days in all"),
+    data_table.column("files", "Files"),
+    data_table.column("longest", "Longest, in days"),
+    data_table.column("to_receive", "To receive"),
+  ]
+  live table = data_table.table(desks, it => it.officer.id, @columns, default_sort: "-days")
+  live most = max(1, desks.map(it => it.days).max() else 0)
+
+  <data_table.Table table={@table} label="Desks">
+    view cell(desk, field) {
+      match field {
+        "officer.name" => {
+          <div class="two-lines">
+            <a class="row-link subject" href="/desks/{desk.officer.id}">
+              {wording.name(desk.officer)}
+            </a>
+            <small>{desk.officer.post}</small>
+          </div>
+        }
+        "days" => {
+          <span class="load">
+            <span class="track wide-only">
+              <span style.width="{desk.days * 100 / @most}%"></span>
+            </span>
+            <span class="figure">"{desk.days}"</span>
+          </span>
+        }
+        else => "{@table.cell_text(desk, field)}"
+      }
+    }
+  </data_table.Table>
+  if @table.page_count > 1 { <data_table.Footer table={@table}/> }
+}
