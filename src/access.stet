@@ -20,6 +20,7 @@ pub fn writer(tx: Tx) -> Caller { Caller { id: tx.user_id, rank: tx.role } }
 pub table Duty  | role: Role | refusal: Str {
   keep_register | :clerk     | "Only a registry clerk can do that."
   oversee       | :director  | "Only a director can see that."
+  set_limit     | :director  | "Only a director can set the limit."
 }
 
 pub fn Caller.has(self, duty: Duty) -> Bool { @rank == duty.role.rank }

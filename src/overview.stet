@@ -5,6 +5,8 @@ import ./access
 import ./bounces
 import ./calendar
 import ./days
+import ./desk_limit
+import ./desk_limit { DeskLimit }
 import ./officers
 import ./officers { Officer }
 import ./state { State }
@@ -18,10 +20,12 @@ pub DeskLoad is fields.Fields
 
 // A file that's waiting on `officer`, who has it or is to receive it. On a desk, `days` is its
 // total over every visit. In transit, it counts from the sending.
-pub data Wait { file: Summary, officer: Officer, days: Int }
+pub data Wait { file: Summary, officer: Officer, days: Int, is_over_limit: Bool = false }
 
 pub data Overview {
+  limit: DeskLimit,
   on_desks: Int,
+  over_limit: Int,
   in_transit: Int,
   bouncing: Int,
   desks: List<DeskLoad>,
@@ -40,7 +44,12 @@ export query get(user: User, db: State, now: Now, zone: ServerZone) -> Overview 
     match shown.whereabouts {
       :on_desk(officer) => {
         total = days.tally(file.journey, today).days_with(officer.id)
-        held.push(Wait { file: shown, officer, days: total })
+        held.push(Wait {
+          file: shown,
+          officer,
+          days: total,
+          is_over_limit: desk_limit.is_over(db, total),
+        })
       }
       :in_transit(_, officer) => sent.push(Wait { file: shown, officer, days: shown.days_since })
       :closed => {}
@@ -48,7 +57,9 @@ export query get(user: User, db: State, now: Now, zone: ServerZone) -> Overview 
   }
 
   Overview {
+    limit: db.desk_limit,
     on_desks: held.size,
+    over_limit: held.count(it => it.is_over_limit),
     in_transit: sent.size,
     bouncing,
     desks: officers.everyone(db).filter_map(officer => load(officer, held, sent)),

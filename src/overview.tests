@@ -9,7 +9,7 @@ with scenarios, test_tabs
 test "the overview adds up each desk, and lists the longest waits" {
   play(() => {
     tab = busy_office().staff[0].client.open_tab("/overview")
-    expect tab.texts(css(".stats dd")) == ["9", "2", "1"]
+    expect tab.texts(css(".stats dd")) == ["9", "3", "2", "1"]
     expect tab.texts(css("tbody .subject"))[..4]
       == ["Asha Verma", "Meena Pillai", "Kavita Rao", "Lalitha Narayanan"]
     expect tab.texts(css("tbody tr:first-child td"))[1..] == ["27", "4", "13", "1"]
@@ -32,7 +32,7 @@ test "someone who has left is listed only while they have a file, and a closed f
     for leaver in [asha, ravi] { leaver.leave() }
     tab = director().client.open_tab("/overview")
     expect tab.texts(css("tbody .subject")) == ["Asha (has left)", "Director", "Meena"]
-    expect tab.texts(css(".stats dd")) == ["1", "0", "0"]
+    expect tab.texts(css(".stats dd")) == ["1", "0", "0", "0"]
     expect tab.is_visible("Every file that was sent has been received.")
   })
 }

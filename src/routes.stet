@@ -4,6 +4,7 @@ import server/http
 import ./account
 import ./account_mail
 import ./bouncing
+import ./desk_limit
 import ./dossier
 import ./files
 import ./moves
@@ -26,6 +27,7 @@ pub fn config() -> http.Config {
 pub fn add(edit router: backend.Router) {
   account.add_routes(edit router)
   bouncing.add_routes(edit router)
+  desk_limit.add_routes(edit router)
   dossier.add_routes(edit router)
   files.add_routes(edit router)
   moves.add_routes(edit router)

@@ -15,6 +15,8 @@ import ./rules
 // `has_left` follows whether their account is disabled, so that rules and queries can read it.
 pub data Person { plate: Nameplate, has_left: Bool = false }
 
+pub type DeskLimit = Int where 1 <= it <= 365, "Choose from 1 to 365 days."
+
 pub data File { cover: Cover, journey: Journey }
 
 // `tray` finds the files that someone holds, has sent or has been sent, and `open` has all
@@ -43,6 +45,7 @@ pub type State {
 
   // By file id and the index of the move that it was sent with. A note's owner is its file.
   pub notes: store.Table<(Text, Int), Private<Note>> = store.Table(),
+  pub desk_limit: DeskLimit = 7,  // in days
 }
 
 pub fn State.has_left(self, id: Str) -> Bool { @people.get(id)?.has_left == true }
@@ -75,7 +78,7 @@ pub State is saved_state.Stored {
   // nothing is saved. To add a rule, copy one of these, and test it in state.tests.
   fn rules(before: State, after: State, edit tx: saved_state.Tx) {
     // A new table won't compile until it's listed here. Give it a rule, or write `name: _`.
-    State { people, files, notes } = after
+    State { people, files, notes, desk_limit } = after
 
     // The first director is added in their own name, before they have a role.
     by_director = people.all_changes(before.people, (id, old_person, _) => {
@@ -86,6 +89,11 @@ pub State is saved_state.Stored {
     tx.guard_rule(
       "nobody's name is removed",
       people.all_changes(before.people, (_, _, new_person) => new_person is not none),
+    )
+
+    tx.guard_rule(
+      "only a director sets the desk limit",
+      desk_limit == before.desk_limit or tx.role == Role.director.rank,
     )
 
     kept_history = tx.keeps_rule(

@@ -160,3 +160,9 @@ test "only a registry clerk writes on a cover" {
 
   expect broken == if role is :clerk { "" } else { "only a registry clerk writes on a cover" }
 }
+
+test "only a director sets the desk limit" {
+  expect broken_by("bo", :director, office => { office.desk_limit = 30 }) == ""
+  expect broken_by("bo", each(:officer, :clerk), office => { office.desk_limit = 30 })
+    == "only a director sets the desk limit"
+}

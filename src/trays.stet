@@ -6,6 +6,7 @@ import ./access
 import ./access { Caller }
 import ./calendar
 import ./days
+import ./desk_limit
 import ./journey { Day, Journey }
 import ./officers
 import ./officers { Officer }
@@ -17,10 +18,11 @@ import ./summary { Summary }
 pub data Slip { sender: Officer, purpose: Purpose, note: Text? }
 
 // `days` is the file's total with the tray's owner, and `visits` has the days of each visit.
-pub data TrayItem { file: Summary, days: Int, visits: List<Int>, slip: Slip? }
+pub data TrayItem { file: Summary, days: Int, is_over_limit: Bool, visits: List<Int>, slip: Slip? }
 
 pub data Tray {
   owner: Officer,
+  limit: Int,
   on_desk: List<TrayItem>,
   incoming: List<TrayItem>,
   outgoing: List<TrayItem>,
@@ -42,6 +44,7 @@ export query get(user: User, db: State, now: Now, zone: ServerZone, officer_id: 
 
   Tray {
     owner: officers.find(db, owner),
+    limit: db.desk_limit,
     on_desk: most_days_first(on_desk),
     incoming: incoming.sorted_by(item => -item.file.days_since),
     outgoing: outgoing.sorted_by(item => -item.file.days_since),
@@ -57,9 +60,11 @@ fn most_days_first(items: [TrayItem]) -> List<TrayItem> {
 }
 
 fn tray_item(db: State, caller: Caller, owner: Str, id: Str, file: File, today: Day) -> TrayItem {
+  total = days.tally(file.journey, today).days_with(owner)
   TrayItem {
     file: summary.of(db, caller, id, file, today),
-    days: days.tally(file.journey, today).days_with(owner),
+    days: total,
+    is_over_limit: desk_limit.is_over(db, total),
     visits: days.visits(days.stays(file.journey, today), owner),
     slip: slip(db, caller, id, file.journey),
   }

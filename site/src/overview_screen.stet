@@ -1,22 +1,36 @@
 // The director's view of the whole office.
+import icons { Icon }
 import extra/data_table
 import ../../src/overview { DeskLoad, Wait }
 import ./layout { Shell }
+import ./limit_dialog { LimitDialog }
 import ./wording
 
 view OverviewScreen() at "/overview" in Shell {
   live office = await Server.overview.get()
+  var is_setting_limit = false
 
   <title>"Overview"</title>
   <header>
     <hgroup><h1>"Overview"</h1><p>"Where the open files are waiting."</p></hgroup>
+    <button on.click={@is_setting_limit = true}>
+      <Icon name={icons.timer}/>
+      "Desk limit: {wording.days(@office.limit)}"
+    </button>
   </header>
+  if @is_setting_limit {
+    <LimitDialog limit={@office.limit} on.close={@is_setting_limit = false}/>
+  }
   <dl class="stats">
     <div>
       <dt>
         <a href="/files?filter=status:on_desk,status:in_transit,status:left_behind">"Open files"</a>
       </dt>
       <dd>"{@office.on_desks + @office.in_transit}"</dd>
+    </div>
+    <div id="over-limit">
+      <dt>"Over the limit"</dt>
+      <dd class.danger={@office.over_limit > 0}>"{@office.over_limit}"</dd>
     </div>
     <div><dt>"In transit"</dt><dd>"{@office.in_transit}"</dd></div>
     <div>
@@ -55,7 +69,7 @@ view Waits(waits: List<Wait>, empty: Str) {
           <a class="subject" href="/files/{wait.file.id}">{wait.file.cover.subject}</a>
           <small>{wording.place(wait.file.whereabouts)}</small>
         </div>
-        <strong>{wording.days(wait.days)}</strong>
+        <strong class.danger={wait.is_over_limit}>{wording.days(wait.days)}</strong>
       </li>
     }
   </ol>

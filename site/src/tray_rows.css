@@ -18,6 +18,7 @@ p { margin: 0 }
 .bar { display: flex; gap: 2px; height: 0.6rem; margin-bottom: 0.3rem; border-radius: 2px; background: var(--muted) }
 .bar > span { min-width: 3px; border-radius: 2px; background: var(--earlier-visit) }
 .bar > .current { background: var(--this-visit) }
+.over-limit { --this-visit: light-dark(#b3362b, #f08a7e); --earlier-visit: light-dark(#e0a59e, #8c4a43) }
 
 @media (width < 60rem) {
   .tray-row { grid-template-columns: 2.75rem minmax(0, 1fr) auto; column-gap: 0.85rem }

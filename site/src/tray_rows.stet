@@ -5,19 +5,20 @@ import ./wording
 
 pub view DeskRow(item: TrayItem, scale: Int) {
   <li class="tray-row">
-    <p class="count">
+    <p class="count" class.danger={item.is_over_limit}>
       <strong>"{item.days}"</strong> <small>
         if item.days == 1 { "day" } else { "days" }
       </small>
     </p>
     <div class="about">
       <FileHeading item={item}>
+        if item.is_over_limit { <span class="danger">"Over the limit"</span> }
         if item.slip is some(slip) {
           <span>"From {slip.sender.name}, {slip.purpose.label.lower_ascii()}"</span>
         }
       </FileHeading>
     </div>
-    <div class="visits">
+    <div class="visits" class.over-limit={item.is_over_limit}>
       <span class="bar" aria-hidden="true">
         for i, days in item.visits key i {
           <span

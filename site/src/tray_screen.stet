@@ -52,7 +52,7 @@ view TrayContents(tray: Tray, whom: Str, whose: Str) {
   <section id="on-desk">
     <hgroup>
       <h2>"On {whose} desk"</h2>
-      <p>"Most days first, with every visit counted."</p>
+      <p>"Most days first, with every visit counted. The limit is {wording.days(tray.limit)}."</p>
     </hgroup>
     if tray.on_desk.is_empty() {
       <p class="empty">"There are no files on {whose} desk."</p>
