@@ -2,6 +2,7 @@
 // themselves.
 import calls
 import server/backend { Tx, User }
+import server/http { SignedIn }
 import server/private_rows
 import server/store
 import ../share/roles { Role }
@@ -13,6 +14,7 @@ import ./state { File, State }
 pub type Caller { pub readonly id: Text, rank: Int }
 
 pub fn reader(user: User) -> Caller { Caller { id: user.id, rank: user.role } }
+pub fn downloader(user: SignedIn<Text>) -> Caller { Caller { id: user.id, rank: user.role } }
 pub fn writer(tx: Tx) -> Caller { Caller { id: tx.user_id, rank: tx.role } }
 
 // ## Duties

@@ -16,7 +16,7 @@ test "each route keeps users apart" with scenarios {
     :shared("/_calls/reset/*"),
 
     // The whole office shares one register, and a file may be sent to anyone in it.
-    :shared("/_calls/dossier/get /_calls/register/* /_calls/officers/*"),
+    :shared("/_calls/dossier/get /_calls/register/* /_calls/officers/* /register.csv"),
     :shared_input("/_calls/moves/send", "to"),
 
     // Any clerk may correct, reopen or recover a file, whoever opened it.

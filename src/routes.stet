@@ -1,11 +1,13 @@
 // The server's routes.
 import server/backend
 import server/http
+import server/verbs { Verbs }
 import ./account
 import ./account_mail
 import ./bouncing
 import ./desk_limit
 import ./dossier
+import ./download
 import ./files
 import ./moves
 import ./officers
@@ -37,6 +39,7 @@ pub fn add(edit router: backend.Router) {
   register.add_routes(edit router)
   reset.add_routes(edit router)
   trays.add_routes(edit router)
+  router.read("GET /register.csv", download.register_sheet)
   backend.add_sign_out(edit router, database)
   router.background(() => account_mail.send_links(database))
 }

@@ -1,4 +1,5 @@
 // Every file, to search, filter and sort. The address keeps what was asked for.
+import icons { Icon }
 import locale
 import extra/data_table
 import extra/data_table { Column, FilterOption, Query }
@@ -50,6 +51,14 @@ view RegisterScreen(
       <h1>"Register"</h1>
       <p>"Where every file is. Its days there are those of all its visits to that desk."</p>
     </hgroup>
+    <a
+      class="button"
+      href="/register.csv?search={@search}&filter={@filter}&sort={@sort}"
+      download=""
+    >
+      <Icon name={icons.download}/>
+      "Download"
+    </a>
   </header>
   <data_table.DataTable
     table={@table}
