@@ -44,7 +44,8 @@
 .whereabouts > p { flex: 1 1 12rem; max-width: none; margin: 0 }
 .whereabouts strong { font-size: 1.15rem }
 
-#recipient { width: 100% }
+.finder { flex: 0 1 22rem }
+.finder input, #recipient { width: 100% }
 .short-form { max-width: 38rem }
 .user-menu { height: auto; max-width: 100%; padding: 0.35rem; white-space: normal }
 

@@ -38,6 +38,14 @@ export query list(
   query.page_of(lines(db, access.reader(user), query, calendar.day(zone, now)))
 }
 
+// The newest few files that match what has been typed.
+export query find(user: User, db: State, now: Now, zone: ServerZone, typed: Text) -> List<Line> {
+  if typed.is_blank() { return [] }
+  var found = lines(db, access.reader(user), Query { search: typed }, calendar.day(zone, now))
+  found.truncate(8)
+  found
+}
+
 // Every file that matches, in the order that was asked for.
 pub fn lines(db: State, caller: Caller, query: Query, today: Day) -> List<Line> {
   words = query.search_words()

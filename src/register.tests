@@ -64,3 +64,13 @@ test "the second page starts where the first one ends" {
     expect tab.texts(css(".subject")) == ["Case 2", "Case 1"]
   })
 }
+
+test "any file is found from the tray, with where it is" {
+  play(() => {
+    tab = busy_office().staff[3].client.open_tab("/")
+    tab.type("Find a file", "sunrise")
+    expect tab.texts(css("[role=option] small")) == ["TP/2027/0003 · With Lalitha Narayanan"]
+    tab.click(css("[role=option]"))
+    expect tab.texts(css("h1")) == ["G+12 apartment block, Ward 17"]
+  })
+}

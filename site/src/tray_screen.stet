@@ -1,5 +1,6 @@
 // The first screen is the user's own tray. A director can also look at anyone else's.
 import ../../src/trays { Tray }
+import ./finder { Finder }
 import ./layout { Shell }
 import ./tray_rows { DeskRow, TransitRow }
 import ./wording
@@ -8,7 +9,7 @@ view OwnTray() at "/" in Shell {
   live tray = await Server.trays.get(none)
 
   <title>"My tray"</title>
-  <header><hgroup><h1>"My tray"</h1><p>{in_brief(@tray)}</p></hgroup></header>
+  <header><hgroup><h1>"My tray"</h1><p>{in_brief(@tray)}</p></hgroup><Finder/></header>
   <TrayContents tray={@tray} whom="you" whose="your"/>
 }
 
