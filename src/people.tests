@@ -78,3 +78,13 @@ test "a director puts their own name and post on their desk" with scenarios, tes
     expect tab.has_text(css("tbody"), "Director of Town Planning")
   })
 }
+
+test "a director who is alone is told how to begin" with scenarios, test_tabs {
+  play(() => {
+    tab = signed_in("admin").open_tab("/")
+    expect tab.has_text(css(".alert"), "invite a registry clerk")
+    _ = invited("meena", :clerk)
+    tab.reload()
+    expect tab.count(css(".alert")) == 0
+  })
+}

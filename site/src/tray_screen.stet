@@ -4,12 +4,25 @@ import ./finder { Finder }
 import ./layout { Shell }
 import ./tray_rows { DeskRow, TransitRow }
 import ./wording
+import ../../src/officers
 
 view OwnTray() at "/" in Shell {
   live tray = await Server.trays.get(none)
+  live colleagues = await Server.officers.recipients()
 
   <title>"My tray"</title>
   <header><hgroup><h1>"My tray"</h1><p>{in_brief(@tray)}</p></hgroup><Finder/></header>
+
+  // Only the first director can be alone.
+  if @colleagues.is_empty() {
+    <p class="alert">
+      <span>
+        "You're the only one here. On the "
+        <a href="/people">"People"</a>
+        " screen, put your name on your desk, and invite a registry clerk and your officers."
+      </span>
+    </p>
+  }
   <TrayContents tray={@tray} whom="you" whose="your"/>
 }
 
