@@ -5,6 +5,7 @@ import ./main { play }
 import ./people
 import ./reset
 import ../share/roles { Role }
+import ./officers
 
 // Returns someone whom the director has invited, and their account's id.
 pub fn invited(name: Str, role: Role = :officer) -> (TestClient, Text) {
@@ -86,5 +87,25 @@ test "a director who is alone is told how to begin" with scenarios, test_tabs {
     _ = invited("meena", :clerk)
     tab.reload()
     expect tab.count(css(".alert")) == 0
+  })
+}
+
+test "an invitation is sent again, and then withdrawn, so no more files go to them"
+    with scenarios, test_tabs {
+  play(() => {
+    (boss, first) = (signed_in("admin"), checkpoint())
+    boss.send(Server.people.invite(plate("Ann"), "ann@example.com", :officer))
+    old_code = mailed_code("ann", first)
+    (tab, second) = (boss.open_tab("/people"), checkpoint())
+    tab.click("Change ann@example.com")
+    tab.click("Invite again")
+    new_code = mailed_code("ann", second)
+    expect anonymous().send(Server.reset.set_password(old_code, "a-password")) fails _
+    expect boss.send(Server.officers.recipients()).size == 1
+
+    tab.click("Change ann@example.com")
+    tab.click("Withdraw invitation")
+    expect anonymous().send(Server.reset.set_password(new_code, "a-password")) fails _
+    expect boss.send(Server.officers.recipients()).is_empty()
   })
 }

@@ -3,6 +3,7 @@ import icons { Icon }
 import extra/data_table
 import widgets/dialog
 import widgets/menus
+import widgets/toasts
 import ../../share/roles { Role }
 import ../../src/people { Account }
 import ./layout { Shell }
@@ -57,6 +58,13 @@ view RoleCell(account: Account) {
 }
 
 view AccountMenu(account: Account, on.edit) {
+  action invite_again() {
+    skip if running
+
+    await Server.people.invite(account.plate, account.email, account.role)
+    toasts.show("A new invitation is on its way.", kind: :success)
+  }
+
   action mark_as_left() {
     skip if running
 
@@ -84,6 +92,7 @@ view AccountMenu(account: Account, on.edit) {
           "Let back in"
         </menus.MenuItem>
       } else if account.is_invited {
+        <menus.MenuItem on.click={invite_again()}>"Invite again"</menus.MenuItem>
         <menus.MenuItem on.click={Server.people.withdraw(account.id)}>
           "Withdraw invitation"
         </menus.MenuItem>
