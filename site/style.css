@@ -45,6 +45,8 @@
 .whereabouts strong { font-size: 1.15rem }
 
 .finder { flex: 0 1 22rem }
+.finder .floating-panel { width: 22rem; max-width: calc(100vw - 2rem) }
+.finder .two-lines { padding-block: 0.35rem; white-space: normal }
 .finder input, #recipient { width: 100% }
 .short-form { max-width: 38rem }
 .user-menu { height: auto; max-width: 100%; padding: 0.35rem; white-space: normal }

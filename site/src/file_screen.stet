@@ -42,7 +42,10 @@ view FileScreen(id: Text) at "/files/{id}" in Shell {
   }
   <WhereItIs file={@file.summary}/>
   <section>
-    <h2>"Days on each desk"</h2>
+    <hgroup>
+      <h2>"Days on each desk"</h2>
+      <p>"Each day goes to wherever the file spent that night."</p>
+    </hgroup>
     <Lanes file={@file}/>
   </section>
   <section>

@@ -74,6 +74,6 @@ fn addition(stays: [Int]) -> Text {
   match stays.size {
     0 | 1 => ""
     2..=5 => stays.map(days => "{days}").join(" + ")
-    else => "over {stays.size} stays"
+    else => "{stays.size} times"
   }
 }

@@ -80,7 +80,9 @@ view UserMenu(officer: Officer) {
     <menus.Menu class="ghost user-menu" aria-label="Your account">
       view label() {
         <Avatar name={officer.name}/>
-        <span class="two-lines wide-only">{officer.name}<small>{officer.post}</small></span>
+        <span class="wide-only">
+          <span class="two-lines">{officer.name}<small>{officer.post}</small></span>
+        </span>
       }
       <menus.MenuLink href="/account">"Change password"</menus.MenuLink>
       <menus.MenuItem on.click={Server.sign_out("/")}>"Sign out"</menus.MenuItem>

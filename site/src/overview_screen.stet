@@ -29,10 +29,17 @@ view OverviewScreen() at "/overview" in Shell {
       <dd>"{@office.on_desks + @office.in_transit}"</dd>
     </div>
     <div id="over-limit">
-      <dt>"Over the limit"</dt>
+      <dt>
+        <a href="/files?filter=status:on_desk,status:left_behind&sort=-days_there">
+          "Over the limit"
+        </a>
+      </dt>
       <dd class.danger={@office.over_limit > 0}>"{@office.over_limit}"</dd>
     </div>
-    <div><dt>"In transit"</dt><dd>"{@office.in_transit}"</dd></div>
+    <div>
+      <dt><a href="/files?filter=status:in_transit">"In transit"</a></dt>
+      <dd>"{@office.in_transit}"</dd>
+    </div>
     <div>
       <dt><a href="/bouncing">"Bouncing now"</a></dt>
       <dd class.danger={@office.bouncing > 0}>"{@office.bouncing}"</dd>

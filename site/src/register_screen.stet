@@ -49,10 +49,10 @@ view RegisterScreen(
   <header>
     <hgroup>
       <h1>"Register"</h1>
-      <p>"Where every file is. Its days there are those of all its visits to that desk."</p>
+      <p>"Where every file is. “Days there” adds up all of its visits to that desk."</p>
     </hgroup>
     <a
-      class="button"
+      class="button wide-only"
       href="/register.csv?search={@search}&filter={@filter}&sort={@sort}"
       download=""
     >
@@ -80,7 +80,7 @@ fn columns(everyone: [Officer]) -> List<Column> {
     data_table.column("desk", "Desk", options: desks),
     data_table.column("days_there", "Days there", numeric: true),
     data_table.column("age", "Age", numeric: true),
-    data_table.column("opened", "Opened"),
+    data_table.column("opened", "Opened", cell_class: "wide-only"),
   ]
 }
 
