@@ -136,6 +136,12 @@ pub proof fn no_move_resets_a_clock(
   claim days_at(:desk(officer), journey.then(act, by, at, today), today)
     >= days_at(:desk(officer), journey, today)
 
+  // Only taking a file back, or reopening it, changes them at all.
+  claim if act != :taken_back and journey.place() != :closed {
+    days_at(:desk(officer), journey.then(act, by, at, today), today)
+      == days_at(:desk(officer), journey, today)
+  }
+
   past_is_settled(
     journey.moves.size - 1,
     :desk(officer),

@@ -34,6 +34,16 @@ pub fn begin(by: Str, at: Moment, day: Day) -> Journey {
 pub fn Journey.latest(self) -> read Move { @moves[@moves.size - 1] }
 
 pub fn Journey.place(self) -> Place {
+  // The rules and the mutations both go by this, so it has claims of its own.
+  claim if result is :on_desk(holder) { holder == @latest().by }
+  claim if @latest().act is :sent(to, _) {
+    result == :in_transit(@latest().by, to)
+  } else {
+    result is not :in_transit(_, _)
+  }
+
+  claim (result is :closed) == (@latest().act is :closed)
+
   move = @latest()
   match move.act {
     :opened | :received | :taken_back | :recovered | :reopened => :on_desk(move.by)

@@ -48,7 +48,11 @@ pub type State {
   pub desk_limit: DeskLimit = 7,  // in days
 }
 
-pub fn State.has_left(self, id: Str) -> Bool { @people.get(id)?.has_left == true }
+pub fn State.has_left(self, id: Str) -> Bool {
+  claim result == (@people.row(id) is some(person) and person.has_left)
+
+  @people.get(id)?.has_left == true
+}
 
 // Returns the file's id too. Capitals, and spaces at either end, make no difference.
 pub fn State.find_by_number(self, number: Str) -> (Text, File)? {
