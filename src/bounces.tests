@@ -45,3 +45,9 @@ test "every pair that bounces is found, once" (route: List<Desk>) {
     expect if there >= 2 and back >= 2 { trips == [min(there, back)] } else { trips.is_empty() }
   }
 }
+
+test "a bounce goes on until the file sets off for a third desk" {
+  bounce = Bounce { first: "a", second: "b", round_trips: 2 }
+  expect bounce.is_still_at(each(:on_desk("a"), :on_desk("b"), :in_transit("b", "a")))
+  expect not bounce.is_still_at(each(:on_desk("c"), :in_transit("a", "c"), :in_transit("c", "a")))
+}

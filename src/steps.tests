@@ -1,6 +1,6 @@
 // Moving a file with the buttons on its screen.
 import test_tabs { BrowserTab, css }
-import server/scenarios { becomes_true, wait }
+import server/scenarios { becomes_true, day, move_clock, wait }
 import ./main { play }
 import ./office { director, hire, meena_asha_and_ravi, send_by_form }
 
@@ -85,5 +85,21 @@ test "a file is sent once, whatever the network does" {
     wait(45s)
     expect tab.texts(css(".event")) == ["Meena sent it to Asha for comments", "Meena opened it"]
     expect not tab.is_visible("Send file")
+  })
+}
+
+test "a clerk recovers a file from someone who has left, who keeps their days" {
+  play(() => {
+    (meena, asha) = (hire("Meena", :clerk), hire("Asha"))
+    file = meena.open("Lake View")
+    meena.hand(file, asha)
+    move_clock(day * 3)
+    asha.leave()
+    tab = meena.client.open_tab("/files/{file}")
+    expect tab.is_visible("With Asha (has left)") and buttons(tab) == ["Recover"]
+    tab.click("Recover TP/2027/0001")
+    tab.click(css("dialog button", text: "Recover"))
+    expect tab.is_visible("Meena recovered it from someone who had left")
+    expect tab.texts(css("li.lane strong")) == ["0 days", "3 days", "0 days"]
   })
 }

@@ -106,3 +106,19 @@ test "only a director sees another's tray, and can't move what's in it" {
     }
   })
 }
+
+test "of the files in transit, the one that was sent first comes first" {
+  play(() => {
+    (meena, asha) = (hire("Meena", :clerk), hire("Asha"))
+    (later, sooner) = (meena.open("Later"), meena.open("Sooner"))
+    meena.send(sooner, asha)
+    move_clock(day * 2)
+    meena.send(later, asha)
+    move_clock(day)
+    for (person, list) in [(asha, "#incoming"), (meena, "#outgoing")] {
+      tab = person.client.open_tab("/")
+      expect tab.texts(css("{list} .subject")) == ["Sooner", "Later"]
+      expect tab.texts(css("{list} .visits")) == ["Sent 3 days ago", "Sent yesterday"]
+    }
+  })
+}
