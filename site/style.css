@@ -11,11 +11,13 @@
   --in-transit: light-dark(#c9a45c, #a3823f);
 }
 
+h1, hgroup, .facts, .two-lines { overflow-wrap: anywhere }
+
 /* A name with a smaller line under it. */
 .two-lines { display: grid; min-width: 0; text-align: start; line-height: 1.3 }
 .two-lines small { color: var(--muted-foreground); font-weight: 400 }
 
-.file-number { font-variant-numeric: tabular-nums; font-weight: 600; letter-spacing: 0.02em; white-space: nowrap }
+.file-number { font-variant-numeric: tabular-nums; font-weight: 600; letter-spacing: 0.02em }
 
 /* Short facts on one line, with dots between them. */
 .facts { display: flex; flex-wrap: wrap; gap: 0 0.5em; max-width: none; color: var(--muted-foreground) }
@@ -45,9 +47,9 @@
 .whereabouts strong { font-size: 1.15rem }
 
 .finder { flex: 0 1 22rem }
-.finder .floating-panel { width: 22rem; max-width: calc(100vw - 2rem) }
-.finder .two-lines { padding-block: 0.35rem; white-space: normal }
+.finder .two-lines { max-width: 20rem; padding-block: 0.35rem; white-space: normal }
 .finder input, #recipient { width: 100% }
+label[for=recipient] { margin-bottom: 0.35rem }
 .short-form { max-width: 38rem }
 .user-menu { height: auto; max-width: 100%; padding: 0.35rem; white-space: normal }
 
