@@ -1,5 +1,5 @@
 import test_tabs { css }
-import server/scenarios
+import server/scenarios { day, move_clock }
 import ./busy_office { busy_office }
 import ./main { play }
 import ./office { director, hire, meena_asha_and_ravi }
@@ -49,5 +49,21 @@ test "only a director sees the bouncing files" {
       tab.visit("/bouncing")
       expect tab.is_visible("Only a director can see that.")
     }
+  })
+}
+
+test "of two files with as many round trips, the one with more days comes first" {
+  play(() => {
+    (meena, asha, ravi) = meena_asha_and_ravi()
+    (quick, slow) = (meena.open("Quick"), meena.open("Slow"))
+    meena.hand(slow, asha)
+    move_clock(day)
+    meena.hand(quick, asha)
+    for file in [copy quick, copy slow, quick, slow] {
+      asha.hand(file, ravi)
+      ravi.hand(file, asha)
+    }
+
+    expect director().client.open_tab("/bouncing").texts(css(".subject")) == ["Slow", "Quick"]
   })
 }

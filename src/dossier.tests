@@ -51,6 +51,7 @@ test "a file's history has every move, newest first" {
 
     tab = ravi.client.open_tab("/files/{file}")
     expect tab.is_visible("On Mar 4, 2027, after 3 days") and tab.count(css(".stay.current")) == 0
+    expect tab.texts(css(".axis span")) == ["Mar 1, 2027", "Mar 4, 2027"]
     expect tab.texts(css(".event")) == [
       "Meena closed it",
       "Meena received it",

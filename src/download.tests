@@ -1,3 +1,4 @@
+import test_tabs
 import server/scenarios { anonymous }
 import ./busy_office { busy_office }
 import ./main { play }
@@ -8,9 +9,12 @@ Row is csv.Csv {
   number as "Number", desk as "Desk", days_there as "Days there", age as "Age"
 }
 
-test "the spreadsheet has the rows that were asked for, and isn't for visitors" with scenarios {
+test "the spreadsheet has the rows that were asked for, and isn't for visitors"
+    with scenarios, test_tabs {
   play(() => {
-    reply = busy_office().staff[2].client.get("/register.csv?filter=cover.kind:layout&sort=-age")
+    asha = copy busy_office().staff[2].client
+    tab = asha.open_tab("/files?filter=cover.kind:layout&sort=-age")
+    reply = asha.get(tab.attribute("Download", "href") else panic("it's a link"))
     expect csv.decode<Row>(reply.body, ',') == [
       Row { number: "TP/2027/0001", desk: "Asha Verma", days_there: 13, age: 28 },
       Row { number: "TP/2027/0008", desk: "Imran Qureshi", days_there: none, age: 6 },

@@ -19,6 +19,9 @@ test "the overview adds up each desk, and lists the longest waits" {
     expect tab.texts(css("#longest-in-transit small"))
       == ["On its way to Asha Verma", "On its way to Imran Qureshi"]
 
+    // 16 of 27
+    expect tab.attribute(css("tbody tr:nth-child(2) .track > span"), "style") == "width: 59%;"
+
     tab.click("Asha Verma")
     expect tab.texts(css(".count strong")) == ["13", "9", "4", "1"]
   })

@@ -46,13 +46,15 @@ test "the register shows which files were left behind, and which are closed" {
     (meena, asha, _) = meena_asha_and_ravi()
     tab = meena.client.open_tab("/files")
     expect tab.is_visible("No files have been opened yet.")
-    meena.hand(meena.open("Left"), asha)
     meena.close(meena.open("Finished"))
+    meena.hand(meena.open("Left"), asha)
     asha.leave()
     move_clock(day * 3)
     tab.reload()
-    expect tab.texts(css("tbody .badge")) == ["Closed", "Left behind"]
-    expect tab.texts(css("tbody td:nth-child(6)")) == ["0", "3"]
+    expect tab.texts(css("tbody .badge")) == ["Left behind", "Closed"]
+    expect tab.texts(css("tbody td:nth-child(6)")) == ["3", "0"]
+    tab.visit("/files?sort=age")
+    expect tab.texts(css(".subject")) == ["Finished", "Left"]
   })
 }
 
