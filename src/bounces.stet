@@ -66,8 +66,11 @@ fn among(all: [Handover]) -> List<Bounce> {
   found
 }
 
+// This counts for itself, so that a mistake in `round_trips` can't hide a pair.
 spec fn is_accounted_for(handover: Handover, all: [Handover], found: [Bounce]) -> Bool {
-  if round_trips(all, handover.from, handover.to) >= 2 {
+  there = all.count(it => it.from == handover.from and it.to == handover.to)
+  back = all.count(it => it.from == handover.to and it.to == handover.from)
+  if there >= 2 and back >= 2 {
     any bounce in found { bounce.is_between(handover.from, handover.to) }
   } else {
     true
