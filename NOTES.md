@@ -28,6 +28,7 @@ The brief is silent on these. Each has the answer that the app gives today.
 - A move is recorded in the name of the person who made it, at the time that they did.
 - A file's history is only added to, and no file is ever removed.
 - No two files have the same number.
+- A note that went with a file is never changed.
 
 ### Who may see and do what
 Nobody joins by themselves, and a visitor sees nothing.
@@ -39,4 +40,16 @@ Nobody joins by themselves, and a visitor sees nothing.
 | Read the notes that were sent with a file | if they've had it, or it's on its way to them | the same | yes |
 | Open, correct, close, reopen and recover files | no | yes | no |
 | See the overview, the bouncing files and other people's trays | no | no | yes |
+| Set the desk limit | no | no | yes |
 | Invite people, see their email addresses, and change their names and roles | no | no | yes |
+
+## Other rules that a user would notice
+- A file with no number typed gets the year's lowest free one, such as TP/2027/0042. Capitals, and spaces at either end, don't make a number different.
+- In a tray, the older of two files with the same days comes first. Files in transit are listed by how long ago they were sent.
+- A file is over the limit when its days with its holder are more than the desk limit, which starts at 7. That flags it, and stops nothing.
+- A sending counts toward a round trip only once it's received. A bouncing file is "still going back and forth" while it's at one of the two desks or between them. Closed files aren't listed.
+- A reopened file goes to the desk of the clerk who reopened it. The register calls a file that can be recovered "Left behind".
+- A file can be sent to someone who is invited and hasn't yet signed in. Withdrawing an invitation counts as their leaving.
+- A move that was made from an out-of-date screen is refused, even if the file has since come back to the same place.
+- If the server's clock is set back, a move gets the date of the one before it.
+- A screen follows other people's moves as they happen, and shows a new day within five minutes of midnight.
