@@ -1,5 +1,5 @@
 // The director's list of the open files that keep going between the same two desks.
-import server/backend { Now, ServerZone, User }
+import server/backend { Now, User }
 import ./access
 import ./bounces
 import ./calendar
@@ -20,8 +20,8 @@ pub data BouncingFile {
 }
 
 // The most round trips come first, and then the most days.
-export query list(user: User, db: State, now: Now, zone: ServerZone) -> List<BouncingFile> {
-  (caller, today) = (access.reader(user), calendar.day(zone, now))
+export query list(user: User, db: State, now: Now) -> List<BouncingFile> {
+  (caller, today) = (access.reader(user), calendar.day(db, now))
   var found = List<BouncingFile>()
   for (id, file) in access.files_to_oversee(db, caller) {
     for bounce in bounces.find(file.journey) {

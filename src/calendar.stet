@@ -1,5 +1,21 @@
 // The office's calendar, which is in the server's time zone.
-import server/backend { ServerZone }
+import zone { LocalTime }
+import server/backend
+import server/rules
 import ./journey { Day }
+import ./state { database, State, zone_key }
 
-pub fn day(zone: ServerZone, at: Moment) -> Day { zone.to_local(at).date.day_number() }
+// The rules can only read the State, so each start puts the zone there, before it serves.
+pub fn set_zone() {
+  office_zone = backend.server_zone()
+  database.change(rules.no_caller(), (db, tx) => {
+    tx.allow_when_full()
+    db.zone.insert(zone_key, office_zone)
+  })
+}
+
+pub fn local(db: State, at: Moment) -> LocalTime {
+  db.zone.read(zone_key, it => it.to_local(at)) else panic("main sets the zone before it serves")
+}
+
+pub fn day(db: State, at: Moment) -> Day { local(db, at).date.day_number() }

@@ -1,6 +1,6 @@
 // Everything about one file: its days with each officer, and its history.
 import time
-import server/backend { Now, ServerZone, User }
+import server/backend { Now, User }
 import ./access
 import ./access { Caller }
 import ./calendar
@@ -34,21 +34,21 @@ pub data Dossier {
   may_correct: Bool,
 }
 
-export query get(user: User, db: State, now: Now, zone: ServerZone, id: Text) -> Dossier {
-  (caller, today) = (access.reader(user), calendar.day(zone, now))
+export query get(user: User, db: State, now: Now, id: Text) -> Dossier {
+  (caller, today) = (access.reader(user), calendar.day(db, now))
   file = access.file(db, caller, id)
   Dossier {
     summary: summary.of(db, caller, id, file, today),
     opened: time.Date.from_day_number(file.journey.moves[0].day),
     desks: lanes.of_desks(db, file.journey, today),
     transit: lanes.of_transit(file.journey, today),
-    history: history(db, caller, zone, id, file.journey),
+    history: history(db, caller, id, file.journey),
     shows_notes: caller.may_read_notes(file.journey),
     may_correct: caller.has(:keep_register),
   }
 }
 
-fn history(db: State, caller: Caller, zone: ServerZone, id: Str, journey: Journey) -> List<Entry> {
+fn history(db: State, caller: Caller, id: Str, journey: Journey) -> List<Entry> {
   var entries = List<Entry>()
   for number, move in reverse journey.moves {
     entries.push(Entry {
@@ -58,7 +58,7 @@ fn history(db: State, caller: Caller, zone: ServerZone, id: Str, journey: Journe
       to: if move.act is :sent(to, _) { officers.find(db, to) } else { none },
       note: access.note(db, caller, id, number),
       date: time.Date.from_day_number(move.day),
-      time: zone.to_local(move.at).time,
+      time: calendar.local(db, move.at).time,
     })
   }
 

@@ -1,7 +1,7 @@
 // The register as a spreadsheet, with the search, filters and order that were on the screen.
 import csv
 import extra/data_table { Query }
-import server/backend { Request, ServerZone }
+import server/backend { Request }
 import server/http { SignedIn }
 import server/sheets
 import ./access
@@ -13,20 +13,15 @@ import ./state { database }
 pub data Asked { search: Text = "", filter: Text = "", sort: Text = "" }
 pub Asked is http.Query
 
-pub fn register_sheet(
-  caller: SignedIn<Text>,
-  request: Request,
-  zone: ServerZone,
-  asked: Asked,
-) -> http.Response {
-  today = calendar.day(zone, Clock.now())
+pub fn register_sheet(caller: SignedIn<Text>, request: Request, asked: Asked) -> http.Response {
+  now = Clock.now()
   query = Query { search: asked.search, filter: asked.filter, sort: asked.sort }
   database.read(request, db => {
     var sheet = csv.Writer.for_people(',', [:words, :words, :words])
     sheet.write_row([
       "Number", "Subject", "Applicant", "Kind", "Status", "Desk", "Days there", "Age", "Opened",
     ])
-    for line in register.lines(db, access.downloader(caller), query, today) {
+    for line in register.lines(db, access.downloader(caller), query, calendar.day(db, now)) {
       sheet.write_row(cells(line))
     }
 

@@ -1,9 +1,10 @@
 // What the registry does: opening a file, and correcting its cover.
 import calls
 import calls { Edit }
-import server/backend { Now, ServerZone, Tx, User }
+import server/backend { Now, Tx, User }
 import ../share/cover { Applicant, Cover, FileNumber, Kind, Subject }
 import ./access
+import ./calendar
 import ./journey
 import ./moves
 import ./moves { Sighting }
@@ -13,14 +14,13 @@ import ./state { File, State }
 export mutation open(
   edit db: State,
   edit tx: Tx,
-  zone: ServerZone,
   subject: Subject,
   applicant: Applicant,
   kind: Kind,
   number: FileNumber?,
 ) -> Text {
   access.writer(tx).permit(:keep_register)
-  today = zone.to_local(tx.now).date
+  today = calendar.local(db, tx.now).date
   cover = Cover { number: number else free_number(db, today.year), subject, applicant, kind }
   id = tx.new_id()
   check_number_is_free(db, id, cover.number)
@@ -32,9 +32,9 @@ export mutation open(
   id
 }
 
-export query next_number(user: User, db: State, now: Now, zone: ServerZone) -> FileNumber {
+export query next_number(user: User, db: State, now: Now) -> FileNumber {
   access.reader(user).permit(:keep_register)
-  free_number(db, zone.to_local(now).date.year)
+  free_number(db, calendar.local(db, now).date.year)
 }
 
 export mutation correct(edit db: State, edit tx: Tx, id: Text, change: Edit<Cover>) -> Cover {

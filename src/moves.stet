@@ -1,7 +1,7 @@
 // Recording that a file has moved.
 import calls
 import calls { Seen }
-import server/backend { ServerZone, Tx }
+import server/backend { Tx }
 import server/private_rows { Private }
 import ../share/purpose { Note, Purpose }
 import ./access
@@ -21,7 +21,6 @@ pub fn sighting(file_id: Str, file: File) -> Sighting {
 export mutation send(
   edit db: State,
   edit tx: Tx,
-  zone: ServerZone,
   seen: Seen<Sighting>,
   to: Text,
   purpose: Purpose,
@@ -34,27 +33,27 @@ export mutation send(
     db.notes.insert((id, file.journey.moves.size), Private(id, note))
   }
 
-  record(edit db, tx, zone, id, file, :sent(to, purpose))
+  record(edit db, tx, id, file, :sent(to, purpose))
 }
 
-export mutation receive(edit db: State, edit tx: Tx, zone: ServerZone, seen: Seen<Sighting>) {
-  record(edit db, tx, zone, seen.value.file_id, file_as_seen(db, tx, seen, :receive), :received)
+export mutation receive(edit db: State, edit tx: Tx, seen: Seen<Sighting>) {
+  record(edit db, tx, seen.value.file_id, file_as_seen(db, tx, seen, :receive), :received)
 }
 
-export mutation take_back(edit db: State, edit tx: Tx, zone: ServerZone, seen: Seen<Sighting>) {
-  record(edit db, tx, zone, seen.value.file_id, file_as_seen(db, tx, seen, :take_back), :taken_back)
+export mutation take_back(edit db: State, edit tx: Tx, seen: Seen<Sighting>) {
+  record(edit db, tx, seen.value.file_id, file_as_seen(db, tx, seen, :take_back), :taken_back)
 }
 
-export mutation close(edit db: State, edit tx: Tx, zone: ServerZone, seen: Seen<Sighting>) {
-  record(edit db, tx, zone, seen.value.file_id, file_as_seen(db, tx, seen, :close), :closed)
+export mutation close(edit db: State, edit tx: Tx, seen: Seen<Sighting>) {
+  record(edit db, tx, seen.value.file_id, file_as_seen(db, tx, seen, :close), :closed)
 }
 
-export mutation reopen(edit db: State, edit tx: Tx, zone: ServerZone, seen: Seen<Sighting>) {
-  record(edit db, tx, zone, seen.value.file_id, file_as_seen(db, tx, seen, :reopen), :reopened)
+export mutation reopen(edit db: State, edit tx: Tx, seen: Seen<Sighting>) {
+  record(edit db, tx, seen.value.file_id, file_as_seen(db, tx, seen, :reopen), :reopened)
 }
 
-export mutation recover(edit db: State, edit tx: Tx, zone: ServerZone, seen: Seen<Sighting>) {
-  record(edit db, tx, zone, seen.value.file_id, file_as_seen(db, tx, seen, :recover), :recovered)
+export mutation recover(edit db: State, edit tx: Tx, seen: Seen<Sighting>) {
+  record(edit db, tx, seen.value.file_id, file_as_seen(db, tx, seen, :recover), :recovered)
 }
 
 fn file_as_seen(db: State, tx: Tx, seen: Seen<Sighting>, step: Step) -> File {
@@ -79,7 +78,7 @@ fn check_recipient(db: State, tx: Tx, to: Str) {
   }
 }
 
-fn record(edit db: State, tx: Tx, zone: ServerZone, id: Str, file: File, act: Act) {
-  today = calendar.day(zone, tx.now)
+fn record(edit db: State, tx: Tx, id: Str, file: File, act: Act) {
+  today = calendar.day(db, tx.now)
   db.files.put(id, File { ..file, journey: file.journey.then(act, tx.user_id, tx.now, today) })
 }

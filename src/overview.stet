@@ -1,6 +1,6 @@
 // The director's view of the whole office: what each desk holds, and which files wait longest.
 import fields
-import server/backend { Now, ServerZone, User }
+import server/backend { Now, User }
 import ./access
 import ./bounces
 import ./calendar
@@ -35,8 +35,8 @@ pub data Overview {
 
 const longest_shown = 5
 
-export query get(user: User, db: State, now: Now, zone: ServerZone) -> Overview {
-  (caller, today) = (access.reader(user), calendar.day(zone, now))
+export query get(user: User, db: State, now: Now) -> Overview {
+  (caller, today) = (access.reader(user), calendar.day(db, now))
   var held = List<Wait>(), sent = List<Wait>(), bouncing = 0
   for (id, file) in access.files_to_oversee(db, caller) {
     if bounces.find(file.journey).any(it => it.is_still_at(file.journey.place())) { bouncing += 1 }

@@ -3,7 +3,7 @@ import fields
 import text_search
 import time
 import extra/data_table { Query, ServerPage }
-import server/backend { Now, ServerZone, User }
+import server/backend { Now, User }
 import ../share/cover { Cover }
 import ../share/status { Status }
 import ./access
@@ -28,20 +28,14 @@ pub data Line {
 
 pub Line is fields.Fields
 
-export query list(
-  user: User,
-  db: State,
-  now: Now,
-  zone: ServerZone,
-  query: Query,
-) -> ServerPage<Line> {
-  query.page_of(lines(db, access.reader(user), query, calendar.day(zone, now)))
+export query list(user: User, db: State, now: Now, query: Query) -> ServerPage<Line> {
+  query.page_of(lines(db, access.reader(user), query, calendar.day(db, now)))
 }
 
 // The newest few files that match what has been typed.
-export query find(user: User, db: State, now: Now, zone: ServerZone, typed: Text) -> List<Line> {
+export query find(user: User, db: State, now: Now, typed: Text) -> List<Line> {
   if typed.is_blank() { return [] }
-  var found = lines(db, access.reader(user), Query { search: typed }, calendar.day(zone, now))
+  var found = lines(db, access.reader(user), Query { search: typed }, calendar.day(db, now))
   found.truncate(8)
   found
 }

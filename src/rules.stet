@@ -4,7 +4,7 @@
 import server/saved_state { Tx }
 import ../share/roles { Role }
 import ./journey { Act, Move, Place }
-import ./state { File, State }
+import ./state { File, State, zone_key }
 
 pub fn only_adds_history(was: File?, now: File?) -> Bool {
   moves = (now else return false).journey.moves
@@ -12,9 +12,17 @@ pub fn only_adds_history(was: File?, now: File?) -> Bool {
   moves == earlier or moves[..moves.size - 1] == earlier
 }
 
-pub fn is_signed_and_dated(was: File?, now: File?, tx: Tx) -> Bool {
+pub fn is_signed_and_timed(was: File?, now: File?, tx: Tx) -> Bool {
   move = added_move(was, now) else return true
   move.by == tx.user_id and move.at == tx.now
+}
+
+// Every figure is counted from these dates. One can be later than today's only if the clock has
+// been set back, and then it's that of the move before.
+pub fn has_todays_date(was: File?, now: File?, tx: Tx, db: State) -> Bool {
+  move = added_move(was, now) else return true
+  today = db.zone.read(zone_key, it => it.to_local(tx.now).date.day_number()) else return false
+  move.day == max(today, was?.journey.latest().day else today)
 }
 
 pub fn is_opened_by_clerk(was: File?, now: File?, tx: Tx) -> Bool {

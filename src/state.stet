@@ -1,6 +1,7 @@
 // What the server saves, and the rules that it follows. Rows are held in memory, and each change is
 // synced to a log on disk before the reply is sent.
 import unicode
+import zone { Zone }
 import server/members
 import server/private_rows { Private }
 import server/saved_state
@@ -46,7 +47,12 @@ pub type State {
   // By file id and the index of the move that it was sent with. A note's owner is its file.
   pub notes: store.Table<(Text, Int), Private<Note>> = store.Table(),
   pub desk_limit: DeskLimit = 7,  // in days
+
+  // The office's time zone, in one row. It isn't saved, since each start reads it from TZ.
+  pub zone: store.Table<Int, Zone, store.Unsaved> = store.Table(),
 }
+
+pub const zone_key = 0
 
 pub fn State.has_left(self, id: Str) -> Bool {
   claim result == (@people.row(id) is some(person) and person.has_left)
@@ -82,7 +88,7 @@ pub State is saved_state.Stored {
   // nothing is saved. To add a rule, copy one of these, and test it in state.tests.
   fn rules(before: State, after: State, edit tx: saved_state.Tx) {
     // A new table won't compile until it's listed here. Give it a rule, or write `name: _`.
-    State { people, files, notes, desk_limit } = after
+    State { people, files, notes, desk_limit, zone } = after
 
     // The first director is added in their own name, before they have a role.
     by_director = people.all_changes(before.people, (id, old_person, _) => {
@@ -108,9 +114,20 @@ pub State is saved_state.Stored {
 
     kept_signature = tx.keeps_rule(
       "a move has its maker's name and its own time",
-      files.all_changes(before.files, (_, was, now) => rules.is_signed_and_dated(was, now, tx)),
+      files.all_changes(before.files, (_, was, now) => rules.is_signed_and_timed(was, now, tx)),
     )
     proved require kept_signature
+
+    kept_date = tx.keeps_rule(
+      "a move has the date that it's made on, in the office's time zone",
+      files.all_changes(before.files, (_, was, now) => rules.has_todays_date(was, now, tx, before)),
+    )
+    proved require kept_date
+
+    // Nothing changes the zone once it's set. Zones have no `==`, so this is only proved.
+    if not tx.skips_proof {
+      proved require if before.zone.has(zone_key) { identical(zone, before.zone) }
+    }
 
     kept_opening = tx.keeps_rule(
       "only a registry clerk opens a file",

@@ -1,6 +1,6 @@
 // These tests break each rule in `State.rules` on purpose. The mutations never do, so nothing else
 // would notice if a rule were weakened or removed.
-import ./journey { Act, Move }
+import ./journey { Act, Day, Move }
 
 const now = Moment.epoch()
 
@@ -16,10 +16,15 @@ fn file_after(moves: [(Str, Act)]) -> File {
   file
 }
 
+fn india() -> Zone {
+  zone.parse_posix("IST-5:30") else panic("that's a valid rule")
+}
+
 // The file "held" is on Ann's desk, and "sent" is on its way from Ann to Bo. "stranded" is on the
 // desk of someone who has left, and "half" is on its way from them to Bo.
 fn sample() -> State {
   var office = State {}
+  office.zone.insert(zone_key, india())
   for id in ["clerk", "ann", "bo", "cy"] { office.people.insert(id, named(id)) }
   office.people.insert("gone", named("gone", has_left: true))
   add_file(edit office, "held", [("clerk", to("ann")), ("ann", :received)])
@@ -92,6 +97,42 @@ test "a move has its maker's name and its own time" {
   expect broken_by("bo", office => add_move(edit office, "sent", "cy", :received)) == rule
   expect broken_by("bo", office => add_move(edit office, "sent", "bo", :received, now - 24h))
     == rule
+}
+
+// Whether the rules let the clerk save this date at this time, with a new file and with a move.
+fn allows_date(day: Day, at: Moment, last_moved: Day = 0) -> (Bool, Bool) {
+  var before = sample()
+  before.files.put("dated", File {
+    ..file_after([]),
+    journey: journey.begin("clerk", now, last_moved),
+  })
+
+  allows = [Text("new"), "dated"].map(id => {
+    var after = copy before, tx = saved_state.fake_tx("clerk", at, Role.clerk.rank)
+    earlier = before.files.get(id)?.journey.moves else []
+    move = Move { act: if id == "new" { :opened } else { :closed }, by: "clerk", at, day }
+    after.files.put(id, File { ..file_after([]), journey: Journey { moves: earlier + [move] } })
+    saved_state.run_rules(before, after, edit tx)
+    if tx.broken_rule is some(rule) {
+      expect "{rule.text()}" == "a move has the date that it's made on, in the office's time zone"
+    }
+
+    tx.broken_rule is none
+  })
+
+  (allows[0], allows[1])
+}
+
+test "a move has the date that it's made on, in the office's time zone" {
+  // India's day 10 begins at 18:30 on UTC's day 9.
+  (midnight, day) = (now + 24h * 9 + 18h + 30m, each(8..=11))
+  expect allows_date(day, midnight - 1ms) == (day == 9, day == 9)
+  expect allows_date(day, midnight) == (day == 10, day == 10)
+}
+
+test "if the clock has been set back, a move has just the date of the one before" {
+  expect allows_date(20, now + 24h * 10, last_moved: 20) == (false, true)
+  expect allows_date(21, now + 24h * 10, last_moved: 20) == (false, false)
 }
 
 test "only its holder sends a file" {

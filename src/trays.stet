@@ -1,6 +1,6 @@
 // An officer's tray: the files on their desk, those on their way to it, and those that they've
 // sent.
-import server/backend { Now, ServerZone, User }
+import server/backend { Now, User }
 import ../share/purpose { Purpose }
 import ./access
 import ./access { Caller }
@@ -29,8 +29,8 @@ pub data Tray {
 }
 
 // With no `officer_id`, this is the user's own.
-export query get(user: User, db: State, now: Now, zone: ServerZone, officer_id: Text?) -> Tray {
-  (caller, today) = (access.reader(user), calendar.day(zone, now))
+export query get(user: User, db: State, now: Now, officer_id: Text?) -> Tray {
+  (caller, today) = (access.reader(user), calendar.day(db, now))
   owner = officer_id else user.id
   var on_desk = List<TrayItem>(), incoming = List<TrayItem>(), outgoing = List<TrayItem>()
   for (id, file) in access.tray_files(db, caller, owner) {
