@@ -5,6 +5,7 @@ import ./main { play }
 import ./people
 import ./reset
 import ../share/roles { Role }
+import ./office { Colleague, hire }
 import ./officers
 
 // Returns someone whom the director has invited, and their account's id.
@@ -106,6 +107,39 @@ test "an invitation is sent again, and then withdrawn, so no more files go to th
     tab.click("Change ann@example.com")
     tab.click("Withdraw invitation")
     expect anonymous().send(Server.reset.set_password(new_code, "a-password")) fails _
+    expect boss.send(Server.officers.recipients()).is_empty()
+  })
+}
+
+test "someone who is let back in can sign in and be sent files, and keeps their own"
+    with scenarios {
+  play(() => {
+    (meena, asha, boss) = (hire("Meena", :clerk), hire("Asha"), signed_in("admin"))
+    (held, other) = (meena.open("Held"), meena.open("Other"))
+    meena.hand(held, asha)
+    asha.leave()
+    signing_in = Server.account.sign_in("asha@example.com", "a-password")
+    expect anonymous().send(signing_in) fails _
+
+    boss.send(Server.people.set_left(asha.id, false))
+    expect meena.recover(held) fails e and e.kind is :forbidden
+    back = Colleague { client: signed_in("Asha"), id: asha.id }
+    meena.hand(other, back)
+    back.hand(held, meena)
+  })
+}
+
+test "an invitation doesn't bring back someone who has left, and a withdrawn one is final"
+    with scenarios {
+  play(() => {
+    boss = signed_in("admin")
+    inviting = Server.people.invite(plate("Ann"), "ann@example.com", :officer)
+    boss.send(inviting)
+    id = id_of(boss, "ann")
+    boss.send(Server.people.set_left(id, true))
+    expect boss.post_call(inviting).status() == 409
+    boss.send(Server.people.withdraw(id))
+    expect boss.post_call(Server.people.set_left(id, false)).status() == 404
     expect boss.send(Server.officers.recipients()).is_empty()
   })
 }

@@ -1,6 +1,6 @@
-// The rules about files, which `State.rules` applies to every change. Each is given one file as it
-// was, which is none if it's new, and as it is now. They don't use access.stet, so that a mistake
-// there can't be repeated here.
+// The rules that `State.rules` applies to every change. One about files is given a file as it was,
+// which is none if it's new, and as it is now. They don't use access.stet, so that a mistake there
+// can't be repeated here.
 import server/saved_state { Tx }
 import ../share/roles { Role }
 import ./journey { Act, Move, Place }
@@ -75,6 +75,14 @@ pub fn is_recovered_from_leavers(was: File?, now: File?, tx: Tx, db: State) -> B
 
 pub fn adds_sending_at(index: Int, was: File?, now: File?) -> Bool {
   was?.journey.moves.size == index and added_move(was, now)?.act is some(:sent(_, _))
+}
+
+// A rule can't see which accounts have changed, so this reads them all. An office has few.
+pub fn people_match_accounts(db: State, tx: Tx) -> Bool {
+  accounts = tx.members.list().items
+  working = db.people.all().values().count(person => not person.has_left)
+  accounts.all(account => db.people.get(account.id)?.has_left == account.disabled)
+    and accounts.count(account => not account.disabled) == working
 }
 
 fn is_clerk(tx: Tx) -> Bool { tx.role == Role.clerk.rank }

@@ -13,7 +13,7 @@ import ../share/roles { Role }
 import ./journey { Journey }
 import ./rules
 
-// `has_left` follows whether their account is disabled, so that rules and queries can read it.
+// `has_left` says whether their account is disabled or gone, so that queries can read it.
 pub data Person { plate: Nameplate, has_left: Bool = false }
 
 pub type DeskLimit = Int where 1 <= it <= 365, "Choose from 1 to 365 days."
@@ -199,5 +199,10 @@ pub State is saved_state.Stored {
     })
 
     tx.guard_rule("a note is written as its file is sent, and never changed", goes_with_sending)
+
+    tx.guard_rule(
+      "someone has left just when their account is disabled or gone",
+      rules.people_match_accounts(after, tx),
+    )
   }
 }

@@ -3,6 +3,7 @@
 import ./journey { Act, Day, Move }
 
 const now = Moment.epoch()
+const accounts_rule = "someone has left just when their account is disabled or gone"
 
 fn named(name: Str, has_left: Bool = false) -> Person {
   Person { plate: Nameplate { name, post: "" }, has_left }
@@ -49,8 +50,15 @@ fn broken_by(user_id: Str, role: Role = :officer, make_edit: fn(edit State)) -> 
   before = sample()
   var after = copy before, tx = saved_state.fake_tx(user_id, now, role.rank)
   make_edit(edit after)
+  broken_in_sample(before, after, edit tx)
+}
+
+// The sample's people have no accounts, since a test can't choose an account's id. So a change that
+// keeps all of the other rules breaks the last one, which has an office of its own below.
+fn broken_in_sample(before: State, after: State, edit tx: saved_state.Tx) -> Text {
   saved_state.run_rules(before, after, edit tx)
-  if tx.broken_rule is some(rule) { "{rule.text()}" } else { "" }
+  broken: Text = "{(tx.broken_rule else panic("nobody here has an account")).text()}"
+  if broken == accounts_rule { "" } else { broken }
 }
 
 fn add_move(edit office: State, file_id: Str, by: Str, act: Act, at: Moment = now) {
@@ -112,12 +120,9 @@ fn allows_date(day: Day, at: Moment, last_moved: Day = 0) -> (Bool, Bool) {
     earlier = before.files.get(id)?.journey.moves else []
     move = Move { act: if id == "new" { :opened } else { :closed }, by: "clerk", at, day }
     after.files.put(id, File { ..file_after([]), journey: Journey { moves: earlier + [move] } })
-    saved_state.run_rules(before, after, edit tx)
-    if tx.broken_rule is some(rule) {
-      expect "{rule.text()}" == "a move has the date that it's made on, in the office's time zone"
-    }
-
-    tx.broken_rule is none
+    broken = broken_in_sample(before, after, edit tx)
+    expect broken is "" | "a move has the date that it's made on, in the office's time zone"
+    broken == ""
   })
 
   (allows[0], allows[1])
@@ -206,4 +211,33 @@ test "only a director sets the desk limit" {
   expect broken_by("bo", :director, office => { office.desk_limit = 30 }) == ""
   expect broken_by("bo", each(:officer, :clerk), office => { office.desk_limit = 30 })
     == "only a director sets the desk limit"
+}
+
+type Account = enabled | disabled | removed
+
+test "someone has left just when their account is disabled or gone" {
+  (account, has_left) = (each(Account.all), each(false, true))
+  var before = State {}, tx = saved_state.fake_tx("boss", now, Role.director.rank)
+  id = members.add_account(edit tx, "ann", members.no_password(), database).id
+  before.people.insert(id, named("Ann"))
+
+  var after = copy before
+  after.people.put(id, named("Ann", has_left))
+  match account {
+    :enabled => {}
+    :disabled => members.disable(edit tx, id, members.allowed_by_app(), database)
+    :removed => members.remove_account(edit tx, id, members.allowed_by_app(), database)
+  }
+
+  saved_state.run_rules(before, after, edit tx)
+  is_in_step = has_left == (account != :enabled)
+  expect tx.broken_rule.map(rule => Text("{rule.text()}"))
+    == if is_in_step { none } else { Text(accounts_rule) }
+}
+
+test "no account is added without a person" {
+  var tx = saved_state.fake_tx("boss", now, Role.director.rank)
+  _ = members.add_account(edit tx, "ann", members.no_password(), database)
+  saved_state.run_rules(State {}, State {}, edit tx)
+  expect tx.broken_rule is some(rule) and "{rule.text()}" == accounts_rule
 }
