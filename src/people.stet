@@ -12,6 +12,7 @@ import server/password_reset
 import ../share/nameplate { Nameplate }
 import ../share/roles
 import ../share/roles { Role }
+import ./access
 import ./account_mail
 import ./state { database, Person, State }
 
@@ -74,7 +75,7 @@ Invitation is backend.Change {
   fn save(self, staff: Staff, edit db: State, edit tx: Tx) {
     member = password_reset.invite(edit tx, @email, members.as_staff(staff), database)
     members.set_role(edit tx, member.id, @role.rank, members.as_staff(staff), database)
-    db.people.put(member.id, Person { plate: @plate })
+    save_person(edit db, tx, member.id, Person { plate: @plate })
   }
 }
 
@@ -82,18 +83,19 @@ Invitation is backend.Change {
 // address. Their name stays, since a file may have been sent to them.
 export mutation withdraw(staff: Staff, edit db: State, edit tx: Tx, id: Text) {
   members.withdraw_invitation(edit tx, id, members.as_staff(staff), database)
-  db.people.put(id, Person { ..person(db, id), has_left: true })
+  save_person(edit db, tx, id, Person { ..person(db, id), has_left: true })
 }
 
 export mutation set_nameplate(
   _: Staff,
   edit db: State,
+  edit tx: Tx,
   id: Text,
   change: Edit<Nameplate>,
 ) -> Nameplate {
   var saved = person(db, id)
   saved.plate = change.over(saved.plate)
-  db.people.put(id, saved)
+  save_person(edit db, tx, id, saved)
   saved.plate
 }
 
@@ -109,7 +111,13 @@ export mutation set_left(staff: Staff, edit db: State, edit tx: Tx, id: Text, ha
     members.enable(edit tx, id, members.as_staff(staff), database)
   }
 
-  db.people.put(id, Person { ..person(db, id), has_left })
+  save_person(edit db, tx, id, Person { ..person(db, id), has_left })
+}
+
+// `Staff` would also admit a role that's added above the director's, and the rules wouldn't.
+fn save_person(edit db: State, tx: Tx, id: Str, saved: Person) {
+  access.writer(tx).permit(:set_staff)
+  db.people.put(id, saved)
 }
 
 fn person(db: State, id: Str) -> Person {

@@ -90,21 +90,26 @@ pub State is saved_state.Stored {
     // A new table won't compile until it's listed here. Give it a rule, or write `name: _`.
     State { people, files, notes, desk_limit, zone } = after
 
-    // The first director is added in their own name, before they have a role.
-    by_director = people.all_changes(before.people, (id, old_person, _) => {
-      tx.role == Role.director.rank or (old_person is none and id == tx.user_id)
-    })
+    kept_staffing = tx.keeps_rule(
+      "only a director changes who works here",
+      people.all_changes(before.people, (id, old_person, _) => {
+        // The first director is added in their own name, before they have a role.
+        tx.role == Role.director.rank or (old_person is none and id == tx.user_id)
+      }),
+    )
+    proved require kept_staffing
 
-    tx.guard_rule("only a director changes who works here", by_director)
-    tx.guard_rule(
+    kept_names = tx.keeps_rule(
       "nobody's name is removed",
       people.all_changes(before.people, (_, _, new_person) => new_person is not none),
     )
+    proved require kept_names
 
-    tx.guard_rule(
+    kept_limit = tx.keeps_rule(
       "only a director sets the desk limit",
       desk_limit == before.desk_limit or tx.role == Role.director.rank,
     )
+    proved require kept_limit
 
     kept_history = tx.keeps_rule(
       "a file's history is only added to",
@@ -198,7 +203,9 @@ pub State is saved_state.Stored {
         and rules.adds_sending_at(index, before.files.get(file_id), files.get(file_id))
     })
 
-    tx.guard_rule("a note is written as its file is sent, and never changed", goes_with_sending)
+    kept_notes =
+      tx.keeps_rule("a note is written as its file is sent, and never changed", goes_with_sending)
+    proved require kept_notes
 
     tx.guard_rule(
       "someone has left just when their account is disabled or gone",
