@@ -1,4 +1,5 @@
 // Counting a file's days. A day is a midnight, and goes to wherever the file spent that night.
+import ./journey
 import ./journey { Act, Day, Journey, Move }
 
 pub type Spot = desk(officer: Text) | transit
@@ -18,6 +19,12 @@ pub fn age(journey: Journey, today: Day) -> Int {
   claim if journey.place() != :closed and today >= journey.latest().day {
     result == today - journey.moves[0].day
   }
+
+  // A closed file's age stands still, whatever the date.
+  claim if journey.place() == :closed { result == journey.latest().day - journey.moves[0].day }
+
+  // A clock that's set back doesn't make a file younger than it was at its latest move.
+  claim if today < journey.latest().day { result == journey.latest().day - journey.moves[0].day }
 
   last_day(journey, today) - journey.moves[0].day
 }
@@ -95,7 +102,9 @@ pub fn visits(all_stays: [Leg], officer: Str) -> List<Int> {
 
 // ## For proofs
 
-spec fn days_at(spot: Spot, journey: Journey, today: Day) -> Int {
+// The proofs below say what this is without going by `leg_after`: it starts at 0, and they give the
+// effect of each night and each move.
+pub spec fn days_at(spot: Spot, journey: Journey, today: Day) -> Int {
   days_in_first(journey.moves.size, spot, journey, today)
 }
 
@@ -124,6 +133,35 @@ proof fn past_is_settled(
   if count > 0 { past_is_settled(count - 1, spot, was, then, now, today) }
 }
 
+pub proof fn a_new_file_has_no_days(spot: Spot, by: Text, at: Moment, today: Day) {
+  claim days_at(spot, journey.begin(by, at, today), today) == 0
+}
+
+// Each night adds a day for the officer who holds the file, or for transit if it's on its way. It
+// leaves all the others as they were, and adds nothing anywhere for a file that's closed.
+pub proof fn each_night_counts_where_the_file_is(
+  journey: Journey,
+  spot: Spot,
+  today: Day,
+  tomorrow: Day,
+) {
+  require tomorrow == today + 1
+
+  spec is_there = match journey.place() {
+    :on_desk(holder) => spot == :desk(holder)
+    :in_transit(_, _) => spot == :transit
+    :closed => false
+  }
+
+  // A night before the latest move, which comes again if the clock is set back, isn't counted
+  // twice.
+  claim days_at(spot, journey, tomorrow)
+    == days_at(spot, journey, today)
+      + if is_there and today >= journey.latest().day { 1 } else { 0 }
+
+  past_is_settled(journey.moves.size - 1, spot, journey, today, journey, tomorrow)
+}
+
 // No move lowers anyone's days with a file, whoever makes it.
 pub proof fn no_move_resets_a_clock(
   journey: Journey,
@@ -136,15 +174,34 @@ pub proof fn no_move_resets_a_clock(
   claim days_at(:desk(officer), journey.then(act, by, at, today), today)
     >= days_at(:desk(officer), journey, today)
 
-  // Only taking a file back, or reopening it, changes them at all.
-  claim if act != :taken_back and journey.place() != :closed {
-    days_at(:desk(officer), journey.then(act, by, at, today), today)
-      == days_at(:desk(officer), journey, today)
+  each_move_changes_just_this(journey, :desk(officer), act, by, at, today)
+}
+
+// Taking a file back moves the nights since it was sent from transit to its sender. Reopening one
+// gives the nights since it was closed to whoever closed it. No other figure changes, and no other
+// move changes any.
+pub proof fn each_move_changes_just_this(
+  journey: Journey,
+  spot: Spot,
+  act: Act,
+  by: Text,
+  at: Moment,
+  today: Day,
+) {
+  spec nights = max(0, today - journey.latest().day)
+  spec gain = match journey.place() {
+    :in_transit(sender, _) if act == :taken_back and spot == :desk(sender) => nights
+    :in_transit(_, _) if act == :taken_back and spot == :transit => -nights
+    :closed if spot == :desk(journey.latest().by) => nights
+    else => 0
   }
+
+  claim days_at(spot, journey.then(act, by, at, today), today)
+    == days_at(spot, journey, today) + gain
 
   past_is_settled(
     journey.moves.size - 1,
-    :desk(officer),
+    spot,
     journey,
     today,
     journey.then(act, by, at, today),
@@ -152,18 +209,11 @@ pub proof fn no_move_resets_a_clock(
   )
 }
 
-// Each night adds a day for the officer who holds the file, and leaves everyone else's as they
-// were.
-pub proof fn each_night_counts_for_the_holder(
-  journey: Journey,
-  officer: Text,
-  today: Day,
-  tomorrow: Day,
-) {
-  require journey.latest().day <= today and tomorrow == today + 1
-  claim days_at(:desk(officer), journey, tomorrow)
-    == days_at(:desk(officer), journey, today)
-      + if journey.place() == :on_desk(officer) { 1 } else { 0 }
+// Its days with each officer and in transit stand still too.
+pub proof fn a_closed_file_stands_still(journey: Journey, spot: Spot, today: Day, later: Day) {
+  require journey.place() == :closed
+  claim age(journey, later) == age(journey, today)
+  claim days_at(spot, journey, later) == days_at(spot, journey, today)
 
-  past_is_settled(journey.moves.size - 1, :desk(officer), journey, today, journey, tomorrow)
+  past_is_settled(journey.moves.size - 1, spot, journey, today, journey, later)
 }

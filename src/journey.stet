@@ -31,7 +31,11 @@ pub fn begin(by: Str, at: Moment, day: Day) -> Journey {
   Journey { moves: [Move { act: :opened, by, at, day }] }
 }
 
-pub fn Journey.latest(self) -> read Move { @moves[@moves.size - 1] }
+pub fn Journey.latest(self) -> read Move {
+  claim @moves.last() == result
+
+  @moves[@moves.size - 1]
+}
 
 pub fn Journey.place(self) -> Place {
   // The rules and the mutations both go by this, so it has claims of its own.
