@@ -18,4 +18,9 @@ pub fn local(db: State, at: Moment) -> LocalTime {
   db.zone.read(zone_key, it => it.to_local(at)) else panic("main sets the zone before it serves")
 }
 
-pub fn day(db: State, at: Moment) -> Day { local(db, at).date.day_number() }
+pub fn day(db: State, at: Moment) -> Day {
+  // The claims about what's sent go by this too.
+  claim db.zone.row(zone_key) is some(saved) and result == saved.to_local(at).date.day_number()
+
+  local(db, at).date.day_number()
+}

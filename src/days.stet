@@ -82,8 +82,34 @@ pub fn tally(journey: Journey, today: Day) -> Tally {
 
 // Joins the legs that follow each other in one spot. Each that's at a desk is then one visit.
 pub fn stays(journey: Journey, today: Day) -> List<Leg> {
+  claim every spot: Spot { days_among(result, spot) == days_at(spot, journey, today) }
+
+  // They run from the file's opening to its age with no gap, and no visit is split in two.
+  claim result.size >= 1 and result[0].start == journey.moves[0].day
+  claim result[result.size - 1].end == journey.moves[0].day + age(journey, today)
+  claim every stay in result { stay.start <= stay.end }
+  claim every i in 1..result.size {
+    result[i].start == result[i - 1].end and result[i].spot != result[i - 1].spot
+  }
+
   var joined = List<Leg>()
   for index in 0..journey.moves.size {
+    invariant every spot: Spot {
+      days_among(joined, spot) == days_in_first(index, spot, journey, today)
+    }
+
+    invariant joined.is_empty() == (index == 0)
+    invariant if index > 0 {
+      joined[0].start == journey.moves[0].day
+        and joined[joined.size - 1].end
+          == (journey.moves.get(index)?.day else last_day(journey, today))
+    }
+
+    invariant every stay in joined { stay.start <= stay.end }
+    invariant every i in 1..joined.size {
+      joined[i].start == joined[i - 1].end and joined[i].spot != joined[i - 1].spot
+    }
+
     leg = leg_after(journey, index, today)
     if joined.last()?.spot == leg.spot {
       joined[joined.size - 1].end = leg.end
@@ -97,6 +123,9 @@ pub fn stays(journey: Journey, today: Day) -> List<Leg> {
 
 // The days of each of a file's visits to an officer, earliest first.
 pub fn visits(all_stays: [Leg], officer: Str) -> List<Int> {
+  claim result.sum() == days_among(all_stays, :desk(officer))
+  claim result.size == all_stays.count(stay => stay.spot == :desk(officer))
+
   all_stays.filter(stay => stay.spot == :desk(officer)).map(stay => stay.days())
 }
 
@@ -106,6 +135,10 @@ pub fn visits(all_stays: [Leg], officer: Str) -> List<Int> {
 // effect of each night and each move.
 pub spec fn days_at(spot: Spot, journey: Journey, today: Day) -> Int {
   days_in_first(journey.moves.size, spot, journey, today)
+}
+
+pub spec fn days_among(all_stays: [Leg], spot: Spot) -> Int {
+  all_stays.sum(stay => if stay.spot == spot { stay.end - stay.start } else { 0 })
 }
 
 // The days at a spot in the first `count` legs.

@@ -4,6 +4,7 @@ import server/backend { Now, User }
 import ./access
 import ./access { Caller }
 import ./calendar
+import ./days
 import ./journey { Act, Day, Journey, Move }
 import ./lanes
 import ./lanes { DeskLane, Lane }
@@ -35,6 +36,29 @@ pub data Dossier {
 }
 
 export query get(user: User, db: State, now: Now, id: Text) -> Dossier {
+  // The figures that are sent add up, and so do the stays in each lane.
+  claim if succeeds {
+    result.desks.sum(desk => desk.lane.days) + result.transit.days == result.summary.age
+  }
+
+  // They're today's figures for the file that was asked for, with one lane for each officer.
+  claim if succeeds {
+    db.files.row(id) is some(saved)
+      and result.summary.age == days.age(saved.journey, calendar.day(db, now))
+      and result.transit.shows(:transit, saved.journey, calendar.day(db, now))
+      and every desk in result.desks {
+        desk.lane.shows(:desk(desk.officer.id), saved.journey, calendar.day(db, now))
+      }
+  }
+
+  claim if succeeds {
+    every i in 0..result.desks.size {
+      every j in 0..i { result.desks[i].officer.id != result.desks[j].officer.id }
+    }
+  }
+
+  claim fails == (db.files.row(id) is none)
+
   (caller, today) = (access.reader(user), calendar.day(db, now))
   file = access.file(db, caller, id)
   Dossier {

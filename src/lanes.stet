@@ -1,6 +1,6 @@
 // A file's stays, grouped by where they were, for the page to draw.
 import ./days
-import ./days { Spot }
+import ./days { Spot, days_at }
 import ./journey { Day, Journey }
 import ./officers
 import ./officers { Officer }
@@ -16,6 +16,13 @@ pub data DeskLane { officer: Officer, lane: Lane }
 
 // In the order that the file first reached them.
 pub fn of_desks(db: State, journey: Journey, today: Day) -> List<DeskLane> {
+  claim result.sum(desk => desk.lane.days) + days_at(:transit, journey, today)
+    == days.age(journey, today)
+  claim every desk in result { desk.lane.shows(:desk(desk.officer.id), journey, today) }
+  claim every i in 0..result.size {
+    every j in 0..i { result[i].officer.id != result[j].officer.id }
+  }
+
   days.tally(journey, today).desks.map((officer, total) => DeskLane {
     officer: officers.find(db, officer),
     lane: Lane { days: total, stays: stays_at(:desk(officer), journey, today) },
@@ -23,17 +30,30 @@ pub fn of_desks(db: State, journey: Journey, today: Day) -> List<DeskLane> {
 }
 
 pub fn of_transit(journey: Journey, today: Day) -> Lane {
+  claim result.shows(:transit, journey, today)
+
   Lane { days: days.tally(journey, today).transit, stays: stays_at(:transit, journey, today) }
 }
 
 fn stays_at(spot: Spot, journey: Journey, today: Day) -> List<Stay> {
+  claim result.sum(stay => stay.days) == days_at(spot, journey, today)
+
   stays = days.stays(journey, today)
   var found = List<Stay>()
   for i, stay in stays {
+    invariant found.sum(it => it.days) == days.days_among(stays[..i], spot)
+
     if stay.spot != spot { continue }
     is_current = i == stays.size - 1 and journey.place() != :closed
     found.push(Stay { start: stay.start - stays[0].start, days: stay.days(), is_current })
   }
 
   found
+}
+
+// ## For proofs
+
+// Whether this has the file's days at that spot, and its stays add up to them.
+pub spec fn Lane.shows(self, spot: Spot, journey: Journey, today: Day) -> Bool {
+  @days == days_at(spot, journey, today) and @stays.sum(stay => stay.days) == @days
 }
