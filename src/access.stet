@@ -54,9 +54,33 @@ pub fn files_to_oversee(db: State, caller: Caller) -> List<(Text, File)> {
 
 // A tray is for its owner and for directors.
 pub fn tray_files(db: State, caller: Caller, owner: Str) -> List<(Text, File)> {
+  claim succeeds
+    == ((owner == caller.id or caller.rank == Role.director.rank)
+      and db.people.row(owner) is not none)
+  claim if succeeds {
+    every (id, found) in result {
+      identical(db.files.row(id), some(found)) and is_in_tray(found, owner)
+    }
+  }
+
+  claim if succeeds {
+    every id: Text {
+      result.count(it => it.0 == id)
+        == if db.files.row(id) is some(saved) and is_in_tray(saved, owner) { 1 } else { 0 }
+    }
+  }
+
   if owner != caller.id { caller.permit(:oversee) }
   if not db.people.has(owner) { fail calls.not_found("There's no such desk.") }
-  db.files.all_with_key(it => it.tray, owner).map(row => (row.key(), row.value()))
+  db.files.all_with_key(it => it.tray, owner).to_list()
+}
+
+spec fn is_in_tray(saved: File, owner: Str) -> Bool {
+  match saved.journey.place() {
+    :on_desk(holder) => holder == owner
+    :in_transit(sender, recipient) => sender == owner or recipient == owner
+    :closed => false
+  }
 }
 
 // ## Notes

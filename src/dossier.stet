@@ -4,7 +4,6 @@ import server/backend { Now, User }
 import ./access
 import ./access { Caller }
 import ./calendar
-import ./days
 import ./journey { Act, Day, Journey, Move }
 import ./lanes
 import ./lanes { DeskLane, Lane }
@@ -44,7 +43,7 @@ export query get(user: User, db: State, now: Now, id: Text) -> Dossier {
   // They're today's figures for the file that was asked for, with one lane for each officer.
   claim if succeeds {
     db.files.row(id) is some(saved)
-      and result.summary.age == days.age(saved.journey, calendar.day(db, now))
+      and result.summary.shows(saved, calendar.day(db, now))
       and result.transit.shows(:transit, saved.journey, calendar.day(db, now))
       and every desk in result.desks {
         desk.lane.shows(:desk(desk.officer.id), saved.journey, calendar.day(db, now))

@@ -25,6 +25,8 @@ pub data Summary {
 }
 
 pub fn of(db: State, caller: Caller, id: Str, file: File, today: Day) -> Summary {
+  claim result.id == id and result.shows(file, today)
+
   (place, since) = (file.journey.place(), file.journey.latest().day)
   Summary {
     id,
@@ -45,4 +47,18 @@ fn whereabouts(db: State, place: Place) -> Whereabouts {
       :in_transit(officers.find(db, sender), officers.find(db, recipient))
     :closed => :closed
   }
+}
+
+// ## For proofs
+
+// Whether this has the file's own cover, place, age and days since its latest move.
+pub spec fn Summary.shows(self, file: File, today: Day) -> Bool {
+  @cover == file.cover
+    and @age == days.age(file.journey, today)
+    and @days_since == max(0, today - file.journey.latest().day)
+    and file.journey.place() == match @whereabouts {
+      :on_desk(holder) => Place.on_desk(holder.id)
+      :in_transit(sender, recipient) => Place.in_transit(sender.id, recipient.id)
+      :closed => Place.closed
+    }
 }

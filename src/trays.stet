@@ -2,6 +2,7 @@
 // sent.
 import server/backend { Now, User }
 import ../share/purpose { Purpose }
+import ../share/roles { Role }
 import ./access
 import ./access { Caller }
 import ./calendar
@@ -30,10 +31,63 @@ pub data Tray {
 
 // With no `officer_id`, this is the user's own.
 export query get(user: User, db: State, now: Now, officer_id: Text?) -> Tray {
+  spec whose = officer_id else user.id
+
+  // It's for its owner and for directors.
+  claim succeeds
+    == ((whose == user.id or user.role == Role.director.rank) and db.people.row(whose) is not none)
+
+  // An open file is once in its holder's tray, or once each in its sender's and its recipient's,
+  // and in no other.
+  claim if succeeds {
+    every id: Text {
+      times_listed(id, result.on_desk) == once_if(shelf_of(db, id, whose) == :on_desk)
+        and times_listed(id, result.incoming) == once_if(shelf_of(db, id, whose) == :incoming)
+        and times_listed(id, result.outgoing) == once_if(shelf_of(db, id, whose) == :outgoing)
+    }
+  }
+
+  // Each has today's figures.
+  claim if succeeds {
+    (every item in result.on_desk { item.is_right(db, whose, calendar.day(db, now)) })
+      and (every item in result.incoming { item.is_right(db, whose, calendar.day(db, now)) })
+      and (every item in result.outgoing { item.is_right(db, whose, calendar.day(db, now)) })
+  }
+
+  // The most accumulated days come first, and then the older file.
+  claim if succeeds {
+    every i in 1..result.on_desk.size {
+      (above, below) = (result.on_desk[i - 1], result.on_desk[i])
+      above.days > below.days or (above.days == below.days and above.file.age >= below.file.age)
+    }
+  }
+
+  // Of the files in transit, those that were sent first come first.
+  claim if succeeds {
+    (every i in 1..result.incoming.size {
+      result.incoming[i - 1].file.days_since >= result.incoming[i].file.days_since
+    })
+      and (every i in 1..result.outgoing.size {
+        result.outgoing[i - 1].file.days_since >= result.outgoing[i].file.days_since
+      })
+  }
+
   (caller, today) = (access.reader(user), calendar.day(db, now))
   owner = officer_id else user.id
   var on_desk = List<TrayItem>(), incoming = List<TrayItem>(), outgoing = List<TrayItem>()
-  for (id, file) in access.tray_files(db, caller, owner) {
+  files = access.tray_files(db, caller, owner)
+  for done, (id, file) in files {
+    invariant every any_id: Text {
+      (times, shelf) = (files[..done].count(it => it.0 == any_id), shelf_of(db, any_id, owner))
+      times_listed(any_id, on_desk) == (if shelf == :on_desk { times } else { 0 })
+        and times_listed(any_id, incoming) == (if shelf == :incoming { times } else { 0 })
+        and times_listed(any_id, outgoing) == (if shelf == :outgoing { times } else { 0 })
+    }
+
+    invariant every it in on_desk { it.is_right(db, owner, today) }
+    invariant every it in incoming { it.is_right(db, owner, today) }
+    invariant every it in outgoing { it.is_right(db, owner, today) }
+
     item = tray_item(db, caller, owner, id, file, today)
     match file.journey.place() {
       :in_transit(sender, _) if sender == owner => outgoing.push(item)
@@ -55,11 +109,17 @@ export query get(user: User, db: State, now: Now, officer_id: Text?) -> Tray {
 fn most_days_first(items: [TrayItem]) -> List<TrayItem> {
   claim is_permutation(result, items)
   claim every i in 1..result.size { result[i - 1].days >= result[i].days }
+  claim every i in 1..result.size {
+    result[i - 1].days > result[i].days or result[i - 1].file.age >= result[i].file.age
+  }
 
   items.sorted_by(item => (-item.days, -item.file.age))
 }
 
 fn tray_item(db: State, caller: Caller, owner: Str, id: Str, file: File, today: Day) -> TrayItem {
+  claim result.file.id == id
+  claim if identical(db.files.row(id), some(file)) { result.is_right(db, owner, today) }
+
   total = days.tally(file.journey, today).days_with(owner)
   TrayItem {
     file: summary.of(db, caller, id, file, today),
@@ -75,4 +135,32 @@ fn slip(db: State, caller: Caller, id: Str, journey: Journey) -> Slip? {
   move = journey.moves[index]
   :sent(_, purpose) = move.act else return none
   Slip { sender: officers.find(db, move.by), purpose, note: access.note(db, caller, id, index) }
+}
+
+// ## For proofs
+
+type Shelf = on_desk | incoming | outgoing
+
+// Where a file belongs in someone's tray, if it's in it at all.
+spec fn shelf_of(db: State, id: Str, owner: Str) -> Shelf? {
+  match (try db.files.row(id)).journey.place() {
+    :on_desk(holder) if holder == owner => :on_desk
+    :in_transit(sender, _) if sender == owner => :outgoing
+    :in_transit(_, recipient) if recipient == owner => :incoming
+    else => none
+  }
+}
+
+spec fn times_listed(id: Str, items: [TrayItem]) -> Int { items.count(item => item.file.id == id) }
+
+spec fn once_if(is_so: Bool) -> Int {
+  if is_so { 1 } else { 0 }
+}
+
+spec fn TrayItem.is_right(self, db: State, owner: Str, today: Day) -> Bool {
+  db.files.row(@file.id) is some(saved)
+    and @file.shows(saved, today)
+    and @days == days.days_at(:desk(owner), saved.journey, today)
+    and @visits.sum() == @days
+    and @is_over_limit == (@days > db.desk_limit)
 }
