@@ -46,10 +46,21 @@ pub fn files(db: State, _: Caller) -> store.Iter<Text, File, store.InMemory> {
   db.files.all()
 }
 
-// The open files, oldest first.
+// The open files, in the order that they were opened.
 pub fn files_to_oversee(db: State, caller: Caller) -> List<(Text, File)> {
+  claim succeeds == (caller.rank == Role.director.rank)
+  claim if succeeds {
+    every (id, found) in result { identical(db.files.row(id), some(found)) and db.is_open(id) }
+  }
+
+  claim if succeeds {
+    every id: Text {
+      result.count(it => it.0 == id) == if db.is_open(id) { 1 } else { 0 }
+    }
+  }
+
   caller.permit(:oversee)
-  db.files.all_by(it => it.open).map(row => (row.key(), row.value()))
+  db.files.all_with_key(it => it.open, true).to_list()
 }
 
 // A tray is for its owner and for directors.

@@ -28,6 +28,11 @@ pub fn find(journey: Journey) -> List<Bounce> {
 
 // Whether the file is still at one of the two desks, or on its way between them.
 pub fn Bounce.is_still_at(self, place: Place) -> Bool {
+  spec pair = [@first, @second]
+  claim result
+    == ((place is :on_desk(holder) and pair.has(holder))
+      or (place is :in_transit(from, to) and pair.has(from) and pair.has(to)))
+
   match place {
     :on_desk(holder) => @has(holder)
     :in_transit(sender, recipient) => @has(sender) and @has(recipient)

@@ -19,6 +19,10 @@ pub fn of_desks(db: State, journey: Journey, today: Day) -> List<DeskLane> {
   claim result.sum(desk => desk.lane.days) + days_at(:transit, journey, today)
     == days.age(journey, today)
   claim every desk in result { desk.lane.shows(:desk(desk.officer.id), journey, today) }
+  claim every officer: Text {
+    days_of(result, officer) == days_at(:desk(officer), journey, today)
+  }
+
   claim every i in 0..result.size {
     every j in 0..i { result[i].officer.id != result[j].officer.id }
   }
@@ -56,4 +60,8 @@ fn stays_at(spot: Spot, journey: Journey, today: Day) -> List<Stay> {
 // Whether this has the file's days at that spot, and its stays add up to them.
 pub spec fn Lane.shows(self, spot: Spot, journey: Journey, today: Day) -> Bool {
   @days == days_at(spot, journey, today) and @stays.sum(stay => stay.days) == @days
+}
+
+pub spec fn days_of(desks: [DeskLane], officer: Str) -> Int {
+  desks.sum(desk => if desk.officer.id == officer { desk.lane.days } else { 0 })
 }

@@ -21,14 +21,14 @@ pub type DeskLimit = Int where 1 <= it <= 365, "Choose from 1 to 365 days."
 pub data File { cover: Cover, journey: Journey }
 
 // `tray` finds the files that someone holds, has sent or has been sent, and `open` has all
-// but the closed ones, by the day that they were opened.
-pub data FileIndexes { number: store.Index<Text>, tray: store.Index<Text>, open: store.Index<Int> }
+// but the closed ones.
+pub data FileIndexes { number: store.Index<Text>, tray: store.Index<Text>, open: store.Index<Bool> }
 
 pub FileIndexes is store.Indexes<Text, File> {
   fn add_keys(edit self, _id: Text, file: File) {
     @number.add_unique(unicode.name_key(file.cover.number))
     place = file.journey.place()
-    if place != :closed { @open.add(file.journey.moves[0].day) }
+    if place != :closed { @open.add(true) }
     match place {
       :on_desk(holder) => @tray.add(holder)
       :in_transit(sender, recipient) => {
@@ -58,6 +58,10 @@ pub fn State.has_left(self, id: Str) -> Bool {
   claim result == (@people.row(id) is some(person) and person.has_left)
 
   @people.get(id)?.has_left == true
+}
+
+pub spec fn State.is_open(self, id: Str) -> Bool {
+  @files.row(id) is some(file) and file.journey.place() != :closed
 }
 
 // Returns the file's id too. Capitals, and spaces at either end, make no difference.
