@@ -29,11 +29,19 @@ pub data Line {
 pub Line is fields.Fields
 
 export query list(user: User, db: State, now: Now, query: Query) -> ServerPage<Line> {
+  claim if succeeds {
+    every it in result.rows { it.is_right(db, calendar.day(db, now)) }
+  }
+
   query.page_of(lines(db, access.reader(user), query, calendar.day(db, now)))
 }
 
 // The newest few files that match what has been typed.
 export query find(user: User, db: State, now: Now, typed: Text) -> List<Line> {
+  claim if succeeds {
+    every it in result { it.is_right(db, calendar.day(db, now)) }
+  }
+
   if typed.is_blank() { return [] }
   var found = lines(db, access.reader(user), Query { search: typed }, calendar.day(db, now))
   found.truncate(8)
@@ -42,11 +50,15 @@ export query find(user: User, db: State, now: Now, typed: Text) -> List<Line> {
 
 // Every file that matches, in the order that was asked for.
 pub fn lines(db: State, caller: Caller, query: Query, today: Day) -> List<Line> {
+  claim every it in result { it.is_right(db, today) }
+
   words = query.search_words()
   (statuses, desks) = (query.filter_values("status"), query.filter_values("desk"))
   kinds = query.filter_values("cover.kind")
   var found = List<Line>()
   for row in access.files(db, caller) {
+    invariant every it in found { it.is_right(db, today) }
+
     file = row.value()
     place = file.journey.place()
     is_wanted = passes(statuses, status(db, place).name)
@@ -72,6 +84,8 @@ fn has_words(cover: Cover, words: [Text]) -> Bool {
 
 // The lines start in the order that they were opened, which so settles any tie.
 fn sort(edit found: List<Line>, field: Str) {
+  claim is_permutation(found, old found)
+
   match field {
     "cover.subject" => found.sort_by(it => text_search.fold(it.cover.subject))
     "cover.number" => found.sort_by(it => text_search.fold(it.cover.number))
@@ -115,4 +129,17 @@ fn desk_of(place: Place) -> Text? {
     :on_desk(officer) | :in_transit(_, officer) => officer
     :closed => none
   }
+}
+
+// ## For proofs
+
+spec fn Line.is_right(self, db: State, today: Day) -> Bool {
+  saved = db.files.row(@id) else return false
+  @cover == saved.cover
+    and @age == days.age(saved.journey, today)
+    and if saved.journey.place() is :on_desk(holder) {
+      @days_there is some(there) and there == days.days_at(:desk(holder), saved.journey, today)
+    } else {
+      @days_there is none
+    }
 }
