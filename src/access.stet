@@ -49,6 +49,7 @@ pub fn files(db: State, _: Caller) -> store.Iter<Text, File, store.InMemory> {
 // The open files, in the order that they were opened.
 pub fn files_to_oversee(db: State, caller: Caller) -> List<(Text, File)> {
   claim succeeds == (caller.rank == Role.director.rank)
+  claim if succeeds { identical(result[..], db.open_files()) }
   claim if succeeds {
     every (id, found) in result { identical(db.files.row(id), some(found)) and db.is_open(id) }
   }
@@ -60,7 +61,18 @@ pub fn files_to_oversee(db: State, caller: Caller) -> List<(Text, File)> {
   }
 
   caller.permit(:oversee)
-  db.files.all_with_key(it => it.open, true).to_list()
+  open = db.files.all_with_key(it => it.open, true).to_list()
+  prove every id: Text {
+    if db.is_open(id) { open.any(it => it.0 == id) }
+  }
+
+  prove every (id, _) in db.open_files() { db.is_open(id) }
+  prove every entry in db.open_files() {
+    any other in open { identical(other, entry) }
+  }
+
+  proof same_members_sorted(open, db.open_files(), (a, b) => a.0 < b.0)
+  open
 }
 
 // A tray is for its owner and for directors.

@@ -19,6 +19,12 @@ export query recipients(user: User, db: State) -> List<Officer> {
 }
 
 pub fn everyone(db: State) -> List<Officer> {
+  claim every id: Text {
+    if db.people.row(id) is some(person) {
+      any officer in result { officer.id == id and officer.has_left == person.has_left }
+    }
+  }
+
   db.people.all()
     .keys()
     .map(id => find(db, id))

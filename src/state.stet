@@ -64,6 +64,11 @@ pub spec fn State.is_open(self, id: Str) -> Bool {
   @files.row(id) is some(file) and file.journey.place() != :closed
 }
 
+// Each has its id.
+pub spec fn State.open_files(self) -> [(Text, File)] {
+  @files.entries().filter(((_, file)) => file.journey.place() != :closed)
+}
+
 // Returns the file's id too. Capitals, and spaces at either end, make no difference.
 pub fn State.find_by_number(self, number: Str) -> (Text, File)? {
   @files.find(it => it.number, unicode.name_key(number))
