@@ -1,13 +1,15 @@
-// Recording that a file has moved.
+// Recording that a file has moved. The rules would be kept by refusing everything, so each mutation
+// also claims just when it's accepted, and that it then saves the move that was asked for.
 import calls
 import calls { Seen }
 import server/backend { Tx }
 import server/private_rows { Private }
 import ../share/purpose { Note, Purpose }
+import ../share/roles { Role }
 import ./access
 import ./access { Step }
 import ./calendar
-import ./journey { Act }
+import ./journey { Act, Place }
 import ./state { File, State }
 
 // A file as someone saw it. A file that has gone away and come back is in the same place, but has
@@ -26,6 +28,12 @@ export mutation send(
   purpose: Purpose,
   note: Note = "",
 ) {
+  claim succeeds
+    == (place_seen(old db, seen) == :on_desk(tx.user_id)
+      and to != tx.user_id
+      and (old db).people.row(to)?.has_left == false)
+  claim if succeeds { only_adds(:sent(to, purpose), seen, old db, db) }
+
   file = file_as_seen(db, tx, seen, :send)
   check_recipient(db, tx, to)
   id = seen.value.file_id
@@ -37,22 +45,41 @@ export mutation send(
 }
 
 export mutation receive(edit db: State, edit tx: Tx, seen: Seen<Sighting>) {
+  claim succeeds
+    == (place_seen(old db, seen) is some(:in_transit(_, recipient)) and recipient == tx.user_id)
+  claim if succeeds { only_adds(:received, seen, old db, db) }
+
   record(edit db, tx, seen.value.file_id, file_as_seen(db, tx, seen, :receive), :received)
 }
 
 export mutation take_back(edit db: State, edit tx: Tx, seen: Seen<Sighting>) {
+  claim succeeds
+    == (place_seen(old db, seen) is some(:in_transit(sender, _)) and sender == tx.user_id)
+  claim if succeeds { only_adds(:taken_back, seen, old db, db) }
+
   record(edit db, tx, seen.value.file_id, file_as_seen(db, tx, seen, :take_back), :taken_back)
 }
 
 export mutation close(edit db: State, edit tx: Tx, seen: Seen<Sighting>) {
+  claim succeeds
+    == (tx.role == Role.clerk.rank and place_seen(old db, seen) == :on_desk(tx.user_id))
+  claim if succeeds { only_adds(:closed, seen, old db, db) }
+
   record(edit db, tx, seen.value.file_id, file_as_seen(db, tx, seen, :close), :closed)
 }
 
 export mutation reopen(edit db: State, edit tx: Tx, seen: Seen<Sighting>) {
+  claim succeeds == (tx.role == Role.clerk.rank and place_seen(old db, seen) == :closed)
+  claim if succeeds { only_adds(:reopened, seen, old db, db) }
+
   record(edit db, tx, seen.value.file_id, file_as_seen(db, tx, seen, :reopen), :reopened)
 }
 
 export mutation recover(edit db: State, edit tx: Tx, seen: Seen<Sighting>) {
+  claim succeeds
+    == (tx.role == Role.clerk.rank and is_left_behind(old db, place_seen(old db, seen)))
+  claim if succeeds { only_adds(:recovered, seen, old db, db) }
+
   record(edit db, tx, seen.value.file_id, file_as_seen(db, tx, seen, :recover), :recovered)
 }
 
@@ -81,4 +108,31 @@ fn check_recipient(db: State, tx: Tx, to: Str) {
 fn record(edit db: State, tx: Tx, id: Str, file: File, act: Act) {
   today = calendar.day(db, tx.now)
   db.files.put(id, File { ..file, journey: file.journey.then(act, tx.user_id, tx.now, today) })
+}
+
+// ## For proofs
+
+// Where the file is, unless there's no such file, or it has moved since it was seen.
+spec fn place_seen(db: State, seen: Seen<Sighting>) -> Place? {
+  journey = (try db.files.row(seen.value.file_id)).journey
+  if journey.moves.size == seen.value.move_count { journey.place() } else { none }
+}
+
+spec fn is_left_behind(db: State, place: Place?) -> Bool {
+  match place {
+    some(:on_desk(holder)) => db.has_left(holder)
+    some(:in_transit(sender, recipient)) => db.has_left(sender) and db.has_left(recipient)
+    else => false
+  }
+}
+
+// Whether that file has this move added, and no other file has changed.
+spec fn only_adds(act: Act, seen: Seen<Sighting>, before: State, after: State) -> Bool {
+  id = seen.value.file_id
+  after.files.differs_only_at(before.files, id)
+    and before.files.row(id) is some(was)
+    and after.files.row(id) is some(now)
+    and now.cover == was.cover
+    and now.journey.moves.size == was.journey.moves.size + 1
+    and now.journey.latest().act == act
 }
