@@ -117,15 +117,19 @@ pub fn Caller.may_read_notes(self, journey: Journey) -> Bool {
 
 // Returns none if the move had no note, or if the caller may not read it.
 pub fn note(db: State, caller: Caller, file_id: Str, index: Int) -> Text? {
-  claim if result is not none and caller.rank != Role.director.rank {
-    db.files.row(file_id) is some(noted)
-      and ((any move in noted.journey.moves { move.by == caller.id })
-        or (noted.journey.latest().act is :sent(to, _) and to == caller.id))
-  }
+  claim if result is not none { is_for_notes(db, caller.id, caller.rank, file_id) }
 
   stored = try db.notes.get((file_id, index))
   if not caller.may_read_notes((try db.files.get(file_id)).journey) { return none }
   Text(try stored.read(private_rows.read_as(file_id)))
+}
+
+// This doesn't call `may_read_notes`, so that a mistake there can't change the claims too.
+pub spec fn is_for_notes(db: State, user_id: Str, rank: Int, file_id: Str) -> Bool {
+  rank == Role.director.rank
+    or (db.files.row(file_id) is some(noted)
+      and ((any move in noted.journey.moves { move.by == user_id })
+        or (noted.journey.latest().act is :sent(to, _) and to == user_id)))
 }
 
 // ## Moves

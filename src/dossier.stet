@@ -56,6 +56,10 @@ export query get(user: User, db: State, now: Now, id: Text) -> Dossier {
     }
   }
 
+  claim if succeeds and not access.is_for_notes(db, user.id, user.role, id) {
+    every entry in result.history { entry.note is none }
+  }
+
   claim fails == (db.files.row(id) is none)
 
   (caller, today) = (access.reader(user), calendar.day(db, now))

@@ -14,12 +14,17 @@ import server/private_rows
 import server/saved_state
 import ./access
 import ./calendar
+import ./dossier
 import ./people
 import ./routes
 import ./state { database }
+import ./trays
 
 // Only access.note can look inside a saved note. This doesn't cover a copy of its text.
 claim never uses private_rows.read_as except [access.note]
+
+// And only a file's screen and a tray ask it for one.
+claim never uses access.note except [dossier.get, trays.get]
 
 fn main() {
   system.private_file_modes()  // so that this machine's other users can't read what it saves
