@@ -83,6 +83,20 @@ test "a day ends at the office's midnight" {
   })
 }
 
+test "a new time zone leaves the dates of earlier moves as they were" {
+  play(() => {
+    (meena, asha, _) = meena_asha_and_ravi()
+    file = meena.open("Lake View")  // at 09:00 UTC, which is 23:00 the day before in Hawaii
+    move_clock(day * 3)
+    kill()
+    start(["TZ=HST10"])
+    meena.send(file, asha)
+    shown = meena.client.send(Server.dossier.get(file))
+    expect shown.history.map(entry => Text("{entry.date}")) == ["2027-03-03", "2027-03-01"]
+    expect shown.summary.age == 2
+  })
+}
+
 test "a note is for those who have had the file or are about to, and for the director" {
   play(() => {
     ((meena, asha, ravi), boss) = (meena_asha_and_ravi(), director())
