@@ -37,6 +37,11 @@ export query list(user: User, db: State, now: Now) -> List<BouncingFile> {
     }
   }
 
+  // So that one pair of desks can't stand in for another that has as many round trips.
+  claim if succeeds {
+    every (id, file) in db.open_files() { has_each_bounce(result, id, file, calendar.day(db, now)) }
+  }
+
   claim if succeeds {
     every entry in result { entry.is_right(db, calendar.day(db, now)) }
   }
@@ -54,6 +59,7 @@ export query list(user: User, db: State, now: Now) -> List<BouncingFile> {
   files = access.files_to_oversee(db, caller)
   for done, (id, file) in files {
     invariant every entry in found { entry.is_right(db, today) }
+    invariant every it in files[..done] { has_each_bounce(found, it.0, it.1, today) }
     invariant every any_id: Text {
       every trips: Int {
         times_listed(any_id, trips, found)
@@ -73,6 +79,7 @@ export query list(user: User, db: State, now: Now) -> List<BouncingFile> {
 }
 
 fn entries_for(db: State, caller: Caller, id: Str, file: File, today: Day) -> List<BouncingFile> {
+  claim has_each_bounce(result, id, file, today)
   claim every entry in result {
     entry.file.id == id
       and any bounce in bounces.find(file.journey) { entry.shows(file, bounce, today) }
@@ -128,6 +135,12 @@ spec fn bounces_with(db: State, id: Str, trips: Int) -> Int {
     bounces.find(saved.journey).count(it => it.round_trips == trips)
   } else {
     0
+  }
+}
+
+spec fn has_each_bounce(entries: [BouncingFile], id: Str, file: File, today: Day) -> Bool {
+  every bounce in bounces.find(file.journey) {
+    any entry in entries { entry.file.id == id and entry.shows(file, bounce, today) }
   }
 }
 
