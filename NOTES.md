@@ -16,6 +16,9 @@ The brief is silent on these. Each has the answer that the app gives today.
 - A file's days at desks and in transit add up to its age.
 - An officer's days with a file are those of all its visits, added together.
 - Nothing that anyone does lowers an officer's days with a file.
+- Taking a file back gives just the nights since it was sent to its sender, and reopening one gives just the nights since it was closed to whoever closed it. No other move changes anyone's days.
+- A closed file's age stands still.
+- An open file is in the tray of its holder, or of its sender and its recipient, and in no other.
 - A tray has the file with the most accumulated days first.
 
 ### Moves
@@ -25,13 +28,13 @@ The brief is silent on these. Each has the answer that the app gives today.
 - Only its sender can take it back, and only before it's received.
 - Only a clerk can close a file, and only from their own desk. Only a clerk can reopen one, or correct its cover.
 - Only a clerk can recover a file, and only when everyone who could move it has left.
-- A move is recorded in the name of the person who made it, at the time that they did.
+- A move is recorded in the name of the person who made it, at the time that they did, and with that day's date in the office's time zone.
 - A file's history is only added to, and no file is ever removed.
 - No two files have the same number.
 - A note that went with a file is never changed.
 
 ### Who may see and do what
-Nobody joins by themselves, and a visitor sees nothing.
+Nobody joins by themselves, and a visitor sees nothing. Someone has left just when their account is disabled, or their invitation was withdrawn.
 
 | | Officer | Registry clerk | Director |
 |-|-|-|-|
@@ -51,5 +54,6 @@ Nobody joins by themselves, and a visitor sees nothing.
 - A reopened file goes to the desk of the clerk who reopened it. The register calls a file that can be recovered "Left behind".
 - A file can be sent to someone who is invited and hasn't yet signed in. Withdrawing an invitation counts as their leaving.
 - A move that was made from an out-of-date screen is refused, even if the file has since come back to the same place.
+- A change of time zone takes effect at the next start, and leaves the dates of earlier moves as they were.
 - If the server's clock is set back, a move gets the date of the one before it.
 - A screen follows other people's moves as they happen, and shows a new day within five minutes of midnight.
