@@ -2,7 +2,7 @@ import test_tabs { BrowserTab, css }
 import server/scenarios { day, move_clock }
 import ./busy_office { busy_office }
 import ./main { play }
-import ./office { hire, meena_asha_and_ravi }
+import ./office { director, hire, meena_asha_and_ravi }
 
 with scenarios, test_tabs
 
@@ -74,5 +74,23 @@ test "any file is found from the tray, with where it is" {
     expect tab.texts(css("[role=option] small")) == ["TP/2027/0003 · With Lalitha Narayanan"]
     tab.click(css("[role=option]"))
     expect tab.texts(css("h1")) == ["G+12 apartment block, Ward 17"]
+  })
+}
+
+test "a file whose sender and recipient have both left is still shown as on its way" {
+  play(() => {
+    (meena, asha, ravi) = meena_asha_and_ravi()
+    file = meena.open("Lake View")
+    meena.hand(file, asha)
+    asha.send(file, ravi)
+    for leaver in [asha, ravi] { leaver.leave() }
+
+    tab = director().client.open_tab("/")
+    tab.type("Find a file", "lake")
+    expect tab.texts(css("[role=option] small")) == ["TP/2027/0001 · Left on its way to Ravi"]
+    tab.visit("/overview")
+    tab.click("In transit")
+    expect tab.texts(css("tbody td"))[2..4] == ["Left in transit", "To Ravi"]
+    expect meena.client.get("/register.csv").contains("Left in transit,Ravi")
   })
 }
