@@ -1,7 +1,7 @@
 // Where a file stands, as the register filters by it.
-pub table Status | label: Str {
-  on_desk        | "On a desk"
-  in_transit     | "In transit"
-  left_behind    | "Left behind"
-  closed         | "Closed"
+pub table Status | label: Str    | is_on_desk: Bool | is_in_transit: Bool {
+  on_desk        | "On a desk"   | true             | false
+  in_transit     | "In transit"  | false            | true
+  left_behind    | "Left behind" | true             | false
+  closed         | "Closed"      | false            | false
 }

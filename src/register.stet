@@ -136,10 +136,22 @@ fn desk_of(place: Place) -> Text? {
 spec fn Line.is_right(self, db: State, today: Day) -> Bool {
   saved = db.files.row(@id) else return false
   @cover == saved.cover
+    and @shows_place(db, saved.journey.place())
     and @age == days.age(saved.journey, today)
     and if saved.journey.place() is :on_desk(holder) {
       @days_there is some(there) and there == days.days_at(:desk(holder), saved.journey, today)
     } else {
       @days_there is none
+    }
+}
+
+// Nobody is sent to look for a file on a desk that it isn't on.
+spec fn Line.shows_place(self, db: State, place: Place) -> Bool {
+  @status.is_on_desk == (place is :on_desk(_))
+    and @status.is_in_transit == (place is :in_transit(_, _))
+    and match place {
+      :on_desk(who) | :in_transit(_, who) =>
+        db.people.row(who) is some(person) and @desk == person.plate.name
+      :closed => @desk == ""
     }
 }
