@@ -51,7 +51,7 @@ Nobody joins by themselves, and a visitor sees nothing. Someone has left just wh
 - In a tray, the older of two files with the same days comes first. Files in transit are listed by how long ago they were sent.
 - A file is over the limit when its days with its holder are more than the desk limit, which starts at 7. That flags it, and stops nothing.
 - A sending counts toward a round trip only once it's received. A bouncing file is "still going back and forth" while it's at one of the two desks or between them. Closed files aren't listed.
-- A reopened file goes to the desk of the clerk who reopened it. The register calls a file that can be recovered "Left behind".
+- A reopened file goes to the desk of the clerk who reopened it. The register calls a file that can be recovered "Left behind" if it's on a desk, and "Left in transit" if it was on its way.
 - A file can be sent to someone who is invited and hasn't yet signed in. Withdrawing an invitation counts as their leaving.
 - A move that was made from an out-of-date screen is refused, even if the file has since come back to the same place.
 - A change of time zone takes effect at the next start, and leaves the dates of earlier moves as they were.

@@ -22,6 +22,13 @@ test "the overview adds up each desk, and lists the longest waits" {
     // 16 of 27
     expect tab.attribute(css("tbody tr:nth-child(2) .track > span"), "style") == "width: 59%;"
 
+    // The last lists every file that's on a desk, with the most days first.
+    for (figure, rows) in [("Open files", 9), ("In transit", 2), ("Over the limit", 7)] {
+      tab.click(figure)
+      expect tab.count(css("tbody .subject")) == rows
+      tab.back()
+    }
+
     tab.click("Asha Verma")
     expect tab.texts(css(".count strong")) == ["13", "9", "4", "1"]
   })

@@ -116,10 +116,10 @@ fn line(db: State, id: Str, file: File, today: Day) -> Line {
 }
 
 fn status(db: State, place: Place) -> Status {
-  if access.is_stranded(db, place) { return :left_behind }
+  is_stranded = access.is_stranded(db, place)
   match place {
-    :on_desk(_) => :on_desk
-    :in_transit(_, _) => :in_transit
+    :on_desk(_) => if is_stranded { :left_behind } else { :on_desk }
+    :in_transit(_, _) => if is_stranded { :left_in_transit } else { :in_transit }
     :closed => :closed
   }
 }

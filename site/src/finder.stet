@@ -35,6 +35,7 @@ fn place(line: Line) -> Text {
     :on_desk => "With {line.desk}"
     :in_transit => "On its way to {line.desk}"
     :left_behind => "Left behind by {line.desk}"
+    :left_in_transit => "Left on its way to {line.desk}"
     :closed => "Closed"
   }
 }

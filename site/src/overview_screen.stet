@@ -1,6 +1,7 @@
 // The director's view of the whole office.
 import icons { Icon }
 import extra/data_table
+import ../../share/status { Status }
 import ../../src/overview { DeskLoad, Wait }
 import ./layout { Shell }
 import ./limit_dialog { LimitDialog }
@@ -23,21 +24,19 @@ view OverviewScreen() at "/overview" in Shell {
   }
   <dl class="stats">
     <div>
-      <dt>
-        <a href="/files?filter=status:on_desk,status:in_transit,status:left_behind">"Open files"</a>
-      </dt>
+      <dt><a href="/files?filter={filter_for(it => it != :closed)}">"Open files"</a></dt>
       <dd>"{@office.on_desks + @office.in_transit}"</dd>
     </div>
     <div id="over-limit">
       <dt>
-        <a href="/files?filter=status:on_desk,status:left_behind&sort=-days_there">
+        <a href="/files?filter={filter_for(it => it.is_on_desk)}&sort=-days_there">
           "Over the limit"
         </a>
       </dt>
       <dd class.danger={@office.over_limit > 0}>"{@office.over_limit}"</dd>
     </div>
     <div>
-      <dt><a href="/files?filter=status:in_transit">"In transit"</a></dt>
+      <dt><a href="/files?filter={filter_for(it => it.is_in_transit)}">"In transit"</a></dt>
       <dd>"{@office.in_transit}"</dd>
     </div>
     <div>
@@ -65,6 +64,11 @@ view OverviewScreen() at "/overview" in Shell {
     </hgroup>
     <Desks desks={@office.desks}/>
   </section>
+}
+
+// The register's filter for the statuses that a figure counts.
+fn filter_for(is_counted: fn(Status) -> Bool) -> Text {
+  Status.all.filter(it => is_counted(it)).map(it => "status:{it.name}").join(",")
 }
 
 view Waits(waits: List<Wait>, empty: Str) {

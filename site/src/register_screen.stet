@@ -95,7 +95,7 @@ view Cell(line: Line, field: Text) {
     "cover.number" => "{line.cover.number}"
     "cover.kind" => "{line.cover.kind.label}"
     "status" => <span class="badge {tone(line.status)}">{line.status.label}</span>
-    "desk" => if line.status is :in_transit { "To {line.desk}" } else { "{line.desk}" }
+    "desk" => if line.status.is_in_transit { "To {line.desk}" } else { "{line.desk}" }
     "days_there" => if line.days_there is some(days) { "{days}" }
     "age" => "{line.age}"
     else => "{locale.date(line.opened)}"
@@ -105,6 +105,6 @@ view Cell(line: Line, field: Text) {
 table tone(status: Status) -> Literal {
   :on_desk     => "primary"
   :in_transit  => "warning"
-  :left_behind => "danger"
+  :left_behind or :left_in_transit => "danger"
   :closed      => ""
 }
