@@ -97,6 +97,31 @@ test "a new time zone leaves the dates of earlier moves as they were" {
   })
 }
 
+test "a move isn't shown with the date of one time zone and the time of another" {
+  play(() => {
+    (meena, asha, _) = meena_asha_and_ravi()
+    file = meena.open("Lake View")
+    move_clock(11h)
+    meena.send(file, asha)  // at 20:00 UTC, which is 01:30 the next day in India
+    kill()
+    start(["TZ=IST-5:30"])
+    expect meena.client.open_tab("/files/{file}").texts(css(".history small"))
+      == ["Mar 1, 2027", "Mar 1, 2027, 2:30 PM"]
+  })
+}
+
+test "a move isn't shown with a time to come, after the clock has been set back" {
+  play(() => {
+    (meena, asha, _) = meena_asha_and_ravi()
+    move_clock(day * 2)
+    file = meena.open("Lake View")
+    move_clock(-26h)
+    meena.send(file, asha)  // at 07:00 on the 2nd, but counted on the 3rd
+    expect meena.client.open_tab("/files/{file}").texts(css(".history small"))
+      == ["Mar 3, 2027", "Mar 3, 2027, 9:00 AM"]
+  })
+}
+
 test "a note is for those who have had the file or are about to, and for the director" {
   play(() => {
     ((meena, asha, ravi), boss) = (meena_asha_and_ravi(), director())
