@@ -103,8 +103,8 @@ view Cell(line: Line, field: Text) {
 }
 
 table tone(status: Status) -> Literal {
-  :on_desk     => "primary"
-  :in_transit  => "warning"
+  :on_desk                         => "primary"
+  :in_transit                      => "warning"
   :left_behind or :left_in_transit => "danger"
-  :closed      => ""
+  :closed                          => ""
 }
