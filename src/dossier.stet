@@ -60,6 +60,11 @@ export query get(user: User, db: State, now: Now, id: Text) -> Dossier {
     every entry in result.history { entry.note is none }
   }
 
+  // Its history has every move, newest first.
+  claim if succeeds {
+    db.files.row(id) is some(saved) and is_history_of(result.history, saved.journey, db)
+  }
+
   claim fails == (db.files.row(id) is none)
 
   (caller, today) = (access.reader(user), calendar.day(db, now))
@@ -90,4 +95,20 @@ fn history(db: State, caller: Caller, id: Str, journey: Journey) -> List<Entry> 
   }
 
   entries
+}
+
+// ## For proofs
+
+spec fn is_history_of(entries: [Entry], journey: Journey, db: State) -> Bool {
+  entries.size == journey.moves.size
+    and every i, entry in entries { entry.shows(journey.moves[entries.size - 1 - i], db) }
+}
+
+// The date is the one that it's counted on, and a time that's put with it is when it was made.
+spec fn Entry.shows(self, move: Move, db: State) -> Bool {
+  made = calendar.local(db, move.at)
+  @act == move.act
+    and @by.id == move.by
+    and @date == time.Date.from_day_number(move.day)
+    and some(@time) == if made.date == @date { some(made.time) } else { none }
 }
