@@ -56,4 +56,5 @@ Nobody joins by themselves, and a visitor sees nothing. Someone has left just wh
 - A move that was made from an out-of-date screen is refused, even if the file has since come back to the same place.
 - A change of time zone takes effect at the next start, and leaves the dates of earlier moves as they were.
 - If the server's clock is set back, a move gets the date of the one before it.
+- In a file's history, a move whose time falls on another date, for either of those reasons, is shown with no time.
 - A screen follows other people's moves as they happen, and shows a new day within five minutes of midnight.

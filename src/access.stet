@@ -11,7 +11,7 @@ import ./officers
 import ./state { File, State }
 
 // Who is asking. A mutation takes this from its Tx, since that's whom `State.rules` judges.
-pub type Caller { pub readonly id: Text, rank: Int }
+pub type Caller { pub readonly id: Text, pub readonly rank: Int }
 
 pub fn reader(user: User) -> Caller { Caller { id: user.id, rank: user.role } }
 pub fn downloader(user: SignedIn<Text>) -> Caller { Caller { id: user.id, rank: user.role } }

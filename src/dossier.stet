@@ -13,6 +13,8 @@ import ./state { State }
 import ./summary
 import ./summary { Summary }
 
+// `date` is the one that the move was saved with. If the time zone has changed since, or the clock
+// had been set back, its time may belong to another date, and is then left out.
 pub data Entry {
   key number: Int,
   act: Act,
@@ -20,7 +22,7 @@ pub data Entry {
   to: Officer?,
   note: Text?,
   date: time.Date,
-  time: time.TimeOfDay,
+  time: time.TimeOfDay?,
 }
 
 // `desks` is in the order that the file first reached them, and `history` has the newest first.
@@ -81,16 +83,27 @@ export query get(user: User, db: State, now: Now, id: Text) -> Dossier {
 }
 
 fn history(db: State, caller: Caller, id: Str, journey: Journey) -> List<Entry> {
+  claim is_history_of(result, journey, db)
+  claim every entry in result {
+    entry.note is none or access.is_for_notes(db, caller.id, caller.rank, id)
+  }
+
   var entries = List<Entry>()
   for number, move in reverse journey.moves {
+    invariant entries.size == journey.moves.size - number
+    invariant every i, entry in entries {
+      entry.shows(journey.moves[journey.moves.size - 1 - i], db)
+    }
+
+    (date, made) = (time.Date.from_day_number(move.day), calendar.local(db, move.at))
     entries.push(Entry {
       number,
       act: move.act,
       by: officers.find(db, move.by),
       to: if move.act is :sent(to, _) { officers.find(db, to) } else { none },
       note: access.note(db, caller, id, number),
-      date: time.Date.from_day_number(move.day),
-      time: calendar.local(db, move.at).time,
+      date,
+      time: if made.date == date { made.time } else { none },
     })
   }
 
@@ -110,5 +123,5 @@ spec fn Entry.shows(self, move: Move, db: State) -> Bool {
   @act == move.act
     and @by.id == move.by
     and @date == time.Date.from_day_number(move.day)
-    and some(@time) == if made.date == @date { some(made.time) } else { none }
+    and @time == if made.date == @date { some(made.time) } else { none }
 }

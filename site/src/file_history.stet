@@ -13,7 +13,10 @@ pub view History(entries: List<Entry>) {
           <p class="event">{describe(entry)}</p>
           if entry.note is some(note) { <p class="note">{note}</p> }
         </div>
-        <small class="muted">"{locale.date(entry.date)}, {locale.time(entry.time)}"</small>
+        <small class="muted">
+          {locale.date(entry.date)}
+          if entry.time is some(time) { ", {locale.time(time)}" }
+        </small>
       </li>
     }
   </ol>
