@@ -32,6 +32,16 @@ test "no two files have the same number, whether it's typed or given out" {
   })
 }
 
+test "a number that's pasted with an invisible mark is still that number" {
+  play(() => {
+    meena = hire("Meena", :clerk)
+    _ = meena.open("Lake View")
+    expect meena.client.send(
+      Server.files.open("Again", "", :layout, "\u{200e}TP/2027/0001")
+    ) fails e and e.message == "That's already the number of “Lake View”."
+  })
+}
+
 test "a clerk opens a file by the form, and is told of their mistakes" with test_tabs {
   play(() => {
     meena = hire("Meena", :clerk)
