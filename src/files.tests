@@ -42,6 +42,60 @@ test "a number that's pasted with an invisible mark is still that number" {
   })
 }
 
+// None of these changes how a number reads on the screen.
+table Unseen       | text: Str {
+  zero_width_space | "\u{200b}"
+  joiner           | "\u{200d}"
+  left_to_right    | "\u{200e}"
+  embedding        | "\u{202a}"
+  word_joiner      | "\u{2060}"
+  soft_hyphen      | "\u{ad}"
+  variation        | "\u{fe0f}"
+  byte_order       | "\u{feff}"
+}
+
+table Gap    | text: Str {
+  space      | " "
+  two_spaces | "  "
+  no_break   | "\u{a0}"
+  tab        | "\t"
+}
+
+type Position = Int where 0 <= it <= 6
+type Marks = List<(Position, Unseen)> where it.size <= 4
+data Spelling { marks: Marks, gap: Gap, is_padded: Bool, is_lower: Bool }
+
+// A way to type "LÉ 12" that reads the same.
+fn Spelling.of(self, last_digit: Str) -> FileNumber {
+  (first, second): (Str, Str) = if @is_lower { ("l", "e\u{301}") } else { ("L", "É") }
+  pad: Str = if @is_padded { @gap.text } else { "" }
+  var typed = ""
+  for at, piece in [pad, first, second, @gap.text, "1", last_digit, pad] {
+    typed.add(piece)
+    for (position, mark) in @marks {
+      if position == at { typed.add(mark.text) }
+    }
+  }
+
+  FileNumber.of(typed) else panic("that's under 40 characters")
+}
+
+test "two numbers are the same just when they read the same" (first: Spelling, second: Spelling) {
+  play(() => {
+    meena = hire("Meena", :clerk).client
+    _ = meena.send(Server.files.open("First", "", :layout, first.of("2")))
+    taken = "That's already the number of “First”."
+    expect meena.send(Server.files.open("Again", "", :layout, second.of("2"))) fails e
+      and e.message == taken
+
+    other = meena.send(Server.files.open("Other", "", :layout, second.of("3")))
+    was = meena.send(Server.dossier.get(other)).summary.cover
+    expect was.number == second.of("3")
+    change = Edit.of(was, Cover { ..was, number: second.of("2") })
+    expect meena.send(Server.files.correct(other, change)) fails e and e.message == taken
+  })
+}
+
 test "a clerk opens a file by the form, and is told of their mistakes" with test_tabs {
   play(() => {
     meena = hire("Meena", :clerk)
