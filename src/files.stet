@@ -41,8 +41,9 @@ export mutation correct(edit db: State, edit tx: Tx, id: Text, change: Edit<Cove
   caller = access.writer(tx)
   caller.permit(:keep_register)
   var file = access.file(db, caller, id)
-  file.cover = change.over(file.cover)
-  check_number_is_free(db, id, file.cover.number)
+  cover = change.over(file.cover)
+  if cover.number != file.cover.number { check_number_is_free(db, id, cover.number) }
+  file.cover = cover
   db.files.put(id, file)
   file.cover
 }
@@ -50,12 +51,12 @@ export mutation correct(edit db: State, edit tx: Tx, id: Text, change: Edit<Cove
 // The lowest of the year's numbers that's free, since a clerk may have typed some by hand.
 fn free_number(db: State, year: Int) -> FileNumber {
   var serial = 1
-  while db.find_by_number("TP/{year}/{serial.zero_pad(4)}") is not none { serial += 1 }
+  while not db.files_numbered("TP/{year}/{serial.zero_pad(4)}").is_empty() { serial += 1 }
   FileNumber.of("TP/{year}/{serial.zero_pad(4)}") else panic("that's under 40 characters")
 }
 
 fn check_number_is_free(db: State, id: Str, number: Str) {
-  if db.find_by_number(number) is some((other_id, other)) and other_id != id {
+  if db.files_numbered(number).first_where(it => it.0 != id) is some((_, other)) {
     fail calls.invalid("That's already the number of “{other.cover.subject}”.", field: "number")
   }
 }

@@ -26,7 +26,7 @@ pub data FileIndexes { number: store.Index<Text>, tray: store.Index<Text>, open:
 
 pub FileIndexes is store.Indexes<Text, File> {
   fn add_keys(edit self, _id: Text, file: File) {
-    @number.add_unique(unicode.name_key(file.cover.number))
+    @number.add(number_key(file.cover.number))
     place = file.journey.place()
     if place != :closed { @open.add(true) }
     match place {
@@ -38,6 +38,17 @@ pub FileIndexes is store.Indexes<Text, File> {
       :closed => {}
     }
   }
+}
+
+// Two numbers are the same if they read the same, whatever their capitals, invisible marks and
+// amount of space.
+fn number_key(number: Str) -> Text {
+  var visible = ""
+  for char in number.chars {
+    if not unicode.is_default_ignorable(char) { visible.push_char(char) }
+  }
+
+  unicode.name_key(unicode.words(visible).join(" "))
 }
 
 pub type State {
@@ -69,9 +80,9 @@ pub spec fn State.open_files(self) -> [(Text, File)] {
   @files.entries().filter(((_, file)) => file.journey.place() != :closed)
 }
 
-// Returns the file's id too. Capitals, and spaces at either end, make no difference.
-pub fn State.find_by_number(self, number: Str) -> (Text, File)? {
-  @files.find(it => it.number, unicode.name_key(number))
+// Each has its id. There's at most one, unless an earlier version saved two that read the same.
+pub fn State.files_numbered(self, number: Str) -> List<(Text, File)> {
+  @files.all_with_key(it => it.number, number_key(number)).to_list()
 }
 
 pub State is store.Tables
@@ -215,6 +226,16 @@ pub State is saved_state.Stored {
     kept_notes =
       tx.keeps_rule("a note is written as its file is sent, and never changed", goes_with_sending)
     proved require kept_notes
+
+    // A unique index would do this, but wouldn't let the server start with such a pair.
+    tx.guard_rule(
+      "no file is given another's number",
+      files.all_new_values(
+        before.files,
+        file => file.cover.number,
+        number => after.files_numbered(number).size == 1,
+      ),
+    )
 
     tx.guard_rule(
       "someone has left just when their account is disabled or gone",

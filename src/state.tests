@@ -119,7 +119,9 @@ fn allows_date(day: Day, at: Moment, last_moved: Day = 0) -> (Bool, Bool) {
     var after = copy before, tx = saved_state.fake_tx("clerk", at, Role.clerk.rank)
     earlier = before.files.get(id)?.journey.moves else []
     move = Move { act: if id == "new" { :opened } else { :closed }, by: "clerk", at, day }
-    after.files.put(id, File { ..file_after([]), journey: Journey { moves: earlier + [move] } })
+    var file = File { ..file_after([]), journey: Journey { moves: earlier + [move] } }
+    file.cover.number = id
+    after.files.put(id, file)
     broken = broken_in_sample(before, after, edit tx)
     expect broken is "" | "a move has the date that it's made on, in the office's time zone"
     broken == ""
@@ -205,6 +207,25 @@ test "only a registry clerk writes on a cover" {
   })
 
   expect broken == if role is :clerk { "" } else { "only a registry clerk writes on a cover" }
+}
+
+test "no file is given another's number" {
+  (rule, number) = ("no file is given another's number", each("held", " HELD\u{200b}", "free"))
+  expected: Text = if number == "free" { "" } else { rule }
+  var file = file_after([])
+  file.cover.number = number
+  expect broken_by("clerk", :clerk, office => office.files.put("new", file)) == expected
+  expect broken_by("clerk", :clerk, office => {
+    _ = office.files.update("sent", sent => { sent.cover.number = number })
+  }) == expected
+}
+
+test "two files that were saved with numbers that read the same can still be moved" {
+  var before = sample(), tx = saved_state.fake_tx("ann", now, Role.officer.rank)
+  _ = before.files.update("sent", file => { file.cover.number = "held\u{200b}" })
+  var after = copy before
+  add_move(edit after, "held", "ann", to("bo"))
+  expect broken_in_sample(before, after, edit tx) == ""
 }
 
 test "only a director sets the desk limit" {
