@@ -1,5 +1,5 @@
 import test_tabs { css }
-import server/scenarios { TestClient, anonymous, checkpoint }
+import server/scenarios { TestClient, anonymous, checkpoint, wait }
 import ./account { mailed_code, signed_in }
 import ./main { play }
 import ./people
@@ -141,5 +141,38 @@ test "an invitation doesn't bring back someone who has left, and a withdrawn one
     boss.send(Server.people.withdraw(id))
     expect boss.post_call(Server.people.set_left(id, false)).status() == 404
     expect boss.send(Server.officers.recipients()).is_empty()
+  })
+}
+
+test "inviting someone at another's address is refused, and leaves that desk as it was"
+    with scenarios, test_tabs {
+  play(() => {
+    (boss, since) = (signed_in("admin"), checkpoint())
+    boss.send(Server.people.invite(plate("Ann"), "ann@example.com", :officer))
+    (code, before) = (mailed_code("ann", since), boss.send(Server.people.list()))
+    tab = boss.open_tab("/people")
+    tab.click("Invite someone")
+    tab.type("Name", "Bo")
+    tab.type("Email", "Ann@example.com")
+    tab.type("Role", "director")
+    tab.click("Invite")
+    expect boss.send(Server.people.list()) == before
+    expect tab.is_visible("Ann has already been invited at that address.")
+    anonymous().send(Server.reset.set_password(code, "a-password"))
+  })
+}
+
+test "sending an invitation again doesn't bring back one that was just withdrawn"
+    with scenarios, test_tabs {
+  play(() => {
+    (boss, (other, _)) = (signed_in("admin"), invited("Bo", :director))
+    boss.send(Server.people.invite(plate("Ann"), "ann@example.com", :director))
+    tab = boss.open_tab("/people")
+    tab.click("Change ann@example.com")
+    tab.set_network(:late_request(5s))
+    tab.click("Invite again")
+    other.send(Server.people.withdraw(id_of(other, "ann")))
+    wait(20s)
+    expect other.send(Server.people.list()).map(it => Text(it.plate.name)) == ["Director", "Bo"]
   })
 }
