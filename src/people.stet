@@ -73,6 +73,13 @@ data Invitation { plate: Nameplate, email: Text, role: Role }
 
 Invitation is backend.Change {
   fn save(self, staff: Staff, edit db: State, edit tx: Tx) {
+    // It adds one person, and leaves everyone who was here as they were.
+    claim if succeeds {
+      db.people.size() == (old db).people.size() + 1 and every id: Text {
+        if (old db).people.row(id) is some(was) { db.people.row(id) == was }
+      }
+    }
+
     member = password_reset.invite(edit tx, @email, members.as_staff(staff), database)
     members.set_role(edit tx, member.id, @role.rank, members.as_staff(staff), database)
     save_person(edit db, tx, member.id, Person { plate: @plate })

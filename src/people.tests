@@ -1,3 +1,4 @@
+import calls { Edit }
 import test_tabs { css }
 import server/scenarios { TestClient, anonymous, checkpoint, wait }
 import ./account { mailed_code, signed_in }
@@ -174,5 +175,37 @@ test "sending an invitation again doesn't bring back one that was just withdrawn
     other.send(Server.people.withdraw(id_of(other, "ann")))
     wait(20s)
     expect other.send(Server.people.list()).map(it => Text(it.plate.name)) == ["Director", "Bo"]
+  })
+}
+
+type Meanwhile = nothing | renamed | demoted | disabled | accepted | withdrawn
+
+test "sending an invitation again changes nobody, whatever has happened since it was shown"
+    with scenarios, test_tabs {
+  play(() => {
+    (boss, (other, _)) = (signed_in("admin"), invited("Bo", :director))
+    since = checkpoint()
+    boss.send(Server.people.invite(plate("Ann"), "ann@example.com", :director))
+    (id, code, tab) = (id_of(boss, "ann"), mailed_code("ann", since), boss.open_tab("/people"))
+    tab.click("Change ann@example.com")
+    tab.set_network(:late_request(5s))
+    tab.click("Invite again")
+
+    meanwhile = each(Meanwhile.all)
+    match meanwhile {
+      :nothing => {}
+      :renamed =>
+        _ = other.send(Server.people.set_nameplate(id, Edit.of(plate("Ann"), plate("Anne"))))
+      :demoted => other.send(Server.people.set_role(id, :officer))
+      :disabled => other.send(Server.people.set_left(id, true))
+      :accepted => anonymous().send(Server.reset.set_password(code, "a-password"))
+      :withdrawn => other.send(Server.people.withdraw(id))
+    }
+
+    (before, later) = (other.send(Server.people.list()), checkpoint())
+    wait(30s)
+    expect other.send(Server.people.list()) == before
+    is_mailed = not later.outgoing_calls("MAIL ann@example.com").is_empty()
+    expect is_mailed == (meanwhile is :nothing | :renamed | :demoted)
   })
 }
