@@ -53,6 +53,7 @@ Nobody joins by themselves, and a visitor sees nothing. Someone has left just wh
 - A sending counts toward a round trip only once it's received. A bouncing file is "still going back and forth" while it's at one of the two desks or between them. Closed files aren't listed.
 - A reopened file goes to the desk of the clerk who reopened it. The register calls a file that can be recovered "Left behind" if it's on a desk, and "Left in transit" if it was on its way.
 - A file can be sent to someone who is invited and hasn't yet signed in. Withdrawing an invitation counts as their leaving.
+- An address that has been invited can't be invited as someone else. "Invite again" sends a new link, and changes no name or role.
 - A move that was made from an out-of-date screen is refused, even if the file has since come back to the same place.
 - A change of time zone takes effect at the next start, and leaves the dates of earlier moves as they were.
 - If the server's clock is set back, a move gets the date of the one before it.

@@ -86,6 +86,7 @@ fn invite_two_and_withdraw_one(boss: TestClient, name: Str) {
     boss.send(Server.people.invite(plate(invitee), "{invitee}@example.com", :officer))
   }
 
+  boss.send(Server.people.invite_again(id_of(boss, "new-{name}")))
   boss.send(Server.people.withdraw(id_of(boss, "gone-{name}")))
 }
 

@@ -56,9 +56,8 @@ export query list(staff: Staff) -> List<Account> {
   })
 }
 
-// Adds someone, and mails them a link. Until they've used it, inviting them again sends a new one.
-// Checking the mail settings needs a port, which a transaction can't use. So this returns `After`,
-// and Invitation's `save` is the transaction.
+// Adds someone, and mails them a link. Checking the mail settings needs a port, which a transaction
+// can't use. So this returns `After`, and Invitation's `save` is the transaction.
 export mutation invite(
   _: Staff,
   plate: Nameplate,
@@ -81,8 +80,30 @@ Invitation is backend.Change {
     }
 
     member = password_reset.invite(edit tx, @email, members.as_staff(staff), database)
+    if db.people.get(member.id) is some(invitee) {
+      fail calls.invalid(
+        "{invitee.plate.name} has already been invited at that address.",
+        field: "email",
+      )
+    }
+
     members.set_role(edit tx, member.id, @role.rank, members.as_staff(staff), database)
     save_person(edit db, tx, member.id, Person { plate: @plate })
+  }
+}
+
+// Mails a new link to someone who hasn't yet accepted, and ends their old one.
+export mutation invite_again(_: Staff, id: Text) -> After<Reminder, ()> {
+  account_mail.check_can_send()
+  After(Reminder { id })
+}
+
+data Reminder { id: Text }
+
+Reminder is backend.Change {
+  fn save(self, staff: Staff, edit _db: State, edit tx: Tx) {
+    member = tx.members.get(@id) else fail calls.not_found("That invitation has been withdrawn.")
+    _ = password_reset.invite(edit tx, member.name, members.as_staff(staff), database)
   }
 }
 

@@ -61,7 +61,7 @@ view AccountMenu(account: Account, on.edit) {
   action invite_again() {
     skip if running
 
-    await Server.people.invite(account.plate, account.email, account.role)
+    await Server.people.invite_again(account.id)
     toasts.show("A new invitation is on its way.", kind: :success)
   }
 
