@@ -77,6 +77,11 @@ test "only a director changes who works here" {
   expect broken_by("bo", :director, office => office.people.put("ann", named("A"))) == ""
 }
 
+test "nobody joins by themselves" {
+  expect broken_by("di", each(:officer, :clerk), office => office.people.put("di", named("Di")))
+    == "only a director changes who works here"
+}
+
 test "nobody's name is removed" {
   expect broken_by("bo", :director, office => office.people.remove("ann"))
     == "nobody's name is removed"
