@@ -25,6 +25,7 @@ pub fn add_first_director() {
     database,
     Role.director.rank,
     (draft, director) => {
+      if draft.tx.role != Role.director.rank { panic("this change is the new director's own") }
       draft.state.people.insert(director.id, Person {
         plate: Nameplate { name: "Director", post: "" },
       })

@@ -1,6 +1,6 @@
 import calls { Edit }
 import test_tabs { css }
-import server/scenarios { TestClient, anonymous, checkpoint, wait }
+import server/scenarios { TestClient, anonymous, checkpoint, kill, start, wait }
 import ./account { mailed_code, signed_in }
 import ./main { play }
 import ./people
@@ -65,6 +65,14 @@ test "a director can disable another, even the first, but not themselves" with s
     ann.send(Server.people.set_left(id_of(ann, "admin"), true))
     expect first.send(Server.people.list()) fails e and e.kind is :signed_out
     expect ann.send(Server.people.set_left(ann_id, true)) fails e and e.kind is :forbidden
+  })
+}
+
+test "a new ADMIN_EMAIL adds another director" with scenarios {
+  play(() => {
+    kill()
+    start(["ADMIN_EMAIL=next@example.com"])
+    expect signed_in("next").send(Server.people.list()).map(it => it.role) == [:director, :director]
   })
 }
 

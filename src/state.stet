@@ -112,10 +112,7 @@ pub State is saved_state.Stored {
 
     kept_staffing = tx.keeps_rule(
       "only a director changes who works here",
-      people.all_changes(before.people, (id, old_person, _) => {
-        // The first director is added in their own name, before they have a role.
-        tx.role == Role.director.rank or (old_person is none and id == tx.user_id)
-      }),
+      people.all_changes(before.people, (_, _, _) => tx.role == Role.director.rank),
     )
     proved require kept_staffing
 
