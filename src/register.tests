@@ -94,3 +94,11 @@ test "a file whose sender and recipient have both left is still shown as on its 
     expect meena.client.get("/register.csv").contains("Left in transit,Ravi")
   })
 }
+
+test "a filter that no screen could have made is refused before it's read" {
+  play(() => {
+    filter = List.filled_by(2_000, n => Text("status:{n}")).join(",")
+    expect hire("Asha").client.send(Server.register.list(Query { filter })) fails e
+      and e.message == "That's too much to search for."
+  })
+}
