@@ -1,8 +1,11 @@
 import test_tabs { BrowserTab, css }
 import server/scenarios { day, move_clock }
+import ../share/cover { FileNumber, Kind }
 import ./busy_office { busy_office }
+import ./files
 import ./main { play }
 import ./office { director, hire, meena_asha_and_ravi }
+import ./people { plate }
 
 with scenarios, test_tabs
 
@@ -100,5 +103,40 @@ test "a filter that no screen could have made is refused before it's read" {
     filter = List.filled_by(2_000, n => Text("status:{n}")).join(",")
     expect hire("Asha").client.send(Server.register.list(Query { filter })) fails e
       and e.message == "That's too much to search for."
+  })
+}
+
+test "no part of a query can be any size, whichever way the register is asked" {
+  play(() => {
+    (asha, large) = (hire("Asha").client, List.filled_by(800, n => Text("x{n}")).join("."))
+    replies = [
+      asha.post_call(Server.register.find(large)),
+      asha.post_call(Server.register.list(Query { search: large })),
+      asha.post_call(Server.register.list(Query { filter: large })),
+      asha.post_call(Server.register.list(Query { sort: large })),
+      asha.get("/register.csv?search=" + large),
+      asha.get("/register.csv?filter=" + large),
+      asha.get("/register.csv?sort=" + large),
+    ]
+
+    expect replies.map(reply => reply.status()) == List.filled(7, 400)
+  })
+}
+
+test "the longest cover is found with every box ticked, in a large office" {
+  play(() => {
+    (meena, boss) = (hire("Meena", :clerk), director().client)
+    for n in 0..100 {
+      boss.send(Server.people.invite(plate("Officer {n}"), "officer{n}@example.com", :officer))
+    }
+
+    // Each of these letters takes four bytes.
+    (subject, applicant, number) = ("𑀅".repeat(200), "𑀆".repeat(100), "𑀇".repeat(40))
+    _ = meena.client.send(Server.files.open(subject, applicant, :layout, FileNumber(number)))
+    var query = Query { search: "{number} {subject} {applicant}", sort: "-cover.subject" }
+    for it in boss.send(Server.officers.all()) { query = query.with_filter("desk", it.id, true) }
+    for it in Status.all { query = query.with_filter("status", it.name, true) }
+    for it in Kind.all { query = query.with_filter("cover.kind", it.name, true) }
+    expect meena.client.send(Server.register.list(query)).total == 1
   })
 }
