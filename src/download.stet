@@ -1,5 +1,6 @@
 // The register as a spreadsheet, with the search, filters and order that were on the screen.
 import csv
+import error
 import extra/data_table { Query }
 import server/backend { Request }
 import server/http { SignedIn }
@@ -21,10 +22,11 @@ pub fn register_sheet(caller: SignedIn<Text>, request: Request, asked: Asked) ->
     sheet.write_row([
       "Number", "Subject", "Applicant", "Kind", "Status", "Desk", "Days there", "Age", "Opened",
     ])
-    for line in register.lines(db, access.downloader(caller), query, calendar.day(db, now)) {
-      sheet.write_row(cells(line))
+    lines = register.lines(db, access.downloader(caller), query, calendar.day(db, now)) catch _ {
+      fail error.bad_request("that's too much to search for")
     }
 
+    for line in lines { sheet.write_row(cells(line)) }
     sheets.download("register.csv", sheet)
   })
 }

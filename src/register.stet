@@ -1,4 +1,5 @@
 // The register lists every file, a page at a time.
+import calls
 import fields
 import text_search
 import time
@@ -50,8 +51,11 @@ export query find(user: User, db: State, now: Now, typed: Text) -> List<Line> {
 
 // Every file that matches, in the order that was asked for.
 pub fn lines(db: State, caller: Caller, query: Query, today: Day) -> List<Line> {
-  claim every it in result { it.is_right(db, today) }
+  claim if succeeds {
+    every it in result { it.is_right(db, today) }
+  }
 
+  check_size(db, query)
   words = query.search_words()
   (statuses, desks) = (query.filter_values("status"), query.filter_values("desk"))
   kinds = query.filter_values("cover.kind")
@@ -72,6 +76,14 @@ pub fn lines(db: State, caller: Caller, query: Query, today: Day) -> List<Line> 
   sort(edit found, order.field)
   if order.is_descending { found.reverse() }
   found
+}
+
+// Reading a query takes time that grows with the square of its size. This leaves room to search for
+// a whole cover, with every box ticked.
+fn check_size(db: State, query: Query) {
+  if query.search.size + query.filter.size + query.sort.size > 2_000 + 50 * db.people.size() {
+    fail calls.invalid("That's too much to search for.")
+  }
 }
 
 fn passes(ticked: [Text], value: Str) -> Bool { ticked.is_empty() or ticked.has(value) }
