@@ -140,3 +140,15 @@ test "the longest cover is found with every box ticked, in a large office" {
     expect meena.client.send(Server.register.list(query)).total == 1
   })
 }
+
+test "a file is found by its whole number, however many newer ones match" {
+  play(() => {
+    meena = hire("Meena", :clerk)
+    _ = meena.client.send(Server.files.open("Lake View", "", :layout, "27"))
+    for n in 1..=8 { _ = meena.open("Case {n}") }  // Each number has 2027 in it.
+    tab = meena.client.open_tab("/")
+    tab.type("Find a file", "27")
+    shown = tab.texts(css("[role=option] small"))
+    expect shown.size == 8 and shown[..2] == ["27 · With Meena", "TP/2027/0008 · With Meena"]
+  })
+}
