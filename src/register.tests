@@ -1,6 +1,6 @@
 import test_tabs { BrowserTab, css }
 import server/scenarios { day, move_clock }
-import ../share/cover { FileNumber, Kind }
+import ../share/cover { FileNumber, Kind, Subject }
 import ./busy_office { busy_office }
 import ./files
 import ./main { play }
@@ -150,5 +150,31 @@ test "a file is found by its whole number, however many newer ones match" {
     tab.type("Find a file", "27")
     shown = tab.texts(css("[role=option] small"))
     expect shown.size == 8 and shown[..2] == ["27 · With Meena", "TP/2027/0008 · With Meena"]
+  })
+}
+
+type Digit = Int where 1 <= it <= 2
+type Digits = List<Digit> where 1 <= it.size <= 4
+type Numbers = List<Digits> where it.size <= 12
+
+test "each file comes first for its own number, and only once" (drawn: Numbers) {
+  play(() => {
+    meena = hire("Meena", :clerk).client
+
+    // The subject has every number in it, so all of the files match each time.
+    numbers = Set.of(drawn.map(digits => digits.map(it => Text("{it}")).join("")))
+    subject = Subject(
+      "Plots 1111 2222 1211 2122 1121 2212 1122 2211 1212 2121 1221 2112 1112 2221 1222 2111"
+    )
+    var opened = List<(Text, Text)>()
+    for number in numbers {
+      opened.push((number, meena.send(Server.files.open(subject, "", :layout, FileNumber(number)))))
+    }
+
+    for (number, id) in opened {
+      found = meena.send(Server.register.find(number)).map(line => copy line.id)
+      expect found[0] == id and Set.of(found).size == found.size
+      expect found.size == min(8, opened.size)
+    }
   })
 }
