@@ -48,6 +48,7 @@ Nobody joins by themselves, and a visitor sees nothing. Someone has left just wh
 
 ## Other rules that a user would notice
 - A file with no number typed gets the year's lowest free one, such as TP/2027/0042. Capitals, invisible marks, extra spaces and the kind of space don't make a number different. Anything else does, so TP/2027/42 is another number.
+- The finder shows up to eight files: the one with just the number that was typed, and then the newest that match.
 - A search that's much longer than any cover is refused.
 - In a tray, the older of two files with the same days comes first. Files in transit are listed by how long ago they were sent.
 - A file is over the limit when its days with its holder are more than the desk limit, which starts at 7. That flags it, and stops nothing.

@@ -37,14 +37,17 @@ export query list(user: User, db: State, now: Now, query: Query) -> ServerPage<L
   query.page_of(lines(db, access.reader(user), query, calendar.day(db, now)))
 }
 
-// The newest few files that match what has been typed.
+// The file that has just that number, and then the newest few that match what has been typed.
 export query find(user: User, db: State, now: Now, typed: Text) -> List<Line> {
   claim if succeeds {
     every it in result { it.is_right(db, calendar.day(db, now)) }
   }
 
   if typed.is_blank() { return [] }
-  var found = lines(db, access.reader(user), Query { search: typed }, calendar.day(db, now))
+  (caller, today) = (access.reader(user), calendar.day(db, now))
+  matching = lines(db, caller, Query { search: typed }, today)
+  exact = access.files_numbered(db, caller, typed).map(((id, file)) => line(db, id, file, today))
+  var found = exact + matching.filter(it => not exact.any(same => same.id == it.id))
   found.truncate(8)
   found
 }
