@@ -44,6 +44,18 @@ test "the register is searched, filtered and sorted" {
   })
 }
 
+test "numbers are sorted by their value, in a file's number and in its subject" {
+  play(() => {
+    meena = hire("Meena", :clerk).client
+    for n in [10, 9, 100] {
+      _ = meena.send(Server.files.open(Subject("Ward {n}"), "", :layout, FileNumber("B/{n}")))
+    }
+
+    tab = meena.open_tab("/files?sort=cover." + each("number", "subject"))
+    expect tab.texts(css("tbody .subject")) == ["Ward 9", "Ward 10", "Ward 100"]
+  })
+}
+
 test "the register shows which files were left behind, and which are closed" {
   play(() => {
     (meena, asha, _) = meena_asha_and_ravi()
