@@ -4,6 +4,7 @@ import fields
 import text_search
 import time
 import extra/data_table { Query, ServerPage }
+import extra/text_order
 import server/backend { Now, User }
 import ../share/cover { Cover }
 import ../share/status { Status }
@@ -102,11 +103,11 @@ fn sort(edit found: List<Line>, field: Str) {
   claim is_permutation(found, old found)
 
   match field {
-    "cover.subject" => found.sort_by(it => text_search.fold(it.cover.subject))
-    "cover.number" => found.sort_by(it => text_search.fold(it.cover.number))
+    "cover.subject" => found.sort_by(it => text_order.sort_key(it.cover.subject))
+    "cover.number" => found.sort_by(it => text_order.sort_key(it.cover.number))
     "cover.kind" => found.sort_by(it => it.cover.kind.label)
     "status" => found.sort_by(it => Int(it.status))
-    "desk" => found.sort_by(it => text_search.fold(it.desk))
+    "desk" => found.sort_by(it => text_order.sort_key(it.desk))
     "days_there" => found.sort_by(it => it.days_there else -1)
     "age" => found.sort_by(it => it.age)
     else => {}
