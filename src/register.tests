@@ -190,3 +190,73 @@ test "each file comes first for its own number, and only once" (drawn: Numbers) 
     }
   })
 }
+
+type Town = kondapur | mallapur | both
+type Fate = kept | sent | handed | closed
+data Entered { town: Town, is_appeal: Bool, fate: Fate, stays_overnight: Bool }
+type Entries = List<Entered> where it.size <= 6
+
+data Asking { town: Town?, only_appeals: Bool, fates: List<Fate>, only_asha: Bool }
+
+table Town.words(self) -> Str {
+  :kondapur => "Kondapur"
+  :mallapur => "Mallapur"
+  :both     => "Mallapur Kondapur"
+}
+
+table Fate.status(self) -> Status {
+  :kept or :handed => :on_desk
+  :sent            => :in_transit
+  :closed          => :closed
+}
+
+fn Asking.wants(self, entered: Entered) -> Bool {
+  (@town is none or @town == entered.town or entered.town is :both)
+    and (entered.is_appeal or not @only_appeals)
+    and (@fates.is_empty() or @fates.any(fate => fate.status() == entered.fate.status()))
+    and (entered.fate is :sent | :handed or not @only_asha)
+}
+
+fn Asking.query(self) -> Query {
+  var query = Query { search: (@town?.words() else "").upper_ascii() }
+  if @only_appeals { query = query.with_filter("cover.kind", "appeal", true) }
+  for fate in @fates {
+    query = query.with_filter("status", fate.status().name, true)
+  }
+
+  query
+}
+
+test "the register finds just the files that were asked for, in the order that was asked for" (
+  entries: Entries,
+  asking: Asking,
+) {
+  play(() => {
+    (meena, asha) = (hire("Meena", :clerk), hire("Asha"))
+    var wanted = List<Text>()
+    for entered in entries {
+      kind: Kind = if entered.is_appeal { :appeal } else { :layout }
+      id = meena.client.send(Server.files.open(Subject(entered.town.words()), "", kind, none))
+      match entered.fate {
+        :kept => {}
+        :sent => meena.send(id, asha)
+        :handed => meena.hand(id, asha)
+        :closed => meena.close(id)
+      }
+
+      if entered.stays_overnight { move_clock(day) }
+      if asking.wants(entered) { wanted.push(id) }
+    }
+
+    query = asking.query().with_filter("desk", asha.id, asking.only_asha)
+    rows = asha.client.send(Server.register.list(query)).rows
+    expect rows.map(it => copy it.id) == wanted.reversed()
+    for (field, expected) in [
+      ("age", rows.reversed().sorted_by(it => it.age)),
+      ("days_there", rows.reversed().sorted_by(it => it.days_there else -1)),
+      ("desk", rows.reversed().sorted_by(it => copy it.desk)),
+    ] {
+      expect asha.client.send(Server.register.list(query.with_sort(field))).rows == expected
+    }
+  })
+}
