@@ -3,12 +3,17 @@
 ## Open questions
 The brief is silent on these. Each has the answer that the app gives today.
 
+- **Whose are the days before someone records a receipt?** Nobody's: they're days in transit. So an officer who has the paper for 20 days, and presses Receive only as they send it on, has 0 days with it and is never over the limit. The director sees the wait under "Longest in transit" while it lasts. The other choice is to flag a long transit too, or to show it against the recipient.
+- **Should a correction leave a record?** It leaves none, and frees the old number. So a clerk can rewrite an old file's cover, and open its case again under the same number with an age of 0. The other choice is to show corrections in the history, and never to reuse a number.
+- **What if the server's clock runs ahead?** A file that's moved meanwhile keeps that date for good. If it was 20 days ahead, whoever had the file gains 20 days, and the next holder gains none until that date comes. The other choice is to let a director correct a date, which would be the only way to lower anyone's days.
 - **What is a day?** A midnight in the office's time zone. It's counted to wherever the file spent that night, so a file that comes and goes on one date has 0 days there. Weekends and holidays count.
-- **What if a file is sent to the wrong person?** Until it's received, its sender can take it back. It then counts as never having left, so the days in between are the sender's, and not days in transit.
-- **What if an officer leaves with files on their desk?** Nobody can send a file in their name. Once the director has marked them as having left, a clerk can record that they've recovered it. That's the only way that an open file leaves a desk without its holder sending it.
-- **When does a file's age stop?** When a clerk closes it. If it's reopened, the days that it lay closed are added to its age, and to the desk of the clerk who closed it.
+- **What if a file is sent to the wrong person?** Until it's received, its sender can take it back. It then counts as never having left, so the days in between are the sender's, and not days in transit. That's so even if the recipient had the paper and has since left.
+- **What if an officer leaves with files on their desk?** Nobody can send a file in their name. Once the director has marked them as having left, a clerk can record that they've recovered it. That's the only way that an open file leaves a desk without its holder sending it. A director can also mark someone as having left and let them back in afterward, and the file's history then shows only the recovery.
+- **When does a file's age stop?** When a clerk closes it. If it's reopened, the days that it lay closed are added to its age, and to the desk of the clerk who closed it. So reopening after two years gives that clerk some 730 days. The other choice is a lane for days closed.
 - **When is a file bouncing?** When it has made two or more round trips between the same two desks, whether or not it went elsewhere in between.
 - **What about files that are older than the app?** A file's age starts on the day that it's entered, since nothing can be backdated.
+- **Can two people have the same name and post?** Yes, and a sender then sees two lines that look the same. The other choice is to have the director make their posts differ.
+- **Do a director's invitations end when they leave?** No, not even one for another director. Their successor sees each as "Invited" on the People screen, and can withdraw it.
 
 ## Rules that must always hold
 
