@@ -35,7 +35,7 @@ The brief is silent on these. Each has the answer that the app gives today.
 - Only a clerk can recover a file, and only when everyone who could move it has left.
 - A move is recorded in the name of the person who made it, at the time that they did, and with that day's date in the office's time zone.
 - A file's history is only added to, and no file is ever removed.
-- No two files have the same number.
+- No file is given a number that another has.
 - A note that went with a file is never changed.
 
 ### Who may see and do what

@@ -15,6 +15,9 @@ pub fn set_zone() {
 }
 
 pub fn local(db: State, at: Moment) -> LocalTime {
+  // The claim about a file's history goes by this too.
+  claim db.zone.row(zone_key) is some(saved) and result == saved.to_local(at)
+
   db.zone.read(zone_key, it => it.to_local(at)) else panic("main sets the zone before it serves")
 }
 

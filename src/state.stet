@@ -224,7 +224,7 @@ pub State is saved_state.Stored {
       tx.keeps_rule("a note is written as its file is sent, and never changed", goes_with_sending)
     proved require kept_notes
 
-    // A unique index would do this, but wouldn't let the server start with such a pair.
+    // This isn't a unique index, since earlier versions could save two numbers that read the same.
     tx.guard_rule(
       "no file is given another's number",
       files.all_new_values(
