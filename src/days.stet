@@ -1,13 +1,12 @@
-// Counting a file's days. A day is a midnight, and goes to wherever the file spent that night.
+// Counting a file's days. A day is a midnight, and goes to wherever the file spent that night. A
+// night that it lay closed isn't counted at all.
 import ./journey
 import ./journey { Act, Day, Journey, Move }
 
 pub type Spot = desk(officer: Text) | transit
 
 // The days from one move to the next, or to today.
-pub data Leg { spot: Spot, start: Day, end: Day }
-
-pub fn Leg.days(self) -> Int { @end - @start }
+pub data Leg { spot: Spot, days: Int }
 
 // `desks` has each officer's days, in the order that the file first reached them.
 pub data Tally { desks: Map<Text, Int> = Map(), transit: Int = 0 }
@@ -17,16 +16,31 @@ pub fn Tally.days_with(self, officer: Str) -> Int { @desks.get(officer) else 0 }
 pub fn age(journey: Journey, today: Day) -> Int {
   claim result >= 0
   claim if journey.place() != :closed and today >= journey.latest().day {
-    result == today - journey.moves[0].day
+    result == today - journey.moves[0].day - nights_closed(journey)
   }
 
-  // A closed file's age stands still, whatever the date.
-  claim if journey.place() == :closed { result == journey.latest().day - journey.moves[0].day }
+  // A closed file's age stands still, whatever the date. And a clock that's set back doesn't make a
+  // file younger than it was at its latest move.
+  claim if journey.place() == :closed or today < journey.latest().day {
+    result == journey.latest().day - journey.moves[0].day - nights_closed(journey)
+  }
 
-  // A clock that's set back doesn't make a file younger than it was at its latest move.
-  claim if today < journey.latest().day { result == journey.latest().day - journey.moves[0].day }
+  last_day(journey, today) - journey.moves[0].day - days_closed(journey)
+}
 
-  last_day(journey, today) - journey.moves[0].day
+// The days that a file lay closed before its reopenings, added together.
+pub fn days_closed(journey: Journey) -> Int {
+  claim result == nights_closed(journey)
+
+  var total = 0
+  for index in 1..journey.moves.size {
+    invariant total == nights_closed_before(index - 1, journey)
+
+    (previous, move) = (journey.moves[index - 1], journey.moves[index])
+    if previous.act is :closed { total += move.day - previous.day }
+  }
+
+  total
 }
 
 // A closed file doesn't age.
@@ -35,17 +49,19 @@ fn last_day(journey: Journey, today: Day) -> Day {
   if latest.act is :closed { latest.day } else { max(today, latest.day) }
 }
 
-// The leg that begins with the move at `index`. Nobody can stop their own clock: a sending that's
-// taken back, or a closing that's undone, leaves the days in between on the desk that it was made
-// from.
+// The leg that begins with the move at `index`. A sending that's taken back leaves the days in
+// between on the desk that it was made from. The leg after a closing has no days, however long.
 fn leg_after(journey: Journey, index: Int, today: Day) -> Leg {
   move = journey.moves[index]
   next = journey.moves.get(index + 1)
   is_away = move.act is :sent(_, _) and next?.act != :taken_back
   Leg {
     spot: if is_away { :transit } else { :desk(move.by) },
-    start: move.day,
-    end: next?.day else last_day(journey, today),
+    days: if move.act is :closed {
+      0
+    } else {
+      (next?.day else last_day(journey, today)) - move.day
+    },
   }
 }
 
@@ -62,8 +78,7 @@ pub fn tally(journey: Journey, today: Day) -> Tally {
 
   var total = Tally {}
   for index in 0..journey.moves.size {
-    invariant total.desks.values().sum() + total.transit
-      == (journey.moves.get(index)?.day else last_day(journey, today)) - journey.moves[0].day
+    invariant total.desks.values().sum() + total.transit == age_at(index, journey, today)
     invariant every officer: Text {
       total.days_with(officer) == days_in_first(index, :desk(officer), journey, today)
     }
@@ -72,8 +87,8 @@ pub fn tally(journey: Journey, today: Day) -> Tally {
 
     leg = leg_after(journey, index, today)
     match leg.spot {
-      :desk(officer) => total.desks[officer] = total.days_with(officer) + leg.days()
-      :transit => total.transit += leg.days()
+      :desk(officer) => total.desks[officer] = total.days_with(officer) + leg.days
+      :transit => total.transit += leg.days
     }
   }
 
@@ -84,13 +99,10 @@ pub fn tally(journey: Journey, today: Day) -> Tally {
 pub fn stays(journey: Journey, today: Day) -> List<Leg> {
   claim every spot: Spot { days_among(result, spot) == days_at(spot, journey, today) }
 
-  // They run from the file's opening to its age with no gap, and no visit is split in two.
-  claim result.size >= 1 and result[0].start == journey.moves[0].day
-  claim result[result.size - 1].end == journey.moves[0].day + age(journey, today)
-  claim every stay in result { stay.start <= stay.end }
-  claim every i in 1..result.size {
-    result[i].start == result[i - 1].end and result[i].spot != result[i - 1].spot
-  }
+  // They make up the file's age, and no visit is split in two.
+  claim result.size >= 1 and result.sum(stay => stay.days) == age(journey, today)
+  claim every stay in result { stay.days >= 0 }
+  claim every i in 1..result.size { result[i].spot != result[i - 1].spot }
 
   var joined = List<Leg>()
   for index in 0..journey.moves.size {
@@ -99,20 +111,13 @@ pub fn stays(journey: Journey, today: Day) -> List<Leg> {
     }
 
     invariant joined.is_empty() == (index == 0)
-    invariant if index > 0 {
-      joined[0].start == journey.moves[0].day
-        and joined[joined.size - 1].end
-          == (journey.moves.get(index)?.day else last_day(journey, today))
-    }
-
-    invariant every stay in joined { stay.start <= stay.end }
-    invariant every i in 1..joined.size {
-      joined[i].start == joined[i - 1].end and joined[i].spot != joined[i - 1].spot
-    }
+    invariant joined.sum(stay => stay.days) == age_at(index, journey, today)
+    invariant every stay in joined { stay.days >= 0 }
+    invariant every i in 1..joined.size { joined[i].spot != joined[i - 1].spot }
 
     leg = leg_after(journey, index, today)
     if joined.last()?.spot == leg.spot {
-      joined[joined.size - 1].end = leg.end
+      joined[joined.size - 1].days += leg.days
     } else {
       joined.push(leg)
     }
@@ -126,7 +131,7 @@ pub fn visits(all_stays: [Leg], officer: Str) -> List<Int> {
   claim result.sum() == days_among(all_stays, :desk(officer))
   claim result.size == all_stays.count(stay => stay.spot == :desk(officer))
 
-  all_stays.filter(stay => stay.spot == :desk(officer)).map(stay => stay.days())
+  all_stays.filter(stay => stay.spot == :desk(officer)).map(stay => stay.days)
 }
 
 // ## For proofs
@@ -138,7 +143,7 @@ pub spec fn days_at(spot: Spot, journey: Journey, today: Day) -> Int {
 }
 
 pub spec fn days_among(all_stays: [Leg], spot: Spot) -> Int {
-  all_stays.sum(stay => if stay.spot == spot { stay.end - stay.start } else { 0 })
+  all_stays.sum(stay => if stay.spot == spot { stay.days } else { 0 })
 }
 
 // The days at a spot in the first `count` legs.
@@ -147,7 +152,29 @@ spec fn days_in_first(count: Int, spot: Spot, journey: Journey, today: Day) -> I
 
   if count <= 0 or count > journey.moves.size { return 0 }
   leg = leg_after(journey, count - 1, today)
-  days_in_first(count - 1, spot, journey, today) + if leg.spot == spot { leg.days() } else { 0 }
+  days_in_first(count - 1, spot, journey, today) + if leg.spot == spot { leg.days } else { 0 }
+}
+
+// The nights from each closing to the move that came after it.
+pub spec fn nights_closed(journey: Journey) -> Int {
+  nights_closed_before(journey.moves.size - 1, journey)
+}
+
+// Those before the move at `index`.
+spec fn nights_closed_before(index: Int, journey: Journey) -> Int {
+  claim result >= 0
+  claim if journey.moves.get(index) is some(move) { result <= move.day - journey.moves[0].day }
+
+  if index <= 0 or index >= journey.moves.size { return 0 }
+  (previous, move) = (journey.moves[index - 1], journey.moves[index])
+  nights_closed_before(index - 1, journey)
+    + if previous.act is :closed { move.day - previous.day } else { 0 }
+}
+
+// The file's age when it made the move at `index`, or today if that's still to come.
+spec fn age_at(index: Int, journey: Journey, today: Day) -> Int {
+  move = journey.moves.get(index) else return age(journey, today)
+  move.day - journey.moves[0].day - nights_closed_before(index, journey)
 }
 
 // Later moves and later dates leave all but the last leg as they were.
@@ -162,6 +189,7 @@ proof fn past_is_settled(
   require 0 <= count < was.moves.size <= now.moves.size
   require every i in 0..was.moves.size { now.moves[i] == was.moves[i] }
   claim days_in_first(count, spot, now, today) == days_in_first(count, spot, was, then)
+  claim nights_closed_before(count, now) == nights_closed_before(count, was)
 
   if count > 0 { past_is_settled(count - 1, spot, was, then, now, today) }
 }
@@ -210,9 +238,8 @@ pub proof fn no_move_resets_a_clock(
   each_move_changes_just_this(journey, :desk(officer), act, by, at, today)
 }
 
-// Taking a file back moves the nights since it was sent from transit to its sender. Reopening one
-// gives the nights since it was closed to whoever closed it. No other figure changes, and no other
-// move changes any.
+// Taking a file back moves the nights since it was sent from transit to its sender. No other figure
+// changes, and no other move changes any.
 pub proof fn each_move_changes_just_this(
   journey: Journey,
   spot: Spot,
@@ -225,12 +252,12 @@ pub proof fn each_move_changes_just_this(
   spec gain = match journey.place() {
     :in_transit(sender, _) if act == :taken_back and spot == :desk(sender) => nights
     :in_transit(_, _) if act == :taken_back and spot == :transit => -nights
-    :closed if spot == :desk(journey.latest().by) => nights
     else => 0
   }
 
   claim days_at(spot, journey.then(act, by, at, today), today)
     == days_at(spot, journey, today) + gain
+  claim age(journey.then(act, by, at, today), today) == age(journey, today)
 
   past_is_settled(
     journey.moves.size - 1,
@@ -249,4 +276,23 @@ pub proof fn a_closed_file_stands_still(journey: Journey, spot: Spot, today: Day
   claim days_at(spot, journey, later) == days_at(spot, journey, today)
 
   past_is_settled(journey.moves.size - 1, spot, journey, today, journey, later)
+}
+
+// However long it lay closed, and whoever reopens it, it goes on from where it stopped.
+pub proof fn reopening_costs_nobody_a_day(
+  journey: Journey,
+  spot: Spot,
+  closed_on: Day,
+  by: Text,
+  at: Moment,
+  today: Day,
+) {
+  require journey.place() == :closed
+
+  spec reopened = journey.then(:reopened, by, at, today)
+  claim days_at(spot, reopened, today) == days_at(spot, journey, closed_on)
+  claim age(reopened, today) == age(journey, closed_on)
+
+  each_move_changes_just_this(journey, spot, :reopened, by, at, today)
+  a_closed_file_stands_still(journey, spot, closed_on, today)
 }

@@ -33,10 +33,16 @@ test "a file that's taken back counts as never having left" {
   expect visits(stays(trip, 10), "meena") == [10]
 }
 
-test "closing stops a file's age, and reopening gives the time between to whoever closed it" {
+test "closing stops a file's age, and reopening goes on from there" {
   expect age(journey_of([(4, "meena", :closed)]), 100) == 4
-  reopened = journey_of([(4, "meena", :closed), (30, "tom", :reopened)])
-  expect tally(reopened, 32).desks.values() == [30, 2] and age(reopened, 32) == 32
+  reopened = journey_of([(4, "meena", :closed), (704, "tom", :reopened)])
+  expect tally(reopened, 706).desks.values() == [4, 2] and age(reopened, 706) == 6
+  expect days_closed(reopened) == 700
+}
+
+test "a visit goes on if the clerk who closed a file reopens it" {
+  reopened = journey_of([(4, "meena", :closed), (30, "meena", :reopened)])
+  expect visits(stays(reopened, 32), "meena") == [6]
 }
 
 test "a clock that's set back gives nobody fewer than 0 days" {
@@ -57,13 +63,13 @@ data Watchman {
   is_closed: Bool = false,
   marks: List<Text> = [],
   nights_away: Int = 0,
+  nights_closed: Int = 0,
 }
 
 fn Watchman.settle(edit self, name: Str) {
   @marks.grow_by(@nights_away, Text(name))
   @nights_away = 0
   @bound_for = none
-  @is_closed = false
 }
 
 // Returns the move to record, if the event is possible.
@@ -89,7 +95,8 @@ fn Watchman.sees(edit self, event: Event) -> Act? {
       return :closed
     }
     :reopen(who) if @is_closed => {
-      @settle(copy @desk)
+      @nights_closed += replace(edit @nights_away, 0)
+      @is_closed = false
       @desk = who.name
       return :reopened
     }
@@ -110,7 +117,7 @@ test "the days match a count that's made night by night" (events: List<Event>) {
 
   if not watchman.is_closed { watchman.settle("transit") }
   total = tally(trip, today)
-  expect age(trip, today) == watchman.marks.size
+  expect age(trip, today) == watchman.marks.size and days_closed(trip) == watchman.nights_closed
   expect total.transit == watchman.marks.count(mark => mark == "transit")
   for who in Who.all {
     expect total.days_with(who.name) == watchman.marks.count(mark => mark == who.name)

@@ -4,6 +4,7 @@ import server/backend { Now, User }
 import ./access
 import ./access { Caller }
 import ./calendar
+import ./days
 import ./journey { Act, Day, Journey, Move }
 import ./lanes
 import ./lanes { DeskLane, Lane }
@@ -26,9 +27,11 @@ pub data Entry {
 }
 
 // `desks` is in the order that the file first reached them, and `history` has the newest first.
+// `days_closed` is none unless it has been reopened.
 pub data Dossier {
   summary: Summary,
   opened: time.Date,
+  days_closed: Int?,
   desks: List<DeskLane>,
   transit: Lane,
   history: List<Entry>,
@@ -58,6 +61,11 @@ export query get(user: User, db: State, now: Now, id: Text) -> Dossier {
     }
   }
 
+  claim if succeeds and db.files.row(id) is some(saved) {
+    (result.days_closed is not none) == (any move in saved.journey.moves { move.act == :reopened })
+      and if result.days_closed is some(closed) { closed == days.nights_closed(saved.journey) }
+  }
+
   claim if succeeds and not access.is_for_notes(db, user.id, user.role, id) {
     every entry in result.history { entry.note is none }
   }
@@ -71,9 +79,11 @@ export query get(user: User, db: State, now: Now, id: Text) -> Dossier {
 
   (caller, today) = (access.reader(user), calendar.day(db, now))
   file = access.file(db, caller, id)
+  was_reopened = file.journey.moves.any(move => move.act is :reopened)
   Dossier {
     summary: summary.of(db, caller, id, file, today),
     opened: time.Date.from_day_number(file.journey.moves[0].day),
+    days_closed: if was_reopened { days.days_closed(file.journey) } else { none },
     desks: lanes.of_desks(db, file.journey, today),
     transit: lanes.of_transit(file.journey, today),
     history: history(db, caller, id, file.journey),

@@ -1,7 +1,7 @@
 import test_tabs { css }
 import server/scenarios { day, move_clock, start, kill }
 import ./main { play }
-import ./office { director, meena_asha_and_ravi }
+import ./office { director, hire, meena_asha_and_ravi }
 
 with scenarios, test_tabs
 
@@ -34,6 +34,52 @@ test "a file's screen adds up each officer's visits, and ends in its age" {
     expect tab.attribute(css("li.lane:nth-child(2) .stay:not(.current)"), "style")
       == "left: 15%; width: 25%;"
     expect tab.attribute(css(".stay.current"), "style") == "left: 65%; width: 35%;"
+  })
+}
+
+test "the days that a file lay closed are nobody's, and aren't drawn" {
+  play(() => {
+    (meena, nila) = (hire("Meena", :clerk), hire("Nila", :clerk))
+    file = meena.open("Lake View")
+    move_clock(day * 3)
+    meena.close(file)
+    move_clock(day * 20)
+    tab = nila.client.open_tab("/files/{file}")
+    expect tab.count(css("#days-closed")) == 0
+
+    nila.reopen(file)
+    move_clock(day * 2)
+    tab.reload()
+    expect tab.texts(css(".total strong")) == ["3 days", "2 days", "0 days"]
+    expect tab.texts(css(".age .total")) == ["5 days"] and tab.is_visible("Opened Mar 1, 2027")
+    expect tab.has_text(css("#days-closed"), "It lay closed for 20 days")
+    expect tab.attribute(css(".stay:not(.current)"), "style") == "left: 0%; width: 60%;"
+    expect tab.attribute(css(".stay.current"), "style") == "left: 60%; width: 40%;"
+
+    nila.close(file)
+    move_clock(day * 3)
+    tab.reload()
+    expect tab.has_text(css("#days-closed"), "It lay closed for 20 days")
+
+    move_clock(day * 2)
+    back = meena.sign_in_again("Meena")
+    back.reopen(file)
+    later = back.client.open_tab("/files/{file}")
+    expect later.texts(css(".age .total")) == ["5 days"]
+    expect later.has_text(css("#days-closed"), "It lay closed for 25 days")
+    later.visit("/")
+    expect later.texts(css(".count strong")) == ["3"] and not later.is_visible("Over the limit")
+  })
+}
+
+test "a file that's reopened on the day that it was closed lay closed for 0 days" {
+  play(() => {
+    meena = hire("Meena", :clerk)
+    file = meena.open("Lake View")
+    meena.close(file)
+    meena.reopen(file)
+    tab = meena.client.open_tab("/files/{file}")
+    expect tab.has_text(css("#days-closed"), "It lay closed for 0 days")
   })
 }
 

@@ -6,7 +6,7 @@ import ./officers
 import ./officers { Officer }
 import ./state { State }
 
-// `start` is the file's age when the stay began.
+// `start` is the file's age when the stay began, so the days that it lay closed take up no room.
 pub data Stay { start: Int, days: Int, is_current: Bool }
 
 // All of a file's stays at one desk, or in transit, and their total.
@@ -43,13 +43,13 @@ fn stays_at(spot: Spot, journey: Journey, today: Day) -> List<Stay> {
   claim result.sum(stay => stay.days) == days_at(spot, journey, today)
 
   stays = days.stays(journey, today)
-  var found = List<Stay>()
+  var found = List<Stay>(), start = 0
   for i, stay in stays {
     invariant found.sum(it => it.days) == days.days_among(stays[..i], spot)
 
-    if stay.spot != spot { continue }
     is_current = i == stays.size - 1 and journey.place() != :closed
-    found.push(Stay { start: stay.start - stays[0].start, days: stay.days(), is_current })
+    if stay.spot == spot { found.push(Stay { start, days: stay.days, is_current }) }
+    start += stay.days
   }
 
   found

@@ -37,6 +37,7 @@ data Card {
   is_closed: Bool = false,
   marks: List<Who?> = [],
   nights_away: Int = 0,
+  lay_closed: Int? = none,
   handovers: List<(Who, Who)> = [],
 }
 
@@ -63,7 +64,12 @@ fn Card.allows(self, who: Who, attempt: Attempt, gone: Who?) -> Bool {
 }
 
 fn Card.note(edit self, who: Who, attempt: Attempt) {
-  @marks.grow_by(@nights_away, if attempt is :receive { none } else { some(@desk) })
+  if attempt is :reopen {
+    @lay_closed = (@lay_closed else 0) + @nights_away
+  } else {
+    @marks.grow_by(@nights_away, if attempt is :receive { none } else { some(@desk) })
+  }
+
   if attempt is :receive { @handovers.push((@desk, who)) }
   @nights_away = 0
   @desk = who
@@ -136,6 +142,7 @@ fn Board.check_file(self, card: Card) {
   in_transit = card.marks.count(mark => mark is none)
     + if card.is_closed { 0 } else { card.nights_away }
   expect (shown.summary.age, shown.transit.days) == (card.age(), in_transit)
+  expect shown.days_closed == card.lay_closed
   for who in Who.all {
     lanes = shown.desks.filter(it => it.officer.name == who.name)
     expect lanes.sum(it => it.lane.days) == card.days_with(who)

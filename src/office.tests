@@ -49,6 +49,11 @@ pub fn Colleague.recover(self, file: Str) { @client.send(Server.moves.recover(@l
 
 pub fn Colleague.leave(self) { director().client.send(Server.people.set_left(@id, true)) }
 
+// A session lasts for 30 days.
+pub fn Colleague.sign_in_again(self, name: Str) -> Colleague {
+  Colleague { client: signed_in(name), id: @id }
+}
+
 // Sends a file, which is received at once.
 pub fn Colleague.hand(self, file: Str, to: Colleague) {
   @send(file, to)

@@ -45,6 +45,11 @@ view FileScreen(id: Text) at "/files/{id}" in Shell {
     <hgroup>
       <h2>"Days on each desk"</h2>
       <p>"Each day goes to wherever the file spent that night."</p>
+      if @file.days_closed is some(days) {
+        <p id="days-closed">
+          "It lay closed for {wording.days(days)} in all. That time isn't drawn, or part of its age."
+        </p>
+      }
     </hgroup>
     <Lanes file={@file}/>
   </section>

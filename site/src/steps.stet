@@ -32,7 +32,7 @@ table warning(step: Step) -> Str? {
   :send or :receive => none
   :take_back        => "Do this only if you have the paper file. It will count as never having left, so the days since you sent it will be yours."
   :close            => "Its age stops today, and it leaves your tray."
-  :reopen           => "It comes to your desk. The days that it lay closed are added to its age, and to the desk of whoever closed it."
+  :reopen           => "It comes to your desk. Its age goes on from where it stopped, and the days that it lay closed count for nobody."
   :recover          => "Do this only if you have the paper file. It comes to your desk, and its history will say that you recovered it."
 }
 
