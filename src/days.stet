@@ -3,15 +3,26 @@
 import ./journey
 import ./journey { Act, Day, Journey, Move }
 
-pub type Spot = desk(officer: Text) | transit
+// `transit` takes in the way to everyone.
+pub type Spot = desk(officer: Text) | way_to(recipient: Text) | transit
 
-// The days from one move to the next, or to today.
-pub data Leg { spot: Spot, days: Int }
+// The days from one move to the next, or to today. `officer` has the file, or is to receive it.
+pub data Leg { officer: Text, is_in_transit: Bool, days: Int }
 
-// `desks` has each officer's days, in the order that the file first reached them.
-pub data Tally { desks: Map<Text, Int> = Map(), transit: Int = 0 }
+pub fn Leg.spot(self) -> Spot {
+  if @is_in_transit { :way_to(@officer) } else { :desk(@officer) }
+}
+
+pub fn Leg.is_at(self, spot: Spot) -> Bool {
+  if spot is :transit { @is_in_transit } else { @spot() == spot }
+}
+
+// `desks` has each officer's days, in the order that the file first reached them. `ways` divides
+// the days in transit by recipient, in the order that it was first sent to them.
+pub data Tally { desks: Map<Text, Int> = Map(), ways: Map<Text, Int> = Map(), transit: Int = 0 }
 
 pub fn Tally.days_with(self, officer: Str) -> Int { @desks.get(officer) else 0 }
+pub fn Tally.days_on_way_to(self, recipient: Str) -> Int { @ways.get(recipient) else 0 }
 
 pub fn age(journey: Journey, today: Day) -> Int {
   claim result >= 0
@@ -54,14 +65,12 @@ fn last_day(journey: Journey, today: Day) -> Day {
 fn leg_after(journey: Journey, index: Int, today: Day) -> Leg {
   move = journey.moves[index]
   next = journey.moves.get(index + 1)
-  is_away = move.act is :sent(_, _) and next?.act != :taken_back
-  Leg {
-    spot: if is_away { :transit } else { :desk(move.by) },
-    days: if move.act is :closed {
-      0
-    } else {
-      (next?.day else last_day(journey, today)) - move.day
-    },
+  end = next?.day else last_day(journey, today)
+  days = if move.act is :closed { 0 } else { end - move.day }
+  if move.act is :sent(to, _) and next?.act != :taken_back {
+    Leg { officer: to, is_in_transit: true, days }
+  } else {
+    Leg { officer: move.by, is_in_transit: false, days }
   }
 }
 
@@ -76,6 +85,12 @@ pub fn tally(journey: Journey, today: Day) -> Tally {
 
   claim result.transit == days_at(:transit, journey, today)
 
+  // The days on the way to each person add up to those in transit.
+  claim result.ways.values().sum() == result.transit
+  claim every recipient: Text {
+    result.days_on_way_to(recipient) == days_at(:way_to(recipient), journey, today)
+  }
+
   var total = Tally {}
   for index in 0..journey.moves.size {
     invariant total.desks.values().sum() + total.transit == age_at(index, journey, today)
@@ -84,11 +99,17 @@ pub fn tally(journey: Journey, today: Day) -> Tally {
     }
 
     invariant total.transit == days_in_first(index, :transit, journey, today)
+    invariant total.ways.values().sum() == total.transit
+    invariant every recipient: Text {
+      total.days_on_way_to(recipient) == days_in_first(index, :way_to(recipient), journey, today)
+    }
 
     leg = leg_after(journey, index, today)
-    match leg.spot {
-      :desk(officer) => total.desks[officer] = total.days_with(officer) + leg.days
-      :transit => total.transit += leg.days
+    if leg.is_in_transit {
+      total.ways[leg.officer] = total.days_on_way_to(leg.officer) + leg.days
+      total.transit += leg.days
+    } else {
+      total.desks[leg.officer] = total.days_with(leg.officer) + leg.days
     }
   }
 
@@ -102,7 +123,7 @@ pub fn stays(journey: Journey, today: Day) -> List<Leg> {
   // They make up the file's age, and no visit is split in two.
   claim result.size >= 1 and result.sum(stay => stay.days) == age(journey, today)
   claim every stay in result { stay.days >= 0 }
-  claim every i in 1..result.size { result[i].spot != result[i - 1].spot }
+  claim every i in 1..result.size { result[i].spot() != result[i - 1].spot() }
 
   var joined = List<Leg>()
   for index in 0..journey.moves.size {
@@ -113,10 +134,10 @@ pub fn stays(journey: Journey, today: Day) -> List<Leg> {
     invariant joined.is_empty() == (index == 0)
     invariant joined.sum(stay => stay.days) == age_at(index, journey, today)
     invariant every stay in joined { stay.days >= 0 }
-    invariant every i in 1..joined.size { joined[i].spot != joined[i - 1].spot }
+    invariant every i in 1..joined.size { joined[i].spot() != joined[i - 1].spot() }
 
     leg = leg_after(journey, index, today)
-    if joined.last()?.spot == leg.spot {
+    if joined.last() is some(last) and last.spot() == leg.spot() {
       joined[joined.size - 1].days += leg.days
     } else {
       joined.push(leg)
@@ -129,9 +150,9 @@ pub fn stays(journey: Journey, today: Day) -> List<Leg> {
 // The days of each of a file's visits to an officer, earliest first.
 pub fn visits(all_stays: [Leg], officer: Str) -> List<Int> {
   claim result.sum() == days_among(all_stays, :desk(officer))
-  claim result.size == all_stays.count(stay => stay.spot == :desk(officer))
+  claim result.size == all_stays.count(stay => stay.is_at(:desk(officer)))
 
-  all_stays.filter(stay => stay.spot == :desk(officer)).map(stay => stay.days)
+  all_stays.filter(stay => stay.is_at(:desk(officer))).map(stay => stay.days)
 }
 
 // ## For proofs
@@ -143,7 +164,7 @@ pub spec fn days_at(spot: Spot, journey: Journey, today: Day) -> Int {
 }
 
 pub spec fn days_among(all_stays: [Leg], spot: Spot) -> Int {
-  all_stays.sum(stay => if stay.spot == spot { stay.days } else { 0 })
+  all_stays.sum(stay => if stay.is_at(spot) { stay.days } else { 0 })
 }
 
 // The days at a spot in the first `count` legs.
@@ -152,7 +173,7 @@ spec fn days_in_first(count: Int, spot: Spot, journey: Journey, today: Day) -> I
 
   if count <= 0 or count > journey.moves.size { return 0 }
   leg = leg_after(journey, count - 1, today)
-  days_in_first(count - 1, spot, journey, today) + if leg.spot == spot { leg.days } else { 0 }
+  days_in_first(count - 1, spot, journey, today) + if leg.is_at(spot) { leg.days } else { 0 }
 }
 
 // The nights from each closing to the move that came after it.
@@ -198,8 +219,8 @@ pub proof fn a_new_file_has_no_days(spot: Spot, by: Text, at: Moment, today: Day
   claim days_at(spot, journey.begin(by, at, today), today) == 0
 }
 
-// Each night adds a day for the officer who holds the file, or for transit if it's on its way. It
-// leaves all the others as they were, and adds nothing anywhere for a file that's closed.
+// Each night adds a day for the officer who holds the file, or for transit and its recipient if
+// it's on its way. It leaves all the others as they were, and adds nothing for a closed file.
 pub proof fn each_night_counts_where_the_file_is(
   journey: Journey,
   spot: Spot,
@@ -210,7 +231,7 @@ pub proof fn each_night_counts_where_the_file_is(
 
   spec is_there = match journey.place() {
     :on_desk(holder) => spot == :desk(holder)
-    :in_transit(_, _) => spot == :transit
+    :in_transit(_, recipient) => spot == :transit or spot == :way_to(recipient)
     :closed => false
   }
 
@@ -238,8 +259,8 @@ pub proof fn no_move_resets_a_clock(
   each_move_changes_just_this(journey, :desk(officer), act, by, at, today)
 }
 
-// Taking a file back moves the nights since it was sent from transit to its sender. No other figure
-// changes, and no other move changes any.
+// Taking a file back moves the nights since it was sent from transit and its recipient to its
+// sender. No other figure changes, and no other move changes any.
 pub proof fn each_move_changes_just_this(
   journey: Journey,
   spot: Spot,
@@ -252,6 +273,7 @@ pub proof fn each_move_changes_just_this(
   spec gain = match journey.place() {
     :in_transit(sender, _) if act == :taken_back and spot == :desk(sender) => nights
     :in_transit(_, _) if act == :taken_back and spot == :transit => -nights
+    :in_transit(_, recipient) if act == :taken_back and spot == :way_to(recipient) => -nights
     else => 0
   }
 

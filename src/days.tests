@@ -83,7 +83,7 @@ fn Watchman.sees(edit self, event: Event) -> Act? {
     }
     :receive if @bound_for is some(recipient) => {
       @desk = recipient
-      @settle("transit")
+      @settle("to {@desk}")
       return :received
     }
     :take_back if @bound_for is not none => {
@@ -115,12 +115,13 @@ test "the days match a count that's made night by night" (events: List<Event>) {
     }
   }
 
-  if not watchman.is_closed { watchman.settle("transit") }
+  if copy watchman.bound_for is some(recipient) { watchman.settle("to {recipient}") }
   total = tally(trip, today)
   expect age(trip, today) == watchman.marks.size and days_closed(trip) == watchman.nights_closed
-  expect total.transit == watchman.marks.count(mark => mark == "transit")
+  expect total.transit == watchman.marks.count(mark => mark.starts_with("to "))
   for who in Who.all {
     expect total.days_with(who.name) == watchman.marks.count(mark => mark == who.name)
+    expect total.days_on_way_to(who.name) == watchman.marks.count(mark => mark == "to {who.name}")
     expect visits(stays(trip, today), who.name).sum() == total.days_with(who.name)
   }
 }

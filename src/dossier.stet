@@ -27,13 +27,14 @@ pub data Entry {
 }
 
 // `desks` is in the order that the file first reached them, and `history` has the newest first.
-// `days_closed` is none unless it has been reopened.
+// `ways` divides `transit` by recipient. `days_closed` is none unless it has been reopened.
 pub data Dossier {
   summary: Summary,
   opened: time.Date,
   days_closed: Int?,
   desks: List<DeskLane>,
   transit: Lane,
+  ways: List<DeskLane>,
   history: List<Entry>,
   shows_notes: Bool,
   may_correct: Bool,
@@ -58,6 +59,20 @@ export query get(user: User, db: State, now: Now, id: Text) -> Dossier {
   claim if succeeds {
     every i in 0..result.desks.size {
       every j in 0..i { result.desks[i].officer.id != result.desks[j].officer.id }
+    }
+  }
+
+  // The days on the way to each person add up to those in transit, with one lane for each.
+  claim if succeeds { result.ways.sum(way => way.lane.days) == result.transit.days }
+  claim if succeeds and db.files.row(id) is some(saved) {
+    every way in result.ways {
+      way.lane.shows(:way_to(way.officer.id), saved.journey, calendar.day(db, now))
+    }
+  }
+
+  claim if succeeds {
+    every i in 0..result.ways.size {
+      every j in 0..i { result.ways[i].officer.id != result.ways[j].officer.id }
     }
   }
 
@@ -86,6 +101,7 @@ export query get(user: User, db: State, now: Now, id: Text) -> Dossier {
     days_closed: if was_reopened { days.days_closed(file.journey) } else { none },
     desks: lanes.of_desks(db, file.journey, today),
     transit: lanes.of_transit(file.journey, today),
+    ways: lanes.of_ways(db, file.journey, today),
     history: history(db, caller, id, file.journey),
     shows_notes: caller.may_read_notes(file.journey),
     may_correct: caller.has(:keep_register),

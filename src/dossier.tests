@@ -1,9 +1,15 @@
-import test_tabs { css }
+import test_tabs { BrowserTab, css }
 import server/scenarios { day, move_clock, start, kill }
 import ./main { play }
 import ./office { director, hire, meena_asha_and_ravi }
 
 with scenarios, test_tabs
+
+// The lines that divide the days in transit.
+pub fn ways(tab: BrowserTab) -> List<Text> {
+  (names, totals) = (tab.texts(css(".way > :first-child > span")), tab.texts(css(".way strong")))
+  List.filled_by(names.size, i => Text("{names[i]}: {totals[i]}"))
+}
 
 test "a file's screen adds up each officer's visits, and ends in its age" {
   play(() => {
@@ -34,6 +40,57 @@ test "a file's screen adds up each officer's visits, and ends in its age" {
     expect tab.attribute(css("li.lane:nth-child(2) .stay:not(.current)"), "style")
       == "left: 15%; width: 25%;"
     expect tab.attribute(css(".stay.current"), "style") == "left: 65%; width: 35%;"
+  })
+}
+
+test "the wait for a receipt still shows against its recipient afterward" {
+  play(() => {
+    (meena, asha, ravi) = meena_asha_and_ravi()
+    file = meena.open("Lake View")
+    tab = ravi.client.open_tab("/files/{file}")
+    expect ways(tab).is_empty()
+
+    meena.send(file, asha)
+    move_clock(day * 20)
+    asha.receive(file)
+    asha.send(file, ravi)
+    move_clock(day * 2)
+    ravi.receive(file)
+    move_clock(day)
+    ravi.send(file, asha)
+    move_clock(day * 3)
+    asha.receive(file)
+
+    tab.reload()
+    expect tab.texts(css("li.lane strong")) == ["0 days", "0 days", "1 day", "25 days"]
+    expect tab.texts(css(".age .total")) == ["26 days"]
+    expect ways(tab) == ["On the way to Asha: 23 days", "On the way to Ravi: 2 days"]
+    expect tab.texts(css(".way .total small"))[0] == "20 + 3"
+  })
+}
+
+test "a sending counts for no recipient if it's taken back, but does if it's recovered" {
+  play(() => {
+    ((meena, asha, ravi), nila) = (meena_asha_and_ravi(), hire("Nila", :clerk))
+    file = meena.open("Lake View")
+    meena.send(file, asha)
+    move_clock(day * 10)
+    tab = nila.client.open_tab("/files/{file}")
+    expect ways(tab) == ["On the way to Asha: 10 days"]
+
+    meena.take_back(file)
+    meena.send(file, ravi)
+    move_clock(day)
+    tab.reload()
+    expect tab.texts(css("li.lane strong")) == ["10 days", "1 day"]
+    expect ways(tab) == ["On the way to Ravi: 1 day"]
+
+    for leaver in [meena, ravi] { leaver.leave() }
+    move_clock(day * 3)
+    nila.recover(file)
+    tab.reload()
+    expect tab.texts(css("li.lane strong")) == ["10 days", "0 days", "4 days"]
+    expect ways(tab) == ["On the way to Ravi (has left): 4 days"]
   })
 }
 

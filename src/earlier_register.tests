@@ -7,6 +7,7 @@
 import test_tabs { css }
 import server/scenarios { day, move_clock }
 import ./account { signed_in }
+import ./dossier { ways }
 import ./main { play_on }
 
 const data_folder = embed "../test/earlier_register/"
@@ -19,6 +20,7 @@ test "a register that an earlier version saved opens, and is recounted" with sce
     tab.click("Case 2")
     expect tab.texts(css("li.lane strong")) == ["0 days", "0 days", "1 day", "25 days"]
     expect tab.texts(css(".age .total")) == ["26 days"]
+    expect ways(tab) == ["On the way to Asha: 23 days", "On the way to Ravi: 2 days"]
 
     move_clock(day * 4)
     tab.visit("/")

@@ -9,7 +9,7 @@ import ./state { State }
 // `start` is the file's age when the stay began, so the days that it lay closed take up no room.
 pub data Stay { start: Int, days: Int, is_current: Bool }
 
-// All of a file's stays at one desk, or in transit, and their total.
+// All of a file's stays at one desk, on the way to it, or in transit to anyone, and their total.
 pub data Lane { days: Int, stays: List<Stay> }
 
 pub data DeskLane { officer: Officer, lane: Lane }
@@ -39,6 +39,20 @@ pub fn of_transit(journey: Journey, today: Day) -> Lane {
   Lane { days: days.tally(journey, today).transit, stays: stays_at(:transit, journey, today) }
 }
 
+// Divides the days in transit by recipient, in the order that the file was first sent to them.
+pub fn of_ways(db: State, journey: Journey, today: Day) -> List<DeskLane> {
+  claim result.sum(way => way.lane.days) == days_at(:transit, journey, today)
+  claim every way in result { way.lane.shows(:way_to(way.officer.id), journey, today) }
+  claim every i in 0..result.size {
+    every j in 0..i { result[i].officer.id != result[j].officer.id }
+  }
+
+  days.tally(journey, today).ways.map((recipient, total) => DeskLane {
+    officer: officers.find(db, recipient),
+    lane: Lane { days: total, stays: stays_at(:way_to(recipient), journey, today) },
+  })
+}
+
 fn stays_at(spot: Spot, journey: Journey, today: Day) -> List<Stay> {
   claim result.sum(stay => stay.days) == days_at(spot, journey, today)
 
@@ -48,7 +62,7 @@ fn stays_at(spot: Spot, journey: Journey, today: Day) -> List<Stay> {
     invariant found.sum(it => it.days) == days.days_among(stays[..i], spot)
 
     is_current = i == stays.size - 1 and journey.place() != :closed
-    if stay.spot == spot { found.push(Stay { start, days: stay.days, is_current }) }
+    if stay.is_at(spot) { found.push(Stay { start, days: stay.days, is_current }) }
     start += stay.days
   }
 

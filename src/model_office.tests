@@ -29,13 +29,15 @@ type Event =
 
 type Events = List<Event> where it.size <= 16
 
-// Nights away are kept aside until it's known whose they are. A mark of none is a night in transit.
+// Nights away are kept aside until it's known whose they are. A mark of none is a night in transit,
+// and `waits` has the recipient of each of those.
 data Card {
   id: Text,
   desk: Who = :meena,
   bound_for: Who? = none,
   is_closed: Bool = false,
   marks: List<Who?> = [],
+  waits: List<Who> = [],
   nights_away: Int = 0,
   lay_closed: Int? = none,
   handovers: List<(Who, Who)> = [],
@@ -43,6 +45,10 @@ data Card {
 
 fn Card.is_held(self) -> Bool { @bound_for is none and not @is_closed }
 fn Card.days_with(self, who: Who) -> Int { @marks.count(mark => mark == who) }
+
+fn Card.days_on_way_to(self, who: Who) -> Int {
+  @waits.count(it => it == who) + if @bound_for == who { @nights_away } else { 0 }
+}
 
 fn Card.age(self) -> Int {
   @marks.size + if @is_closed { 0 } else { @nights_away }
@@ -70,7 +76,11 @@ fn Card.note(edit self, who: Who, attempt: Attempt) {
     @marks.grow_by(@nights_away, if attempt is :receive { none } else { some(@desk) })
   }
 
-  if attempt is :receive { @handovers.push((@desk, who)) }
+  if attempt is :receive {
+    @handovers.push((@desk, who))
+    @waits.grow_by(@nights_away, who)
+  }
+
   @nights_away = 0
   @desk = who
   @bound_for = if attempt is :send(to) { to } else { none }
@@ -146,6 +156,8 @@ fn Board.check_file(self, card: Card) {
   for who in Who.all {
     lanes = shown.desks.filter(it => it.officer.name == who.name)
     expect lanes.sum(it => it.lane.days) == card.days_with(who)
+    ways = shown.ways.filter(it => it.officer.name == who.name)
+    expect ways.sum(it => it.lane.days) == card.days_on_way_to(who)
   }
 
   lines = @boss.client.send(Server.register.find("TP/")).filter(it => it.id == card.id)

@@ -1,5 +1,6 @@
 // A file's life drawn from left to right, with a lane for each desk and one for transit. Each lane
-// ends in its total, and the totals end in the file's age, as in a ledger.
+// ends in its total, and the totals end in the file's age, as in a ledger. The transit lane is
+// then divided by recipient, in smaller lanes under it.
 import locale
 import ../../src/dossier { Dossier }
 import ../../src/lanes { DeskLane, Lane }
@@ -16,9 +17,20 @@ pub view Lanes(file: Dossier) {
         detail="Sent, and not yet received"
         lane={file.transit}
         age={@age}
-        class="transit"
+        class="lane transit"
       />
     </DeskLanes>
+    <ul aria-label="Days in transit, by recipient">
+      for way in file.ways key way.officer.id {
+        <LaneRow
+          title="On the way to {wording.name(way.officer)}"
+          detail={way.officer.post}
+          lane={way.lane}
+          age={@age}
+          class="way transit"
+        />
+      }
+    </ul>
     <p class="lane age">
       <strong>"Age of the file"</strong>
       <span class="axis">
@@ -41,6 +53,7 @@ pub view DeskLanes(desks: List<DeskLane>, age: Int, children: view()) {
         detail={desk.officer.post}
         lane={desk.lane}
         age={age}
+        class="lane"
       />
     }
     children()
@@ -48,7 +61,7 @@ pub view DeskLanes(desks: List<DeskLane>, age: Int, children: view()) {
 }
 
 view LaneRow(title: Str, detail: Str, lane: Lane, age: Int, ...li) {
-  <li class="lane" ...>
+  <li ...>
     <span class="two-lines"><span>{title}</span><small>{detail}</small></span>
     <span class="track" aria-hidden="true">
       for i, stay in lane.stays key i {
