@@ -1,10 +1,15 @@
-import test_tabs { css }
-import server/scenarios
+import test_tabs { BrowserTab, css }
+import server/scenarios { day, move_clock }
 import ./busy_office { busy_office }
 import ./main { play }
-import ./office { hire }
+import ./office { director, hire }
 
 with scenarios, test_tabs
+
+fn late_marks(tabs: [BrowserTab]) -> List<Int> {
+  for tab in tabs { tab.reload() }
+  tabs.map(tab => tab.count(css(".badge", text: "Late")))
+}
 
 test "a file is flagged once its visits add up to more than the limit, which the director sets" {
   play(() => {
@@ -22,6 +27,32 @@ test "a file is flagged once its visits add up to more than the limit, which the
     expect tab.texts(css("#over-limit dd")) == ["2"]
     expect tab.texts(css(".wait .danger")) == ["16 days", "13 days"]
     expect staff[2].client.open_tab("/").texts(css(".count.danger strong")) == ["13"]
+  })
+}
+
+test "a file is late once it was sent more than the limit ago, and can still be received" {
+  play(() => {
+    (meena, asha, boss) = (hire("Meena", :clerk), hire("Asha"), director())
+    file = meena.open("Lake View")
+    meena.send(file, asha)
+    tabs = [
+      meena.client.open_tab("/"), asha.client.open_tab("/"),
+      boss.client.open_tab("/files/{file}"), boss.client.open_tab("/files"),
+    ]
+
+    move_clock(day * 7)
+    expect late_marks(tabs).all(marks => marks == 0)
+    move_clock(day)
+    expect late_marks(tabs).all(marks => marks == 1)
+    expect tabs[2].texts(css(".lane strong.total, li.lane strong"))
+      == ["0 days", "8 days", "8 days"]
+
+    _ = boss.client.send(Server.desk_limit.set(Edit.of(7, 8)))
+    expect late_marks(tabs).all(marks => marks == 0)
+    move_clock(day)
+    expect late_marks(tabs).all(marks => marks == 1)
+    asha.receive(file)
+    expect late_marks(tabs).all(marks => marks == 0)
   })
 }
 

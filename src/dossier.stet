@@ -5,6 +5,7 @@ import ./access
 import ./access { Caller }
 import ./calendar
 import ./days
+import ./desk_limit
 import ./journey { Act, Day, Journey, Move }
 import ./lanes
 import ./lanes { DeskLane, Lane }
@@ -50,6 +51,7 @@ export query get(user: User, db: State, now: Now, id: Text) -> Dossier {
   claim if succeeds {
     db.files.row(id) is some(saved)
       and result.summary.shows(saved, calendar.day(db, now))
+      and result.summary.is_late == desk_limit.is_overdue(db, saved.journey, calendar.day(db, now))
       and result.transit.shows(:transit, saved.journey, calendar.day(db, now))
       and every desk in result.desks {
         desk.lane.shows(:desk(desk.officer.id), saved.journey, calendar.day(db, now))

@@ -2,6 +2,7 @@ import test_tabs { BrowserTab, css }
 import server/scenarios { day, move_clock, start, kill }
 import ./main { play }
 import ./office { director, hire, meena_asha_and_ravi }
+import ./register
 
 with scenarios, test_tabs
 
@@ -66,6 +67,7 @@ test "the wait for a receipt still shows against its recipient afterward" {
     expect tab.texts(css(".age .total")) == ["26 days"]
     expect ways(tab) == ["On the way to Asha: 23 days", "On the way to Ravi: 2 days"]
     expect tab.texts(css(".way .total small"))[0] == "20 + 3"
+    expect asha.client.send(Server.register.find("Lake")).map(line => line.flag) == [none]
   })
 }
 
@@ -76,14 +78,14 @@ test "a sending counts for no recipient if it's taken back, but does if it's rec
     meena.send(file, asha)
     move_clock(day * 10)
     tab = nila.client.open_tab("/files/{file}")
-    expect ways(tab) == ["On the way to Asha: 10 days"]
+    expect ways(tab) == ["On the way to Asha: 10 days"] and tab.is_visible("Late")
 
     meena.take_back(file)
     meena.send(file, ravi)
     move_clock(day)
     tab.reload()
     expect tab.texts(css("li.lane strong")) == ["10 days", "1 day"]
-    expect ways(tab) == ["On the way to Ravi: 1 day"]
+    expect ways(tab) == ["On the way to Ravi: 1 day"] and not tab.is_visible("Late")
 
     for leaver in [meena, ravi] { leaver.leave() }
     move_clock(day * 3)

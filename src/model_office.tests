@@ -1,9 +1,11 @@
 // Plays generated days in an office, on the server and on a board that's marked up each night, and
 // compares what each screen is sent. The board shares no code with the server.
-import calls { Seen }
+import calls { Edit, Seen }
 import server/scenarios { day, kill, move_clock, start }
+import ../share/flag { Flag }
 import ./account { signed_in }
 import ./bouncing
+import ./desk_limit
 import ./dossier
 import ./main { play }
 import ./moves
@@ -12,6 +14,9 @@ import ./overview
 import ./people
 import ./register
 import ./trays
+
+// It's low, so that a few nights pass it.
+const limit = 1
 
 // Meena is the clerk, and only Ravi ever leaves.
 type Who = meena | asha | ravi
@@ -52,6 +57,11 @@ fn Card.days_on_way_to(self, who: Who) -> Int {
 
 fn Card.age(self) -> Int {
   @marks.size + if @is_closed { 0 } else { @nights_away }
+}
+
+fn Card.flag(self) -> Flag? {
+  if @bound_for is not none and @nights_away > limit { return :late }
+  if @is_held() and @days_with(@desk) > limit { :over_limit } else { none }
 }
 
 fn Card.round_trips(self, a: Who, b: Who) -> Int {
@@ -152,7 +162,7 @@ fn Board.check_file(self, card: Card) {
   in_transit = card.marks.count(mark => mark is none)
     + if card.is_closed { 0 } else { card.nights_away }
   expect (shown.summary.age, shown.transit.days) == (card.age(), in_transit)
-  expect shown.days_closed == card.lay_closed
+  expect shown.days_closed == card.lay_closed and shown.summary.is_late == (card.flag() == :late)
   for who in Who.all {
     lanes = shown.desks.filter(it => it.officer.name == who.name)
     expect lanes.sum(it => it.lane.days) == card.days_with(who)
@@ -162,7 +172,8 @@ fn Board.check_file(self, card: Card) {
 
   lines = @boss.client.send(Server.register.find("TP/")).filter(it => it.id == card.id)
   days_there = if card.is_held() { some(card.days_with(card.desk)) } else { none }
-  expect lines.map(it => (it.age, it.days_there)) == [(card.age(), days_there)]
+  expect lines.map(it => (it.age, it.days_there, it.flag))
+    == [(card.age(), days_there, card.flag())]
 
   trips = [
     card.round_trips(:meena, :asha), card.round_trips(:meena, :ravi),
@@ -201,6 +212,7 @@ fn compare(events: [Event]) {
     staff = Who.all.map(who => hire(who.name, if who == :meena { :clerk } else { :officer }))
     cards = Which.all.map(which => Card { id: staff[0].open(which.name) })
     var board = Board { staff, boss: director(), cards }
+    _ = board.boss.client.send(Server.desk_limit.set(Edit.of(7, limit)))
     for event in events {
       board.happen(event)
       for card in board.cards { board.check_file(card) }

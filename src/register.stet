@@ -7,12 +7,14 @@ import extra/data_table { Query, ServerPage }
 import extra/text_order
 import server/backend { Now, User }
 import ../share/cover { Cover }
+import ../share/flag { Flag }
 import ../share/status { Status }
 import ./access
 import ./access { Caller }
 import ./calendar
 import ./days
-import ./journey { Day, Place }
+import ./desk_limit
+import ./journey { Day, Journey, Place }
 import ./officers
 import ./state { File, State }
 
@@ -22,6 +24,7 @@ pub data Line {
   key id: Text,
   cover: Cover,
   status: Status,
+  flag: Flag?,
   desk: Text,
   days_there: Int?,
   age: Int,
@@ -62,7 +65,7 @@ pub fn lines(db: State, caller: Caller, query: Query, today: Day) -> List<Line> 
   check_size(db, query)
   words = query.search_words()
   (statuses, desks) = (query.filter_values("status"), query.filter_values("desk"))
-  kinds = query.filter_values("cover.kind")
+  (kinds, flags) = (query.filter_values("cover.kind"), query.filter_values("flag"))
   var found = List<Line>()
   for row in access.files(db, caller) {
     invariant every it in found { it.is_right(db, today) }
@@ -73,7 +76,9 @@ pub fn lines(db: State, caller: Caller, query: Query, today: Day) -> List<Line> 
       and passes(desks, desk_of(place) else "")
       and passes(kinds, file.cover.kind.name)
       and has_words(file.cover, words)
-    if is_wanted { found.push(line(db, row.key(), file, today)) }
+    if not is_wanted { continue }
+    shown = line(db, row.key(), file, today)
+    if passes(flags, shown.flag?.name else "") { found.push(shown) }
   }
 
   order = query.order("-opened")
@@ -116,16 +121,19 @@ fn sort(edit found: List<Line>, field: Str) {
 
 fn line(db: State, id: Str, file: File, today: Day) -> Line {
   place = file.journey.place()
+  days_there: Int? = if place is :on_desk(holder) {
+    days.tally(file.journey, today).days_with(holder)
+  } else {
+    none
+  }
+
   Line {
     id,
     cover: file.cover,
     status: status(db, place),
+    flag: flag(db, file.journey, days_there, today),
     desk: desk_of(place).map(desk => officers.find(db, desk).name) else "",
-    days_there: if place is :on_desk(holder) {
-      days.tally(file.journey, today).days_with(holder)
-    } else {
-      none
-    },
+    days_there,
     age: days.age(file.journey, today),
     opened: time.Date.from_day_number(file.journey.moves[0].day),
   }
@@ -138,6 +146,11 @@ fn status(db: State, place: Place) -> Status {
     :in_transit(_, _) => if is_stranded { :left_in_transit } else { :in_transit }
     :closed => :closed
   }
+}
+
+fn flag(db: State, journey: Journey, days_there: Int?, today: Day) -> Flag? {
+  if desk_limit.is_late(db, journey, today) { return :late }
+  if desk_limit.is_over(db, try days_there) { :over_limit } else { none }
 }
 
 fn desk_of(place: Place) -> Text? {
@@ -153,6 +166,8 @@ spec fn Line.is_right(self, db: State, today: Day) -> Bool {
   saved = db.files.row(@id) else return false
   @cover == saved.cover
     and @shows_place(db, saved.journey.place())
+    and (@flag == :late) == desk_limit.is_overdue(db, saved.journey, today)
+    and (@flag == :over_limit) == (@days_there is some(total) and total > db.desk_limit)
     and @age == days.age(saved.journey, today)
     and if saved.journey.place() is :on_desk(holder) {
       @days_there is some(there) and there == days.days_at(:desk(holder), saved.journey, today)

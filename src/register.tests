@@ -21,7 +21,7 @@ test "the register says where each file is, its days there and its age" {
     expect tab.texts(css("tbody tr:last-child td"))[1..]
       == ["TP/2027/0001", "On a desk", "Asha Verma", "13", "28", "Mar 1, 2027"]
     expect tab.texts(css("tbody tr:nth-child(6) td"))[1..]
-      == ["TP/2027/0004", "In transit", "To Asha Verma", "", "24", "Mar 5, 2027"]
+      == ["TP/2027/0004", "In transit Late", "To Asha Verma", "", "24", "Mar 5, 2027"]
   })
 }
 
@@ -35,6 +35,9 @@ test "the register is searched, filtered and sorted" {
       ("filter=status:in_transit", "8 4"),
       ("filter=cover.kind:building,cover.kind:appeal", "7 4 3"),
       ("filter=desk:{staff[2].id},status:on_desk&sort=-days_there", "1 6 7 9"),
+      ("filter=flag:late", "4"),
+      ("filter=flag:over_limit", "6 5 1"),
+      ("filter=flag:late,flag:over_limit,desk:{staff[2].id}", "6 4 1"),
       ("sort=age", "9 8 7 6 5 4 3 2 1"),
       ("sort=cover.subject", "2 3 8 6 7 9 1 5 4"),
     ] {
@@ -145,9 +148,11 @@ test "the longest cover is found with every box ticked, in a large office" {
     // Each of these letters takes four bytes.
     (subject, applicant, number) = ("𑀅".repeat(200), "𑀆".repeat(100), "𑀇".repeat(40))
     _ = meena.client.send(Server.files.open(subject, applicant, :layout, FileNumber(number)))
+    move_clock(day * 8)  // so that it has a flag
     var query = Query { search: "{number} {subject} {applicant}", sort: "-cover.subject" }
     for it in boss.send(Server.officers.all()) { query = query.with_filter("desk", it.id, true) }
     for it in Status.all { query = query.with_filter("status", it.name, true) }
+    for it in Flag.all { query = query.with_filter("flag", it.name, true) }
     for it in Kind.all { query = query.with_filter("cover.kind", it.name, true) }
     expect meena.client.send(Server.register.list(query)).total == 1
   })

@@ -3,6 +3,7 @@ import time
 import ../share/cover { Cover }
 import ./access { Caller, Step }
 import ./days
+import ./desk_limit
 import ./journey { Day, Place }
 import ./moves
 import ./moves { Sighting }
@@ -20,12 +21,14 @@ pub data Summary {
   whereabouts: Whereabouts,
   since: time.Date,
   days_since: Int,
+  is_late: Bool,
   age: Int,
   steps: List<Step>,
 }
 
 pub fn of(db: State, caller: Caller, id: Str, file: File, today: Day) -> Summary {
   claim result.id == id and result.shows(file, today)
+  claim result.is_late == desk_limit.is_overdue(db, file.journey, today)
 
   (place, since) = (file.journey.place(), file.journey.latest().day)
   Summary {
@@ -35,6 +38,7 @@ pub fn of(db: State, caller: Caller, id: Str, file: File, today: Day) -> Summary
     whereabouts: whereabouts(db, place),
     since: time.Date.from_day_number(since),
     days_since: max(0, today - since),
+    is_late: desk_limit.is_late(db, file.journey, today),
     age: days.age(file.journey, today),
     steps: Step.all.filter(step => caller.may(db, step, place)),
   }

@@ -161,6 +161,7 @@ spec fn TrayItem.is_right(self, db: State, owner: Str, today: Day) -> Bool {
   db.files.row(@file.id) is some(saved)
     and @file.shows(saved, today)
     and @days == days.days_at(:desk(owner), saved.journey, today)
+    and @file.is_late == desk_limit.is_overdue(db, saved.journey, today)
     and @visits.sum() == @days
     and @is_over_limit == (@days > db.desk_limit)
 }

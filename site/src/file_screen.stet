@@ -6,7 +6,7 @@ import ../../src/summary { Summary, Whereabouts }
 import ./cover_dialog { CoverDialog }
 import ./file_history { History }
 import ./lanes { Lanes }
-import ./layout { Shell }
+import ./layout { LateBadge, Shell }
 import ./steps { StepButtons }
 import ./wording
 
@@ -77,6 +77,7 @@ view WhereItIs(file: Summary) {
         }
       </small>
     </p>
+    if file.is_late { <LateBadge/> }
     <StepButtons file={file} is_prominent={true}/>
   </div>
 }

@@ -93,3 +93,6 @@ view UserMenu(officer: Officer) {
 // An input and its label. If what's typed is refused, Stet puts the reason after the label, inside
 // the div.
 pub view Field(label: Str, ...input) {<div><label>{label} <input .../></label></div>}
+
+// Marks a file that has been in transit for longer than the desk limit.
+pub view LateBadge() { <span class="badge danger late">"Late"</span> }

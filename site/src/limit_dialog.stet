@@ -19,7 +19,8 @@ pub view LimitDialog(limit: DeskLimit, on.close) {
       <hgroup>
         <h2>"Desk limit"</h2>
         <p>
-          "A file is flagged in an officer's tray once its visits to them add up to more than this."
+          "A file is flagged in an officer's tray once its visits to them add up to more than this. "
+          "One in transit is late once it was sent longer ago than this."
         </p>
       </hgroup>
       <Field label="Days" inputmode="numeric" value={edit @draft} required/>

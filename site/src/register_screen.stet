@@ -4,10 +4,11 @@ import locale
 import extra/data_table
 import extra/data_table { Column, FilterOption, Query }
 import ../../share/cover { Kind }
+import ../../share/flag { Flag }
 import ../../share/status { Status }
 import ../../src/officers { Officer }
 import ../../src/register { Line }
-import ./layout { Shell }
+import ./layout { LateBadge, Shell }
 import ./wording
 
 view RegisterScreen(
@@ -72,11 +73,13 @@ fn columns(everyone: [Officer]) -> List<Column> {
   desks = everyone.map(it => FilterOption { value: it.id, label: wording.name(it) })
   statuses = Status.all.map(it => FilterOption { value: it.name, label: it.label })
   kinds = Kind.all.map(it => FilterOption { value: it.name, label: it.label })
+  flags = Flag.all.map(it => FilterOption { value: it.name, label: it.label })
   [
     data_table.column("cover.subject", "Subject", cell_class: "wrap"),
     data_table.column("cover.number", "Number"),
     data_table.column("cover.kind", "Kind", options: kinds, hidden: true),
     data_table.column("status", "Status", options: statuses),
+    data_table.column("flag", "Flag", sortable: false, options: flags, hidden: true),
     data_table.column("desk", "Desk", options: desks),
     data_table.column("days_there", "Days there", numeric: true),
     data_table.column("age", "Age", numeric: true),
@@ -94,7 +97,11 @@ view Cell(line: Line, field: Text) {
     }
     "cover.number" => "{line.cover.number}"
     "cover.kind" => "{line.cover.kind.label}"
-    "status" => <span class="badge {tone(line.status)}">{line.status.label}</span>
+    "status" => {
+      <span class="badge {tone(line.status)}">{line.status.label}</span>
+      if line.flag == :late { " " <LateBadge/> }
+    }
+    "flag" => if line.flag is some(flag) { "{flag.label}" }
     "desk" => if line.status.is_in_transit { "To {line.desk}" } else { "{line.desk}" }
     "days_there" => if line.days_there is some(days) { "{days}" }
     "age" => "{line.age}"

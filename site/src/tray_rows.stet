@@ -1,5 +1,6 @@
 // The rows of a tray.
 import ../../src/trays { TrayItem }
+import ./layout { LateBadge }
 import ./steps { StepButtons }
 import ./wording
 
@@ -52,7 +53,10 @@ pub view TransitRow(item: TrayItem, whom: Str, is_incoming: Bool) {
       </FileHeading>
     </div>
     <p class="visits two-lines">
-      <span>"Sent {wording.ago(item.file.days_since)}"</span>
+      <span>
+        "Sent {wording.ago(item.file.days_since)}"
+        if item.file.is_late { " " <LateBadge/> }
+      </span>
       if is_incoming and item.days > 0 {
         <small>"Already {wording.days(item.days)} with {whom}"</small>
       }
