@@ -25,7 +25,8 @@ test "a file is flagged once its visits add up to more than the limit, which the
     tab.type("Days", "9")
     tab.click("Save")
     expect tab.texts(css("#over-limit dd")) == ["2"]
-    expect tab.texts(css(".wait .danger")) == ["16 days", "13 days"]
+    expect tab.texts(css("#longest-on-desks .danger")) == ["16 days", "13 days"]
+    expect tab.count(css("#longest-in-transit .danger")) == 0
     expect staff[2].client.open_tab("/").texts(css(".count.danger strong")) == ["13"]
   })
 }
@@ -38,6 +39,7 @@ test "a file is late once it was sent more than the limit ago, and can still be 
     tabs = [
       meena.client.open_tab("/"), asha.client.open_tab("/"),
       boss.client.open_tab("/files/{file}"), boss.client.open_tab("/files"),
+      boss.client.open_tab("/overview"),
     ]
 
     move_clock(day * 7)
@@ -46,6 +48,8 @@ test "a file is late once it was sent more than the limit ago, and can still be 
     expect late_marks(tabs).all(marks => marks == 1)
     expect tabs[2].texts(css(".lane strong.total, li.lane strong"))
       == ["0 days", "8 days", "8 days"]
+    expect tabs[4].texts(css("#late dd")) == ["1"]
+    expect tabs[4].texts(css("tbody tr:has(.danger) .subject")) == ["Asha"]
 
     _ = boss.client.send(Server.desk_limit.set(Edit.of(7, 8)))
     expect late_marks(tabs).all(marks => marks == 0)

@@ -1,6 +1,7 @@
 // Plays generated days in an office, on the server and on a board that's marked up each night, and
 // compares what each screen is sent. The board shares no code with the server.
 import calls { Edit, Seen }
+import extra/data_table { Query }
 import server/scenarios { day, kill, move_clock, start }
 import ../share/flag { Flag }
 import ./account { signed_in }
@@ -201,10 +202,21 @@ fn Board.check_desk(self, who: Who) {
   loads = @boss.client.send(Server.overview.get()).desks.filter(it => it.officer.name == who.name)
   is_listed = who != @gone or held.size + incoming.size > 0
   expect loads.size == Int(is_listed)
+  expect loads.all(it => it.late == incoming.count(card => card.flag() == :late))
   expect loads.all(
     it => (it.files, it.days, it.to_receive)
       == (held.size, held.sum(card => card.days_with(who)), incoming.size)
   )
+}
+
+// Each of these totals opens the register at just the files that it counts.
+fn Board.check_flags(self) {
+  office = @boss.client.send(Server.overview.get())
+  for (flag, total) in [(Flag.late, office.late), (Flag.over_limit, office.over_limit)] {
+    flagged = @cards.filter(it => it.flag() == flag).map(it => copy it.id)
+    listed = @boss.client.send(Server.register.list(Query { filter: "flag:{flag.name}" }))
+    expect total == flagged.size and listed.rows.map(it => copy it.id) == flagged.reversed()
+  }
 }
 
 fn compare(events: [Event]) {
@@ -217,6 +229,7 @@ fn compare(events: [Event]) {
       board.happen(event)
       for card in board.cards { board.check_file(card) }
       for who in Who.all { board.check_desk(who) }
+      board.check_flags()
     }
   })
 }

@@ -8,7 +8,7 @@ import ./bounces
 import ./calendar
 import ./days
 import ./desk_limit
-import ./desk_limit { DeskLimit }
+import ./desk_limit { DeskLimit, is_overdue }
 import ./journey { Day }
 import ./officers
 import ./officers { Officer }
@@ -16,8 +16,16 @@ import ./state { File, State }
 import ./summary
 import ./summary { Summary }
 
-// `days` and `longest` count every visit of the files that are on the desk now.
-pub data DeskLoad { officer: Officer, files: Int, days: Int, longest: Int, to_receive: Int }
+// `days` and `longest` count every visit of the files that are on the desk now. `late` counts
+// those of the files to receive that are late.
+pub data DeskLoad {
+  officer: Officer,
+  files: Int,
+  days: Int,
+  longest: Int,
+  to_receive: Int,
+  late: Int,
+}
 
 pub DeskLoad is fields.Fields
 
@@ -30,6 +38,7 @@ pub data Overview {
   on_desks: Int,
   over_limit: Int,
   in_transit: Int,
+  late: Int,
   bouncing: Int,
   desks: List<DeskLoad>,
   longest_on_desks: List<Wait>,
@@ -47,11 +56,12 @@ export query get(user: User, db: State, now: Now) -> Overview {
     result.on_desks == open.count(it => holder_of(it.1) is not none)
       and result.in_transit == open.count(it => recipient_of(it.1) is not none)
       and result.over_limit == open.count(it => days_with_holder(it.1, today) > db.desk_limit)
+      and result.late == open.count(it => is_overdue(db, it.1.journey, today))
       and result.bouncing == open.count(it => is_bouncing(it.1))
   }
 
   claim if succeeds {
-    every desk in result.desks { desk.is_right(db.open_files(), calendar.day(db, now)) }
+    every desk in result.desks { desk.is_right(db, db.open_files(), calendar.day(db, now)) }
   }
 
   claim if succeeds {
@@ -101,6 +111,7 @@ export query get(user: User, db: State, now: Now) -> Overview {
     on_desks: held.size,
     over_limit: held.count(it => it.is_over_limit),
     in_transit: sent.size,
+    late: sent.count(it => it.file.is_late),
     bouncing: files.count(((_, file)) => {
       bounces.find(file.journey).any(it => it.is_still_at(file.journey.place()))
     }),
@@ -174,6 +185,7 @@ fn load(officer: Officer, held: [Wait], sent: [Wait]) -> DeskLoad? {
     days: totals.sum(),
     longest: totals.max() else 0,
     to_receive,
+    late: sent.count(it => it.officer.id == officer.id and it.file.is_late),
   }
 }
 
@@ -218,20 +230,29 @@ spec fn files_to_receive(who: Str, files: [(Text, File)]) -> Int {
   files.count(it => recipient_of(it.1) == who)
 }
 
+spec fn files_late_for(who: Str, db: State, files: [(Text, File)], today: Day) -> Int {
+  files.count(it => recipient_of(it.1) == who and is_overdue(db, it.1.journey, today))
+}
+
 spec fn days_held(who: Str, files: [(Text, File)], today: Day) -> Int {
   files.sum(it => if holder_of(it.1) == who { days_with_holder(it.1, today) } else { 0 })
 }
 
 spec fn waits_on(who: Str, waits: [Wait]) -> Int { waits.count(it => it.officer.id == who) }
 
+spec fn late_waits_on(who: Str, waits: [Wait]) -> Int {
+  waits.count(it => it.officer.id == who and it.file.is_late)
+}
+
 spec fn days_waited(who: Str, waits: [Wait]) -> Int {
   waits.sum(it => if it.officer.id == who { it.days } else { 0 })
 }
 
-spec fn DeskLoad.is_right(self, open: [(Text, File)], today: Day) -> Bool {
+spec fn DeskLoad.is_right(self, db: State, open: [(Text, File)], today: Day) -> Bool {
   @files == files_held(@officer.id, open)
     and @days == days_held(@officer.id, open, today)
     and @to_receive == files_to_receive(@officer.id, open)
+    and @late == files_late_for(@officer.id, db, open, today)
     and (every (_, file) in open {
       holder_of(file) != @officer.id or days_with_holder(file, today) <= @longest
     })
@@ -244,6 +265,7 @@ spec fn DeskLoad.sums_up(self, held: [Wait], sent: [Wait]) -> Bool {
   @files == waits_on(@officer.id, held)
     and @days == days_waited(@officer.id, held)
     and @to_receive == waits_on(@officer.id, sent)
+    and @late == late_waits_on(@officer.id, sent)
     and (every it in held { it.officer.id != @officer.id or it.days <= @longest })
     and (@longest == 0 or any it in held { it.officer.id == @officer.id and it.days == @longest })
 }
@@ -266,6 +288,10 @@ spec fn are_waits_on_desks(held: [Wait], db: State, files: [(Text, File)], today
 spec fn are_waits_in_transit(sent: [Wait], db: State, files: [(Text, File)], today: Day) -> Bool {
   sent.size == files.count(it => recipient_of(it.1) is not none)
     and (every who: Text { waits_on(who, sent) == files_to_receive(who, files) })
+    and sent.count(it => it.file.is_late) == files.count(it => is_overdue(db, it.1.journey, today))
+    and (every who: Text {
+      late_waits_on(who, sent) == files_late_for(who, db, files, today)
+    })
     and (every wait in sent { wait.is_in_transit(db, today) })
     and every (id, file) in files {
       recipient_of(file) is none or any wait in sent { wait.file.id == id }
@@ -285,6 +311,7 @@ spec fn Wait.is_in_transit(self, db: State, today: Day) -> Bool {
     and @file.shows(saved, today)
     and recipient_of(saved) == @officer.id
     and @days == @file.days_since
+    and @file.is_late == is_overdue(db, saved.journey, today)
 }
 
 spec fn is_longest_first(waits: [Wait]) -> Bool {

@@ -3,7 +3,7 @@ import icons { Icon }
 import extra/data_table
 import ../../share/status { Status }
 import ../../src/overview { DeskLoad, Wait }
-import ./layout { Shell }
+import ./layout { LateBadge, Shell }
 import ./limit_dialog { LimitDialog }
 import ./wording
 
@@ -28,16 +28,16 @@ view OverviewScreen() at "/overview" in Shell {
       <dd>"{@office.on_desks + @office.in_transit}"</dd>
     </div>
     <div id="over-limit">
-      <dt>
-        <a href="/files?filter={filter_for(it => it.is_on_desk)}&sort=-days_there">
-          "Over the limit"
-        </a>
-      </dt>
+      <dt><a href="/files?filter=flag:over_limit&sort=-days_there">"Over the limit"</a></dt>
       <dd class.danger={@office.over_limit > 0}>"{@office.over_limit}"</dd>
     </div>
     <div>
       <dt><a href="/files?filter={filter_for(it => it.is_in_transit)}">"In transit"</a></dt>
       <dd>"{@office.in_transit}"</dd>
+    </div>
+    <div id="late">
+      <dt><a href="/files?filter=flag:late">"Late"</a></dt>
+      <dd class.danger={@office.late > 0}>"{@office.late}"</dd>
     </div>
     <div>
       <dt><a href="/bouncing">"Bouncing now"</a></dt>
@@ -80,7 +80,10 @@ view Waits(waits: List<Wait>, empty: Str) {
           <a class="subject" href="/files/{wait.file.id}">{wait.file.cover.subject}</a>
           <small>{wording.place(wait.file.whereabouts)}</small>
         </div>
-        <strong class.danger={wait.is_over_limit}>{wording.days(wait.days)}</strong>
+        if wait.file.is_late { <LateBadge/> }
+        <strong class.danger={wait.is_over_limit or wait.file.is_late}>
+          {wording.days(wait.days)}
+        </strong>
       </li>
     }
   </ol>
@@ -93,6 +96,7 @@ view Desks(desks: List<DeskLoad>) {
     data_table.column("files", "Files"),
     data_table.column("longest", "Longest, in days"),
     data_table.column("to_receive", "To receive"),
+    data_table.column("late", "Late to receive"),
   ]
   live table = data_table.table(desks, it => it.officer.id, @columns, default_sort: "-days")
   live most = max(1, desks.map(it => it.days).max() else 0)
@@ -116,6 +120,7 @@ view Desks(desks: List<DeskLoad>) {
             <span class="figure">"{desk.days}"</span>
           </span>
         }
+        "late" => <span class.danger={desk.late > 0}>"{desk.late}"</span>
         else => "{@table.cell_text(desk, field)}"
       }
     }
