@@ -8,7 +8,7 @@ import ./calendar
 import ./journey
 import ./moves
 import ./moves { Sighting }
-import ./state { File, State }
+import ./state { Correction, File, State }
 
 // Returns the new file's id. If no number is written on it yet, it gets the year's next one.
 export mutation open(
@@ -38,11 +38,30 @@ export query next_number(user: User, db: State, now: Now) -> FileNumber {
 }
 
 export mutation correct(edit db: State, edit tx: Tx, id: Text, change: Edit<Cover>) -> Cover {
+  // It isn't a move. Every figure, and whether a screen is up to date, goes by the journey alone.
+  claim if succeeds {
+    db.files.differs_only_at((old db).files, id)
+      and (old db).files.row(id) is some(was)
+      and db.files.row(id) is some(now)
+      and now.journey == was.journey
+      and now.cover == result
+  }
+
   caller = access.writer(tx)
   caller.permit(:keep_register)
   var file = access.file(db, caller, id)
   cover = change.over(file.cover)
+  if cover == file.cover { return cover }
   if cover.number != file.cover.number { check_number_is_free(db, id, cover.number) }
+  file.corrections.push(Correction {
+    was: file.cover,
+    now: cover,
+    move_count: file.journey.moves.size,
+    by: tx.user_id,
+    at: tx.now,
+    day: calendar.day(db, tx.now),
+  })
+
   file.cover = cover
   db.files.put(id, file)
   file.cover

@@ -3,8 +3,8 @@
 // can't be repeated here.
 import server/saved_state { Tx }
 import ../share/roles { Role }
-import ./journey { Act, Move, Place }
-import ./state { File, State, zone_key }
+import ./journey { Act, Day, Move, Place }
+import ./state { Correction, File, State, zone_key }
 
 pub fn only_adds_history(was: File?, now: File?) -> Bool {
   moves = (now else return false).journey.moves
@@ -21,7 +21,7 @@ pub fn is_signed_and_timed(was: File?, now: File?, tx: Tx) -> Bool {
 // been set back, and then it's that of the move before.
 pub fn has_todays_date(was: File?, now: File?, tx: Tx, db: State) -> Bool {
   move = added_move(was, now) else return true
-  today = db.zone.read(zone_key, it => it.to_local(tx.now).date.day_number()) else return false
+  today = date_of(tx, db) else return false
   move.day == max(today, was?.journey.latest().day else today)
 }
 
@@ -32,6 +32,29 @@ pub fn is_opened_by_clerk(was: File?, now: File?, tx: Tx) -> Bool {
 
 pub fn is_corrected_by_clerk(was: File?, now: File?, tx: Tx) -> Bool {
   was?.cover == now?.cover or is_clerk(tx)
+}
+
+pub fn keeps_corrections(was: File?, now: File?) -> Bool {
+  earlier = (was else return true).corrections
+  corrections = (now else return false).corrections
+  corrections.size >= earlier.size and corrections[..earlier.size] == earlier
+}
+
+// A correction is added just when a cover changes, and a new file has none.
+pub fn records_cover_change(was: File?, now: File?, tx: Tx, db: State) -> Bool {
+  after = now else return true
+  before = was else return after.corrections.is_empty()
+  if after.cover == before.cover { return after.corrections.size == before.corrections.size }
+  today = date_of(tx, db) else return false
+  after.corrections.size == before.corrections.size + 1
+    and after.corrections.last() == Correction {
+      was: before.cover,
+      now: after.cover,
+      move_count: before.journey.moves.size,
+      by: tx.user_id,
+      at: tx.now,
+      day: today,
+    }
 }
 
 pub fn is_sent_by_holder(was: File?, now: File?, tx: Tx) -> Bool {
@@ -86,6 +109,10 @@ pub fn people_match_accounts(db: State, tx: Tx) -> Bool {
 }
 
 fn is_clerk(tx: Tx) -> Bool { tx.role == Role.clerk.rank }
+
+fn date_of(tx: Tx, db: State) -> Day? {
+  db.zone.read(zone_key, it => it.to_local(tx.now).date.day_number())
+}
 
 fn added_move(was: File?, now: File?) -> Move? {
   journey = (try now).journey

@@ -10,7 +10,7 @@ import ../share/cover { Cover }
 import ../share/nameplate { Nameplate }
 import ../share/purpose { Note }
 import ../share/roles { Role }
-import ./journey { Journey }
+import ./journey { Day, Journey }
 import ./rules
 
 // `has_left` says whether their account is disabled or gone, so that queries can read it.
@@ -18,7 +18,12 @@ pub data Person { plate: Nameplate, has_left: Bool = false }
 
 pub type DeskLimit = Int where 1 <= it <= 365, "Choose from 1 to 365 days."
 
-pub data File { cover: Cover, journey: Journey }
+// A change to a file's cover. `move_count` is how many moves the file had made, which places it
+// among them whatever the clock said. `by`, `at` and `day` are as for a move.
+pub data Correction { was: Cover, now: Cover, move_count: Int, by: Text, at: Moment, day: Day }
+
+// The corrections have the earliest first. They're kept out of the journey, so no count sees them.
+pub data File { cover: Cover, journey: Journey, corrections: List<Correction> = [] }
 
 // `tray` finds the files that someone holds, has sent or has been sent, and `open` has all
 // but the closed ones.
@@ -213,6 +218,21 @@ pub State is saved_state.Stored {
       files.all_changes(before.files, (_, was, now) => rules.is_corrected_by_clerk(was, now, tx)),
     )
     proved require kept_cover
+
+    kept_corrections = tx.keeps_rule(
+      "a correction is never changed or removed",
+      files.all_changes(before.files, (_, was, now) => rules.keeps_corrections(was, now)),
+    )
+    proved require kept_corrections
+
+    kept_record = tx.keeps_rule(
+      "each change to a cover is recorded as it was made",
+      files.all_changes(
+        before.files,
+        (_, was, now) => rules.records_cover_change(was, now, tx, before),
+      ),
+    )
+    proved require kept_record
 
     goes_with_sending = notes.all_changes(before.notes, ((file_id, index), was, now) => {
       was is none

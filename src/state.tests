@@ -29,6 +29,7 @@ fn sample() -> State {
   for id in ["clerk", "ann", "bo", "cy"] { office.people.insert(id, named(id)) }
   office.people.insert("gone", named("gone", has_left: true))
   add_file(edit office, "held", [("clerk", to("ann")), ("ann", :received)])
+  correct(edit office, "held", "clerk", cover => { cover.applicant = "S. Rao" })
   office.notes.insert(("held", 1), Private<Note>("held", "Urgent."))
   add_file(edit office, "sent", [("clerk", to("ann")), ("ann", :received), ("ann", to("bo"))])
   add_file(edit office, "stranded", [("clerk", to("gone")), ("gone", :received)])
@@ -41,6 +42,16 @@ fn add_file(edit office: State, id: Str, moves: [(Str, Act)]) {
   var file = file_after(moves)
   file.cover.number = id
   office.files.insert(id, file)
+}
+
+// Changes a cover, and records that as it should be.
+fn correct(edit office: State, id: Str, by: Str, make_edit: fn(edit Cover)) {
+  var file = office.files.get(id) else panic("it's in the sample")
+  was = copy file.cover
+  make_edit(edit file.cover)
+  move_count = file.journey.moves.size
+  file.corrections.push(Correction { was, now: file.cover, move_count, by, at: now, day: 0 })
+  office.files.put(id, file)
 }
 
 fn to(recipient: Str) -> Act { :sent(recipient, :comments) }
@@ -115,10 +126,9 @@ test "a move has its maker's name and its own time" {
 // Whether the rules let the clerk save this date at this time, with a new file and with a move.
 fn allows_date(day: Day, at: Moment, last_moved: Day = 0) -> (Bool, Bool) {
   var before = sample()
-  before.files.put("dated", File {
-    ..file_after([]),
-    journey: journey.begin("clerk", now, last_moved),
-  })
+  var dated = File { ..file_after([]), journey: journey.begin("clerk", now, last_moved) }
+  dated.cover.number = "dated"
+  before.files.put("dated", dated)
 
   allows = [Text("new"), "dated"].map(id => {
     var after = copy before, tx = saved_state.fake_tx("clerk", at, Role.clerk.rank)
@@ -208,10 +218,55 @@ test "a note is written as its file is sent, and never changed" {
 test "only a registry clerk writes on a cover" {
   role = each(Role.all)
   broken = broken_by("ann", role, office => {
-    _ = office.files.update("held", file => { file.cover.subject = "Something else" })
+    correct(edit office, "held", "ann", cover => { cover.subject = "Something else" })
   })
 
   expect broken == if role is :clerk { "" } else { "only a registry clerk writes on a cover" }
+}
+
+test "a correction is never changed or removed" {
+  rule = "a correction is never changed or removed"
+  expect broken_by("clerk", :clerk, office => {
+    _ = office.files.update("held", file => file.corrections.clear())
+  }) == rule
+
+  expect broken_by("clerk", :clerk, office => {
+    correct(edit office, "held", "clerk", cover => { cover.kind = :appeal })
+    _ = office.files.update("held", file => { file.corrections[0].by = "cy" })
+  }) == rule
+}
+
+type Slip = no_slip | unrecorded | repeated | before | after | place | name | time | date
+
+test "each change to a cover is recorded as it was made" {
+  slip = each(Slip.all)
+  broken = broken_by("clerk", :clerk, office => {
+    correct(edit office, "held", "clerk", cover => { cover.subject = "Spare" })
+    _ = office.files.update("held", file => match slip {
+      :no_slip => {}
+      :unrecorded => file.corrections.truncate(1)
+      :repeated => file.corrections.push(copy file.corrections[1])
+      :before => file.corrections[1].was.subject = "Other"
+      :after => file.corrections[1].now.subject = "Other"
+      :place => file.corrections[1].move_count = 1
+      :name => file.corrections[1].by = "cy"
+      :time => file.corrections[1].at = now - 1h
+      :date => file.corrections[1].day = 1
+    })
+  })
+
+  expect broken
+    == if slip is :no_slip { "" } else { "each change to a cover is recorded as it was made" }
+}
+
+test "no correction is recorded that didn't change a cover" {
+  rule = "each change to a cover is recorded as it was made"
+  expect broken_by("clerk", :clerk, office => correct(edit office, "held", "clerk", _ => {}))
+    == rule
+  expect broken_by("clerk", :clerk, office => {
+    office.files.put("new", file_after([]))
+    correct(edit office, "new", "clerk", cover => { cover.subject = "Spare" })
+  }) == rule
 }
 
 test "no file is given another's number" {
@@ -221,7 +276,7 @@ test "no file is given another's number" {
   file.cover.number = number
   expect broken_by("clerk", :clerk, office => office.files.put("new", file)) == expected
   expect broken_by("clerk", :clerk, office => {
-    _ = office.files.update("sent", sent => { sent.cover.number = number })
+    correct(edit office, "sent", "clerk", cover => { cover.number = number })
   }) == expected
 }
 
