@@ -1,28 +1,34 @@
 // Everything about one file: its days with each officer, and its history.
 import time
 import server/backend { Now, User }
+import ../share/cover { Cover }
 import ./access
 import ./access { Caller }
 import ./calendar
 import ./days
 import ./desk_limit
-import ./journey { Act, Day, Journey, Move }
+import ./journey { Act, Day, Move }
 import ./lanes
 import ./lanes { DeskLane, Lane }
 import ./officers
 import ./officers { Officer }
-import ./state { State }
+import ./state { Correction, File, State }
 import ./summary
 import ./summary { Summary }
 
-// `date` is the one that the move was saved with. If the time zone has changed since, or the clock
-// had been set back, its time may belong to another date, and is then left out.
+pub type Deed = moved(Act) | corrected(was: Cover, now: Cover)
+
+// `position` puts entries in the order that they were made. It has the number of moves so far, and
+// then 0 for a move, or a correction's own number.
+//
+// `date` is the one that it was saved with. If the time zone has changed since, or the clock had
+// been set back, its time may belong to another date, and is then left out.
 pub data Entry {
-  key number: Int,
-  act: Act,
+  position: (Int, Int),
+  deed: Deed,
   by: Officer,
-  to: Officer?,
-  note: Text?,
+  to: Officer? = none,
+  note: Text? = none,
   date: time.Date,
   time: time.TimeOfDay?,
 }
@@ -87,9 +93,9 @@ export query get(user: User, db: State, now: Now, id: Text) -> Dossier {
     every entry in result.history { entry.note is none }
   }
 
-  // Its history has every move, newest first.
+  // Its history has every move and every correction, newest first.
   claim if succeeds {
-    db.files.row(id) is some(saved) and is_history_of(result.history, saved.journey, db)
+    db.files.row(id) is some(saved) and is_history_of(result.history, saved, db)
   }
 
   claim fails == (db.files.row(id) is none)
@@ -104,52 +110,78 @@ export query get(user: User, db: State, now: Now, id: Text) -> Dossier {
     desks: lanes.of_desks(db, file.journey, today),
     transit: lanes.of_transit(file.journey, today),
     ways: lanes.of_ways(db, file.journey, today),
-    history: history(db, caller, id, file.journey),
+    history: history(db, caller, id, file),
     shows_notes: caller.may_read_notes(file.journey),
     may_correct: caller.has(:keep_register),
   }
 }
 
-fn history(db: State, caller: Caller, id: Str, journey: Journey) -> List<Entry> {
-  claim is_history_of(result, journey, db)
+fn history(db: State, caller: Caller, id: Str, file: File) -> List<Entry> {
+  claim is_history_of(result, file, db)
   claim every entry in result {
     entry.note is none or access.is_for_notes(db, caller.id, caller.rank, id)
   }
 
   var entries = List<Entry>()
-  for number, move in reverse journey.moves {
-    invariant entries.size == journey.moves.size - number
-    invariant every i, entry in entries {
-      entry.shows(journey.moves[journey.moves.size - 1 - i], db)
-    }
-
-    (date, made) = (time.Date.from_day_number(move.day), calendar.local(db, move.at))
+  for index, move in file.journey.moves {
     entries.push(Entry {
-      number,
-      act: move.act,
+      position: (index + 1, 0),
+      deed: :moved(move.act),
       by: officers.find(db, move.by),
       to: if move.act is :sent(to, _) { officers.find(db, to) } else { none },
-      note: access.note(db, caller, id, number),
-      date,
-      time: if made.date == date { made.time } else { none },
+      note: access.note(db, caller, id, index),
+      date: time.Date.from_day_number(move.day),
+      time: time_on(db, move.day, move.at),
     })
   }
 
-  entries
+  for index, correction in file.corrections {
+    entries.push(Entry {
+      position: (correction.move_count, index + 1),
+      deed: :corrected(correction.was, correction.now),
+      by: officers.find(db, correction.by),
+      date: time.Date.from_day_number(correction.day),
+      time: time_on(db, correction.day, correction.at),
+    })
+  }
+
+  entries.sorted_by(entry => (-entry.position.0, -entry.position.1))
+}
+
+fn time_on(db: State, day: Day, at: Moment) -> time.TimeOfDay? {
+  made = calendar.local(db, at)
+  if made.date == time.Date.from_day_number(day) { made.time } else { none }
 }
 
 // ## For proofs
 
-spec fn is_history_of(entries: [Entry], journey: Journey, db: State) -> Bool {
-  entries.size == journey.moves.size
-    and every i, entry in entries { entry.shows(journey.moves[entries.size - 1 - i], db) }
+spec fn is_history_of(entries: [Entry], file: File, db: State) -> Bool {
+  entries.size == file.journey.moves.size + file.corrections.size
+    and (every i, move in file.journey.moves {
+      any entry in entries { entry.shows_move(i, move, db) }
+    })
+    and (every i, correction in file.corrections {
+      any entry in entries { entry.shows_correction(i, correction, db) }
+    })
+    and every i in 1..entries.size { entries[i - 1].position >= entries[i].position }
 }
 
-// The date is the one that it's counted on, and a time that's put with it is when it was made.
-spec fn Entry.shows(self, move: Move, db: State) -> Bool {
-  made = calendar.local(db, move.at)
-  @act == move.act
-    and @by.id == move.by
-    and @date == time.Date.from_day_number(move.day)
+spec fn Entry.shows_move(self, index: Int, move: Move, db: State) -> Bool {
+  @position == (index + 1, 0)
+    and @deed == :moved(move.act)
+    and @is_signed(move.by, move.day, move.at, db)
+}
+
+spec fn Entry.shows_correction(self, index: Int, correction: Correction, db: State) -> Bool {
+  @position == (correction.move_count, index + 1)
+    and @deed == :corrected(correction.was, correction.now)
+    and @is_signed(correction.by, correction.day, correction.at, db)
+}
+
+// The date is the one that was saved, and a time that's put with it is when it was made.
+spec fn Entry.is_signed(self, by: Str, day: Day, at: Moment, db: State) -> Bool {
+  made = calendar.local(db, at)
+  @by.id == by
+    and @date == time.Date.from_day_number(day)
     and @time == if made.date == @date { some(made.time) } else { none }
 }

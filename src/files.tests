@@ -1,10 +1,10 @@
 import calls { Edit }
 import tasks
 import test_tabs { css }
-import server/scenarios { anonymous }
+import server/scenarios { anonymous, day, kill, move_clock, start }
 import ./account { signed_in }
 import ./main { play }
-import ./office { director, hire }
+import ./office { director, hire, meena_asha_and_ravi }
 import ./people { invited }
 import ./dossier
 
@@ -155,5 +155,82 @@ test "only a clerk corrects a cover, and not over another's correction" with tes
     tab.click("Save")
     expect tab.texts(css("h1")) == ["Lake View"] and tab.is_visible("With Asha")
     expect tom.client.send(correcting) fails e and e.code == "changed_elsewhere"
+  })
+}
+
+test "a correction is in the history for all to see, and isn't a move" with test_tabs {
+  play(() => {
+    ((meena, asha, ravi), nila) = (meena_asha_and_ravi(), hire("Nila", :clerk))
+    file = meena.open("Layout at Kondapur")
+    meena.send(file, asha, "Urgent.")
+    move_clock(day * 9)
+    seen = asha.look_at(file)
+    nila.correct(file, cover => {
+      cover.number = "X/1"
+      cover.subject = "Spare"
+    })
+
+    nila.correct(file, _ => {})
+    kill()
+    start([])
+    tab = ravi.client.open_tab("/files/{file}")
+    expect tab.texts(css(".event"))
+      == ["Nila corrected its cover", "Meena sent it to Asha for comments", "Meena opened it"]
+    expect tab.texts(css(".history small"))[0] == "Mar 10, 2027, 9:00 AM"
+    expect tab.texts(css(".change"))
+      == ["Number: from “TP/2027/0001” to “X/1”", "Subject: from “Layout at Kondapur” to “Spare”"]
+
+    expect tab.is_visible("Sent by Meena 9 days ago") and tab.is_visible("Late")
+    expect tab.texts(css("li.lane strong")) == ["0 days", "9 days"]
+    expect nila.client.send(Server.dossier.get(file)).history.all(entry => entry.note is none)
+    asha.client.send(Server.moves.receive(seen))
+  })
+}
+
+test "corrections are in order among the moves, whatever the clock said" with test_tabs {
+  play(() => {
+    (meena, asha) = (hire("Meena", :clerk), hire("Asha"))
+    file = meena.open("Lake View")
+    move_clock(day * 20)
+    meena.correct(file, cover => { cover.applicant = "S. Rao" })
+    move_clock(day * -19)
+    meena.correct(file, cover => { cover.kind = :appeal })
+    meena.close(file)
+    meena.correct(file, cover => { cover.applicant = "" })
+
+    tab = asha.client.open_tab("/files/{file}")
+    expect tab.texts(css(".change, .event:only-child")) == [
+      "Applicant: from “S. Rao” to nothing",
+      "Meena closed it",
+      "Kind: from “Layout approval” to “Appeal or court case”",
+      "Applicant: from nothing to “S. Rao”",
+      "Meena opened it",
+    ]
+
+    // The correction that was dated the 21st didn't hold back the closing.
+    expect tab.is_visible("On Mar 2, 2027, after 1 day")
+  })
+}
+
+test "of two corrections at once just one is recorded, and neither stops a receipt" {
+  play(() => {
+    (clerks, asha) = ([hire("Meena", :clerk), hire("Nila", :clerk)], hire("Asha"))
+    file = clerks[0].open("Lake View")
+    clerks[0].send(file, asha)
+    (was, seen) = (asha.client.send(Server.dossier.get(file)).summary.cover, asha.look_at(file))
+    covers = [Cover { ..was, subject: "Meena's" }, Cover { ..was, subject: "Nila's" }]
+    simulate(only: [], () => {
+      replies = tasks.map_index(3, i => {
+        if i == 2 { return asha.client.post_call(Server.moves.receive(seen)) }
+        clerks[i].client.post_call(Server.files.correct(file, Edit.of(was, covers[i])))
+      })
+
+      winner = if replies[0].status() == 200 { 0 } else { 1 }
+      expect replies[winner].status() == 200 and replies[1 - winner].contains("changed_elsewhere")
+      expect replies[2].status() == 200
+      shown = asha.client.send(Server.dossier.get(file))
+      expect shown.summary.cover == covers[winner] and shown.history.size == 4
+      expect shown.history.any(entry => entry.deed == :corrected(was, covers[winner]))
+    })
   })
 }

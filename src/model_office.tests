@@ -30,6 +30,7 @@ type Event =
   | attempt(Who, Which, Attempt)
   | carry_on(Which, Who)
   | bounce(Which, Who)
+  | correct(Which)
   | ravi_leaves_or_returns
   | restart
 
@@ -47,6 +48,7 @@ data Card {
   nights_away: Int = 0,
   lay_closed: Int? = none,
   handovers: List<(Who, Who)> = [],
+  was_correction: List<Bool> = [false],  // for each thing that has been done to it
 }
 
 fn Card.is_held(self) -> Bool { @bound_for is none and not @is_closed }
@@ -92,6 +94,7 @@ fn Card.note(edit self, who: Who, attempt: Attempt) {
     @waits.grow_by(@nights_away, who)
   }
 
+  @was_correction.push(false)
   @nights_away = 0
   @desk = who
   @bound_for = if attempt is :send(to) { to } else { none }
@@ -146,6 +149,14 @@ fn Board.happen(edit self, event: Event) {
       home = @cards[Int(which)].desk
       for toward in [other, other, home, home] { @carry_on(which, toward) }
     }
+    :correct(which) => {
+      edit card = @cards[Int(which)]
+      @staff[Int(Who.meena)].correct(card.id, cover => {
+        cover.applicant = "{card.was_correction.size}"
+      })
+
+      card.was_correction.push(true)
+    }
     :ravi_leaves_or_returns => {
       @gone = if @gone is none { :ravi } else { none }
       @boss.client.send(Server.people.set_left(@staff[Int(Who.ravi)].id, @gone is not none))
@@ -164,6 +175,7 @@ fn Board.check_file(self, card: Card) {
     + if card.is_closed { 0 } else { card.nights_away }
   expect (shown.summary.age, shown.transit.days) == (card.age(), in_transit)
   expect shown.days_closed == card.lay_closed and shown.summary.is_late == (card.flag() == :late)
+  expect shown.history.reversed().map(it => it.deed is :corrected(_, _)) == card.was_correction
   for who in Who.all {
     lanes = shown.desks.filter(it => it.officer.name == who.name)
     expect lanes.sum(it => it.lane.days) == card.days_with(who)
@@ -240,7 +252,8 @@ test "every screen agrees with a board that's marked up each night" (events: Eve
   compare(events)
 }
 
-// Generated days are often short, so this one has every kind of move, with a night after each.
+// Generated days are often short, so this one has every kind of move, with a night and two
+// corrections after each.
 test "the screens agree with the board through every kind of move" with scenarios {
   events: List<Event> = [
     :bounce(:first, :asha), :bounce(:first, :asha),
@@ -251,5 +264,5 @@ test "the screens agree with the board through every kind of move" with scenario
     :bounce(:first, :ravi), :bounce(:first, :ravi), :carry_on(:first, :meena),
   ]
 
-  compare(events.flat_map(event => [event, :night]))
+  compare(events.flat_map(event => [event, :night, :correct(:first), :correct(:second)]))
 }

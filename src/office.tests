@@ -1,7 +1,8 @@
 // The people whom the scenes share, and short ways for them to move a file.
-import calls { Seen }
+import calls { Edit, Seen }
 import test_tabs { BrowserTab }
 import server/scenarios { TestClient, day, move_clock }
+import ../share/cover { Cover }
 import ../share/roles
 import ./account { signed_in }
 import ./dossier
@@ -31,6 +32,13 @@ pub fn meena_asha_and_ravi() -> (Colleague, Colleague, Colleague) {
 // Returns the file's id.
 pub fn Colleague.open(self, subject: Str) -> Text {
   @client.send(Server.files.open(subject, "", :layout, none))
+}
+
+pub fn Colleague.correct(self, file: Str, make_edit: fn(edit Cover)) {
+  was = @client.send(Server.dossier.get(file)).summary.cover
+  var now = copy was
+  make_edit(edit now)
+  _ = @client.send(Server.files.correct(file, Edit.of(was, now)))
 }
 
 pub fn Colleague.look_at(self, file: Str) -> Seen<Sighting> {

@@ -18,7 +18,8 @@ pub view CoverDialog(id: Text, cover: Cover, on.close) {
       }
     >
       <hgroup>
-        <h2>"Correct the cover"</h2><p>"Its history and its days stay as they are."</p>
+        <h2>"Correct the cover"</h2>
+        <p>"Its history will show what you change. Its days stay as they are."</p>
       </hgroup>
       <Field label="Subject" value={edit @draft.subject} required/>
       <Field label="Applicant (optional)" value={edit @draft.applicant}/>

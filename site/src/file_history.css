@@ -21,6 +21,10 @@ li:not(:last-child)::before {
 .mark { display: grid; place-items: center; height: 1.75rem; border-radius: 50%; background: var(--muted); color: var(--muted-foreground); font-size: 0.85rem }
 .event { margin: 0 }
 
+/* Spaces are kept, since a correction may have changed nothing else. */
+.change { margin: 0; color: var(--muted-foreground); font-size: 0.875rem; line-height: 1.5; overflow-wrap: anywhere }
+.change :is(del, ins) { background: none; color: var(--foreground); text-decoration: none; white-space: pre-wrap; unicode-bidi: isolate }
+
 @media (width < 48rem) {
   li { grid-template-columns: 1.75rem 1fr; line-height: 1.5 }
   small { grid-column: 2 }

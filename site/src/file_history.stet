@@ -1,17 +1,18 @@
-// Every move that a file has made, newest first.
+// Every move that a file has made and every correction to its cover, newest first.
 import icons { Icon }
 import locale
-import ../../src/dossier { Entry }
-import ../../src/journey { Act }
+import ../../share/cover { Cover }
+import ../../src/dossier { Deed, Entry }
 
 pub view History(entries: List<Entry>) {
   <ol class="history">
-    for entry in entries {
+    for entry in entries key entry.position {
       <li>
-        <span class="mark"><Icon name={icon(entry.act)}/></span>
+        <span class="mark"><Icon name={icon(entry.deed)}/></span>
         <div>
           <p class="event">{describe(entry)}</p>
           if entry.note is some(note) { <p class="note">{note}</p> }
+          if entry.deed is :corrected(was, now) { <Changes was={was} now={now}/> }
         </div>
         <small class="muted">
           {locale.date(entry.date)}
@@ -22,8 +23,26 @@ pub view History(entries: List<Entry>) {
   </ol>
 }
 
+view Changes(was: Cover, now: Cover) {
+  <Change field="Number" was={was.number} now={now.number}/>
+  <Change field="Subject" was={was.subject} now={now.subject}/>
+  <Change field="Applicant" was={was.applicant} now={now.applicant}/>
+  <Change field="Kind" was={was.kind.label} now={now.kind.label}/>
+}
+
+view Change(field: Str, was: Str, now: Str) {
+  if was != now {
+    <p class="change">"{field}: from " <del>{quoted(was)}</del> " to " <ins>{quoted(now)}</ins></p>
+  }
+}
+
+fn quoted(words: Str) -> Text {
+  if words.is_empty() { "nothing" } else { "“{words}”" }
+}
+
 fn describe(entry: Entry) -> Text {
-  deed: Text = match entry.act {
+  :moved(act) = entry.deed else return "{entry.by.name} corrected its cover"
+  deed: Text = match act {
     :opened => "opened it"
     :sent(_, purpose) => "sent it to {entry.to?.name else ""} {purpose.label.lower_ascii()}"
     :received => "received it"
@@ -36,11 +55,12 @@ fn describe(entry: Entry) -> Text {
   "{entry.by.name} {deed}"
 }
 
-table icon(act: Act) -> icons.Drawing {
-  :opened or :reopened => icons.folder_open
-  :sent(_, _)          => icons.send
-  :received            => icons.inbox
-  :taken_back          => icons.undo_2
-  :recovered           => icons.life_buoy
-  :closed              => icons.archive
+table icon(deed: Deed) -> icons.Drawing {
+  :moved(:opened | :reopened) => icons.folder_open
+  :moved(:sent(_, _))         => icons.send
+  :moved(:received)           => icons.inbox
+  :moved(:taken_back)         => icons.undo_2
+  :moved(:recovered)          => icons.life_buoy
+  :moved(:closed)             => icons.archive
+  :corrected(_, _)            => icons.pencil
 }
