@@ -67,11 +67,16 @@ export mutation correct(edit db: State, edit tx: Tx, id: Text, change: Edit<Cove
   file.cover
 }
 
-// The lowest of the year's numbers that's free, since a clerk may have typed some by hand.
+// The lowest of the year's numbers that no file has or used to have, since a clerk may have typed
+// some by hand.
 fn free_number(db: State, year: Int) -> FileNumber {
   var serial = 1
-  while not db.files_numbered("TP/{year}/{serial.zero_pad(4)}").is_empty() { serial += 1 }
+  while has_been_used(db, "TP/{year}/{serial.zero_pad(4)}") { serial += 1 }
   FileNumber.of("TP/{year}/{serial.zero_pad(4)}") else panic("that's under 40 characters")
+}
+
+fn has_been_used(db: State, number: Str) -> Bool {
+  not db.files_numbered(number).is_empty() or not db.files_formerly_numbered(number).is_empty()
 }
 
 fn check_number_is_free(db: State, id: Str, number: Str) {

@@ -234,3 +234,24 @@ test "of two corrections at once just one is recorded, and neither stops a recei
     })
   })
 }
+
+test "a former number isn't given out again, but a clerk may type it" {
+  play(() => {
+    meena = hire("Meena", :clerk)
+    file = meena.open("Lake View")
+    meena.correct(file, cover => { cover.subject = "Spare" })
+    meena.correct(file, cover => { cover.number = " tp/2027/0002\u{200b}" })
+    meena.correct(file, cover => { cover.number = "X/1" })
+    kill()
+    start([])
+    expect meena.client.send(Server.files.next_number()) == "TP/2027/0003"
+    given = meena.client.send(Server.dossier.get(meena.open("Given out"))).summary.cover
+    expect given.number == "TP/2027/0003"
+
+    _ = meena.client.send(Server.files.open("Typed", "", :layout, "TP/2027/0001"))
+    expect meena.correct(file, cover => { cover.number = "TP/2027/0001" }) fails e
+      and e.message == "That's already the number of “Typed”."
+    expect meena.client.send(Server.dossier.get(file)).history.size == 4
+    meena.correct(file, cover => { cover.number = "TP/2027/0002" })
+  })
+}

@@ -6,7 +6,7 @@ import server/members
 import server/private_rows { Private }
 import server/saved_state
 import server/store
-import ../share/cover { Cover }
+import ../share/cover { Cover, FileNumber }
 import ../share/nameplate { Nameplate }
 import ../share/purpose { Note }
 import ../share/roles { Role }
@@ -25,13 +25,26 @@ pub data Correction { was: Cover, now: Cover, move_count: Int, by: Text, at: Mom
 // The corrections have the earliest first. They're kept out of the journey, so no count sees them.
 pub data File { cover: Cover, journey: Journey, corrections: List<Correction> = [] }
 
-// `tray` finds the files that someone holds, has sent or has been sent, and `open` has all
-// but the closed ones.
-pub data FileIndexes { number: store.Index<Text>, tray: store.Index<Text>, open: store.Index<Bool> }
+// The numbers that it used to have and hasn't now, with the latest first.
+pub fn File.former_numbers(self) -> List<FileNumber> {
+  @corrections.reversed()
+    .filter(it => not is_same_number(it.was.number, @cover.number))
+    .map(it => it.was.number)
+}
+
+// `former` has the numbers that a file used to have. `tray` finds the files that someone
+// holds, has sent or has been sent, and `open` has all but the closed ones.
+pub data FileIndexes {
+  number: store.Index<Text>,
+  former: store.Index<Text>,
+  tray: store.Index<Text>,
+  open: store.Index<Bool>,
+}
 
 pub FileIndexes is store.Indexes<Text, File> {
   fn add_keys(edit self, _id: Text, file: File) {
     @number.add(number_key(file.cover.number))
+    for number in file.former_numbers() { @former.add(number_key(number)) }
     place = file.journey.place()
     if place != :closed { @open.add(true) }
     match place {
@@ -44,6 +57,8 @@ pub FileIndexes is store.Indexes<Text, File> {
     }
   }
 }
+
+pub fn is_same_number(a: Str, b: Str) -> Bool { a == b or number_key(a) == number_key(b) }
 
 // Two numbers are the same if they read the same, whatever their capitals, invisible marks and
 // amount of space.
@@ -88,6 +103,11 @@ pub spec fn State.open_files(self) -> [(Text, File)] {
 // Each has its id. There's at most one, unless an earlier version saved two that read the same.
 pub fn State.files_numbered(self, number: Str) -> List<(Text, File)> {
   @files.all_with_key(it => it.number, number_key(number)).to_list()
+}
+
+// Each has its id, and they're in the order that they were opened.
+pub fn State.files_formerly_numbered(self, number: Str) -> List<(Text, File)> {
+  @files.all_with_key(it => it.former, number_key(number)).to_list()
 }
 
 pub State is store.Tables
