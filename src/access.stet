@@ -50,6 +50,10 @@ pub fn files_numbered(db: State, _: Caller, number: Str) -> List<(Text, File)> {
   db.files_numbered(number)
 }
 
+pub fn files_formerly_numbered(db: State, _: Caller, number: Str) -> List<(Text, File)> {
+  db.files_formerly_numbered(number)
+}
+
 // The open files, in the order that they were opened.
 pub fn files_to_oversee(db: State, caller: Caller) -> List<(Text, File)> {
   claim succeeds == (caller.rank == Role.director.rank)

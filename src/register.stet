@@ -6,7 +6,7 @@ import time
 import extra/data_table { Query, ServerPage }
 import extra/text_order
 import server/backend { Now, User }
-import ../share/cover { Cover }
+import ../share/cover { Cover, FileNumber }
 import ../share/flag { Flag }
 import ../share/status { Status }
 import ./access
@@ -16,13 +16,15 @@ import ./days
 import ./desk_limit
 import ./journey { Day, Journey, Place }
 import ./officers
-import ./state { File, State }
+import ./state { File, State, is_same_number }
 
 // `desk` is the name of whoever has the file, or is to receive it. `days_there` is its total with
-// them over every visit, and is none unless it's on their desk.
+// them over every visit, and is none unless it's on their desk. `formerly` is the number that it
+// was found by, if that's one that it used to have.
 pub data Line {
   key id: Text,
   cover: Cover,
+  formerly: FileNumber?,
   status: Status,
   flag: Flag?,
   desk: Text,
@@ -41,7 +43,8 @@ export query list(user: User, db: State, now: Now, query: Query) -> ServerPage<L
   query.page_of(lines(db, access.reader(user), query, calendar.day(db, now)))
 }
 
-// The file that has just that number, and then the newest few that match what has been typed.
+// The file that has just that number, then those that used to, and then the newest few that match
+// what has been typed.
 export query find(user: User, db: State, now: Now, typed: Text) -> List<Line> {
   claim if succeeds {
     every it in result { it.is_right(db, calendar.day(db, now)) }
@@ -50,8 +53,15 @@ export query find(user: User, db: State, now: Now, typed: Text) -> List<Line> {
   if typed.is_blank() { return [] }
   (caller, today) = (access.reader(user), calendar.day(db, now))
   matching = lines(db, caller, Query { search: typed }, today)
-  exact = access.files_numbered(db, caller, typed).map(((id, file)) => line(db, id, file, today))
-  var found = exact + matching.filter(it => not exact.any(same => same.id == it.id))
+  present = access.files_numbered(db, caller, typed).map(((id, file)) => line(db, id, file, today))
+  former = access.files_formerly_numbered(db, caller, typed).map(((id, file)) => {
+    number = file.former_numbers().first_where(it => is_same_number(it, typed))
+    line(db, id, file, today, formerly: number)
+  })
+
+  var found = present + former.reversed()
+  exact = Set.of(found.map(it => copy it.id))
+  found.append(matching.filter(it => not exact.has(it.id)))
   found.truncate(8)
   found
 }
@@ -75,9 +85,10 @@ pub fn lines(db: State, caller: Caller, query: Query, today: Day) -> List<Line> 
     is_wanted = passes(statuses, status(db, place).name)
       and passes(desks, desk_of(place) else "")
       and passes(kinds, file.cover.kind.name)
-      and has_words(file.cover, words)
     if not is_wanted { continue }
-    shown = line(db, row.key(), file, today)
+    formerly = former_number_found(file, query.search, words)
+    if formerly is none and not has_words(file.cover, words) { continue }
+    shown = line(db, row.key(), file, today, formerly: formerly)
     if passes(flags, shown.flag?.name else "") { found.push(shown) }
   }
 
@@ -97,9 +108,19 @@ fn check_size(db: State, query: Query) {
 
 fn passes(ticked: [Text], value: Str) -> Bool { ticked.is_empty() or ticked.has(value) }
 
-fn has_words(cover: Cover, words: [Text]) -> Bool {
+// The former number that was typed in full, or else the latest that finds the file where its cover
+// alone doesn't.
+fn former_number_found(file: File, search: Str, words: [Text]) -> FileNumber? {
+  if words.is_empty() { return none }
+  fitting = file.former_numbers().filter(it => has_words(file.cover, words, former_number: it))
+  if fitting.first_where(it => is_same_number(it, search)) is some(exact) { return exact }
+  latest = try fitting.first()
+  if has_words(file.cover, words) { none } else { latest }
+}
+
+fn has_words(cover: Cover, words: [Text], former_number: Str = "") -> Bool {
   if words.is_empty() { return true }
-  text = text_search.fold("{cover.number} {cover.subject} {cover.applicant}")
+  text = text_search.fold("{cover.number} {cover.subject} {cover.applicant} {former_number}")
   words.all(word => text.contains(word))
 }
 
@@ -119,7 +140,7 @@ fn sort(edit found: List<Line>, field: Str) {
   }
 }
 
-fn line(db: State, id: Str, file: File, today: Day) -> Line {
+fn line(db: State, id: Str, file: File, today: Day, formerly: FileNumber? = none) -> Line {
   place = file.journey.place()
   days_there: Int? = if place is :on_desk(holder) {
     days.tally(file.journey, today).days_with(holder)
@@ -130,6 +151,7 @@ fn line(db: State, id: Str, file: File, today: Day) -> Line {
   Line {
     id,
     cover: file.cover,
+    formerly,
     status: status(db, place),
     flag: flag(db, file.journey, days_there, today),
     desk: desk_of(place).map(desk => officers.find(db, desk).name) else "",

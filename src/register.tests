@@ -170,6 +170,103 @@ test "a file is found by its whole number, however many newer ones match" {
   })
 }
 
+test "a file is found by a number that it used to have, after the one that has it now" {
+  play(() => {
+    meena = hire("Meena", :clerk)
+    meena.correct(meena.open("Layout at Kondapur"), cover => { cover.number = "X/1" })
+    expect meena.client.send(Server.files.next_number()) == "TP/2027/0002"
+    _ = meena.client.send(Server.files.open("The real one", "", :layout, "TP/2027/0001"))
+
+    tab = meena.client.open_tab("/")
+    tab.type("Find a file", "tp/2027/0001")
+    expect tab.texts(css("[role=option] small"))
+      == ["TP/2027/0001 · With Meena", "X/1, formerly TP/2027/0001 · With Meena"]
+
+    for (search, expected) in [
+      ("tp/2027/0001", "TP/2027/0001|X/1|formerly TP/2027/0001"),
+      ("0001+kondapur", "X/1|formerly TP/2027/0001"),
+      ("kondapur", "X/1"),
+      ("", "TP/2027/0001|X/1"),
+    ] {
+      tab.visit("/files?search=" + search)
+      expect tab.texts(css("tbody td:nth-child(2) .two-lines > *")).join("|") == expected
+    }
+  })
+}
+
+test "a former number that's pasted with an invisible mark is still found" {
+  play(() => {
+    meena = hire("Meena", :clerk)
+    meena.correct(meena.open("Lake View"), cover => { cover.number = "X/1" })
+    found = meena.client.send(Server.register.find("\u{200e}TP/2027/0001"))
+    expect found.map(line => copy line.formerly) == [some("TP/2027/0001")]
+  })
+}
+
+// Some of these are parts of others.
+table Number | text: Str {
+  one        | "B/1"
+  ten        | "B/10"
+  hundred    | "B/100"
+  two        | "B/2"
+  other      | "C/1"
+}
+
+type Slot = Int where 0 <= it <= 3
+type Numberings = List<(Slot, Number)> where it.size <= 12
+
+// Gives each number to the file in that slot, or to a new file if there's none, unless it's taken.
+fn compare_searches(numberings: [(Slot, Number)]) {
+  play(() => {
+    meena = hire("Meena", :clerk)
+    var ids = List<Text>(), numbers = List<List<Text>>()  // Each file's present number is first.
+    for (slot, number) in numberings {
+      if numbers.any(had => had[0] == number.text) { continue }
+      if slot < ids.size {
+        meena.correct(ids[slot], cover => { cover.number = FileNumber(number.text) })
+        numbers[slot].insert(0, number.text)
+      } else {
+        ids.push(meena.client.send(Server.files.open("Plot", "", :layout, FileNumber(number.text))))
+        numbers.push([number.text])
+      }
+    }
+
+    for typed in Number.all.map(it => it.text) {
+      var expected = List<(Int, Text, Text?)>()  // Each has its rank in the finder, newest first.
+      for i, had in reverse numbers {
+        latest = had.first_where(it => it.contains(typed)) else continue
+        expected.push(
+          if had[0] == typed {
+            (0, ids[i], none)
+          } else if had.has(typed) {
+            (1, ids[i], Text(typed))
+          } else {
+            (2, ids[i], if latest == had[0] { none } else { latest })
+          }
+        )
+      }
+
+      listed = meena.client.send(Server.register.list(Query { search: typed.lower_ascii() })).rows
+      found = meena.client.send(Server.register.find(typed.lower_ascii()))
+      for (shown, wanted) in [(listed, copy expected), (found, expected.sorted_by(it => it.0))] {
+        expect shown.map(it => (copy it.id, it.formerly.map(number => Text(number))))
+          == wanted.map(it => (copy it.1, copy it.2))
+      }
+    }
+  })
+}
+
+test "searches agree with a plain list of each file's numbers" (numberings: Numberings) {
+  compare_searches(numberings)
+}
+
+test "searches agree with that list when numbers pass between files, and come back" {
+  compare_searches([
+    (0, :one), (0, :two), (1, :one), (1, :other), (0, :one), (0, :ten), (2, :one), (2, :two),
+    (2, :one), (3, :hundred), (3, :two), (1, :hundred), (1, :other),
+  ])
+}
+
 type Digit = Int where 1 <= it <= 2
 type Digits = List<Digit> where 1 <= it.size <= 4
 type Numbers = List<Digits> where it.size <= 12

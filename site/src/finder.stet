@@ -23,11 +23,16 @@ pub view Finder() {
       view row(line) {
         <span class="two-lines">
           {line.cover.subject}
-          <small>"{line.cover.number} · {place(line)}"</small>
+          <small>"{number(line)} · {place(line)}"</small>
         </span>
       }
     </combobox.Combobox>
   </div>
+}
+
+fn number(line: Line) -> Text {
+  former = line.formerly else return line.cover.number
+  "{line.cover.number}, formerly {former}"
 }
 
 fn place(line: Line) -> Text {

@@ -95,7 +95,12 @@ view Cell(line: Line, field: Text) {
         <small>{line.cover.applicant}</small>
       </div>
     }
-    "cover.number" => "{line.cover.number}"
+    "cover.number" => {
+      <div class="two-lines">
+        <span>{line.cover.number}</span>
+        if line.formerly is some(number) { <small>"formerly {number}"</small> }
+      </div>
+    }
     "cover.kind" => "{line.cover.kind.label}"
     "status" => {
       <span class="badge {tone(line.status)}">{line.status.label}</span>
