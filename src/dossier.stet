@@ -124,6 +124,9 @@ fn history(db: State, caller: Caller, id: Str, file: File) -> List<Entry> {
 
   var entries = List<Entry>()
   for index, move in file.journey.moves {
+    invariant entries.size == index
+    invariant every i in 0..index { entries[i].shows_move(i, file.journey.moves[i], db) }
+
     entries.push(Entry {
       position: (index + 1, 0),
       deed: :moved(move.act),
@@ -136,6 +139,12 @@ fn history(db: State, caller: Caller, id: Str, file: File) -> List<Entry> {
   }
 
   for index, correction in file.corrections {
+    invariant entries.size == file.journey.moves.size + index
+    invariant every i, move in file.journey.moves { entries[i].shows_move(i, move, db) }
+    invariant every i in 0..index {
+      entries[file.journey.moves.size + i].shows_correction(i, file.corrections[i], db)
+    }
+
     entries.push(Entry {
       position: (correction.move_count, index + 1),
       deed: :corrected(correction.was, correction.now),

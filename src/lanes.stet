@@ -56,10 +56,17 @@ pub fn of_ways(db: State, journey: Journey, today: Day) -> List<DeskLane> {
 fn stays_at(spot: Spot, journey: Journey, today: Day) -> List<Stay> {
   claim result.sum(stay => stay.days) == days_at(spot, journey, today)
 
+  // They lie within the file's age, so there's no room to draw a day that it lay closed.
+  claim every stay in result {
+    stay.start >= 0 and stay.start + stay.days <= days.age(journey, today)
+  }
+
   stays = days.stays(journey, today)
   var found = List<Stay>(), start = 0
   for i, stay in stays {
     invariant found.sum(it => it.days) == days.days_among(stays[..i], spot)
+    invariant start == stays[..i].sum(it => it.days)
+    invariant every it in found { it.start >= 0 and it.start + it.days <= start }
 
     is_current = i == stays.size - 1 and journey.place() != :closed
     if stay.is_at(spot) { found.push(Stay { start, days: stay.days, is_current }) }

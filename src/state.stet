@@ -44,7 +44,7 @@ pub data FileIndexes {
 pub FileIndexes is store.Indexes<Text, File> {
   fn add_keys(edit self, _id: Text, file: File) {
     @number.add(number_key(file.cover.number))
-    for number in file.former_numbers() { @former.add(number_key(number)) }
+    add_former_numbers(edit @former, file)
     place = file.journey.place()
     if place != :closed { @open.add(true) }
     match place {
@@ -56,6 +56,10 @@ pub FileIndexes is store.Indexes<Text, File> {
       :closed => {}
     }
   }
+}
+
+fn add_former_numbers(edit index: store.Index<Text>, file: File) {
+  for number in file.former_numbers() { index.add(number_key(number)) }
 }
 
 pub fn is_same_number(a: Str, b: Str) -> Bool { a == b or number_key(a) == number_key(b) }
