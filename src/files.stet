@@ -19,6 +19,11 @@ export mutation open(
   kind: Kind,
   number: FileNumber?,
 ) -> Text {
+  // A number that's given out is one that no file has, or used to have.
+  claim if succeeds and number is none {
+    db.files.row(result) is some(opened) and is_new(opened.cover.number, old db)
+  }
+
   access.writer(tx).permit(:keep_register)
   today = calendar.local(db, tx.now).date
   cover = Cover { number: number else free_number(db, today.year), subject, applicant, kind }
@@ -70,17 +75,31 @@ export mutation correct(edit db: State, edit tx: Tx, id: Text, change: Edit<Cove
 // The lowest of the year's numbers that no file has or used to have, since a clerk may have typed
 // some by hand.
 fn free_number(db: State, year: Int) -> FileNumber {
+  claim is_new(result, db)
+
   var serial = 1
   while has_been_used(db, "TP/{year}/{serial.zero_pad(4)}") { serial += 1 }
   FileNumber.of("TP/{year}/{serial.zero_pad(4)}") else panic("that's under 40 characters")
 }
 
 fn has_been_used(db: State, number: Str) -> Bool {
+  claim result or is_new(number, db)
+
   not db.files_numbered(number).is_empty() or not db.files_formerly_numbered(number).is_empty()
 }
 
 fn check_number_is_free(db: State, id: Str, number: Str) {
   if db.files_numbered(number).first_where(it => it.0 != id) is some((_, other)) {
     fail calls.invalid("That's already the number of “{other.cover.subject}”.", field: "number")
+  }
+}
+
+// ## For proofs
+
+spec fn is_new(number: Str, db: State) -> Bool {
+  every id: Text {
+    if db.files.row(id) is some(file) {
+      file.cover.number != number and every former in file.former_numbers() { former != number }
+    }
   }
 }

@@ -78,9 +78,14 @@ fn stays_at(spot: Spot, journey: Journey, today: Day) -> List<Stay> {
 
 // ## For proofs
 
-// Whether this has the file's days at that spot, and its stays add up to them.
+// Whether this has the file's days at that spot, and its stays add up to them and lie within its
+// age.
 pub spec fn Lane.shows(self, spot: Spot, journey: Journey, today: Day) -> Bool {
-  @days == days_at(spot, journey, today) and @stays.sum(stay => stay.days) == @days
+  @days == days_at(spot, journey, today)
+    and @stays.sum(stay => stay.days) == @days
+    and every stay in @stays {
+      stay.start >= 0 and stay.start + stay.days <= days.age(journey, today)
+    }
 }
 
 pub spec fn days_of(desks: [DeskLane], officer: Str) -> Int {

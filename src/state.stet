@@ -27,6 +27,11 @@ pub data File { cover: Cover, journey: Journey, corrections: List<Correction> = 
 
 // The numbers that it used to have and hasn't now, with the latest first.
 pub fn File.former_numbers(self) -> List<FileNumber> {
+  // The claim about the numbers that are given out goes by this.
+  claim every it in @corrections {
+    is_same_number(it.was.number, @cover.number) or result.has(it.was.number)
+  }
+
   @corrections.reversed()
     .filter(it => not is_same_number(it.was.number, @cover.number))
     .map(it => it.was.number)
@@ -59,7 +64,14 @@ pub FileIndexes is store.Indexes<Text, File> {
 }
 
 fn add_former_numbers(edit index: store.Index<Text>, file: File) {
-  for number in file.former_numbers() { index.add(number_key(number)) }
+  claim every number in file.former_numbers() { index.has(number_key(number)) }
+
+  numbers = file.former_numbers()
+  for done, number in numbers {
+    invariant every earlier in numbers[..done] { index.has(number_key(earlier)) }
+
+    index.add(number_key(number))
+  }
 }
 
 pub fn is_same_number(a: Str, b: Str) -> Bool { a == b or number_key(a) == number_key(b) }
@@ -111,6 +123,12 @@ pub fn State.files_numbered(self, number: Str) -> List<(Text, File)> {
 
 // Each has its id, and they're in the order that they were opened.
 pub fn State.files_formerly_numbered(self, number: Str) -> List<(Text, File)> {
+  claim every id: Text {
+    if @files.row(id) is some(file) and (any former in file.former_numbers() { former == number }) {
+      result.any(it => it.0 == id)
+    }
+  }
+
   @files.all_with_key(it => it.former, number_key(number)).to_list()
 }
 
