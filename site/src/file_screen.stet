@@ -47,7 +47,8 @@ view FileScreen(id: Text) at "/files/{id}" in Shell {
       <p>"Each day goes to wherever the file spent that night."</p>
       if @file.days_closed is some(days) {
         <p id="days-closed">
-          "It lay closed for {wording.days(days)} in all. That time isn't drawn, or part of its age."
+          "It lay closed for {wording.days(days)} in all before being reopened. "
+          "That time isn't drawn, or part of its age."
         </p>
       }
     </hgroup>

@@ -25,7 +25,7 @@ ul { margin: 0; padding: 0; list-style: none }
 .transit .stay { background: var(--in-transit) }
 
 /* These are parts of the transit lane, and mustn't look like more to add up. */
-.way { min-height: 2.25rem; color: var(--muted-foreground); font-size: 0.875rem }
+.way { min-height: 2.75rem; color: var(--muted-foreground); font-size: 0.875rem }
 .way > :first-child { padding-inline-start: 1rem }
 .way .track { height: 0.6rem }
 .way strong { font-weight: 400 }

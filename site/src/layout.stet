@@ -95,4 +95,4 @@ view UserMenu(officer: Officer) {
 pub view Field(label: Str, ...input) {<div><label>{label} <input .../></label></div>}
 
 // Marks a file that has been in transit for longer than the desk limit.
-pub view LateBadge() { <span class="badge danger late">"Late"</span> }
+pub view LateBadge() { <span class="badge danger">"Late"</span> }
