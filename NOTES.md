@@ -52,7 +52,7 @@ Nobody joins by themselves, and a visitor sees nothing. Someone has left just wh
 ## Other rules that a user would notice
 - A file with no number typed gets the year's lowest that no file has or used to have, such as TP/2027/0042. Capitals, invisible marks, extra spaces and the kind of space don't make a number different. Anything else does, so TP/2027/42 is another number.
 - The finder shows up to eight files: the one with just the number that was typed, then those that formerly had just that number, and then the rest that match. Within each, the file that was opened last comes first.
-- A search also finds a file by a number that it used to have. Its line then says "formerly" with that number: the one that was typed in full, or else the latest that fits. It doesn't if the cover alone was enough to find it by part of a number, or if the file has that number again.
+- A search also finds a file by a number that it used to have. Its line then says "formerly" with that number: the one that was typed in full, or else the latest that fits. For part of a number, it says so only if the cover alone wouldn't have been found. A number that the file has again isn't a former one.
 - A file's history has each correction that changed something, even if only a capital, in the order that things were done. A correction has the date of the server's clock, and doesn't let its clerk read the file's notes.
 - Corrections from before they were recorded aren't known, so the numbers that they freed aren't former numbers.
 - A search that's much longer than any cover is refused.
