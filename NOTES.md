@@ -3,8 +3,8 @@
 ## Open questions
 The owner hasn't settled these. Each has the answer that the app gives today.
 
-- **Should a clerk be able to stop a file's clock by closing it?** They can, now that closed nights are nobody's. One who closes a file that isn't finished, and reopens it a month later, gains no days. Only that file's screen says how long it lay closed. The other choice is to list reopened files for the director.
-- **Should several short waits for one recipient make a file late?** They don't, since each sending is timed by itself. An officer who always receives on the seventh day is never flagged, though the file's screen adds up those days. The other choice is to add the sendings together, as visits are.
+- **Should a stand-in be able to take over a file that they sent themselves?** They can, since the ticket says any file that's on its way. Its days in transit then stay on the way to the person on leave, where taking it back would have made them the stand-in's own. The other choice is to offer them only "Take back".
+- **Can a return be moved while the stand-in is marked as having left?** Only along with naming another, since a change goes by the same rules as recording. That's so even if the return is moved to today. The other choice is to let a leave be shortened without one.
 
 ## Rules that must always hold
 
@@ -14,21 +14,33 @@ The owner hasn't settled these. Each has the answer that the app gives today.
 - The days before a receipt are days in transit, on the way to the recipient. A sending that was taken back counts for no recipient, and one that ended in a recovery counts for its recipient.
 - Nothing that anyone does lowers an officer's days with a file. They fell just once, when files that had already been reopened were recounted without their closed nights.
 - Taking a file back gives just the nights since it was sent to its sender. No other move changes anyone's days.
+- Neither leave nor taking over changes the days that anyone has.
+- Whether a past night was on leave for someone never changes. A night is on leave if it follows a day of their leave.
 - A closed file's age stands still. The nights that it lay closed belong to nobody, and aren't part of its age.
 - Reopening or correcting a file changes nobody's days, nor its age, nor its opening date.
-- An open file is in the tray of its holder, or of its sender and its recipient, and in no other.
+- An open file is in the tray of its holder, or of its sender and its recipient, and in no other. What a stand-in sees of another's files is apart from their own tray.
 - A tray has the file with the most accumulated days first.
 
 ### Moves
 - Only a registry clerk can open a file, and it starts on their desk.
-- Only the person who holds a file can send it, and only to someone else who works here.
+- Only the person who holds a file can send it, and only to someone else who works here and isn't on leave that day.
 - Only the person whom it was sent to can record receiving it.
 - Only its sender can take it back, and only before it's received.
+- Only that day's stand-in can take a file over, from the desk of the person on leave or on its way to them. That's neither a sending nor a receipt, and counts toward no round trip.
+- Files that are moved together all move, or none does. Each gets its own move.
 - Only a clerk can close a file, and only from their own desk. Only a clerk can reopen one, or correct its cover.
 - Only a clerk can recover a file, and only when everyone who could move it has left.
 - A move is recorded in the name of the person who made it, at the time that they did, and with that day's date in the office's time zone. Nobody may change that date.
 - A file's history is only added to, and no file is ever removed.
 - A note that went with a file is never changed.
+
+### Leave
+- A leave runs from its first day up to its day of return, which is later, and isn't a day of leave. Its first day can't be past when it's recorded.
+- The person on leave and their stand-in are different people, who both work here when it's recorded or changed.
+- Nobody is on two leaves on one day, or on leave on a day when they stand in. One person may stand in for several.
+- A leave can be canceled until the end of its first day. Its stand-in and its return can be changed until the end of its day of return, and the return never to a past day.
+- Marking someone as having left ends their leave that day, and cancels any to come. Letting them back in restores none.
+- Standing in gives no right but to see those files and take them over, and shows no note that the stand-in couldn't already read.
 
 ### Covers
 - Every change to a cover is on record, with who made it, when, and the cover before and after. That record is never changed or removed.
@@ -46,6 +58,9 @@ Nobody joins by themselves, and a visitor sees nothing. Someone has left just wh
 | Read the notes that were sent with a file | if they've had it, or it's on its way to them | the same | yes |
 | Open, correct, close, reopen and recover files | no | yes | no |
 | See the overview, the bouncing files and other people's trays | no | no | yes |
+| See someone's desk and the files on the way to them, and take those over | while standing in for them | the same | the same, for taking over |
+| See who is on leave today, their return and their stand-in | yes | yes | yes |
+| See coming leave, and record, change and cancel leave | no | no | yes |
 | Set the desk limit | no | no | yes |
 | Invite people, see their email addresses, and change their names and roles | no | no | yes |
 
@@ -65,7 +80,16 @@ Nobody joins by themselves, and a visitor sees nothing. Someone has left just wh
 - The screen of a file that has been reopened says how many days it lay closed before its reopenings, even if that's 0. Those days are cut out of the drawing of its stays. If the clerk who closed it reopens it, their visit goes on.
 - A sending counts toward a round trip only once it's received. A bouncing file is "still going back and forth" while it's at one of the two desks or between them. Closed files aren't listed.
 - A reopened file goes to the desk of the clerk who reopened it. The register calls a file that can be recovered "Left behind" if it's on a desk, and "Left in transit" if it was on its way.
-- A file can be sent to someone who is invited and hasn't yet signed in. Withdrawing an invitation counts as their leaving.
+- Someone on leave can still sign in and move their own files. When the leave ends, files stay where they are.
+- Nights on leave count for tray order, the limit and lateness. A file's screen says how many of each person's days were on leave, on their desk and on the way to them, unless that's none. Nights that go to a sender by taking back are on leave if the sender was.
+- The overview, and the screen of a file that's on the desk of someone on leave or on its way to them, show their return and their stand-in. The Leave screen lists a leave until the end of its day of return.
+- The form for sending still lists someone on leave. Choosing them says when they're back, and offers their stand-in, unless that's the sender or someone who has left.
+- A new stand-in takes the old one's place at once. Only today and later days can clash, so they may have been on leave earlier in that leave, and the old one may go on leave that day.
+- While a stand-in is marked as having left, the leave goes on, nobody can take files over, and directors see that it needs another. If they're let back in first, they stand in again.
+- Leave goes by the date on the server's clock. If that's set back, the days that come again aren't past, and their leave can be changed.
+- A file that's taken over keeps its slip in the tray, which says whom it was sent to.
+- Files are ticked in one list at a time, and while any are, that list's own buttons for single files are hidden. If a ticked file moves first, the whole lot is refused once, with that file's number, and it's then unticked.
+- A file can be sent to someone who is invited and hasn't yet signed in. They can also be given leave, or stand in. Withdrawing an invitation counts as their leaving.
 - An address that has been invited can't be invited as someone else. "Invite again" sends a new link, and changes no name or role.
 - A move that was made from an out-of-date screen is refused, even if the file has since come back to the same place.
 - A change of time zone takes effect at the next start, and leaves the dates of earlier moves as they were.
@@ -77,8 +101,10 @@ Nobody joins by themselves, and a visitor sees nothing. Someone has left just wh
 - **What is a day?** A midnight in the office's time zone. It's counted to wherever the file spent that night, so a file that comes and goes on one date has 0 days there. Weekends and holidays count.
 - **What if the server's clock runs ahead?** A file that's moved meanwhile keeps that date for good, since nobody may change a move's date. If it was 20 days ahead, whoever had the file gains 20 days, and the next holder gains none until that date comes.
 - **What if a file is sent to the wrong person?** Until it's received, its sender can take it back. It then counts as never having left, so the days in between are the sender's, and not days in transit. That's so even if the recipient had the paper and has since left.
-- **What if an officer leaves with files on their desk?** Nobody can send a file in their name. Once the director has marked them as having left, a clerk can record that they've recovered it. That's the only way that an open file leaves a desk without its holder sending it. A director can also mark someone as having left and let them back in afterward, and the file's history then shows only the recovery.
+- **What if an officer leaves with files on their desk?** Nobody can send a file in their name. Once the director has marked them as having left, a clerk can record that they've recovered it. That and a stand-in's taking over are the only ways that an open file leaves a desk without its holder sending it. A director can also mark someone as having left and let them back in afterward, and the file's history then shows only the recovery.
 - **When is a file bouncing?** When it has made two or more round trips between the same two desks, whether or not it went elsewhere in between.
 - **What about files that are older than the app?** A file's age starts on the day that it's entered, since nothing can be backdated.
 - **Can two people have the same name and post?** Yes, and a sender then sees two lines that look the same.
 - **Do a director's invitations end when they leave?** No, not even one for another director. Their successor sees each as "Invited" on the People screen, and can withdraw it.
+- **Can a clerk stop a file's clock by closing it?** Yes. One who closes a file that isn't finished, and reopens it a month later, gains no days. Only that file's screen says how long it lay closed, and the director gets no list of reopened files.
+- **Do several short waits for one recipient make a file late?** No, each sending is timed by itself. An officer who always receives on the seventh day is never flagged, though the file's screen adds up those days.
