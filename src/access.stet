@@ -23,6 +23,7 @@ pub table Duty  | role: Role | refusal: Str {
   keep_register | :clerk     | "Only a registry clerk can do that."
   oversee       | :director  | "Only a director can see that."
   set_limit     | :director  | "Only a director can set the limit."
+  set_leave     | :director  | "Only a director can record or change leave."
   set_staff     | :director  | "Only a director can change who works here."
 }
 

@@ -75,7 +75,10 @@ fn set_up_users(name: Str) -> Customer {
   Customer {
     people: [copy clerk.client, copy officer.client],
     staff: [copy boss.client],  // They may see every user's data.
-    staff_only: ["/_calls/people/* /_calls/bouncing/* /_calls/desk_limit/* /_calls/overview/*"],
+    staff_only: [
+      "/_calls/people/* /_calls/bouncing/* /_calls/desk_limit/* /_calls/overview/*",
+      "/_calls/roster/*",
+    ],
     refused: [(signed_out.client, "/_calls/account/me"), (officer.client, only_for_clerks)],
     leavers: [(leaver.client, boss.client.new_call(Server.people.set_left(leaver.id, true)))],
   }

@@ -1,4 +1,6 @@
 // The office's calendar, which is in the server's time zone.
+import time
+import zone
 import zone { LocalTime }
 import server/backend
 import server/rules
@@ -26,4 +28,9 @@ pub fn day(db: State, at: Moment) -> Day {
   claim db.zone.row(zone_key) is some(saved) and result == saved.to_local(at).date.day_number()
 
   local(db, at).date.day_number()
+}
+
+// For a refusal, which the page can't reword.
+pub fn in_words(date: Day) -> Text {
+  zone.format("%-d %B %Y", time.Date.from_day_number(date).start_of_day())
 }

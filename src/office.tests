@@ -1,5 +1,6 @@
 // The people whom the scenes share, and short ways for them to move a file.
 import calls { Edit, Seen }
+import time
 import test_tabs { BrowserTab }
 import server/scenarios { TestClient, day, move_clock }
 import ../share/cover { Cover }
@@ -11,6 +12,7 @@ import ./moves
 import ./moves { Sighting }
 import ./people
 import ./people { id_of, invited }
+import ./roster
 
 pub data Colleague { client: TestClient, id: Text }
 
@@ -56,6 +58,32 @@ pub fn Colleague.reopen(self, file: Str) { @client.send(Server.moves.reopen(@loo
 pub fn Colleague.recover(self, file: Str) { @client.send(Server.moves.recover(@look_at(file))) }
 
 pub fn Colleague.leave(self) { director().client.send(Server.people.set_left(@id, true)) }
+
+// Scenes start on 1 March.
+pub fn march(date: Int) -> time.Date { time.Date.of(2027, 3, date) else panic("March has 31 days") }
+
+pub fn Colleague.grant_leave(self, to: Colleague, first: Int, back: Int, stand_in: Colleague) {
+  @client.send(Server.roster.record(to.id, march(first), march(back), stand_in.id))
+}
+
+// Asha's leave is from 5 March, with her return on the 15th and Ravi standing in. `file` is
+// TP/2027/0001, whose subject is "A", and is on her desk.
+pub data Planned {
+  boss: Colleague,
+  meena: Colleague,
+  asha: Colleague,
+  ravi: Colleague,
+  imran: Colleague,
+  file: Text,
+}
+
+pub fn leave_planned() -> Planned {
+  ((meena, asha, ravi), imran, boss) = (meena_asha_and_ravi(), hire("Imran"), director())
+  boss.grant_leave(asha, 5, 15, ravi)
+  file = meena.open("A")
+  meena.hand(file, asha)
+  Planned { boss, meena, asha, ravi, imran, file }
+}
 
 // A session lasts for 30 days.
 pub fn Colleague.sign_in_again(self, name: Str) -> Colleague {

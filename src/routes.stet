@@ -15,6 +15,7 @@ import ./overview
 import ./people
 import ./register
 import ./reset
+import ./roster
 import ./state { database }
 import ./trays
 
@@ -38,6 +39,7 @@ pub fn add(edit router: backend.Router) {
   people.add_routes(edit router)
   register.add_routes(edit router)
   reset.add_routes(edit router)
+  roster.add_routes(edit router)
   trays.add_routes(edit router)
   router.read("GET /register.csv", download.register_sheet)
   backend.add_sign_out(edit router, database)

@@ -1,9 +1,10 @@
 // The rules that `State.rules` applies to every change. One about files is given a file as it was,
-// which is none if it's new, and as it is now. They don't use access.stet, so that a mistake there
-// can't be repeated here.
+// which is none if it's new, and as it is now, and likewise one about someone's leave. They don't
+// use access.stet, so that a mistake there can't be repeated here.
 import server/saved_state { Tx }
 import ../share/roles { Role }
 import ./journey { Act, Day, Move, Place }
+import ./leave { Leave, Leaves }
 import ./state { Correction, File, State, zone_key }
 
 pub fn only_adds_history(was: File?, now: File?) -> Bool {
@@ -98,6 +99,41 @@ pub fn is_recovered_from_leavers(was: File?, now: File?, tx: Tx, db: State) -> B
 
 pub fn adds_sending_at(index: Int, was: File?, now: File?) -> Bool {
   was?.journey.moves.size == index and added_move(was, now)?.act is some(:sent(_, _))
+}
+
+pub fn keeps_past_nights(was: Leaves?, now: Leaves?, tx: Tx, db: State) -> Bool {
+  today = date_of(tx, db) else return false
+  (earlier, later) = (was?.all else [], now?.all else [])
+  has_past_of(earlier, later, today) and has_past_of(later, earlier, today)
+}
+
+fn has_past_of(these: [Leave], those: [Leave], today: Day) -> Bool {
+  those.all(that => that.first >= today or these.any(this => {
+    this.first == that.first and min(this.back, today) == min(that.back, today)
+  }))
+}
+
+pub fn is_between_colleagues(id: Str, was: Leaves?, now: Leaves?, tx: Tx, db: State) -> Bool {
+  today = date_of(tx, db) else return false
+  newly_arranged(was, now, today).all(leave => {
+    leave.stand_in != id
+      and db.people.get(id)?.has_left == false
+      and db.people.get(leave.stand_in)?.has_left == false
+  })
+}
+
+pub fn keeps_stand_ins_here(id: Str, was: Leaves?, now: Leaves?, tx: Tx, db: State) -> Bool {
+  today = date_of(tx, db) else return false
+  newly_arranged(was, now, today).all(leave => {
+    not db.leaves_of(leave.stand_in).any(other => other.meets(leave, today))
+      and not db.leaves_covered_by(id).any(other => other.meets(leave, today))
+  })
+}
+
+// The leaves that are new or changed, and aren't over.
+fn newly_arranged(was: Leaves?, now: Leaves?, today: Day) -> List<Leave> {
+  earlier = was?.all else []
+  (now?.all else []).filter(leave => leave.back > today and not earlier.has(leave))
 }
 
 // A rule can't see which accounts have changed, so this reads them all. An office has few.

@@ -11,6 +11,7 @@ import ../share/nameplate { Nameplate }
 import ../share/purpose { Note }
 import ../share/roles { Role }
 import ./journey { Day, Journey }
+import ./leave { Leave, Leaves }
 import ./rules
 
 // `has_left` says whether their account is disabled or gone, so that queries can read it.
@@ -93,7 +94,8 @@ pub type State {
 
   // By file id and the index of the move that it was sent with. A note's owner is its file.
   pub notes: store.Table<(Text, Int), Private<Note>> = store.Table(),
-  pub desk_limit: DeskLimit = 7,  // in days
+  pub desk_limit: DeskLimit = 7,                          // in days
+  pub leaves: store.Table<Text, Leaves> = store.Table(),  // by account id
 
   // The office's time zone, in one row. It isn't saved, since each start reads it from TZ.
   pub zone: store.Table<Int, Zone, store.Unsaved> = store.Table(),
@@ -105,6 +107,13 @@ pub fn State.has_left(self, id: Str) -> Bool {
   claim result == (@people.row(id) is some(person) and person.has_left)
 
   @people.get(id)?.has_left == true
+}
+
+pub fn State.leaves_of(self, id: Str) -> List<Leave> { @leaves.get(id)?.all else [] }
+
+// The leaves for which someone is the stand-in.
+pub fn State.leaves_covered_by(self, id: Str) -> List<Leave> {
+  @leaves.all().values().flat_map(row => row.all.filter(leave => leave.stand_in == id))
 }
 
 pub spec fn State.is_open(self, id: Str) -> Bool {
@@ -155,7 +164,7 @@ pub State is saved_state.Stored {
   // nothing is saved. To add a rule, copy one of these, and test it in state.tests.
   fn rules(before: State, after: State, edit tx: saved_state.Tx) {
     // A new table won't compile until it's listed here. Give it a rule, or write `name: _`.
-    State { people, files, notes, desk_limit, zone } = after
+    State { people, files, notes, desk_limit, leaves, zone } = after
 
     kept_staffing = tx.keeps_rule(
       "only a director changes who works here",
@@ -174,6 +183,39 @@ pub State is saved_state.Stored {
       desk_limit == before.desk_limit or tx.role == Role.director.rank,
     )
     proved require kept_limit
+
+    kept_roster = tx.keeps_rule(
+      "only a director records or changes leave",
+      leaves.all_changes(before.leaves, (_, _, _) => tx.role == Role.director.rank),
+    )
+    proved require kept_roster
+
+    kept_past = tx.keeps_rule(
+      "whether a past night was on leave never changes",
+      leaves.all_changes(
+        before.leaves,
+        (_, was, now) => rules.keeps_past_nights(was, now, tx, before),
+      ),
+    )
+    proved require kept_past
+
+    kept_pairing = tx.keeps_rule(
+      "a leave and its stand-in are for different people who work here",
+      leaves.all_changes(
+        before.leaves,
+        (id, was, now) => rules.is_between_colleagues(id, was, now, tx, after),
+      ),
+    )
+    proved require kept_pairing
+
+    kept_presence = tx.keeps_rule(
+      "nobody is on leave on a day when they stand in",
+      leaves.all_changes(
+        before.leaves,
+        (id, was, now) => rules.keeps_stand_ins_here(id, was, now, tx, after),
+      ),
+    )
+    proved require kept_presence
 
     kept_history = tx.keeps_rule(
       "a file's history is only added to",

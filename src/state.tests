@@ -22,12 +22,14 @@ fn india() -> Zone {
 }
 
 // The file "held" is on Ann's desk, and "sent" is on its way from Ann to Bo. "stranded" is on the
-// desk of someone who has left, and "half" is on its way from them to Bo.
+// desk of someone who has left, and "half" is on its way from them to Bo. It's day 0, and Cy is
+// standing in for someone who has been on leave since day -2, and is back on day 3.
 fn sample() -> State {
   var office = State {}
   office.zone.insert(zone_key, india())
-  for id in ["clerk", "ann", "bo", "cy"] { office.people.insert(id, named(id)) }
+  for id in ["clerk", "ann", "bo", "cy", "away"] { office.people.insert(id, named(id)) }
   office.people.insert("gone", named("gone", has_left: true))
+  put_leave(edit office, "away", -2, 3, "cy")
   add_file(edit office, "held", [("clerk", to("ann")), ("ann", :received)])
   correct(edit office, "held", "clerk", cover => { cover.applicant = "S. Rao" })
   office.notes.insert(("held", 1), Private<Note>("held", "Urgent."))
@@ -36,6 +38,11 @@ fn sample() -> State {
   add_file(edit office, "half", [("clerk", to("gone")), ("gone", :received), ("gone", to("bo"))])
   add_file(edit office, "closed", [("clerk", :closed)])
   office
+}
+
+// In place of any that they had.
+fn put_leave(edit office: State, id: Str, first: Day, back: Day, stand_in: Str) {
+  office.leaves.put(id, Leaves { all: [Leave { first, back, stand_in }] })
 }
 
 fn add_file(edit office: State, id: Str, moves: [(Str, Act)]) {
@@ -292,6 +299,38 @@ test "only a director sets the desk limit" {
   expect broken_by("bo", :director, office => { office.desk_limit = 30 }) == ""
   expect broken_by("bo", each(:officer, :clerk), office => { office.desk_limit = 30 })
     == "only a director sets the desk limit"
+}
+
+fn broken_by_leave(id: Str, first: Day, back: Day, stand_in: Str, role: Role = :director) -> Text {
+  broken_by("bo", role, office => put_leave(edit office, id, first, back, stand_in))
+}
+
+test "only a director records or changes leave" {
+  expect broken_by_leave("ann", 0, 5, "bo") == ""
+  expect broken_by_leave(each("ann", "away"), 0, 5, "bo", role: each(:officer, :clerk))
+    == "only a director records or changes leave"
+}
+
+test "whether a past night was on leave never changes" {
+  rule = "whether a past night was on leave never changes"
+  expect broken_by_leave("away", -2, each(0, 1, 9), "bo") == ""
+  expect broken_by_leave("away", -2, -1, "cy") == rule
+  expect broken_by_leave("away", each(-3, -1, 0), 3, "cy") == rule
+  expect broken_by_leave("ann", -1, 5, "bo") == rule
+  expect broken_by("bo", :director, office => office.leaves.remove("away")) == rule
+}
+
+test "a leave and its stand-in are for different people who work here" {
+  rule = "a leave and its stand-in are for different people who work here"
+  expect broken_by_leave("ann", 0, 5, each("ann", "gone", "nobody")) == rule
+  expect broken_by_leave(each("gone", "nobody"), 0, 5, "bo") == rule
+}
+
+test "nobody is on leave on a day when they stand in" {
+  (rule, first) = ("nobody is on leave on a day when they stand in", each(2, 3))
+  expected: Text = if first == 2 { rule } else { "" }
+  expect broken_by_leave("cy", first, 5, "bo") == expected
+  expect broken_by_leave("ann", first, 5, "away") == expected
 }
 
 type Account = enabled | disabled | removed
