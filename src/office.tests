@@ -13,6 +13,7 @@ import ./moves { Sighting }
 import ./people
 import ./people { id_of, invited }
 import ./roster
+import ./roster { Booking, Terms }
 
 pub data Colleague { client: TestClient, id: Text }
 
@@ -64,6 +65,23 @@ pub fn march(date: Int) -> time.Date { time.Date.of(2027, 3, date) else panic("M
 
 pub fn Colleague.grant_leave(self, to: Colleague, first: Int, back: Int, stand_in: Colleague) {
   @client.send(Server.roster.record(to.id, march(first), march(back), stand_in.id))
+}
+
+pub fn Colleague.booking(self, whose: Colleague) -> Booking {
+  everyone = @client.send(Server.roster.list())
+  copy (everyone.first_where(it => it.officer.id == whose.id) else panic("they have no leave"))
+}
+
+// Changes the earliest that's listed.
+pub fn Colleague.change_leave(self, whose: Colleague, back: Int, stand_in: Colleague) {
+  booking = @booking(whose)
+  was = Terms { back: booking.back, stand_in: booking.stand_in.id }
+  change = Edit.of(was, Terms { back: march(back), stand_in: stand_in.id })
+  _ = @client.send(Server.roster.change(whose.id, booking.first, change))
+}
+
+pub fn Colleague.cancel_leave(self, whose: Colleague) {
+  @client.send(Server.roster.cancel(Seen.of(@booking(whose))))
 }
 
 // Asha's leave is from 5 March, with her return on the 15th and Ravi standing in. `file` is

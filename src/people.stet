@@ -14,6 +14,8 @@ import ../share/roles
 import ../share/roles { Role }
 import ./access
 import ./account_mail
+import ./calendar
+import ./roster
 import ./state { database, Person, State }
 
 // If the role went to whoever came first, a stranger could take over a new server. If no director
@@ -147,6 +149,7 @@ export mutation set_left(staff: Staff, edit db: State, edit tx: Tx, id: Text, ha
 fn save_person(edit db: State, tx: Tx, id: Str, saved: Person) {
   access.writer(tx).permit(:set_staff)
   db.people.put(id, saved)
+  if saved.has_left { roster.end_leave(edit db, id, calendar.day(db, tx.now)) }
 }
 
 fn person(db: State, id: Str) -> Person {

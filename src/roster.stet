@@ -1,5 +1,6 @@
 // What a director does about leave.
 import calls
+import calls { Edit, Seen }
 import fields
 import time
 import server/backend { Now, Tx, User }
@@ -12,9 +13,19 @@ import ./officers
 import ./officers { Officer }
 import ./state { State }
 
-pub data Booking { officer: Officer, first: time.Date, back: time.Date, stand_in: Officer }
+// A leave is known by its officer and its first day.
+pub data Booking {
+  officer: Officer,
+  first: time.Date,
+  back: time.Date,
+  stand_in: Officer,
+  may_cancel: Bool,
+}
 
 pub Booking is fields.Fields
+
+// What can be changed about a leave.
+pub data Terms { back: time.Date, stand_in: Text }
 
 // Each leave until the end of its day of return, with the earliest first.
 export query list(user: User, db: State, now: Now) -> List<Booking> {
@@ -24,17 +35,20 @@ export query list(user: User, db: State, now: Now) -> List<Booking> {
   today = calendar.day(db, now)
   officers.everyone(db)
     .flat_map(officer => {
-      db.leaves_of(officer.id).filter(it => it.back >= today).map(it => booking(db, officer, it))
+      db.leaves_of(officer.id)
+        .filter(it => it.back >= today)
+        .map(it => booking(db, officer, it, today))
     })
     .sorted_by(it => it.first)
 }
 
-fn booking(db: State, officer: Officer, leave: Leave) -> Booking {
+fn booking(db: State, officer: Officer, leave: Leave, today: Day) -> Booking {
   Booking {
     officer,
     first: time.Date.from_day_number(leave.first),
     back: time.Date.from_day_number(leave.back),
     stand_in: officers.find(db, leave.stand_in),
+    may_cancel: today <= leave.first,
   }
 }
 
@@ -54,6 +68,56 @@ export mutation record(
 
   leave = checked_leave(first.day_number(), back.day_number(), stand_in)
   save(edit db, officer, leave, db.leaves_of(officer), today)
+}
+
+export mutation change(
+  edit db: State,
+  edit tx: Tx,
+  officer: Text,
+  first: time.Date,
+  change: Edit<Terms>,
+) -> Terms {
+  access.writer(tx).permit(:set_leave)
+  (today, (was, others)) = (calendar.day(db, tx.now), single_out(db, officer, first))
+  if was.back < today {
+    fail calls.invalid("That leave is over, and can't be changed.")
+  }
+
+  terms = change.over(Terms { back: time.Date.from_day_number(was.back), stand_in: was.stand_in })
+  if terms.back.day_number() < today {
+    fail calls.invalid("The return can't be past.", field: "back")
+  }
+
+  leave = checked_leave(was.first, terms.back.day_number(), terms.stand_in)
+  save(edit db, officer, leave, others, today)
+  terms
+}
+
+export mutation cancel(edit db: State, edit tx: Tx, seen: Seen<Booking>) {
+  access.writer(tx).permit(:set_leave)
+  officer = seen.value.officer.id
+  (today, (was, others)) = (calendar.day(db, tx.now), single_out(db, officer, seen.value.first))
+  if was.first < today {
+    fail calls.invalid("Its first day is over, so it can't be canceled. Move the return instead.")
+  }
+
+  seen.check_unchanged(booking(db, officers.find(db, officer), was, today))
+  db.leaves.put(officer, Leaves { all: others })
+}
+
+// For someone who has left. Today becomes their day of return, and any leave to come is canceled.
+pub fn end_leave(edit db: State, officer: Str, today: Day) {
+  if not db.leaves.has(officer) { return }
+  begun = db.leaves_of(officer).filter(it => it.first < today)
+  db.leaves.put(officer, Leaves { all: begun.map(it => Leave { ..it, back: min(it.back, today) }) })
+}
+
+// The leave that has that first day, and the rest of that officer's.
+fn single_out(db: State, officer: Str, first: time.Date) -> (Leave, List<Leave>) {
+  all = db.leaves_of(officer)
+  found = all.first_where(it => it.first == first.day_number())
+    else fail calls.not_found("That leave has been canceled.")
+  (copy found, all.filter(it => it.first != found.first))
 }
 
 fn checked_leave(first: Day, back: Day, stand_in: Str) -> Leave {

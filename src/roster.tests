@@ -1,6 +1,7 @@
 import tasks
-import server/scenarios
+import server/scenarios { day, move_clock }
 import ./main { play }
+import ./people { id_of, plate }
 import ./office { Colleague, Planned, leave_planned, march }
 
 with scenarios
@@ -44,6 +45,8 @@ test "a leave can begin today or on another's day of return, and one person can 
   play(() => {
     Planned { boss, meena, asha, ravi, .. } = leave_planned()
     boss.grant_leave(ravi, 15, 20, asha)
+    expect boss.change_leave(asha, 16, ravi) fails e and e.message.starts_with("Ravi is on leave")
+    expect boss.change_leave(asha, 16, meena) fails e and e.message.starts_with("Asha stands in")
     boss.grant_leave(meena, 5, 15, ravi)
     boss.grant_leave(asha, 1, 5, meena)
     expect listed(boss)
@@ -62,5 +65,83 @@ test "if two people are to stand in for each other at once, just one leave is re
 
       expect [one.status(), other.status()].sorted() == [200, 400] and listed(boss).size == 2
     })
+  })
+}
+
+test "a leave can be canceled until the end of its first day" {
+  play(() => {
+    Planned { boss, meena, asha, ravi, .. } = leave_planned()
+    boss.grant_leave(meena, 5, 15, ravi)
+    move_clock(day * 4 + 14h + 58m)
+    (seen, asha_seen) = (Seen.of(boss.booking(meena)), Seen.of(boss.booking(asha)))
+    expect meena.client.send(Server.roster.cancel(seen)) fails e and e.kind is :forbidden
+    boss.change_leave(meena, 16, ravi)
+    expect boss.client.send(Server.roster.cancel(seen)) fails e and e.kind is :invalid
+    boss.cancel_leave(meena)
+    expect boss.client.send(Server.roster.cancel(seen)) fails e and e.kind is :not_found
+
+    move_clock(3m)
+    expect boss.client.send(Server.roster.cancel(asha_seen)) fails e
+      and e.message.starts_with("Its first day is over")
+    expect listed(boss) == ["Asha 5 to 15, Ravi"]
+  })
+}
+
+test "a return can be moved until the end of that day, and never into the past" {
+  play(() => {
+    Planned { boss, meena, asha, ravi, .. } = leave_planned()
+    expect boss.change_leave(asha, 5, ravi) fails e and e.message.ends_with("after the first day.")
+    move_clock(day * 8)
+    expect boss.change_leave(asha, 8, ravi) fails e and e.message == "The return can't be past."
+    boss.change_leave(asha, 9, ravi)
+    boss.change_leave(asha, 10, ravi)
+    expect listed(boss) == ["Asha 5 to 10, Ravi"]
+
+    was = Terms { back: march(10), stand_in: ravi.id }
+    extending =
+      Server.roster.change(asha.id, march(5), Edit.of(was, Terms { ..was, back: march(20) }))
+    expect meena.client.send(extending) fails e and e.kind is :forbidden
+    move_clock(day * 2)
+    expect boss.client.send(extending) fails e and e.message.starts_with("That leave is over")
+    expect listed(boss).is_empty()
+  })
+}
+
+test "a change of stand-in goes by the days that are left" {
+  play(() => {
+    Planned { boss, meena, asha, ravi, imran, .. } = leave_planned()
+    boss.grant_leave(imran, 3, 7, meena)
+    move_clock(day * 5)
+    expect boss.change_leave(asha, 15, imran) fails e and e.message.starts_with("Imran is on leave")
+    move_clock(day)
+    boss.change_leave(asha, 15, imran)
+    boss.grant_leave(ravi, 7, 9, meena)
+    expect listed(boss) == ["Imran 3 to 7, Meena", "Asha 5 to 15, Imran", "Ravi 7 to 9, Meena"]
+  })
+}
+
+test "leaving ends someone's leave and cancels any to come, but not one that they stand in for" {
+  play(() => {
+    Planned { boss, meena, asha, ravi, imran, .. } = leave_planned()
+    boss.grant_leave(asha, 20, 25, meena)
+    boss.grant_leave(imran, 9, 12, meena)
+    move_clock(day * 8)
+    ravi.leave()
+    expect boss.booking(asha).stand_in.has_left and boss.booking(asha).back == march(15)
+    expect boss.change_leave(asha, 14, ravi) fails e and e.message == "Ravi has left the office."
+    for leaver in [copy asha, imran] { leaver.leave() }
+    boss.client.send(Server.people.set_left(asha.id, false))
+    expect listed(boss) == ["Asha 5 to 9, Ravi"]
+  })
+}
+
+test "withdrawing an invitation cancels that person's leave" {
+  play(() => {
+    Planned { boss, meena, .. } = leave_planned()
+    boss.client.send(Server.people.invite(plate("Nila"), "nila@example.com", :officer))
+    nila = id_of(boss.client, "nila")
+    boss.client.send(Server.roster.record(nila, march(2), march(4), meena.id))
+    boss.client.send(Server.people.withdraw(nila))
+    expect listed(boss) == ["Asha 5 to 15, Ravi"]
   })
 }

@@ -5,7 +5,7 @@ import server/saved_state { Tx }
 import ../share/roles { Role }
 import ./journey { Act, Day, Move, Place }
 import ./leave { Leave, Leaves }
-import ./state { Correction, File, State, zone_key }
+import ./state { Correction, File, Person, State, zone_key }
 
 pub fn only_adds_history(was: File?, now: File?) -> Bool {
   moves = (now else return false).journey.moves
@@ -128,6 +128,12 @@ pub fn keeps_stand_ins_here(id: Str, was: Leaves?, now: Leaves?, tx: Tx, db: Sta
     not db.leaves_of(leave.stand_in).any(other => other.meets(leave, today))
       and not db.leaves_covered_by(id).any(other => other.meets(leave, today))
   })
+}
+
+pub fn ends_leavers_leave(id: Str, was: Person?, now: Person?, tx: Tx, db: State) -> Bool {
+  if was?.has_left == true or now?.has_left != true { return true }
+  today = date_of(tx, db) else return false
+  db.leaves_of(id).all(leave => leave.back <= today)
 }
 
 // The leaves that are new or changed, and aren't over.

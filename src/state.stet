@@ -217,6 +217,15 @@ pub State is saved_state.Stored {
     )
     proved require kept_presence
 
+    kept_leaving = tx.keeps_rule(
+      "someone's leave ends when they're marked as having left",
+      people.all_changes(
+        before.people,
+        (id, was, now) => rules.ends_leavers_leave(id, was, now, tx, after),
+      ),
+    )
+    proved require kept_leaving
+
     kept_history = tx.keeps_rule(
       "a file's history is only added to",
       files.all_changes(before.files, (_, was, now) => rules.only_adds_history(was, now)),

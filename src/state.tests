@@ -333,6 +333,17 @@ test "nobody is on leave on a day when they stand in" {
   expect broken_by_leave("ann", first, 5, "away") == expected
 }
 
+test "someone's leave ends when they're marked as having left" {
+  back = each(0, 1)
+  broken = broken_by("bo", :director, office => {
+    office.people.put("away", named("away", has_left: true))
+    if back == 0 { put_leave(edit office, "away", -2, 0, "cy") }
+  })
+
+  expect broken
+    == if back == 0 { "" } else { "someone's leave ends when they're marked as having left" }
+}
+
 type Account = enabled | disabled | removed
 
 test "someone has left just when their account is disabled or gone" {
@@ -340,6 +351,7 @@ test "someone has left just when their account is disabled or gone" {
   var before = State {}, tx = saved_state.fake_tx("boss", now, Role.director.rank)
   id = members.add_account(edit tx, "ann", members.no_password(), database).id
   before.people.insert(id, named("Ann"))
+  before.zone.insert(zone_key, india())
 
   var after = copy before
   after.people.put(id, named("Ann", has_left))
