@@ -48,8 +48,8 @@ h1, hgroup, .facts, .two-lines { overflow-wrap: anywhere }
 
 .finder { flex: 0 1 22rem }
 .finder .two-lines { max-width: 20rem; padding-block: 0.35rem; white-space: normal }
-.finder input, #recipient { width: 100% }
-label[for=recipient] { margin-bottom: 0.35rem }
+.finder input, .person-field input { width: 100% }
+.person-field > label { margin-bottom: 0.35rem }
 .short-form { max-width: 38rem }
 .user-menu { height: auto; max-width: 100%; padding: 0.35rem; white-space: normal }
 

@@ -13,19 +13,21 @@ import ./officers
 import ./officers { Officer }
 import ./state { State }
 
-// A leave is known by its officer and its first day.
+// A leave is known by its officer and its first day, and `id` is made of those.
 pub data Booking {
+  id: Text,
   officer: Officer,
   first: time.Date,
   back: time.Date,
   stand_in: Officer,
+  needs_stand_in: Bool,
   may_cancel: Bool,
 }
 
 pub Booking is fields.Fields
 
 // What can be changed about a leave.
-pub data Terms { back: time.Date, stand_in: Text }
+pub data Terms { back: time.Date, stand_in: Text? }
 
 // Each leave until the end of its day of return, with the earliest first.
 export query list(user: User, db: State, now: Now) -> List<Booking> {
@@ -44,10 +46,12 @@ export query list(user: User, db: State, now: Now) -> List<Booking> {
 
 fn booking(db: State, officer: Officer, leave: Leave, today: Day) -> Booking {
   Booking {
+    id: "{officer.id} {leave.first}",
     officer,
     first: time.Date.from_day_number(leave.first),
     back: time.Date.from_day_number(leave.back),
     stand_in: officers.find(db, leave.stand_in),
+    needs_stand_in: today < leave.back and db.has_left(leave.stand_in),
     may_cancel: today <= leave.first,
   }
 }
@@ -88,7 +92,7 @@ export mutation change(
     fail calls.invalid("The return can't be past.", field: "back")
   }
 
-  leave = checked_leave(was.first, terms.back.day_number(), terms.stand_in)
+  leave = checked_leave(was.first, terms.back.day_number(), terms.stand_in else "")
   save(edit db, officer, leave, others, today)
   terms
 }

@@ -1,4 +1,5 @@
 import tasks
+import test_tabs { BrowserTab, css }
 import server/scenarios { day, move_clock }
 import ./main { play }
 import ./people { id_of, plate }
@@ -143,5 +144,55 @@ test "withdrawing an invitation cancels that person's leave" {
     boss.client.send(Server.roster.record(nila, march(2), march(4), meena.id))
     boss.client.send(Server.people.withdraw(nila))
     expect listed(boss) == ["Asha 5 to 15, Ravi"]
+  })
+}
+
+// ## The Leave screen
+
+fn rows(tab: BrowserTab) -> List<Text> {
+  tab.texts(css("tbody td:not(:last-child)")).chunks(4).map(cells => cells.join(" | "))
+}
+
+test "a director records a leave, and cancels it" with test_tabs {
+  play(() => {
+    Planned { boss, .. } = leave_planned()
+    tab = boss.client.open_tab("/")
+    tab.click("Leave")
+    tab.click("Record leave")
+    tab.type("Whose leave", "Imran")
+    tab.type("First day", "2027-03-02")
+    tab.type("Day of return", "2027-03-06")
+    tab.type("Stand-in", "Asha")
+    tab.click("Record")
+    expect tab.is_visible("Asha is on leave from 5 March 2027, returning on 15 March 2027.")
+    tab.type("Stand-in", "Meena")
+    tab.click("Record")
+    expect rows(tab)
+      == ["Imran | Mar 2, 2027 | Mar 6, 2027 | Meena", "Asha | Mar 5, 2027 | Mar 15, 2027 | Ravi"]
+
+    for which in ["Imran's leave from Mar 2, 2027", "Asha's leave from Mar 5, 2027"] {
+      tab.click("Change {which}")
+      tab.click("Cancel leave")
+      tab.click("Cancel it")
+    }
+
+    expect tab.is_visible("Nobody is on leave, or has any to come.")
+  })
+}
+
+test "a director sees that a leave needs a stand-in, and names one" with test_tabs {
+  play(() => {
+    Planned { boss, ravi, .. } = leave_planned()
+    move_clock(day * 6)
+    ravi.leave()
+    tab = boss.client.open_tab("/leave")
+    expect rows(tab) == ["Asha | Mar 5, 2027 | Mar 15, 2027 | Ravi (has left) Needs a stand-in"]
+    tab.click("Change Asha's leave from Mar 5, 2027")
+    expect not tab.is_visible("Cancel leave")
+    tab.click("Change return or stand-in")
+    tab.type("Day of return", "2027-03-12")
+    tab.type("Stand-in", "Imran")
+    tab.click("Save")
+    expect rows(tab) == ["Asha | Mar 5, 2027 | Mar 12, 2027 | Imran"]
   })
 }

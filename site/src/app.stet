@@ -6,6 +6,7 @@ import ./layout { Layout }
 import ./account_screen
 import ./bouncing_screen
 import ./file_screen
+import ./leave_screen
 import ./open_screen
 import ./overview_screen
 import ./people_screen

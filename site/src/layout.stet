@@ -62,6 +62,7 @@ pub view Shell(children: view()) in Layout {
           <a href="/bouncing" aria-current={current("bouncing")}>
             <Icon name={icons.arrow_right_left}/>"Bouncing"
           </a>
+          <a href="/leave" aria-current={current("leave")}><Icon name={icons.calendar_days}/>"Leave"</a>
           <a href="/people" aria-current={current("people")}><Icon name={icons.users}/>"People"</a>
         }
       </nav>
@@ -96,3 +97,6 @@ pub view Field(label: Str, ...input) {<div><label>{label} <input .../></label></
 
 // Marks a file that has been in transit for longer than the desk limit.
 pub view LateBadge() { <span class="badge danger">"Late"</span> }
+
+// Marks a leave whose stand-in has left.
+pub view NeedsStandInBadge() { <span class="badge danger">"Needs a stand-in"</span> }

@@ -1,18 +1,18 @@
 // The slip that's filled in to send a file.
 import calls { Seen }
-import text_search
 import widgets/combobox
 import widgets/dialog
 import widgets/toasts
 import ../../share/purpose { Purpose }
 import ../../src/moves { Sighting }
-import ../../src/officers { Officer }
+import ../../src/officers
 import ../../src/summary { Summary }
+import ./people_options
 
 pub view SendDialog(file: Summary, seen: Seen<Sighting>, on.close) {
   live recipients = Server.officers.recipients()
   var typed = ""
-  live options = @recipients.map(everyone => matching(everyone, @typed))
+  live options = @recipients.map(everyone => people_options.matching(everyone, @typed))
 
   <dialog.AlertDialog aria-label="Send a file" on.close={on.close()}>
     <form
@@ -24,7 +24,7 @@ pub view SendDialog(file: Summary, seen: Seen<Sighting>, on.close) {
       }
     >
       <hgroup><h2>"Send {file.cover.number}"</h2><p>{file.cover.subject}</p></hgroup>
-      <div>
+      <div class="person-field">
         <label for="recipient">"To"</label>
         <combobox.SearchableSelect
           id="recipient"
@@ -55,14 +55,4 @@ pub view SendDialog(file: Summary, seen: Seen<Sighting>, on.close) {
       </footer>
     </form>
   </dialog.AlertDialog>
-}
-
-fn matching(everyone: [Officer], typed: Str) -> List<combobox.Option> {
-  everyone
-    .map(officer => combobox.Option { value: officer.id, label: name_and_post(officer) })
-    .filter(option => text_search.contains(option.label, typed.trim()))
-}
-
-fn name_and_post(officer: Officer) -> Text {
-  if officer.post.is_blank() { officer.name } else { "{officer.name}, {officer.post}" }
 }
