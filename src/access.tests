@@ -17,6 +17,7 @@ test "each route keeps users apart" with scenarios {
 
     // The whole office shares one register, and a file may be sent to anyone in it.
     :shared("/_calls/dossier/get /_calls/register/* /_calls/officers/* /register.csv"),
+    :shared("/_calls/absences/list"),
     :shared_input("/_calls/moves/send", "to"),
 
     // Any clerk may correct, reopen or recover a file, whoever opened it.

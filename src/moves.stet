@@ -31,7 +31,8 @@ export mutation send(
   claim succeeds
     == (place_seen(old db, seen) == :on_desk(tx.user_id)
       and to != tx.user_id
-      and (old db).people.row(to)?.has_left == false)
+      and (old db).people.row(to)?.has_left == false
+      and not (old db).is_on_leave(to, calendar.day(old db, tx.now)))
   claim if succeeds { only_adds(:sent(to, purpose), seen, old db, db) }
 
   file = file_as_seen(db, tx, seen, :send)
@@ -102,6 +103,11 @@ fn check_recipient(db: State, tx: Tx, to: Str) {
   recipient = db.people.get(to) else fail calls.invalid("Choose whom to send it to.", field: "to")
   if recipient.has_left {
     fail calls.invalid("{recipient.plate.name} has left the office.", field: "to")
+  }
+
+  if db.leave_on(to, calendar.day(db, tx.now)) is some(leave) {
+    back = calendar.in_words(leave.back)
+    fail calls.invalid("{recipient.plate.name} is on leave, and is back on {back}.", field: "to")
   }
 }
 

@@ -2,6 +2,7 @@
 import server/backend
 import server/http
 import server/verbs { Verbs }
+import ./absences
 import ./account
 import ./account_mail
 import ./bouncing
@@ -28,6 +29,7 @@ pub fn config() -> http.Config {
 
 // A file's add_routes serves its queries and mutations.
 pub fn add(edit router: backend.Router) {
+  absences.add_routes(edit router)
   account.add_routes(edit router)
   bouncing.add_routes(edit router)
   desk_limit.add_routes(edit router)

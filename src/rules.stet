@@ -68,6 +68,12 @@ pub fn is_sent_to_colleague(was: File?, now: File?, tx: Tx, db: State) -> Bool {
   to != tx.user_id and db.people.get(to)?.has_left == false
 }
 
+pub fn is_sent_to_someone_here(was: File?, now: File?, tx: Tx, db: State) -> Bool {
+  some(:sent(to, _)) = added_move(was, now)?.act else return true
+  today = date_of(tx, db) else return false
+  db.leave_on(to, today) is none
+}
+
 pub fn is_received_by_recipient(was: File?, now: File?, tx: Tx) -> Bool {
   if added_move(was, now)?.act != :received { return true }
   place_of(was) is some(:in_transit(_, recipient)) and recipient == tx.user_id

@@ -111,6 +111,28 @@ pub fn State.has_left(self, id: Str) -> Bool {
 
 pub fn State.leaves_of(self, id: Str) -> List<Leave> { @leaves.get(id)?.all else [] }
 
+// The leave that someone is on that day, if any.
+pub fn State.leave_on(self, id: Str, day: Day) -> Leave? {
+  // The rules and the mutations both go by this.
+  claim (result is not none) == @is_on_leave(id, day)
+  claim every who: Text { (result?.stand_in == who) == @stands_in(who, id, day) }
+  claim if result is some(leave) {
+    @leaves.row(id) is some(row) and row.all.has(leave) and leave.first <= day < leave.back
+  }
+
+  try @leaves.read(id, row => row.all.first_where(leave => leave.covers(day)).map(it => copy it))
+}
+
+pub spec fn State.is_on_leave(self, id: Str, day: Int) -> Bool {
+  @leaves.row(id) is some(row) and any leave in row.all { leave.first <= day < leave.back }
+}
+
+pub spec fn State.stands_in(self, who: Str, for_whom: Str, day: Int) -> Bool {
+  @leaves.row(for_whom) is some(row) and any leave in row.all {
+    leave.first <= day < leave.back and leave.stand_in == who
+  }
+}
+
 // The leaves for which someone is the stand-in.
 pub fn State.leaves_covered_by(self, id: Str) -> List<Leave> {
   @leaves.all().values().flat_map(row => row.all.filter(leave => leave.stand_in == id))
@@ -269,6 +291,15 @@ pub State is saved_state.Stored {
       ),
     )
     proved require kept_addressing
+
+    kept_absence = tx.keeps_rule(
+      "nothing is sent to someone on leave",
+      files.all_changes(
+        before.files,
+        (_, was, now) => rules.is_sent_to_someone_here(was, now, tx, after),
+      ),
+    )
+    proved require kept_absence
 
     kept_receiving = tx.keeps_rule(
       "only its recipient receives a file",

@@ -176,6 +176,10 @@ test "a file is sent to someone else who works here" {
     == "a file is sent to someone else who works here"
 }
 
+test "nothing is sent to someone on leave" {
+  expect broken_by_move("ann", :officer, "held", to("away")) == "nothing is sent to someone on leave"
+}
+
 test "only its recipient receives a file" {
   rule = "only its recipient receives a file"
   expect broken_by_move("bo", :officer, "sent", :received) == ""

@@ -1,4 +1,6 @@
 // Phrases that several screens use.
+import locale
+import ../../src/absences { Absence }
 import ../../src/officers { Officer }
 import ../../src/summary { Whereabouts }
 
@@ -22,4 +24,14 @@ pub fn place(whereabouts: Whereabouts) -> Text {
     :in_transit(_, recipient) => "On its way to {name(recipient)}"
     :closed => "Closed"
   }
+}
+
+pub fn absence(away: Absence) -> Text {
+  stand_in: Text = if away.stand_in.has_left {
+    "{away.stand_in.name} was standing in, and has left."
+  } else {
+    "{away.stand_in.name} is standing in."
+  }
+
+  "{away.officer.name} is on leave, and is back on {locale.date(away.back)}. {stand_in}"
 }
