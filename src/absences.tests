@@ -61,3 +61,41 @@ test "the form doesn't offer a stand-in who is the sender, or who has left" {
     expect tab.count(css("dialog .alert button")) == 0
   })
 }
+
+test "the overview, and a file that's waiting on someone on leave, show their return and stand-in" {
+  play(() => {
+    Planned { boss, meena, asha, ravi, imran, file } = leave_planned()
+    (incoming, outgoing) = (meena.open("Incoming"), meena.open("Outgoing"))
+    meena.send(incoming, asha)
+    meena.hand(outgoing, asha)
+    asha.send(outgoing, meena)
+    (overview, tab) = (boss.client.open_tab("/overview"), imran.client.open_tab("/files/{file}"))
+    expect overview.count(css("#on-leave")) == 0 and tab.count(css("#absence")) == 0
+
+    move_clock(day * 4)
+    overview.reload()
+    expect overview.texts(css("#on-leave li :is(a, small, span)"))
+      == ["Asha", "Back on Mar 15, 2027", "Ravi is standing in"]
+    for id in [copy file, incoming, copy outgoing] {
+      tab.visit("/files/{id}")
+      expect tab.texts(css("#absence")).join("")
+        == if id == outgoing {
+          ""
+        } else {
+          "Asha is on leave, and is back on Mar 15, 2027. Ravi is standing in."
+        }
+    }
+
+    ravi.leave()
+    overview.reload()
+    expect overview.texts(css("#on-leave .badge")) == ["Needs a stand-in"]
+    tab.visit("/files/{file}")
+    expect tab.has_text(css("#absence"), "Ravi was standing in, and has left.")
+
+    move_clock(day * 10)
+    for one in [overview, tab] {
+      one.reload()
+      expect one.count(css("#on-leave, #absence")) == 0
+    }
+  })
+}

@@ -2,6 +2,8 @@
 import time
 import server/backend { Now, User }
 import ../share/cover { Cover }
+import ./absences
+import ./absences { Absence }
 import ./access
 import ./access { Caller }
 import ./calendar
@@ -35,8 +37,10 @@ pub data Entry {
 
 // `desks` is in the order that the file first reached them, and `history` has the newest first.
 // `ways` divides `transit` by recipient. `days_closed` is none unless it has been reopened.
+// `absence` is that of whoever it's waiting on.
 pub data Dossier {
   summary: Summary,
+  absence: Absence?,
   opened: time.Date,
   days_closed: Int?,
   desks: List<DeskLane>,
@@ -89,6 +93,17 @@ export query get(user: User, db: State, now: Now, id: Text) -> Dossier {
       and if result.days_closed is some(closed) { closed == days.nights_closed(saved.journey) }
   }
 
+  // If its holder or its recipient is on leave, it has their return and their stand-in.
+  claim if succeeds and db.files.row(id) is some(saved) {
+    match saved.journey.place() {
+      :on_desk(who) | :in_transit(_, who) => match result.absence {
+        some(it) => it.officer.id == who and it.is_right(db, calendar.day(db, now))
+        none => not db.is_on_leave(who, calendar.day(db, now))
+      }
+      :closed => result.absence is none
+    }
+  }
+
   claim if succeeds and not access.is_for_notes(db, user.id, user.role, id) {
     every entry in result.history { entry.note is none }
   }
@@ -105,6 +120,7 @@ export query get(user: User, db: State, now: Now, id: Text) -> Dossier {
   was_reopened = file.journey.moves.any(move => move.act is :reopened)
   Dossier {
     summary: summary.of(db, caller, id, file, today),
+    absence: if file.journey.place().waiting_on() is some(who) { absences.find(db, who, today) } else { none },
     opened: time.Date.from_day_number(file.journey.moves[0].day),
     days_closed: if was_reopened { days.days_closed(file.journey) } else { none },
     desks: lanes.of_desks(db, file.journey, today),

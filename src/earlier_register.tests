@@ -4,6 +4,7 @@ import server/scenarios { day, move_clock }
 import ./account { signed_in }
 import ./dossier { ways }
 import ./main { play_on }
+import ./roster
 
 with scenarios, test_tabs
 
@@ -52,6 +53,8 @@ test "a register from before leave was recorded opens with every figure as it wa
     move_clock(day * 12)
     tab = signed_in("admin").open_tab("/overview")
     expect tab.texts(css(".stats dd")) == ["3", "2", "1", "1", "1"]
+    expect signed_in("admin").send(Server.roster.list()).is_empty()
+    expect tab.count(css("#on-leave")) == 0
     for (subject, lanes, age) in [
       ("Lake View", "1 day, 9 days, 2 days, 0 days", "12 days"),
       ("Ring road", "7 days, 5 days", "12 days"),

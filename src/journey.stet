@@ -27,6 +27,14 @@ fn is_in_order(moves: [Move]) -> Bool {
 
 pub type Place = on_desk(holder: Text) | in_transit(sender: Text, recipient: Text) | closed
 
+// Whom a file that's here is waiting on.
+pub fn Place.waiting_on(self) -> Text? {
+  match self {
+    :on_desk(officer) | :in_transit(_, officer) => officer
+    :closed => none
+  }
+}
+
 pub fn begin(by: Str, at: Moment, day: Day) -> Journey {
   Journey { moves: [Move { act: :opened, by, at, day }] }
 }

@@ -2,6 +2,8 @@
 import fields
 import server/backend { Now, User }
 import ../share/roles { Role }
+import ./absences
+import ./absences { Absence }
 import ./access
 import ./access { Caller }
 import ./bounces
@@ -40,6 +42,7 @@ pub data Overview {
   in_transit: Int,
   late: Int,
   bouncing: Int,
+  on_leave: List<Absence>,
   desks: List<DeskLoad>,
   longest_on_desks: List<Wait>,
   longest_in_transit: List<Wait>,
@@ -82,6 +85,16 @@ export query get(user: User, db: State, now: Now) -> Overview {
     }
   }
 
+  // It has the return and the stand-in of everyone who is on leave today, and of nobody else.
+  claim if succeeds {
+    (every absence in result.on_leave { absence.is_right(db, calendar.day(db, now)) })
+      and every who: Text {
+        if db.people.row(who) is not none and db.is_on_leave(who, calendar.day(db, now)) {
+          any absence in result.on_leave { absence.officer.id == who }
+        }
+      }
+  }
+
   // The longest waits are shown longest first, and none that's left out is longer.
   claim if succeeds {
     (shown, today) = (result.longest_on_desks, calendar.day(db, now))
@@ -115,6 +128,7 @@ export query get(user: User, db: State, now: Now) -> Overview {
     bouncing: files.count(((_, file)) => {
       bounces.find(file.journey).any(it => it.is_still_at(file.journey.place()))
     }),
+    on_leave: absences.all(db, today),
     desks: loads(db, held, sent),
     longest_on_desks: longest(held),
     longest_in_transit: longest(sent),

@@ -83,7 +83,7 @@ pub fn lines(db: State, caller: Caller, query: Query, today: Day) -> List<Line> 
     file = row.value()
     place = file.journey.place()
     is_wanted = passes(statuses, status(db, place).name)
-      and passes(desks, desk_of(place) else "")
+      and passes(desks, place.waiting_on() else "")
       and passes(kinds, file.cover.kind.name)
     if not is_wanted { continue }
     formerly = former_number_found(file, query.search, words)
@@ -154,7 +154,7 @@ fn line(db: State, id: Str, file: File, today: Day, formerly: FileNumber? = none
     formerly,
     status: status(db, place),
     flag: flag(db, file.journey, days_there, today),
-    desk: desk_of(place).map(desk => officers.find(db, desk).name) else "",
+    desk: place.waiting_on().map(desk => officers.find(db, desk).name) else "",
     days_there,
     age: days.age(file.journey, today),
     opened: time.Date.from_day_number(file.journey.moves[0].day),
@@ -173,13 +173,6 @@ fn status(db: State, place: Place) -> Status {
 fn flag(db: State, journey: Journey, days_there: Int?, today: Day) -> Flag? {
   if desk_limit.is_late(db, journey, today) { return :late }
   if desk_limit.is_over(db, try days_there) { :over_limit } else { none }
-}
-
-fn desk_of(place: Place) -> Text? {
-  match place {
-    :on_desk(officer) | :in_transit(_, officer) => officer
-    :closed => none
-  }
 }
 
 // ## For proofs

@@ -41,6 +41,9 @@ view FileScreen(id: Text) at "/files/{id}" in Shell {
     <CoverDialog id={id} cover={@cover} on.close={@is_correcting = false}/>
   }
   <WhereItIs file={@file.summary}/>
+  if @file.absence is some(absence) {
+    <p id="absence" class="alert warning">{wording.absence(absence)}</p>
+  }
   <section>
     <hgroup>
       <h2>"Days on each desk"</h2>

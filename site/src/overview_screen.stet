@@ -1,9 +1,11 @@
 // The director's view of the whole office.
 import icons { Icon }
+import locale
 import extra/data_table
 import ../../share/status { Status }
+import ../../src/absences { Absence }
 import ../../src/overview { DeskLoad, Wait }
-import ./layout { LateBadge, Shell }
+import ./layout { LateBadge, NeedsStandInBadge, Shell }
 import ./limit_dialog { LimitDialog }
 import ./wording
 
@@ -44,6 +46,7 @@ view OverviewScreen() at "/overview" in Shell {
       <dd class.danger={@office.bouncing > 0}>"{@office.bouncing}"</dd>
     </div>
   </dl>
+  if not @office.on_leave.is_empty() { <OnLeave absences={@office.on_leave}/> }
   <div class="columns">
     <section id="longest-on-desks">
       <h2>"Longest on one desk"</h2>
@@ -69,6 +72,27 @@ view OverviewScreen() at "/overview" in Shell {
 // The register's filter for the statuses that a figure counts.
 fn filter_for(is_counted: fn(Status) -> Bool) -> Text {
   Status.all.filter(it => is_counted(it)).map(it => "status:{it.name}").join(",")
+}
+
+view OnLeave(absences: List<Absence>) {
+  <section id="on-leave">
+    <h2>"On leave"</h2>
+    <ul class="list">
+      for absence in absences key absence.officer.id {
+        <li>
+          <div class="two-lines">
+            <a class="subject" href="/desks/{absence.officer.id}">{absence.officer.name}</a>
+            <small>"Back on {locale.date(absence.back)}"</small>
+          </div>
+          if absence.stand_in.has_left {
+            <a href="/leave"><NeedsStandInBadge/></a>
+          } else {
+            <span>"{absence.stand_in.name} is standing in"</span>
+          }
+        </li>
+      }
+    </ul>
+  </section>
 }
 
 view Waits(waits: List<Wait>, empty: Str) {
