@@ -6,7 +6,7 @@ import server/http { SignedIn }
 import server/private_rows
 import server/store
 import ../share/roles { Role }
-import ./journey { Journey, Place }
+import ./journey { Day, Journey, Place }
 import ./officers
 import ./state { File, State }
 
@@ -150,10 +150,11 @@ pub table Step | rule: Str {
   close        | "Only a registry clerk can close a file, from their own desk."
   reopen       | "Only a registry clerk can reopen a file, once it's closed."
   recover      | "Only a registry clerk can recover a file, and only from someone who has left."
+  take_over    | "Only today's stand-in for someone on leave can take a file over from them."
 }
 
 // The page offers just the steps that this allows.
-pub fn Caller.may(self, db: State, step: Step, place: Place) -> Bool {
+pub fn Caller.may(self, db: State, step: Step, place: Place, today: Day) -> Bool {
   match (step, place) {
     (:send, :on_desk(holder)) => holder == @id
     (:receive, :in_transit(_, recipient)) => recipient == @id
@@ -161,6 +162,7 @@ pub fn Caller.may(self, db: State, step: Step, place: Place) -> Bool {
     (:close, :on_desk(holder)) => @has(:keep_register) and holder == @id
     (:reopen, :closed) => @has(:keep_register)
     (:recover, _) => @has(:keep_register) and is_stranded(db, place)
+    (:take_over, _) => place.waiting_on() is some(who) and db.leave_on(who, today)?.stand_in == @id
     else => false
   }
 }
@@ -175,10 +177,10 @@ pub fn is_stranded(db: State, place: Place) -> Bool {
 }
 
 // A refusal usually means that the caller's screen is behind, so it says where the file is now.
-pub fn file_to_move(db: State, caller: Caller, id: Str, step: Step) -> File {
+pub fn file_to_move(db: State, caller: Caller, id: Str, step: Step, today: Day) -> File {
   found = file(db, caller, id)
   place = found.journey.place()
-  if not caller.may(db, step, place) {
+  if not caller.may(db, step, place, today) {
     fail calls.forbidden("{step.rule} This one is {describe(db, caller, place)}.")
   }
 

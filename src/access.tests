@@ -72,6 +72,7 @@ fn set_up_users(name: Str) -> Customer {
   (signed_out, leaver) = (hire("old-{name}"), hire("left-{name}", :clerk))
   expect signed_out.client.post("/_calls/sign_out", "").status() == 204
   move_some_files(clerk, officer, name)
+  stand_in(clerk, officer, name)
   invite_two_and_withdraw_one(boss.client, name)
   Customer {
     people: [copy clerk.client, copy officer.client],
@@ -112,4 +113,13 @@ fn move_some_files(clerk: Colleague, officer: Colleague, name: Str) {
   for file in [copy recovered, stranded] { clerk.hand(file, retiree) }
   retiree.leave()
   clerk.recover(recovered)
+}
+
+// The officer stands in for someone, and has files of theirs left to take over.
+fn stand_in(clerk: Colleague, officer: Colleague, name: Str) {
+  away = hire("away-{name}")
+  files = ["taken", "waiting"].map(subject => clerk.open("{name} {subject}"))
+  for file in files { clerk.hand(file, away) }
+  director().grant_leave(away, 1, 15, officer)
+  officer.take_over(files[0])
 }

@@ -53,7 +53,7 @@ test "a clock that's set back gives nobody fewer than 0 days" {
 // ## Against a clerk who walks round each night
 
 type Who = meena | asha | ravi
-type Event = night | send(Who) | receive | take_back | close | reopen(Who)
+type Event = night | send(Who) | receive | take_back | close | reopen(Who) | take_over(Who)
 
 // Where the paper is, and a chalk mark for each night. Nights away are kept aside until it's known
 // whether the file arrived.
@@ -89,6 +89,12 @@ fn Watchman.sees(edit self, event: Event) -> Act? {
     :take_back if @bound_for is not none => {
       @settle(copy @desk)
       return :taken_back
+    }
+    :take_over(who) if not @is_closed => {
+      from = copy (@bound_for else @desk)
+      @settle("to {from}")
+      @desk = who.name
+      return :taken_over(from)
     }
     :close if is_held => {
       @is_closed = true

@@ -25,11 +25,13 @@ pub type Deed = moved(Act) | corrected(was: Cover, now: Cover)
 //
 // `date` is the one that it was saved with. If the time zone has changed since, or the clock had
 // been set back, its time may belong to another date, and is then left out.
+//
+// `other` is whom the file was sent to, or taken over from.
 pub data Entry {
   position: (Int, Int),
   deed: Deed,
   by: Officer,
-  to: Officer? = none,
+  other: Officer? = none,
   note: Text? = none,
   date: time.Date,
   time: time.TimeOfDay?,
@@ -147,7 +149,7 @@ fn history(db: State, caller: Caller, id: Str, file: File) -> List<Entry> {
       position: (index + 1, 0),
       deed: :moved(move.act),
       by: officers.find(db, move.by),
-      to: if move.act is :sent(to, _) { officers.find(db, to) } else { none },
+      other: if move.act is :sent(who, _) | :taken_over(who) { officers.find(db, who) } else { none },
       note: access.note(db, caller, id, index),
       date: time.Date.from_day_number(move.day),
       time: time_on(db, move.day, move.at),

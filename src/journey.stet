@@ -14,6 +14,7 @@ pub type Act =
   | recovered   // by a clerk, from someone who has left
   | closed
   | reopened
+  | taken_over(from: Text)  // by the stand-in of its holder or its recipient
 
 // `by` is the id of the person who recorded it. `day` is saved beside `at`, so that changing the
 // server's time zone doesn't change the past.
@@ -58,21 +59,24 @@ pub fn Journey.place(self) -> Place {
 
   move = @latest()
   match move.act {
-    :opened | :received | :taken_back | :recovered | :reopened => :on_desk(move.by)
+    :opened | :received | :taken_back | :recovered | :reopened | :taken_over(_) => :on_desk(move.by)
     :sent(to, _) => :in_transit(move.by, to)
     :closed => :closed
   }
 }
 
 // The index of the sending that brought the file to where it is, or that it's out on. There's none
-// if it came some other way, such as by being opened there.
+// if it came some other way, such as by being opened there. Taking it over leaves that as it was.
 pub fn Journey.last_sending(self) -> Int? {
   var index = @moves.size - 1
-  while @moves[index].act is :taken_back { index -= 2 }
-  match @moves[index].act {
-    :sent(_, _) => index
-    :received => index - 1
-    else => none
+  loop {
+    match @moves[index].act {
+      :taken_back => index -= 2
+      :taken_over(_) => index -= 1
+      :sent(_, _) => return index
+      :received => return index - 1
+      else => return none
+    }
   }
 }
 

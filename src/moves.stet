@@ -84,9 +84,20 @@ export mutation recover(edit db: State, edit tx: Tx, seen: Seen<Sighting>) {
   record(edit db, tx, seen.value.file_id, file_as_seen(db, tx, seen, :recover), :recovered)
 }
 
+export mutation take_over(edit db: State, edit tx: Tx, seen: Seen<Sighting>) {
+  spec away = waiting_on(place_seen(old db, seen))
+  claim succeeds
+    == (away is some(who) and (old db).stands_in(tx.user_id, who, calendar.day(old db, tx.now)))
+  claim if succeeds { away is some(who) and only_adds(:taken_over(who), seen, old db, db) }
+
+  file = file_as_seen(db, tx, seen, :take_over)
+  from = file.journey.place().waiting_on() else panic("a closed file can't be taken over")
+  record(edit db, tx, seen.value.file_id, file, :taken_over(from))
+}
+
 fn file_as_seen(db: State, tx: Tx, seen: Seen<Sighting>, step: Step) -> File {
   id = seen.value.file_id
-  file = access.file_to_move(db, access.writer(tx), id, step)
+  file = access.file_to_move(db, access.writer(tx), id, step, calendar.day(db, tx.now))
   seen.check_unchanged(
     sighting(id, file),
     message: "This file has moved since you saw it. Check it, and try again.",
@@ -122,6 +133,10 @@ fn record(edit db: State, tx: Tx, id: Str, file: File, act: Act) {
 spec fn place_seen(db: State, seen: Seen<Sighting>) -> Place? {
   journey = (try db.files.row(seen.value.file_id)).journey
   if journey.moves.size == seen.value.move_count { journey.place() } else { none }
+}
+
+spec fn waiting_on(place: Place?) -> Text? {
+  if place is some(:on_desk(who) | :in_transit(_, who)) { who } else { none }
 }
 
 spec fn is_left_behind(db: State, place: Place?) -> Bool {

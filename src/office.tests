@@ -57,6 +57,7 @@ pub fn Colleague.take_back(self, file: Str) { @client.send(Server.moves.take_bac
 pub fn Colleague.close(self, file: Str) { @client.send(Server.moves.close(@look_at(file))) }
 pub fn Colleague.reopen(self, file: Str) { @client.send(Server.moves.reopen(@look_at(file))) }
 pub fn Colleague.recover(self, file: Str) { @client.send(Server.moves.recover(@look_at(file))) }
+pub fn Colleague.take_over(self, file: Str) { @client.send(Server.moves.take_over(@look_at(file))) }
 
 pub fn Colleague.leave(self) { director().client.send(Server.people.set_left(@id, true)) }
 

@@ -103,6 +103,14 @@ pub fn is_recovered_from_leavers(was: File?, now: File?, tx: Tx, db: State) -> B
   }
 }
 
+pub fn is_taken_over_by_stand_in(was: File?, now: File?, tx: Tx, db: State) -> Bool {
+  some(:taken_over(from)) = added_move(was, now)?.act else return true
+  today = date_of(tx, db) else return false
+  place_of(was) is some(:on_desk(who) | :in_transit(_, who))
+    and who == from
+    and db.leave_on(from, today)?.stand_in == tx.user_id
+}
+
 pub fn adds_sending_at(index: Int, was: File?, now: File?) -> Bool {
   was?.journey.moves.size == index and added_move(was, now)?.act is some(:sent(_, _))
 }

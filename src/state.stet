@@ -128,9 +128,8 @@ pub spec fn State.is_on_leave(self, id: Str, day: Int) -> Bool {
 }
 
 pub spec fn State.stands_in(self, who: Str, for_whom: Str, day: Int) -> Bool {
-  @leaves.row(for_whom) is some(row) and any leave in row.all {
-    leave.first <= day < leave.back and leave.stand_in == who
-  }
+  @leaves.row(for_whom) is some(row)
+    and any leave in row.all { leave.first <= day < leave.back and leave.stand_in == who }
 }
 
 // The leaves for which someone is the stand-in.
@@ -336,6 +335,15 @@ pub State is saved_state.Stored {
       ),
     )
     proved require kept_recovering
+
+    kept_taking_over = tx.keeps_rule(
+      "only that day's stand-in takes a file over, from whoever it was waiting on",
+      files.all_changes(
+        before.files,
+        (_, was, now) => rules.is_taken_over_by_stand_in(was, now, tx, before),
+      ),
+    )
+    proved require kept_taking_over
 
     kept_cover = tx.keeps_rule(
       "only a registry clerk writes on a cover",

@@ -23,7 +23,8 @@ fn india() -> Zone {
 
 // The file "held" is on Ann's desk, and "sent" is on its way from Ann to Bo. "stranded" is on the
 // desk of someone who has left, and "half" is on its way from them to Bo. It's day 0, and Cy is
-// standing in for someone who has been on leave since day -2, and is back on day 3.
+// standing in for someone who has been on leave since day -2, and is back on day 3. "waiting" is on
+// their desk, "coming" is on its way to them, and they have sent "going".
 fn sample() -> State {
   var office = State {}
   office.zone.insert(zone_key, india())
@@ -37,6 +38,9 @@ fn sample() -> State {
   add_file(edit office, "stranded", [("clerk", to("gone")), ("gone", :received)])
   add_file(edit office, "half", [("clerk", to("gone")), ("gone", :received), ("gone", to("bo"))])
   add_file(edit office, "closed", [("clerk", :closed)])
+  add_file(edit office, "waiting", [("clerk", to("away")), ("away", :received)])
+  add_file(edit office, "coming", [("clerk", to("away"))])
+  add_file(edit office, "going", [("clerk", to("away")), ("away", :received), ("away", to("bo"))])
   office
 }
 
@@ -177,7 +181,8 @@ test "a file is sent to someone else who works here" {
 }
 
 test "nothing is sent to someone on leave" {
-  expect broken_by_move("ann", :officer, "held", to("away")) == "nothing is sent to someone on leave"
+  expect broken_by_move("ann", :officer, "held", to("away"))
+    == "nothing is sent to someone on leave"
 }
 
 test "only its recipient receives a file" {
@@ -212,6 +217,23 @@ test "only a registry clerk recovers a file, from those who have left" {
   expect broken_by_move("cy", :clerk, "stranded", :recovered) == ""
   expect broken_by_move("cy", each(:officer, :director), "stranded", :recovered) == rule
   expect broken_by_move("cy", :clerk, each("held", "sent", "half", "closed"), :recovered) == rule
+}
+
+test "only that day's stand-in takes a file over, from whoever it was waiting on" {
+  rule = "only that day's stand-in takes a file over, from whoever it was waiting on"
+  file = each("waiting", "coming")
+  expect broken_by_move("cy", :officer, file, :taken_over("away")) == ""
+  expect broken_by_move("cy", :officer, file, :taken_over("clerk")) == rule
+  expect broken_by_move("bo", each(Role.all), file, :taken_over("away")) == rule
+  expect broken_by_move("cy", :officer, each("going", "held", "closed"), :taken_over("away"))
+    == rule
+
+  var before = sample(), tx = saved_state.fake_tx("cy", now, Role.officer.rank)
+  (first, back) = each((-2, 0), (1, 3))
+  put_leave(edit before, "away", first, back, "cy")
+  var after = copy before
+  add_move(edit after, file, "cy", :taken_over("away"))
+  expect broken_in_sample(before, after, edit tx) == rule
 }
 
 test "a note is written as its file is sent, and never changed" {

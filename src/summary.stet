@@ -40,7 +40,7 @@ pub fn of(db: State, caller: Caller, id: Str, file: File, today: Day) -> Summary
     days_since: max(0, today - since),
     is_late: desk_limit.is_late(db, file.journey, today),
     age: days.age(file.journey, today),
-    steps: Step.all.filter(step => caller.may(db, step, place)),
+    steps: Step.all.filter(step => caller.may(db, step, place, today)),
   }
 }
 

@@ -15,8 +15,9 @@ import ./state { File, State }
 import ./summary
 import ./summary { Summary }
 
-// Who sent a file to where it is, and what for.
-pub data Slip { sender: Officer, purpose: Purpose, note: Text? }
+// Who sent a file to where it is, and what for. If it has been taken over since, `sent_to` is whom
+// it was meant for.
+pub data Slip { sender: Officer, sent_to: Officer?, purpose: Purpose, note: Text? }
 
 // `days` is the file's total with the tray's owner, and `visits` has the days of each visit.
 pub data TrayItem { file: Summary, days: Int, is_over_limit: Bool, visits: List<Int>, slip: Slip? }
@@ -133,8 +134,13 @@ fn tray_item(db: State, caller: Caller, owner: Str, id: Str, file: File, today: 
 fn slip(db: State, caller: Caller, id: Str, journey: Journey) -> Slip? {
   index = try journey.last_sending()
   move = journey.moves[index]
-  :sent(_, purpose) = move.act else return none
-  Slip { sender: officers.find(db, move.by), purpose, note: access.note(db, caller, id, index) }
+  :sent(to, purpose) = move.act else return none
+  Slip {
+    sender: officers.find(db, move.by),
+    sent_to: if journey.place().waiting_on() == to { none } else { officers.find(db, to) },
+    purpose,
+    note: access.note(db, caller, id, index),
+  }
 }
 
 // ## For proofs

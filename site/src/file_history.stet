@@ -44,12 +44,13 @@ fn describe(entry: Entry) -> Text {
   :moved(act) = entry.deed else return "{entry.by.name} corrected its cover"
   deed: Text = match act {
     :opened => "opened it"
-    :sent(_, purpose) => "sent it to {entry.to?.name else ""} {purpose.label.lower_ascii()}"
+    :sent(_, purpose) => "sent it to {entry.other?.name else ""} {purpose.label.lower_ascii()}"
     :received => "received it"
     :taken_back => "took it back before it was received"
     :recovered => "recovered it from someone who had left"
     :closed => "closed it"
     :reopened => "reopened it"
+    :taken_over(_) => "took it over from {entry.other?.name else ""}"
   }
 
   "{entry.by.name} {deed}"
@@ -62,5 +63,6 @@ table icon(deed: Deed) -> icons.Drawing {
   :moved(:taken_back)         => icons.undo_2
   :moved(:recovered)          => icons.life_buoy
   :moved(:closed)             => icons.archive
+  :moved(:taken_over(_)) => icons.handshake
   :corrected(_, _)            => icons.pencil
 }

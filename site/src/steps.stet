@@ -16,6 +16,7 @@ table label(step: Step) -> Str {
   :close     => "Close"
   :reopen    => "Reopen"
   :recover   => "Recover"
+  :take_over => "Take over"
 }
 
 table icon(step: Step) -> icons.Drawing {
@@ -25,11 +26,12 @@ table icon(step: Step) -> icons.Drawing {
   :close     => icons.archive
   :reopen    => icons.folder_open
   :recover   => icons.life_buoy
+  :take_over => icons.handshake
 }
 
 // A step that has a warning is confirmed first.
 table warning(step: Step) -> Str? {
-  :send or :receive => none
+  :send or :receive or :take_over => none
   :take_back        => "Do this only if you have the paper file. It will count as never having left, so the days since you sent it will be yours."
   :close            => "Its age stops today, and it leaves your tray."
   :reopen           => "It comes to your desk. Its age goes on from where it stopped, and the days that it lay closed count for nobody."
@@ -44,7 +46,7 @@ pub view StepButtons(file: Summary, is_prominent: Bool = false) {
   <div class="row steps">
     for step in file.steps {
       <button
-        class.primary={is_prominent and step is :send | :receive}
+        class.primary={is_prominent and step is :send | :receive | :take_over}
         aria-label="{label(step)} {@number}"
         on.click={
           if step is :send {
@@ -77,6 +79,7 @@ fn take_step(step: Step, number: Text, seen: Seen<Sighting>) {
     :close => await Server.moves.close(seen)
     :reopen => await Server.moves.reopen(seen)
     :recover => await Server.moves.recover(seen)
+    :take_over => await Server.moves.take_over(seen)
   }
 
   toasts.show(

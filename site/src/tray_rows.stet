@@ -15,7 +15,8 @@ pub view DeskRow(item: TrayItem, scale: Int) {
       <FileHeading item={item}>
         if item.is_over_limit { <span class="danger">"Over the limit"</span> }
         if item.slip is some(slip) {
-          <span>"From {slip.sender.name}, {slip.purpose.label.lower_ascii()}"</span>
+          to = slip.sent_to.map(officer => " to {officer.name}") else ""
+          <span>"From {slip.sender.name}{to}, {slip.purpose.label.lower_ascii()}"</span>
         }
       </FileHeading>
     </div>

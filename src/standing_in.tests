@@ -1,0 +1,154 @@
+// Taking over the files of someone on leave. In each scene, that's Asha from 5 to 15 March.
+import tasks
+import test_tabs { BrowserTab, css }
+import server/scenarios { day, move_clock }
+import ./bouncing
+import ./dossier { ways }
+import ./main { play }
+import ./office { Planned, leave_planned }
+import ./people
+import ./moves
+
+with scenarios, test_tabs
+
+const refusal = "Only today's stand-in for someone on leave can take a file over from them."
+
+fn lanes(tab: BrowserTab) -> List<Text> { tab.texts(css("li.lane strong, .age .total")) }
+
+test "only the stand-in takes a file over, and only once the leave has begun" {
+  play(() => {
+    Planned { boss, meena, ravi, imran, file, .. } = leave_planned()
+    move_clock(day * 3 + 14h + 58m)
+    expect ravi.take_over(file) fails e and e.message == "{refusal} This one is with Asha."
+    move_clock(3m)
+    expect ravi.send(file, imran) fails e and e.kind is :forbidden
+    for other in [copy imran, meena, boss] {
+      expect other.take_over(file) fails e and e.kind is :forbidden
+    }
+
+    move_clock(day * 3)
+    tab = ravi.client.open_tab("/files/{file}")
+    expect tab.texts(css(".steps button")) == ["Take over"]
+    tab.click("Take over TP/2027/0001")
+    expect tab.is_visible("With Ravi") and tab.texts(css(".steps button")) == ["Send"]
+
+    move_clock(day * 2)
+    tab.reload()
+    expect lanes(tab) == ["0 days", "7 days", "2 days", "0 days", "9 days"]
+    expect tab.texts(css(".event"))[0] == "Ravi took it over from Asha"
+    expect tab.texts(css(".history small"))[0].starts_with("Mar 8, 2027")
+  })
+}
+
+test "a file that's taken over on its way keeps its days in transit, and shows its note" {
+  play(() => {
+    Planned { meena, asha, ravi, .. } = leave_planned()
+    file = meena.open("B")
+    move_clock(day * 2)
+    meena.send(file, asha, "See page 4.")
+    move_clock(day * 8)
+    tab = ravi.client.open_tab("/files/{file}")
+    expect tab.is_visible("Late") and not tab.is_visible("See page 4.")
+    expect ravi.receive(file) fails e and e.kind is :forbidden
+
+    tab.click("Take over TP/2027/0002")
+    expect tab.is_visible("See page 4.") and not tab.is_visible("Late")
+    expect lanes(tab) == ["2 days", "0 days", "8 days", "10 days"]
+    expect ways(tab) == ["On the way to Asha: 8 days"]
+    expect meena.take_back(file) fails e and e.message.ends_with("is with Ravi.")
+    expect asha.receive(file) fails e and e.message.ends_with("is with Ravi.")
+    tab.visit("/")
+    expect tab.is_visible("From Meena to Asha, for comments") and tab.is_visible("See page 4.")
+  })
+}
+
+test "a file that someone on leave has sent can't be taken over" {
+  play(() => {
+    Planned { asha, ravi, imran, file, .. } = leave_planned()
+    move_clock(day * 4)
+    asha.send(file, imran)
+    expect ravi.take_over(file) fails e and e.message.ends_with("is on its way to Imran.")
+  })
+}
+
+test "nothing can be taken over on the day of return, even from the day before's screen" {
+  play(() => {
+    Planned { ravi, file, .. } = leave_planned()
+    move_clock(day * 13 + 14h + 58m)
+    tab = ravi.client.open_tab("/files/{file}")
+    move_clock(3m)
+    tab.click("Take over TP/2027/0001")
+    expect tab.has_text(css("body"), refusal) and tab.is_visible("With Asha")
+  })
+}
+
+test "standing in for a clerk or a director gives no other right" {
+  play(() => {
+    Planned { boss, meena, ravi, imran, .. } = leave_planned()
+    file = meena.open("B")
+    for away in [copy meena, copy boss] { boss.grant_leave(away, 5, 15, ravi) }
+    move_clock(day * 4)
+    ravi.take_over(file)
+    expect ravi.close(file) fails e and e.kind is :forbidden
+    expect ravi.open("C") fails e and e.kind is :forbidden
+    expect ravi.grant_leave(imran, 20, 22, meena) fails e and e.kind is :forbidden
+    expect ravi.client.send(Server.bouncing.list()) fails e and e.kind is :forbidden
+  })
+}
+
+test "a file stays with the stand-in afterward, and taking it over is no part of a round trip" {
+  play(() => {
+    Planned { boss, asha, ravi, file, .. } = leave_planned()
+    asha.hand(file, ravi)
+    ravi.hand(file, asha)
+    move_clock(day * 4)
+    ravi.take_over(file)
+    move_clock(day * 10)
+    ravi.hand(file, asha)
+    expect boss.client.send(Server.bouncing.list()).is_empty()
+    move_clock(day * 2)
+    tab = asha.client.open_tab("/files/{file}")
+    expect lanes(tab) == ["0 days", "6 days", "10 days", "0 days", "16 days"]
+  })
+}
+
+test "a file can be recovered when its holder has left, and not when their stand-in has" {
+  play(() => {
+    Planned { boss, meena, asha, ravi, imran, file } = leave_planned()
+    move_clock(day * 6)
+    ravi.leave()
+    expect meena.recover(file) fails e and e.kind is :forbidden
+    boss.change_leave(asha, 15, imran)
+    move_clock(day * 2)
+    asha.leave()
+    expect imran.take_over(file) fails e and e.kind is :forbidden
+    meena.recover(file)
+
+    move_clock(day)
+    boss.client.send(Server.people.set_left(asha.id, false))
+    meena.send(file, asha)
+  })
+}
+
+test "if a file is taken over, received and taken back at once, just one of them has it" {
+  play(() => {
+    Planned { meena, asha, ravi, .. } = leave_planned()
+    file = meena.open("B")
+    meena.send(file, asha)
+    move_clock(day * 4)
+    seen = meena.look_at(file)
+    simulate(only: [], () => {
+      replies = tasks.map_index(3, i => match i {
+        0 => ravi.client.post_call(Server.moves.take_over(seen))
+        1 => asha.client.post_call(Server.moves.receive(seen))
+        else => meena.client.post_call(Server.moves.take_back(seen))
+      })
+
+      // If Asha gets it, Ravi may still take it over, but his screen is out of date.
+      expect replies.map(reply => reply.status()) is [200, 403, 403]
+        | [400, 200, 403]
+        | [403, 403, 200]
+      expect meena.look_at(file).value.move_count == 3
+    })
+  })
+}
