@@ -89,22 +89,40 @@ pub fn tray_files(db: State, caller: Caller, owner: Str) -> List<(Text, File)> {
   claim succeeds
     == ((owner == caller.id or caller.rank == Role.director.rank)
       and db.people.row(owner) is not none)
-  claim if succeeds {
-    every (id, found) in result {
-      identical(db.files.row(id), some(found)) and is_in_tray(found, owner)
-    }
-  }
-
-  claim if succeeds {
-    every id: Text {
-      result.count(it => it.0 == id)
-        == if db.files.row(id) is some(saved) and is_in_tray(saved, owner) { 1 } else { 0 }
-    }
-  }
+  claim if succeeds { are_tray_files(result, db, owner) }
 
   if owner != caller.id { caller.permit(:oversee) }
   if not db.people.has(owner) { fail calls.not_found("There's no such desk.") }
   db.files.all_with_key(it => it.tray, owner).to_list()
+}
+
+// Returns none unless the caller is the owner's stand-in today.
+pub fn files_to_stand_in_for(
+  db: State,
+  caller: Caller,
+  owner: Str,
+  today: Day,
+) -> List<(Text, File)>? {
+  claim (result is not none) == db.stands_in(caller.id, owner, today)
+  claim if result is some(found) { are_tray_files(found, db, owner) }
+
+  if not caller.stands_in_for(db, owner, today) { return none }
+  db.files.all_with_key(it => it.tray, owner).to_list()
+}
+
+fn Caller.stands_in_for(self, db: State, officer: Str, today: Day) -> Bool {
+  db.leave_on(officer, today)?.stand_in == @id
+}
+
+// Whether these are the files in that tray, once each.
+pub spec fn are_tray_files(listed: [(Text, File)], db: State, owner: Str) -> Bool {
+  (every (id, found) in listed {
+    identical(db.files.row(id), some(found)) and is_in_tray(found, owner)
+  })
+    and every id: Text {
+      listed.count(it => it.0 == id)
+        == if db.files.row(id) is some(saved) and is_in_tray(saved, owner) { 1 } else { 0 }
+    }
 }
 
 spec fn is_in_tray(saved: File, owner: Str) -> Bool {
@@ -162,7 +180,7 @@ pub fn Caller.may(self, db: State, step: Step, place: Place, today: Day) -> Bool
     (:close, :on_desk(holder)) => @has(:keep_register) and holder == @id
     (:reopen, :closed) => @has(:keep_register)
     (:recover, _) => @has(:keep_register) and is_stranded(db, place)
-    (:take_over, _) => place.waiting_on() is some(who) and db.leave_on(who, today)?.stand_in == @id
+    (:take_over, _) => place.waiting_on() is some(who) and @stands_in_for(db, who, today)
     else => false
   }
 }

@@ -1,11 +1,14 @@
+import calls { Edit }
 import server/access_test { Customer }
 import server/scenarios { TestClient, anonymous }
 import server/two_worlds
 import ./account { signed_in }
 import ./main { play }
-import ./office { Colleague, director, hire }
+import ./office { Colleague, director, hire, march }
 import ./people { id_of, invited, plate }
 import ./moves
+import ./roster { Terms }
+import ./roster
 
 // This fails if a user can see or change what's another's, or use what's only for staff. It finds
 // each export by itself, so keep it when you replace the example. If the app is meant to share
@@ -61,6 +64,37 @@ test "someone who hasn't had a file can't tell whether a note went with it" with
   })
 }
 
+test "nor can a stand-in, until they take the file over" with scenarios {
+  set_time_limit(5m)
+  two_worlds.run(play, except: ["POST /_calls/moves/take_over"], worlds => {
+    (meena, asha, ravi) = (hire("meena", :clerk), hire("asha"), hire("ravi"))
+    seen = meena.look_at(meena.open("Lake View"))
+    _ = worlds.secretly_either(
+      owner: meena.client,
+      outsiders: [ravi.client],
+      () => meena.client.post_call(Server.moves.send(seen, asha.id, :comments, "Refuse this.")),
+      () => meena.client.post_call(Server.moves.send(seen, asha.id, :comments, "")),
+    )
+
+    director().grant_leave(asha, 1, 15, ravi)
+  })
+}
+
+test "only a director can tell what leave is to come" with scenarios {
+  set_time_limit(5m)
+  two_worlds.run(play, worlds => {
+    (meena, asha, boss) = (hire("meena", :clerk), hire("asha"), director())
+    meena.hand(meena.open("Lake View"), asha)
+    _ = worlds.secretly(owner: boss.client, outsiders: [meena.client, anonymous()], () => {
+      boss.client.post_call(Server.roster.record(asha.id, march(5), march(15), meena.id))
+    })
+
+    terms = Terms { back: march(15), stand_in: meena.id }
+    _ = meena.client.post_call(Server.roster.change(asha.id, march(5), Edit.of(terms, terms)))
+    _ = meena.client.post_call(Server.people.invite_again(asha.id))
+  })
+}
+
 const only_for_clerks = """
   /_calls/files/* /_calls/moves/close /_calls/moves/reopen /_calls/moves/recover
   """
@@ -72,7 +106,7 @@ fn set_up_users(name: Str) -> Customer {
   (signed_out, leaver) = (hire("old-{name}"), hire("left-{name}", :clerk))
   expect signed_out.client.post("/_calls/sign_out", "").status() == 204
   move_some_files(clerk, officer, name)
-  stand_in(clerk, officer, name)
+  stand_in(clerk, name)
   invite_two_and_withdraw_one(boss.client, name)
   Customer {
     people: [copy clerk.client, copy officer.client],
@@ -115,11 +149,11 @@ fn move_some_files(clerk: Colleague, officer: Colleague, name: Str) {
   clerk.recover(recovered)
 }
 
-// The officer stands in for someone, and has files of theirs left to take over.
-fn stand_in(clerk: Colleague, officer: Colleague, name: Str) {
+// The clerk stands in for someone, and has files of theirs left to take over.
+fn stand_in(clerk: Colleague, name: Str) {
   away = hire("away-{name}")
   files = ["taken", "waiting"].map(subject => clerk.open("{name} {subject}"))
   for file in files { clerk.hand(file, away) }
-  director().grant_leave(away, 1, 15, officer)
-  officer.take_over(files[0])
+  director().grant_leave(away, 1, 15, clerk)
+  clerk.take_over(files[0])
 }

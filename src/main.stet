@@ -24,7 +24,7 @@ import ./trays
 claim never uses private_rows.read_as except [access.note]
 
 // And only a file's screen and a tray ask it for one.
-claim never uses access.note except [dossier.get, trays.get]
+claim never uses access.note except [dossier.get, trays.get, trays.stood_in_for]
 
 fn main() {
   system.private_file_modes()  // so that this machine's other users can't read what it saves

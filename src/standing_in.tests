@@ -1,12 +1,13 @@
 // Taking over the files of someone on leave. In each scene, that's Asha from 5 to 15 March.
 import tasks
 import test_tabs { BrowserTab, css }
-import server/scenarios { day, move_clock }
+import server/scenarios { day, move_clock, wait }
 import ./bouncing
 import ./dossier { ways }
 import ./main { play }
 import ./office { Planned, leave_planned }
 import ./people
+import ./trays
 import ./moves
 
 with scenarios, test_tabs
@@ -119,6 +120,7 @@ test "a file can be recovered when its holder has left, and not when their stand
     ravi.leave()
     expect meena.recover(file) fails e and e.kind is :forbidden
     boss.change_leave(asha, 15, imran)
+    expect imran.client.open_tab("/").is_visible("Standing in for Asha (1)")
     move_clock(day * 2)
     asha.leave()
     expect imran.take_over(file) fails e and e.kind is :forbidden
@@ -150,5 +152,65 @@ test "if a file is taken over, received and taken back at once, just one of them
         | [403, 403, 200]
       expect meena.look_at(file).value.move_count == 3
     })
+  })
+}
+
+// ## What the stand-in sees
+
+fn subjects(tab: BrowserTab, list: Str) -> List<Text> { tab.texts(css("{list} .subject")) }
+
+test "the stand-in sees that desk from the first midnight of the leave to its last" {
+  play(() => {
+    Planned { asha, ravi, imran, .. } = leave_planned()
+    move_clock(day * 3 + 14h + 58m)
+    tab = ravi.client.open_tab("/")
+    expect tab.count(css("[role=tab]")) == 0
+
+    move_clock(3m)
+    tab.reload()
+    expect tab.is_visible("There are no files on your desk.")
+    tab.click("Standing in for Asha (1)")
+    expect tab.is_visible("On Asha's desk") and subjects(tab, "#on-desk") == ["A"]
+    expect tab.texts(css(".count strong")) == ["4"]
+    expect imran.client.send(Server.trays.stood_in_for()).is_empty()
+    expect ravi.client.send(Server.trays.get(asha.id)) fails e and e.kind is :forbidden
+
+    move_clock(day * 10)
+    wait(6m)
+    expect tab.count(css("[role=tab]")) == 0 and tab.is_visible("There are no files on your desk.")
+  })
+}
+
+test "that desk has its owner's days and order, and only the notes that the stand-in could read" {
+  play(() => {
+    Planned { boss, meena, asha, ravi, imran, .. } = leave_planned()
+    (known, coming, sent) = (meena.open("Known"), meena.open("Coming"), meena.open("Sent"))
+    (unknown, own) = (meena.open("Unknown"), meena.open("Own"))
+    for file in [copy known, own] { meena.hand(file, ravi) }
+    meena.hand(sent, asha)
+    asha.send(sent, imran)
+    move_clock(day)
+    meena.send(unknown, asha, "For Asha alone.")
+    asha.receive(unknown)
+    move_clock(day * 2)
+    ravi.send(known, asha, "My opinion.")
+    asha.receive(known)
+    meena.send(coming, asha, "See page 4.")
+    boss.grant_leave(imran, 5, 15, ravi)
+    move_clock(day * 8)
+
+    tab = ravi.client.open_tab("/")
+    expect tab.texts(css("[role=tab]"))
+      == ["My own files", "Standing in for Asha (4)", "Standing in for Imran (1)"]
+    expect subjects(tab, "main") == ["Own"]
+    tab.click("Standing in for Asha (4)")
+    expect subjects(tab, "#on-desk") == ["A", "Unknown", "Known"]
+    expect tab.texts(css(".count strong")) == ["11", "10", "8"]
+    expect subjects(tab, "#incoming") == ["Coming"] and tab.has_text(css("#incoming"), "Late")
+    expect tab.count(css("#outgoing")) == 0 and tab.texts(css(".note")) == ["My opinion."]
+
+    tab.click("Take over TP/2027/0003")
+    tab.click("My own files")
+    expect subjects(tab, "main") == ["Own", "Coming"] and tab.is_visible("See page 4.")
   })
 }

@@ -1,5 +1,5 @@
 // An officer's tray: the files on their desk, those on their way to it, and those that they've
-// sent.
+// sent. While they're on leave, their stand-in sees the first two.
 import server/backend { Now, User }
 import ../share/purpose { Purpose }
 import ../share/roles { Role }
@@ -39,44 +39,59 @@ export query get(user: User, db: State, now: Now, officer_id: Text?) -> Tray {
     == ((whose == user.id or user.role == Role.director.rank) and db.people.row(whose) is not none)
 
   // An open file is once in its holder's tray, or once each in its sender's and its recipient's,
-  // and in no other.
+  // and in no other. Each has today's figures, and they're in order.
   claim if succeeds {
-    every id: Text {
-      times_listed(id, result.on_desk) == once_if(shelf_of(db, id, whose) == :on_desk)
-        and times_listed(id, result.incoming) == once_if(shelf_of(db, id, whose) == :incoming)
-        and times_listed(id, result.outgoing) == once_if(shelf_of(db, id, whose) == :outgoing)
+    result.shows_waiting(db, whose, calendar.day(db, now))
+      and result.shows_sent(db, whose, calendar.day(db, now))
+  }
+
+  (caller, owner) = (access.reader(user), officer_id else user.id)
+  fill(db, caller, owner, access.tray_files(db, caller, owner), calendar.day(db, now))
+}
+
+// The trays of those for whom the user stands in today, by name, without the files that they've
+// sent.
+export query stood_in_for(user: User, db: State, now: Now) -> List<Tray> {
+  claim succeeds
+  claim if succeeds {
+    every tray in result {
+      db.stands_in(user.id, tray.owner.id, calendar.day(db, now))
+        and tray.shows_waiting(db, tray.owner.id, calendar.day(db, now))
+        and tray.outgoing.is_empty()
     }
   }
 
-  // Each has today's figures.
   claim if succeeds {
-    (every item in result.on_desk { item.is_right(db, whose, calendar.day(db, now)) })
-      and (every item in result.incoming { item.is_right(db, whose, calendar.day(db, now)) })
-      and (every item in result.outgoing { item.is_right(db, whose, calendar.day(db, now)) })
-  }
-
-  // The most accumulated days come first, and then the older file.
-  claim if succeeds {
-    every i in 1..result.on_desk.size {
-      (above, below) = (result.on_desk[i - 1], result.on_desk[i])
-      above.days > below.days or (above.days == below.days and above.file.age >= below.file.age)
+    every who: Text {
+      if db.people.row(who) is not none and db.stands_in(user.id, who, calendar.day(db, now)) {
+        any tray in result { tray.owner.id == who }
+      }
     }
   }
 
-  // Of the files in transit, those that were sent first come first.
+  // They have no note that the user couldn't already read.
   claim if succeeds {
-    (every i in 1..result.incoming.size {
-      result.incoming[i - 1].file.days_since >= result.incoming[i].file.days_since
-    })
-      and (every i in 1..result.outgoing.size {
-        result.outgoing[i - 1].file.days_since >= result.outgoing[i].file.days_since
-      })
+    every tray in result {
+      keeps_notes(tray.on_desk, db, user.id, user.role)
+        and keeps_notes(tray.incoming, db, user.id, user.role)
+    }
   }
 
   (caller, today) = (access.reader(user), calendar.day(db, now))
-  owner = officer_id else user.id
+  officers.everyone(db).filter_map(owner => {
+    files = try access.files_to_stand_in_for(db, caller, owner.id, today)
+    Tray { ..fill(db, caller, owner.id, files, today), outgoing: [] }
+  })
+}
+
+fn fill(db: State, caller: Caller, owner: Str, files: [(Text, File)], today: Day) -> Tray {
+  proved require access.are_tray_files(files, db, owner)
+  claim result.owner.id == owner
+  claim result.shows_waiting(db, owner, today) and result.shows_sent(db, owner, today)
+  claim keeps_notes(result.on_desk, db, caller.id, caller.rank)
+  claim keeps_notes(result.incoming, db, caller.id, caller.rank)
+
   var on_desk = List<TrayItem>(), incoming = List<TrayItem>(), outgoing = List<TrayItem>()
-  files = access.tray_files(db, caller, owner)
   for done, (id, file) in files {
     invariant every any_id: Text {
       (times, shelf) = (files[..done].count(it => it.0 == any_id), shelf_of(db, any_id, owner))
@@ -88,6 +103,8 @@ export query get(user: User, db: State, now: Now, officer_id: Text?) -> Tray {
     invariant every it in on_desk { it.is_right(db, owner, today) }
     invariant every it in incoming { it.is_right(db, owner, today) }
     invariant every it in outgoing { it.is_right(db, owner, today) }
+    invariant keeps_notes(on_desk, db, caller.id, caller.rank)
+    invariant keeps_notes(incoming, db, caller.id, caller.rank)
 
     item = tray_item(db, caller, owner, id, file, today)
     match file.journey.place() {
@@ -120,6 +137,7 @@ fn most_days_first(items: [TrayItem]) -> List<TrayItem> {
 fn tray_item(db: State, caller: Caller, owner: Str, id: Str, file: File, today: Day) -> TrayItem {
   claim result.file.id == id
   claim if identical(db.files.row(id), some(file)) { result.is_right(db, owner, today) }
+  claim result.slip?.note is none or access.is_for_notes(db, caller.id, caller.rank, id)
 
   total = days.tally(file.journey, today).days_with(owner)
   TrayItem {
@@ -154,6 +172,39 @@ spec fn shelf_of(db: State, id: Str, owner: Str) -> Shelf? {
     :in_transit(sender, _) if sender == owner => :outgoing
     :in_transit(_, recipient) if recipient == owner => :incoming
     else => none
+  }
+}
+
+// The most accumulated days come first on the desk, and then the older file.
+spec fn Tray.shows_waiting(self, db: State, owner: Str, today: Day) -> Bool {
+  is_shelf(@on_desk, :on_desk, db, owner, today)
+    and is_shelf(@incoming, :incoming, db, owner, today)
+    and is_earliest_first(@incoming)
+    and every i in 1..@on_desk.size {
+      (above, below) = (@on_desk[i - 1], @on_desk[i])
+      above.days > below.days or (above.days == below.days and above.file.age >= below.file.age)
+    }
+}
+
+spec fn Tray.shows_sent(self, db: State, owner: Str, today: Day) -> Bool {
+  is_shelf(@outgoing, :outgoing, db, owner, today) and is_earliest_first(@outgoing)
+}
+
+// Whether these are just the files that belong there, once each, with today's figures.
+spec fn is_shelf(items: [TrayItem], shelf: Shelf, db: State, owner: Str, today: Day) -> Bool {
+  (every id: Text {
+    times_listed(id, items) == once_if(shelf_of(db, id, owner) == shelf)
+  }) and every item in items { item.is_right(db, owner, today) }
+}
+
+// Of the files in transit, those that were sent first come first.
+spec fn is_earliest_first(items: [TrayItem]) -> Bool {
+  every i in 1..items.size { items[i - 1].file.days_since >= items[i].file.days_since }
+}
+
+spec fn keeps_notes(items: [TrayItem], db: State, user_id: Str, rank: Int) -> Bool {
+  every item in items {
+    item.slip?.note is none or access.is_for_notes(db, user_id, rank, item.file.id)
   }
 }
 

@@ -1,4 +1,6 @@
-// The first screen is the user's own tray. A director can also look at anyone else's.
+// The first screen is the user's own tray, with a tab for anyone whom they're standing in for. A
+// director can also look at anyone else's.
+import widgets/tabs
 import ../../src/trays { Tray }
 import ./finder { Finder }
 import ./layout { Shell }
@@ -9,6 +11,9 @@ import ../../src/officers
 view OwnTray() at "/" in Shell {
   live tray = await Server.trays.get(none)
   live colleagues = await Server.officers.recipients()
+  live others = await Server.trays.stood_in_for()
+  var chosen_id = ""
+  live shown = @others.first_where(it => it.owner.id == @chosen_id) else @tray
 
   <title>"My tray"</title>
   <header><hgroup><h1>"My tray"</h1><p>{in_brief(@tray)}</p></hgroup><Finder/></header>
@@ -23,7 +28,32 @@ view OwnTray() at "/" in Shell {
       </span>
     </p>
   }
-  <TrayContents tray={@tray} whom="you" whose="your"/>
+  if @others.is_empty() {
+    <TrayContents tray={@tray} whom="you" whose="your"/>
+  } else {
+    <tabs.Tabs
+      id="trays"
+      aria-label="Trays"
+      items={[copy @tray.owner.id] + @others.map(it => copy it.owner.id)}
+      selected={@shown.owner.id}
+      on.select={@chosen_id = value}
+    >
+      view label(id) {
+        if @others.first_where(it => it.owner.id == id) is some(other) {
+          "Standing in for {other.owner.name} ({other.on_desk.size + other.incoming.size})"
+        } else {
+          "My own files"
+        }
+      }
+    </tabs.Tabs>
+    <tabs.Panel id="trays" class="flow">
+      if @shown.owner.id == @tray.owner.id {
+        <TrayContents tray={@tray} whom="you" whose="your"/>
+      } else {
+        <TrayContents key={@shown.owner.id} tray={@shown} whom={@shown.owner.name} whose="{@shown.owner.name}'s"/>
+      }
+    </tabs.Panel>
+  }
 }
 
 view OtherTray(id: Text) at "/desks/{id}" in Shell {
