@@ -24,6 +24,15 @@ pub data Tally { desks: Map<Text, Int> = Map(), ways: Map<Text, Int> = Map(), tr
 pub fn Tally.days_with(self, officer: Str) -> Int { @desks.get(officer) else 0 }
 pub fn Tally.days_on_way_to(self, recipient: Str) -> Int { @ways.get(recipient) else 0 }
 
+pub fn Tally.add(edit self, leg: Leg) {
+  if leg.is_in_transit {
+    @ways[leg.officer] = @days_on_way_to(leg.officer) + leg.days
+    @transit += leg.days
+  } else {
+    @desks[leg.officer] = @days_with(leg.officer) + leg.days
+  }
+}
+
 pub fn age(journey: Journey, today: Day) -> Int {
   claim result >= 0
   claim if journey.place() != :closed and today >= journey.latest().day {
@@ -62,7 +71,7 @@ fn last_day(journey: Journey, today: Day) -> Day {
 
 // The leg that begins with the move at `index`. A sending that's taken back leaves the days in
 // between on the desk that it was made from. The leg after a closing has no days, however long.
-fn leg_after(journey: Journey, index: Int, today: Day) -> Leg {
+pub fn leg_after(journey: Journey, index: Int, today: Day) -> Leg {
   move = journey.moves[index]
   next = journey.moves.get(index + 1)
   end = next?.day else last_day(journey, today)
@@ -104,13 +113,7 @@ pub fn tally(journey: Journey, today: Day) -> Tally {
       total.days_on_way_to(recipient) == days_in_first(index, :way_to(recipient), journey, today)
     }
 
-    leg = leg_after(journey, index, today)
-    if leg.is_in_transit {
-      total.ways[leg.officer] = total.days_on_way_to(leg.officer) + leg.days
-      total.transit += leg.days
-    } else {
-      total.desks[leg.officer] = total.days_with(leg.officer) + leg.days
-    }
+    total.add(leg_after(journey, index, today))
   }
 
   total
@@ -168,7 +171,7 @@ pub spec fn days_among(all_stays: [Leg], spot: Spot) -> Int {
 }
 
 // The days at a spot in the first `count` legs.
-spec fn days_in_first(count: Int, spot: Spot, journey: Journey, today: Day) -> Int {
+pub spec fn days_in_first(count: Int, spot: Spot, journey: Journey, today: Day) -> Int {
   claim result >= 0
 
   if count <= 0 or count > journey.moves.size { return 0 }

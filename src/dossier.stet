@@ -8,10 +8,12 @@ import ./access
 import ./access { Caller }
 import ./calendar
 import ./days
+import ./days { Tally }
 import ./desk_limit
 import ./journey { Act, Day, Move }
 import ./lanes
 import ./lanes { DeskLane, Lane }
+import ./leave_days
 import ./officers
 import ./officers { Officer }
 import ./state { Correction, File, State }
@@ -39,7 +41,8 @@ pub data Entry {
 
 // `desks` is in the order that the file first reached them, and `history` has the newest first.
 // `ways` divides `transit` by recipient. `days_closed` is none unless it has been reopened.
-// `absence` is that of whoever it's waiting on.
+// `absence` is that of whoever it's waiting on. `on_leave` says how many of each person's days were
+// on leave.
 pub data Dossier {
   summary: Summary,
   absence: Absence?,
@@ -48,6 +51,7 @@ pub data Dossier {
   desks: List<DeskLane>,
   transit: Lane,
   ways: List<DeskLane>,
+  on_leave: Tally,
   history: List<Entry>,
   shows_notes: Bool,
   may_correct: Bool,
@@ -95,6 +99,14 @@ export query get(user: User, db: State, now: Now, id: Text) -> Dossier {
       and if result.days_closed is some(closed) { closed == days.nights_closed(saved.journey) }
   }
 
+  claim if succeeds and db.files.row(id) is some(saved) {
+    every who: Text {
+      today = calendar.day(db, now)
+      result.on_leave.days_with(who) == leave_days.on_leave_at(db, :desk(who), saved.journey, today)
+        and result.on_leave.days_on_way_to(who) == leave_days.on_leave_at(db, :way_to(who), saved.journey, today)
+    }
+  }
+
   // If its holder or its recipient is on leave, it has their return and their stand-in.
   claim if succeeds and db.files.row(id) is some(saved) {
     match saved.journey.place() {
@@ -128,6 +140,7 @@ export query get(user: User, db: State, now: Now, id: Text) -> Dossier {
     desks: lanes.of_desks(db, file.journey, today),
     transit: lanes.of_transit(file.journey, today),
     ways: lanes.of_ways(db, file.journey, today),
+    on_leave: leave_days.tally(db, file.journey, today),
     history: history(db, caller, id, file),
     shows_notes: caller.may_read_notes(file.journey),
     may_correct: caller.has(:keep_register),

@@ -63,6 +63,7 @@ test "a register from before leave was recorded opens with every figure as it wa
       tab.click(subject)
       expect tab.texts(css("li.lane strong")).join(", ") == lanes
       expect tab.texts(css(".age .total")) == [Text(age)]
+      expect tab.count(css(".on-leave, #absence")) == 0
       tab.back()
     }
 

@@ -1,11 +1,12 @@
 // Taking over the files of someone on leave. In each scene, that's Asha from 5 to 15 March.
 import tasks
 import test_tabs { BrowserTab, css }
-import server/scenarios { day, move_clock, wait }
+import server/scenarios { day, kill, move_clock, start, wait }
 import ./bouncing
 import ./dossier { ways }
+import ./leave_days { on_leave }
 import ./main { play }
-import ./office { Planned, leave_planned }
+import ./office { Planned, leave_planned, march }
 import ./people
 import ./trays
 import ./moves
@@ -18,12 +19,12 @@ fn lanes(tab: BrowserTab) -> List<Text> { tab.texts(css("li.lane strong, .age .t
 
 test "only the stand-in takes a file over, and only once the leave has begun" {
   play(() => {
-    Planned { boss, meena, ravi, imran, file, .. } = leave_planned()
+    Planned { boss, meena, asha, ravi, imran, file } = leave_planned()
     move_clock(day * 3 + 14h + 58m)
     expect ravi.take_over(file) fails e and e.message == "{refusal} This one is with Asha."
     move_clock(3m)
     expect ravi.send(file, imran) fails e and e.kind is :forbidden
-    for other in [copy imran, meena, boss] {
+    for other in [copy imran, meena, copy boss] {
       expect other.take_over(file) fails e and e.kind is :forbidden
     }
 
@@ -36,8 +37,16 @@ test "only the stand-in takes a file over, and only once the leave has begun" {
     move_clock(day * 2)
     tab.reload()
     expect lanes(tab) == ["0 days", "7 days", "2 days", "0 days", "9 days"]
+    expect on_leave(tab) == ["Asha: 3 on leave"]
     expect tab.texts(css(".event"))[0] == "Ravi took it over from Asha"
     expect tab.texts(css(".history small"))[0].starts_with("Mar 8, 2027")
+
+    kill()
+    start([])
+    after = imran.client.open_tab("/files/{file}")
+    expect lanes(after) == lanes(tab) and on_leave(after) == ["Asha: 3 on leave"]
+    booking = boss.booking(asha)
+    expect (booking.first, booking.back, booking.stand_in.name) == (march(5), march(15), "Ravi")
   })
 }
 
@@ -56,6 +65,7 @@ test "a file that's taken over on its way keeps its days in transit, and shows i
     expect tab.is_visible("See page 4.") and not tab.is_visible("Late")
     expect lanes(tab) == ["2 days", "0 days", "8 days", "10 days"]
     expect ways(tab) == ["On the way to Asha: 8 days"]
+    expect on_leave(tab) == ["On the way to Asha: 6 on leave"]
     expect meena.take_back(file) fails e and e.message.ends_with("is with Ravi.")
     expect asha.receive(file) fails e and e.message.ends_with("is with Ravi.")
     tab.visit("/")
@@ -110,6 +120,7 @@ test "a file stays with the stand-in afterward, and taking it over is no part of
     move_clock(day * 2)
     tab = asha.client.open_tab("/files/{file}")
     expect lanes(tab) == ["0 days", "6 days", "10 days", "0 days", "16 days"]
+    expect on_leave(tab).is_empty()
   })
 }
 
@@ -129,6 +140,10 @@ test "a file can be recovered when its holder has left, and not when their stand
     move_clock(day)
     boss.client.send(Server.people.set_left(asha.id, false))
     meena.send(file, asha)
+    move_clock(day)
+    tab = meena.client.open_tab("/files/{file}")
+    expect lanes(tab) == ["1 day", "8 days", "1 day", "10 days"]
+    expect on_leave(tab) == ["Asha: 4 on leave"]
   })
 }
 

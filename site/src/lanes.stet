@@ -11,7 +11,7 @@ pub view Lanes(file: Dossier) {
   live is_closed = file.summary.whereabouts is :closed
 
   <div class="lanes">
-    <DeskLanes desks={file.desks} age={@age}>
+    <DeskLanes desks={file.desks} age={@age} on_leave={file.on_leave.desks}>
       <LaneRow
         title="In transit"
         detail="Sent, and not yet received"
@@ -26,6 +26,7 @@ pub view Lanes(file: Dossier) {
           title="On the way to {wording.name(way.officer)}"
           detail={way.officer.post}
           lane={way.lane}
+          on_leave={file.on_leave.ways.get(way.officer.id) else 0}
           age={@age}
           class="way transit"
         />
@@ -44,14 +45,15 @@ pub view Lanes(file: Dossier) {
   </div>
 }
 
-// `children` is for any more lanes.
-pub view DeskLanes(desks: List<DeskLane>, age: Int, children: view()) {
+// `on_leave` has each officer's days on leave, and `children` is for any more lanes.
+pub view DeskLanes(desks: List<DeskLane>, age: Int, on_leave: Map<Text, Int> = Map(), children: view()) {
   <ul>
     for desk in desks key desk.officer.id {
       <LaneRow
         title={wording.name(desk.officer)}
         detail={desk.officer.post}
         lane={desk.lane}
+        on_leave={on_leave.get(desk.officer.id) else 0}
         age={age}
         class="lane"
       />
@@ -60,7 +62,7 @@ pub view DeskLanes(desks: List<DeskLane>, age: Int, children: view()) {
   </ul>
 }
 
-view LaneRow(title: Str, detail: Str, lane: Lane, age: Int, ...li) {
+view LaneRow(title: Str, detail: Str, lane: Lane, age: Int, on_leave: Int = 0, ...li) {
   <li ...>
     <span class="two-lines"><span>{title}</span><small>{detail}</small></span>
     <span class="track" aria-hidden="true">
@@ -77,6 +79,7 @@ view LaneRow(title: Str, detail: Str, lane: Lane, age: Int, ...li) {
     <span class="two-lines total">
       <strong>{wording.days(lane.days)}</strong>
       <small>{addition(lane.stays.map(stay => stay.days))}</small>
+      if on_leave > 0 { <small class="on-leave">"{on_leave} on leave"</small> }
     </span>
   </li>
 }
