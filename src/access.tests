@@ -3,6 +3,8 @@ import server/access_test { Customer }
 import server/scenarios { TestClient, anonymous }
 import server/two_worlds
 import ./account { signed_in }
+import ./batches
+import ./batches { pile_up }
 import ./main { play }
 import ./office { Colleague, director, hire, march }
 import ./people { id_of, invited, plate }
@@ -22,6 +24,7 @@ test "each route keeps users apart" with scenarios {
     :shared("/_calls/dossier/get /_calls/register/* /_calls/officers/* /register.csv"),
     :shared("/_calls/absences/list"),
     :shared_input("/_calls/moves/send", "to"),
+    :shared_input("/_calls/batches/send", "to"),
 
     // Any clerk may correct, reopen or recover a file, whoever opened it.
     :shared(
@@ -29,7 +32,7 @@ test "each route keeps users apart" with scenarios {
     ),
 
     // A refusal says who has the file, which is in the register too.
-    :shared_reply("/_calls/moves/*"),
+    :shared_reply("/_calls/moves/* /_calls/batches/*"),
   ])
 }
 
@@ -66,18 +69,22 @@ test "someone who hasn't had a file can't tell whether a note went with it" with
 
 test "nor can a stand-in, until they take the file over" with scenarios {
   set_time_limit(5m)
-  two_worlds.run(play, except: ["POST /_calls/moves/take_over"], worlds => {
-    (meena, asha, ravi) = (hire("meena", :clerk), hire("asha"), hire("ravi"))
-    seen = meena.look_at(meena.open("Lake View"))
-    _ = worlds.secretly_either(
-      owner: meena.client,
-      outsiders: [ravi.client],
-      () => meena.client.post_call(Server.moves.send(seen, asha.id, :comments, "Refuse this.")),
-      () => meena.client.post_call(Server.moves.send(seen, asha.id, :comments, "")),
-    )
+  two_worlds.run(
+    play,
+    except: ["POST /_calls/moves/take_over", "POST /_calls/batches/take_over"],
+    worlds => {
+      (meena, asha, ravi) = (hire("meena", :clerk), hire("asha"), hire("ravi"))
+      seen = meena.look_at(meena.open("Lake View"))
+      _ = worlds.secretly_either(
+        owner: meena.client,
+        outsiders: [ravi.client],
+        () => meena.client.post_call(Server.moves.send(seen, asha.id, :comments, "Refuse this.")),
+        () => meena.client.post_call(Server.moves.send(seen, asha.id, :comments, "")),
+      )
 
-    director().grant_leave(asha, 1, 15, ravi)
-  })
+      director().grant_leave(asha, 1, 15, ravi)
+    },
+  )
 }
 
 test "only a director can tell what leave is to come" with scenarios {
@@ -134,6 +141,7 @@ fn move_some_files(clerk: Colleague, officer: Colleague, name: Str) {
   clerk.hand(clerk.open("{name} held"), officer)
   clerk.send(clerk.open("{name} sent"), officer)
   _ = clerk.open("{name} new")
+  _ = pile_up(1, clerk, officer)
 
   closed = clerk.open("{name} closed")
   clerk.send(closed, officer)
@@ -152,8 +160,9 @@ fn move_some_files(clerk: Colleague, officer: Colleague, name: Str) {
 // The clerk stands in for someone, and has files of theirs left to take over.
 fn stand_in(clerk: Colleague, name: Str) {
   away = hire("away-{name}")
-  files = ["taken", "waiting"].map(subject => clerk.open("{name} {subject}"))
+  files = ["taken", "taken too", "waiting"].map(subject => clerk.open("{name} {subject}"))
   for file in files { clerk.hand(file, away) }
   director().grant_leave(away, 1, 15, clerk)
   clerk.take_over(files[0])
+  clerk.client.send(Server.batches.take_over(clerk.sightings(files[1..2])))
 }

@@ -91,11 +91,10 @@ export mutation take_over(edit db: State, edit tx: Tx, seen: Seen<Sighting>) {
   claim if succeeds { away is some(who) and only_adds(:taken_over(who), seen, old db, db) }
 
   file = file_as_seen(db, tx, seen, :take_over)
-  from = file.journey.place().waiting_on() else panic("a closed file can't be taken over")
-  record(edit db, tx, seen.value.file_id, file, :taken_over(from))
+  record(edit db, tx, seen.value.file_id, file, taking_over(file))
 }
 
-fn file_as_seen(db: State, tx: Tx, seen: Seen<Sighting>, step: Step) -> File {
+pub fn file_as_seen(db: State, tx: Tx, seen: Seen<Sighting>, step: Step) -> File {
   id = seen.value.file_id
   file = access.file_to_move(db, access.writer(tx), id, step, calendar.day(db, tx.now))
   seen.check_unchanged(
@@ -106,7 +105,7 @@ fn file_as_seen(db: State, tx: Tx, seen: Seen<Sighting>, step: Step) -> File {
   file
 }
 
-fn check_recipient(db: State, tx: Tx, to: Str) {
+pub fn check_recipient(db: State, tx: Tx, to: Str) {
   if to == tx.user_id {
     fail calls.invalid("It's already on your desk.", field: "to")
   }
@@ -122,9 +121,16 @@ fn check_recipient(db: State, tx: Tx, to: Str) {
   }
 }
 
+pub fn taking_over(file: File) -> Act {
+  :taken_over(file.journey.place().waiting_on() else panic("a closed file can't be taken over"))
+}
+
 fn record(edit db: State, tx: Tx, id: Str, file: File, act: Act) {
-  today = calendar.day(db, tx.now)
-  db.files.put(id, File { ..file, journey: file.journey.then(act, tx.user_id, tx.now, today) })
+  db.files.put(id, with_move(db, tx, file, act))
+}
+
+pub fn with_move(db: State, tx: Tx, file: File, act: Act) -> File {
+  File { ..file, journey: file.journey.then(act, tx.user_id, tx.now, calendar.day(db, tx.now)) }
 }
 
 // ## For proofs

@@ -48,6 +48,10 @@ pub fn Colleague.look_at(self, file: Str) -> Seen<Sighting> {
   Seen.of(@client.send(Server.dossier.get(file)).summary.sighting)
 }
 
+pub fn Colleague.sightings(self, ids: [Text]) -> List<Sighting> {
+  ids.map(id => copy @look_at(id).value)
+}
+
 pub fn Colleague.send(self, file: Str, to: Colleague, note: Str = "") {
   @client.send(Server.moves.send(@look_at(file), to.id, :comments, note))
 }

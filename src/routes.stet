@@ -5,6 +5,7 @@ import server/verbs { Verbs }
 import ./absences
 import ./account
 import ./account_mail
+import ./batches
 import ./bouncing
 import ./desk_limit
 import ./dossier
@@ -31,6 +32,7 @@ pub fn config() -> http.Config {
 pub fn add(edit router: backend.Router) {
   absences.add_routes(edit router)
   account.add_routes(edit router)
+  batches.add_routes(edit router)
   bouncing.add_routes(edit router)
   desk_limit.add_routes(edit router)
   dossier.add_routes(edit router)
