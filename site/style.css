@@ -41,6 +41,12 @@ h1, hgroup, .facts, .two-lines { overflow-wrap: anywhere }
 .steps { flex-wrap: nowrap; justify-content: end }
 .incoming { border-inline-start: 4px solid var(--in-transit) }
 
+/* A row's tick box can be pressed anywhere down its edge. */
+.tray-row:has(.tick) { position: relative; padding-inline-start: 2.25rem }
+.tick { position: absolute; inset-block: 0; inset-inline-start: 0; width: 2.25rem; display: flex; align-items: center }
+.tick-bar { position: sticky; top: 0; z-index: 1; min-height: 3.25rem; background: inherit }
+.ticking .steps { visibility: hidden }
+
 .whereabouts { display: flex; flex-wrap: wrap; align-items: center; gap: 1rem; border-inline-start: 4px solid var(--this-visit) }
 .whereabouts > svg { font-size: 1.5rem; color: var(--primary-text) }
 .whereabouts > p { flex: 1 1 12rem; max-width: none; margin: 0 }
@@ -61,6 +67,6 @@ h1, hgroup, .facts, .two-lines { overflow-wrap: anywhere }
 .sign-in-again::backdrop { background: var(--background) }
 
 @media print {
-  .not-printed, .steps { display: none }
+  .not-printed, .steps, .tick { display: none }
   main { print-color-adjust: exact }
 }

@@ -58,8 +58,10 @@ export mutation take_over(edit db: State, edit tx: Tx, files: List<Sighting>) {
   for id, file in after_moving(db, tx, files, :take_over) { db.files.put(id, file) }
 }
 
-// Each file as it will be, by its id. So one that's listed twice still moves once.
+// Each file as it will be, by its id. So one that's listed twice still moves once. If a file is
+// refused for itself, and not for its recipient, the refusal's code is its id.
 fn after_moving(db: State, tx: Tx, files: [Sighting], order: Order) -> Map<Text, File> {
+  if files.is_empty() { fail calls.invalid("No file is ticked.") }
   var moved = Map<Text, File>()
   for sighting in files {
     cover = access.file(db, access.writer(tx), sighting.file_id).cover
@@ -68,6 +70,7 @@ fn after_moving(db: State, tx: Tx, files: [Sighting], order: Order) -> Map<Text,
         kind: e.kind,
         message: "{cover.number}, “{cover.subject}”, can't be moved, so none was. {e.message}",
         field: e.field,
+        code: if e.field is none { sighting.file_id } else { none },
       }
     }
   }
@@ -93,7 +96,7 @@ fn one_after_moving(db: State, tx: Tx, seen: Seen<Sighting>, order: Order) -> Fi
 // ## For proofs
 
 spec fn are_allowed(order: Order, files: [Sighting], db: State, tx: Tx) -> Bool {
-  every sighting in files { is_allowed(order, sighting, db, tx) }
+  files.size > 0 and every sighting in files { is_allowed(order, sighting, db, tx) }
 }
 
 spec fn is_allowed(order: Order, sighting: Sighting, db: State, tx: Tx) -> Bool {

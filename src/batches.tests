@@ -1,5 +1,6 @@
 import tasks
-import server/scenarios { day, kill, move_clock, start }
+import test_tabs { css }
+import server/scenarios { day, kill, move_clock, start, wait }
 import ./dossier
 import ./main { play }
 import ./moves { Sighting }
@@ -79,6 +80,8 @@ test "several files go by the rules for one" {
     expect ravi.client.send(Server.batches.take_over(hers + [missing])) fails e
       and e.kind is :not_found
 
+    expect ravi.client.send(Server.batches.take_over([])) fails e and e.kind is :invalid
+
     // A file that's listed twice moves once.
     meena.client.send(Server.batches.send(own + own, imran.id, :action, "Once."))
     expect move_counts(meena, [own[0].file_id, file]) == [2, 3]
@@ -117,5 +120,87 @@ test "files all move or none does, even if the server crashes or its disk fails"
     start([])
     counts = move_counts(asha, ids)
     expect counts == [4, 4, 4] or (counts == [3, 3, 3] and not was_accepted)
+  })
+}
+
+// ## Ticking files in a tray
+
+test "a desk changes hands in one go, and comes back in one go" with test_tabs {
+  set_time_limit(2m)
+  play(() => {
+    Planned { meena, asha, ravi, imran, file, .. } = leave_planned()
+    ids = pile_up(39, meena, asha)
+    move_clock(day * 4)
+    tab = ravi.client.open_tab("/")
+    tab.click("Standing in for Asha (40)")
+    tab.click("Tick all on Asha's desk")
+
+    // She sends it before he presses, or while his request is on its way.
+    if each(true, false) {
+      asha.send(file, imran)
+      wait(15s)
+      tab.click("Take over 40 files")
+    } else {
+      tab.set_network(:late_request(2s))
+      tab.click("Take over 40 files")
+      asha.send(file, imran)
+      wait(5s)
+      tab.set_network(:ok)
+    }
+
+    expect tab.has_text(css("body"), "TP/2027/0001, “A”, can't be moved, so none was.")
+    expect move_counts(ravi, ids).all(count => count == 3)
+    tab.click("Take over 39 files")
+    expect tab.is_visible("There are no files on Asha's desk.")
+
+    move_clock(day * 10)
+    tab.reload()
+    tab.click("Tick all on your desk")
+    tab.click("Send 39 files")
+    tab.type("To", "Asha")
+    tab.type("Purpose", "action")
+    tab.type("Note", "Welcome back.")
+    tab.click("Send files")
+    expect tab.is_visible("39 files sent.") and tab.is_visible("There are no files on your desk.")
+
+    hers = asha.client.open_tab("/")
+    hers.click("Tick all on the way to you")
+    hers.click("Receive 39 files")
+    expect hers.count(css("#on-desk .subject")) == 39
+    for id in ids {
+      added = asha.client.send(Server.dossier.get(id)).history.reversed()[3..]
+      expect added.map(it => (copy it.deed, copy it.note)) == [
+        (:moved(:taken_over(asha.id)), none),
+        (:moved(:sent(asha.id, :action)), "Welcome back."),
+        (:moved(:received), none),
+      ]
+    }
+  })
+}
+
+test "just the files that are ticked move, and they stay ticked if the recipient is refused"
+    with test_tabs {
+  play(() => {
+    Planned { meena, imran, .. } = leave_planned()
+    _ = pile_up(3, meena, imran)
+    move_clock(day * 4)
+    tab = imran.client.open_tab("/")
+    for number in [2, 3, 4, 3] { tab.click("Tick TP/2027/000{number}") }
+    expect not tab.is_checked("Tick all on your desk") and not tab.is_visible("Send TP/2027/0003")
+    tab.click("Send 2 files")
+    tab.type("To", "Asha")
+    tab.click("Send files")
+    expect tab.has_text(css("dialog"), "so none was. Asha is on leave")
+    tab.click("Choose Ravi instead")
+    tab.click("Send files")
+    expect tab.texts(css("#outgoing .subject")) == ["Case 1", "Case 3"]
+    expect tab.texts(css("#on-desk .subject")) == ["Case 2"] and tab.is_visible("Send TP/2027/0003")
+  })
+}
+
+test "there's nothing to tick in a tray that the reader can only look at" with test_tabs {
+  play(() => {
+    Planned { boss, asha, .. } = leave_planned()
+    expect boss.client.open_tab("/desks/{asha.id}").count(css("[type=checkbox]")) == 0
   })
 }

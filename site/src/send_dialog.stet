@@ -1,35 +1,28 @@
-// The slip that's filled in to send a file.
-import calls { Seen }
+// The slip that's filled in to send a file, or several.
 import editing { Draft }
 import widgets/combobox
 import widgets/dialog
-import widgets/toasts
 import ../../share/purpose { Note, Purpose }
 import ../../src/absences
-import ../../src/moves { Sighting }
 import ../../src/officers
-import ../../src/summary { Summary }
 import ./people_options
 import ./wording
 
-data Slip { to: Text?, purpose: Purpose = :comments, note: Note = "" }
+pub data Slip { to: Text?, purpose: Purpose = :comments, note: Note = "" }
 
-pub view SendDialog(file: Summary, seen: Seen<Sighting>, on.close) {
+pub view SendDialog(what: Str, detail: Str, button: Str, on.send: Slip, on.close) {
   var draft = Draft<Slip>.blank()
-
-  fn send(slip: Slip) { await Server.moves.send(seen, slip.to else "", slip.purpose, slip.note) }
 
   <dialog.AlertDialog aria-label="Send a file" on.close={on.close()}>
     <form
       edits={edit @draft}
-      key={file.id}
+      key={1}
       on.submit={
-        await send(form)
-        toasts.show("{file.cover.number} is on its way.", kind: :success)
+        await on.send(form)
         on.close()
       }
     >
-      <hgroup><h2>"Send {file.cover.number}"</h2><p>{file.cover.subject}</p></hgroup>
+      <hgroup><h2>"Send {what}"</h2><p>{detail}</p></hgroup>
       <RecipientField to={edit @draft.to}/>
       <label>
         "Purpose"
@@ -44,7 +37,7 @@ pub view SendDialog(file: Summary, seen: Seen<Sighting>, on.close) {
       </label>
       <footer>
         <button type="button" on.click={on.close()}>"Cancel"</button>
-        <button class="primary">"Send file"</button>
+        <button class="primary">{button}</button>
       </footer>
     </form>
   </dialog.AlertDialog>

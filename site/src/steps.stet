@@ -7,9 +7,9 @@ import widgets/toasts
 import ../../src/access { Step }
 import ../../src/moves { Sighting }
 import ../../src/summary { Summary }
-import ./send_dialog { SendDialog }
+import ./send_dialog { SendDialog, Slip }
 
-table label(step: Step) -> Str {
+pub table label(step: Step) -> Str {
   :send      => "Send"
   :receive   => "Receive"
   :take_back => "Take back"
@@ -62,8 +62,20 @@ pub view StepButtons(file: Summary, is_prominent: Bool = false) {
     }
   </div>
   if @is_sending {
-    <SendDialog file={file} seen={@decision.seen} on.close={@is_sending = false}/>
+    <SendDialog
+      key={file.id}
+      what={@number}
+      detail={file.cover.subject}
+      button="Send file"
+      on.send={await send(@number, @decision.seen, value)}
+      on.close={@is_sending = false}
+    />
   }
+}
+
+fn send(number: Text, seen: Seen<Sighting>, slip: Slip) {
+  await Server.moves.send(seen, slip.to else "", slip.purpose, slip.note)
+  toasts.show("{number} is on its way.", kind: :success)
 }
 
 fn is_confirmed(step: Step, number: Text) -> Bool {

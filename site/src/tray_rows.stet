@@ -1,11 +1,12 @@
-// The rows of a tray.
+// The rows of a tray. `children` is for a row's tick box.
 import ../../src/trays { TrayItem }
 import ./layout { LateBadge }
 import ./steps { StepButtons }
 import ./wording
 
-pub view DeskRow(item: TrayItem, scale: Int) {
+pub view DeskRow(item: TrayItem, scale: Int, children: view()) {
   <li class="tray-row">
+    children()
     <p class="count" class.danger={item.is_over_limit}>
       <strong>"{item.days}"</strong> <small>
         if item.days == 1 { "day" } else { "days" }
@@ -43,8 +44,9 @@ fn describe_visits(visits: [Int]) -> Text {
   }
 }
 
-pub view TransitRow(item: TrayItem, whom: Str, is_incoming: Bool) {
+pub view TransitRow(item: TrayItem, whom: Str, is_incoming: Bool, children: view()) {
   <li class="tray-row in-transit">
+    children()
     <div class="about">
       <FileHeading item={item}>
         if item.file.whereabouts is :in_transit(sender, recipient) and item.slip is some(slip) {

@@ -1,9 +1,13 @@
 // The first screen is the user's own tray, with a tab for anyone whom they're standing in for. A
 // director can also look at anyone else's.
+import extra/data_table/selection
 import widgets/tabs
-import ../../src/trays { Tray }
+import ../../src/moves { Sighting }
+import ../../src/trays { Tray, TrayItem }
 import ./finder { Finder }
 import ./layout { Shell }
+import ./ticks
+import ./ticks { Tick, TickBar }
 import ./tray_rows { DeskRow, TransitRow }
 import ./wording
 import ../../src/officers
@@ -80,17 +84,10 @@ fn in_brief(tray: Tray) -> Text {
 }
 
 view TrayContents(tray: Tray, whom: Str, whose: Str) {
-  // The bars share a scale, on which a day or two looks short.
-  live scale = max(14, tray.on_desk.first()?.days else 0)
-
   if not tray.incoming.is_empty() {
     <section id="incoming" class="card incoming">
       <h2>"On the way to {whom}"</h2>
-      <ul class="list">
-        for item in tray.incoming key item.file.id {
-          <TransitRow item={item} whom={whom} is_incoming={true}/>
-        }
-      </ul>
+      <IncomingList items={tray.incoming} whom={whom}/>
     </section>
   }
   <section id="on-desk">
@@ -101,9 +98,7 @@ view TrayContents(tray: Tray, whom: Str, whose: Str) {
     if tray.on_desk.is_empty() {
       <p class="empty">"There are no files on {whose} desk."</p>
     } else {
-      <ol class="list">
-        for item in tray.on_desk key item.file.id { <DeskRow item={item} scale={@scale}/> }
-      </ol>
+      <DeskList items={tray.on_desk} whose={whose}/>
     }
   </section>
   if not tray.outgoing.is_empty() {
@@ -116,4 +111,38 @@ view TrayContents(tray: Tray, whom: Str, whose: Str) {
       </ul>
     </section>
   }
+}
+
+view IncomingList(items: List<TrayItem>, whom: Str) {
+  live step = ticks.shared_step(items)
+  var ticked = selection.empty<Sighting>()
+
+  if @step is some(step) {
+    <TickBar items={items} step={step} place="on the way to {whom}" ticked={edit @ticked}/>
+  }
+  <ul class="list" class.ticking={@ticked.picked.size > 0}>
+    for item in items key item.file.id {
+      <TransitRow item={item} whom={whom} is_incoming={true}>
+        if @step is not none { <Tick item={item} ticked={edit @ticked}/> }
+      </TransitRow>
+    }
+  </ul>
+}
+
+view DeskList(items: List<TrayItem>, whose: Str) {
+  // The bars share a scale, on which a day or two looks short.
+  live scale = max(14, items.first()?.days else 0)
+  live step = ticks.shared_step(items)
+  var ticked = selection.empty<Sighting>()
+
+  if @step is some(step) {
+    <TickBar items={items} step={step} place="on {whose} desk" ticked={edit @ticked}/>
+  }
+  <ol class="list" class.ticking={@ticked.picked.size > 0}>
+    for item in items key item.file.id {
+      <DeskRow item={item} scale={@scale}>
+        if @step is not none { <Tick item={item} ticked={edit @ticked}/> }
+      </DeskRow>
+    }
+  </ol>
 }
