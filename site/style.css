@@ -44,8 +44,15 @@ h1, hgroup, .facts, .two-lines { overflow-wrap: anywhere }
 /* A row's tick box can be pressed anywhere down its edge. */
 .tray-row:has(.tick) { position: relative; padding-inline-start: 2.25rem }
 .tick { position: absolute; inset-block: 0; inset-inline-start: 0; width: 2.25rem; display: flex; align-items: center }
-.tick-bar { position: sticky; top: 0; z-index: 1; min-height: 3.25rem; background: inherit }
 .ticking .steps { visibility: hidden }
+
+/* This stays in view down a long list. On a phone that's just under the top one of two bars. */
+.tick-bar { position: sticky; top: calc(var(--look-bars) / 2 - 4px); z-index: 1; min-height: 3.25rem; background: var(--background) }
+.incoming .tick-bar { background: var(--card) }
+.tick-bar + .list { margin-top: 0 }
+
+.trays { --gap: 2.5rem }
+.offer { flex-wrap: wrap }
 
 .whereabouts { display: flex; flex-wrap: wrap; align-items: center; gap: 1rem; border-inline-start: 4px solid var(--this-visit) }
 .whereabouts > svg { font-size: 1.5rem; color: var(--primary-text) }

@@ -47,6 +47,21 @@ test "the form says when someone is back, and offers their stand-in" {
   })
 }
 
+test "a form that was opened before the leave began offers the stand-in once it's refused" {
+  play(() => {
+    Planned { meena, .. } = leave_planned()
+    file = meena.open("B")
+    move_clock(day * 3 + 14h + 58m)
+    tab = meena.client.open_tab("/files/{file}")
+    tab.click("Send TP/2027/0002")
+    tab.type("To", "Asha")
+    move_clock(3m)
+    expect not tab.is_visible("Choose Ravi instead")
+    tab.click("Send file")
+    expect tab.is_visible("Choose Ravi instead")
+  })
+}
+
 test "the form doesn't offer a stand-in who is the sender, or who has left" {
   play(() => {
     Planned { meena, ravi, .. } = leave_planned()

@@ -21,21 +21,6 @@ fn move_counts(reader: Colleague, ids: [Text]) -> List<Int> {
   reader.sightings(ids).map(it => it.move_count)
 }
 
-test "each of 200 files gets its own move, and the one note" {
-  set_time_limit(2m)
-  play(() => {
-    Planned { meena, asha, ravi, imran, .. } = leave_planned()
-    ids = pile_up(200, meena, asha)
-    move_clock(day * 4)
-    ravi.client.send(Server.batches.take_over(ravi.sightings(ids)))
-    ravi.client.send(Server.batches.send(ravi.sightings(ids), imran.id, :signature, "All yours."))
-    imran.client.send(Server.batches.receive(imran.sightings(ids)))
-    desk = imran.client.send(Server.trays.get(none)).on_desk
-    expect desk.size == 200 and desk.all(it => it.file.sighting.move_count == 6)
-    expect desk.all(it => it.slip?.note == "All yours." and it.slip?.purpose == :signature)
-  })
-}
-
 test "if one file would be refused, none moves, and the message names it" {
   play(() => {
     (meena, asha, ravi) = meena_asha_and_ravi()
@@ -178,6 +163,34 @@ test "a desk changes hands in one go, and comes back in one go" with test_tabs {
   })
 }
 
+test "200 files are taken over, sent and received on a phone" with test_tabs {
+  set_time_limit(3m)
+  play(() => {
+    Planned { meena, asha, ravi, imran, .. } = leave_planned()
+    _ = pile_up(199, meena, asha)
+    move_clock(day * 4)
+    tab = ravi.client.open_tab("/")
+    tab.resize(360, 700)
+    tab.click("Standing in for Asha (200)")
+    tab.click("Tick all on Asha's desk")
+    tab.click("Take over 200 files")
+    tab.click("My own files")
+    tab.click("Tick all on your desk")
+    tab.click("Send 200 files")
+    tab.type("To", "Imran")
+    tab.type("Note", "All yours.")
+    tab.click("Send files")
+
+    his = imran.client.open_tab("/")
+    his.resize(360, 700)
+    his.click("Tick all on the way to you")
+    his.click("Receive 200 files")
+    desk = imran.client.send(Server.trays.get(none)).on_desk
+    expect desk.size == 200 and desk.all(it => it.file.sighting.move_count == 6)
+    expect desk.all(it => it.slip?.note == "All yours.")
+  })
+}
+
 test "just the files that are ticked move, and they stay ticked if the recipient is refused"
     with test_tabs {
   play(() => {
@@ -195,6 +208,21 @@ test "just the files that are ticked move, and they stay ticked if the recipient
     tab.click("Send files")
     expect tab.texts(css("#outgoing .subject")) == ["Case 1", "Case 3"]
     expect tab.texts(css("#on-desk .subject")) == ["Case 2"] and tab.is_visible("Send TP/2027/0003")
+  })
+}
+
+test "files that were ticked on the last day of a leave can't be taken over on the next"
+    with test_tabs {
+  play(() => {
+    Planned { ravi, file, .. } = leave_planned()
+    move_clock(day * 13 + 14h + 58m)
+    tab = ravi.client.open_tab("/")
+    tab.click("Standing in for Asha (1)")
+    tab.click("Tick TP/2027/0001")
+    move_clock(3m)
+    tab.click("Take over 1 file")
+    expect tab.has_text(css("body"), "TP/2027/0001, “A”, can't be moved, so none was.")
+    expect move_counts(ravi, [file]) == [3]
   })
 }
 

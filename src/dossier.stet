@@ -103,7 +103,8 @@ export query get(user: User, db: State, now: Now, id: Text) -> Dossier {
     every who: Text {
       today = calendar.day(db, now)
       result.on_leave.days_with(who) == leave_days.on_leave_at(db, :desk(who), saved.journey, today)
-        and result.on_leave.days_on_way_to(who) == leave_days.on_leave_at(db, :way_to(who), saved.journey, today)
+        and result.on_leave.days_on_way_to(who)
+          == leave_days.on_leave_at(db, :way_to(who), saved.journey, today)
     }
   }
 
@@ -134,7 +135,11 @@ export query get(user: User, db: State, now: Now, id: Text) -> Dossier {
   was_reopened = file.journey.moves.any(move => move.act is :reopened)
   Dossier {
     summary: summary.of(db, caller, id, file, today),
-    absence: if file.journey.place().waiting_on() is some(who) { absences.find(db, who, today) } else { none },
+    absence: if file.journey.place().waiting_on() is some(who) {
+      absences.find(db, who, today)
+    } else {
+      none
+    },
     opened: time.Date.from_day_number(file.journey.moves[0].day),
     days_closed: if was_reopened { days.days_closed(file.journey) } else { none },
     desks: lanes.of_desks(db, file.journey, today),
@@ -162,7 +167,11 @@ fn history(db: State, caller: Caller, id: Str, file: File) -> List<Entry> {
       position: (index + 1, 0),
       deed: :moved(move.act),
       by: officers.find(db, move.by),
-      other: if move.act is :sent(who, _) | :taken_over(who) { officers.find(db, who) } else { none },
+      other: if move.act is :sent(who, _) | :taken_over(who) {
+        officers.find(db, who)
+      } else {
+        none
+      },
       note: access.note(db, caller, id, index),
       date: time.Date.from_day_number(move.day),
       time: time_on(db, move.day, move.at),

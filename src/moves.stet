@@ -88,7 +88,9 @@ export mutation take_over(edit db: State, edit tx: Tx, seen: Seen<Sighting>) {
   spec away = waiting_on(place_seen(old db, seen))
   claim succeeds
     == (away is some(who) and (old db).stands_in(tx.user_id, who, calendar.day(old db, tx.now)))
-  claim if succeeds { away is some(who) and only_adds(:taken_over(who), seen, old db, db) }
+  claim if succeeds {
+    away is some(who) and only_adds(:taken_over(who), seen, old db, db)
+  }
 
   file = file_as_seen(db, tx, seen, :take_over)
   record(edit db, tx, seen.value.file_id, file, taking_over(file))

@@ -1,7 +1,7 @@
 // The people whom the scenes share, and short ways for them to move a file.
 import calls { Edit, Seen }
-import time
 import test_tabs { BrowserTab }
+import time
 import server/scenarios { TestClient, day, move_clock }
 import ../share/cover { Cover }
 import ../share/roles

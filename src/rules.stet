@@ -122,9 +122,11 @@ pub fn keeps_past_nights(was: Leaves?, now: Leaves?, tx: Tx, db: State) -> Bool 
 }
 
 fn has_past_of(these: [Leave], those: [Leave], today: Day) -> Bool {
-  those.all(that => that.first >= today or these.any(this => {
-    this.first == that.first and min(this.back, today) == min(that.back, today)
-  }))
+  those.all(
+    that => that.first >= today or these.any(this => {
+      this.first == that.first and min(this.back, today) == min(that.back, today)
+    })
+  )
 }
 
 pub fn is_between_colleagues(id: Str, was: Leaves?, now: Leaves?, tx: Tx, db: State) -> Bool {

@@ -63,6 +63,6 @@ table icon(deed: Deed) -> icons.Drawing {
   :moved(:taken_back)         => icons.undo_2
   :moved(:recovered)          => icons.life_buoy
   :moved(:closed)             => icons.archive
-  :moved(:taken_over(_)) => icons.handshake
+  :moved(:taken_over(_))      => icons.handshake
   :corrected(_, _)            => icons.pencil
 }

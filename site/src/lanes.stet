@@ -46,7 +46,12 @@ pub view Lanes(file: Dossier) {
 }
 
 // `on_leave` has each officer's days on leave, and `children` is for any more lanes.
-pub view DeskLanes(desks: List<DeskLane>, age: Int, on_leave: Map<Text, Int> = Map(), children: view()) {
+pub view DeskLanes(
+  desks: List<DeskLane>,
+  age: Int,
+  on_leave: Map<Text, Int> = Map(),
+  children: view(),
+) {
   <ul>
     for desk in desks key desk.officer.id {
       <LaneRow

@@ -62,7 +62,9 @@ pub view Shell(children: view()) in Layout {
           <a href="/bouncing" aria-current={current("bouncing")}>
             <Icon name={icons.arrow_right_left}/>"Bouncing"
           </a>
-          <a href="/leave" aria-current={current("leave")}><Icon name={icons.calendar_days}/>"Leave"</a>
+          <a href="/leave" aria-current={current("leave")}>
+            <Icon name={icons.calendar_days}/>"Leave"
+          </a>
           <a href="/people" aria-current={current("people")}><Icon name={icons.users}/>"People"</a>
         }
       </nav>

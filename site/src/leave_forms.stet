@@ -12,6 +12,7 @@ pub view RecordDialog(working: List<Officer>, on.close) {
   <dialog.AlertDialog aria-label="New leave" on.close={on.close()}>
     <form
       on.submit={
+        // allow(unchecked-edit): it adds a leave, and every field starts blank.
         await Server.roster.record(form)
         on.close()
       }

@@ -51,7 +51,9 @@ view LeaveScreen() at "/leave" in Shell {
   </data_table.Table>
   if @table.page_count > 1 { <data_table.Footer table={@table}/> }
 
-  if @is_recording { <RecordDialog working={@working} on.close={@is_recording = false}/> }
+  if @is_recording {
+    <RecordDialog working={@working} on.close={@is_recording = false}/>
+  }
   if @bookings.first_where(it => it.id == @changed_id) is some(booking) {
     <ChangeDialog booking={booking} working={@working} on.close={@changed_id = none}/>
   }
@@ -77,6 +79,8 @@ view BookingMenu(booking: Booking, on.change) {
   <menus.Menu class="ghost icon" aria-label="Change {@which}">
     view label() { <Icon name={icons.ellipsis}/> }
     <menus.MenuItem on.click={on.change()}>"Change return or stand-in"</menus.MenuItem>
-    if booking.may_cancel { <menus.MenuItem on.click={cancel()}>"Cancel leave"</menus.MenuItem> }
+    if booking.may_cancel {
+      <menus.MenuItem on.click={cancel()}>"Cancel leave"</menus.MenuItem>
+    }
   </menus.Menu>
 }

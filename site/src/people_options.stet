@@ -8,6 +8,11 @@ pub fn matching(everyone: [Officer], typed: Str) -> List<combobox.Option> {
 }
 
 pub fn of(officer: Officer) -> combobox.Option {
-  label: Text = if officer.post.is_blank() { officer.name } else { "{officer.name}, {officer.post}" }
+  label: Text = if officer.post.is_blank() {
+    officer.name
+  } else {
+    "{officer.name}, {officer.post}"
+  }
+
   combobox.Option { value: officer.id, label }
 }

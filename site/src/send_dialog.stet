@@ -66,7 +66,7 @@ view RecipientField(edit to: Draft<Text?>) {
     />
   </div>
   if @absence is some(absence) {
-    <div class="alert warning" role="status">
+    <div class="alert warning offer" role="status">
       <span>{wording.absence(absence)}</span>
       if (@recipients else []).has(absence.stand_in) {
         <button

@@ -32,10 +32,10 @@ table icon(step: Step) -> icons.Drawing {
 // A step that has a warning is confirmed first.
 table warning(step: Step) -> Str? {
   :send or :receive or :take_over => none
-  :take_back        => "Do this only if you have the paper file. It will count as never having left, so the days since you sent it will be yours."
-  :close            => "Its age stops today, and it leaves your tray."
-  :reopen           => "It comes to your desk. Its age goes on from where it stopped, and the days that it lay closed count for nobody."
-  :recover          => "Do this only if you have the paper file. It comes to your desk, and its history will say that you recovered it."
+  :take_back                      => "Do this only if you have the paper file. It will count as never having left, so the days since you sent it will be yours."
+  :close                          => "Its age stops today, and it leaves your tray."
+  :reopen                         => "It comes to your desk. Its age goes on from where it stopped, and the days that it lay closed count for nobody."
+  :recover                        => "Do this only if you have the paper file. It comes to your desk, and its history will say that you recovered it."
 }
 
 pub view StepButtons(file: Summary, is_prominent: Bool = false) {

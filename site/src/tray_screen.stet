@@ -50,12 +50,19 @@ view OwnTray() at "/" in Shell {
         }
       }
     </tabs.Tabs>
-    <tabs.Panel id="trays" class="flow">
-      if @shown.owner.id == @tray.owner.id {
-        <TrayContents tray={@tray} whom="you" whose="your"/>
-      } else {
-        <TrayContents key={@shown.owner.id} tray={@shown} whom={@shown.owner.name} whose="{@shown.owner.name}'s"/>
-      }
+    <tabs.Panel id="trays">
+      <div class="stack trays">
+        if @shown.owner.id == @tray.owner.id {
+          <TrayContents tray={@tray} whom="you" whose="your"/>
+        } else {
+          <TrayContents
+            key={@shown.owner.id}
+            tray={@shown}
+            whom={@shown.owner.name}
+            whose="{@shown.owner.name}'s"
+          />
+        }
+      </div>
     </tabs.Panel>
   }
 }
