@@ -1,19 +1,23 @@
 // Plays generated days in an office, on the server and on a board that's marked up each night, and
 // compares what each screen is sent. The board shares no code with the server.
 import calls { Edit, Seen }
+import time
 import extra/data_table { Query }
 import server/scenarios { day, kill, move_clock, start }
 import ../share/flag { Flag }
 import ./account { signed_in }
+import ./batches
 import ./bouncing
 import ./desk_limit
 import ./dossier
 import ./main { play }
 import ./moves
-import ./office { Colleague, director, hire }
+import ./office { Colleague, director, hire, march }
 import ./overview
 import ./people
 import ./register
+import ./roster
+import ./roster { Terms }
 import ./trays
 
 // It's low, so that a few nights pass it.
@@ -22,22 +26,35 @@ const limit = 1
 // Meena is the clerk, and only Ravi ever leaves.
 type Who = meena | asha | ravi
 type Which = first | second
-type Attempt = send(Who) | receive | take_back | close | reopen | recover
+type Attempt = send(Who) | receive | take_back | close | reopen | recover | take_over
+type Together = send(Who) | receive | take_over
+
+// A day, counted from today.
+type Soon = Int where -1 <= it <= 3
 
 // Most attempts are refused, so `carry_on` and `bounce` have the right people move a file.
+// `go_on_leave` is for whoever a file is waiting on, and `stand_in` has their stand-in take it
+// over.
 type Event =
   | night
   | attempt(Who, Which, Attempt)
   | carry_on(Which, Who)
   | bounce(Which, Who)
   | correct(Which)
+  | attempt_both(Who, Together)
+  | record_leave(Who, first: Soon, back: Soon, stand_in: Who)
+  | change_leave(Which, back: Soon, stand_in: Who)
+  | cancel_leave(Which)
+  | go_on_leave(Which, stand_in: Who)
+  | stand_in(Which)
   | ravi_leaves_or_returns
   | restart
 
 type Events = List<Event> where it.size <= 16
 
 // Nights away are kept aside until it's known whose they are. A mark of none is a night in transit,
-// and `waits` has the recipient of each of those.
+// and `waits` has the recipient of each of those. `absent` has a name for each of the nights away
+// that someone was on leave, and `on_leave` has one for each such night that's known to be theirs.
 data Card {
   id: Text,
   desk: Who = :meena,
@@ -46,6 +63,8 @@ data Card {
   marks: List<Who?> = [],
   waits: List<Who> = [],
   nights_away: Int = 0,
+  absent: List<Who> = [],
+  on_leave: List<(Who, Bool)> = [],  // and whether it was on its way
   lay_closed: Int? = none,
   handovers: List<(Who, Who)> = [],
   was_correction: List<Bool> = [false],  // for each thing that has been done to it
@@ -56,6 +75,15 @@ fn Card.days_with(self, who: Who) -> Int { @marks.count(mark => mark == who) }
 
 fn Card.days_on_way_to(self, who: Who) -> Int {
   @waits.count(it => it == who) + if @bound_for == who { @nights_away } else { 0 }
+}
+
+fn Card.days_on_leave(self, who: Who, is_on_way: Bool) -> Int {
+  @on_leave.count(it => it == (who, is_on_way))
+    + if is_on_way and @bound_for == who { @absent.count(it => it == who) } else { 0 }
+}
+
+fn Card.waiting_on(self) -> Who? {
+  if @is_closed { none } else { @bound_for else @desk }
 }
 
 fn Card.age(self) -> Int {
@@ -71,29 +99,31 @@ fn Card.round_trips(self, a: Who, b: Who) -> Int {
   min(@handovers.count(it => it == (a, b)), @handovers.count(it => it == (b, a)))
 }
 
-fn Card.allows(self, who: Who, attempt: Attempt, gone: Who?) -> Bool {
+fn Card.allows(self, who: Who, attempt: Attempt, gone: Who?, stand_ins: Map<Who, Who>) -> Bool {
   match attempt {
-    :send(to) => @is_held() and who == @desk and to != who and to != gone
+    :send(to) => @is_held() and who == @desk and to != who and to != gone and not stand_ins.has(to)
     :receive => @bound_for == who
     :take_back => @bound_for is not none and who == @desk
     :close => @is_held() and who == @desk and who == :meena
     :reopen => @is_closed and who == :meena
     :recover => @is_held() and @desk == gone and who == :meena
+    :take_over => @waiting_on() is some(away) and stand_ins.get(away) == who
   }
 }
 
 fn Card.note(edit self, who: Who, attempt: Attempt) {
+  arrived_for: Who? = if attempt is :receive | :take_over { @bound_for } else { none }
   if attempt is :reopen {
     @lay_closed = (@lay_closed else 0) + @nights_away
   } else {
-    @marks.grow_by(@nights_away, if attempt is :receive { none } else { some(@desk) })
+    @marks.grow_by(@nights_away, if arrived_for is none { some(@desk) } else { none })
+    whose = arrived_for else @desk
+    @on_leave.grow_by(@absent.count(it => it == whose), (whose, arrived_for is not none))
   }
 
-  if attempt is :receive {
-    @handovers.push((@desk, who))
-    @waits.grow_by(@nights_away, who)
-  }
-
+  if arrived_for is some(recipient) { @waits.grow_by(@nights_away, recipient) }
+  if attempt is :receive { @handovers.push((@desk, who)) }
+  @absent.clear()
   @was_correction.push(false)
   @nights_away = 0
   @desk = who
@@ -101,7 +131,92 @@ fn Card.note(edit self, who: Who, attempt: Attempt) {
   @is_closed = attempt is :close
 }
 
-data Board { staff: List<Colleague>, boss: Colleague, cards: List<Card>, gone: Who? = none }
+// Its days count from the first of the scene.
+data Spell { who: Who, first: Int, back: Int, stand_in: Who }
+
+fn date(days: Int) -> time.Date { march(1).plus_days(days) else panic("scenes are short") }
+
+data Board {
+  staff: List<Colleague>,
+  boss: Colleague,
+  cards: List<Card>,
+  gone: Who? = none,
+  today: Int = 0,
+  spells: List<Spell> = [],
+}
+
+// For each person who is on leave today.
+fn Board.stand_ins(self) -> Map<Who, Who> {
+  Map.of(@spells.filter(it => it.first <= @today < it.back), it => (it.who, it.stand_in))
+}
+
+fn Board.fits(self, spell: Spell, others: [Spell]) -> Bool {
+  if spell.back <= spell.first or spell.who == spell.stand_in { return false }
+  if @gone == spell.who or @gone == spell.stand_in { return false }
+  for on in @today..spell.back {
+    that_day = (others + [spell]).filter(it => it.first <= on < it.back)
+    for who in Who.all {
+      leaves = that_day.count(it => it.who == who)
+      if leaves > 1 or (leaves == 1 and that_day.any(it => it.stand_in == who)) { return false }
+    }
+  }
+
+  true
+}
+
+fn Board.id(self, who: Who) -> Text { @staff[Int(who)].id }
+
+fn Board.record_leave(edit self, spell: Spell) {
+  reply = @boss.client.post_call(
+    Server.roster.record(@id(spell.who), date(spell.first), date(spell.back), @id(spell.stand_in))
+  )
+
+  is_allowed = spell.first >= @today and @fits(spell, @spells)
+  expect reply.status() == if is_allowed { 200 } else { 400 }
+  if is_allowed { @spells.push(spell) }
+}
+
+fn Board.change_leave(edit self, index: Int, back: Int, stand_in: Who) {
+  was = copy (@spells.get(index) else return)
+  change = Edit.of(
+    Terms { back: date(was.back), stand_in: @id(was.stand_in) },
+    Terms { back: date(back), stand_in: @id(stand_in) },
+  )
+
+  reply = @boss.client.post_call(Server.roster.change(@id(was.who), date(was.first), change))
+  spell = Spell { ..was, back, stand_in }
+  is_allowed =
+    was.back >= @today and back >= @today and @fits(spell, @spells.filter(it => it != was))
+  expect reply.status() == if is_allowed { 200 } else { 400 }
+  if is_allowed { @spells[index] = spell }
+}
+
+fn Board.cancel_leave(edit self, index: Int) {
+  spell = copy (@spells.get(index) else return)
+  listed = @boss.client.send(Server.roster.list())
+  booking = listed.first_where(
+    it => it.officer.id == @id(spell.who) and it.first == date(spell.first)
+  ) else return
+  reply = @boss.client.post_call(Server.roster.cancel(Seen.of(booking)))
+  expect reply.status() == if spell.first >= @today { 200 } else { 400 }
+  expect booking.may_cancel == (spell.first >= @today)
+  if spell.first >= @today { _ = @spells.remove(index) }
+}
+
+fn Board.attempt_both(edit self, who: Who, together: Together) {
+  (seen, client) = (@boss.sightings(@cards.map(it => copy it.id)), copy @staff[Int(who)].client)
+  (reply, attempt) = match together {
+    :send(to) => (client.post_call(Server.batches.send(seen, @id(to), :comments)), Attempt.send(to))
+    :receive => (client.post_call(Server.batches.receive(seen)), Attempt.receive)
+    :take_over => (client.post_call(Server.batches.take_over(seen)), Attempt.take_over)
+  }
+
+  is_allowed = who != @gone and @cards.all(it => it.allows(who, attempt, @gone, @stand_ins()))
+  expect (reply.status() == 200) == is_allowed and reply.status() < 500
+  if is_allowed {
+    for edit card in @cards { card.note(who, attempt) }
+  }
+}
 
 fn Board.attempt(edit self, who: Who, which: Which, attempt: Attempt) {
   seen = @boss.look_at(@cards[Int(which)].id)
@@ -113,9 +228,10 @@ fn Board.attempt(edit self, who: Who, which: Which, attempt: Attempt) {
     :close => client.post_call(Server.moves.close(seen))
     :reopen => client.post_call(Server.moves.reopen(seen))
     :recover => client.post_call(Server.moves.recover(seen))
+    :take_over => client.post_call(Server.moves.take_over(seen))
   }
 
-  is_allowed = who != @gone and @cards[Int(which)].allows(who, attempt, @gone)
+  is_allowed = who != @gone and @cards[Int(which)].allows(who, attempt, @gone, @stand_ins())
   expect (reply.status() == 200) == is_allowed and reply.status() < 500
   if is_allowed { @cards[Int(which)].note(who, attempt) }
 }
@@ -139,8 +255,16 @@ fn Board.happen(edit self, event: Event) {
   match event {
     :night => {
       move_clock(day)
+      absent = @stand_ins().keys()
+      @today += 1
       for edit card in @cards {
-        if card.is_held() { card.marks.push(card.desk) } else { card.nights_away += 1 }
+        if card.is_held() {
+          card.marks.push(card.desk)
+          if absent.has(card.desk) { card.on_leave.push((card.desk, false)) }
+        } else {
+          card.nights_away += 1
+          card.absent.extend(absent)
+        }
       }
     }
     :attempt(who, which, attempt) => @attempt(who, which, attempt)
@@ -157,10 +281,26 @@ fn Board.happen(edit self, event: Event) {
 
       card.was_correction.push(true)
     }
+    :attempt_both(who, together) => @attempt_both(who, together)
+    :record_leave(who, first, back, stand_in) =>
+      @record_leave(Spell { who, first: @today + first, back: @today + back, stand_in })
+    :change_leave(which, back, stand_in) => @change_leave(Int(which), @today + back, stand_in)
+    :cancel_leave(which) => @cancel_leave(Int(which))
+    :go_on_leave(which, stand_in) => if @cards[Int(which)].waiting_on() is some(who) {
+      @record_leave(Spell { who, first: @today, back: @today + 3, stand_in })
+    }
+    :stand_in(which) => if @cards[Int(which)].waiting_on() is some(away) {
+      @attempt(@stand_ins().get(away) else :asha, which, :take_over)
+    }
     :ravi_leaves_or_returns => {
       @gone = if @gone is none { :ravi } else { none }
       @boss.client.send(Server.people.set_left(@staff[Int(Who.ravi)].id, @gone is not none))
       if @gone is none { @staff[Int(Who.ravi)].client = signed_in("ravi") }
+      today = @today
+      @spells.retain(it => it.who != @gone or it.first < today)
+      for edit spell in @spells {
+        if spell.who == @gone { spell.back = min(spell.back, today) }
+      }
     }
     :restart => {
       kill()
@@ -181,7 +321,12 @@ fn Board.check_file(self, card: Card) {
     expect lanes.sum(it => it.lane.days) == card.days_with(who)
     ways = shown.ways.filter(it => it.officer.name == who.name)
     expect ways.sum(it => it.lane.days) == card.days_on_way_to(who)
+    expect shown.on_leave.days_with(@id(who)) == card.days_on_leave(who, false)
+    expect shown.on_leave.days_on_way_to(@id(who)) == card.days_on_leave(who, true)
   }
+
+  stand_in: Who? = if card.waiting_on() is some(who) { @stand_ins().get(who) } else { none }
+  expect shown.absence?.stand_in.id == stand_in.map(it => @id(it))
 
   lines = @boss.client.send(Server.register.find("TP/")).filter(it => it.id == card.id)
   days_there = if card.is_held() { some(card.days_with(card.desk)) } else { none }
@@ -210,6 +355,16 @@ fn Board.check_desk(self, who: Who) {
     == held.map(it => (copy it.id, it.days_with(who)))
   expect tray.incoming.map(it => copy it.file.id) == incoming.map(it => copy it.id)
   expect tray.outgoing.map(it => copy it.file.id) == outgoing.map(it => copy it.id)
+  for other in Who.all {
+    if other == @gone { continue }
+    theirs = @staff[Int(other)].client.send(Server.trays.stood_in_for())
+      .filter(it => it.owner.name == who.name)
+    expect theirs.size == Int(@stand_ins().get(who) == other)
+    for one in theirs {
+      expect (one.on_desk + one.incoming + one.outgoing).map(it => (copy it.file.id, it.days))
+        == (held + incoming).map(it => (copy it.id, it.days_with(who)))
+    }
+  }
 
   loads = @boss.client.send(Server.overview.get()).desks.filter(it => it.officer.name == who.name)
   is_listed = who != @gone or held.size + incoming.size > 0
@@ -231,6 +386,18 @@ fn Board.check_flags(self) {
   }
 }
 
+fn Board.check_leave(self) {
+  listed = @boss.client.send(Server.roster.list())
+  expect listed.map(it => (it.first, copy it.officer.name, it.back, copy it.stand_in.name))
+    == @spells
+      .filter(it => it.back >= @today)
+      .map(it => (date(it.first), Text(it.who.name), date(it.back), Text(it.stand_in.name)))
+      .sorted()
+  expect @boss.client.send(Server.overview.get()).on_leave
+      .map(it => (copy it.officer.name, copy it.stand_in.name))
+    == @stand_ins().map((who, stand_in) => (Text(who.name), Text(stand_in.name))).sorted()
+}
+
 fn compare(events: [Event]) {
   play(() => {
     staff = Who.all.map(who => hire(who.name, if who == :meena { :clerk } else { :officer }))
@@ -242,6 +409,7 @@ fn compare(events: [Event]) {
       for card in board.cards { board.check_file(card) }
       for who in Who.all { board.check_desk(who) }
       board.check_flags()
+      board.check_leave()
     }
   })
 }
@@ -265,4 +433,21 @@ test "the screens agree with the board through every kind of move" with scenario
   ]
 
   compare(events.flat_map(event => [event, :night, :correct(:first), :correct(:second)]))
+}
+
+test "the screens agree with the board through leave, with a night after each event"
+    with scenarios {
+  events: List<Event> = [
+    :record_leave(:asha, 1, 3, :ravi), :cancel_leave(:first),
+    :attempt_both(:meena, :send(:asha)), :record_leave(:asha, 0, 3, :ravi),
+    :carry_on(:first, :asha),
+    // from her desk, and on its way
+    :change_leave(:first, 3, :ravi), :attempt_both(:ravi, :take_over),
+    :carry_on(:first, :meena), :go_on_leave(:second, :asha), :restart,
+    :carry_on(:first, :ravi), :record_leave(:ravi, 2, 3, :meena),  // taken back on leave
+    :ravi_leaves_or_returns, :ravi_leaves_or_returns, :go_on_leave(:first, :meena),
+    :stand_in(:first),
+  ]
+
+  compare(events.flat_map(event => [event, :night]))
 }
