@@ -116,6 +116,14 @@ pub fn adds_sending_at(index: Int, was: File?, now: File?) -> Bool {
 }
 
 pub fn keeps_past_nights(was: Leaves?, now: Leaves?, tx: Tx, db: State) -> Bool {
+  claim if result and date_of(tx, db) is some(date) {
+    every day: Day {
+      if day < date {
+        (was?.all else []).any(it => it.covers(day)) == (now?.all else []).any(it => it.covers(day))
+      }
+    }
+  }
+
   today = date_of(tx, db) else return false
   (earlier, later) = (was?.all else [], now?.all else [])
   has_past_of(earlier, later, today) and has_past_of(later, earlier, today)
@@ -140,10 +148,16 @@ pub fn is_between_colleagues(id: Str, was: Leaves?, now: Leaves?, tx: Tx, db: St
 
 pub fn keeps_stand_ins_here(id: Str, was: Leaves?, now: Leaves?, tx: Tx, db: State) -> Bool {
   today = date_of(tx, db) else return false
-  newly_arranged(was, now, today).all(leave => {
-    not db.leaves_of(leave.stand_in).any(other => other.meets(leave, today))
-      and not db.leaves_covered_by(id).any(other => other.meets(leave, today))
-  })
+  newly_arranged(was, now, today).all(leave => is_clear(id, leave, today, db))
+}
+
+fn is_clear(id: Str, leave: Leave, today: Day, db: State) -> Bool {
+  claim result == every day in max(today, leave.first)..leave.back {
+    not db.is_on_leave(leave.stand_in, day) and every who: Text { not db.stands_in(id, who, day) }
+  }
+
+  not db.leaves_of(leave.stand_in).any(other => other.meets(leave, today))
+    and not db.leaves_covered_by(id).any(other => other.meets(leave, today))
 }
 
 pub fn ends_leavers_leave(id: Str, was: Person?, now: Person?, tx: Tx, db: State) -> Bool {

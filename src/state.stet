@@ -134,6 +134,16 @@ pub spec fn State.stands_in(self, who: Str, for_whom: Str, day: Int) -> Bool {
 
 // The leaves for which someone is the stand-in.
 pub fn State.leaves_covered_by(self, id: Str) -> List<Leave> {
+  claim every leave in result {
+    leave.stand_in == id and any who: Text { @leaves.row(who) is some(row) and row.all.has(leave) }
+  }
+
+  claim every who: Text {
+    if @leaves.row(who) is some(row) {
+      every leave in row.all { leave.stand_in != id or result.has(leave) }
+    }
+  }
+
   @leaves.all().values().flat_map(row => row.all.filter(leave => leave.stand_in == id))
 }
 
