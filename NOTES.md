@@ -5,6 +5,7 @@ The owner hasn't settled these. Each has the answer that the app gives today.
 
 - **Should a stand-in be able to take over a file that they sent themselves?** They can, since the ticket says any file that's on its way. Its days in transit then stay on the way to the person on leave, where taking it back would have made them the stand-in's own. The other choice is to offer them only "Take back".
 - **Can a return be moved while the stand-in is marked as having left?** Only along with naming another, since a change goes by the same rules as recording. That's so even if the return is moved to today. The other choice is to let a leave be shortened without one.
+- **What is past, if the server's clock is set back?** Leave goes by the date on that clock, so the days that come again aren't past, and a director can change whether their nights are on leave. The other choice is to go by the latest date ever seen, but a clock that once ran 20 days ahead would then block leave for 20 days.
 
 ## Rules that must always hold
 
@@ -86,9 +87,9 @@ Nobody joins by themselves, and a visitor sees nothing. Someone has left just wh
 - The form for sending still lists someone on leave. Choosing them says when they're back, and offers their stand-in, unless that's the sender or someone who has left.
 - A new stand-in takes the old one's place at once. Only today and later days can clash, so they may have been on leave earlier in that leave, and the old one may go on leave that day.
 - While a stand-in is marked as having left, the leave goes on, nobody can take files over, and directors see that it needs another. If they're let back in first, they stand in again.
-- Leave goes by the date on the server's clock. If that's set back, the days that come again aren't past, and their leave can be changed.
+- A stand-in has a tab beside their own tray for each person whom they stand in for. It doesn't have the files that the person has sent.
 - A file that's taken over keeps its slip in the tray, which says whom it was sent to.
-- Files are ticked in one list at a time, and while any are, that list's own buttons for single files are hidden. If a ticked file moves first, the whole lot is refused once, with that file's number, and it's then unticked.
+- Files are ticked in one list at a time, and while any are, that list's own buttons for single files are hidden. If a ticked file moves first, the whole lot is refused, with that file's number and subject. It's then unticked, along with any others that the screen shows have moved.
 - A file can be sent to someone who is invited and hasn't yet signed in. They can also be given leave, or stand in. Withdrawing an invitation counts as their leaving.
 - An address that has been invited can't be invited as someone else. "Invite again" sends a new link, and changes no name or role.
 - A move that was made from an out-of-date screen is refused, even if the file has since come back to the same place.
