@@ -3,9 +3,7 @@
 ## Open questions
 The owner hasn't settled these. Each has the answer that the app gives today.
 
-- **Should a stand-in be able to take over a file that they sent themselves?** They can, since the ticket says any file that's on its way. Its days in transit then stay on the way to the person on leave, where taking it back would have made them the stand-in's own. The other choice is to offer them only "Take back".
-- **Can a return be moved while the stand-in is marked as having left?** Only along with naming another, since a change goes by the same rules as recording. That's so even if the return is moved to today. The other choice is to let a leave be shortened without one.
-- **What is past, if the server's clock is set back?** Leave goes by the date on that clock, so the days that come again aren't past, and a director can change whether their nights are on leave. The other choice is to go by the latest date ever seen, but a clock that once ran 20 days ahead would then block leave for 20 days.
+- **Should a search find a file by a note that the searcher may not read?** It doesn't. The ticket doesn't say who may search the notes, so the rule about who may read them stands, and even finding the file would tell what its note says. Two people can therefore get different files for the same words, and a clerk doesn't find the notes of a file that they've never had. The other choice is to let everyone read every note.
 
 ## Rules that must always hold
 
@@ -49,6 +47,11 @@ The owner hasn't settled these. Each has the answer that the app gives today.
 - No file is given a number that another has.
 - A former number is never given out automatically. A clerk may still type it, for that file or another.
 
+### Searching
+- A search looks only in the notes that the searcher may read. No other note changes a line, a count or the spreadsheet.
+- A file that's found by its cover or a former number is found whatever the notes say. It keeps its place in the finder, and shows no note.
+- For one search by one person, the register's count, its rows and the spreadsheet agree.
+
 ### Who may see and do what
 Nobody joins by themselves, and a visitor sees nothing. Someone has left just when their account is disabled, or their invitation was withdrawn.
 
@@ -56,7 +59,7 @@ Nobody joins by themselves, and a visitor sees nothing. Someone has left just wh
 |-|-|-|-|
 | See every file's cover, moves, corrections and days | yes | yes | yes |
 | Have a desk and a tray, and send, receive and take back | yes | yes | yes |
-| Read the notes that were sent with a file | if they've had it, or it's on its way to them | the same | yes |
+| Read and search the notes that were sent with a file | if they've had it, or it's on its way to them | the same | yes |
 | Open, correct, close, reopen and recover files | no | yes | no |
 | See the overview, the bouncing files and other people's trays | no | no | yes |
 | See someone's desk and the files on the way to them, and take those over | while standing in for them | the same | the same, for taking over |
@@ -67,8 +70,10 @@ Nobody joins by themselves, and a visitor sees nothing. Someone has left just wh
 
 ## Other rules that a user would notice
 - A file with no number typed gets the year's lowest that no file has or used to have, such as TP/2027/0042. Capitals, invisible marks, extra spaces and the kind of space don't make a number different. Anything else does, so TP/2027/42 is another number.
-- The finder shows up to eight files: the one with just the number that was typed, then those that formerly had just that number, and then the rest that match. Within each, the file that was opened last comes first.
+- The finder shows up to eight files: the one with just the number that was typed, then those that formerly had just that number, then the rest that match without a note, and then those that are found by a note. Within each, the file that was opened last comes first.
 - A search also finds a file by a number that it used to have. Its line then says "formerly" with that number: the one that was typed in full, or else the latest that fits. For part of a number, it says so only if the cover alone wouldn't have been found. A number that the file has again isn't a former one.
+- Any other file is found if each word is in its present number, subject or applicant, or in one and the same note. Words match in a note as they do on a cover: anywhere in a word, whatever the capitals and accents. The note may be from any sending, even one that was taken back, and the file may be closed.
+- Such a file's line shows the latest note that fits, with its sender and the date of that sending. A long note is cut down to the part around the first word typed that the cover doesn't have. The register sorts, filters and counts that line like any other.
 - A file's history has each correction that changed something, even if only a capital, in the order that things were done. A correction has the date of the server's clock, and doesn't let its clerk read the file's notes.
 - Corrections from before they were recorded aren't known, so the numbers that they freed aren't former numbers.
 - A search that's much longer than any cover is refused.
@@ -76,7 +81,7 @@ Nobody joins by themselves, and a visitor sees nothing. Someone has left just wh
 - A file is over the limit when its days with its holder are more than the desk limit, which starts at 7. That flags it, and stops nothing.
 - A file in transit is late when more days have passed since it was sent than the desk limit, even if its sender and recipient have left. It's marked in both trays, on its own screen, in the register and under "Longest in transit". That stops nothing.
 - The overview counts the late files, in all and for each recipient. That total and "Over the limit" each open the register at just the files that they count, by its Flag filter.
-- The spreadsheet has the rows that the register's search and filters find, and has no column for a flag or a former number.
+- The spreadsheet has the rows that the register's search and filters find, and has no column for a flag, a former number or a note.
 - A file's screen divides its days in transit by recipient, with all the sendings to one person added together.
 - The screen of a file that has been reopened says how many days it lay closed before its reopenings, even if that's 0. Those days are cut out of the drawing of its stays. If the clerk who closed it reopens it, their visit goes on.
 - A sending counts toward a round trip only once it's received. A bouncing file is "still going back and forth" while it's at one of the two desks or between them. Closed files aren't listed.
@@ -109,3 +114,6 @@ Nobody joins by themselves, and a visitor sees nothing. Someone has left just wh
 - **Do a director's invitations end when they leave?** No, not even one for another director. Their successor sees each as "Invited" on the People screen, and can withdraw it.
 - **Can a clerk stop a file's clock by closing it?** Yes. One who closes a file that isn't finished, and reopens it a month later, gains no days. Only that file's screen says how long it lay closed, and the director gets no list of reopened files.
 - **Do several short waits for one recipient make a file late?** No, each sending is timed by itself. An officer who always receives on the seventh day is never flagged, though the file's screen adds up those days.
+- **Can a stand-in take over a file that they sent themselves?** Yes. Its days in transit then stay on the way to the person on leave, where taking it back would have made them the stand-in's own.
+- **Can a return be moved while the stand-in is marked as having left?** Only along with naming another, since a change goes by the same rules as recording. That's so even if the return is moved to today.
+- **What is past, if the server's clock is set back?** Leave goes by the date on that clock, so the days that come again aren't past, and a director can change whether their nights are on leave.
