@@ -1,4 +1,5 @@
 import calls { Edit }
+import extra/data_table { Query }
 import server/access_test { Customer }
 import server/scenarios { TestClient, anonymous }
 import server/two_worlds
@@ -9,6 +10,7 @@ import ./main { play }
 import ./office { Colleague, director, hire, march }
 import ./people { id_of, invited, plate }
 import ./moves
+import ./register
 import ./roster { Terms }
 import ./roster
 
@@ -85,6 +87,24 @@ test "nor can a stand-in, until they take the file over" with scenarios {
       director().grant_leave(asha, 1, 15, ravi)
     },
   )
+}
+
+test "nor can they by searching for its words" with scenarios {
+  set_time_limit(5m)
+  two_worlds.run(play, worlds => {
+    (meena, asha, ravi) = (hire("meena", :clerk), hire("asha"), hire("ravi"))
+    seen = meena.look_at(meena.open("Lake View"))
+    _ = worlds.secretly_either(
+      owner: meena.client,
+      outsiders: [ravi.client],
+      () => meena.client.post_call(Server.moves.send(seen, asha.id, :comments, "Refuse this.")),
+      () => meena.client.post_call(Server.moves.send(seen, asha.id, :comments, "Permit this.")),
+    )
+
+    _ = ravi.client.post_call(Server.register.find("lake refuse"))
+    _ = ravi.client.post_call(Server.register.list(Query { search: "lake refuse" }))
+    worlds.also_get(["/register.csv?search=refuse"])
+  })
 }
 
 test "only a director can tell what leave is to come" with scenarios {

@@ -72,3 +72,12 @@ test "a register from before leave was recorded opens with every figure as it wa
     expect tray.is_visible("RR/7")
   })
 }
+
+test "a file is found by a note that an earlier version saved" {
+  play_in(before_leave, () => {
+    move_clock(day * 12)
+    tab = signed_in("meena").open_tab("/files?search=page")
+    expect tab.texts(css(".subject, .found-note > *"))
+      == ["Ring road", "See page 4.", "Meena, Mar 8, 2027"]
+  })
+}

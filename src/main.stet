@@ -15,7 +15,9 @@ import server/saved_state
 import ./access
 import ./calendar
 import ./dossier
+import ./download
 import ./people
+import ./register
 import ./routes
 import ./state { database }
 import ./trays
@@ -23,8 +25,8 @@ import ./trays
 // Only access.note can look inside a saved note. This doesn't cover a copy of its text.
 claim never uses private_rows.read_as except [access.note]
 
-// And only a file's screen and a tray ask it for one.
-claim never uses access.note except [dossier.get, trays.get, trays.stood_in_for]
+// And only a file's screen, a tray and a search ask it for one.
+claim never uses access.note except [dossier.get, trays.get, trays.stood_in_for, register.list, register.find, download.register_sheet]
 
 fn main() {
   system.private_file_modes()  // so that this machine's other users can't read what it saves

@@ -15,16 +15,20 @@ import ./calendar
 import ./days
 import ./desk_limit
 import ./journey { Day, Journey, Place }
+import ./note_search
+import ./note_search { FoundNote }
 import ./officers
 import ./state { File, State, is_same_number }
 
 // `desk` is the name of whoever has the file, or is to receive it. `days_there` is its total with
 // them over every visit, and is none unless it's on their desk. `formerly` is the number that it
-// was found by, if that's one that it used to have.
+// was found by, if that's one that it used to have. `note` is none unless it took a note to find
+// it.
 pub data Line {
   key id: Text,
   cover: Cover,
   formerly: FileNumber?,
+  note: FoundNote?,
   status: Status,
   flag: Flag?,
   desk: Text,
@@ -44,7 +48,7 @@ export query list(user: User, db: State, now: Now, query: Query) -> ServerPage<L
 }
 
 // The file that has just that number, then those that used to, and then the newest few that match
-// what has been typed.
+// what has been typed. Those that are found by a note come last.
 export query find(user: User, db: State, now: Now, typed: Text) -> List<Line> {
   claim if succeeds {
     every it in result { it.is_right(db, calendar.day(db, now)) }
@@ -61,7 +65,8 @@ export query find(user: User, db: State, now: Now, typed: Text) -> List<Line> {
 
   var found = present + former.reversed()
   exact = Set.of(found.map(it => copy it.id))
-  found.append(matching.filter(it => not exact.has(it.id)))
+  found.append(matching.filter(it => not exact.has(it.id) and it.note is none))
+  found.append(matching.filter(it => not exact.has(it.id) and it.note is not none))
   found.truncate(8)
   found
 }
@@ -87,8 +92,14 @@ pub fn lines(db: State, caller: Caller, query: Query, today: Day) -> List<Line> 
       and passes(kinds, file.cover.kind.name)
     if not is_wanted { continue }
     formerly = former_number_found(file, query.search, words)
-    if formerly is none and not has_words(file.cover, words) { continue }
-    shown = line(db, row.key(), file, today, formerly: formerly)
+    note: FoundNote? = if formerly is none and not has_words(file.cover, words) {
+      cover = searched_text(file.cover)
+      note_search.latest_fitting(db, caller, row.key(), file.journey, cover, words) else continue
+    } else {
+      none
+    }
+
+    shown = line(db, row.key(), file, today, formerly: formerly, note: note)
     if passes(flags, shown.flag?.name else "") { found.push(shown) }
   }
 
@@ -120,8 +131,12 @@ fn former_number_found(file: File, search: Str, words: [Text]) -> FileNumber? {
 
 fn has_words(cover: Cover, words: [Text], former_number: Str = "") -> Bool {
   if words.is_empty() { return true }
-  text = text_search.fold("{cover.number} {cover.subject} {cover.applicant} {former_number}")
+  text = searched_text(cover, former_number: former_number)
   words.all(word => text.contains(word))
+}
+
+fn searched_text(cover: Cover, former_number: Str = "") -> Text {
+  text_search.fold("{cover.number} {cover.subject} {cover.applicant} {former_number}")
 }
 
 // The lines start in the order that they were opened, which so settles any tie.
@@ -140,7 +155,14 @@ fn sort(edit found: List<Line>, field: Str) {
   }
 }
 
-fn line(db: State, id: Str, file: File, today: Day, formerly: FileNumber? = none) -> Line {
+fn line(
+  db: State,
+  id: Str,
+  file: File,
+  today: Day,
+  formerly: FileNumber? = none,
+  note: FoundNote? = none,
+) -> Line {
   place = file.journey.place()
   days_there: Int? = if place is :on_desk(holder) {
     days.tally(file.journey, today).days_with(holder)
@@ -152,6 +174,7 @@ fn line(db: State, id: Str, file: File, today: Day, formerly: FileNumber? = none
     id,
     cover: file.cover,
     formerly,
+    note,
     status: status(db, place),
     flag: flag(db, file.journey, days_there, today),
     desk: place.waiting_on().map(desk => officers.find(db, desk).name) else "",

@@ -1,8 +1,9 @@
-// Answers "Where is that file?" as its number, subject or applicant is typed.
+// Answers "Where is that file?" as its number, subject, applicant or note is typed.
 import calls
 import router
 import widgets/combobox
 import ../../src/register { Line }
+import ./found_note { NoteLine }
 
 pub view Finder() {
   var typed = ""
@@ -12,7 +13,7 @@ pub view Finder() {
   <div class="finder">
     <combobox.Combobox
       aria-label="Find a file"
-      placeholder="Find a file by number, subject or applicant"
+      placeholder="Find by number, subject, applicant or notes"
       text={@typed}
       options={@found.value else []}
       mode={:suggest}
@@ -22,8 +23,9 @@ pub view Finder() {
     >
       view row(line) {
         <span class="two-lines">
-          {line.cover.subject}
+          <span>{line.cover.subject}</span>
           <small>"{number(line)} · {place(line)}"</small>
+          if line.note is some(note) { <NoteLine note={note}/> }
         </span>
       }
     </combobox.Combobox>

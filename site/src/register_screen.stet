@@ -8,6 +8,7 @@ import ../../share/flag { Flag }
 import ../../share/status { Status }
 import ../../src/officers { Officer }
 import ../../src/register { Line }
+import ./found_note { NoteLine }
 import ./layout { LateBadge, Shell }
 import ./wording
 
@@ -93,6 +94,7 @@ view Cell(line: Line, field: Text) {
       <div class="two-lines">
         <a class="row-link subject" href="/files/{line.id}">{line.cover.subject}</a>
         <small>{line.cover.applicant}</small>
+        if line.note is some(note) { <NoteLine note={note}/> }
       </div>
     }
     "cover.number" => {

@@ -1,0 +1,147 @@
+import csv
+import test_tabs { BrowserTab, css }
+import extra/data_table { Query }
+import server/scenarios { day, move_clock }
+import ./files
+import ./main { play }
+import ./office { Colleague, director, hire, meena_asha_and_ravi }
+import ./register
+
+with scenarios, test_tabs
+
+const a = "Stay of demolition"
+const b = "Layout at Kondapur"
+const c = "Primary health centre"
+
+// It's 4 March. B went from Meena to Asha on the 1st, and on to Ravi on the 3rd. Meena has sent C
+// to Imran, and taken it back.
+pub data Noted {
+  meena: Colleague,
+  asha: Colleague,
+  ravi: Colleague,
+  imran: Colleague,
+  file_b: Text,
+  file_c: Text,
+}
+
+pub fn notes_written() -> Noted {
+  ((meena, asha, ravi), imran) = (meena_asha_and_ravi(), hire("Imran"))
+  _ = meena.open(a)
+  file_b = meena.client.send(Server.files.open(b, "Lakeview Estates", :layout, none))
+  file_c = meena.open(c)
+  meena.send(file_b, asha, "High Court stay, WP 2291.")
+  asha.receive(file_b)
+  move_clock(day * 2)
+  asha.send(file_b, ravi, "Stay vacated. Check the road width.")
+  ravi.receive(file_b)
+  move_clock(day)
+  meena.send(file_c, imran, "Fire NOC awaited.")
+  meena.take_back(file_c)
+  Noted { meena, asha, ravi, imran, file_b, file_c }
+}
+
+// Each line's subject, followed by any note and who sent it.
+fn in_finder(who: Colleague, typed: Str) -> List<Text> {
+  tab = who.client.open_tab("/")
+  tab.type("Find a file", typed)
+  tab.texts(css("[role=option] .two-lines > :first-child, .found-note > *"))
+}
+
+fn in_register(who: Colleague, typed: Str, filter: Str = "") -> List<Text> {
+  tab = who.client.open_tab("/files?search={typed.percent_encode()}&filter={filter}")
+  tab.texts(css("tbody .subject, .found-note > *"))
+}
+
+// For when the finder and the register have the same lines, in the same order.
+fn found(who: Colleague, typed: Str) -> List<Text> {
+  shown = in_finder(who, typed)
+  expect in_register(who, typed) == shown
+  shown
+}
+
+fn sheet(who: Colleague, search: Str, filter: Str = "") -> List<Text> {
+  reply = who.client.get("/register.csv?search={search.percent_encode()}&filter={filter}")
+  reply.body.trim_prefix("\u{feff}").lines().map(line => Text(line))
+}
+
+const headings = "Number,Subject,Applicant,Kind,Status,Desk,Days there,Age,Opened"
+
+test "a file is found by its note, which its line shows with the sender and the date" {
+  set_time_limit(2m)
+  play(() => {
+    Noted { meena, ravi, .. } = notes_written()
+    for who in [meena, ravi, director()] {
+      expect found(who, "wp 2291") == [b, "High Court stay, WP 2291.", "Meena, Mar 1, 2027"]
+    }
+  })
+}
+
+test "the finder has such a file after the others, and the register has it in its own order" {
+  play(() => {
+    Noted { meena, ravi, .. } = notes_written()
+    line_b: List<Text> = [b, "Stay vacated. Check the road width.", "Asha, Mar 3, 2027"]
+    expect in_finder(meena, "stay") == [Text(a)] + line_b
+    expect in_register(meena, "stay") == line_b + [Text(a)]
+    expect meena.client.send(Server.register.list(Query { search: "stay" })).total == 2
+
+    row_a = "TP/2027/0001,Stay of demolition,,Layout approval,On a desk,Meena,3,3,2027-03-01"
+    row_b = "TP/2027/0002,{b},Lakeview Estates,Layout approval,On a desk,Ravi,1,3,2027-03-01"
+    expect sheet(meena, "stay") == [headings, row_b, row_a]
+    expect in_register(meena, "stay", filter: "desk:{ravi.id}") == line_b
+    expect sheet(meena, "stay", filter: "desk:{ravi.id}") == [headings, row_b]
+  })
+}
+
+test "the words may be on the cover and in one note, but not in two notes" {
+  set_time_limit(2m)
+  play(() => {
+    meena = notes_written().meena
+    expect found(meena, "lakeview vacated")
+      == [b, "Stay vacated. Check the road width.", "Asha, Mar 3, 2027"]
+    expect found(meena, "2291 vacated").is_empty()
+    expect found(meena, "kondapur") == [b]
+  })
+}
+
+test "a note counts though its sending was taken back, and though the file is closed" {
+  play(() => {
+    Noted { meena, file_c, .. } = notes_written()
+    if each(false, true) { meena.close(file_c) }
+    expect found(meena, "noc") == [c, "Fire NOC awaited.", "Meena, Mar 4, 2027"]
+  })
+}
+
+// How many files someone gets, which has to be the same wherever they search.
+fn count(who: Colleague, search: Str) -> Int {
+  listed = who.client.send(Server.register.list(Query { search }))
+  expect who.client.send(Server.register.find(search)).size == listed.total
+  expect listed.rows.size == listed.total and sheet(who, search).size == 1 + listed.total
+  listed.total
+}
+
+test "a note finds a file only for someone who may read it" {
+  play(() => {
+    Noted { ravi, imran, file_b, .. } = notes_written()
+    director().grant_leave(ravi, 4, 10, imran)
+    for outsider in [copy imran, hire("Tom", :clerk)] {
+      expect count(outsider, "2291") == 0 and count(outsider, "noc") == 0
+      expect count(outsider, "stay") == 1
+    }
+
+    // It's on its way to him, then taken back, and then he takes it over as a stand-in.
+    ravi.send(file_b, imran)
+    expect count(imran, "2291") == 1
+    ravi.take_back(file_b)
+    expect count(imran, "2291") == 0
+    imran.take_over(file_b)
+    expect count(imran, "2291") == 1
+  })
+}
+
+test "the finder's prompt mentions notes" {
+  play(() => {
+    tab = hire("Asha").client.open_tab("/")
+    expect tab.attribute("Find a file", "placeholder")
+      == "Find by number, subject, applicant or notes"
+  })
+}
