@@ -73,7 +73,7 @@ Nobody joins by themselves, and a visitor sees nothing. Someone has left just wh
 - The finder shows up to eight files: the one with just the number that was typed, then those that formerly had just that number, then the rest that match without a note, and then those that are found by a note. Within each, the file that was opened last comes first.
 - A search also finds a file by a number that it used to have. Its line then says "formerly" with that number: the one that was typed in full, or else the latest that fits. For part of a number, it says so only if the cover alone wouldn't have been found. A number that the file has again isn't a former one.
 - Any other file is found if each word is in its present number, subject or applicant, or in one and the same note. Words match in a note as they do on a cover: anywhere in a word, whatever the capitals and accents. The note may be from any sending, even one that was taken back, and the file may be closed.
-- Such a file's line shows the latest note that fits, with its sender and the date of that sending. A long note is cut down to the part around the first word typed that the cover doesn't have. The register sorts, filters and counts that line like any other.
+- Such a file's line shows the latest note that fits, with its sender and the date of that sending. A note of over 120 characters is cut down to the part around the longest word typed that the cover doesn't have. The register sorts, filters and counts that line like any other.
 - A file's history has each correction that changed something, even if only a capital, in the order that things were done. A correction has the date of the server's clock, and doesn't let its clerk read the file's notes.
 - Corrections from before they were recorded aren't known, so the numbers that they freed aren't former numbers.
 - A search that's much longer than any cover is refused.

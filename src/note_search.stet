@@ -8,11 +8,15 @@ import ./journey { Journey }
 import ./officers
 import ./state { State }
 
-// `sender` is a name, and `date` is that of the sending.
+// A note is shortened if it has more characters than this. It then keeps about a third of them
+// before the word that matched, and the rest after it.
+const longest_shown = 120
+
+// `text` may be shortened. `sender` is a name, and `date` is that of the sending.
 pub data FoundNote { text: Text, sender: Text, date: time.Date }
 
 // The latest note that has all of the words that the cover hasn't. The cover and the words are
-// already folded.
+// already folded, and the cover has to lack at least one of them.
 pub fn latest_fitting(
   db: State,
   caller: Caller,
@@ -27,7 +31,7 @@ pub fn latest_fitting(
     folded = text_search.fold(note)
     if words.all(word => cover.contains(word) or folded.contains(word)) {
       return FoundNote {
-        text: note,
+        text: shortened(note, most_telling(words, cover)),
         sender: officers.find(db, move.by).name,
         date: time.Date.from_day_number(move.day),
       }
@@ -35,4 +39,31 @@ pub fn latest_fitting(
   }
 
   none
+}
+
+// The longest word that the cover hasn't, since a short one such as "of" may be anywhere in a note.
+fn most_telling(words: [Text], cover: Str) -> Text {
+  needed = words.filter(word => not cover.contains(word))
+  needed.max_by(word => word.char_count()) else panic("the cover alone doesn't find the file")
+}
+
+// The part of a long note that's around that word, cut at spaces where it has any.
+fn shortened(note: Str, word: Str) -> Text {
+  if note.char_count() <= longest_shown { return note }
+  span = copy (text_search.find_all(note, word).first() else panic("the note has that word"))
+  before = ending(note[..span.start], longest_shown / 3)
+  after = beginning(note[span.end..], longest_shown * 2 / 3)
+  "{before}{note[span.start..span.end]}{after}"
+}
+
+fn ending(text: Str, chars: Int) -> Text {
+  dropped = text.first_chars(max(0, text.char_count() - chars))
+  if dropped.is_empty() { return text }
+  kept = text[dropped.size..]
+  "…{kept.cut(' ').1 else kept}"
+}
+
+fn beginning(text: Str, chars: Int) -> Text {
+  kept = text.first_chars(chars)
+  if kept.size == text.size { text } else { "{kept.cut_last(' ').0}…" }
 }

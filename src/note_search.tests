@@ -1,7 +1,10 @@
 import csv
 import test_tabs { BrowserTab, css }
+import unicode
 import extra/data_table { Query }
 import server/scenarios { day, move_clock }
+import ../share/purpose { Note }
+import ./batches
 import ./files
 import ./main { play }
 import ./office { Colleague, director, hire, meena_asha_and_ravi }
@@ -144,4 +147,95 @@ test "the finder's prompt mentions notes" {
     expect tab.attribute("Find a file", "placeholder")
       == "Find by number, subject, applicant or notes"
   })
+}
+
+// ## Long notes
+
+test "the last word of the longest note is in view on a phone" {
+  filler = each("Check the road width. ".repeat(45) + "A ", "W".repeat(991) + " ", "\n".repeat(992))
+  play(() => {
+    Noted { meena, asha, .. } = notes_written()
+    (both, note) = ([meena.open("D"), meena.open("E")], filler + " culvert")
+    expect note.char_count() == 1_000
+    meena.client.send(Server.batches.send(meena.sightings(both), asha.id, :comments, Note(note)))
+
+    tab = meena.client.open_tab("/")
+    tab.resize(360, 700)
+    tab.type("Find a file", "culvert")
+    expect tab.texts(css("[role=option] .two-lines > :first-child")) == ["E", "D"]
+    expect_in_view(tab, "[role=listbox]")
+    tab.visit("/files?search=culvert")
+    expect tab.texts(css("tbody .subject")) == ["E", "D"]
+    expect_in_view(tab, "tbody")
+  })
+}
+
+fn expect_in_view(tab: BrowserTab, list: Str) {
+  texts = tab.texts(css(".found-note bdi"))
+  expect texts.size == 2 and texts.all(it => it.ends_with("culvert") and it.char_count() < 60)
+  expect not tab.overflows_horizontally(css("html, {list}, .found-note"))
+  frame = tab.bounding_box(css(list))
+  for box in tab.bounding_boxes(css(".found-note bdi")) {
+    expect 0.0 <= box.x and box.x + box.width <= 360.0
+    expect box.y + box.height <= min(700.0, frame.y + frame.height)
+  }
+}
+
+test "a long note is cut between words, and says where it was cut" {
+  (road, drain) = ("road ".repeat(30), " drain".repeat(30))
+  (roads_kept, drains_kept) = ("road ".repeat(7), " drain".repeat(12))
+  expect shortened("{road}Culverts{drain}", "culvert")
+    == "…{roads_kept}Culverts{drains_kept} drain…"
+  expect shortened("{road}Culvert.", "culvert") == "…{roads_kept}Culvert."
+  expect shortened("A culvert{drain}", "culvert") == "A culvert{drains_kept} drain…"
+  expect shortened("{"é".repeat(119)}x", "x") == "{"é".repeat(119)}x"
+  expect shortened("{"é".repeat(120)}x", "x") == "…{"é".repeat(40)}x"
+}
+
+test "the word that's kept in view is one that the cover hasn't" {
+  expect most_telling(["of", "kondapur", "noc"], "layout at kondapur") == "noc"
+}
+
+// Folding changes the size of most of these, or drops them, or joins them to the one before.
+const awkward = [
+  "a",
+  "S",
+  "ß",
+  "É",
+  "İ",
+  "ﬁ",
+  "Σ",
+  "и",
+  "й",
+  "\u{301}",
+  "\u{306}",
+  "ర",
+  "\u{0c3f}",
+  " ",
+  "\u{a0}",
+  "\n",
+]
+
+type Piece = Int where 0 <= it < 16
+type Pieces = List<Piece> where it.size <= 8
+type Times = Int where 0 <= it <= 100
+
+fn spelled(pieces: Pieces) -> Text { pieces.map(it => awkward[it]).join("") }
+
+test "whatever word matches a note is still there when it's shortened" (
+  filler: Pieces,
+  times: (Times, Times),
+  middle: Pieces,
+  typed: Pieces,
+) {
+  (around, inside, other) = (spelled(filler), spelled(middle), spelled(typed))
+  note = "{"-".repeat(121)}{around.repeat(times.0)}{inside}{around.repeat(times.1)}"
+  for word in (Query { search: "{inside} {other}" }).search_words() {
+    if not text_search.fold(note).contains(word) { continue }
+    shown = shortened(note, word)
+    expect text_search.fold(shown).contains(word) and note.contains(shown.replace("…", ""))
+
+    // The word keeps any number of accents, and has at most 120 characters and two marks around it.
+    expect unicode.grapheme_count(shown) <= word.char_count() + 122
+  }
 }
