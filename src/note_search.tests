@@ -141,6 +141,20 @@ test "a note finds a file only for someone who may read it" {
   })
 }
 
+test "files that are found by a note get only the places that are left of the finder's eight" {
+  by_cover = each(0, 7, 8, 9)
+  play(() => {
+    (meena, asha) = (hire("Meena", :clerk), hire("Asha"))
+    for n in 1..=by_cover { _ = meena.open("Drain {n}") }
+    for n in 1..=9 { meena.send(meena.open("Plot {n}"), asha, "See the drain.") }
+    everything = List.filled_by(by_cover, n => Text("Drain {by_cover - n}"))
+      + List.filled_by(9, n => Text("Plot {9 - n}"))
+    expect meena.client.send(Server.register.find("drain")).map(it => Text(it.cover.subject))
+      == everything[..8]
+    expect meena.client.send(Server.register.list(Query { search: "drain" })).total == by_cover + 9
+  })
+}
+
 test "the finder's prompt mentions notes" {
   play(() => {
     tab = hire("Asha").client.open_tab("/")

@@ -47,8 +47,10 @@ export query list(user: User, db: State, now: Now, query: Query) -> ServerPage<L
   query.page_of(lines(db, access.reader(user), query, calendar.day(db, now)))
 }
 
-// The file that has just that number, then those that used to, and then the newest few that match
-// what has been typed. Those that are found by a note come last.
+const finder_size = 8
+
+// The files that are found without a note, and then the newest that are found by one. Notes are
+// slow to search, so this stops as soon as it has enough.
 export query find(user: User, db: State, now: Now, typed: Text) -> List<Line> {
   claim if succeeds {
     every it in result { it.is_right(db, calendar.day(db, now)) }
@@ -56,7 +58,23 @@ export query find(user: User, db: State, now: Now, typed: Text) -> List<Line> {
 
   if typed.is_blank() { return [] }
   (caller, today) = (access.reader(user), calendar.day(db, now))
-  matching = lines(db, caller, Query { search: typed }, today)
+  var found = found_without_notes(db, caller, typed, today)
+  (listed, words) = (Set.of(found.map(it => copy it.id)), (Query { search: typed }).search_words())
+  for row in access.files(db, caller).reversed() {
+    if found.size >= finder_size { break }
+    if listed.has(row.key()) { continue }
+    file = row.value()
+    note = note_found(db, caller, row.key(), file, words) else continue
+    found.push(line(db, row.key(), file, today, note: note))
+  }
+
+  found
+}
+
+// The file that has just that number, then those that used to, and then the newest few that match
+// what has been typed.
+fn found_without_notes(db: State, caller: Caller, typed: Str, today: Day) -> List<Line> {
+  matching = lines(db, caller, Query { search: typed }, today, looks_in_notes: false)
   present = access.files_numbered(db, caller, typed).map(((id, file)) => line(db, id, file, today))
   former = access.files_formerly_numbered(db, caller, typed).map(((id, file)) => {
     number = file.former_numbers().first_where(it => is_same_number(it, typed))
@@ -65,14 +83,19 @@ export query find(user: User, db: State, now: Now, typed: Text) -> List<Line> {
 
   var found = present + former.reversed()
   exact = Set.of(found.map(it => copy it.id))
-  found.append(matching.filter(it => not exact.has(it.id) and it.note is none))
-  found.append(matching.filter(it => not exact.has(it.id) and it.note is not none))
-  found.truncate(8)
+  found.append(matching.filter(it => not exact.has(it.id)))
+  found.truncate(finder_size)
   found
 }
 
 // Every file that matches, in the order that was asked for.
-pub fn lines(db: State, caller: Caller, query: Query, today: Day) -> List<Line> {
+pub fn lines(
+  db: State,
+  caller: Caller,
+  query: Query,
+  today: Day,
+  looks_in_notes: Bool = true,
+) -> List<Line> {
   claim if succeeds {
     every it in result { it.is_right(db, today) }
   }
@@ -93,8 +116,8 @@ pub fn lines(db: State, caller: Caller, query: Query, today: Day) -> List<Line> 
     if not is_wanted { continue }
     formerly = former_number_found(file, query.search, words)
     note: FoundNote? = if formerly is none and not has_words(file.cover, words) {
-      cover = searched_text(file.cover)
-      note_search.latest_fitting(db, caller, row.key(), file.journey, cover, words) else continue
+      if not looks_in_notes { continue }
+      note_found(db, caller, row.key(), file, words) else continue
     } else {
       none
     }
@@ -127,6 +150,11 @@ fn former_number_found(file: File, search: Str, words: [Text]) -> FileNumber? {
   if fitting.first_where(it => is_same_number(it, search)) is some(exact) { return exact }
   latest = try fitting.first()
   if has_words(file.cover, words) { none } else { latest }
+}
+
+// For a file that its cover alone doesn't find.
+fn note_found(db: State, caller: Caller, id: Str, file: File, words: [Text]) -> FoundNote? {
+  note_search.latest_fitting(db, caller, id, file.journey, searched_text(file.cover), words)
 }
 
 fn has_words(cover: Cover, words: [Text], former_number: Str = "") -> Bool {
