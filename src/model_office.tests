@@ -5,6 +5,7 @@ import time
 import extra/data_table { Query }
 import server/scenarios { day, kill, move_clock, start }
 import ../share/flag { Flag }
+import ../share/purpose { Note }
 import ./account { signed_in }
 import ./batches
 import ./bouncing
@@ -68,6 +69,8 @@ data Card {
   lay_closed: Int? = none,
   handovers: List<(Who, Who)> = [],
   was_correction: List<Bool> = [false],  // for each thing that has been done to it
+  held_by: List<Who> = [:meena],
+  sendings: List<(Who, Who, Int)> = [],  // from, to and the day
 }
 
 fn Card.is_held(self) -> Bool { @bound_for is none and not @is_closed }
@@ -111,7 +114,7 @@ fn Card.allows(self, who: Who, attempt: Attempt, gone: Who?, stand_ins: Map<Who,
   }
 }
 
-fn Card.note(edit self, who: Who, attempt: Attempt) {
+fn Card.note(edit self, who: Who, attempt: Attempt, today: Int) {
   arrived_for: Who? = if attempt is :receive | :take_over { @bound_for } else { none }
   if attempt is :reopen {
     @lay_closed = (@lay_closed else 0) + @nights_away
@@ -123,6 +126,8 @@ fn Card.note(edit self, who: Who, attempt: Attempt) {
 
   if arrived_for is some(recipient) { @waits.grow_by(@nights_away, recipient) }
   if attempt is :receive { @handovers.push((@desk, who)) }
+  if attempt is :send(to) { @sendings.push((who, to, today)) }
+  @held_by.push(who)
   @absent.clear()
   @was_correction.push(false)
   @nights_away = 0
@@ -135,6 +140,9 @@ fn Card.note(edit self, who: Who, attempt: Attempt) {
 data Spell { who: Who, first: Int, back: Int, stand_in: Who }
 
 fn date(days: Int) -> time.Date { march(1).plus_days(days) else panic("scenes are short") }
+
+// The note that goes with each sending.
+fn memo(to: Who) -> Note { Note("For {to.name}.") }
 
 data Board {
   staff: List<Colleague>,
@@ -206,7 +214,8 @@ fn Board.cancel_leave(edit self, index: Int) {
 fn Board.attempt_both(edit self, who: Who, together: Together) {
   (seen, client) = (@boss.sightings(@cards.map(it => copy it.id)), copy @staff[Int(who)].client)
   (reply, attempt) = match together {
-    :send(to) => (client.post_call(Server.batches.send(seen, @id(to), :comments)), Attempt.send(to))
+    :send(to) =>
+      (client.post_call(Server.batches.send(seen, @id(to), :comments, memo(to))), Attempt.send(to))
     :receive => (client.post_call(Server.batches.receive(seen)), Attempt.receive)
     :take_over => (client.post_call(Server.batches.take_over(seen)), Attempt.take_over)
   }
@@ -214,7 +223,7 @@ fn Board.attempt_both(edit self, who: Who, together: Together) {
   is_allowed = who != @gone and @cards.all(it => it.allows(who, attempt, @gone, @stand_ins()))
   expect (reply.status() == 200) == is_allowed and reply.status() < 500
   if is_allowed {
-    for edit card in @cards { card.note(who, attempt) }
+    for edit card in @cards { card.note(who, attempt, @today) }
   }
 }
 
@@ -222,7 +231,7 @@ fn Board.attempt(edit self, who: Who, which: Which, attempt: Attempt) {
   seen = @boss.look_at(@cards[Int(which)].id)
   client = copy @staff[Int(who)].client
   reply = match attempt {
-    :send(to) => client.post_call(Server.moves.send(seen, @staff[Int(to)].id, :comments))
+    :send(to) => client.post_call(Server.moves.send(seen, @staff[Int(to)].id, :comments, memo(to)))
     :receive => client.post_call(Server.moves.receive(seen))
     :take_back => client.post_call(Server.moves.take_back(seen))
     :close => client.post_call(Server.moves.close(seen))
@@ -233,7 +242,7 @@ fn Board.attempt(edit self, who: Who, which: Which, attempt: Attempt) {
 
   is_allowed = who != @gone and @cards[Int(which)].allows(who, attempt, @gone, @stand_ins())
   expect (reply.status() == 200) == is_allowed and reply.status() < 500
-  if is_allowed { @cards[Int(which)].note(who, attempt) }
+  if is_allowed { @cards[Int(which)].note(who, attempt, @today) }
 }
 
 // Makes whichever move comes next. `toward` chooses, where there's a choice.
@@ -398,6 +407,20 @@ fn Board.check_leave(self) {
     == @stand_ins().map((who, stand_in) => (Text(who.name), Text(stand_in.name))).sorted()
 }
 
+// A note finds a file for those who have had it, and for the one whom it's on its way to.
+fn Board.check_search(self, who: Who) {
+  if who == @gone { return }
+  expected = @cards.reversed().filter_map(card => {
+    if not card.held_by.has(who) and card.bound_for != who { return none }
+    (sender, _, sent_on) = try card.sendings.last_where(it => it.1 == :asha)
+    (copy card.id, some((Text(sender.name), date(sent_on))))
+  })
+
+  found = @staff[Int(who)].client.send(Server.register.find("asha"))
+  expect found.map(it => (copy it.id, it.note.map(note => (copy note.sender, note.date))))
+    == expected
+}
+
 fn compare(events: [Event]) {
   play(() => {
     staff = Who.all.map(who => hire(who.name, if who == :meena { :clerk } else { :officer }))
@@ -408,6 +431,7 @@ fn compare(events: [Event]) {
       board.happen(event)
       for card in board.cards { board.check_file(card) }
       for who in Who.all { board.check_desk(who) }
+      for who in Who.all { board.check_search(who) }
       board.check_flags()
       board.check_leave()
     }

@@ -1,8 +1,10 @@
 import csv
+import csv
 import test_tabs { BrowserTab, css }
 import unicode
 import extra/data_table { Query }
 import server/scenarios { day, move_clock }
+import ../share/cover { FileNumber, Subject }
 import ../share/purpose { Note }
 import ./batches
 import ./files
@@ -160,6 +162,87 @@ test "the finder's prompt mentions notes" {
     tab = hire("Asha").client.open_tab("/")
     expect tab.attribute("Find a file", "placeholder")
       == "Find by number, subject, applicant or notes"
+  })
+}
+
+// ## A plain model
+
+// "road" is a part of "railroad", and the rest only match themselves.
+table Word | written: Str | typed: Str {
+  road     | "Road"       | "ROAD"
+  railroad | "railroad"   | "railroad"
+  cafe     | "Café"       | "cafe"
+  writ     | "WP-2291"    | "wp-2291"
+}
+
+type Words = List<Word> where it.size <= 3
+type Notes = List<Words> where it.size <= 3
+
+// A file is opened with `former` as its number and its subject, and both are then corrected.
+data Paper { former: Word?, cover: Words, notes: Notes }
+type Papers = List<Paper> where it.size <= 4
+
+fn written(words: [Word]) -> Text { "({words.map(it => it.written).join(" ")})" }
+
+fn has_all(words: [Word], typed: [Word]) -> Bool {
+  typed.all(it => words.has(it) or (it == :road and words.has(:railroad)))
+}
+
+// Returns none if it isn't found, and otherwise the note that its line shows, or "".
+fn Paper.found_by(self, typed: [Word]) -> Text? {
+  former: List<Word> = if @former is some(word) { [word] } else { [] }
+  if has_all(@cover + former, typed) { return "" }
+  written(try @notes.last_where(note => has_all(@cover + note, typed)))
+}
+
+fn Paper.enter(self, serial: Int, meena: Colleague, asha: Colleague) -> Text {
+  number = FileNumber("{serial}/{@former?.written else ""}")
+  id = meena.client.send(Server.files.open(Subject(number), "", :layout, number))
+  for note in @notes {
+    meena.send(id, asha, written(note))
+    meena.take_back(id)
+  }
+
+  meena.correct(id, cover => {
+    cover.number = FileNumber("N{serial}")
+    cover.subject = Subject(written(@cover))
+  })
+
+  id
+}
+
+data SheetRow { number: Text }
+SheetRow is csv.Csv { number as "Number" }
+
+test "the finder, the register and the spreadsheet agree with a plain search" (papers: Papers) {
+  play(() => {
+    (meena, asha) = (hire("Meena", :clerk), hire("Asha"))
+    ids = List.filled_by(papers.size, i => papers[i].enter(i, meena, asha))
+    for typed in Word.all.flat_map(first => Word.all.map(second => [first, second])) {
+      var expected = List<(Text, Text)>()
+      for i, paper in reverse papers {
+        if paper.found_by(typed) is some(note) { expected.push((ids[i], note)) }
+      }
+
+      search = typed.map(it => it.typed).join(" ")
+      listed = meena.client.send(Server.register.list(Query { search }))
+      expect listed.rows.map(it => (copy it.id, Text(it.note?.text else ""))) == expected
+      expect listed.total == expected.size
+      expect csv.decode<SheetRow>(sheet(meena, search).join("\n"), ',').map(it => copy it.number)
+        == listed.rows.map(it => Text(it.cover.number))
+      expect meena.client.send(Server.register.find(search))
+          .map(it => (copy it.id, Text(it.note?.text else "")))
+        == expected.sorted_by(it => it.1 != "")
+    }
+  })
+}
+
+test "a former number and a note don't find a file together" {
+  play(() => {
+    Noted { meena, file_b, .. } = notes_written()
+    meena.correct(file_b, cover => { cover.number = "X/1" })
+    expect count(meena, "0002") == 1 and count(meena, "x/1 vacated") == 1
+    expect count(meena, "0002 vacated") == 0
   })
 }
 
