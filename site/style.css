@@ -39,6 +39,7 @@ h1, hgroup, .facts, .two-lines { overflow-wrap: anywhere }
 }
 
 .steps { flex-wrap: nowrap; justify-content: end }
+.tray-row > .steps { flex: none }
 .incoming { border-inline-start: 4px solid var(--in-transit) }
 
 /* A row's tick box can be pressed anywhere down its edge. */

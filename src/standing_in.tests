@@ -6,7 +6,8 @@ import ./bouncing
 import ./dossier { ways }
 import ./leave_days { on_leave }
 import ./main { play }
-import ./office { Planned, leave_planned, march }
+import ./note_search { Noted, notes_written }
+import ./office { Planned, director, leave_planned, march }
 import ./people
 import ./trays
 import ./moves
@@ -227,5 +228,33 @@ test "that desk has its owner's days and order, and only the notes that the stan
     tab.click("Take over TP/2027/0003")
     tab.click("My own files")
     expect subjects(tab, "main") == ["Own", "Coming"] and tab.is_visible("See page 4.")
+  })
+}
+
+// ## On a phone
+
+// Ravi sent the file to Asha on 4 March, before her leave, and it's now the 13th.
+fn own_sending_on_a_phone() -> BrowserTab {
+  Noted { asha, ravi, file_b, .. } = notes_written()
+  ravi.send(file_b, asha)
+  director().grant_leave(asha, 5, 20, ravi)
+  move_clock(day * 9)
+  tab = ravi.client.open_tab("/")
+  tab.resize(360, 700)
+  tab
+}
+
+test "a stand-in's two buttons don't cover how long ago they sent the file" {
+  play(() => {
+    tab = own_sending_on_a_phone()
+    tab.click(each("My own files", "Standing in for Asha (1)"))
+    expect tab.texts(css(".visits > span, .steps button"))
+      == ["Sent 9 days ago Late", "Take back", "Take over"]
+    expect not tab.overflows_horizontally(css("html, .tray-row, .visits, .steps, .steps button"))
+    boxes = tab.bounding_boxes(css(".tick, .about, .visits > span, .steps button"))
+    for i, box in boxes {
+      expect 0.0 <= box.x and box.x + box.width <= 360.0
+      expect boxes[..i].all(other => not other.overlaps(box))
+    }
   })
 }

@@ -24,5 +24,9 @@ p { margin: 0 }
   .tray-row { grid-template-columns: 2.75rem minmax(0, 1fr) auto; column-gap: 0.85rem }
   .about { grid-column: 2 / -1 }
   .visits { grid-column: 1 / 3 }
-  .in-transit .about { grid-column: 1 / -1 }
+
+  /* The buttons go on a line of their own if there's no room for them beside the words. */
+  .in-transit { display: flex; flex-wrap: wrap; justify-content: end }
+  .in-transit .about { flex: 1 1 100% }
+  .in-transit .visits { flex: 1 1 7rem }
 }
