@@ -19,9 +19,18 @@ h1, hgroup, .facts, .two-lines { overflow-wrap: anywhere }
 
 .file-number { font-variant-numeric: tabular-nums; font-weight: 600; letter-spacing: 0.02em }
 
-/* Short facts on one line, with dots between them. */
-.facts { display: flex; flex-wrap: wrap; gap: 0 0.5em; max-width: none; color: var(--muted-foreground) }
-.facts > :not(:last-child)::after { content: "·"; margin-inline-start: 0.5em; font-weight: 400 }
+/* Short facts, with dots between them. Each dot hangs in the gap before its fact, so one that would
+   begin a line is outside the box, and is clipped. */
+.facts { --dot-gap: 1.3em; display: flex; flex-wrap: wrap; gap: 0 var(--dot-gap); max-width: none; overflow-x: clip; color: var(--muted-foreground) }
+.facts > * { position: relative }
+.facts > :not(:first-child)::before {
+  content: "·";
+  position: absolute;
+  inset-inline-end: 100%;
+  width: var(--dot-gap);
+  color: var(--muted-foreground);
+  text-align: center;
+}
 
 .subject { color: var(--foreground); font-weight: 600; text-decoration: none; overflow-wrap: anywhere }
 .subject:hover { color: var(--primary-text); text-decoration: underline }

@@ -7,7 +7,7 @@ import ./dossier { ways }
 import ./leave_days { on_leave }
 import ./main { play }
 import ./note_search { Noted, notes_written }
-import ./office { Planned, director, leave_planned, march }
+import ./office { Planned, director, hire, leave_planned, march }
 import ./people
 import ./trays
 import ./moves
@@ -256,5 +256,20 @@ test "a stand-in's two buttons don't cover how long ago they sent the file" {
       expect 0.0 <= box.x and box.x + box.width <= 360.0
       expect boxes[..i].all(other => not other.overlaps(box))
     }
+  })
+}
+
+// A test can't see the dots, but one that ended a line would make its detail wider.
+test "where a row's details wrap, no dot takes up room at either end of a line" {
+  play(() => {
+    tab = own_sending_on_a_phone()
+    tab.click("Standing in for Asha (1)")
+    [number, sender] = tab.bounding_boxes(css(".facts > span")) else panic("it has two details")
+    expect sender.y > number.y and sender.x == number.x
+
+    clerk = hire("Tom", :clerk)
+    _ = clerk.open("New")  // Its number is as wide, and is its only detail.
+    alone = clerk.client.open_tab("/").bounding_box(css(".facts > span"))
+    expect (number.width - alone.width).abs() < 1.0
   })
 }
