@@ -26,7 +26,14 @@ import ./trays
 claim never uses private_rows.read_as except [access.note]
 
 // And only a file's screen, a tray and a search ask it for one.
-claim never uses access.note except [dossier.get, trays.get, trays.stood_in_for, register.list, register.find, download.register_sheet]
+claim never uses access.note except [
+  dossier.get,
+  trays.get,
+  trays.stood_in_for,
+  register.list,
+  register.find,
+  download.register_sheet,
+]
 
 fn main() {
   system.private_file_modes()  // so that this machine's other users can't read what it saves

@@ -25,6 +25,8 @@ pub fn latest_fitting(
   cover: Str,
   words: [Text],
 ) -> FoundNote? {
+  claim if result is not none { access.is_for_notes(db, caller.id, caller.rank, id) }
+
   for index, move in reverse journey.moves {
     if move.act is not :sent(_, _) { continue }
     note = access.note(db, caller, id, index) else continue

@@ -44,6 +44,10 @@ export query list(user: User, db: State, now: Now, query: Query) -> ServerPage<L
     every it in result.rows { it.is_right(db, calendar.day(db, now)) }
   }
 
+  claim if succeeds {
+    every it in result.rows { it.keeps_notes(db, user.id, user.role, query) }
+  }
+
   query.page_of(lines(db, access.reader(user), query, calendar.day(db, now)))
 }
 
@@ -56,11 +60,30 @@ export query find(user: User, db: State, now: Now, typed: Text) -> List<Line> {
     every it in result { it.is_right(db, calendar.day(db, now)) }
   }
 
+  // What's found without a note keeps its place, and any other line has a note that the user may
+  // read.
+  claim if succeeds and not typed.is_blank() {
+    plain = found_without_notes(db, access.reader(user), typed, calendar.day(db, now))
+    plain.size <= result.size <= 8
+      and result[..plain.size] == plain[..]
+      and (every it in plain { it.note is none })
+      and every it in result[plain.size..] {
+        it.note is not none and access.is_for_notes(db, user.id, user.role, it.id)
+      }
+  }
+
   if typed.is_blank() { return [] }
   (caller, today) = (access.reader(user), calendar.day(db, now))
   var found = found_without_notes(db, caller, typed, today)
   (listed, words) = (Set.of(found.map(it => copy it.id)), (Query { search: typed }).search_words())
+  spec plain = found
   for row in access.files(db, caller).reversed() {
+    invariant every it in found { it.is_right(db, today) }
+    invariant plain.size <= found.size <= 8 and found[..plain.size] == plain[..]
+    invariant every it in found[plain.size..] {
+      it.note is not none and access.is_for_notes(db, user.id, user.role, it.id)
+    }
+
     if found.size >= finder_size { break }
     if listed.has(row.key()) { continue }
     file = row.value()
@@ -100,6 +123,21 @@ pub fn lines(
     every it in result { it.is_right(db, today) }
   }
 
+  claim if succeeds {
+    every it in result {
+      it.keeps_notes(db, caller.id, caller.rank, query) and (looks_in_notes or it.note is none)
+    }
+  }
+
+  // With no filter, no file that's found without a note is left out.
+  claim if succeeds and is_unfiltered(query) {
+    every id: Text {
+      if db.files.row(id) is some(saved) and is_found_without_note(saved, query) {
+        result.any(it => it.id == id)
+      }
+    }
+  }
+
   check_size(db, query)
   words = query.search_words()
   (statuses, desks) = (query.filter_values("status"), query.filter_values("desk"))
@@ -107,6 +145,17 @@ pub fn lines(
   var found = List<Line>()
   for row in access.files(db, caller) {
     invariant every it in found { it.is_right(db, today) }
+    invariant every it in found {
+      it.keeps_notes(db, caller.id, caller.rank, query) and (looks_in_notes or it.note is none)
+    }
+
+    invariant if is_unfiltered(query) {
+      every id: Text {
+        if db.files.row(id) is some(saved) and is_found_without_note(saved, query) {
+          found.any(it => it.id == id) or _rest.rows_left().has(id)
+        }
+      }
+    }
 
     file = row.value()
     place = file.journey.place()
@@ -240,6 +289,23 @@ spec fn Line.is_right(self, db: State, today: Day) -> Bool {
     } else {
       @days_there is none
     }
+}
+
+// A line has a note just when its file isn't found without one, and only for someone who may read
+// it. So nobody else gets a line that they wouldn't get if there were no notes.
+spec fn Line.keeps_notes(self, db: State, user_id: Str, rank: Int, query: Query) -> Bool {
+  saved = db.files.row(@id) else return false
+  (@note is none) == is_found_without_note(saved, query)
+    and (@note is none or access.is_for_notes(db, user_id, rank, @id))
+}
+
+spec fn is_found_without_note(file: File, query: Query) -> Bool {
+  words = query.search_words()
+  has_words(file.cover, words) or former_number_found(file, query.search, words) is not none
+}
+
+spec fn is_unfiltered(query: Query) -> Bool {
+  ["status", "desk", "cover.kind", "flag"].all(field => query.filter_values(field).is_empty())
 }
 
 // Nobody is sent to look for a file on a desk that it isn't on.
