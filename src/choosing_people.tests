@@ -1,0 +1,79 @@
+// The fields in which someone is chosen. Nobody in these scenes has a post, so a name is all of
+// their line in the list.
+import test_tabs { BrowserTab, css }
+import server/scenarios
+import ./dossier
+import ./main { play }
+import ./office { Colleague, Planned, leave_planned, meena_asha_and_ravi }
+import ./roster
+
+with scenarios, test_tabs
+
+test "Enter chooses a recipient, and only the button sends" {
+  set_time_limit(2m)
+  (count, opener, button) =
+    each((3, "Send 3 files", "Send files"), (1, "Send TP/2027/0001", "Send file"))
+  play(() => {
+    (meena, asha, _) = meena_asha_and_ravi()
+    ids = List.filled_by(count, n => meena.open("Case {n}"))
+    tab = meena.client.open_tab("/")
+    if count > 1 { tab.click("Tick all on your desk") }
+    tab.click(opener)
+    tab.type("To", "Asha")
+    for _ in 0..2 { tab.press("enter") }
+    expect meena.sightings(ids).all(it => it.move_count == 1)
+    expect tab.value("To") == "Asha" and tab.count(css("[role=option]")) == 0
+
+    tab.type("Note", "See page 4.")
+    for _ in 0..2 { tab.press("tab") }
+    expect tab.is_focused(button)
+    tab.press("enter")
+    for id in ids {
+      added = meena.client.send(Server.dossier.get(id)).history.reversed()[1..]
+      expect added.map(it => (copy it.deed, copy it.note))
+        == [(:moved(:sent(asha.id, :comments)), "See page 4.")]
+    }
+  })
+}
+
+fn stand_ins(boss: Colleague) -> List<Text> {
+  boss.client.send(Server.roster.list()).map(it => "{it.stand_in.name} for {it.officer.name}")
+}
+
+fn change_ashas_leave(tab: BrowserTab) {
+  tab.click("Change Asha's leave from Mar 5, 2027")
+  tab.click("Change return or stand-in")
+}
+
+test "Enter chooses a new stand-in, and only Save makes them so" {
+  play(() => {
+    boss = leave_planned().boss
+    tab = boss.client.open_tab("/leave")
+    change_ashas_leave(tab)
+    tab.type("Stand-in", "Imran")
+    tab.press("enter")
+    expect stand_ins(boss) == ["Ravi for Asha"] and tab.value("Stand-in") == "Imran"
+    tab.press_in("Save", "enter")
+    expect stand_ins(boss) == ["Imran for Asha"]
+  })
+}
+
+fn fill_in_imrans_leave(tab: BrowserTab) {
+  tab.click("Record leave")
+  tab.type("Whose leave", "Imran")
+  tab.type("First day", "2027-03-20")
+  tab.type("Day of return", "2027-03-22")
+  tab.type("Stand-in", "Ravi")
+}
+
+test "Enter chooses the stand-in for a new leave, and only Record records it" {
+  play(() => {
+    boss = leave_planned().boss
+    tab = boss.client.open_tab("/leave")
+    fill_in_imrans_leave(tab)
+    tab.press("enter")
+    expect stand_ins(boss) == ["Ravi for Asha"] and tab.value("Stand-in") == "Ravi"
+    tab.press_in("Record", "enter")
+    expect stand_ins(boss) == ["Ravi for Asha", "Ravi for Imran"]
+  })
+}
