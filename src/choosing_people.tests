@@ -77,3 +77,90 @@ test "Enter chooses the stand-in for a new leave, and only Record records it" {
     expect stand_ins(boss) == ["Ravi for Asha", "Ravi for Imran"]
   })
 }
+
+// ## Every way of choosing
+
+type Form = sending_one | sending_several | recording | changing
+
+// Opens the form, with all that it needs to be sent.
+fn Form.fill_in(self, office: Planned) -> BrowserTab {
+  tab = if self is :recording | :changing {
+    office.boss.client.open_tab("/leave")
+  } else {
+    office.asha.client.open_tab("/")
+  }
+
+  match self {
+    :sending_one => tab.click("Send TP/2027/0001")
+    :sending_several => {
+      tab.click("Tick all on your desk")
+      tab.click("Send 1 file")
+    }
+    :recording => fill_in_imrans_leave(tab)
+    :changing => change_ashas_leave(tab)
+  }
+
+  if self is :sending_one | :sending_several { tab.type("To", "Ravi") }
+  tab
+}
+
+type Gesture =
+  | whole_name
+  | part_of_name
+  | click
+  | double_click
+  | enter
+  | shift_enter
+  | down
+  | tab_out
+
+type Gestures = List<Gesture> where it.size <= 4
+
+fn Gesture.make(self, tab: BrowserTab, field: Str) {
+  if self is :part_of_name | :click | :double_click { tab.type(field, "Mee") }
+  match self {
+    :whole_name => tab.type(field, "Meena")
+    :part_of_name => {}
+    :click => tab.click(css("[role=option]"))
+    :double_click => tab.double_click(css("[role=option]"))
+    :enter => tab.press_in(field, "enter")
+    :shift_enter => tab.press_in(field, "shift+enter")
+    :down => tab.press_in(field, "down")
+    :tab_out => tab.press_in(field, "tab")
+  }
+}
+
+// This finds each form's fields by itself, so it covers one that's added.
+fn expect_only_to_choose(gestures: [Gesture]) {
+  play(() => {
+    office = leave_planned()
+    for form in Form.all {
+      tab = form.fill_in(office)
+      fields = tab.texts(css("dialog .person-field > label"))
+      expect fields.size == tab.count(css("dialog [role=combobox]"))
+      for field in fields {
+        was = tab.value(field)
+        for gesture in gestures {
+          gesture.make(tab, field)
+          expect office.boss.look_at(office.file).value.move_count == 3
+          expect stand_ins(office.boss) == ["Ravi for Asha"] and tab.count(css("dialog form")) == 1
+        }
+
+        tab.type(field, was)  // so that the form is still one that would be accepted
+        tab.press("tab")
+      }
+
+      tab.close()
+    }
+  })
+}
+
+test "no way of choosing a person moves a file or saves a leave" (gestures: Gestures) {
+  set_time_limit(3m)
+  expect_only_to_choose(gestures)
+}
+
+test "nor does Enter, after each of those ways" {
+  set_time_limit(3m)
+  expect_only_to_choose(Gesture.all.flat_map(gesture => [gesture, :enter, :enter]))
+}
