@@ -32,6 +32,7 @@ The owner hasn't settled these. Each has the answer that the app gives today.
 - A move is recorded in the name of the person who made it, at the time that they did, and with that day's date in the office's time zone. Nobody may change that date.
 - A file's history is only added to, and no file is ever removed.
 - A note that went with a file is never changed.
+- Choosing a person never moves a file or saves a leave. Enter in such a field only chooses, however often it's pressed.
 
 ### Leave
 - A leave runs from its first day up to its day of return, which is later, and isn't a day of leave. Its first day can't be past when it's recorded.

@@ -5,7 +5,7 @@ import widgets/combobox
 import widgets/dialog
 import ../../src/officers { Officer }
 import ../../src/roster { Booking, Terms }
-import ./layout { Field }
+import ./layout { Field, PersonField }
 import ./people_options
 
 pub view RecordDialog(working: List<Officer>, on.close) {
@@ -21,10 +21,10 @@ pub view RecordDialog(working: List<Officer>, on.close) {
         <h2>"Record leave"</h2>
         <p>"Nothing can be sent to them meanwhile, and the stand-in can take over their files."</p>
       </hgroup>
-      <PersonField label="Whose leave" name="officer" working={working}/>
+      <NamedPersonField label="Whose leave" name="officer" working={working}/>
       <Field label="First day" name="first" type="date" required/>
       <Field label="Day of return" name="back" type="date" required/>
-      <PersonField label="Stand-in" name="stand_in" working={working}/>
+      <NamedPersonField label="Stand-in" name="stand_in" working={working}/>
       <footer>
         <button type="button" on.click={on.close()}>"Cancel"</button>
         <button class="primary">"Record"</button>
@@ -33,11 +33,10 @@ pub view RecordDialog(working: List<Officer>, on.close) {
   </dialog.AlertDialog>
 }
 
-view PersonField(label: Str, name: HtmlName, working: List<Officer>) {
+view NamedPersonField(label: Str, name: HtmlName, working: List<Officer>) {
   var typed = ""
 
-  <div class="person-field">
-    <label for={name}>{label}</label>
+  <PersonField label={label} id={name}>
     <combobox.SearchableSelect
       id={name}
       name={name}
@@ -49,7 +48,7 @@ view PersonField(label: Str, name: HtmlName, working: List<Officer>) {
       required
       on.search={@typed = value}
     />
-  </div>
+  </PersonField>
 }
 
 pub view ChangeDialog(booking: Booking, working: List<Officer>, on.close) {
@@ -70,8 +69,7 @@ pub view ChangeDialog(booking: Booking, working: List<Officer>, on.close) {
         <p>"Its first day is {locale.date(booking.first)}."</p>
       </hgroup>
       <Field label="Day of return" type="date" value={edit @draft.back} required/>
-      <div class="person-field">
-        <label for="stand_in">"Stand-in"</label>
+      <PersonField label="Stand-in" id="stand_in">
         <combobox.SelectField
           id="stand_in"
           value={edit @draft.stand_in}
@@ -83,7 +81,7 @@ pub view ChangeDialog(booking: Booking, working: List<Officer>, on.close) {
           required
           on.search={@typed = value}
         />
-      </div>
+      </PersonField>
       <footer>
         <button type="button" on.click={on.close()}>"Cancel"</button>
         <button class="primary">"Save"</button>

@@ -5,6 +5,7 @@ import widgets/dialog
 import ../../share/purpose { Note, Purpose }
 import ../../src/absences
 import ../../src/officers
+import ./layout { PersonField }
 import ./people_options
 import ./wording
 
@@ -51,8 +52,7 @@ view RecipientField(edit to: Draft<Text?>) {
   live options = @recipients.map(everyone => people_options.matching(everyone, @typed))
   live absence = (@absent else []).first_where(it => @to.value() == some(it.officer.id))
 
-  <div class="person-field">
-    <label for="recipient">"To"</label>
+  <PersonField label="To" id="recipient">
     <combobox.SelectField
       id="recipient"
       value={edit @to}
@@ -64,7 +64,7 @@ view RecipientField(edit to: Draft<Text?>) {
       required
       on.search={@typed = value}
     />
-  </div>
+  </PersonField>
   if @absence is some(absence) {
     <div class="alert warning offer" role="status">
       <span>{wording.absence(absence)}</span>
