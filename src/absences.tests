@@ -1,7 +1,10 @@
+import calls { Seen }
 import test_tabs { css }
+import time
 import server/scenarios { day, kill, move_clock, start }
 import ./main { play }
-import ./office { Planned, leave_planned, send_by_form }
+import ./office { Planned, leave_planned, march, send_by_form }
+import ./roster
 
 with scenarios, test_tabs
 
@@ -112,5 +115,57 @@ test "the overview, and a file that's waiting on someone on leave, show their re
       one.reload()
       expect one.count(css("#on-leave, #absence")) == 0
     }
+  })
+}
+
+// ## One leave after another
+
+// In all four places that say so, while Ravi is standing in. `spare` is TP/2027/0002, and is
+// Meena's. The page writes a date as `shown`, and a refusal as `in_words`.
+fn expect_back_on(office: Planned, spare: Str, shown: Str, in_words: Str) {
+  notice = "Asha is on leave, and is back on {shown}. Ravi is standing in."
+  tab = office.meena.client.open_tab("/files/{office.file}")
+  expect tab.texts(css("#absence")) == [notice]
+  tab.visit("/")
+  tab.click("Send TP/2027/0002")
+  tab.type("To", "Asha")
+  expect tab.texts(css("dialog .offer > span")) == [notice]
+  tab.click("Cancel")
+  expect office.boss.client.open_tab("/overview").texts(css("#on-leave li :is(a, small, span)"))
+    == ["Asha", "Back on {shown}", "Ravi is standing in"]
+  expect office.meena.send(spare, office.asha) fails e
+    and e.message == "Asha is on leave, and is back on {in_words}."
+}
+
+test "someone whose leaves follow each other is back when the last of them ends" {
+  set_time_limit(2m)
+  play(() => {
+    office = leave_planned()
+    Planned { boss, meena, asha, ravi, imran, .. } = copy office
+    spare = meena.open("B")
+    boss.grant_leave(asha, 15, 30, imran)
+    move_clock(day * 5)
+    expect_back_on(office, spare, "Mar 30, 2027", "30 March 2027")
+    expect boss.client.open_tab("/leave").texts(css("tbody td:nth-child(3)"))
+      == ["Mar 15, 2027", "Mar 30, 2027"]
+
+    april = time.Date.of(2027, 4, 2) else panic("that's a date")
+    boss.client.send(Server.roster.record(asha.id, march(30), april, ravi.id))
+    expect_back_on(office, spare, "Apr 2, 2027", "2 April 2027")
+
+    boss.client.send(Server.roster.cancel(Seen.of(boss.client.send(Server.roster.list())[1])))
+    expect_back_on(office, spare, "Mar 15, 2027", "15 March 2027")
+  })
+}
+
+test "someone with one day between two leaves is back on that day" {
+  play(() => {
+    office = leave_planned()
+    spare = office.meena.open("B")
+    office.boss.grant_leave(office.asha, 16, 30, office.imran)
+    move_clock(day * 5)
+    expect_back_on(office, spare, "Mar 15, 2027", "15 March 2027")
+    move_clock(day * 9)
+    office.meena.send(spare, office.asha)
   })
 }

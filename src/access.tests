@@ -122,6 +122,24 @@ test "only a director can tell what leave is to come" with scenarios {
   })
 }
 
+test "nor can anyone else tell of a leave that begins after someone is back" with scenarios {
+  set_time_limit(5m)
+  two_worlds.run(play, worlds => {
+    (meena, asha, ravi, boss) = (hire("meena", :clerk), hire("asha"), hire("ravi"), director())
+    meena.hand(meena.open("Lake View"), asha)
+    spare = meena.open("Hill View")
+    boss.grant_leave(asha, 1, 15, ravi)
+    _ = worlds.secretly(owner: boss.client, outsiders: [meena.client], () => {
+      boss.client.post_call(Server.roster.record(asha.id, march(16), march(30), meena.id))
+    })
+
+    _ = meena.client.post_call(Server.moves.send(meena.look_at(spare), asha.id, :comments))
+    terms = Terms { back: march(30), stand_in: meena.id }
+    _ = meena.client.post_call(Server.roster.change(asha.id, march(16), Edit.of(terms, terms)))
+    _ = meena.client.post_call(Server.people.invite_again(asha.id))
+  })
+}
+
 const only_for_clerks = """
   /_calls/files/* /_calls/moves/close /_calls/moves/reopen /_calls/moves/recover
   """
