@@ -37,12 +37,15 @@ pub fn find(db: State, id: Str, today: Day) -> Absence? {
 
 // ## For proofs
 
-// Whether this has the return and the stand-in of that person's leave today.
+// Whether this has that person's stand-in today, and the first day on which they aren't on leave.
 pub spec fn Absence.is_right(self, db: State, today: Day) -> Bool {
-  db.leaves.row(@officer.id) is some(row) and any leave in row.all {
-    leave.first <= today < leave.back
-      and @back == time.Date.from_day_number(leave.back)
-      and @stand_in.id == leave.stand_in
-      and @stand_in.has_left == db.has_left(leave.stand_in)
-  }
+  db.stands_in(@stand_in.id, @officer.id, today)
+    and @stand_in.has_left == db.has_left(@stand_in.id)
+    and is_first_day_back(db, @officer.id, today, @back.day_number())
+}
+
+spec fn is_first_day_back(db: State, id: Str, today: Int, back: Int) -> Bool {
+  today <= back
+    and not db.is_on_leave(id, back)
+    and every day in today..back { db.is_on_leave(id, day) }
 }

@@ -6,6 +6,7 @@ import extra/data_table { Query }
 import server/scenarios { day, kill, move_clock, start }
 import ../share/flag { Flag }
 import ../share/purpose { Note }
+import ./absences
 import ./account { signed_in }
 import ./batches
 import ./bouncing
@@ -32,10 +33,11 @@ type Together = send(Who) | receive | take_over
 
 // A day, counted from today.
 type Soon = Int where -1 <= it <= 3
+type Gap = Int where 0 <= it <= 1
 
 // Most attempts are refused, so `carry_on` and `bounce` have the right people move a file.
 // `go_on_leave` is for whoever a file is waiting on, and `stand_in` has their stand-in take it
-// over.
+// over. `follow_leave` gives someone another leave after one of theirs.
 type Event =
   | night
   | attempt(Who, Which, Attempt)
@@ -46,6 +48,7 @@ type Event =
   | record_leave(Who, first: Soon, back: Soon, stand_in: Who)
   | change_leave(Which, back: Soon, stand_in: Who)
   | cancel_leave(Which)
+  | follow_leave(Which, days_between: Gap, stand_in: Who)
   | go_on_leave(Which, stand_in: Who)
   | stand_in(Which)
   | ravi_leaves_or_returns
@@ -156,6 +159,13 @@ data Board {
 // For each person who is on leave today.
 fn Board.stand_ins(self) -> Map<Who, Who> {
   Map.of(@spells.filter(it => it.first <= @today < it.back), it => (it.who, it.stand_in))
+}
+
+// Returns none for someone who isn't on leave today.
+fn Board.back_on(self, who: Who) -> time.Date? {
+  var on = @today
+  while @spells.any(it => it.who == who and it.first <= on < it.back) { on += 1 }
+  if on == @today { none } else { date(on) }
 }
 
 fn Board.fits(self, spell: Spell, others: [Spell]) -> Bool {
@@ -295,6 +305,9 @@ fn Board.happen(edit self, event: Event) {
       @record_leave(Spell { who, first: @today + first, back: @today + back, stand_in })
     :change_leave(which, back, stand_in) => @change_leave(Int(which), @today + back, stand_in)
     :cancel_leave(which) => @cancel_leave(Int(which))
+    :follow_leave(which, gap, stand_in) => if @spells.reversed().get(Int(which)) is some(it) {
+      @record_leave(Spell { who: it.who, first: it.back + gap, back: it.back + gap + 2, stand_in })
+    }
     :go_on_leave(which, stand_in) => if @cards[Int(which)].waiting_on() is some(who) {
       @record_leave(Spell { who, first: @today, back: @today + 3, stand_in })
     }
@@ -336,6 +349,7 @@ fn Board.check_file(self, card: Card) {
 
   stand_in: Who? = if card.waiting_on() is some(who) { @stand_ins().get(who) } else { none }
   expect shown.absence?.stand_in.id == stand_in.map(it => @id(it))
+  expect shown.absence?.back == if card.waiting_on() is some(who) { @back_on(who) } else { none }
 
   lines = @boss.client.send(Server.register.find("TP/")).filter(it => it.id == card.id)
   days_there = if card.is_held() { some(card.days_with(card.desk)) } else { none }
@@ -402,9 +416,25 @@ fn Board.check_leave(self) {
       .filter(it => it.back >= @today)
       .map(it => (date(it.first), Text(it.who.name), date(it.back), Text(it.stand_in.name)))
       .sorted()
-  expect @boss.client.send(Server.overview.get()).on_leave
-      .map(it => (copy it.officer.name, copy it.stand_in.name))
+  absent = @boss.client.send(Server.overview.get()).on_leave
+  expect absent.map(it => (copy it.officer.name, copy it.stand_in.name))
     == @stand_ins().map((who, stand_in) => (Text(who.name), Text(stand_in.name))).sorted()
+  expect @staff[Int(Who.meena)].client.send(Server.absences.list()) == absent
+  for who in Who.all {
+    expect absent.first_where(it => it.officer.name == who.name)?.back == @back_on(who)
+  }
+}
+
+// Whoever holds this file is told when each person on leave is back, if they try to send it.
+fn Board.check_refusals(self, card: Card) {
+  if not card.is_held() or card.desk == @gone { return }
+  for to in Who.all {
+    back = @back_on(to) else continue
+    if to == card.desk { continue }
+    month = ["March", "April"][back.month - 3]
+    expect @staff[Int(card.desk)].send(card.id, @staff[Int(to)]) fails e
+      and e.message == "{to.name} is on leave, and is back on {back.day} {month} 2027."
+  }
 }
 
 // A note finds a file for those who have had it, and for the one whom it's on its way to.
@@ -434,6 +464,7 @@ fn compare(events: [Event]) {
       for who in Who.all { board.check_search(who) }
       board.check_flags()
       board.check_leave()
+      board.check_refusals(board.cards[0])
     }
   })
 }
@@ -474,4 +505,14 @@ test "the screens agree with the board through leave, with a night after each ev
   ]
 
   compare(events.flat_map(event => [event, :night]))
+}
+
+test "the screens agree with the board when leaves follow each other, in any order" with scenarios {
+  compare([
+    :carry_on(:second, :asha), :record_leave(:asha, 2, 3, :meena),
+    :record_leave(:asha, 0, 1, :ravi), :follow_leave(:second, 0, :ravi),
+    :record_leave(:asha, 1, 2, :ravi),  // That fills the gap.
+    :follow_leave(:second, 1, :meena), :night, :night, :change_leave(:first, 0, :meena), :night,
+    :night, :night, :night,
+  ])
 }
