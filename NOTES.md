@@ -36,6 +36,7 @@ The owner hasn't settled these. Each has the answer that the app gives today.
 
 ### Leave
 - A leave runs from its first day up to its day of return, which is later, and isn't a day of leave. Its first day can't be past when it's recorded.
+- The day on which someone is said to be back is the first on which they aren't on leave, however many leaves follow each other with no day between.
 - The person on leave and their stand-in are different people, who both work here when it's recorded or changed.
 - Nobody is on two leaves on one day, or on leave on a day when they stand in. One person may stand in for several.
 - A leave can be canceled until the end of its first day. Its stand-in and its return can be changed until the end of its day of return, and the return never to a past day.
@@ -64,8 +65,8 @@ Nobody joins by themselves, and a visitor sees nothing. Someone has left just wh
 | Open, correct, close, reopen and recover files | no | yes | no |
 | See the overview, the bouncing files and other people's trays | no | no | yes |
 | See someone's desk and the files on the way to them, and take those over | while standing in for them | the same | the same, for taking over |
-| See who is on leave today, their return and their stand-in | yes | yes | yes |
-| See coming leave, and record, change and cancel leave | no | no | yes |
+| See who is on leave today, the day that they're back and today's stand-in | yes | yes | yes |
+| See anything else of coming leave, and record, change and cancel leave | no | no | yes |
 | Set the desk limit | no | no | yes |
 | Invite people, see their email addresses, and change their names and roles | no | no | yes |
 
@@ -89,7 +90,7 @@ Nobody joins by themselves, and a visitor sees nothing. Someone has left just wh
 - A reopened file goes to the desk of the clerk who reopened it. The register calls a file that can be recovered "Left behind" if it's on a desk, and "Left in transit" if it was on its way.
 - Someone on leave can still sign in and move their own files. When the leave ends, files stay where they are.
 - Nights on leave count for tray order, the limit and lateness. A file's screen says how many of each person's days were on leave, on their desk and on the way to them, unless that's none. Nights that go to a sender by taking back are on leave if the sender was.
-- The overview, and the screen of a file that's on the desk of someone on leave or on its way to them, show their return and their stand-in. The Leave screen lists a leave until the end of its day of return.
+- The overview, and the screen of a file that's on the desk of someone on leave or on its way to them, show when they're back and today's stand-in. The Leave screen lists each leave with its own dates, until the end of its day of return. A director who is refused because of a clash is told that one leave's dates too.
 - The form for sending still lists someone on leave. Choosing them says when they're back, and offers their stand-in, unless that's the sender or someone who has left.
 - A new stand-in takes the old one's place at once. Only today and later days can clash, so they may have been on leave earlier in that leave, and the old one may go on leave that day.
 - While a stand-in is marked as having left, the leave goes on, nobody can take files over, and directors see that it needs another. If they're let back in first, they stand in again.

@@ -7,6 +7,7 @@ import ./officers
 import ./officers { Officer }
 import ./state { State }
 
+// `stand_in` is today's, though `back` may be the return of a later leave.
 pub data Absence { officer: Officer, back: time.Date, stand_in: Officer }
 
 export query list(_: User, db: State, now: Now) -> List<Absence> { all(db, calendar.day(db, now)) }
@@ -30,8 +31,21 @@ pub fn find(db: State, id: Str, today: Day) -> Absence? {
   leave = try db.leave_on(id, today)
   Absence {
     officer: officers.find(db, id),
-    back: time.Date.from_day_number(leave.back),
+    back: time.Date.from_day_number(first_day_back(db, id, today)),
     stand_in: officers.find(db, leave.stand_in),
+  }
+}
+
+// One leave may begin on the day that another ends.
+fn first_day_back(db: State, id: Str, today: Day) -> Day {
+  claim is_first_day_back(db, id, today, result)
+
+  var back = today
+  loop {
+    invariant today <= back and every day in today..back { db.is_on_leave(id, day) }
+
+    leave = db.leave_on(id, back) else return back
+    back = leave.back
   }
 }
 

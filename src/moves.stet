@@ -6,6 +6,7 @@ import server/backend { Tx }
 import server/private_rows { Private }
 import ../share/purpose { Note, Purpose }
 import ../share/roles { Role }
+import ./absences
 import ./access
 import ./access { Step }
 import ./calendar
@@ -117,8 +118,8 @@ pub fn check_recipient(db: State, tx: Tx, to: Str) {
     fail calls.invalid("{recipient.plate.name} has left the office.", field: "to")
   }
 
-  if db.leave_on(to, calendar.day(db, tx.now)) is some(leave) {
-    back = calendar.in_words(leave.back)
+  if absences.find(db, to, calendar.day(db, tx.now)) is some(absence) {
+    back = calendar.in_words(absence.back.day_number())
     fail calls.invalid("{recipient.plate.name} is on leave, and is back on {back}.", field: "to")
   }
 }
