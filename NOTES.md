@@ -52,6 +52,8 @@ The owner hasn't settled these. Each has the answer that the app gives today.
 ### Searching
 - A search looks only in the notes that the searcher may read. No other note changes a line, a count or the spreadsheet.
 - A file that's found by its cover or a former number is found whatever the notes say. It keeps its place in the finder, and shows no note.
+- Neither invisible marks nor the way that a letter was entered changes what a search finds, whether that's in what's typed, a cover, a former number or a note. Words with different vowel signs stay different.
+- Covers and notes are saved and shown as they were typed.
 - For one search by one person, the register's count, its rows and the spreadsheet agree.
 
 ### Who may see and do what
@@ -78,7 +80,9 @@ Nobody joins by themselves, and a visitor sees nothing. Someone has left just wh
 - Such a file's line shows the latest note that fits, with its sender and the date of that sending. A note of over 120 characters is cut down to the part around the longest word typed that the cover doesn't have. The register sorts, filters and counts that line like any other.
 - A file's history has each correction that changed something, even if only a capital, in the order that things were done. A correction has the date of the server's clock, and doesn't let its clerk read the file's notes.
 - Corrections from before they were recorded aren't known, so the numbers that they freed aren't former numbers.
-- A search that's much longer than any cover is refused.
+- A search that has many more characters than any cover is refused. Invisible marks don't count, and a search that has nothing else is blank.
+- A letter with a dot under it (a nukta) counts as that letter and then the dot. So "जमीन" doesn't find "ज़मीन", but "राज" finds "राज़".
+- A form's list of people also finds a name whatever its invisible marks, and however its letters were entered.
 - In a tray, of two files with the same days, the one with the greater age comes first. Files in transit are listed by how long ago they were sent.
 - A file is over the limit when its days with its holder are more than the desk limit, which starts at 7. That flags it, and stops nothing.
 - A file in transit is late when more days have passed since it was sent than the desk limit, even if its sender and recipient have left. It's marked in both trays, on its own screen, in the register and under "Longest in transit". That stops nothing.

@@ -1,7 +1,7 @@
 // Finding a file by the notes that were sent with it. Even finding one tells what its note says, so
 // a search looks only in the notes that the searcher may read.
-import text_search
 import time
+import ../share/spelling
 import ./access
 import ./access { Caller }
 import ./journey { Journey }
@@ -30,7 +30,7 @@ pub fn latest_fitting(
   for index, move in reverse journey.moves {
     if move.act is not :sent(_, _) { continue }
     note = access.note(db, caller, id, index) else continue
-    folded = text_search.fold(note)
+    folded = spelling.fold(note)
     if words.all(word => cover.contains(word) or folded.contains(word)) {
       return FoundNote {
         text: shortened(note, most_telling(words, cover)),
@@ -52,7 +52,7 @@ fn most_telling(words: [Text], cover: Str) -> Text {
 // The part of a long note that's around that word, cut at spaces where it has any.
 fn shortened(note: Str, word: Str) -> Text {
   if note.char_count() <= longest_shown { return note }
-  span = copy (text_search.find_all(note, word).first() else panic("the note has that word"))
+  span = spelling.find(note, word) else panic("the note has that word")
   before = ending(note[..span.start], longest_shown / 3)
   after = beginning(note[span.end..], longest_shown * 2 / 3)
   "{before}{note[span.start..span.end]}{after}"

@@ -308,12 +308,19 @@ const awkward = [
   "\u{306}",
   "ర",
   "\u{0c3f}",
+  "\u{c46}",
+  "\u{c56}",
+  "\u{95b}",
+  "\u{93c}",
+  "\u{94d}",
+  "\u{200b}",
+  "\u{200d}",
   " ",
   "\u{a0}",
   "\n",
 ]
 
-type Piece = Int where 0 <= it < 16
+type Piece = Int where 0 <= it < 23
 type Pieces = List<Piece> where it.size <= 8
 type Times = Int where 0 <= it <= 100
 
@@ -327,12 +334,13 @@ test "whatever word matches a note is still there when it's shortened" (
 ) {
   (around, inside, other) = (spelled(filler), spelled(middle), spelled(typed))
   note = "{"-".repeat(121)}{around.repeat(times.0)}{inside}{around.repeat(times.1)}"
-  for word in (Query { search: "{inside} {other}" }).search_words() {
-    if not text_search.fold(note).contains(word) { continue }
+  for word in (Query { search: spelling.standard("{inside} {other}") }).search_words() {
+    if not spelling.fold(note).contains(word) { continue }
     shown = shortened(note, word)
-    expect text_search.fold(shown).contains(word) and note.contains(shown.replace("…", ""))
+    expect spelling.fold(shown).contains(word) and note.contains(shown.replace("…", ""))
 
-    // The word keeps any number of accents, and has at most 120 characters and two marks around it.
-    expect unicode.grapheme_count(shown) <= word.char_count() + 122
+    // The word keeps any number of accents and invisible marks, and has at most 120 characters and
+    // two ellipses around it.
+    expect unicode.grapheme_count(spelling.visible(shown)) <= word.char_count() + 122
   }
 }

@@ -1,13 +1,13 @@
 // The register lists every file, a page at a time.
 import calls
 import fields
-import text_search
 import time
 import extra/data_table { Query, ServerPage }
 import extra/text_order
 import server/backend { Now, User }
 import ../share/cover { Cover, FileNumber }
 import ../share/flag { Flag }
+import ../share/spelling
 import ../share/status { Status }
 import ./access
 import ./access { Caller }
@@ -62,8 +62,9 @@ export query find(user: User, db: State, now: Now, typed: Text) -> List<Line> {
 
   // What's found without a note keeps its place, and any other line has a note that the user may
   // read.
-  claim if succeeds and not typed.is_blank() {
-    plain = found_without_notes(db, access.reader(user), typed, calendar.day(db, now))
+  claim if succeeds and not spelling.standard(typed).is_blank() {
+    plain =
+      found_without_notes(db, access.reader(user), spelling.standard(typed), calendar.day(db, now))
     plain.size <= result.size <= 8
       and result[..plain.size] == plain[..]
       and (every it in plain { it.note is none })
@@ -72,10 +73,11 @@ export query find(user: User, db: State, now: Now, typed: Text) -> List<Line> {
       }
   }
 
-  if typed.is_blank() { return [] }
+  search = spelling.standard(typed)
+  if search.is_blank() { return [] }
   (caller, today) = (access.reader(user), calendar.day(db, now))
-  var found = found_without_notes(db, caller, typed, today)
-  (listed, words) = (Set.of(found.map(it => copy it.id)), (Query { search: typed }).search_words())
+  var found = found_without_notes(db, caller, search, today)
+  (listed, words) = (Set.of(found.map(it => copy it.id)), (Query { search }).search_words())
   spec plain = found
   for row in access.files(db, caller).reversed() {
     invariant every it in found { it.is_right(db, today) }
@@ -138,8 +140,9 @@ pub fn lines(
     }
   }
 
-  check_size(db, query)
-  words = query.search_words()
+  search = spelling.standard(query.search)
+  check_size(db, Query { ..query, search })
+  words = (Query { search }).search_words()
   (statuses, desks) = (query.filter_values("status"), query.filter_values("desk"))
   (kinds, flags) = (query.filter_values("cover.kind"), query.filter_values("flag"))
   var found = List<Line>()
@@ -163,7 +166,7 @@ pub fn lines(
       and passes(desks, place.waiting_on() else "")
       and passes(kinds, file.cover.kind.name)
     if not is_wanted { continue }
-    formerly = former_number_found(file, query.search, words)
+    formerly = former_number_found(file, search, words)
     note: FoundNote? = if formerly is none and not has_words(file.cover, words) {
       if not looks_in_notes { continue }
       note_found(db, caller, row.key(), file, words) else continue
@@ -182,9 +185,11 @@ pub fn lines(
 }
 
 // Reading a query takes time that grows with the square of its size. This leaves room to search for
-// a whole cover, with every box ticked.
+// a whole cover, with every box ticked. A search is measured in characters, as a cover is, since
+// its standard spelling may have more bytes than were typed.
 fn check_size(db: State, query: Query) {
-  if query.search.size + query.filter.size + query.sort.size > 2_000 + 50 * db.people.size() {
+  if query.search.char_count() + query.filter.size + query.sort.size
+      > 2_000 + 50 * db.people.size() {
     fail calls.invalid("That's too much to search for.")
   }
 }
@@ -213,7 +218,7 @@ fn has_words(cover: Cover, words: [Text], former_number: Str = "") -> Bool {
 }
 
 fn searched_text(cover: Cover, former_number: Str = "") -> Text {
-  text_search.fold("{cover.number} {cover.subject} {cover.applicant} {former_number}")
+  spelling.fold("{cover.number} {cover.subject} {cover.applicant} {former_number}")
 }
 
 // The lines start in the order that they were opened, which so settles any tie.
@@ -300,8 +305,9 @@ spec fn Line.keeps_notes(self, db: State, user_id: Str, rank: Int, query: Query)
 }
 
 spec fn is_found_without_note(file: File, query: Query) -> Bool {
-  words = query.search_words()
-  has_words(file.cover, words) or former_number_found(file, query.search, words) is not none
+  search = spelling.standard(query.search)
+  words = (Query { search }).search_words()
+  has_words(file.cover, words) or former_number_found(file, search, words) is not none
 }
 
 spec fn is_unfiltered(query: Query) -> Bool {

@@ -1,10 +1,11 @@
 // People as a combobox offers them.
-import text_search
 import widgets/combobox
+import ../../share/spelling
 import ../../src/officers { Officer }
 
 pub fn matching(everyone: [Officer], typed: Str) -> List<combobox.Option> {
-  everyone.map(of).filter(option => text_search.contains(option.label, typed.trim()))
+  wanted = spelling.fold(typed)
+  everyone.map(of).filter(option => spelling.fold(option.label).contains(wanted.trim()))
 }
 
 pub fn of(officer: Officer) -> combobox.Option {
