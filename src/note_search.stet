@@ -6,6 +6,7 @@ import ./access
 import ./access { Caller }
 import ./journey { Journey }
 import ./officers
+import ./outline
 import ./state { State }
 
 // A note is shortened if it has more characters than this. It then keeps about a third of them
@@ -27,11 +28,14 @@ pub fn latest_fitting(
 ) -> FoundNote? {
   claim if result is not none { access.is_for_notes(db, caller.id, caller.rank, id) }
 
+  needed = words.filter(word => not cover.contains(word))
+  outlines = needed.filter_map(word => outline.of(word))
   for index, move in reverse journey.moves {
     if move.act is not :sent(_, _) { continue }
     note = access.note(db, caller, id, index) else continue
+    if surely_lacks(note, outlines) { continue }
     folded = spelling.fold(note)
-    if words.all(word => cover.contains(word) or folded.contains(word)) {
+    if needed.all(word => folded.contains(word)) {
       return FoundNote {
         text: shortened(note, most_telling(words, cover)),
         sender: officers.find(db, move.by).name,
@@ -41,6 +45,13 @@ pub fn latest_fitting(
   }
 
   none
+}
+
+// ASCII is quicker to fold than to outline.
+fn surely_lacks(note: Str, word_outlines: [List<u8>]) -> Bool {
+  not note.is_ascii()
+    and outline.of(note) is some(whole)
+    and word_outlines.any(part => not whole.contains(part))
 }
 
 // The longest word that the cover hasn't, since a short one such as "of" may be anywhere in a note.

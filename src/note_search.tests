@@ -326,7 +326,7 @@ type Times = Int where 0 <= it <= 100
 
 fn spelled(pieces: Pieces) -> Text { pieces.map(it => awkward[it]).join("") }
 
-test "whatever word matches a note is still there when it's shortened" (
+test "whatever word matches a note isn't ruled out, and is still there when it's shortened" (
   filler: Pieces,
   times: (Times, Times),
   middle: Pieces,
@@ -336,6 +336,7 @@ test "whatever word matches a note is still there when it's shortened" (
   note = "{"-".repeat(121)}{around.repeat(times.0)}{inside}{around.repeat(times.1)}"
   for word in (Query { search: spelling.standard("{inside} {other}") }).search_words() {
     if not spelling.fold(note).contains(word) { continue }
+    expect not surely_lacks(note, [word].filter_map(it => outline.of(it)))
     shown = shortened(note, word)
     expect spelling.fold(shown).contains(word) and note.contains(shown.replace("…", ""))
 

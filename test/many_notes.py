@@ -12,7 +12,16 @@ from concurrent.futures import ThreadPoolExecutor
 
 PORT = int(os.environ["PORT"])
 FILES = 3000
-FILLER = "Check the “road” width, and the రహదారి plan. " * 30
+
+# Each is for a register of its own. Notes that are all in an Indian script, with letters to respell
+# and invisible marks, take the longest. Each ends in a word as it's written, and as it's typed.
+LANGUAGES = [
+    ("Check the “road” width, and the రహదారి plan. ", "word", "word"),
+    ("\u095bमीन का न\u200dक्शा और चौ\u095cाई WP 22 देखें। ", "स\u200d\u095cक", "स\u0921\u093cक"),
+    ("स\u200d\u095cकों ", "\u095bमीन", "\u091c\u093cमीन"),
+    ("க\u0bc6\u0bbeட்டை சாலையின்\u200c அகலம், ", "ப\u0bc6\u0bbeது", "ப\u0bcaது"),
+    ("سڑک کی\u200f چوڑائی ا\u0653باد دیکھیں ", "ا\u0653ج", "\u0622ج"),
+]
 
 
 class Person:
@@ -51,8 +60,8 @@ def wait_for(pattern):
 
 
 @contextlib.contextmanager
-def serving(program):
-    settings = {"ADMIN_EMAIL": "admin@example.com", "ADMIN_PASSWORD": "a-password", "SMTP": "log"}
+def serving(program, folder):
+    settings = {"DATA": folder, "ADMIN_EMAIL": "admin@example.com", "ADMIN_PASSWORD": "a-password", "SMTP": "log"}
     with open("server.log", "w") as log:
         server = subprocess.Popen([program], env=os.environ | settings, stdout=log, stderr=log)
     try:
@@ -63,8 +72,8 @@ def serving(program):
         server.wait()
 
 
-def fill_register():
-    """Meena and the director pass every file back and forth, and note n ends in "wordn"."""
+def fill_register(filler, written):
+    """Meena and the director pass every file back and forth, and note n ends in that word and n."""
     director = signed_in("admin")
     plate = {"name": "Meena", "post": ""}
     director.call("people/invite", plate=plate, email="meena@example.com", role="clerk")
@@ -84,16 +93,17 @@ def fill_register():
     sender, recipient = meena, director
     for n in range(5):
         to = recipient.call("account/me")["officer"]["id"]
-        note = f"{FILLER[:994]} word{n}"
+        note = f"{(filler * 200)[:998 - len(written)]} {written}{n}"
         sender.call("batches/send", files=seen(2 * n + 1), to=to, purpose="comments", note=note)
         recipient.call("batches/receive", files=seen(2 * n + 2))
         sender, recipient = recipient, sender
 
 
-def check_finder():
+def check_finder(written, word):
     meena = signed_in("meena")
     newest = [f"Plot {FILES - n}" for n in range(1, 9)]
-    for typed, subjects in [("word0", newest), ("word4", newest), ("word0 word4", []), ("culvert", [])]:
+    searches = [(f"{word}0", newest), (f"{word}4", newest), (f"{word}0 {word}4", []), ("culvert", [])]
+    for typed, subjects in searches:
         # The best of several, since the other tests share this machine.
         seconds = []
         for _ in range(10):
@@ -102,11 +112,12 @@ def check_finder():
             seconds.append(time.monotonic() - start)
         print(f"{typed}: {min(seconds):.3f} s")
         assert [it["cover"]["subject"] for it in lines] == subjects
-        assert all(it["note"]["text"].endswith(typed) for it in lines)
+        assert all(it["note"]["text"].endswith(written + typed[-1]) for it in lines)
         assert min(seconds) < 0.25
 
 
 if __name__ == "__main__":
-    with serving(os.environ["PROGRAM"]):
-        fill_register()
-        check_finder()
+    for n, (filler, written, word) in enumerate(LANGUAGES):
+        with serving(os.environ["PROGRAM"], f"data{n}"):
+            fill_register(filler, written)
+            check_finder(written, word)

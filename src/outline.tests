@@ -1,0 +1,26 @@
+// If an outline changed as its text was folded, a search could pass over a note that has the word.
+fn expect_to_survive_folding(text: Str) {
+  if of(text) is some(before) and of(spelling.fold(text)) is some(after) { expect before == after }
+}
+
+test "folding changes no character's outline" {
+  for code in 0..char_outlines.size { expect_to_survive_folding("{Char(code)}") }
+}
+
+// These join, swap or vanish beside each other.
+const restless = "иeΑ\u{306}\u{301}\u{345}न\u{929}\u{95b}\u{93c}\u{94d}\u{951}\u{c46}\u{c56}\u{dd9}\u{dca}ا\u{653}\u{640}\u{200d}"
+
+test "nor that of any three such characters" {
+  set_time_limit(2m)
+  for a in restless.chars {
+    for b in restless.chars {
+      for c in restless.chars { expect_to_survive_folding("{a}{b}{c}") }
+    }
+  }
+}
+
+test "outlines tell apart the words that differ in a vowel sign, a nukta or a virama" {
+  outlines =
+    ["किला", "केला", "कला", "जमीन", "\u{95b}मीन", "नकशा", "नक्शा"].filter_map(word => of(word))
+  expect Set.of(outlines).size == 7
+}
