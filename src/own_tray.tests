@@ -1,9 +1,11 @@
 // What Ravi has begun on his own files stays as it is, whomever he starts or stops standing in for.
+import calls { Seen }
 import test_tabs { BrowserTab, css }
 import server/scenarios { day, move_clock, wait }
 import ./dossier
 import ./main { play }
-import ./office { Colleague, director, meena_asha_and_ravi }
+import ./office { Colleague, director, hire, march, meena_asha_and_ravi }
+import ./roster
 
 with scenarios, test_tabs
 
@@ -26,8 +28,8 @@ fn expect_form_as_it_was(tab: BrowserTab, is_both: Bool) {
   expect (tab.value("To"), tab.value("Note")) == ("Meena", "See page 4.")
   expect tab.count(css("#on-desk .tick :checked")) == if is_both { 2 } else { 0 }
 
-  // A notice of lost text would quote it.
-  expect not tab.screen().contains("See page 4.")
+  // It's only in its field. A notice of lost text would quote it.
+  expect tab.screen().split_text("See page 4.").list().size == 2
 }
 
 test "a form and ticks stay as they are when a leave begins, and when it's canceled or ends" {
@@ -53,4 +55,71 @@ test "a form and ticks stay as they are when a leave begins, and when it's cance
     expect ids.map(id => copy ravi.client.send(Server.dossier.get(id)).history[0].note)
       == ["See page 4.", if is_both { "See page 4." } else { none }]
   })
+}
+
+// ## Any changes of leave
+
+type Absentee = asha | imran
+
+// Each leave is for one day, which is today or tomorrow.
+type Event = grant(Absentee, is_today: Bool) | cancel(Absentee) | night
+type Events = List<Event> where it.size <= 3
+
+data Office { boss: Colleague, ravi: Colleague, absentees: List<Colleague>, today: Int = 1 }
+
+fn Office.happen(edit self, event: Event) {
+  listed = @boss.client.send(Server.roster.list())
+  match event {
+    :grant(who, is_today) => {
+      (away, first) = (copy @absentees[Int(who)], @today + Int(not is_today))
+      if not listed.any(it => it.officer.id == away.id and it.first == march(first)) {
+        @boss.grant_leave(away, first, first + 1, @ravi)
+      }
+    }
+    :cancel(who) => for booking in listed {
+      if booking.officer.id == @absentees[Int(who)].id and booking.may_cancel {
+        @boss.client.send(Server.roster.cancel(Seen.of(booking)))
+      }
+    }
+    :night => {
+      move_clock(day)
+      @today += 1
+    }
+  }
+
+  wait(6m)
+}
+
+// Before he begins, he looks at each tray that he's given, and turns back only if it's still there.
+fn expect_to_stay(before: [Event], after: [Event], is_both: Bool) {
+  play(() => {
+    (meena, asha, ravi) = meena_asha_and_ravi()
+    var office = Office { boss: director(), ravi, absentees: [asha, hire("Imran")] }
+    tab = with_two_files(meena, ravi).0
+    for event in before {
+      office.happen(event)
+      if event is :grant(_, true) { tab.click(css("[role=tab]:last-of-type")) }
+    }
+
+    if not tab.is_visible("On your desk") { tab.click("My own files") }
+    begin_sending(tab, is_both)
+    for event in after {
+      office.happen(event)
+      expect_form_as_it_was(tab, is_both)
+    }
+  })
+}
+
+test "they stay as they are through any changes of leave" (
+  before: Events,
+  after: Events,
+  is_both: Bool,
+) {
+  set_time_limit(2m)
+  expect_to_stay(before, after, is_both)
+}
+
+test "they stay when he stands in again for someone whose tray he was looking at" {
+  again = Event.grant(:asha, true)
+  expect_to_stay([:grant(:imran, false), again, each(Event.cancel(:asha), :night)], [again], true)
 }
