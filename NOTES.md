@@ -41,6 +41,7 @@ The owner hasn't settled these. Each has the answer that the app gives today.
 - Nobody is on two leaves on one day, or on leave on a day when they stand in. One person may stand in for several.
 - A leave can be canceled until the end of its first day. Its stand-in and its return can be changed until the end of its day of return, and the return never to a past day.
 - Marking someone as having left ends their leave that day, and cancels any to come. Letting them back in restores none.
+- Starting or ceasing to stand in leaves the form and the ticks for someone's own files just as they are.
 - Standing in gives no right but to see those files and take them over, and shows no note that the stand-in couldn't already read.
 
 ### Covers
@@ -98,7 +99,7 @@ Nobody joins by themselves, and a visitor sees nothing. Someone has left just wh
 - The form for sending still lists someone on leave. Choosing them says when they're back, and offers their stand-in, unless that's the sender or someone who has left.
 - A new stand-in takes the old one's place at once. Only today and later days can clash, so they may have been on leave earlier in that leave, and the old one may go on leave that day.
 - While a stand-in is marked as having left, the leave goes on, nobody can take files over, and directors see that it needs another. If they're let back in first, they stand in again.
-- A stand-in has a tab beside their own tray for each person whom they stand in for. It doesn't have the files that the person has sent.
+- A stand-in has a tab beside their own tray for each person whom they stand in for. It doesn't have the files that the person has sent. If the tab that they're on goes, they're shown their own tray, and stay there if it comes back.
 - A file that's taken over keeps its slip in the tray, which says whom it was sent to.
 - Files are ticked in one list at a time, and while any are, that list's own buttons for single files are hidden. If a ticked file moves first, the whole lot is refused, with that file's number and subject. It's then unticked, along with any others that the screen shows have moved.
 - A file can be sent to someone who is invited and hasn't yet signed in. They can also be given leave, or stand in. Withdrawing an invitation counts as their leaving.

@@ -62,6 +62,11 @@ h1, hgroup, .facts, .two-lines { overflow-wrap: anywhere }
 .tick-bar + .list { margin-top: 0 }
 
 .trays { --gap: 2.5rem }
+
+/* With no tabs, a tray's sections look as they would if they were directly in <main>. */
+.trays.alone { --gap: clamp(2rem, 5vw, 2.5rem); padding-top: 0.75rem }
+.trays.alone > section:not(.card) { padding-top: 0.75rem; border-top: 2px solid var(--foreground) }
+
 .offer { flex-wrap: wrap }
 
 .whereabouts { display: flex; flex-wrap: wrap; align-items: center; gap: 1rem; border-inline-start: 4px solid var(--this-visit) }

@@ -18,6 +18,14 @@ view OwnTray() at "/" in Shell {
   live others = await Server.trays.stood_in_for()
   var chosen_id = ""
   live shown = @others.first_where(it => it.owner.id == @chosen_id) else @tray
+  live has_tabs = not @others.is_empty()
+
+  // Otherwise a tab that had gone would take the place of their own files when it came back.
+  task forget_lost_tab {
+    restart on @shown.owner.id
+
+    @chosen_id = @shown.owner.id
+  }
 
   <title>"My tray"</title>
   <header><hgroup><h1>"My tray"</h1><p>{in_brief(@tray)}</p></hgroup><Finder/></header>
@@ -32,9 +40,7 @@ view OwnTray() at "/" in Shell {
       </span>
     </p>
   }
-  if @others.is_empty() {
-    <TrayContents tray={@tray} whom="you" whose="your"/>
-  } else {
+  if @has_tabs {
     <tabs.Tabs
       id="trays"
       aria-label="Trays"
@@ -50,21 +56,23 @@ view OwnTray() at "/" in Shell {
         }
       }
     </tabs.Tabs>
-    <tabs.Panel id="trays">
-      <div class="stack trays">
-        if @shown.owner.id == @tray.owner.id {
-          <TrayContents tray={@tray} whom="you" whose="your"/>
-        } else {
-          <TrayContents
-            key={@shown.owner.id}
-            tray={@shown}
-            whom={@shown.owner.name}
-            whose="{@shown.owner.name}'s"
-          />
-        }
-      </div>
-    </tabs.Panel>
   }
+
+  // This is drawn with or without tabs, since moving their own files would lose any ticks and form.
+  <tabs.Panel id="trays" role={if @has_tabs { "tabpanel" }} tabindex={if @has_tabs { 0 }}>
+    <div class="stack trays" class.alone={not @has_tabs}>
+      if @shown.owner.id == @tray.owner.id {
+        <TrayContents tray={@tray} whom="you" whose="your"/>
+      } else {
+        <TrayContents
+          key={@shown.owner.id}
+          tray={@shown}
+          whom={@shown.owner.name}
+          whose="{@shown.owner.name}'s"
+        />
+      }
+    </div>
+  </tabs.Panel>
 }
 
 view OtherTray(id: Text) at "/desks/{id}" in Shell {
