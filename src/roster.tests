@@ -1,6 +1,6 @@
 import tasks
 import test_tabs { BrowserTab, css }
-import server/scenarios { day, move_clock }
+import server/scenarios { day, move_clock, wait }
 import ./main { play }
 import ./people { id_of, plate }
 import ./office { Colleague, Planned, leave_planned, march }
@@ -194,5 +194,22 @@ test "a director sees that a leave needs a stand-in, and names one" with test_ta
     tab.type("Stand-in", "Imran")
     tab.click("Save")
     expect rows(tab) == ["Asha | Mar 5, 2027 | Mar 12, 2027 | Imran"]
+  })
+}
+
+test "the form for changing a leave closes when that's canceled, and doesn't come back by itself"
+    with test_tabs {
+  play(() => {
+    Planned { boss, asha, ravi, .. } = leave_planned()
+    tab = boss.client.open_tab("/leave")
+    tab.click("Change Asha's leave from Mar 5, 2027")
+    tab.click("Change return or stand-in")
+    boss.cancel_leave(asha)
+    wait(15s)
+    expect tab.count(css("dialog form")) == 0
+    boss.grant_leave(asha, 5, 20, ravi)
+    wait(15s)
+    expect rows(tab) == ["Asha | Mar 5, 2027 | Mar 20, 2027 | Ravi"]
+    expect tab.count(css("dialog form")) == 0
   })
 }
