@@ -25,6 +25,14 @@ view LeaveScreen() at "/leave" in Shell {
   live table = data_table.table(@bookings, it => it.id, @columns, default_sort: "first")
   var is_recording = false
   var changed_id: Text? = none
+  live changed = @bookings.first_where(it => it.id == @changed_id)
+
+  // A leave that's canceled and recorded again has the same id, and would open the form.
+  task forget_lost_leave {
+    run while @changed is none
+
+    @changed_id = none
+  }
 
   <title>"Leave"</title>
   <header>
@@ -54,7 +62,7 @@ view LeaveScreen() at "/leave" in Shell {
   if @is_recording {
     <RecordDialog working={@working} on.close={@is_recording = false}/>
   }
-  if @bookings.first_where(it => it.id == @changed_id) is some(booking) {
+  if @changed is some(booking) {
     <ChangeDialog booking={booking} working={@working} on.close={@changed_id = none}/>
   }
 }
