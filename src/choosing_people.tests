@@ -130,37 +130,33 @@ fn Gesture.make(self, tab: BrowserTab, field: Str) {
   }
 }
 
-// This finds each form's fields by itself, so it covers one that's added.
-fn expect_only_to_choose(gestures: [Gesture]) {
+// This finds the form's fields by itself, so it covers one that's added.
+fn expect_only_to_choose(form: Form, gestures: [Gesture]) {
   play(() => {
     office = leave_planned()
-    for form in Form.all {
-      tab = form.fill_in(office)
-      fields = tab.texts(css("dialog .person-field > label"))
-      expect fields.size == tab.count(css("dialog [role=combobox]"))
-      for field in fields {
-        was = tab.value(field)
-        for gesture in gestures {
-          gesture.make(tab, field)
-          expect office.boss.look_at(office.file).value.move_count == 3
-          expect stand_ins(office.boss) == ["Ravi for Asha"] and tab.count(css("dialog form")) == 1
-        }
-
-        tab.type(field, was)  // so that the form is still one that would be accepted
-        tab.press("tab")
+    tab = form.fill_in(office)
+    fields = tab.texts(css("dialog .person-field > label"))
+    expect fields.size == tab.count(css("dialog [role=combobox]"))
+    for field in fields {
+      was = tab.value(field)
+      for gesture in gestures {
+        gesture.make(tab, field)
+        expect office.boss.look_at(office.file).value.move_count == 3
+        expect stand_ins(office.boss) == ["Ravi for Asha"] and tab.count(css("dialog form")) == 1
       }
 
-      tab.close()
+      tab.type(field, was)  // so that the form is still one that would be accepted
+      tab.press("tab")
     }
   })
 }
 
-test "no way of choosing a person moves a file or saves a leave" (gestures: Gestures) {
-  set_time_limit(3m)
-  expect_only_to_choose(gestures)
+test "no way of choosing a person moves a file or saves a leave" (form: Form, gestures: Gestures) {
+  set_time_limit(2m)
+  expect_only_to_choose(form, gestures)
 }
 
 test "nor does Enter, after each of those ways" {
-  set_time_limit(3m)
-  expect_only_to_choose(Gesture.all.flat_map(gesture => [gesture, :enter, :enter]))
+  set_time_limit(2m)
+  expect_only_to_choose(each(Form.all), Gesture.all.flat_map(gesture => [gesture, :enter, :enter]))
 }

@@ -87,7 +87,7 @@ fn Office.happen(edit self, event: Event) {
     }
   }
 
-  wait(6m)
+  wait(if event is :night { 5m + 15s } else { 15s })
 }
 
 // Before he begins, he looks at each tray that he's given, and turns back only if it's still there.
