@@ -3,7 +3,7 @@
 ## Open questions
 The owner hasn't settled these. Each has the answer that the app gives today.
 
-- **Should a search find a file by a note that the searcher may not read?** It doesn't. The ticket doesn't say who may search the notes, so the rule about who may read them stands, and even finding the file would tell what its note says. Two people can therefore get different files for the same words, and a clerk doesn't find the notes of a file that they've never had. The other choice is to let everyone read every note.
+- **Should the People screen's search go by the rules for finding a file?** It doesn't. It's the data table's own search, so an invisible mark, or a letter that was entered another way, hides a name there. It also finds nobody for "Registry clerk" or "Invited". The other choice is to give that screen a search of its own.
 
 ## Rules that must always hold
 
@@ -53,7 +53,7 @@ The owner hasn't settled these. Each has the answer that the app gives today.
 ### Searching
 - A search looks only in the notes that the searcher may read. No other note changes a line, a count or the spreadsheet.
 - A file that's found by its cover or a former number is found whatever the notes say. It keeps its place in the finder, and shows no note.
-- Neither invisible marks nor the way that a letter was entered changes what a search finds, whether that's in what's typed, a cover, a former number or a note. Words with different vowel signs stay different.
+- Neither invisible marks nor the way that a letter was entered changes which files a search finds, whether that's in what's typed, a cover, a former number or a note. Words with different vowel signs stay different.
 - Covers and notes are saved and shown as they were typed.
 - For one search by one person, the register's count, its rows and the spreadsheet agree.
 
@@ -112,15 +112,21 @@ Nobody joins by themselves, and a visitor sees nothing. Someone has left just wh
 
 ### Decided by the owner
 - **What is a day?** A midnight in the office's time zone. It's counted to wherever the file spent that night, so a file that comes and goes on one date has 0 days there. Weekends and holidays count.
-- **What if the server's clock runs ahead?** A file that's moved meanwhile keeps that date for good, since nobody may change a move's date. If it was 20 days ahead, whoever had the file gains 20 days, and the next holder gains none until that date comes.
+- **What if the server's clock runs ahead?** A file that's moved meanwhile keeps that date for good, since nobody may change a move's date. If it was 20 days ahead, whoever had the file gains 20 days, and the next holder gains none until that date comes. A file that was sent meanwhile reads "Sent today" until then, and can't be late until the desk limit has passed after that.
 - **What if a file is sent to the wrong person?** Until it's received, its sender can take it back. It then counts as never having left, so the days in between are the sender's, and not days in transit. That's so even if the recipient had the paper and has since left.
 - **What if an officer leaves with files on their desk?** Nobody can send a file in their name. Once the director has marked them as having left, a clerk can record that they've recovered it. That and a stand-in's taking over are the only ways that an open file leaves a desk without its holder sending it. A director can also mark someone as having left and let them back in afterward, and the file's history then shows only the recovery.
 - **When is a file bouncing?** When it has made two or more round trips between the same two desks, whether or not it went elsewhere in between.
 - **What about files that are older than the app?** A file's age starts on the day that it's entered, since nothing can be backdated.
 - **Can two people have the same name and post?** Yes, and a sender then sees two lines that look the same.
-- **Do a director's invitations end when they leave?** No, not even one for another director. Their successor sees each as "Invited" on the People screen, and can withdraw it.
+- **Do a director's invitations end when they leave?** No, not even one for another director. Their successor sees each as "Invited" on the People screen, and can withdraw it. Until then, one who invited a second address of their own can get back in as a director.
 - **Can a clerk stop a file's clock by closing it?** Yes. One who closes a file that isn't finished, and reopens it a month later, gains no days. Only that file's screen says how long it lay closed, and the director gets no list of reopened files.
 - **Do several short waits for one recipient make a file late?** No, each sending is timed by itself. An officer who always receives on the seventh day is never flagged, though the file's screen adds up those days.
 - **Can a stand-in take over a file that they sent themselves?** Yes. Its days in transit then stay on the way to the person on leave, where taking it back would have made them the stand-in's own.
 - **Can a return be moved while the stand-in is marked as having left?** Only along with naming another, since a change goes by the same rules as recording. That's so even if the return is moved to today.
 - **What is past, if the server's clock is set back?** Leave goes by the date on that clock, so the days that come again aren't past, and a director can change whether their nights are on leave.
+- **Does a search find a file by a note that the searcher may not read?** No, and it doesn't say that it left any out. Two people can therefore get different files for the same words. A clerk who reopens a file has had it, and so can search its notes from then on.
+- **Can a receipt be undone?** No. A slow double click on Receive can also receive the file in the next row, which has moved up.
+- **Can a director take a file from any desk, and leave no leave on record?** Yes, by standing in for a leave from today, taking the file over and canceling the leave. The file's history still says that they took it over.
+- **Is renaming someone recorded?** No, and every history then has the new name. So an account that's renamed for a successor gives them the earlier officer's moves and days.
+- **What if someone on leave has sent a file to someone who then leaves?** Only its sender can move it, by taking it back. Their stand-in can't take it over, and no clerk can recover it.
+- **Does "Withdraw invitation" ask first?** No, and it's final. It also cancels that person's coming leave, and inviting them again makes a second desk.
