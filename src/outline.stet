@@ -4,20 +4,21 @@
 import unicode
 import ../share/spelling
 
-// These take in the Indian scripts, Urdu, the European alphabets and punctuation.
-const char_outlines: List<List<u8>> = List.filled_by(0x2100, code => of_char(Char(code)))
+// These take in most Indian scripts, Urdu and the European alphabets. A picture from beyond them,
+// such as an emoji, never folds to one of them, so it's left out.
+const char_outlines: List<List<u8>> = List.filled_by(0x2300, code => of_char(Char(code)))
 
-// What stands for those two marks, in any script.
+// The bytes for the dot under a letter and for the mark that takes away its vowel, in any script.
 const nukta: u8 = 0xfe
 const virama: u8 = 0xff
 
-// Returns none if the text has a character from beyond the table, or marks that are out of order.
+// Returns none if the text has anything else from beyond the table, or marks that are out of order.
 pub fn of(text: Str) -> List<u8>? {
   var outline = List<u8>()
   for char in text.chars {
     if char_outlines.get(Int(char)) is some(bytes) {
       for byte in bytes { outline.push(byte) }
-    } else if not unicode.is_default_ignorable(char) {
+    } else if not unicode.is_default_ignorable(char) and unicode.category(char) != :other_symbol {
       return none
     }
   }

@@ -4,7 +4,10 @@ fn expect_to_survive_folding(text: Str) {
 }
 
 test "folding changes no character's outline" {
-  for code in 0..char_outlines.size { expect_to_survive_folding("{Char(code)}") }
+  set_time_limit(2m)
+  for code in 0..0x20000 {
+    if Char.of(u32(code)) is some(char) { expect_to_survive_folding("{char}") }
+  }
 }
 
 // These join, swap or vanish beside each other.

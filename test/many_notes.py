@@ -17,7 +17,7 @@ FILES = 3000
 # and invisible marks, take the longest. Each ends in a word as it's written, and as it's typed.
 LANGUAGES = [
     ("Check the “road” width, and the రహదారి plan. ", "word", "word"),
-    ("\u095bमीन का न\u200dक्शा और चौ\u095cाई WP 22 देखें। ", "स\u200d\u095cक", "स\u0921\u093cक"),
+    ("\u095bमीन का न\u200dक्शा और चौ\u095cाई WP 22 देखें। ✅ ", "स\u200d\u095cक", "स\u0921\u093cक"),
     ("स\u200d\u095cकों ", "\u095bमीन", "\u091c\u093cमीन"),
     ("க\u0bc6\u0bbeட்டை சாலையின்\u200c அகலம், ", "ப\u0bc6\u0bbeது", "ப\u0bcaது"),
     ("سڑک کی\u200f چوڑائی ا\u0653باد دیکھیں ", "ا\u0653ج", "\u0622ج"),
