@@ -10,7 +10,13 @@ import ./state { State }
 // `stand_in` is today's, though `back` may be the return of a later leave.
 pub data Absence { officer: Officer, back: time.Date, stand_in: Officer }
 
-export query list(_: User, db: State, now: Now) -> List<Absence> { all(db, calendar.day(db, now)) }
+export query list(_: User, db: State, now: Now) -> List<Absence> {
+  claim if succeeds {
+    every absence in result { absence.is_right(db, calendar.day(db, now)) }
+  }
+
+  all(db, calendar.day(db, now))
+}
 
 // By name.
 pub fn all(db: State, today: Day) -> List<Absence> {
