@@ -3,16 +3,14 @@ import extra/data_table { Query }
 import server/access_test { Customer }
 import server/scenarios { TestClient, anonymous }
 import server/two_worlds
-import ./account { signed_in }
 import ./batches
-import ./batches { pile_up }
 import ./main { play }
-import ./office { Colleague, director, hire, march }
-import ./people { id_of, invited, plate }
 import ./moves
+import ./office { Colleague, director, hire, id_of, invited, march, pile_up, plate, signed_in }
 import ./register
 import ./roster { Terms }
 import ./roster
+import ./people
 
 // This fails if a user can see or change what's another's, or use what's only for staff. It finds
 // each export by itself, so keep it when you replace the example. If the app is meant to share

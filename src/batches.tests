@@ -4,18 +4,10 @@ import server/scenarios { day, kill, move_clock, start, wait }
 import ./dossier
 import ./main { play }
 import ./moves { Sighting }
-import ./office { Colleague, Planned, leave_planned, meena_asha_and_ravi }
+import ./office { Colleague, Planned, leave_planned, meena_asha_and_ravi, pile_up }
 import ./trays
 
 with scenarios
-
-// Opens more files, and puts them on that desk.
-pub fn pile_up(count: Int, clerk: Colleague, holder: Colleague) -> List<Text> {
-  ids = List.filled_by(count, i => clerk.open("Case {i + 1}"))
-  clerk.client.send(Server.batches.send(clerk.sightings(ids), holder.id, :action))
-  holder.client.send(Server.batches.receive(holder.sightings(ids)))
-  ids
-}
 
 fn move_counts(reader: Colleague, ids: [Text]) -> List<Int> {
   reader.sightings(ids).map(it => it.move_count)

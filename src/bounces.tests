@@ -1,4 +1,4 @@
-import ./days { journey_of, to }
+import ./journey { journey_of, to }
 
 // A file that has been handed to each of these desks in turn, where a letter is a desk.
 fn round_of(desks: Str) -> Journey {

@@ -6,11 +6,11 @@ import server/scenarios { day, move_clock }
 import ../share/cover { Kind }
 import ../share/nameplate { Nameplate }
 import ./main { play }
-import ./office { Colleague, director, hire }
 import ./people
 import ./account
 import ./files
 import ./dossier
+import ./office { Colleague, director, hire }
 import ./trays
 
 // Everyone but the director, who comes first, and the registry clerk, who comes second, is an

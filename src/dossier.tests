@@ -1,16 +1,10 @@
-import test_tabs { BrowserTab, css }
+import test_tabs { css }
 import server/scenarios { day, move_clock, start, kill }
 import ./main { play }
-import ./office { director, hire, meena_asha_and_ravi }
+import ./office { director, hire, meena_asha_and_ravi, ways }
 import ./register
 
 with scenarios, test_tabs
-
-// The lines that divide the days in transit.
-pub fn ways(tab: BrowserTab) -> List<Text> {
-  (names, totals) = (tab.texts(css(".way > :first-child > span")), tab.texts(css(".way strong")))
-  List.filled_by(names.size, i => Text("{names[i]}: {totals[i]}"))
-}
 
 test "a file's screen adds up each officer's visits, and ends in its age" {
   play(() => {

@@ -1,9 +1,8 @@
 // Opens data folders that earlier versions saved. All of their moves were in March 2027.
 import test_tabs { css }
 import server/scenarios { day, move_clock }
-import ./account { signed_in }
-import ./dossier { ways }
 import ./main { play_on }
+import ./office { signed_in, ways }
 import ./roster
 
 with scenarios, test_tabs

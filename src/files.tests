@@ -2,11 +2,9 @@ import calls { Edit }
 import tasks
 import test_tabs { css }
 import server/scenarios { anonymous, day, kill, move_clock, start }
-import ./account { signed_in }
 import ./main { play }
-import ./office { director, hire, meena_asha_and_ravi }
-import ./people { invited }
 import ./dossier
+import ./office { director, hire, invited, meena_asha_and_ravi, signed_in }
 
 with scenarios
 

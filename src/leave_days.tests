@@ -1,16 +1,9 @@
-import test_tabs { BrowserTab, css }
+import test_tabs { css }
 import server/scenarios { day, move_clock }
 import ./main { play }
-import ./office { Planned, leave_planned }
+import ./office { Planned, leave_planned, on_leave }
 
 with scenarios, test_tabs
-
-// The lanes that say how many of their days were on leave.
-pub fn on_leave(tab: BrowserTab) -> List<Text> {
-  names = tab.texts(css("li:has(.on-leave) > :first-child > span"))
-  counts = tab.texts(css(".on-leave"))
-  List.filled_by(names.size, i => Text("{names[i]}: {counts[i]}"))
-}
 
 test "nights on leave are still that person's, and count toward the limit" {
   play(() => {

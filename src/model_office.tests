@@ -7,14 +7,13 @@ import server/scenarios { day, kill, move_clock, start }
 import ../share/flag { Flag }
 import ../share/purpose { Note }
 import ./absences
-import ./account { signed_in }
 import ./batches
 import ./bouncing
 import ./desk_limit
 import ./dossier
 import ./main { play }
 import ./moves
-import ./office { Colleague, director, hire, march }
+import ./office { Colleague, director, hire, march, signed_in }
 import ./overview
 import ./people
 import ./register

@@ -3,47 +3,21 @@ import csv
 import test_tabs { BrowserTab, css }
 import unicode
 import extra/data_table { Query }
-import server/scenarios { day, move_clock }
+import server/scenarios
 import ../share/cover { FileNumber, Subject }
 import ../share/purpose { Note }
 import ./batches
 import ./files
 import ./main { play }
-import ./office { Colleague, director, hire, meena_asha_and_ravi }
+import ./office { Colleague, Noted, director, hire, notes_written }
 import ./register
 
 with scenarios, test_tabs
 
+// The subjects of the files in `notes_written`.
 const a = "Stay of demolition"
 const b = "Layout at Kondapur"
 const c = "Primary health centre"
-
-// It's 4 March. B went from Meena to Asha on the 1st, and on to Ravi on the 3rd. Meena has sent C
-// to Imran, and taken it back.
-pub data Noted {
-  meena: Colleague,
-  asha: Colleague,
-  ravi: Colleague,
-  imran: Colleague,
-  file_b: Text,
-  file_c: Text,
-}
-
-pub fn notes_written() -> Noted {
-  ((meena, asha, ravi), imran) = (meena_asha_and_ravi(), hire("Imran"))
-  _ = meena.open(a)
-  file_b = meena.client.send(Server.files.open(b, "Lakeview Estates", :layout, none))
-  file_c = meena.open(c)
-  meena.send(file_b, asha, "High Court stay, WP 2291.")
-  asha.receive(file_b)
-  move_clock(day * 2)
-  asha.send(file_b, ravi, "Stay vacated. Check the road width.")
-  ravi.receive(file_b)
-  move_clock(day)
-  meena.send(file_c, imran, "Fire NOC awaited.")
-  meena.take_back(file_c)
-  Noted { meena, asha, ravi, imran, file_b, file_c }
-}
 
 // Each line's subject, followed by any note and who sent it.
 fn in_finder(who: Colleague, typed: Str) -> List<Text> {

@@ -1,23 +1,61 @@
-// The people whom the scenes share, and short ways for them to move a file.
+// The helpers that scenes share. One that only a single file needs stays in that file.
 import calls { Edit, Seen }
-import test_tabs { BrowserTab }
+import test_tabs { BrowserTab, css }
 import time
-import server/scenarios { TestClient, day, move_clock }
+import server/scenarios { Checkpoint, TestClient, anonymous, as_user, becomes_true, checkpoint }
+import server/scenarios { day, last_as_reply, move_clock }
 import ../share/cover { Cover }
-import ../share/roles
-import ./account { signed_in }
+import ../share/nameplate { Nameplate }
+import ../share/roles { Role }
+import ./account
+import ./batches
 import ./dossier
 import ./files
 import ./moves
 import ./moves { Sighting }
 import ./people
-import ./people { id_of, invited }
+import ./reset
 import ./roster
 import ./roster { Booking, Terms }
 
+// ## Accounts
+
+// Returns the code in the newest mail to them, which starts with that or with a link that ends in
+// it.
+pub fn mailed_code(name: Str, since: Checkpoint) -> Text {
+  to_them: Text = "MAIL {name.lower_ascii()}@example.com"
+  expect becomes_true(20s, () => not since.outgoing_calls(to_them).is_empty())
+  line = copy last_as_reply(since.outgoing_calls(to_them)).body.lines()[0]
+  Text(line.cut('#').1 else line)
+}
+
+// The settings in `play` add a director, who is `signed_in("admin")`.
+pub fn signed_in(name: Str) -> TestClient {
+  signing_in = Server.account.sign_in("{name.lower_ascii()}@example.com", "a-password")
+  as_user(name).with_login(anonymous().post_call(signing_in))
+}
+
+// Returns someone whom the director has invited, and their account's id.
+pub fn invited(name: Str, role: Role = :officer) -> (TestClient, Text) {
+  (admin, since) = (signed_in("admin"), checkpoint())
+  admin.send(Server.people.invite(plate(name), "{name.lower_ascii()}@example.com", role))
+  anonymous().send(Server.reset.set_password(mailed_code(name, since), "a-password"))
+  (signed_in(name), id_of(admin, name))
+}
+
+pub fn plate(name: Str) -> Nameplate { Nameplate { name, post: "" } }
+
+pub fn id_of(staff: TestClient, name: Str) -> Text {
+  everyone = staff.send(Server.people.list())
+  copy (everyone.first_where(it => it.email == "{name.lower_ascii()}@example.com")
+    else panic("not listed")).id
+}
+
+// ## Colleagues
+
 pub data Colleague { client: TestClient, id: Text }
 
-pub fn hire(name: Str, role: roles.Role = :officer) -> Colleague {
+pub fn hire(name: Str, role: Role = :officer) -> Colleague {
   (client, id) = invited(name, role)
   Colleague { client, id }
 }
@@ -31,6 +69,15 @@ pub fn director() -> Colleague {
 pub fn meena_asha_and_ravi() -> (Colleague, Colleague, Colleague) {
   (hire("Meena", :clerk), hire("Asha"), hire("Ravi"))
 }
+
+// A session lasts for 30 days.
+pub fn Colleague.sign_in_again(self, name: Str) -> Colleague {
+  Colleague { client: signed_in(name), id: @id }
+}
+
+pub fn Colleague.leave(self) { director().client.send(Server.people.set_left(@id, true)) }
+
+// ## Files
 
 // Returns the file's id.
 pub fn Colleague.open(self, subject: Str) -> Text {
@@ -63,7 +110,21 @@ pub fn Colleague.reopen(self, file: Str) { @client.send(Server.moves.reopen(@loo
 pub fn Colleague.recover(self, file: Str) { @client.send(Server.moves.recover(@look_at(file))) }
 pub fn Colleague.take_over(self, file: Str) { @client.send(Server.moves.take_over(@look_at(file))) }
 
-pub fn Colleague.leave(self) { director().client.send(Server.people.set_left(@id, true)) }
+// Sends a file, which is received at once.
+pub fn Colleague.hand(self, file: Str, to: Colleague) {
+  @send(file, to)
+  to.receive(file)
+}
+
+// Opens more files, and puts them on that desk.
+pub fn pile_up(count: Int, clerk: Colleague, holder: Colleague) -> List<Text> {
+  ids = List.filled_by(count, i => clerk.open("Case {i + 1}"))
+  clerk.client.send(Server.batches.send(clerk.sightings(ids), holder.id, :action))
+  holder.client.send(Server.batches.receive(holder.sightings(ids)))
+  ids
+}
+
+// ## Dates and leave
 
 // Scenes start on 1 March.
 pub fn march(date: Int) -> time.Date { time.Date.of(2027, 3, date) else panic("March has 31 days") }
@@ -89,6 +150,8 @@ pub fn Colleague.cancel_leave(self, whose: Colleague) {
   @client.send(Server.roster.cancel(Seen.of(@booking(whose))))
 }
 
+// ## Offices to start from
+
 // Asha's leave is from 5 March, with her return on the 15th and Ravi standing in. `file` is
 // TP/2027/0001, whose subject is "A", and is on her desk.
 pub data Planned {
@@ -108,15 +171,40 @@ pub fn leave_planned() -> Planned {
   Planned { boss, meena, asha, ravi, imran, file }
 }
 
-// A session lasts for 30 days.
-pub fn Colleague.sign_in_again(self, name: Str) -> Colleague {
-  Colleague { client: signed_in(name), id: @id }
+// It's 4 March, and there are three files. The second, B, went from Meena to Asha on the 1st, and
+// on to Ravi on the 3rd. Meena has sent the third, C, to Imran, and taken it back.
+pub data Noted {
+  meena: Colleague,
+  asha: Colleague,
+  ravi: Colleague,
+  imran: Colleague,
+  file_b: Text,
+  file_c: Text,
 }
 
-// Sends a file, which is received at once.
-pub fn Colleague.hand(self, file: Str, to: Colleague) {
-  @send(file, to)
-  to.receive(file)
+pub fn notes_written() -> Noted {
+  ((meena, asha, ravi), imran) = (meena_asha_and_ravi(), hire("Imran"))
+  _ = meena.open("Stay of demolition")
+  file_b =
+    meena.client.send(Server.files.open("Layout at Kondapur", "Lakeview Estates", :layout, none))
+  file_c = meena.open("Primary health centre")
+  meena.send(file_b, asha, "High Court stay, WP 2291.")
+  asha.receive(file_b)
+  move_clock(day * 2)
+  asha.send(file_b, ravi, "Stay vacated. Check the road width.")
+  ravi.receive(file_b)
+  move_clock(day)
+  meena.send(file_c, imran, "Fire NOC awaited.")
+  meena.take_back(file_c)
+  Noted { meena, asha, ravi, imran, file_b, file_c }
+}
+
+// ## Screens
+
+pub fn sign_in_by_form(tab: BrowserTab, name: Str, password: Str) {
+  tab.type("Email", "{name}@example.com")
+  tab.type("Password", password)
+  tab.click("Sign in")
 }
 
 pub fn send_by_form(tab: BrowserTab, number: Str, to: Str, purpose: Str = "comments") {
@@ -124,4 +212,17 @@ pub fn send_by_form(tab: BrowserTab, number: Str, to: Str, purpose: Str = "comme
   tab.type("To", to)
   tab.type("Purpose", purpose)
   tab.click("Send file")
+}
+
+// The lines that divide the days in transit.
+pub fn ways(tab: BrowserTab) -> List<Text> {
+  (names, totals) = (tab.texts(css(".way > :first-child > span")), tab.texts(css(".way strong")))
+  List.filled_by(names.size, i => Text("{names[i]}: {totals[i]}"))
+}
+
+// The lanes that say how many of their days were on leave.
+pub fn on_leave(tab: BrowserTab) -> List<Text> {
+  names = tab.texts(css("li:has(.on-leave) > :first-child > span"))
+  counts = tab.texts(css(".on-leave"))
+  List.filled_by(names.size, i => Text("{names[i]}: {counts[i]}"))
 }

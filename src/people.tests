@@ -1,29 +1,12 @@
 import calls { Edit }
 import test_tabs { css }
-import server/scenarios { TestClient, anonymous, checkpoint, kill, start, wait }
-import ./account { mailed_code, signed_in }
+import server/scenarios { anonymous, checkpoint, kill, start, wait }
 import ./main { play }
 import ./people
 import ./reset
-import ../share/roles { Role }
-import ./office { Colleague, hire }
+import ./office { Colleague, hire, id_of, invited, mailed_code, plate, signed_in }
 import ./officers
-
-// Returns someone whom the director has invited, and their account's id.
-pub fn invited(name: Str, role: Role = :officer) -> (TestClient, Text) {
-  (admin, since) = (signed_in("admin"), checkpoint())
-  admin.send(Server.people.invite(plate(name), "{name.lower_ascii()}@example.com", role))
-  anonymous().send(Server.reset.set_password(mailed_code(name, since), "a-password"))
-  (signed_in(name), id_of(admin, name))
-}
-
-pub fn plate(name: Str) -> Nameplate { Nameplate { name, post: "" } }
-
-pub fn id_of(staff: TestClient, name: Str) -> Text {
-  everyone = staff.send(Server.people.list())
-  copy (everyone.first_where(it => it.email == "{name.lower_ascii()}@example.com")
-    else panic("not listed")).id
-}
+import ./account
 
 test "a director invites another, demotes them, and disables them" with scenarios, test_tabs {
   play(() => {

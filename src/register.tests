@@ -4,8 +4,8 @@ import ../share/cover { FileNumber, Kind, Subject }
 import ./busy_office { busy_office }
 import ./files
 import ./main { play }
-import ./office { director, hire, meena_asha_and_ravi }
-import ./people { plate }
+import ./office { director, hire, meena_asha_and_ravi, plate }
+import ./people
 
 with scenarios, test_tabs
 

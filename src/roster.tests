@@ -2,8 +2,8 @@ import tasks
 import test_tabs { BrowserTab, css }
 import server/scenarios { day, move_clock, wait }
 import ./main { play }
-import ./people { id_of, plate }
-import ./office { Colleague, Planned, leave_planned, march }
+import ./office { Colleague, Planned, id_of, leave_planned, march, plate }
+import ./people
 
 with scenarios
 

@@ -6,9 +6,8 @@ import server/scenarios
 import ../share/cover { Applicant, FileNumber, Subject }
 import ./files
 import ./main { play }
-import ./office { Colleague, director, hire, meena_asha_and_ravi }
+import ./office { Colleague, director, hire, meena_asha_and_ravi, plate }
 import ./people
-import ./people { plate }
 import ./register
 import ./register { Line }
 

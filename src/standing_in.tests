@@ -3,14 +3,13 @@ import tasks
 import test_tabs { BrowserTab, css }
 import server/scenarios { day, kill, move_clock, start, wait }
 import ./bouncing
-import ./dossier { ways }
-import ./leave_days { on_leave }
 import ./main { play }
-import ./note_search { Noted, notes_written }
-import ./office { Planned, director, hire, leave_planned, march }
 import ./people
 import ./trays
 import ./moves
+import ./office {
+  Noted, Planned, director, hire, leave_planned, march, notes_written, on_leave, ways,
+}
 
 with scenarios, test_tabs
 
