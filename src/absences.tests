@@ -3,7 +3,7 @@ import test_tabs { css }
 import time
 import server/scenarios { day, kill, move_clock, start }
 import ./main { play }
-import ./office { Planned, leave_planned, march, send_by_form }
+import ./office { Planned, leave_planned, march, send_by_form, until_just_before_midnight }
 import ./roster
 
 with scenarios, test_tabs
@@ -54,7 +54,7 @@ test "a form that was opened before the leave began offers the stand-in once it'
   play(() => {
     Planned { meena, .. } = leave_planned()
     file = meena.open("B")
-    move_clock(day * 3 + 14h + 58m)
+    move_clock(day * 3 + until_just_before_midnight)
     tab = meena.client.open_tab("/files/{file}")
     tab.click("Send TP/2027/0002")
     tab.type("To", "Asha")
@@ -70,7 +70,7 @@ test "the form doesn't offer a stand-in who is the sender, or who has left" {
     Planned { meena, ravi, .. } = leave_planned()
     file = meena.open("B")
     has_left = each(false, true)
-    if has_left { ravi.leave() } else { meena.hand(file, ravi) }
+    if has_left { ravi.quit() } else { meena.hand(file, ravi) }
     move_clock(day * 4)
     tab = (if has_left { meena } else { ravi }).client.open_tab("/files/{file}")
     tab.click("Send TP/2027/0002")
@@ -104,7 +104,7 @@ test "the overview, and a file that's waiting on someone on leave, show their re
         }
     }
 
-    ravi.leave()
+    ravi.quit()
     overview.reload()
     expect overview.texts(css("#on-leave .badge")) == ["Needs a stand-in"]
     tab.visit("/files/{file}")

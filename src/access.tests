@@ -189,7 +189,7 @@ fn move_some_files(clerk: Colleague, officer: Colleague, name: Str) {
   (recovered, stranded) = (clerk.open("{name} recovered"), clerk.open("{name} stranded"))
   retiree = hire("retired-{name}")
   for file in [copy recovered, stranded] { clerk.hand(file, retiree) }
-  retiree.leave()
+  retiree.quit()
   clerk.recover(recovered)
 }
 

@@ -4,7 +4,10 @@ import server/scenarios { day, kill, move_clock, start, wait }
 import ./dossier
 import ./main { play }
 import ./moves { Sighting }
-import ./office { Colleague, Planned, leave_planned, meena_asha_and_ravi, pile_up }
+import ./office {
+  Colleague, Planned, leave_planned, meena_asha_and_ravi, pile_up, subjects,
+  until_just_before_midnight,
+}
 import ./trays
 
 with scenarios
@@ -198,8 +201,8 @@ test "just the files that are ticked move, and they stay ticked if the recipient
     expect tab.has_text(css("dialog"), "so none was. Asha is on leave")
     tab.click("Choose Ravi instead")
     tab.click("Send files")
-    expect tab.texts(css("#outgoing .subject")) == ["Case 1", "Case 3"]
-    expect tab.texts(css("#on-desk .subject")) == ["Case 2"] and tab.is_visible("Send TP/2027/0003")
+    expect subjects(tab, "#outgoing") == ["Case 1", "Case 3"]
+    expect subjects(tab, "#on-desk") == ["Case 2"] and tab.is_visible("Send TP/2027/0003")
   })
 }
 
@@ -207,7 +210,7 @@ test "files that were ticked on the last day of a leave can't be taken over on t
     with test_tabs {
   play(() => {
     Planned { ravi, file, .. } = leave_planned()
-    move_clock(day * 13 + 14h + 58m)
+    move_clock(day * 13 + until_just_before_midnight)
     tab = ravi.client.open_tab("/")
     tab.click("Standing in for Asha (1)")
     tab.click("Tick TP/2027/0001")

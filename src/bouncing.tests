@@ -2,7 +2,7 @@ import test_tabs { css }
 import server/scenarios { day, move_clock }
 import ./busy_office { busy_office }
 import ./main { play }
-import ./office { director, hire, meena_asha_and_ravi }
+import ./office { director, hire, meena_asha_and_ravi, subjects }
 
 with scenarios, test_tabs
 
@@ -36,7 +36,7 @@ test "the most round trips come first, and a closed file isn't listed" {
     }
 
     tab.reload()
-    expect tab.texts(css("#ongoing .subject")) == ["3 trips", "2 trips"]
+    expect subjects(tab, "#ongoing") == ["3 trips", "2 trips"]
   })
 }
 

@@ -2,7 +2,7 @@ import test_tabs { BrowserTab, css }
 import server/scenarios { day, move_clock }
 import ./busy_office { busy_office }
 import ./main { play }
-import ./office { director, hire }
+import ./office { director, hire, lanes_and_age }
 
 with scenarios, test_tabs
 
@@ -46,8 +46,7 @@ test "a file is late once it was sent more than the limit ago, and can still be 
     expect late_marks(tabs).all(marks => marks == 0)
     move_clock(day)
     expect late_marks(tabs).all(marks => marks == 1)
-    expect tabs[2].texts(css(".lane strong.total, li.lane strong"))
-      == ["0 days", "8 days", "8 days"]
+    expect lanes_and_age(tabs[2]) == ["0 days", "8 days", "8 days"]
     expect tabs[4].texts(css("#late dd")) == ["1"]
     expect tabs[4].texts(css("tbody tr:has(.danger) .subject")) == ["Asha"]
 

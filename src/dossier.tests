@@ -1,7 +1,7 @@
 import test_tabs { css }
 import server/scenarios { day, move_clock, start, kill }
 import ./main { play }
-import ./office { director, hire, meena_asha_and_ravi, ways }
+import ./office { director, hire, lane_days, meena_asha_and_ravi, ways }
 import ./register
 
 with scenarios, test_tabs
@@ -27,7 +27,7 @@ test "a file's screen adds up each officer's visits, and ends in its age" {
     expect tab.is_visible("Last moved 7 days ago") and tab.is_visible("Opened Mar 1, 2027")
     expect tab.texts(css("li.lane > :first-child > span"))
       == ["Meena", "Asha", "Ravi", "In transit"]
-    expect tab.texts(css("li.lane strong")) == ["1 day", "12 days", "4 days", "3 days"]
+    expect lane_days(tab) == ["1 day", "12 days", "4 days", "3 days"]
     expect tab.is_visible("5 + 7") and tab.is_visible("2 + 0 + 1")
     expect tab.texts(css(".age .total")) == ["20 days"]
 
@@ -57,7 +57,7 @@ test "the wait for a receipt still shows against its recipient afterward" {
     asha.receive(file)
 
     tab.reload()
-    expect tab.texts(css("li.lane strong")) == ["0 days", "0 days", "1 day", "25 days"]
+    expect lane_days(tab) == ["0 days", "0 days", "1 day", "25 days"]
     expect tab.texts(css(".age .total")) == ["26 days"]
     expect ways(tab) == ["On the way to Asha: 23 days", "On the way to Ravi: 2 days"]
     expect tab.texts(css(".way .total small"))[0] == "20 + 3"
@@ -78,14 +78,14 @@ test "a sending counts for no recipient if it's taken back, but does if it's rec
     meena.send(file, ravi)
     move_clock(day)
     tab.reload()
-    expect tab.texts(css("li.lane strong")) == ["10 days", "1 day"]
+    expect lane_days(tab) == ["10 days", "1 day"]
     expect ways(tab) == ["On the way to Ravi: 1 day"] and not tab.is_visible("Late")
 
-    for leaver in [meena, ravi] { leaver.leave() }
+    for leaver in [meena, ravi] { leaver.quit() }
     move_clock(day * 3)
     nila.recover(file)
     tab.reload()
-    expect tab.texts(css("li.lane strong")) == ["10 days", "0 days", "4 days"]
+    expect lane_days(tab) == ["10 days", "0 days", "4 days"]
     expect ways(tab) == ["On the way to Ravi (has left): 4 days"]
   })
 }

@@ -2,7 +2,7 @@
 import test_tabs { css }
 import server/scenarios { day, move_clock }
 import ./main { play_on }
-import ./office { signed_in, ways }
+import ./office { lane_days, signed_in, ways }
 import ./roster
 
 with scenarios, test_tabs
@@ -25,7 +25,7 @@ test "a register that an earlier version saved opens, and is recounted" {
     move_clock(day * 26)
     tab = signed_in("meena").open_tab("/files")
     tab.click("Case 2")
-    expect tab.texts(css("li.lane strong")) == ["0 days", "0 days", "1 day", "25 days"]
+    expect lane_days(tab) == ["0 days", "0 days", "1 day", "25 days"]
     expect tab.texts(css(".age .total")) == ["26 days"]
     expect ways(tab) == ["On the way to Asha: 23 days", "On the way to Ravi: 2 days"]
 
@@ -33,7 +33,7 @@ test "a register that an earlier version saved opens, and is recounted" {
     tab.visit("/")
     expect tab.texts(css(".count strong")) == ["3"] and not tab.is_visible("Over the limit")
     tab.click("Case 7")
-    expect tab.texts(css("li.lane strong")) == ["3 days", "2 days", "0 days"]
+    expect lane_days(tab) == ["3 days", "2 days", "0 days"]
     expect tab.texts(css(".age .total")) == ["5 days"]
     expect tab.has_text(css("#days-closed"), "It lay closed for 25 days")
   })
@@ -60,7 +60,7 @@ test "a register from before leave was recorded opens with every figure as it wa
       ("Market", "10 days, 0 days", "10 days"),
     ] {
       tab.click(subject)
-      expect tab.texts(css("li.lane strong")).join(", ") == lanes
+      expect lane_days(tab).join(", ") == lanes
       expect tab.texts(css(".age .total")) == [Text(age)]
       expect tab.count(css(".on-leave, #absence")) == 0
       tab.back()

@@ -4,7 +4,7 @@ import test_tabs { css }
 import server/scenarios { anonymous, day, kill, move_clock, start }
 import ./main { play }
 import ./dossier
-import ./office { director, hire, invited, meena_asha_and_ravi, signed_in }
+import ./office { director, hire, invited, lane_days, meena_asha_and_ravi, signed_in }
 
 with scenarios
 
@@ -179,7 +179,7 @@ test "a correction is in the history for all to see, and isn't a move" with test
       == ["Number: from “TP/2027/0001” to “X/1”", "Subject: from “Layout at Kondapur” to “Spare”"]
 
     expect tab.is_visible("Sent by Meena 9 days ago") and tab.is_visible("Late")
-    expect tab.texts(css("li.lane strong")) == ["0 days", "9 days"]
+    expect lane_days(tab) == ["0 days", "9 days"]
     expect nila.client.send(Server.dossier.get(file)).history.all(entry => entry.note is none)
     asha.client.send(Server.moves.receive(seen))
   })

@@ -1,7 +1,7 @@
 import test_tabs { css }
 import server/scenarios { day, move_clock }
 import ./main { play }
-import ./office { Planned, leave_planned, on_leave }
+import ./office { Planned, lane_days, leave_planned, on_leave }
 
 with scenarios, test_tabs
 
@@ -15,7 +15,7 @@ test "nights on leave are still that person's, and count toward the limit" {
     tab = asha.client.open_tab("/")
     expect tab.texts(css(".count strong")) == ["16"] and tab.is_visible("Over the limit")
     tab.visit("/files/{file}")
-    expect tab.texts(css("li.lane strong")) == ["0 days", "16 days", "0 days"]
+    expect lane_days(tab) == ["0 days", "16 days", "0 days"]
     expect on_leave(tab) == ["Asha: {nights} on leave"]
   })
 }

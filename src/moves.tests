@@ -35,7 +35,7 @@ test "a file can't be sent to oneself, to a stranger or to someone who has left"
   play(() => {
     (meena, asha) = (hire("Meena", :clerk), hire("Asha"))
     file = meena.open("Lake View")
-    asha.leave()
+    asha.quit()
     expect meena.send(file, meena) fails e and e.message == "It's already on your desk."
     expect meena.send(file, asha) fails e and e.message == "Asha has left the office."
     expect meena.client.send(Server.moves.send(meena.look_at(file), "nobody", :comments)) fails e
@@ -109,7 +109,7 @@ test "a clerk recovers a file only once everyone who could move it has left" {
     asha.send(sent, ravi)
     expect meena.recover(held) fails e and e.kind is :forbidden
 
-    asha.leave()
+    asha.quit()
     for other in [copy ravi, director()] {
       expect other.recover(held) fails e and e.kind is :forbidden
     }
@@ -117,7 +117,7 @@ test "a clerk recovers a file only once everyone who could move it has left" {
     meena.recover(held)
     meena.send(held, ravi)
     expect meena.recover(sent) fails e and e.message.ends_with("is on its way to Ravi.")
-    ravi.leave()
+    ravi.quit()
     meena.recover(sent)
   })
 }

@@ -1,5 +1,3 @@
-import csv
-import csv
 import test_tabs { BrowserTab, css }
 import unicode
 import extra/data_table { Query }
@@ -9,7 +7,7 @@ import ../share/purpose { Note }
 import ./batches
 import ./files
 import ./main { play }
-import ./office { Colleague, Noted, director, hire, notes_written }
+import ./office { Colleague, Noted, director, hire, lines_found, notes_written, subjects }
 import ./register
 
 with scenarios, test_tabs
@@ -90,30 +88,22 @@ test "a note counts though its sending was taken back, and though the file is cl
   })
 }
 
-// How many files someone gets, which has to be the same wherever they search.
-fn count(who: Colleague, search: Str) -> Int {
-  listed = who.client.send(Server.register.list(Query { search }))
-  expect who.client.send(Server.register.find(search)).size == listed.total
-  expect listed.rows.size == listed.total and sheet(who, search).size == 1 + listed.total
-  listed.total
-}
-
 test "a note finds a file only for someone who may read it" {
   play(() => {
     Noted { ravi, imran, file_b, .. } = notes_written()
     director().grant_leave(ravi, 4, 10, imran)
     for outsider in [copy imran, hire("Tom", :clerk)] {
-      expect count(outsider, "2291") == 0 and count(outsider, "noc") == 0
-      expect count(outsider, "stay") == 1
+      expect lines_found(outsider, "2291").size == 0 and lines_found(outsider, "noc").size == 0
+      expect lines_found(outsider, "stay").size == 1
     }
 
     // It's on its way to him, then taken back, and then he takes it over as a stand-in.
     ravi.send(file_b, imran)
-    expect count(imran, "2291") == 1
+    expect lines_found(imran, "2291").size == 1
     ravi.take_back(file_b)
-    expect count(imran, "2291") == 0
+    expect lines_found(imran, "2291").size == 0
     imran.take_over(file_b)
-    expect count(imran, "2291") == 1
+    expect lines_found(imran, "2291").size == 1
   })
 }
 
@@ -185,9 +175,6 @@ fn Paper.enter(self, serial: Int, meena: Colleague, asha: Colleague) -> Text {
   id
 }
 
-data SheetRow { number: Text }
-SheetRow is csv.Csv { number as "Number" }
-
 test "the finder, the register and the spreadsheet agree with a plain search" (papers: Papers) {
   play(() => {
     (meena, asha) = (hire("Meena", :clerk), hire("Asha"))
@@ -199,11 +186,8 @@ test "the finder, the register and the spreadsheet agree with a plain search" (p
       }
 
       search = typed.map(it => it.typed).join(" ")
-      listed = meena.client.send(Server.register.list(Query { search }))
-      expect listed.rows.map(it => (copy it.id, Text(it.note?.text else ""))) == expected
-      expect listed.total == expected.size
-      expect csv.decode<SheetRow>(sheet(meena, search).join("\n"), ',').map(it => copy it.number)
-        == listed.rows.map(it => Text(it.cover.number))
+      listed = lines_found(meena, search)
+      expect listed.map(it => (copy it.id, Text(it.note?.text else ""))) == expected
       expect meena.client.send(Server.register.find(search))
           .map(it => (copy it.id, Text(it.note?.text else "")))
         == expected.sorted_by(it => it.1 != "")
@@ -215,8 +199,8 @@ test "a former number and a note don't find a file together" {
   play(() => {
     Noted { meena, file_b, .. } = notes_written()
     meena.correct(file_b, cover => { cover.number = "X/1" })
-    expect count(meena, "0002") == 1 and count(meena, "x/1 vacated") == 1
-    expect count(meena, "0002 vacated") == 0
+    expect lines_found(meena, "0002").size == 1 and lines_found(meena, "x/1 vacated").size == 1
+    expect lines_found(meena, "0002 vacated").size == 0
   })
 }
 
@@ -236,7 +220,7 @@ test "the last word of the longest note is in view on a phone" {
     expect tab.texts(css("[role=option] .two-lines > :first-child")) == ["E", "D"]
     expect_in_view(tab, "[role=listbox]")
     tab.visit("/files?search=culvert")
-    expect tab.texts(css("tbody .subject")) == ["E", "D"]
+    expect subjects(tab, "tbody") == ["E", "D"]
     expect_in_view(tab, "tbody")
   })
 }

@@ -1,7 +1,9 @@
 // The helpers that scenes share. One that only a single file needs stays in that file.
 import calls { Edit, Seen }
+import csv
 import test_tabs { BrowserTab, css }
 import time
+import extra/data_table { Query }
 import server/scenarios { Checkpoint, TestClient, anonymous, as_user, becomes_true, checkpoint }
 import server/scenarios { day, last_as_reply, move_clock }
 import ../share/cover { Cover }
@@ -14,6 +16,8 @@ import ./files
 import ./moves
 import ./moves { Sighting }
 import ./people
+import ./register
+import ./register { Line }
 import ./reset
 import ./roster
 import ./roster { Booking, Terms }
@@ -75,7 +79,8 @@ pub fn Colleague.sign_in_again(self, name: Str) -> Colleague {
   Colleague { client: signed_in(name), id: @id }
 }
 
-pub fn Colleague.leave(self) { director().client.send(Server.people.set_left(@id, true)) }
+// The director marks them as having left the office.
+pub fn Colleague.quit(self) { director().client.send(Server.people.set_left(@id, true)) }
 
 // ## Files
 
@@ -129,6 +134,9 @@ pub fn pile_up(count: Int, clerk: Colleague, holder: Colleague) -> List<Text> {
 // Scenes start on 1 March.
 pub fn march(date: Int) -> time.Date { time.Date.of(2027, 3, date) else panic("March has 31 days") }
 
+// From just after 09:00, when scenes start, to 23:58. Three more minutes begin the next day.
+pub const until_just_before_midnight = 14h + 58m
+
 pub fn Colleague.grant_leave(self, to: Colleague, first: Int, back: Int, stand_in: Colleague) {
   @client.send(Server.roster.record(to.id, march(first), march(back), stand_in.id))
 }
@@ -148,6 +156,28 @@ pub fn Colleague.change_leave(self, whose: Colleague, back: Int, stand_in: Colle
 
 pub fn Colleague.cancel_leave(self, whose: Colleague) {
   @client.send(Server.roster.cancel(Seen.of(@booking(whose))))
+}
+
+// ## Searching
+
+data SheetRow { number: Text }
+SheetRow is csv.Csv { number as "Number" }
+
+// The register's lines, which have to agree with its count, the finder and the spreadsheet. So this
+// is for a search that finds no more files than the finder shows.
+pub fn lines_found(who: Colleague, search: Str) -> List<Line> {
+  listed = who.client.send(Server.register.list(Query { search }))
+  expect listed.total == listed.rows.size
+  expect who.client.send(Server.register.find(search)).sorted_by(it => copy it.id)
+    == listed.rows.sorted_by(it => copy it.id)
+  sheet = who.client.get("/register.csv?search={search.percent_encode()}").body
+  expect csv.decode<SheetRow>(sheet.trim_prefix("\u{feff}"), ',').map(it => copy it.number)
+    == listed.rows.map(it => Text(it.cover.number))
+  listed.rows
+}
+
+pub fn subjects_found(who: Colleague, search: Str) -> List<Text> {
+  lines_found(who, search).map(it => Text(it.cover.subject))
 }
 
 // ## Offices to start from
@@ -212,6 +242,16 @@ pub fn send_by_form(tab: BrowserTab, number: Str, to: Str, purpose: Str = "comme
   tab.type("To", to)
   tab.type("Purpose", purpose)
   tab.click("Send file")
+}
+
+// The subjects of the files in one part of the screen, such as "#on-desk".
+pub fn subjects(tab: BrowserTab, part: Str) -> List<Text> { tab.texts(css("{part} .subject")) }
+
+// The totals on a file's screen, for each desk and then for transit.
+pub fn lane_days(tab: BrowserTab) -> List<Text> { tab.texts(css("li.lane strong")) }
+
+pub fn lanes_and_age(tab: BrowserTab) -> List<Text> {
+  lane_days(tab) + tab.texts(css(".age .total"))
 }
 
 // The lines that divide the days in transit.

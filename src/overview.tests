@@ -2,7 +2,7 @@ import test_tabs { css }
 import server/scenarios { day, move_clock }
 import ./busy_office { busy_office }
 import ./main { play }
-import ./office { director, meena_asha_and_ravi }
+import ./office { director, meena_asha_and_ravi, subjects }
 
 with scenarios, test_tabs
 
@@ -10,7 +10,7 @@ test "the overview adds up each desk, and lists the longest waits" {
   play(() => {
     tab = busy_office().staff[0].client.open_tab("/overview")
     expect tab.texts(css(".stats dd")) == ["9", "3", "2", "1", "1"]
-    expect tab.texts(css("tbody .subject"))[..4]
+    expect subjects(tab, "tbody")[..4]
       == ["Asha Verma", "Meena Pillai", "Kavita Rao", "Lalitha Narayanan"]
     expect tab.texts(css("tbody tr:first-child td"))[1..] == ["27", "4", "13", "1", "1"]
     expect tab.texts(css("#longest-on-desks .wait strong"))
@@ -45,12 +45,12 @@ test "the files that are over the limit, and those that are late, each open the 
 
     tab = director().client.open_tab("/overview")
     expect tab.texts(css("#over-limit dd, #late dd")) == ["1", "1"]
-    expect tab.texts(css("#longest-in-transit .subject")) == ["C", "D"]
+    expect subjects(tab, "#longest-in-transit") == ["C", "D"]
     expect tab.texts(css("#longest-in-transit .wait:has(.badge) .subject")) == ["C"]
     expect tab.texts(css("tbody tr:has(.danger) .subject")) == ["Ravi"]
     for (figure, subject) in [("#over-limit a", "A"), ("#late a", "C")] {
       tab.click(css(figure))
-      expect tab.texts(css("tbody .subject")) == [Text(subject)]
+      expect subjects(tab, "tbody") == [Text(subject)]
       tab.back()
     }
   })
@@ -60,7 +60,7 @@ test "a file is still late when its sender and its recipient have left" {
   play(() => {
     (meena, asha, _) = meena_asha_and_ravi()
     meena.send(meena.open("Lake View"), asha)
-    for leaver in [meena, asha] { leaver.leave() }
+    for leaver in [meena, asha] { leaver.quit() }
     move_clock(day * 8)
     tab = director().client.open_tab("/overview")
     expect tab.texts(css("tbody tr:has(.danger) .subject")) == ["Asha (has left)"]
@@ -74,9 +74,9 @@ test "someone who has left is listed only while they have a file, and a closed f
     (meena, asha, ravi) = meena_asha_and_ravi()
     meena.close(meena.open("Finished"))
     meena.hand(meena.open("Left"), asha)
-    for leaver in [asha, ravi] { leaver.leave() }
+    for leaver in [asha, ravi] { leaver.quit() }
     tab = director().client.open_tab("/overview")
-    expect tab.texts(css("tbody .subject")) == ["Asha (has left)", "Director", "Meena"]
+    expect subjects(tab, "tbody") == ["Asha (has left)", "Director", "Meena"]
     expect tab.texts(css(".stats dd")) == ["1", "0", "0", "0", "0"]
     expect tab.is_visible("Every file that was sent has been received.")
   })

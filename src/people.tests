@@ -4,9 +4,9 @@ import server/scenarios { anonymous, checkpoint, kill, start, wait }
 import ./main { play }
 import ./people
 import ./reset
-import ./office { Colleague, hire, id_of, invited, mailed_code, plate, signed_in }
 import ./officers
 import ./account
+import ./office { Colleague, hire, id_of, invited, mailed_code, plate, signed_in }
 
 test "a director invites another, demotes them, and disables them" with scenarios, test_tabs {
   play(() => {
@@ -109,7 +109,7 @@ test "someone who is let back in can sign in and be sent files, and keeps their 
     (meena, asha, boss) = (hire("Meena", :clerk), hire("Asha"), signed_in("admin"))
     (held, other) = (meena.open("Held"), meena.open("Other"))
     meena.hand(held, asha)
-    asha.leave()
+    asha.quit()
     signing_in = Server.account.sign_in("asha@example.com", "a-password")
     expect anonymous().send(signing_in) fails _
 

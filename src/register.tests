@@ -4,7 +4,7 @@ import ../share/cover { FileNumber, Kind, Subject }
 import ./busy_office { busy_office }
 import ./files
 import ./main { play }
-import ./office { director, hire, meena_asha_and_ravi, plate }
+import ./office { director, hire, meena_asha_and_ravi, plate, subjects }
 import ./people
 
 with scenarios, test_tabs
@@ -55,7 +55,7 @@ test "numbers are sorted by their value, in a file's number and in its subject" 
     }
 
     tab = meena.open_tab("/files?sort=cover." + each("number", "subject"))
-    expect tab.texts(css("tbody .subject")) == ["Ward 9", "Ward 10", "Ward 100"]
+    expect subjects(tab, "tbody") == ["Ward 9", "Ward 10", "Ward 100"]
   })
 }
 
@@ -66,7 +66,7 @@ test "the register shows which files were left behind, and which are closed" {
     expect tab.is_visible("No files have been opened yet.")
     meena.close(meena.open("Finished"))
     meena.hand(meena.open("Left"), asha)
-    asha.leave()
+    asha.quit()
     move_clock(day * 3)
     tab.reload()
     expect tab.texts(css("tbody .badge")) == ["Left behind", "Closed"]
@@ -101,7 +101,7 @@ test "a file whose sender and recipient have both left is still shown as on its 
     file = meena.open("Lake View")
     meena.hand(file, asha)
     asha.send(file, ravi)
-    for leaver in [asha, ravi] { leaver.leave() }
+    for leaver in [asha, ravi] { leaver.quit() }
 
     tab = director().client.open_tab("/")
     tab.type("Find a file", "lake")

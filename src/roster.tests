@@ -2,7 +2,9 @@ import tasks
 import test_tabs { BrowserTab, css }
 import server/scenarios { day, move_clock, wait }
 import ./main { play }
-import ./office { Colleague, Planned, id_of, leave_planned, march, plate }
+import ./office {
+  Colleague, Planned, id_of, leave_planned, march, plate, until_just_before_midnight,
+}
 import ./people
 
 with scenarios
@@ -32,7 +34,7 @@ test "a leave is refused if its dates or its people don't fit" {
 
     expect meena.grant_leave(imran, 10, 12, meena) fails e and e.kind is :forbidden
     expect meena.client.send(Server.roster.list()) fails e and e.kind is :forbidden
-    imran.leave()
+    imran.quit()
     for (who, stand_in) in [(copy imran, copy meena), (copy meena, copy imran)] {
       expect boss.grant_leave(who, 10, 12, stand_in) fails e
         and e.message == "Imran has left the office."
@@ -73,7 +75,7 @@ test "a leave can be canceled until the end of its first day" {
   play(() => {
     Planned { boss, meena, asha, ravi, .. } = leave_planned()
     boss.grant_leave(meena, 5, 15, ravi)
-    move_clock(day * 4 + 14h + 58m)
+    move_clock(day * 4 + until_just_before_midnight)
     (seen, asha_seen) = (Seen.of(boss.booking(meena)), Seen.of(boss.booking(asha)))
     expect meena.client.send(Server.roster.cancel(seen)) fails e and e.kind is :forbidden
     boss.change_leave(meena, 16, ravi)
@@ -127,10 +129,10 @@ test "leaving ends someone's leave and cancels any to come, but not one that the
     boss.grant_leave(asha, 20, 25, meena)
     boss.grant_leave(imran, 9, 12, meena)
     move_clock(day * 8)
-    ravi.leave()
+    ravi.quit()
     expect boss.booking(asha).stand_in.has_left and boss.booking(asha).back == march(15)
     expect boss.change_leave(asha, 14, ravi) fails e and e.message == "Ravi has left the office."
-    for leaver in [copy asha, imran] { leaver.leave() }
+    for leaver in [copy asha, imran] { leaver.quit() }
     boss.client.send(Server.people.set_left(asha.id, false))
     expect listed(boss) == ["Asha 5 to 9, Ravi"]
   })
@@ -184,7 +186,7 @@ test "a director sees that a leave needs a stand-in, and names one" with test_ta
   play(() => {
     Planned { boss, ravi, .. } = leave_planned()
     move_clock(day * 6)
-    ravi.leave()
+    ravi.quit()
     tab = boss.client.open_tab("/leave")
     expect rows(tab) == ["Asha | Mar 5, 2027 | Mar 15, 2027 | Ravi (has left) Needs a stand-in"]
     tab.click("Change Asha's leave from Mar 5, 2027")

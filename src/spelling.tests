@@ -1,35 +1,17 @@
 // Searching for text that looks the same, and was entered another way.
-import csv
 import test_tabs { css }
 import extra/data_table { Query }
 import server/scenarios
 import ../share/cover { Applicant, FileNumber, Subject }
 import ./files
 import ./main { play }
-import ./office { Colleague, director, hire, meena_asha_and_ravi, plate }
+import ./office {
+  Colleague, director, hire, lines_found, meena_asha_and_ravi, plate, subjects_found,
+}
 import ./people
 import ./register
-import ./register { Line }
 
 with scenarios, test_tabs
-
-data SheetRow { number: Text }
-SheetRow is csv.Csv { number as "Number" }
-
-// The register's lines, which have to be those of the finder and the spreadsheet too.
-fn lines_found(who: Colleague, search: Str) -> List<Line> {
-  listed = who.client.send(Server.register.list(Query { search })).rows
-  expect who.client.send(Server.register.find(search)).sorted_by(it => copy it.id)
-    == listed.sorted_by(it => copy it.id)
-  sheet = who.client.get("/register.csv?search={search.percent_encode()}").body
-  expect csv.decode<SheetRow>(sheet.trim_prefix("\u{feff}"), ',').map(it => copy it.number)
-    == listed.map(it => Text(it.cover.number))
-  listed
-}
-
-fn subjects_found(who: Colleague, search: Str) -> List<Text> {
-  lines_found(who, search).map(it => Text(it.cover.subject))
-}
 
 test "a word is found however its letters were entered, and is shown as it was typed" {
   pairs: List<(Subject, Subject)> = [

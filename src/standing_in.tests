@@ -8,19 +8,18 @@ import ./people
 import ./trays
 import ./moves
 import ./office {
-  Noted, Planned, director, hire, leave_planned, march, notes_written, on_leave, ways,
+  Noted, Planned, director, hire, lanes_and_age, leave_planned, march, notes_written, on_leave,
+  subjects, until_just_before_midnight, ways,
 }
 
 with scenarios, test_tabs
 
 const refusal = "Only today's stand-in for someone on leave can take a file over from them."
 
-fn lanes(tab: BrowserTab) -> List<Text> { tab.texts(css("li.lane strong, .age .total")) }
-
 test "only the stand-in takes a file over, and only once the leave has begun" {
   play(() => {
     Planned { boss, meena, asha, ravi, imran, file } = leave_planned()
-    move_clock(day * 3 + 14h + 58m)
+    move_clock(day * 3 + until_just_before_midnight)
     expect ravi.take_over(file) fails e and e.message == "{refusal} This one is with Asha."
     move_clock(3m)
     expect ravi.send(file, imran) fails e and e.kind is :forbidden
@@ -36,7 +35,7 @@ test "only the stand-in takes a file over, and only once the leave has begun" {
 
     move_clock(day * 2)
     tab.reload()
-    expect lanes(tab) == ["0 days", "7 days", "2 days", "0 days", "9 days"]
+    expect lanes_and_age(tab) == ["0 days", "7 days", "2 days", "0 days", "9 days"]
     expect on_leave(tab) == ["Asha: 3 on leave"]
     expect tab.texts(css(".event"))[0] == "Ravi took it over from Asha"
     expect tab.texts(css(".history small"))[0].starts_with("Mar 8, 2027")
@@ -44,7 +43,7 @@ test "only the stand-in takes a file over, and only once the leave has begun" {
     kill()
     start([])
     after = imran.client.open_tab("/files/{file}")
-    expect lanes(after) == lanes(tab) and on_leave(after) == ["Asha: 3 on leave"]
+    expect lanes_and_age(after) == lanes_and_age(tab) and on_leave(after) == ["Asha: 3 on leave"]
     booking = boss.booking(asha)
     expect (booking.first, booking.back, booking.stand_in.name) == (march(5), march(15), "Ravi")
   })
@@ -63,7 +62,7 @@ test "a file that's taken over on its way keeps its days in transit, and shows i
 
     tab.click("Take over TP/2027/0002")
     expect tab.is_visible("See page 4.") and not tab.is_visible("Late")
-    expect lanes(tab) == ["2 days", "0 days", "8 days", "10 days"]
+    expect lanes_and_age(tab) == ["2 days", "0 days", "8 days", "10 days"]
     expect ways(tab) == ["On the way to Asha: 8 days"]
     expect on_leave(tab) == ["On the way to Asha: 6 on leave"]
     expect meena.take_back(file) fails e and e.message.ends_with("is with Ravi.")
@@ -85,7 +84,7 @@ test "a file that someone on leave has sent can't be taken over" {
 test "nothing can be taken over on the day of return, even from the day before's screen" {
   play(() => {
     Planned { ravi, file, .. } = leave_planned()
-    move_clock(day * 13 + 14h + 58m)
+    move_clock(day * 13 + until_just_before_midnight)
     tab = ravi.client.open_tab("/files/{file}")
     move_clock(3m)
     tab.click("Take over TP/2027/0001")
@@ -119,7 +118,7 @@ test "a file stays with the stand-in afterward, and taking it over is no part of
     expect boss.client.send(Server.bouncing.list()).is_empty()
     move_clock(day * 2)
     tab = asha.client.open_tab("/files/{file}")
-    expect lanes(tab) == ["0 days", "6 days", "10 days", "0 days", "16 days"]
+    expect lanes_and_age(tab) == ["0 days", "6 days", "10 days", "0 days", "16 days"]
     expect on_leave(tab).is_empty()
   })
 }
@@ -128,12 +127,12 @@ test "a file can be recovered when its holder has left, and not when their stand
   play(() => {
     Planned { boss, meena, asha, ravi, imran, file } = leave_planned()
     move_clock(day * 6)
-    ravi.leave()
+    ravi.quit()
     expect meena.recover(file) fails e and e.kind is :forbidden
     boss.change_leave(asha, 15, imran)
     expect imran.client.open_tab("/").is_visible("Standing in for Asha (1)")
     move_clock(day * 2)
-    asha.leave()
+    asha.quit()
     expect imran.take_over(file) fails e and e.kind is :forbidden
     meena.recover(file)
 
@@ -142,7 +141,7 @@ test "a file can be recovered when its holder has left, and not when their stand
     meena.send(file, asha)
     move_clock(day)
     tab = meena.client.open_tab("/files/{file}")
-    expect lanes(tab) == ["1 day", "8 days", "1 day", "10 days"]
+    expect lanes_and_age(tab) == ["1 day", "8 days", "1 day", "10 days"]
     expect on_leave(tab) == ["Asha: 4 on leave"]
   })
 }
@@ -172,12 +171,10 @@ test "if a file is taken over, received and taken back at once, just one of them
 
 // ## What the stand-in sees
 
-fn subjects(tab: BrowserTab, list: Str) -> List<Text> { tab.texts(css("{list} .subject")) }
-
 test "the stand-in sees that desk from the first midnight of the leave to its last" {
   play(() => {
     Planned { asha, ravi, imran, .. } = leave_planned()
-    move_clock(day * 3 + 14h + 58m)
+    move_clock(day * 3 + until_just_before_midnight)
     tab = ravi.client.open_tab("/")
     expect tab.count(css("[role=tab]")) == 0
 

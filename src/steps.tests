@@ -2,7 +2,7 @@
 import test_tabs { BrowserTab, css }
 import server/scenarios { becomes_true, day, move_clock, wait }
 import ./main { play }
-import ./office { director, hire, meena_asha_and_ravi, send_by_form }
+import ./office { director, hire, lane_days, meena_asha_and_ravi, send_by_form }
 
 with scenarios, test_tabs
 
@@ -30,7 +30,7 @@ test "a file is sent and received, and each person gets only their own buttons" 
 test "a file can be sent to any colleague who hasn't left, and to nobody else" {
   play(() => {
     (meena, _, ravi) = meena_asha_and_ravi()
-    ravi.leave()
+    ravi.quit()
     tab = meena.client.open_tab("/files/{meena.open("Lake View")}")
     tab.click("Send TP/2027/0001")
     tab.click("To")
@@ -94,12 +94,12 @@ test "a clerk recovers a file from someone who has left, who keeps their days" {
     file = meena.open("Lake View")
     meena.hand(file, asha)
     move_clock(day * 3)
-    asha.leave()
+    asha.quit()
     tab = meena.client.open_tab("/files/{file}")
     expect tab.is_visible("With Asha (has left)") and buttons(tab) == ["Recover"]
     tab.click("Recover TP/2027/0001")
     tab.click(css("dialog button", text: "Recover"))
     expect tab.is_visible("Meena recovered it from someone who had left")
-    expect tab.texts(css("li.lane strong")) == ["0 days", "3 days", "0 days"]
+    expect lane_days(tab) == ["0 days", "3 days", "0 days"]
   })
 }

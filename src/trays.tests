@@ -1,11 +1,9 @@
-import test_tabs { BrowserTab, css }
+import test_tabs { css }
 import server/scenarios { becomes_true, day, move_clock, wait }
 import ./main { play }
-import ./office { director, hire, meena_asha_and_ravi, send_by_form }
+import ./office { director, hire, meena_asha_and_ravi, send_by_form, subjects }
 
 with scenarios, test_tabs
-
-fn subjects(tab: BrowserTab) -> List<Text> { tab.texts(css("#on-desk .subject")) }
 
 test "a file that's sent away and back returns to the top of the tray" {
   play(() => {
@@ -24,7 +22,7 @@ test "a file that's sent away and back returns to the top of the tray" {
 
     // By this visit alone, the order would be Steady, Oldest, Bounced.
     tab = asha.client.open_tab("/")
-    expect subjects(tab) == ["Bounced", "Steady", "Oldest"]
+    expect subjects(tab, "#on-desk") == ["Bounced", "Steady", "Oldest"]
     expect tab.texts(css(".count strong")) == ["7", "5", "3"]
     expect tab.texts(css(".visits")) == ["2 visits: 6 + 1 days", "First visit", "First visit"]
     bar = tab.attribute(css(".tray-row:first-child .bar > .current"), "style") else ""
@@ -41,7 +39,7 @@ test "of two files with the same days, the older comes first" {
     move_clock(day)
     meena.hand(meena.open("Newer"), asha)
     meena.hand(older, asha)
-    expect subjects(asha.client.open_tab("/")) == ["Older", "Newer"]
+    expect subjects(asha.client.open_tab("/"), "#on-desk") == ["Older", "Newer"]
   })
 }
 
@@ -57,7 +55,7 @@ test "a file goes from one tray to another, and says how long it has been there 
 
     send_by_form(sender, "TP/2027/0001", "Asha", "signature")
     expect sender.is_visible("TP/2027/0001 is on its way.")
-    expect subjects(sender).is_empty()
+    expect subjects(sender, "#on-desk").is_empty()
       and sender.has_text(css("#outgoing"), "To Asha, for signature")
     expect becomes_true(15s, () => recipient.is_visible("Already 4 days with you"))
     expect recipient.has_text(css("#incoming"), "From Meena, for signature")
@@ -78,7 +76,7 @@ test "a file that's taken back still says who it came from, and a closed one is 
     asha.send(file, ravi)
     asha.take_back(file)
     expect asha.client.open_tab("/").is_visible("From Meena, for comments")
-    expect subjects(meena.client.open_tab("/")).is_empty()
+    expect subjects(meena.client.open_tab("/"), "#on-desk").is_empty()
   })
 }
 
@@ -98,7 +96,7 @@ test "only a director sees another's tray, and can't move what's in it" {
     (meena, asha, ravi) = meena_asha_and_ravi()
     meena.hand(meena.open("Lake View"), asha)
     tab = director().client.open_tab("/desks/{asha.id}")
-    expect subjects(tab) == ["Lake View"] and tab.count(css(".steps button")) == 0
+    expect subjects(tab, "#on-desk") == ["Lake View"] and tab.count(css(".steps button")) == 0
     tab.visit("/desks/nobody")
     expect tab.is_visible("There's no such desk.")
     for other in [meena, ravi] {
@@ -117,7 +115,7 @@ test "of the files in transit, the one that was sent first comes first" {
     move_clock(day)
     for (person, list) in [(asha, "#incoming"), (meena, "#outgoing")] {
       tab = person.client.open_tab("/")
-      expect tab.texts(css("{list} .subject")) == ["Sooner", "Later"]
+      expect subjects(tab, list) == ["Sooner", "Later"]
       expect tab.texts(css("{list} .visits")) == ["Sent 3 days ago", "Sent yesterday"]
     }
   })
