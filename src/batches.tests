@@ -68,6 +68,21 @@ test "several files go by the rules for one" {
   })
 }
 
+test "a note that's only spaces goes with no file, whether it's sent alone or with another" {
+  play(() => {
+    (meena, asha, _) = meena_asha_and_ravi()
+    ids = ["A", "B", "C"].map(subject => meena.open(subject))
+    meena.send(ids[0], asha, "   ")
+    meena.client.send(Server.batches.send(meena.sightings(ids[1..]), asha.id, :comments, "   "))
+    incoming = asha.client.send(Server.trays.get(none)).incoming
+    expect incoming.size == 3 and incoming.all(it => it.slip is some(slip) and slip.note is none)
+    for id in ids {
+      expect asha.client.send(Server.dossier.get(id)).history.map(it => copy it.note)
+        == [none, none]
+    }
+  })
+}
+
 test "if two lots that share a file are moved at once, just one of them moves" {
   play(() => {
     Planned { meena, asha, ravi, imran, .. } = leave_planned()
@@ -203,6 +218,26 @@ test "just the files that are ticked move, and they stay ticked if the recipient
     tab.click("Send files")
     expect subjects(tab, "#outgoing") == ["Case 1", "Case 3"]
     expect subjects(tab, "#on-desk") == ["Case 2"] and tab.is_visible("Send TP/2027/0003")
+  })
+}
+
+test "each of a tray's two lists has its own ticks" with test_tabs {
+  play(() => {
+    (meena, asha, _) = meena_asha_and_ravi()
+    for subject in ["A", "B"] { meena.hand(meena.open(subject), asha) }
+    for subject in ["C", "D"] { meena.send(meena.open(subject), asha) }
+    (a, b, c, d) = ("TP/2027/0001", "TP/2027/0002", "TP/2027/0003", "TP/2027/0004")
+    tab = asha.client.open_tab("/")
+    tab.click("Tick {a}")
+    expect not tab.is_visible("Send {b}") and tab.is_visible("Receive {c}")
+
+    tab.click("Tick {c}")
+    expect tab.is_visible("Send 1 file") and not tab.is_visible("Receive {d}")
+    tab.click("Receive 1 file")
+    expect subjects(tab, "#on-desk > ol") == ["A", "B", "C"]
+    expect subjects(tab, "#incoming > ul") == ["D"]
+    expect tab.is_checked("Tick {a}") and not tab.is_checked("Tick {c}")
+    expect tab.is_visible("Receive {d}")
   })
 }
 

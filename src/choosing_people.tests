@@ -1,10 +1,13 @@
-// The fields in which someone is chosen. Nobody in these scenes has a post, so a name is all of
+// The fields in which someone is chosen. Unless a scene gives someone a post, their name is all of
 // their line in the list.
+import calls { Edit }
 import test_tabs { BrowserTab, css }
 import server/scenarios
+import ../share/nameplate { Nameplate }
 import ./dossier
 import ./main { play }
-import ./office { Colleague, Planned, leave_planned, meena_asha_and_ravi }
+import ./office { Colleague, Planned, leave_planned, meena_asha_and_ravi, plate }
+import ./people
 import ./roster
 
 with scenarios, test_tabs
@@ -75,6 +78,42 @@ test "Enter chooses the stand-in for a new leave, and only Record records it" {
     expect stand_ins(boss) == ["Ravi for Asha"] and tab.value("Stand-in") == "Ravi"
     tab.press_in("Record", "enter")
     expect stand_ins(boss) == ["Ravi for Asha", "Ravi for Imran"]
+  })
+}
+
+fn expect_only_those_who_work_here(tab: BrowserTab, field: Str) {
+  tab.type(field, "Rav")
+  expect tab.count(css("[role=option]")) == 0
+  expect tab.is_visible("Nobody here has that name or post.")
+  tab.type(field, "survey")
+  expect tab.texts(css("[role=option]")) == ["Imran, Town Surveyor"]
+  tab.press("enter")
+}
+
+test "every field finds someone by their post, and offers nobody who has left" {
+  play(() => {
+    Planned { boss, asha, ravi, imran, .. } = leave_planned()
+    change = Edit.of(plate("Imran"), Nameplate { name: "Imran", post: "Town Surveyor" })
+    _ = boss.client.send(Server.people.set_nameplate(imran.id, change))
+    ravi.quit()
+    hers = asha.client.open_tab("/")
+    hers.click("Send TP/2027/0001")
+    expect hers.attribute("To", "placeholder") == "A name or a post"
+    expect_only_those_who_work_here(hers, "To")
+
+    tab = boss.client.open_tab("/leave")
+    tab.click("Record leave")
+    for field in ["Whose leave", "Stand-in"] {
+      expect tab.attribute(field, "placeholder") == "A name or a post"
+      expect_only_those_who_work_here(tab, field)
+    }
+
+    tab.click("Cancel")
+    change_ashas_leave(tab)
+    expect tab.value("Stand-in") == "Ravi" and tab.attribute("Stand-in", "placeholder") is none
+    tab.click("Save")
+    expect tab.is_visible("Ravi has left the office.")
+    expect_only_those_who_work_here(tab, "Stand-in")
   })
 }
 

@@ -4,7 +4,7 @@ import test_tabs { css }
 import server/scenarios { anonymous, day, kill, move_clock, start }
 import ./main { play }
 import ./dossier
-import ./office { director, hire, invited, lane_days, meena_asha_and_ravi, signed_in }
+import ./office { Colleague, director, hire, invited, lane_days, meena_asha_and_ravi, signed_in }
 
 with scenarios
 
@@ -28,6 +28,27 @@ test "no two files have the same number, whether it's typed or given out" {
     expect meena.send(Server.files.open("Again", "", :layout, " tp/2027/0002")) fails e
       and e.message == "That's already the number of “Given out”."
   })
+}
+
+test "TP/2027/1 isn't TP/2027/0001, and numbers start again at the office's New Year" {
+  play(() => {
+    kill()
+    start(["TZ=IST-5:30"])
+    clerk = hire("Meena", :clerk)  // at 14:30 there
+    _ = clerk.client.send(Server.files.open("Typed", "", :layout, "TP/2027/1"))
+    expect number_given_out(clerk) == "TP/2027/0001"
+
+    move_clock(day * 305 + 9h + 20m)  // to 23:50 on 31 December
+    meena = clerk.sign_in_again("Meena")
+    expect meena.client.send(Server.files.next_number()) == "TP/2027/0002"
+    move_clock(20m)
+    expect meena.client.send(Server.files.next_number()) == "TP/2028/0001"
+    expect number_given_out(meena) == "TP/2028/0001"
+  })
+}
+
+fn number_given_out(clerk: Colleague) -> Text {
+  clerk.client.send(Server.dossier.get(clerk.open("Given out"))).summary.cover.number
 }
 
 test "a number that's pasted with an invisible mark is still that number" {
@@ -243,8 +264,7 @@ test "a former number isn't given out again, but a clerk may type it" {
     kill()
     start([])
     expect meena.client.send(Server.files.next_number()) == "TP/2027/0003"
-    given = meena.client.send(Server.dossier.get(meena.open("Given out"))).summary.cover
-    expect given.number == "TP/2027/0003"
+    expect number_given_out(meena) == "TP/2027/0003"
 
     _ = meena.client.send(Server.files.open("Typed", "", :layout, "TP/2027/0001"))
     expect meena.correct(file, cover => { cover.number = "TP/2027/0001" }) fails e

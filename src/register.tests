@@ -4,7 +4,7 @@ import ../share/cover { FileNumber, Kind, Subject }
 import ./busy_office { busy_office }
 import ./files
 import ./main { play }
-import ./office { director, hire, meena_asha_and_ravi, plate, subjects }
+import ./office { Noted, director, hire, lines_found, meena_asha_and_ravi, plate, subjects }
 import ./people
 
 with scenarios, test_tabs
@@ -56,6 +56,24 @@ test "numbers are sorted by their value, in a file's number and in its subject" 
 
     tab = meena.open_tab("/files?sort=cover." + each("number", "subject"))
     expect subjects(tab, "tbody") == ["Ward 9", "Ward 10", "Ward 100"]
+  })
+}
+
+test "the register is sorted by kind and by status, and descending is just the reverse" {
+  play(() => {
+    (meena, asha) = (hire("Meena", :clerk), hire("Asha"))
+    covers: List<(Subject, Kind)> = [("A", :appeal), ("B", :other), ("C", :layout), ("D", :appeal)]
+    ids = covers.map(it => meena.client.send(Server.files.open(it.0, "", it.1, none)))
+    meena.close(ids[0])
+    meena.send(ids[2], asha)
+    for (sort, expected) in [
+      ("cover.kind", "A D C B"),
+      ("-cover.kind", "B C D A"),
+      ("status", "B D C A"),
+      ("-status", "A C D B"),
+    ] {
+      expect subjects(meena.client.open_tab("/files?sort={sort}"), "tbody").join(" ") == expected
+    }
   })
 }
 
@@ -191,6 +209,32 @@ test "a file is found by a number that it used to have, after the one that has i
       tab.visit("/files?search=" + search)
       expect tab.texts(css("tbody td:nth-child(2) .two-lines > *")).join("|") == expected
     }
+  })
+}
+
+test "a number finds its file, its former file, a longer number and a note, each in its place" {
+  play(() => {
+    (meena, asha, ravi) = meena_asha_and_ravi()
+    old_file = meena.client.send(Server.files.open("Old", "", :layout, "RC/7"))
+    meena.correct(old_file, cover => { cover.number = "X/1" })
+    _ = meena.client.send(Server.files.open("Present", "", :layout, "RC/7"))
+    _ = meena.client.send(Server.files.open("Longer", "", :layout, "RC/70"))
+    meena.send(meena.open("Noted"), asha, "See RC/7.")
+
+    (former, noted) = ("Old, formerly RC/7", "Noted: See RC/7.")
+    expect described(meena.client.send(Server.register.find("rc/7")))
+      == ["Present", former, "Longer", noted]
+    expect described(lines_found(meena, "rc/7")) == [noted, "Longer", "Present", former]
+    expect described(ravi.client.send(Server.register.find("rc/7")))
+      == ["Present", former, "Longer"]
+    expect described(lines_found(ravi, "rc/7")) == ["Longer", "Present", former]
+  })
+}
+
+fn described(found: [Line]) -> List<Text> {
+  found.map(line => {
+    formerly = line.formerly.map(number => ", formerly {number}") else ""
+    "{line.cover.subject}{formerly}{line.note.map(note => ": {note.text}") else ""}"
   })
 }
 

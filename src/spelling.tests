@@ -41,6 +41,19 @@ test "words with different vowel signs stay different" {
   })
 }
 
+test "a nukta counts as a letter and then a dot, on a cover and in any note" {
+  play(() => {
+    (meena, asha) = (hire("Meena", :clerk), hire("Asha"))
+    _ = [meena.open("राज़"), meena.open("ज़मीन")]
+    meena.send(meena.open("Plot A"), asha, "राज़")
+    meena.send(meena.open("Plot B"), asha, "ज़मीन 地图")  // This note has no outline.
+    expect subjects_found(meena, "राज") == ["Plot A", "राज़"]
+    expect subjects_found(meena, "ज़मीन") == ["Plot B", "ज़मीन"]
+    expect subjects_found(meena, "地图") == ["Plot B"]
+    expect subjects_found(meena, "जमीन").is_empty()
+  })
+}
+
 test "an invisible mark hides no file, whether it's typed or on the cover" {
   play(() => {
     (meena, lakeview) = (hire("Meena", :clerk), Subject("Lake\u{200c}view"))

@@ -72,6 +72,29 @@ test "a file that's taken over on its way keeps its days in transit, and shows i
   })
 }
 
+test "a stand-in who sent the file gains its days in transit only by taking it back" {
+  play(() => {
+    Planned { meena, asha, ravi, .. } = leave_planned()
+    file = meena.open("B")
+    meena.hand(file, ravi)
+    move_clock(day * 2)
+    ravi.send(file, asha)
+    move_clock(day * 5)
+    is_taken_over = each(true, false)
+    if is_taken_over { ravi.take_over(file) } else { ravi.take_back(file) }
+
+    tab = ravi.client.open_tab("/files/{file}")
+    if is_taken_over {
+      expect lanes_and_age(tab) == ["0 days", "2 days", "5 days", "7 days"]
+      expect ways(tab) == ["On the way to Ravi: 0 days", "On the way to Asha: 5 days"]
+      expect on_leave(tab) == ["On the way to Asha: 3 on leave"]
+    } else {
+      expect lanes_and_age(tab) == ["0 days", "7 days", "0 days", "7 days"]
+      expect ways(tab) == ["On the way to Ravi: 0 days"] and on_leave(tab).is_empty()
+    }
+  })
+}
+
 test "a file that someone on leave has sent can't be taken over" {
   play(() => {
     Planned { asha, ravi, imran, file, .. } = leave_planned()
