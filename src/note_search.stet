@@ -16,19 +16,16 @@ const longest_shown = 120
 // `text` may be shortened. `sender` is a name, and `date` is that of the sending.
 pub data FoundNote { text: Text, sender: Text, date: time.Date }
 
-// The latest note that has all of the words that the cover hasn't. The cover and the words are
-// already folded, and the cover has to lack at least one of them.
+// The latest note that has all of the `needed` words. They're folded, and there's at least one.
 pub fn latest_fitting(
   db: State,
   caller: Caller,
   id: Str,
   journey: Journey,
-  cover: Str,
-  words: [Text],
+  needed: [Text],
 ) -> FoundNote? {
   claim if result is not none { access.is_for_notes(db, caller.id, caller.rank, id) }
 
-  needed = words.filter(word => not cover.contains(word))
   outlines = needed.filter_map(word => outline.of(word))
   for index, move in reverse journey.moves {
     if move.act is not :sent(_, _) { continue }
@@ -37,7 +34,7 @@ pub fn latest_fitting(
     folded = spelling.fold(note)
     if needed.all(word => folded.contains(word)) {
       return FoundNote {
-        text: shortened(note, most_telling(words, cover)),
+        text: shortened(note, most_telling(needed)),
         sender: officers.find(db, move.by).name,
         date: time.Date.from_day_number(move.day),
       }
@@ -54,9 +51,8 @@ fn surely_lacks(note: Str, word_outlines: [List<u8>]) -> Bool {
     and word_outlines.any(part => not whole.contains(part))
 }
 
-// The longest word that the cover hasn't, since a short one such as "of" may be anywhere in a note.
-fn most_telling(words: [Text], cover: Str) -> Text {
-  needed = words.filter(word => not cover.contains(word))
+// The longest word, since a short one such as "of" may be anywhere in a note.
+fn most_telling(needed: [Text]) -> Text {
   needed.max_by(word => word.char_count()) else panic("the cover alone doesn't find the file")
 }
 

@@ -247,8 +247,12 @@ test "a long note is cut between words, and says where it was cut" {
   expect shortened("{"é".repeat(120)}x", "x") == "…{"é".repeat(40)}x"
 }
 
-test "the word that's kept in view is one that the cover hasn't" {
-  expect most_telling(["of", "kondapur", "noc"], "layout at kondapur") == "noc"
+test "the word that's kept in view is the longest that the cover hasn't" {
+  play(() => {
+    (meena, asha, filler) = (hire("Meena", :clerk), hire("Asha"), "-".repeat(150))
+    meena.send(meena.open(b), asha, "of {filler} NOC {filler} Kondapur")
+    expect lines_found(meena, "of kondapur noc").map(it => it.note?.text) == [some("…NOC…")]
+  })
 }
 
 // Folding changes the size of most of these, or drops them, or joins them to the one before.

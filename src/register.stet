@@ -15,9 +15,9 @@ import ./calendar
 import ./days
 import ./desk_limit
 import ./journey { Day, Journey, Place }
-import ./note_search
 import ./note_search { FoundNote }
 import ./officers
+import ./search { FoundBy, Search, is_found_without_note }
 import ./state { File, State, is_same_number }
 
 // `desk` is the name of whoever has the file, or is to receive it. `days_there` is its total with
@@ -45,7 +45,7 @@ export query list(user: User, db: State, now: Now, query: Query) -> ServerPage<L
   }
 
   claim if succeeds {
-    every it in result.rows { it.keeps_notes(db, user.id, user.role, query) }
+    every it in result.rows { it.keeps_notes(db, user.id, user.role, query.search) }
   }
 
   query.page_of(lines(db, access.reader(user), query, calendar.day(db, now)))
@@ -63,8 +63,7 @@ export query find(user: User, db: State, now: Now, typed: Text) -> List<Line> {
   // What's found without a note keeps its place, and any other line has a note that the user may
   // read.
   claim if succeeds and not spelling.standard(typed).is_blank() {
-    plain =
-      found_without_notes(db, access.reader(user), spelling.standard(typed), calendar.day(db, now))
+    plain = found_without_notes(db, access.reader(user), Search(typed), calendar.day(db, now))
     plain.size <= result.size <= 8
       and result[..plain.size] == plain[..]
       and (every it in plain { it.note is none })
@@ -73,88 +72,87 @@ export query find(user: User, db: State, now: Now, typed: Text) -> List<Line> {
       }
   }
 
-  search = spelling.standard(typed)
-  if search.is_blank() { return [] }
+  search = Search(typed)
+  if search.standard.is_blank() { return [] }
+  check_size(db, search)
   (caller, today) = (access.reader(user), calendar.day(db, now))
   var found = found_without_notes(db, caller, search, today)
-  (listed, words) = (Set.of(found.map(it => copy it.id)), (Query { search }).search_words())
-  spec plain = found
-  for row in access.files(db, caller).reversed() {
-    invariant every it in found { it.is_right(db, today) }
-    invariant plain.size <= found.size <= 8 and found[..plain.size] == plain[..]
-    invariant every it in found[plain.size..] {
-      it.note is not none and access.is_for_notes(db, user.id, user.role, it.id)
-    }
-
-    if found.size >= finder_size { break }
-    if listed.has(row.key()) { continue }
-    file = row.value()
-    note = note_found(db, caller, row.key(), file, words) else continue
-    found.push(line(db, row.key(), file, today, note: note))
-  }
-
+  add_newest(
+    edit found,
+    db,
+    caller,
+    today,
+    (id, file) => search.finds_by_note(db, caller, id, file),
+  )
   found
 }
 
-// The file that has just that number, then those that used to, and then the newest few that match
-// what has been typed.
-fn found_without_notes(db: State, caller: Caller, typed: Str, today: Day) -> List<Line> {
-  matching = lines(db, caller, Query { search: typed }, today, looks_in_notes: false)
-  present = access.files_numbered(db, caller, typed).map(((id, file)) => line(db, id, file, today))
-  former = access.files_formerly_numbered(db, caller, typed).map(((id, file)) => {
-    number = file.former_numbers().first_where(it => is_same_number(it, typed))
-    line(db, id, file, today, formerly: number)
+// The file that has just that number, then those that used to, and then the newest that match.
+fn found_without_notes(db: State, caller: Caller, search: Search, today: Day) -> List<Line> {
+  number = search.standard
+  present = access.files_numbered(db, caller, number)
+    .map(((id, file)) => { line(db, id, file, :cover, today) })
+
+  former = access.files_formerly_numbered(db, caller, number).map(((id, file)) => {
+    as_written = file.former_numbers().first_where(it => is_same_number(it, number))
+    line(db, id, file, :former_number(as_written else panic("it had that number")), today)
   })
 
   var found = present + former.reversed()
-  exact = Set.of(found.map(it => copy it.id))
-  found.append(matching.filter(it => not exact.has(it.id)))
   found.truncate(finder_size)
+  add_newest(edit found, db, caller, today, (_, file) => search.finds_without_notes(file))
   found
 }
 
-// Every file that matches, in the order that was asked for.
-pub fn lines(
+// Fills any places that are left with the newest files that `finds` finds. It isn't asked about a
+// file that's already listed, nor about any once the places are filled.
+fn add_newest(
+  edit found: List<Line>,
   db: State,
   caller: Caller,
-  query: Query,
   today: Day,
-  looks_in_notes: Bool = true,
-) -> List<Line> {
+  finds: fn(Str, File) -> FoundBy?,
+) {
+  for row in access.files(db, caller).reversed() {
+    if found.size >= finder_size { break }
+    if found.any(it => it.id == row.key()) { continue }
+    file = row.value()
+    found_by = finds(row.key(), file) else continue
+    found.push(line(db, row.key(), file, found_by, today))
+  }
+}
+
+// Every file that matches, in the order that was asked for.
+pub fn lines(db: State, caller: Caller, query: Query, today: Day) -> List<Line> {
   claim if succeeds {
     every it in result { it.is_right(db, today) }
   }
 
   claim if succeeds {
-    every it in result {
-      it.keeps_notes(db, caller.id, caller.rank, query) and (looks_in_notes or it.note is none)
-    }
+    every it in result { it.keeps_notes(db, caller.id, caller.rank, query.search) }
   }
 
   // With no filter, no file that's found without a note is left out.
   claim if succeeds and is_unfiltered(query) {
     every id: Text {
-      if db.files.row(id) is some(saved) and is_found_without_note(saved, query) {
+      if db.files.row(id) is some(saved) and is_found_without_note(saved, query.search) {
         result.any(it => it.id == id)
       }
     }
   }
 
-  search = spelling.standard(query.search)
-  check_size(db, Query { ..query, search })
-  words = (Query { search }).search_words()
+  search = Search(query.search)
+  check_size(db, search, filter_and_sort_size: query.filter.size + query.sort.size)
   (statuses, desks) = (query.filter_values("status"), query.filter_values("desk"))
   (kinds, flags) = (query.filter_values("cover.kind"), query.filter_values("flag"))
   var found = List<Line>()
   for row in access.files(db, caller) {
     invariant every it in found { it.is_right(db, today) }
-    invariant every it in found {
-      it.keeps_notes(db, caller.id, caller.rank, query) and (looks_in_notes or it.note is none)
-    }
+    invariant every it in found { it.keeps_notes(db, caller.id, caller.rank, query.search) }
 
     invariant if is_unfiltered(query) {
       every id: Text {
-        if db.files.row(id) is some(saved) and is_found_without_note(saved, query) {
+        if db.files.row(id) is some(saved) and is_found_without_note(saved, query.search) {
           found.any(it => it.id == id) or _rest.rows_left().has(id)
         }
       }
@@ -166,15 +164,10 @@ pub fn lines(
       and passes(desks, place.waiting_on() else "")
       and passes(kinds, file.cover.kind.name)
     if not is_wanted { continue }
-    formerly = former_number_found(file, search, words)
-    note: FoundNote? = if formerly is none and not has_words(file.cover, words) {
-      if not looks_in_notes { continue }
-      note_found(db, caller, row.key(), file, words) else continue
-    } else {
-      none
-    }
-
-    shown = line(db, row.key(), file, today, formerly: formerly, note: note)
+    found_by = search.finds_without_notes(file)
+      else search.finds_by_note(db, caller, row.key(), file)
+      else continue
+    shown = line(db, row.key(), file, found_by, today)
     if passes(flags, shown.flag?.name else "") { found.push(shown) }
   }
 
@@ -187,39 +180,13 @@ pub fn lines(
 // Reading a query takes time that grows with the square of its size. This leaves room to search for
 // a whole cover, with every box ticked. A search is measured in characters, as a cover is, since
 // its standard spelling may have more bytes than were typed.
-fn check_size(db: State, query: Query) {
-  if query.search.char_count() + query.filter.size + query.sort.size
-      > 2_000 + 50 * db.people.size() {
+fn check_size(db: State, search: Search, filter_and_sort_size: Int = 0) {
+  if search.standard.char_count() + filter_and_sort_size > 2_000 + 50 * db.people.size() {
     fail calls.invalid("That's too much to search for.")
   }
 }
 
 fn passes(ticked: [Text], value: Str) -> Bool { ticked.is_empty() or ticked.has(value) }
-
-// The former number that was typed in full, or else the latest that finds the file where its cover
-// alone doesn't.
-fn former_number_found(file: File, search: Str, words: [Text]) -> FileNumber? {
-  if words.is_empty() { return none }
-  fitting = file.former_numbers().filter(it => has_words(file.cover, words, former_number: it))
-  if fitting.first_where(it => is_same_number(it, search)) is some(exact) { return exact }
-  latest = try fitting.first()
-  if has_words(file.cover, words) { none } else { latest }
-}
-
-// For a file that its cover alone doesn't find.
-fn note_found(db: State, caller: Caller, id: Str, file: File, words: [Text]) -> FoundNote? {
-  note_search.latest_fitting(db, caller, id, file.journey, searched_text(file.cover), words)
-}
-
-fn has_words(cover: Cover, words: [Text], former_number: Str = "") -> Bool {
-  if words.is_empty() { return true }
-  text = searched_text(cover, former_number: former_number)
-  words.all(word => text.contains(word))
-}
-
-fn searched_text(cover: Cover, former_number: Str = "") -> Text {
-  spelling.fold("{cover.number} {cover.subject} {cover.applicant} {former_number}")
-}
 
 // The lines start in the order that they were opened, which so settles any tie.
 fn sort(edit found: List<Line>, field: Str) {
@@ -237,14 +204,7 @@ fn sort(edit found: List<Line>, field: Str) {
   }
 }
 
-fn line(
-  db: State,
-  id: Str,
-  file: File,
-  today: Day,
-  formerly: FileNumber? = none,
-  note: FoundNote? = none,
-) -> Line {
+fn line(db: State, id: Str, file: File, found_by: FoundBy, today: Day) -> Line {
   place = file.journey.place()
   days_there: Int? = if place is :on_desk(holder) {
     days.tally(file.journey, today).days_with(holder)
@@ -255,8 +215,8 @@ fn line(
   Line {
     id,
     cover: file.cover,
-    formerly,
-    note,
+    formerly: if found_by is :former_number(number) { number } else { none },
+    note: if found_by is :note(note) { note } else { none },
     status: status(db, place),
     flag: flag(db, file.journey, days_there, today),
     desk: place.waiting_on().map(desk => officers.find(db, desk).name) else "",
@@ -298,16 +258,10 @@ spec fn Line.is_right(self, db: State, today: Day) -> Bool {
 
 // A line has a note just when its file isn't found without one, and only for someone who may read
 // it. So nobody else gets a line that they wouldn't get if there were no notes.
-spec fn Line.keeps_notes(self, db: State, user_id: Str, rank: Int, query: Query) -> Bool {
+spec fn Line.keeps_notes(self, db: State, user_id: Str, rank: Int, typed: Str) -> Bool {
   saved = db.files.row(@id) else return false
-  (@note is none) == is_found_without_note(saved, query)
+  (@note is none) == is_found_without_note(saved, typed)
     and (@note is none or access.is_for_notes(db, user_id, rank, @id))
-}
-
-spec fn is_found_without_note(file: File, query: Query) -> Bool {
-  search = spelling.standard(query.search)
-  words = (Query { search }).search_words()
-  has_words(file.cover, words) or former_number_found(file, search, words) is not none
 }
 
 spec fn is_unfiltered(query: Query) -> Bool {
