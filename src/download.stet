@@ -8,7 +8,7 @@ import server/sheets
 import ./access
 import ./calendar
 import ./register
-import ./register { Line }
+import ./register_line { Line }
 import ./state { database }
 
 pub data Asked { search: Text = "", filter: Text = "", sort: Text = "" }

@@ -17,7 +17,7 @@ import ./moves
 import ./moves { Sighting }
 import ./people
 import ./register
-import ./register { Line }
+import ./register_line { Line }
 import ./reset
 import ./roster
 import ./roster { Booking, Terms }

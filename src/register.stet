@@ -1,43 +1,18 @@
-// The register lists every file, a page at a time.
+// The register lists every file, a page at a time, and is searched, filtered and sorted.
 import calls
-import fields
-import time
 import extra/data_table { Query, ServerPage }
 import extra/text_order
 import server/backend { Now, User }
-import ../share/cover { Cover, FileNumber }
-import ../share/flag { Flag }
 import ../share/spelling
-import ../share/status { Status }
 import ./access
 import ./access { Caller }
 import ./calendar
-import ./days
-import ./desk_limit
-import ./journey { Day, Journey, Place }
-import ./note_search { FoundNote }
-import ./officers
-import ./search { FoundBy, Search, is_found_without_note }
-import ./state { File, State, is_same_number }
-
-// `desk` is the name of whoever has the file, or is to receive it. `days_there` is its total with
-// them over every visit, and is none unless it's on their desk. `formerly` is the number that it
-// was found by, if that's one that it used to have. `note` is none unless it took a note to find
-// it.
-pub data Line {
-  key id: Text,
-  cover: Cover,
-  formerly: FileNumber?,
-  note: FoundNote?,
-  status: Status,
-  flag: Flag?,
-  desk: Text,
-  days_there: Int?,
-  age: Int,
-  opened: time.Date,
-}
-
-pub Line is fields.Fields
+import ./finder
+import ./journey { Day }
+import ./register_line
+import ./register_line { Line }
+import ./search { Search, is_found_without_note }
+import ./state { State }
 
 export query list(user: User, db: State, now: Now, query: Query) -> ServerPage<Line> {
   claim if succeeds {
@@ -51,10 +26,7 @@ export query list(user: User, db: State, now: Now, query: Query) -> ServerPage<L
   query.page_of(lines(db, access.reader(user), query, calendar.day(db, now)))
 }
 
-const finder_size = 8
-
-// The files that are found without a note, and then the newest that are found by one. Notes are
-// slow to search, so this stops as soon as it has enough.
+// For the finder, which is the search box on a tray.
 export query find(user: User, db: State, now: Now, typed: Text) -> List<Line> {
   claim if succeeds {
     every it in result { it.is_right(db, calendar.day(db, now)) }
@@ -63,7 +35,8 @@ export query find(user: User, db: State, now: Now, typed: Text) -> List<Line> {
   // What's found without a note keeps its place, and any other line has a note that the user may
   // read.
   claim if succeeds and not spelling.standard(typed).is_blank() {
-    plain = found_without_notes(db, access.reader(user), Search(typed), calendar.day(db, now))
+    plain =
+      finder.found_without_notes(db, access.reader(user), Search(typed), calendar.day(db, now))
     plain.size <= result.size <= 8
       and result[..plain.size] == plain[..]
       and (every it in plain { it.note is none })
@@ -75,51 +48,7 @@ export query find(user: User, db: State, now: Now, typed: Text) -> List<Line> {
   search = Search(typed)
   if search.standard.is_blank() { return [] }
   check_size(db, search)
-  (caller, today) = (access.reader(user), calendar.day(db, now))
-  var found = found_without_notes(db, caller, search, today)
-  add_newest(
-    edit found,
-    db,
-    caller,
-    today,
-    (id, file) => search.finds_by_note(db, caller, id, file),
-  )
-  found
-}
-
-// The file that has just that number, then those that used to, and then the newest that match.
-fn found_without_notes(db: State, caller: Caller, search: Search, today: Day) -> List<Line> {
-  number = search.standard
-  present = access.files_numbered(db, caller, number)
-    .map(((id, file)) => { line(db, id, file, :cover, today) })
-
-  former = access.files_formerly_numbered(db, caller, number).map(((id, file)) => {
-    as_written = file.former_numbers().first_where(it => is_same_number(it, number))
-    line(db, id, file, :former_number(as_written else panic("it had that number")), today)
-  })
-
-  var found = present + former.reversed()
-  found.truncate(finder_size)
-  add_newest(edit found, db, caller, today, (_, file) => search.finds_without_notes(file))
-  found
-}
-
-// Fills any places that are left with the newest files that `finds` finds. It isn't asked about a
-// file that's already listed, nor about any once the places are filled.
-fn add_newest(
-  edit found: List<Line>,
-  db: State,
-  caller: Caller,
-  today: Day,
-  finds: fn(Str, File) -> FoundBy?,
-) {
-  for row in access.files(db, caller).reversed() {
-    if found.size >= finder_size { break }
-    if found.any(it => it.id == row.key()) { continue }
-    file = row.value()
-    found_by = finds(row.key(), file) else continue
-    found.push(line(db, row.key(), file, found_by, today))
-  }
+  finder.lines(db, access.reader(user), search, calendar.day(db, now))
 }
 
 // Every file that matches, in the order that was asked for.
@@ -160,14 +89,14 @@ pub fn lines(db: State, caller: Caller, query: Query, today: Day) -> List<Line> 
 
     file = row.value()
     place = file.journey.place()
-    is_wanted = passes(statuses, status(db, place).name)
+    is_wanted = passes(statuses, register_line.status(db, place).name)
       and passes(desks, place.waiting_on() else "")
       and passes(kinds, file.cover.kind.name)
     if not is_wanted { continue }
     found_by = search.finds_without_notes(file)
       else search.finds_by_note(db, caller, row.key(), file)
       else continue
-    shown = line(db, row.key(), file, found_by, today)
+    shown = register_line.of(db, row.key(), file, found_by, today)
     if passes(flags, shown.flag?.name else "") { found.push(shown) }
   }
 
@@ -204,77 +133,8 @@ fn sort(edit found: List<Line>, field: Str) {
   }
 }
 
-fn line(db: State, id: Str, file: File, found_by: FoundBy, today: Day) -> Line {
-  place = file.journey.place()
-  days_there: Int? = if place is :on_desk(holder) {
-    days.tally(file.journey, today).days_with(holder)
-  } else {
-    none
-  }
-
-  Line {
-    id,
-    cover: file.cover,
-    formerly: if found_by is :former_number(number) { number } else { none },
-    note: if found_by is :note(note) { note } else { none },
-    status: status(db, place),
-    flag: flag(db, file.journey, days_there, today),
-    desk: place.waiting_on().map(desk => officers.find(db, desk).name) else "",
-    days_there,
-    age: days.age(file.journey, today),
-    opened: time.Date.from_day_number(file.journey.moves[0].day),
-  }
-}
-
-fn status(db: State, place: Place) -> Status {
-  is_stranded = access.is_stranded(db, place)
-  match place {
-    :on_desk(_) => if is_stranded { :left_behind } else { :on_desk }
-    :in_transit(_, _) => if is_stranded { :left_in_transit } else { :in_transit }
-    :closed => :closed
-  }
-}
-
-fn flag(db: State, journey: Journey, days_there: Int?, today: Day) -> Flag? {
-  if desk_limit.is_late(db, journey, today) { return :late }
-  if desk_limit.is_over(db, try days_there) { :over_limit } else { none }
-}
-
 // ## For proofs
-
-spec fn Line.is_right(self, db: State, today: Day) -> Bool {
-  saved = db.files.row(@id) else return false
-  @cover == saved.cover
-    and @shows_place(db, saved.journey.place())
-    and (@flag == :late) == desk_limit.is_overdue(db, saved.journey, today)
-    and (@flag == :over_limit) == (@days_there is some(total) and total > db.desk_limit)
-    and @age == days.age(saved.journey, today)
-    and if saved.journey.place() is :on_desk(holder) {
-      @days_there is some(there) and there == days.days_at(:desk(holder), saved.journey, today)
-    } else {
-      @days_there is none
-    }
-}
-
-// A line has a note just when its file isn't found without one, and only for someone who may read
-// it. So nobody else gets a line that they wouldn't get if there were no notes.
-spec fn Line.keeps_notes(self, db: State, user_id: Str, rank: Int, typed: Str) -> Bool {
-  saved = db.files.row(@id) else return false
-  (@note is none) == is_found_without_note(saved, typed)
-    and (@note is none or access.is_for_notes(db, user_id, rank, @id))
-}
 
 spec fn is_unfiltered(query: Query) -> Bool {
   ["status", "desk", "cover.kind", "flag"].all(field => query.filter_values(field).is_empty())
-}
-
-// Nobody is sent to look for a file on a desk that it isn't on.
-spec fn Line.shows_place(self, db: State, place: Place) -> Bool {
-  @status.is_on_desk == (place is :on_desk(_))
-    and @status.is_in_transit == (place is :in_transit(_, _))
-    and match place {
-      :on_desk(who) | :in_transit(_, who) =>
-        db.people.row(who) is some(person) and @desk == person.plate.name
-      :closed => @desk == ""
-    }
 }

@@ -1,11 +1,14 @@
 import test_tabs { BrowserTab, css }
 import server/scenarios { day, move_clock }
 import ../share/cover { FileNumber, Kind, Subject }
+import ../share/flag { Flag }
+import ../share/status { Status }
 import ./busy_office { busy_office }
 import ./files
 import ./main { play }
 import ./office { Noted, director, hire, lines_found, meena_asha_and_ravi, plate, subjects }
 import ./people
+import ./officers
 
 with scenarios, test_tabs
 

@@ -2,7 +2,8 @@
 import calls
 import router
 import widgets/combobox
-import ../../src/register { Line }
+import ../../src/register
+import ../../src/register_line { Line }
 import ./found_note { NoteLine }
 
 pub view Finder() {

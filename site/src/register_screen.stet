@@ -7,7 +7,8 @@ import ../../share/cover { Kind }
 import ../../share/flag { Flag }
 import ../../share/status { Status }
 import ../../src/officers { Officer }
-import ../../src/register { Line }
+import ../../src/register
+import ../../src/register_line { Line }
 import ./found_note { NoteLine }
 import ./layout { LateBadge, Shell }
 import ./wording

@@ -1,0 +1,53 @@
+// The finder shows the few files that a search is likeliest to mean. It's asked at each keystroke,
+// so it stops looking as soon as it has enough.
+import ./access
+import ./access { Caller }
+import ./journey { Day }
+import ./register_line
+import ./register_line { Line }
+import ./search { FoundBy, Search }
+import ./state { File, State, is_same_number }
+
+const most_lines = 8
+
+// The files that are found by a note come last, and get only the places that are left.
+pub fn lines(db: State, caller: Caller, search: Search, today: Day) -> List<Line> {
+  var found = found_without_notes(db, caller, search, today)
+  fill_up(edit found, db, caller, today, (id, file) => search.finds_by_note(db, caller, id, file))
+  found
+}
+
+// The file that has just that number, then those that used to, and then the newest that match.
+pub fn found_without_notes(db: State, caller: Caller, search: Search, today: Day) -> List<Line> {
+  number = search.standard
+  present = access.files_numbered(db, caller, number)
+    .map(((id, file)) => register_line.of(db, id, file, :cover, today))
+  former = access.files_formerly_numbered(db, caller, number).map(((id, file)) => {
+    as_written = file.former_numbers().first_where(it => is_same_number(it, number))
+      else panic("the file used to have that number")
+    register_line.of(db, id, file, :former_number(as_written), today)
+  })
+
+  var found = present + former.reversed()
+  found.truncate(most_lines)
+  fill_up(edit found, db, caller, today, (_, file) => search.finds_without_notes(file))
+  found
+}
+
+// Gives the places that are left to the newest files that `finds` finds. It isn't asked about a
+// file that's already listed.
+fn fill_up(
+  edit found: List<Line>,
+  db: State,
+  caller: Caller,
+  today: Day,
+  finds: fn(Str, File) -> FoundBy?,
+) {
+  for row in access.files(db, caller).reversed() {
+    if found.size >= most_lines { break }
+    if found.any(it => it.id == row.key()) { continue }
+    file = row.value()
+    found_by = finds(row.key(), file) else continue
+    found.push(register_line.of(db, row.key(), file, found_by, today))
+  }
+}
