@@ -4,10 +4,10 @@ import text_search
 import text_search { Span }
 import unicode
 
-// These are the marks that don't make a file's number different, in `state.number_key`.
-pub fn visible(text: Str) -> Text {
-  unicode.split_where(text, unicode.is_default_ignorable).join("")
-}
+// Such a mark makes no difference to a search, nor to a file's number.
+pub fn is_invisible(char: Char) -> Bool { unicode.is_default_ignorable(char) }
+
+pub fn visible(text: Str) -> Text { unicode.split_where(text, is_invisible).join("") }
 
 // This is the same for any two texts that Unicode counts as the same, or that differ only in
 // invisible marks. The marks go first, since one may lie between the parts of a letter. The parts
@@ -28,7 +28,7 @@ pub fn find(text: Str, word: Str) -> Span? {
 fn as_typed(span: Span, text: Str) -> Span {
   var places = List<Size>()  // where each visible byte is in `text`
   for (at, char) in unicode.char_indices(text) {
-    if unicode.is_default_ignorable(char) { continue }
+    if is_invisible(char) { continue }
     for place in at..at + char.utf8_size() { places.push(place) }
   }
 

@@ -27,3 +27,10 @@ test "outlines tell apart the words that differ in a vowel sign, a nukta or a vi
     ["किला", "केला", "कला", "जमीन", "\u{95b}मीन", "नकशा", "नक्शा"].filter_map(word => of(word))
   expect Set.of(outlines).size == 7
 }
+
+test "a character's class is the one that Unicode gives it" {
+  expect "aक\u{93f}\u{bc6}".chars.all(char => sort_class(char) == :never_moved)
+  expect "\u{93c}\u{9bc}\u{cbc}".chars.all(char => sort_class(char) == :nukta)
+  expect "\u{94d}\u{bcd}\u{c4d}".chars.all(char => sort_class(char) == :virama)
+  expect "\u{301}\u{334}\u{653}\u{c56}".chars.all(char => sort_class(char) == :other_mark)
+}

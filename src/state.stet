@@ -10,6 +10,7 @@ import ../share/cover { Cover, FileNumber }
 import ../share/nameplate { Nameplate }
 import ../share/purpose { Note }
 import ../share/roles { Role }
+import ../share/spelling
 import ./journey { Day, Journey }
 import ./leave { Leave, Leaves }
 import ./rules
@@ -80,12 +81,7 @@ pub fn is_same_number(a: Str, b: Str) -> Bool { a == b or number_key(a) == numbe
 // Two numbers are the same if they read the same, whatever their capitals, invisible marks and
 // amount of space.
 fn number_key(number: Str) -> Text {
-  var visible = ""
-  for char in number.chars {
-    if not unicode.is_default_ignorable(char) { visible.push_char(char) }
-  }
-
-  unicode.name_key(unicode.words(visible).join(" "))
+  unicode.name_key(unicode.words(spelling.visible(number)).join(" "))
 }
 
 pub type State {
