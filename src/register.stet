@@ -34,9 +34,9 @@ export query find(user: User, db: State, now: Now, typed: Text) -> List<Line> {
 
   // What's found without a note keeps its place, and any other line has a note that the user may
   // read.
-  claim if succeeds and not spelling.standard(typed).is_blank() {
-    plain =
-      finder.found_without_notes(db, access.reader(user), Search(typed), calendar.day(db, now))
+  claim if succeeds and not spelling.visible(typed).is_blank() {
+    sought = Search(typed, longest_query(db))
+    plain = finder.found_without_notes(db, access.reader(user), sought, calendar.day(db, now))
     plain.size <= result.size <= 8
       and result[..plain.size] == plain[..]
       and (every it in plain { it.note is none })
@@ -45,9 +45,8 @@ export query find(user: User, db: State, now: Now, typed: Text) -> List<Line> {
       }
   }
 
-  search = Search(typed)
-  if search.standard.is_blank() { return [] }
-  check_size(db, search)
+  if spelling.visible(typed).is_blank() { return [] }
+  search = Search(typed, longest_query(db))
   finder.lines(db, access.reader(user), search, calendar.day(db, now))
 }
 
@@ -70,8 +69,7 @@ pub fn lines(db: State, caller: Caller, query: Query, today: Day) -> List<Line> 
     }
   }
 
-  search = Search(query.search)
-  check_size(db, search, filter_and_sort_size: query.filter.size + query.sort.size)
+  search = Search(query.search, longest_query(db) - query.filter.size - query.sort.size)
   (statuses, desks) = (query.filter_values("status"), query.filter_values("desk"))
   (kinds, flags) = (query.filter_values("cover.kind"), query.filter_values("flag"))
   var found = List<Line>()
@@ -107,13 +105,8 @@ pub fn lines(db: State, caller: Caller, query: Query, today: Day) -> List<Line> 
 }
 
 // Reading a query takes time that grows with the square of its size. This leaves room to search for
-// a whole cover, with every box ticked. A search is measured in characters, as a cover is, since
-// its standard spelling may have more bytes than were typed.
-fn check_size(db: State, search: Search, filter_and_sort_size: Int = 0) {
-  if search.standard.char_count() + filter_and_sort_size > 2_000 + 50 * db.people.size() {
-    fail calls.invalid("That's too much to search for.")
-  }
-}
+// a whole cover, with every box ticked.
+fn longest_query(db: State) -> Int { 2_000 + 50 * db.people.size() }
 
 fn passes(ticked: [Text], value: Str) -> Bool { ticked.is_empty() or ticked.has(value) }
 

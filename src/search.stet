@@ -1,5 +1,6 @@
 // What someone is searching for, and whether that finds a file. The register and the finder both go
 // by this.
+import calls
 import text_search
 import ../share/cover { Cover, FileNumber }
 import ../share/spelling
@@ -12,8 +13,11 @@ import ./state { File, State, is_same_number }
 // `folded_words` are looked for in covers and notes, which are folded too.
 pub type Search { pub readonly standard: Text, folded_words: List<Text> }
 
-pub fn Search.new(typed: Str) -> Search {
+// Fails if it has more characters than there's `room` for. It's measured in characters, as a cover
+// is, since its standard spelling may have more bytes than were typed.
+pub fn Search.new(typed: Str, room: Int) -> Search {
   standard = spelling.standard(typed)
+  if standard.char_count() > room { fail calls.invalid("That's too much to search for.") }
   Search { folded_words: folded_words_of(standard), standard }
 }
 
