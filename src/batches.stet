@@ -2,7 +2,6 @@
 import calls
 import calls { CallError, Seen }
 import server/backend { Tx }
-import server/private_rows { Private }
 import ../share/purpose { Note, Purpose }
 import ./access
 import ./calendar
@@ -10,8 +9,6 @@ import ./journey { Act, Move, Place }
 import ./moves
 import ./moves { Sighting }
 import ./state { File, State, zone_key }
-
-type Order = send(to: Text, purpose: Purpose) | receive | take_over
 
 export mutation send(
   edit db: State,
@@ -21,52 +18,83 @@ export mutation send(
   purpose: Purpose,
   note: Note = "",
 ) {
-  claim succeeds == are_allowed(:send(to, purpose), files, old db, tx)
+  claim succeeds == are_allowed(files, old db, place => sending(place, to, purpose, old db, tx))
   claim if succeeds {
-    all_move(:send(to, purpose), files, old db, db, tx)
+    all_move(files, old db, db, tx, place => sending(place, to, purpose, old db, tx))
   } else {
     identical(db.files, (old db).files)
   }
 
-  save(edit db, after_moving(db, tx, files, :send(to, purpose)), note)
+  sent = after_moving(db, tx, files, seen => moves.after_sending(db, tx, seen, to, purpose))
+  save_files(edit db, sent)
+  save_notes(edit db, sent, note)
 }
 
 export mutation receive(edit db: State, edit tx: Tx, files: List<Sighting>) {
-  claim succeeds == are_allowed(:receive, files, old db, tx)
+  claim succeeds == are_allowed(files, old db, place => receipt(place, tx))
   claim if succeeds {
-    all_move(:receive, files, old db, db, tx)
+    all_move(files, old db, db, tx, place => receipt(place, tx))
   } else {
     identical(db.files, (old db).files)
   }
 
-  save(edit db, after_moving(db, tx, files, :receive), "")
+  save_files(edit db, after_moving(db, tx, files, seen => moves.after_receiving(db, tx, seen)))
 }
 
 export mutation take_over(edit db: State, edit tx: Tx, files: List<Sighting>) {
-  claim succeeds == are_allowed(:take_over, files, old db, tx)
+  claim succeeds == are_allowed(files, old db, place => taking_over(place, old db, tx))
   claim if succeeds {
-    all_move(:take_over, files, old db, db, tx)
+    all_move(files, old db, db, tx, place => taking_over(place, old db, tx))
   } else {
     identical(db.files, (old db).files)
   }
 
-  save(edit db, after_moving(db, tx, files, :take_over), "")
+  save_files(edit db, after_moving(db, tx, files, seen => moves.after_taking_over(db, tx, seen)))
 }
 
 // Each file as it will be, by its id. So one that's listed twice still moves once. If a file is
 // refused for itself, and not for its recipient, the refusal's code is its id.
-fn after_moving(db: State, tx: Tx, files: [Sighting], order: Order) -> Map<Text, File> {
-  claim succeeds == are_allowed(order, files, db, tx)
-  claim if succeeds { has_each_moved(result, order, files, db, tx) }
+fn after_moving(
+  db: State,
+  tx: Tx,
+  files: [Sighting],
+  move_one: fn(Seen<Sighting>) -> File fails CallError,
+) -> Map<Text, File> {
+  claim if fails {
+    files.size == 0 or any it in files {
+      db.files.row(it.file_id) is none or move_one(Seen.of(it)) fails _
+    }
+  }
+
+  // The result has just these files, each as `move_one` gives it.
+  claim if succeeds {
+    files.size > 0
+      and every it in files { move_one(Seen.of(it)) returns _ and result.has(it.file_id) }
+  }
+
+  claim if succeeds {
+    every id, now in result {
+      any it in files {
+        it.file_id == id and move_one(Seen.of(it)) returns file and identical(file, now)
+      }
+    }
+  }
 
   if files.is_empty() { fail calls.invalid("No file is ticked.") }
   var moved = Map<Text, File>()
   for done, sighting in files {
-    invariant every it in files[..done] { is_allowed(order, it, db, tx) }
-    invariant has_each_moved(moved, order, files[..done], db, tx)
+    invariant every it in files[..done] {
+      move_one(Seen.of(it)) returns _ and moved.has(it.file_id)
+    }
+
+    invariant every id, now in moved {
+      any it in files[..done] {
+        it.file_id == id and move_one(Seen.of(it)) returns file and identical(file, now)
+      }
+    }
 
     cover = access.file(db, access.writer(tx), sighting.file_id).cover
-    moved[sighting.file_id] = one_after_moving(db, tx, Seen.of(sighting), order) catch e {
+    moved[sighting.file_id] = move_one(Seen.of(sighting)) catch e {
       fail CallError {
         kind: e.kind,
         message: "{cover.number}, “{cover.subject}”, can't be moved, so none was. {e.message}",
@@ -79,33 +107,12 @@ fn after_moving(db: State, tx: Tx, files: [Sighting], order: Order) -> Map<Text,
   moved
 }
 
-fn one_after_moving(db: State, tx: Tx, seen: Seen<Sighting>, order: Order) -> File {
-  claim succeeds == is_allowed(order, seen.value, db, tx)
-  claim if succeeds { is_moved(result, seen.value.file_id, order, db, tx) }
-
-  match order {
-    :send(to, purpose) => {
-      file = moves.file_as_seen(db, tx, seen, :send)
-      moves.check_recipient(db, tx, to)
-      moves.with_move(db, tx, file, :sent(to, purpose))
-    }
-    :receive => moves.with_move(db, tx, moves.file_as_seen(db, tx, seen, :receive), :received)
-    :take_over => {
-      file = moves.file_as_seen(db, tx, seen, :take_over)
-      moves.with_move(db, tx, file, moves.taking_over(file))
-    }
-  }
-}
-
-// The note goes with each file's latest move.
-fn save(edit db: State, moved: Map<Text, File>, note: Note) {
+fn save_files(edit db: State, moved: Map<Text, File>) {
   claim every id: Text {
     identical(db.files.row(id), if moved.has(id) { moved.get(id) } else { (old db).files.row(id) })
   }
 
-  claim if note.is_blank() { identical(db.notes, (old db).notes) }
-  claim adds_notes_for(moved, (old db), db)
-  claim identical(db, State { ..old db, files: db.files, notes: db.notes })
+  claim identical(db, State { ..old db, files: db.files })
 
   for id, file in moved {
     invariant every any_id: Text {
@@ -119,77 +126,82 @@ fn save(edit db: State, moved: Map<Text, File>, note: Note) {
       )
     }
 
-    invariant if note.is_blank() { identical(db.notes, (old db).notes) }
-    invariant adds_notes_for(moved, (old db), db)
-
-    if not note.is_blank() {
-      db.notes.insert((id, file.journey.moves.size - 1), Private(id, note))
-    }
-
     db.files.put(id, file)
+  }
+}
+
+fn save_notes(edit db: State, sent: Map<Text, File>, note: Note) {
+  claim if note.is_blank() { identical(db.notes, (old db).notes) }
+  claim adds_notes_for(sent, old db, db)
+  claim identical(db, State { ..old db, notes: db.notes })
+
+  for id, file in sent {
+    invariant if note.is_blank() { identical(db.notes, (old db).notes) }
+    invariant adds_notes_for(sent, old db, db)
+
+    moves.save_note(edit db, id, file, note)
   }
 }
 
 // ## For proofs
 
-spec fn are_allowed(order: Order, files: [Sighting], db: State, tx: Tx) -> Bool {
-  files.size > 0 and every sighting in files { is_allowed(order, sighting, db, tx) }
+// Each of these three gives the move that a file in that place would make, or none if it's against
+// the rules. The claims pass one of them as `act_for`.
+spec fn sending(place: Place, to: Str, purpose: Purpose, db: State, tx: Tx) -> Act? {
+  is_allowed = place == :on_desk(tx.user_id)
+    and to != tx.user_id
+    and db.people.row(to)?.has_left == false
+    and not db.is_on_leave(to, calendar.day(db, tx.now))
+  if is_allowed { :sent(to, purpose) } else { none }
 }
 
-spec fn is_allowed(order: Order, sighting: Sighting, db: State, tx: Tx) -> Bool {
-  db.files.row(sighting.file_id) is some(saved)
-    and saved.journey.moves.size == sighting.move_count
-    and act_for(order, saved.journey.place(), db, tx) is not none
+spec fn receipt(place: Place, tx: Tx) -> Act? {
+  if place is :in_transit(_, recipient) and recipient == tx.user_id { :received } else { none }
 }
 
-// The move that a file in this place would make, or none if that's against the rules.
-spec fn act_for(order: Order, place: Place, db: State, tx: Tx) -> Act? {
-  today = calendar.day(db, tx.now)
-  match (order, place) {
-    (:send(to, purpose), :on_desk(holder))
-      if holder == tx.user_id
-        and to != tx.user_id
-        and db.people.row(to)?.has_left == false
-        and not db.is_on_leave(to, today) => :sent(to, purpose)
-    (:receive, :in_transit(_, recipient)) if recipient == tx.user_id => :received
-    (:take_over, :on_desk(who) | :in_transit(_, who)) if db.stands_in(tx.user_id, who, today) =>
-      :taken_over(who)
+spec fn taking_over(place: Place, db: State, tx: Tx) -> Act? {
+  match place {
+    :on_desk(who) | :in_transit(_, who)
+      if db.stands_in(tx.user_id, who, calendar.day(db, tx.now)) => :taken_over(who)
     else => none
   }
 }
 
-// Whether this is the saved file with just that move added.
-spec fn is_moved(now: File, id: Str, order: Order, db: State, tx: Tx) -> Bool {
-  was = db.files.row(id) else return false
-  act = act_for(order, was.journey.place(), db, tx) else return false
+spec fn are_allowed(files: [Sighting], db: State, act_for: fn(Place) -> Act?) -> Bool {
+  files.size > 0 and every sighting in files {
+    db.files.row(sighting.file_id) is some(saved)
+      and saved.journey.moves.size == sighting.move_count
+      and act_for(saved.journey.place()) is not none
+  }
+}
+
+// Whether each of these files has that one move added, and no other file has changed.
+spec fn all_move(
+  files: [Sighting],
+  before: State,
+  after: State,
+  tx: Tx,
+  act_for: fn(Place) -> Act?,
+) -> Bool {
+  every id: Text {
+    if any sighting in files { sighting.file_id == id } {
+      before.files.row(id) is some(was)
+        and after.files.row(id) is some(now)
+        and act_for(was.journey.place()) is some(act)
+        and is_moved(was, now, act, before, tx)
+    } else {
+      identical(after.files.row(id), before.files.row(id))
+    }
+  }
+}
+
+// Whether just that move has been added.
+spec fn is_moved(was: File, now: File, act: Act, db: State, tx: Tx) -> Bool {
   office_zone = db.zone.row(zone_key) else return false
   day = max(office_zone.to_local(tx.now).date.day_number(), was.journey.latest().day)
   now.cover == was.cover
     and now.corrections == was.corrections
     and now.journey.moves == was.journey.moves + [Move { act, by: tx.user_id, at: tx.now, day }]
-}
-
-spec fn has_each_moved(
-  moved: Map<Text, File>,
-  order: Order,
-  files: [Sighting],
-  db: State,
-  tx: Tx,
-) -> Bool {
-  (every it in files { moved.has(it.file_id) }) and every id, now in moved {
-    is_moved(now, id, order, db, tx) and any it in files { it.file_id == id }
-  }
-}
-
-// Whether each of these files has that one move added, and no other file has changed.
-spec fn all_move(order: Order, files: [Sighting], before: State, after: State, tx: Tx) -> Bool {
-  every id: Text {
-    if any sighting in files { sighting.file_id == id } {
-      after.files.row(id) is some(now) and is_moved(now, id, order, before, tx)
-    } else {
-      identical(after.files.row(id), before.files.row(id))
-    }
-  }
 }
 
 spec fn adds_notes_for(moved: Map<Text, File>, before: State, after: State) -> Bool {

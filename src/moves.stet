@@ -36,14 +36,9 @@ export mutation send(
       and not (old db).is_on_leave(to, calendar.day(old db, tx.now)))
   claim if succeeds { only_adds(:sent(to, purpose), seen, old db, db) }
 
-  file = file_as_seen(db, tx, seen, :send)
-  check_recipient(db, tx, to)
-  id = seen.value.file_id
-  if not note.is_blank() {
-    db.notes.insert((id, file.journey.moves.size), Private(id, note))
-  }
-
-  record(edit db, tx, id, file, :sent(to, purpose))
+  sent = after_sending(db, tx, seen, to, purpose)
+  db.files.put(seen.value.file_id, sent)
+  save_note(edit db, seen.value.file_id, sent, note)
 }
 
 export mutation receive(edit db: State, edit tx: Tx, seen: Seen<Sighting>) {
@@ -51,7 +46,7 @@ export mutation receive(edit db: State, edit tx: Tx, seen: Seen<Sighting>) {
     == (place_seen(old db, seen) is some(:in_transit(_, recipient)) and recipient == tx.user_id)
   claim if succeeds { only_adds(:received, seen, old db, db) }
 
-  record(edit db, tx, seen.value.file_id, file_as_seen(db, tx, seen, :receive), :received)
+  db.files.put(seen.value.file_id, after_receiving(db, tx, seen))
 }
 
 export mutation take_back(edit db: State, edit tx: Tx, seen: Seen<Sighting>) {
@@ -59,7 +54,7 @@ export mutation take_back(edit db: State, edit tx: Tx, seen: Seen<Sighting>) {
     == (place_seen(old db, seen) is some(:in_transit(sender, _)) and sender == tx.user_id)
   claim if succeeds { only_adds(:taken_back, seen, old db, db) }
 
-  record(edit db, tx, seen.value.file_id, file_as_seen(db, tx, seen, :take_back), :taken_back)
+  record(edit db, tx, seen, :take_back, :taken_back)
 }
 
 export mutation close(edit db: State, edit tx: Tx, seen: Seen<Sighting>) {
@@ -67,14 +62,14 @@ export mutation close(edit db: State, edit tx: Tx, seen: Seen<Sighting>) {
     == (tx.role == Role.clerk.rank and place_seen(old db, seen) == :on_desk(tx.user_id))
   claim if succeeds { only_adds(:closed, seen, old db, db) }
 
-  record(edit db, tx, seen.value.file_id, file_as_seen(db, tx, seen, :close), :closed)
+  record(edit db, tx, seen, :close, :closed)
 }
 
 export mutation reopen(edit db: State, edit tx: Tx, seen: Seen<Sighting>) {
   claim succeeds == (tx.role == Role.clerk.rank and place_seen(old db, seen) == :closed)
   claim if succeeds { only_adds(:reopened, seen, old db, db) }
 
-  record(edit db, tx, seen.value.file_id, file_as_seen(db, tx, seen, :reopen), :reopened)
+  record(edit db, tx, seen, :reopen, :reopened)
 }
 
 export mutation recover(edit db: State, edit tx: Tx, seen: Seen<Sighting>) {
@@ -82,7 +77,7 @@ export mutation recover(edit db: State, edit tx: Tx, seen: Seen<Sighting>) {
     == (tx.role == Role.clerk.rank and is_left_behind(old db, place_seen(old db, seen)))
   claim if succeeds { only_adds(:recovered, seen, old db, db) }
 
-  record(edit db, tx, seen.value.file_id, file_as_seen(db, tx, seen, :recover), :recovered)
+  record(edit db, tx, seen, :recover, :recovered)
 }
 
 export mutation take_over(edit db: State, edit tx: Tx, seen: Seen<Sighting>) {
@@ -93,11 +88,39 @@ export mutation take_over(edit db: State, edit tx: Tx, seen: Seen<Sighting>) {
     away is some(who) and only_adds(:taken_over(who), seen, old db, db)
   }
 
-  file = file_as_seen(db, tx, seen, :take_over)
-  record(edit db, tx, seen.value.file_id, file, taking_over(file))
+  db.files.put(seen.value.file_id, after_taking_over(db, tx, seen))
 }
 
-pub fn file_as_seen(db: State, tx: Tx, seen: Seen<Sighting>, step: Step) -> File {
+// ## The moves that several files can make together
+// Each `after_` function gives the file as it will be, or fails if the move is refused. It saves
+// nothing, so batches.stet can try every file before it saves any.
+
+pub fn after_sending(db: State, tx: Tx, seen: Seen<Sighting>, to: Str, purpose: Purpose) -> File {
+  file = file_as_seen(db, tx, seen, :send)
+  check_recipient(db, tx, to)
+  with_move(db, tx, file, :sent(to, purpose))
+}
+
+pub fn after_receiving(db: State, tx: Tx, seen: Seen<Sighting>) -> File {
+  with_move(db, tx, file_as_seen(db, tx, seen, :receive), :received)
+}
+
+pub fn after_taking_over(db: State, tx: Tx, seen: Seen<Sighting>) -> File {
+  file = file_as_seen(db, tx, seen, :take_over)
+  away = file.journey.place().waiting_on() else panic("a closed file can't be taken over")
+  with_move(db, tx, file, :taken_over(away))
+}
+
+// The note goes with the file's latest move, which is its sending.
+pub fn save_note(edit db: State, id: Str, sent: File, note: Note) {
+  if not note.is_blank() {
+    db.notes.insert((id, sent.journey.moves.size - 1), Private(id, note))
+  }
+}
+
+// ## What the moves share
+
+fn file_as_seen(db: State, tx: Tx, seen: Seen<Sighting>, step: Step) -> File {
   id = seen.value.file_id
   file = access.file_to_move(db, access.writer(tx), id, step, calendar.day(db, tx.now))
   seen.check_unchanged(
@@ -108,7 +131,7 @@ pub fn file_as_seen(db: State, tx: Tx, seen: Seen<Sighting>, step: Step) -> File
   file
 }
 
-pub fn check_recipient(db: State, tx: Tx, to: Str) {
+fn check_recipient(db: State, tx: Tx, to: Str) {
   if to == tx.user_id {
     fail calls.invalid("It's already on your desk.", field: "to")
   }
@@ -124,15 +147,11 @@ pub fn check_recipient(db: State, tx: Tx, to: Str) {
   }
 }
 
-pub fn taking_over(file: File) -> Act {
-  :taken_over(file.journey.place().waiting_on() else panic("a closed file can't be taken over"))
+fn record(edit db: State, tx: Tx, seen: Seen<Sighting>, step: Step, act: Act) {
+  db.files.put(seen.value.file_id, with_move(db, tx, file_as_seen(db, tx, seen, step), act))
 }
 
-fn record(edit db: State, tx: Tx, id: Str, file: File, act: Act) {
-  db.files.put(id, with_move(db, tx, file, act))
-}
-
-pub fn with_move(db: State, tx: Tx, file: File, act: Act) -> File {
+fn with_move(db: State, tx: Tx, file: File, act: Act) -> File {
   File { ..file, journey: file.journey.then(act, tx.user_id, tx.now, calendar.day(db, tx.now)) }
 }
 
