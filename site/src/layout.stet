@@ -97,15 +97,6 @@ view UserMenu(officer: Officer) {
 // the div.
 pub view Field(label: Str, ...input) {<div><label>{label} <input .../></label></div>}
 
-// Goes around a combobox of people, which has that id. Enter there only chooses, though a combobox
-// lets it send the form whenever no option is active.
-pub view PersonField(label: Str, id: HtmlName, children: view()) {
-  <div class="person-field" on.keydown={if event.key == "Enter" { event.prevent_default() }}>
-    <label for={id}>{label}</label>
-    children()
-  </div>
-}
-
 // Marks a file that has been in transit for longer than the desk limit.
 pub view LateBadge() { <span class="badge danger">"Late"</span> }
 

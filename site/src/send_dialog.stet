@@ -1,12 +1,10 @@
 // The slip that's filled in to send a file, or several.
 import editing { Draft }
-import widgets/combobox
 import widgets/dialog
 import ../../share/purpose { Note, Purpose }
 import ../../src/absences
 import ../../src/officers
-import ./layout { PersonField }
-import ./people_options
+import ./person_fields { PersonField }
 import ./wording
 
 pub data Slip { to: Text?, purpose: Purpose = :comments, note: Note = "" }
@@ -49,22 +47,15 @@ view RecipientField(edit to: Draft<Text?>) {
   live recipients = Server.officers.recipients()
   live absent = Server.absences.list()
   var typed = ""
-  live options = @recipients.map(everyone => people_options.matching(everyone, @typed))
   live absence = (@absent else []).first_where(it => @to.value() == some(it.officer.id))
 
-  <PersonField label="To" id="recipient">
-    <combobox.SelectField
-      id="recipient"
-      value={edit @to}
-      options={@options}
-      mode={:auto_highlight}
-      no_options="Nobody here has that name or post."
-      not_an_option="Choose someone from the list."
-      placeholder="A name or a post"
-      required
-      on.search={@typed = value}
-    />
-  </PersonField>
+  <PersonField
+    label="To"
+    id="recipient"
+    person={edit @to}
+    people={@recipients}
+    typed={edit @typed}
+  />
   if @absence is some(absence) {
     <div class="alert warning offer" role="status">
       <span>{wording.absence(absence)}</span>
