@@ -15,7 +15,7 @@ pub view PersonField(
   label: Str,
   id: HtmlName,
   edit person: Draft<Text?>,
-  people: List<Officer>?,
+  people: [Officer]?,
   saved: Officer? = none,
   edit typed: Text = "",
 ) {
@@ -38,7 +38,7 @@ pub view PersonField(
 }
 
 // For a form that has no draft, and is read by its fields' names.
-pub view NamedPersonField(label: Str, name: HtmlName, people: List<Officer>) {
+pub view NamedPersonField(label: Str, name: HtmlName, people: [Officer]) {
   var typed = ""
 
   <Frame label={label} id={name}>

@@ -10,44 +10,79 @@ import ../../src/trays { TrayItem }
 import ./send_dialog { SendDialog, Slip }
 import ./steps
 
-// What the reader can do with several of these files, if anything.
-pub fn shared_step(items: [TrayItem]) -> Step? {
-  [Step.send, :receive, :take_over].first_where(step => items.all(it => it.file.steps.has(step)))
+// A list of files, with a bar above it if the reader can move them together. `place` is where they
+// are, as in "on your desk". `row` draws a file, and puts a `Tick` in it.
+pub view TickList(
+  items: List<TrayItem>,
+  place: Str,
+  is_ranked: Bool = false,
+  row: view(TrayItem, ticking),
+) {
+  live ticks = ticking(items)
+
+  if @ticks.step is some(step) { <TickBar ticks={@ticks} step={step} place={place}/> }
+  if is_ranked {
+    <ol class="list" class.ticking={@ticks.count > 0}>
+      for item in items key item.file.id { row(item, @ticks) }
+    </ol>
+  } else {
+    <ul class="list" class.ticking={@ticks.count > 0}>
+      for item in items key item.file.id { row(item, @ticks) }
+    </ul>
+  }
 }
 
-pub view Tick(item: TrayItem, edit ticked: Selection<Sighting>) {
-  <label class="tick">
-    <input
-      type="checkbox"
-      aria-label="Tick {item.file.cover.number}"
-      data-never-store=""
-      checked={@ticked.picked.has(item.file.id)}
-      on.change={@ticked.set(sightings([item]), checked)}
-    />
-  </label>
+// One list's ticks.
+pub helper ticking(items: List<TrayItem>) {
+  var ticked = selection.empty<Sighting>()
+
+  // What the reader can do with several of these files, if anything.
+  pub live step: Step? =
+    [Step.send, :receive, :take_over].first_where(step => items.all(it => it.file.steps.has(step)))
+
+  pub live count = @ticked.picked.size
+  pub live has_all = items.all(it => @ticked.picked.has(it.file.id))
+
+  pub fn has(item: TrayItem) -> Bool { @ticked.picked.has(item.file.id) }
+  pub fn lot() -> List<Sighting> { @ticked.picked.values() }
+  pub fn set(item: TrayItem, is_ticked: Bool) { @ticked.set(sightings([item]), is_ticked) }
+  pub fn tick_all() { @ticked.set(sightings(items), true) }
+  pub fn untick_all() { @ticked = selection.empty() }
+
+  // The screen may not have caught up with the file that was refused.
+  pub fn untick_moved(refusal: CallError) {
+    as_seen = items.filter(it => @ticked.picked.get(it.file.id) == it.file.sighting)
+    @ticked.keep_only(Set.of(as_seen.map(it => copy it.file.id).filter(id => id != refusal.code)))
+  }
 }
 
-// `place` is where the list's files are, as in "on your desk".
-pub view TickBar(items: List<TrayItem>, step: Step, place: Str, edit ticked: Selection<Sighting>) {
-  live count = @ticked.picked.size
-  live files = @count.with_noun("file", "files")
+pub view Tick(item: TrayItem, ticks: ticking) {
+  if ticks.step is not none {
+    <label class="tick">
+      <input
+        type="checkbox"
+        aria-label="Tick {item.file.cover.number}"
+        data-never-store=""
+        checked={ticks.has(item)}
+        on.change={ticks.set(item, checked)}
+      />
+    </label>
+  }
+}
+
+view TickBar(ticks: ticking, step: Step, place: Str) {
+  live files = ticks.count.with_noun("file", "files")
   var is_sending = false
 
   fn move_ticked(slip: Slip?) {
-    (lot, what) = (@ticked.picked.values(), copy @files)
-    await record(step, lot, slip) catch e {
-      untick_moved(e)
+    what = copy @files
+    await record(step, ticks.lot(), slip) catch e {
+      ticks.untick_moved(e)
       fail e
     }
 
-    @ticked = selection.empty()
+    ticks.untick_all()
     toasts.show("{what} {if step is :send { "sent" } else { "put on your desk" }}.", kind: :success)
-  }
-
-  // The screen may not have caught up with the file that was refused.
-  fn untick_moved(refusal: CallError) {
-    as_seen = items.filter(it => @ticked.picked.get(it.file.id) == it.file.sighting)
-    @ticked.keep_only(Set.of(as_seen.map(it => copy it.file.id).filter(id => id != refusal.code)))
   }
 
   <div class="row tick-bar not-printed">
@@ -56,15 +91,13 @@ pub view TickBar(items: List<TrayItem>, step: Step, place: Str, edit ticked: Sel
         type="checkbox"
         aria-label="Tick all {place}"
         data-never-store=""
-        checked={items.all(it => @ticked.picked.has(it.file.id))}
-        on.change={
-          if checked { @ticked.set(sightings(items), true) } else { @ticked = selection.empty() }
-        }
+        checked={ticks.has_all}
+        on.change={if checked { ticks.tick_all() } else { ticks.untick_all() }}
       />
       "Tick all"
     </label>
-    if @count > 0 {
-      <button class="ghost end" on.click={@ticked = selection.empty()}>"Untick"</button>
+    if ticks.count > 0 {
+      <button class="ghost end" on.click={ticks.untick_all()}>"Untick"</button>
       <button
         class="primary"
         on.click={if step is :send { @is_sending = true } else { await move_ticked(none) }}

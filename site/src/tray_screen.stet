@@ -1,13 +1,10 @@
 // The first screen is the user's own tray, with a tab for anyone whom they're standing in for. A
 // director can also look at anyone else's.
-import extra/data_table/selection
 import widgets/tabs
-import ../../src/moves { Sighting }
-import ../../src/trays { Tray, TrayItem }
+import ../../src/trays { Tray }
 import ./finder { Finder }
 import ./layout { Shell }
-import ./ticks
-import ./ticks { Tick, TickBar }
+import ./ticks { Tick, TickList }
 import ./tray_rows { DeskRow, TransitRow }
 import ./wording
 import ../../src/officers
@@ -99,10 +96,19 @@ fn in_brief(tray: Tray) -> Text {
 }
 
 view TrayContents(tray: Tray, whom: Str, whose: Str) {
+  // The desk's bars share a scale, on which a day or two looks short.
+  live scale = max(14, tray.on_desk.first()?.days else 0)
+
   if not tray.incoming.is_empty() {
     <section id="incoming" class="card incoming">
       <h2>"On the way to {whom}"</h2>
-      <IncomingList items={tray.incoming} whom={whom}/>
+      <TickList items={tray.incoming} place="on the way to {whom}">
+        view row(item, ticks) {
+          <TransitRow item={item} whom={whom} is_incoming={true}>
+            <Tick item={item} ticks={ticks}/>
+          </TransitRow>
+        }
+      </TickList>
     </section>
   }
   <section id="on-desk">
@@ -113,7 +119,11 @@ view TrayContents(tray: Tray, whom: Str, whose: Str) {
     if tray.on_desk.is_empty() {
       <p class="empty">"There are no files on {whose} desk."</p>
     } else {
-      <DeskList items={tray.on_desk} whose={whose}/>
+      <TickList items={tray.on_desk} place="on {whose} desk" is_ranked={true}>
+        view row(item, ticks) {
+          <DeskRow item={item} scale={@scale}><Tick item={item} ticks={ticks}/></DeskRow>
+        }
+      </TickList>
     }
   </section>
   if not tray.outgoing.is_empty() {
@@ -126,38 +136,4 @@ view TrayContents(tray: Tray, whom: Str, whose: Str) {
       </ul>
     </section>
   }
-}
-
-view IncomingList(items: List<TrayItem>, whom: Str) {
-  live step = ticks.shared_step(items)
-  var ticked = selection.empty<Sighting>()
-
-  if @step is some(step) {
-    <TickBar items={items} step={step} place="on the way to {whom}" ticked={edit @ticked}/>
-  }
-  <ul class="list" class.ticking={@ticked.picked.size > 0}>
-    for item in items key item.file.id {
-      <TransitRow item={item} whom={whom} is_incoming={true}>
-        if @step is not none { <Tick item={item} ticked={edit @ticked}/> }
-      </TransitRow>
-    }
-  </ul>
-}
-
-view DeskList(items: List<TrayItem>, whose: Str) {
-  // The bars share a scale, on which a day or two looks short.
-  live scale = max(14, items.first()?.days else 0)
-  live step = ticks.shared_step(items)
-  var ticked = selection.empty<Sighting>()
-
-  if @step is some(step) {
-    <TickBar items={items} step={step} place="on {whose} desk" ticked={edit @ticked}/>
-  }
-  <ol class="list" class.ticking={@ticked.picked.size > 0}>
-    for item in items key item.file.id {
-      <DeskRow item={item} scale={@scale}>
-        if @step is not none { <Tick item={item} ticked={edit @ticked}/> }
-      </DeskRow>
-    }
-  </ol>
 }
