@@ -36,7 +36,7 @@ pub fn found_without_notes(db: State, caller: Caller, search: Search, today: Day
 
 // Gives the places that are left to the newest files that `finds` finds. It isn't asked about a
 // file that's already listed.
-fn fill_up(
+inline fn fill_up(
   edit found: List<Line>,
   db: State,
   caller: Caller,
