@@ -1,7 +1,7 @@
 // Counting a file's days. A day is a midnight, and goes to wherever the file spent that night. A
 // night that it lay closed isn't counted at all.
 import ./journey
-import ./journey { Act, Day, Journey, Move }
+import ./journey { Act, Day, Journey }
 
 // `transit` takes in the way to everyone.
 pub type Spot = desk(officer: Text) | way_to(recipient: Text) | transit

@@ -6,8 +6,6 @@ import ../share/cover { Applicant, Cover, FileNumber, Kind, Subject }
 import ./access
 import ./calendar
 import ./journey
-import ./moves
-import ./moves { Sighting }
 import ./state { Correction, File, State }
 
 // Returns the new file's id. If no number is written on it yet, it gets the year's next one.

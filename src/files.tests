@@ -5,6 +5,7 @@ import server/scenarios { anonymous, day, kill, move_clock, start }
 import ./main { play }
 import ./dossier
 import ./office { Colleague, director, hire, invited, lane_days, meena_asha_and_ravi, signed_in }
+import ./moves
 
 with scenarios
 

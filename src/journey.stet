@@ -71,9 +71,14 @@ pub fn Journey.last_sending(self) -> Int? {
   var index = @moves.size - 1
   loop {
     match @moves[index].act {
+      // The move before is the sending that this undid, so go on from the one before that, which
+      // put the file on the sender's desk.
       :taken_back => index -= 2
+      // Go on from the move before, which sent the file to the person on leave, or put it on their
+      // desk.
       :taken_over(_) => index -= 1
       :sent(_, _) => return index
+      // Only a file that's in transit can be received, so the move before is its sending.
       :received => return index - 1
       else => return none
     }

@@ -1,5 +1,4 @@
 // The register lists every file, a page at a time, and is searched, filtered and sorted.
-import calls
 import extra/data_table { Query, ServerPage }
 import extra/text_order
 import server/backend { Now, User }

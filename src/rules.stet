@@ -3,7 +3,7 @@
 // use access.stet, so that a mistake there can't be repeated here.
 import server/saved_state { Tx }
 import ../share/roles { Role }
-import ./journey { Act, Day, Move, Place }
+import ./journey { Day, Move, Place }
 import ./leave { Leave, Leaves }
 import ./state { Correction, File, Person, State, zone_key }
 

@@ -269,14 +269,14 @@ test "a correction is never changed or removed" {
   }) == rule
 }
 
-type Slip = no_slip | unrecorded | repeated | before | after | place | name | time | date
+type Mistake = no_mistake | unrecorded | repeated | before | after | place | name | time | date
 
 test "each change to a cover is recorded as it was made" {
-  slip = each(Slip.all)
+  mistake = each(Mistake.all)
   broken = broken_by("clerk", :clerk, office => {
     correct(edit office, "held", "clerk", cover => { cover.subject = "Spare" })
-    _ = office.files.update("held", file => match slip {
-      :no_slip => {}
+    _ = office.files.update("held", file => match mistake {
+      :no_mistake => {}
       :unrecorded => file.corrections.truncate(1)
       :repeated => file.corrections.push(copy file.corrections[1])
       :before => file.corrections[1].was.subject = "Other"
@@ -289,7 +289,7 @@ test "each change to a cover is recorded as it was made" {
   })
 
   expect broken
-    == if slip is :no_slip { "" } else { "each change to a cover is recorded as it was made" }
+    == if mistake is :no_mistake { "" } else { "each change to a cover is recorded as it was made" }
 }
 
 test "no correction is recorded that didn't change a cover" {

@@ -1,4 +1,4 @@
-// The slip that's filled in to send a file, or several.
+// The form that's filled in to send a file, or several.
 import editing { Draft }
 import widgets/dialog
 import ../../share/purpose { Note, Purpose }
@@ -7,10 +7,10 @@ import ../../src/officers
 import ./person_fields { PersonField }
 import ./wording
 
-pub data Slip { to: Text?, purpose: Purpose = :comments, note: Note = "" }
+pub data Sending { to: Text?, purpose: Purpose = :comments, note: Note = "" }
 
-pub view SendDialog(what: Str, detail: Str, button: Str, on.send: Slip, on.close) {
-  var draft = Draft<Slip>.blank()
+pub view SendDialog(what: Str, detail: Str, button: Str, on.send: Sending, on.close) {
+  var draft = Draft<Sending>.blank()
 
   <dialog.AlertDialog aria-label="Send a file" on.close={on.close()}>
     <form

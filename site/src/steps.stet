@@ -7,7 +7,7 @@ import widgets/toasts
 import ../../src/access { Step }
 import ../../src/moves { Sighting }
 import ../../src/summary { Summary }
-import ./send_dialog { SendDialog, Slip }
+import ./send_dialog { SendDialog, Sending }
 
 pub table label(step: Step) -> Str {
   :send      => "Send"
@@ -73,8 +73,8 @@ pub view StepButtons(file: Summary, is_prominent: Bool = false) {
   }
 }
 
-fn send(number: Text, seen: Seen<Sighting>, slip: Slip) {
-  await Server.moves.send(seen, slip.to else "", slip.purpose, slip.note)
+fn send(number: Text, seen: Seen<Sighting>, sending: Sending) {
+  await Server.moves.send(seen, sending.to else "", sending.purpose, sending.note)
   toasts.show("{number} is on its way.", kind: :success)
 }
 

@@ -1,13 +1,13 @@
 // Ticking files in one of a tray's lists, and moving them together. A tick keeps the file as it was
 // seen, so if it moves meanwhile the server refuses the lot, and nothing is quietly left out.
 import calls { CallError }
-import extra/data_table/selection { Selection }
+import extra/data_table/selection
 import widgets/toasts
 import ../../src/access { Step }
 import ../../src/batches
 import ../../src/moves { Sighting }
 import ../../src/trays { TrayItem }
-import ./send_dialog { SendDialog, Slip }
+import ./send_dialog { SendDialog, Sending }
 import ./steps
 
 // A list of files, with a bar above it if the reader can move them together. `place` is where they
@@ -74,9 +74,9 @@ view TickBar(ticks: ticking, step: Step, place: Str) {
   live files = ticks.count.with_noun("file", "files")
   var is_sending = false
 
-  fn move_ticked(slip: Slip?) {
+  fn move_ticked(sending: Sending?) {
     what = copy @files
-    await record(step, ticks.lot(), slip) catch e {
+    await record(step, ticks.lot(), sending) catch e {
       ticks.untick_moved(e)
       fail e
     }
@@ -117,8 +117,8 @@ view TickBar(ticks: ticking, step: Step, place: Str) {
   }
 }
 
-fn record(step: Step, lot: List<Sighting>, slip: Slip?) {
-  match (step, slip) {
+fn record(step: Step, lot: List<Sighting>, sending: Sending?) {
+  match (step, sending) {
     (:send, some(it)) => await Server.batches.send(lot, it.to else "", it.purpose, it.note)
     (:receive, _) => await Server.batches.receive(lot)
     (:take_over, _) => await Server.batches.take_over(lot)

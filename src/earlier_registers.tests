@@ -18,10 +18,10 @@ fn play_in(folder: [(Str, [u8])], scene: fn()) {
 //   on the 23rd and sent it back on the 24th, and she received it on the 27th.
 // - 0002 was closed on the 4th. Nila reopened it on the 24th and closed it on the 26th, and Meena
 //   reopened it on the 31st.
-const data_folder = embed "../test/earlier_register/"
+const before_corrections = embed "../test/register_before_corrections/"
 
-test "a register that an earlier version saved opens, and is recounted" {
-  play_in(data_folder, () => {
+test "a register from before corrections were recorded opens, and is recounted" {
+  play_in(before_corrections, () => {
     move_clock(day * 26)
     tab = signed_in("meena").open_tab("/files")
     tab.click("Case 2")
