@@ -19,6 +19,8 @@ pub fn lines(db: State, caller: Caller, search: Search, today: Day) -> List<Line
 
 // The file that has just that number, then those that used to, and then the newest that match.
 pub fn found_without_notes(db: State, caller: Caller, search: Search, today: Day) -> List<Line> {
+  claim result.size <= 8 and every it in result { it.is_right(db, today) and it.note is none }
+
   number = search.standard
   present = access.files_numbered(db, caller, number)
     .map(((id, file)) => register_line.of(db, id, file, :cover, today))
@@ -43,7 +45,17 @@ inline fn fill_up(
   today: Day,
   finds: fn(Str, File) -> FoundBy?,
 ) {
+  spec above = found
   for row in access.files(db, caller).reversed() {
+    invariant above.size <= found.size <= max(above.size, most_lines)
+    invariant found[..above.size] == above[..]
+    invariant every it in found[above.size..] {
+      it.is_right(db, today)
+        and db.files.row(it.id) is some(saved)
+        and finds(it.id, saved) is some(by)
+        and (it.note is not none) == (by is :note(_))
+    }
+
     if found.size >= most_lines { break }
     if found.any(it => it.id == row.key()) { continue }
     file = row.value()

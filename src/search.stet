@@ -31,6 +31,9 @@ pub type FoundBy = cover | former_number(FileNumber) | note(FoundNote)
 // A former number is given if it was typed in full, or else if the cover alone isn't enough. It's
 // then the latest that fits.
 pub fn Search.finds_without_notes(self, file: File) -> FoundBy? {
+  claim (result is not none) == has_words_without_note(file, @folded_words)
+  claim result is not some(:note(_))
+
   if @folded_words.is_empty() { return :cover }
   fitting = file.former_numbers().filter(it => @is_all_in(folded(file.cover, former_number: it)))
   if fitting.first_where(it => is_same_number(it, @standard)) is some(exact) {
@@ -63,8 +66,12 @@ fn folded(cover: Cover, former_number: Str = "") -> Text {
 // This doesn't call `Search.new` or `finds_without_notes`, so that a mistake in those can't change
 // the claims too.
 pub spec fn is_found_without_note(file: File, typed: Str) -> Bool {
-  words = folded_words_of(spelling.standard(typed))
-  words.all(word => folded(file.cover).contains(word)) or file.former_numbers().any(former => {
-    words.all(word => folded(file.cover, former_number: former).contains(word))
-  })
+  has_words_without_note(file, folded_words_of(spelling.standard(typed)))
+}
+
+spec fn has_words_without_note(file: File, words: [Text]) -> Bool {
+  (every word in words { folded(file.cover).contains(word) })
+    or any former in file.former_numbers() {
+      every word in words { folded(file.cover, former_number: former).contains(word) }
+    }
 }
