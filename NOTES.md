@@ -53,7 +53,7 @@ There are no open questions about the spec.
 - For one search by one person, with the same filters, the register's count, its rows and the spreadsheet agree.
 
 ### Who may see and do what
-Nobody joins by themselves, and a visitor sees nothing. Someone has left just when their account is disabled, or their invitation was withdrawn.
+Nobody joins by themselves, and a visitor sees nothing. Someone has left just when their account is disabled, or their invitation was withdrawn. Their name and their days are never removed.
 
 | | Officer | Registry clerk | Director |
 |-|-|-|-|
@@ -66,7 +66,7 @@ Nobody joins by themselves, and a visitor sees nothing. Someone has left just wh
 | See who is on leave today, the day that they're back and today's stand-in | yes | yes | yes |
 | See anything else of coming leave, and record, change and cancel leave | no | no | yes |
 | Set the desk limit | no | no | yes |
-| Invite people, see their email addresses, and change their names and roles | no | no | yes |
+| Invite people, see their email addresses, change their names and roles, and mark them as having left | no | no | yes |
 
 ## Other rules that a user would notice
 
@@ -85,8 +85,8 @@ Nobody joins by themselves, and a visitor sees nothing. Someone has left just wh
 ### Flags and bouncing
 - A file is over the limit when its days with its holder are more than the desk limit, which starts at 7. That flags it, and stops nothing.
 - A file in transit is late when more days have passed since it was sent than the desk limit, even if its sender and recipient have left. Each sending is timed by itself, so several short waits never make it late. It's marked in both trays, on its own screen, in the register and under "Longest in transit". That stops nothing.
-- The overview counts the late files, in all and for each recipient. That total and "Over the limit" each open the register at just the files that they count, by its Flag filter.
-- An open file is bouncing when it has made two or more round trips between the same two desks, whether or not it went elsewhere in between. A sending counts only once it's received. The file is "still going back and forth" while it's at one of the two desks or between them.
+- The overview has a row for everyone who works here or has a file waiting on them, and its two short lists have the longest waits. It counts the late files, in all and for each recipient. That total and "Over the limit" each open the register at just the files that they count, by its Flag filter.
+- An open file is bouncing when it has made two or more round trips between the same two desks, whether or not it went elsewhere in between. A sending counts only once it's received. It's listed once for each such pair, with the most round trips first, and then the most days. The file is "still going back and forth" while it's at one of the two desks or between them.
 - The register calls a file that can be recovered "Left behind" if it's on a desk, and "Left in transit" if it was on its way.
 
 ### Screens
@@ -97,7 +97,7 @@ Nobody joins by themselves, and a visitor sees nothing. Someone has left just wh
 - Nothing asks before a file is received, so a slow double click can also receive the file in the next row, which has moved up.
 - A note that's only spaces isn't saved.
 - A file's screen divides its days in transit by recipient, with all the sendings to one person added together. If the clerk who closed a file reopens it, their visit goes on.
-- A file's history has its moves and corrections in the order that they were made. A change of time zone leaves their dates as they were. One whose time falls on another date, for that reason or because of a wrong clock, is shown with no time.
+- A file's history has its moves and corrections in the order that they were made, with the newest first. A change of time zone leaves their dates as they were. One whose time falls on another date, for that reason or because of a wrong clock, is shown with no time.
 
 ### Leave
 - Someone on leave can still sign in and move their own files, and their nights on leave count for tray order, the limit and lateness. When the leave ends, files stay where they are.
